@@ -1,0 +1,19 @@
+# Notes
+
+## Open questions
+SPEC.md leaves these open. Each says what the program does for now.
+
+- **Does a value need a majority to prevail?** No, just more votes than any other. Not having a setting counts as a value, so a package that few hosts have is unusual.
+- **What is deviating "in the same way"?** Having exactly the same unusual values, and no others.
+- **When did a difference begin, if the host stood still and its peers moved on?** When the vote turned against it, and not when it got its value. The answer says which of the two happened.
+- **Should a silent host stop voting?** It doesn't, since a host with no changes has nothing to send. To take one out of its role, send a snapshot for it in another role, such as `retired`.
+- **How long is history kept?** Forever.
+
+## Rules that must always hold
+1. If I'm told that a host is certain at some time, those are the settings that it had then, in whatever order and however often its reports arrived.
+2. After a missing change, a host stays uncertain until the gap is filled or a newer snapshot arrives.
+3. Uncertain hosts never vote on what is normal, and are never called outliers.
+4. A tied vote is reported as a split, with no outliers. Otherwise the outliers are exactly the hosts that don't have the prevailing value.
+5. The time that I'm given for when a difference began agrees with what I'm told if I ask about earlier times.
+6. A report that was acknowledged is never lost or changed.
+7. Nobody can report for a host without its key, or read the register without a token.

@@ -1,0 +1,43 @@
+// drift --admin HOST:PORT [--data DIR]
+//
+// Collects hosts' snapshots and changes, and tells administrators which hosts differ from their
+// peers. README.md has the protocols.
+import cli
+import net
+import system
+import tasks
+import server/config
+import server/listener
+import server/saved_state
+import server/saved_state_disk
+import ./register { database }
+import ./talk
+
+data Options is cli.Cli {
+  admin: net.Address,  // where administrators connect, over TCP
+  data: cli.File?,     // the folder that holds the register (data by default)
+}
+
+fn serve(options: Options, tokens: config.Tokens) {
+  has_listened = listener.serve(
+    options.admin.host,
+    options.admin.port,
+    talk.options,
+    port => Console.line("listening on {options.admin.line_with_port(port)}"),
+    connection => talk.handle_connection(edit connection, tokens),
+    talk.send_goodbye,
+  )
+  if not has_listened { tasks.quit(1) }
+}
+
+// The exit code is 2 for a bad setting, 3 if the data is in use, 4 if it's damaged, and 1 for any
+// other failure.
+fn main() {
+  system.private_file_modes()  // so that this machine's other users can't read what it saves
+  options = cli.read<Options>("drift")
+  tokens = config.tokens_from_env("ADMIN_TOKENS")
+  data: Path = options.data?.path() else "data"
+  with saved_state.Store = saved_state_disk.open_in(database, data) {
+    database.upkeep().run(() => serve(options, tokens))
+  }
+}

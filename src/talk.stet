@@ -1,0 +1,56 @@
+// Handles one administrator's connection: a token, and then a question on each line.
+import net
+import server/auth_throttle
+import server/config
+import server/listener
+import ./register { database }
+
+const max_line_size = 1_024
+
+pub const options: listener.Options = listener.Options {
+  idle_timeout: 10m,
+  request_read_timeout: 30s,
+  shutdown_timeout: 4s,
+}
+
+pub fn handle_connection(edit connection: listener.Connection, tokens: config.Tokens) {
+  if not sign_in(edit connection, tokens) { return }
+  loop {
+    connection.mark_idle()  // A shutdown doesn't wait for a connection that is between questions.
+    line = connection.read_line(max_line_size)
+    if line != "hosts" { return connection.send("error bad-question\n") }
+    send_answer(edit connection, database.state().host_names().map(name => "{name}"))
+  }
+}
+
+fn sign_in(edit connection: listener.Connection, tokens: config.Tokens) -> Bool {
+  connection.mark_idle()
+  line = connection.read_line(max_line_size)
+  token = line.utf8_lossy().strip_prefix("auth ").map(rest => "{rest}") else {
+    connection.send("error denied\n")
+    return false
+  }
+
+  outcome = auth_throttle.verify_token_text(connection.socket, token, tokens)
+  connection.send(match outcome {
+    :valid(_) => "ok 0\n"
+    :invalid => "error denied\n"
+    :try_later => "error try-later\n"
+  })
+
+  outcome is :valid(_)
+}
+
+fn send_answer(edit connection: listener.Connection, lines: [Text]) {
+  var reply = "ok {lines.size}\n"
+  for line in lines { reply.add("{line}\n") }
+  connection.send(reply)
+}
+
+pub fn send_goodbye(socket: net.Conn, reason: listener.EndReason) {
+  match reason {
+    :full => _ = Net.write(socket, "error try-later\n")
+    :too_long => _ = Net.write(socket, "error bad-question\n")
+    :draining | :idle | :stopped(_) | :closed | :aborted => {}
+  }
+}

@@ -1,6 +1,7 @@
 // Helpers that several modules' tests share.
 import codec
 import sha256
+import ./report { Edit, Header, Kind, Part, PartNumber, Setting }
 
 pub const fleet_secret = "a secret for the whole fleet"
 
@@ -8,4 +9,26 @@ pub const fleet_secret = "a secret for the whole fleet"
 pub fn signed(host: Str, body: [u8]) -> List<u8> {
   key = codec.hex(sha256.hmac(fleet_secret, host).to_send())
   concat([codec.hex(sha256.hmac(key, body).to_send()), "\n", body])
+}
+
+// Tests count time in minutes from the start of 2027.
+pub fn minute(n: Int) -> Moment { Moment.from_seconds(1_798_761_600) + 1m * n }
+
+// Reads edits written as "a=1 b", which sets a and removes b.
+pub fn edits_of(text: Str) -> List<Edit> {
+  text.words().map(word => {
+    (name, value) = word.cut('=')
+    Edit { setting: Setting(name), value }
+  })
+}
+
+pub fn part_at(
+  at_minute: Int,
+  kind: Kind,
+  edits: Str,
+  position: PartNumber = 1,
+  part_count: PartNumber = 1,
+) -> Part {
+  header = Header { time: minute(at_minute), kind, part_count }
+  Part { header, position, edits: edits_of(edits) }
 }

@@ -1,0 +1,72 @@
+import ./helpers { minute, part_at }
+
+fn Register.send(edit self, number: Number, part: Part?) -> Receipt {
+  @receive("web1", number, part, minute(100))
+}
+
+test "a repeat is acknowledged again, and saved once" {
+  var register = Register.new()
+  for _ in 0..3 {
+    expect register.send(1, part_at(0, :change, "a=1", 2, 3)) == :saved(2)
+  }
+
+  expect register.entries.get(("web1", 1))?.parts_held == 1
+}
+
+test "a number can't be used for something else" {
+  var register = Register.new()
+  expect register.send(1, part_at(0, :change, "a=1", 1, 2)) == :saved(1)
+  expect register.send(4, part_at(9, :change, "")) == :saved(1)
+  other = each(
+    part_at(0, :change, "a=2", 1, 2),
+    part_at(1, :change, "b=1", 2, 2),
+    part_at(0, :change, "b=1", 2, 3),
+    part_at(0, :snapshot("web"), "b=1", 2, 2),
+  )
+  expect register.send(1, other) == :refused(:conflict, 4)
+  expect register.parts.size() == 2
+}
+
+test "times follow the order of the numbers, and may be equal" {
+  var register = Register.new()
+  expect register.send(1, part_at(10, :change, "")) == :saved(1)
+  expect register.send(5, part_at(20, :change, "")) == :saved(1)
+  expect register.send(3, part_at(each(9, 21), :change, "")) == :refused(:out_of_order, 5)
+  expect register.send(2, part_at(10, :change, "")) == :saved(1)
+  expect register.send(4, part_at(20, :change, "")) == :saved(1)
+  expect register.receive("web10", 6, part_at(0, :change, ""), minute(100)) == :saved(1)
+}
+
+test "a host's clock may be five minutes fast" {
+  var register = Register.new()
+  expect register.send(1, part_at(106, :change, "")) == :refused(:in_future, 1)
+  expect register.send(1, part_at(105, :change, "")) == :saved(1)
+}
+
+test "a report that can't be read still uses its number" {
+  var register = Register.new()
+  expect register.send(7, none) == :refused(:malformed, 7)
+  expect register.send(2, none) == :refused(:malformed, 7)
+  expect register.host_names() == ["web1"]
+}
+
+// Returns whether the rules allow this edit to a register that has one report.
+fn is_allowed(make_edit: fn(edit Register)) -> Bool {
+  var before = Register.new()
+  _ = before.send(1, part_at(0, :change, "a=1", 1, 2))
+
+  var after = copy before, tx = saved_state.fake_tx("", Moment.epoch())
+  make_edit(edit after)
+  saved_state.run_rules(before, after, edit tx)
+  tx.broken_rule is none
+}
+
+test "the store refuses to change or remove a report" {
+  expect is_allowed(register => { _ = register.send(1, part_at(0, :change, "b=1", 2, 2)) })
+  expect not is_allowed(register => register.parts.put(("web1", 1, 1), Edits { edits: [] }))
+  expect not is_allowed(register => register.parts.remove(("web1", 1, 1)))
+  expect not is_allowed(register => register.entries.remove(("web1", 1)))
+  expect not is_allowed(register => {
+    _ = register.entries.update(("web1", 1), entry => { entry.header.time = minute(1) })
+  })
+}

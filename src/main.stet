@@ -1,24 +1,38 @@
-// drift --admin HOST:PORT [--data DIR]
+// drift --reports HOST:PORT --admin HOST:PORT [--data DIR]
 //
 // Collects hosts' snapshots and changes, and tells administrators which hosts differ from their
 // peers. README.md has the protocols.
 import cli
 import net
+import settings
 import system
 import tasks
 import server/config
 import server/listener
 import server/saved_state
 import server/saved_state_disk
+import ./intake
 import ./register { database }
 import ./talk
 
+const min_secret_size = 16
+
 data Options is cli.Cli {
-  admin: net.Address,  // where administrators connect, over TCP
-  data: cli.File?,     // the folder that holds the register (data by default)
+  reports: net.Address,  // where hosts send their reports, over UDP
+  admin: net.Address,    // where administrators connect, over TCP
+  data: cli.File?,       // the folder that holds the register (data by default)
 }
 
-fn serve(options: Options, tokens: config.Tokens) {
+fn read_fleet_secret() -> settings.Secret {
+  if settings.secret("FLEET_SECRET") is some(secret) and secret.expose().size >= min_secret_size {
+    return secret
+  }
+
+  fail config.exit_error(2, "set FLEET_SECRET to at least {min_secret_size} random characters")
+}
+
+fn serve(options: Options, tokens: config.Tokens, fleet_secret: settings.Secret) {
+  socket = net.listen_udp(options.reports.host, options.reports.port)
   has_listened = listener.serve(
     options.admin.host,
     options.admin.port,
@@ -26,6 +40,13 @@ fn serve(options: Options, tokens: config.Tokens) {
     port => Console.line("listening on {options.admin.line_with_port(port)}"),
     connection => talk.handle_connection(edit connection, tokens),
     talk.send_goodbye,
+    background: () => {
+      intake.serve(socket, fleet_secret)
+      if not tasks.is_canceled() {
+        Log.line("the socket for reports failed")
+        tasks.quit(1)
+      }
+    },
   )
   if not has_listened { tasks.quit(1) }
 }
@@ -36,8 +57,9 @@ fn main() {
   system.private_file_modes()  // so that this machine's other users can't read what it saves
   options = cli.read<Options>("drift")
   tokens = config.tokens_from_env("ADMIN_TOKENS")
+  fleet_secret = read_fleet_secret()
   data: Path = options.data?.path() else "data"
   with saved_state.Store = saved_state_disk.open_in(database, data) {
-    database.upkeep().run(() => serve(options, tokens))
+    database.upkeep().run(() => serve(options, tokens, fleet_secret))
   }
 }

@@ -1,12 +1,49 @@
 // These tests run the real main on a simulated network, disk and clock.
-import server/scenarios { checkpoint, close, send_sigterm, write_bytes }
+import time
+import server/scenarios {
+  checkpoint, close, power_loss, send_sigterm, set_disk_fault, start, udp_connect_to, write_bytes,
+}
+import ./helpers { edits_of, fleet_secret, minute, signed }
 
 with scenarios
 
 const token = "0123456789abcdef"
 
+const addresses: List<Text> = ["--reports", "127.0.0.1:8091", "--admin", "127.0.0.1:8090"]
+
 fn with_server(scenario: fn()) {
-  scenarios.run(main, settings: ["--admin", "127.0.0.1:8090", "ADMIN_TOKENS=ann:{token}"], scenario)
+  secrets: List<Text> = ["ADMIN_TOKENS=ann:{token}", "FLEET_SECRET={fleet_secret}"]
+  scenarios.run(main, settings: (addresses + secrets).map(it => it[..]), scenario)
+}
+
+// Sends a datagram from the named socket, and returns the reply, or "" if there isn't one.
+fn send_datagram(socket: Str, bytes: [u8]) -> Text {
+  udp_connect_to(socket, 8091)
+  write_bytes(socket, bytes, 5s).bytes().utf8_lossy().trim_end()
+}
+
+// `kind` is "change" or "snapshot ROLE", and `edits` is as for `edits_of`.
+fn datagram_for(
+  host: Str,
+  number: Int,
+  at_minute: Int,
+  kind: Str,
+  edits: Str,
+  part: Str = "1/1",
+) -> List<u8> {
+  var body = "report {host} {number} {part} {time.format(minute(at_minute))} {kind}\n"
+  for each_edit in edits_of(edits) {
+    body.add(match each_edit.value {
+      some(value) => "set {each_edit.setting} {value}\n"
+      none => "unset {each_edit.setting}\n"
+    })
+  }
+
+  signed(host, body)
+}
+
+fn send(host: Str, number: Int, at_minute: Int, kind: Str, edits: Str, part: Str = "1/1") -> Text {
+  send_datagram(host, datagram_for(host, number, at_minute, kind, edits, part))
 }
 
 // Signs in on a new connection, and returns the answer to one question.
@@ -34,5 +71,75 @@ test "a shutdown doesn't wait for an idle administrator" {
     since = checkpoint()
     send_sigterm()
     expect since.exit_codes() == [0] and checkpoint().at - since.at < 1000
+  })
+}
+
+// ## Receiving reports
+
+test "a report is acknowledged or refused" {
+  with_server(() => {
+    expect send("web1", 3, 5, "snapshot web", "a=1", "2/2") == "saved web1 3 2"
+    expect send("web1", 3, 5, "snapshot web", "a=2", "2/2") == "refused web1 3 conflict highest 3"
+    expect send("web1", 2, 6, "change", "a=2") == "refused web1 2 out-of-order highest 3"
+    expect send("web1", 4, 999_999, "change", "a=2") == "refused web1 4 in-future highest 4"
+    expect send("web1", 4, 6, "change", "a={"x".repeat(9_000)}")
+      == "refused web1 4 malformed highest 4"
+    expect ask("hosts") == "ok 1\nweb1"
+  })
+}
+
+test "a datagram without its host's signature gets no reply, and leaves no trace" {
+  with_server(() => {
+    body = "report web1 1 1/1 2027-01-01T00:00:00Z snapshot web\n"
+    for bytes in [signed("web2", body), concat(["\n", body]), concat([body])] {
+      expect send_datagram("stranger", bytes) == ""
+    }
+
+    expect ask("hosts") == "ok 0"
+  })
+}
+
+test "the server doesn't start with a secret that could be guessed" {
+  with_server(() => {
+    send_sigterm()
+    since = checkpoint()
+    start(["FLEET_SECRET={each("", "short")}"])
+    expect since.exit_codes() == [2]
+  })
+}
+
+test "a report that can't be saved isn't acknowledged" {
+  with_server(() => {
+    set_disk_fault(:full)
+    expect send("web1", 1, 0, "snapshot web", "a=1") == "try-later web1 1"
+    expect ask("hosts") == "ok 0"
+
+    set_disk_fault(:ok)
+    expect send("web1", 1, 0, "snapshot web", "a=1") == "saved web1 1 1"
+  })
+}
+
+test "when different reports with one number arrive at once, only one is saved" {
+  with_server(() => {
+    replies = simulate(only: [], () => tasks.map_index(3, i => {
+      send_datagram("socket-{i}", datagram_for("web1", 1, 0, "snapshot web", "a={i}"))
+    }))
+
+    conflict = "refused web1 1 conflict highest 1"
+    expect replies.sorted() == [conflict, conflict, "saved web1 1 1"]
+  })
+}
+
+// The report is sent twice at once, since a repeat mustn't be acknowledged before the first is
+// safe.
+test "whatever fails, a report that was acknowledged is kept" {
+  with_server(() => {
+    bytes = datagram_for("web1", 1, 0, "snapshot web", "a=1")
+    replies = simulate(() => tasks.map_index(2, i => send_datagram("socket-{i}", bytes)))
+    power_loss()
+    start([])
+    if replies.has("saved web1 1 1") {
+      expect send("web1", 1, 0, "snapshot web", "a=2") == "refused web1 1 conflict highest 1"
+    }
   })
 }

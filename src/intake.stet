@@ -1,0 +1,61 @@
+// Receives hosts' datagrams, and acknowledges each one once it's on disk.
+import net
+import settings
+import tasks
+import server/rules
+import ./datagram { Signed }
+import ./register { database, Receipt }
+
+// Larger than any report may be, so that one that's too large gets a refusal and not silence.
+const max_receive_size = 65_535
+
+// While this many datagrams wait for the disk, others queue in the socket, and then are dropped.
+const max_in_progress = 1_024
+
+data Arrival { sender: net.Peer, bytes: List<u8> }
+
+// Returns when it's canceled, or if the socket fails.
+pub fn serve(socket: net.Socket, fleet_secret: settings.Secret) {
+  tasks.workers<Arrival>(
+    max_tasks: max_in_progress,
+    limits: tasks.request_limits,
+    () => next_arrival(socket),
+    arrival => handle_arrival(socket, arrival, fleet_secret),
+  )
+}
+
+fn next_arrival(socket: net.Socket) -> tasks.Next<Arrival> {
+  var bytes = List<u8>()
+  match Udp.receive(socket, edit bytes, max_receive_size) {
+    :ok(_, sender) => :ok(Arrival { sender, bytes })
+    :refused | :timed_out => :not_yet
+    :closed | :canceled | :malformed => :done
+  }
+}
+
+// A sender's address can be forged. So a datagram that isn't signed gets no reply, and every reply
+// is shorter than what it answers.
+fn handle_arrival(socket: net.Socket, arrival: Arrival, fleet_secret: settings.Secret) {
+  signed = datagram.open(arrival.bytes, fleet_secret.expose()) else return
+
+  // If the reply is lost, the host sends its datagram again.
+  _ = Udp.reply(socket, arrival.sender, "{save(signed)}\n")
+}
+
+// Returns the reply.
+fn save(signed: Signed) -> Text {
+  subject = "{signed.host} {signed.number}"
+  receipt: Receipt = database.change(
+    rules.no_caller(),
+    (register, tx) => register.receive(signed.host, signed.number, signed.part, tx.now),
+  ) catch e {
+    Log.line("can't save report {signed.number} from {signed.host}: {e}")
+    return "try-later {subject}"
+  }
+
+  match receipt {
+    :saved(position) => "saved {subject} {position}"
+    :refused(why, highest) => "refused {subject} {why.word} highest {highest}"
+    :too_many_hosts => "refused {subject} too-many-hosts"
+  }
+}

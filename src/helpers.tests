@@ -1,7 +1,7 @@
 // Helpers that several modules' tests share.
 import codec
 import sha256
-import ./report { Edit, Header, Kind, Part, PartNumber, Setting }
+import ./report { Edit, Header, Kind, Name, Number, Part, PartNumber, Report, Setting }
 
 pub const fleet_secret = "a secret for the whole fleet"
 
@@ -32,3 +32,14 @@ pub fn part_at(
   header = Header { time: minute(at_minute), kind, part_count }
   Part { header, position, edits: edits_of(edits) }
 }
+
+// These reports are dated by their numbers.
+pub fn snapshot(number: Number, edits: Str, role: Name = "web") -> Report {
+  Report { number, time: minute(number), kind: :snapshot(role), edits: edits_of(edits) }
+}
+
+pub fn change(number: Number, edits: Str) -> Report {
+  Report { number, time: minute(number), kind: :change, edits: edits_of(edits) }
+}
+
+pub fn partial(report: Report) -> Report { Report { ..report, edits: none } }

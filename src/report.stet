@@ -26,6 +26,9 @@ pub data Header { time: Moment, kind: Kind, part_count: PartNumber }
 pub data Part { header: Header, position: PartNumber, edits: List<Edit> }
   where position <= header.part_count
 
+// A report whose parts have been joined. `edits` is none until all of them have arrived.
+pub data Report { number: Number, time: Moment, kind: Kind, edits: List<Edit>? }
+
 expect Name.of("web-1.example") is not none
 expect Name.of(each("", "Web1", "web 1", "wéb")) is none
 expect Setting.of("package/libstdc++6:amd64") is not none

@@ -1,0 +1,143 @@
+// Rebuilds a host's settings from its reports, and decides whether they're certain.
+import ./report { Edit, Name, Number, Report, Setting }
+
+// A run of reports that haven't arrived, or not in full.
+pub data Gap { first: Int, last: Int }
+
+// What's known of a host after some of its reports. `role` is none until there's a whole snapshot,
+// and `gaps` has those since the latest one. After a gap, `settings` is only a best guess.
+pub type View {
+  pub readonly role: Name? = none,
+  pub readonly settings: Map<Setting, Text> = Map(),
+  pub readonly gaps: List<Gap> = [],
+  pub readonly next_number: Int = 1,
+}
+
+pub fn View.new() -> View { View {} }
+
+pub fn View.is_certain(self) -> Bool { @role is not none and @gaps.is_empty() }
+
+// Records that any reports from `next_number` up to just before `number` are missing.
+pub fn View.skip_to(edit self, number: Int) {
+  require number >= @next_number
+
+  if number > @next_number { @gaps.push(Gap { first: @next_number, last: number - 1 }) }
+  @next_number = number
+}
+
+pub fn View.apply(edit self, report: Report) {
+  require report.number >= @next_number
+
+  claim @next_number == report.number + 1
+  claim @is_certain()
+    == (report.edits is not none
+      and (report.kind is :snapshot(_)
+        or (old @is_certain() and report.number == old @next_number)))
+  claim every setting: Setting {
+    @settings.get(setting) == after_report((old @settings).get(setting), report, setting)
+  }
+
+  @skip_to(report.number)
+  edits = report.edits else return @skip_to(report.number + 1)
+  if report.kind is :snapshot(role) {
+    @role = role
+    @settings.clear()
+    @gaps.clear()
+  }
+
+  apply_edits(edit @settings, edits)
+  @next_number = report.number + 1
+}
+
+fn apply_edits(edit settings: Map<Setting, Text>, edits: [Edit]) {
+  claim every setting: Setting {
+    settings.get(setting) == after_edits((old settings).get(setting), edits, setting)
+  }
+
+  for at, Edit { setting: name, value } in edits {
+    invariant every setting: Setting {
+      settings.get(setting) == after_edits((old settings).get(setting), edits[..at], setting)
+    }
+
+    match value {
+      some(text) => settings.put(name, text)
+      none => _ = settings.swap_remove(name)
+    }
+  }
+}
+
+// Returns a host's view at some time. `reports` has those that are dated up to then, in order, and
+// may leave out any before a whole snapshot. `next_number` is the first that's known to be later.
+// A missing report with a lower number may have been made by then, so it counts as a gap.
+pub fn rebuild(reports: [Report], next_number: Int) -> View {
+  claim result.is_certain() == is_unbroken(reports, next_number)
+  claim every setting: Setting { result.settings.get(setting) == replayed(reports, setting) }
+
+  var view = View.new()
+  for at, report in reports {
+    invariant view.is_certain() == is_unbroken(reports[..at], view.next_number)
+    invariant every number: Int {
+      if is_unbroken(reports[..at], number) { number == view.next_number }
+    }
+
+    invariant every setting: Setting {
+      view.settings.get(setting) == replayed(reports[..at], setting)
+    }
+
+    view.apply(report)
+  }
+
+  view.skip_to(next_number)
+  view
+}
+
+// ## What the claims mean
+
+// There's a whole snapshot, and then every number up to just before `next_number`, each in full.
+spec fn is_unbroken(reports: [Report], next_number: Int) -> Bool {
+  last = reports.last() else return false
+  last.number + 1 == next_number
+    and last.edits is not none
+    and (last.kind is :snapshot(_) or is_unbroken(reports[..reports.size - 1], last.number))
+}
+
+spec fn after_edits(before: Text?, edits: [Edit], setting: Setting) -> Text? {
+  last = edits.last() else return before
+  if last.setting == setting {
+    last.value
+  } else {
+    after_edits(before, edits[..edits.size - 1], setting)
+  }
+}
+
+spec fn after_report(before: Text?, report: Report, setting: Setting) -> Text? {
+  edits = report.edits else return before
+  after_edits(if report.kind is :snapshot(_) { none } else { before }, edits, setting)
+}
+
+spec fn replayed(reports: [Report], setting: Setting) -> Text? {
+  last = reports.last() else return none
+  after_report(replayed(reports[..reports.size - 1], setting), last, setting)
+}
+
+// **Nothing false is certain.** Whichever of a host's reports are lost, wholly or in part, a view
+// that's certain has the value that the host's own full log gives.
+pub proof fn certain_is_true(
+  sent: [Report],
+  received: [Report],
+  next_number: Int,
+  setting: Setting,
+) {
+  require every report in received {
+    report.number <= sent.size and (report.edits is none or report == sent[report.number - 1])
+  }
+
+  require is_unbroken(received, next_number)
+
+  claim 1 <= next_number <= sent.size + 1
+  claim replayed(received, setting) == replayed(sent[..next_number - 1], setting)
+
+  if received.last() is some(last) and last.kind is :change {
+    certain_is_true(sent, received[..received.size - 1], last.number, setting)
+  }
+}

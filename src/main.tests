@@ -65,6 +65,12 @@ test "nothing is answered without a token" {
   })
 }
 
+test "a mistyped question doesn't end the session" {
+  with_server(() => {
+    expect ask("hots\nsettings web1\nhosts") == "error bad-question\nerror unknown-host\nok 0"
+  })
+}
+
 test "a shutdown doesn't wait for an idle administrator" {
   with_server(() => {
     expect write_bytes("admin", "auth {token}\n", 1s).bytes() == "ok 0\n"
@@ -84,7 +90,7 @@ test "a report is acknowledged or refused" {
     expect send("web1", 4, 999_999, "change", "a=2") == "refused web1 4 in-future highest 4"
     expect send("web1", 4, 6, "change", "a={"x".repeat(9_000)}")
       == "refused web1 4 malformed highest 4"
-    expect ask("hosts") == "ok 1\nweb1"
+    expect ask("hosts") == "ok 1\nweb1 - uncertain no-snapshot missing 1-4"
   })
 }
 
@@ -138,8 +144,20 @@ test "whatever fails, a report that was acknowledged is kept" {
     replies = simulate(() => tasks.map_index(2, i => send_datagram("socket-{i}", bytes)))
     power_loss()
     start([])
-    if replies.has("saved web1 1 1") {
-      expect send("web1", 1, 0, "snapshot web", "a=2") == "refused web1 1 conflict highest 1"
-    }
+    answer = ask("settings web1")
+    was_kept = answer == "ok 2\nweb1 web certain\nset a \"1\""
+    expect was_kept or (answer == "error unknown-host" and not replies.has("saved web1 1 1"))
+  })
+}
+
+test "parts that arrive at once make one snapshot" {
+  with_server(() => {
+    replies = simulate(only: [], () => tasks.map_index(3, i => {
+      bytes = datagram_for("web1", 1, 0, "snapshot web", "last={i}", "{i + 1}/3")
+      send_datagram("socket-{i}", bytes)
+    }))
+
+    expect replies == ["saved web1 1 1", "saved web1 1 2", "saved web1 1 3"]
+    expect ask("settings web1") == "ok 2\nweb1 web certain\nset last \"2\""
   })
 }

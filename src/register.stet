@@ -1,7 +1,8 @@
 // The saved data: every part of every report, as it arrived.
 import server/saved_state
 import server/store
-import ./report { Edit, Header, Name, Number, Part, PartNumber }
+import ./report { Edit, Header, Name, Number, Part, PartNumber, Report }
+import ./view { View }
 
 const max_hosts = 100_000
 const max_clock_lead = 5m
@@ -12,9 +13,19 @@ data Host { highest: Number }
 data Entry { header: Header, parts_held: PartNumber }
 data Edits { edits: List<Edit> }
 
+fn Entry.is_whole(self) -> Bool { @parts_held == @header.part_count }
+
+data EntryIndexes { time: store.Index<(Name, Moment, Number)> }
+
+EntryIndexes is store.Indexes<(Name, Number), Entry> {
+  fn add_keys(edit self, id: (Name, Number), entry: Entry) {
+    @time.add((id.0, entry.header.time, id.1))
+  }
+}
+
 pub type Register {
   hosts: store.Table<Name, Host> = store.Table(max_rows: max_hosts),
-  entries: store.Table<(Name, Number), Entry, store.OnDisk> = store.Table(),
+  entries: store.Table<(Name, Number), Entry, store.OnDisk, EntryIndexes> = store.Table(),
   parts: store.Table<(Name, Number, PartNumber), Edits, store.OnDisk> = store.Table(),
 }
 
@@ -101,3 +112,58 @@ fn Register.check_time(self, host: Name, number: Number, time: Moment, now: Mome
 // ## Reading
 
 pub fn Register.host_names(self) -> List<Name> { @hosts.all().keys() }
+
+pub fn Register.has_host(self, host: Name) -> Bool { @hosts.has(host) }
+
+// What's known of a host at a time, which includes any reports that are dated exactly then.
+pub fn Register.view_at(self, host: Name, time: Moment) -> View {
+  @rebuild(host, time, with_settings: true)
+}
+
+// The same with no settings, which is much quicker.
+pub fn Register.outline_at(self, host: Name, time: Moment) -> View {
+  @rebuild(host, time, with_settings: false)
+}
+
+fn Register.rebuild(self, host: Name, time: Moment, with_settings: Bool) -> View {
+  last = @last_number_at(host, time) else return View.new()
+  var reports = List<Report>()
+  for row in @entries.all().under(host).through((host, last)).reversed() {
+    (_, number) = row.key()
+    entry = row.value()
+    edits: List<Edit>? = if not entry.is_whole() {
+      none
+    } else if with_settings {
+      @edits_of(host, number)
+    } else {
+      []
+    }
+
+    reports.push(Report { number, time: entry.header.time, kind: entry.header.kind, edits })
+    if entry.is_whole() and entry.header.kind is :snapshot(_) { break }
+  }
+
+  reports.reverse()
+  view.rebuild(reports, @next_number_after(host, last))
+}
+
+fn Register.last_number_at(self, host: Name, time: Moment) -> Number? {
+  ids = @entries.all_by(it => it.time).under(host).through((host, time)).reversed().limit(1).keys()
+  (_, number) = try ids.first()
+  number
+}
+
+// The number of the next report that has arrived, or else the first that the host hasn't used.
+fn Register.next_number_after(self, host: Name, number: Number) -> Int {
+  ids = @entries.all().under(host).after((host, number)).limit(1).keys()
+  if ids.first() is some((_, next)) { return next }
+  known = @hosts.get(host) else panic("a host is saved with its first report")
+  known.highest + 1
+}
+
+fn Register.edits_of(self, host: Name, number: Number) -> List<Edit> {
+  var edits = List<Edit>()
+  for row in @parts.all().under((host, number)) { edits.append(row.value().edits) }
+
+  edits
+}

@@ -1,8 +1,12 @@
 // Handles one administrator's connection: a token, and then a question on each line.
+import error
 import net
 import server/auth_throttle
 import server/config
 import server/listener
+import server/store
+import ./answers { Unanswerable }
+import ./question
 import ./register { database }
 
 const max_line_size = 1_024
@@ -18,8 +22,7 @@ pub fn handle_connection(edit connection: listener.Connection, tokens: config.To
   loop {
     connection.mark_idle()  // A shutdown doesn't wait for a connection that is between questions.
     line = connection.read_line(max_line_size)
-    if line != "hosts" { return connection.send("error bad-question\n") }
-    send_answer(edit connection, database.state().host_names().map(name => "{name}"))
+    connection.send(reply_to(line))
   }
 }
 
@@ -41,10 +44,23 @@ fn sign_in(edit connection: listener.Connection, tokens: config.Tokens) -> Bool 
   outcome is :valid(_)
 }
 
-fn send_answer(edit connection: listener.Connection, lines: [Text]) {
+// The whole answer comes from one version of the register, even if reports arrive meanwhile.
+fn reply_to(line: [u8]) -> Text {
+  asked = question.parse(line) else return "error bad-question\n"
+  lines = store.read_state(database.state(), register => answers.answer(register, asked)) catch e {
+    match e {
+      Unanswerable(why) => return "error {why.word}\n"
+      error.Error(failure) => {
+        Log.line("can't read the register: {failure}")
+        return "error try-later\n"
+      }
+    }
+  }
+
   var reply = "ok {lines.size}\n"
-  for line in lines { reply.add("{line}\n") }
-  connection.send(reply)
+  for each_line in lines { reply.add("{each_line}\n") }
+
+  reply
 }
 
 pub fn send_goodbye(socket: net.Conn, reason: listener.EndReason) {

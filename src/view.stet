@@ -21,7 +21,13 @@ pub fn View.is_certain(self) -> Bool { @role is not none and @gaps.is_empty() }
 pub fn View.skip_to(edit self, number: Int) {
   require number >= @next_number
 
-  if number > @next_number { @gaps.push(Gap { first: @next_number, last: number - 1 }) }
+  if number == @next_number { return }
+  if edit @gaps.last() is some(gap) and gap.last == @next_number - 1 {
+    gap.last = number - 1
+  } else {
+    @gaps.push(Gap { first: @next_number, last: number - 1 })
+  }
+
   @next_number = number
 }
 

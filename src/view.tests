@@ -31,3 +31,7 @@ test "a gap begins right after the report before it" {
   view = rebuild([snapshot(1, "a=1")], 3)
   expect not view.is_certain() and view.gaps == [Gap { first: 2, last: 2 }]
 }
+
+test "missing reports in a row are one gap" {
+  expect rebuild([snapshot(1, ""), partial(change(3, ""))], 6).gaps == [Gap { first: 2, last: 5 }]
+}

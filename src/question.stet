@@ -1,0 +1,32 @@
+// Reads an administrator's question.
+must not panic
+
+import time
+import ./report { Name }
+
+// Later than any report, even one from a host whose clock is fast.
+pub const end_of_time = Moment.from_seconds(253_402_300_800)
+
+pub type Topic = hosts | settings(host: Name)
+pub data Question { topic: Topic, time: Moment }
+
+pub fn parse(line: [u8]) -> Question? {
+  words = (try line.utf8()).words().list()
+  if words[..] is [.., "at", when] and time.parse(when) is some(moment) {
+    return Question { topic: try parse_topic(words[..words.size - 2]), time: moment }
+  }
+
+  Question { topic: try parse_topic(words), time: end_of_time }
+}
+
+fn parse_topic(words: [Str]) -> Topic? {
+  match words {
+    ["hosts"] => :hosts
+    ["settings", host] => :settings(try Name.of(host))
+    else => none
+  }
+}
+
+expect parse("settings at") == Question { topic: :settings("at"), time: end_of_time }
+expect parse("hosts at 1970-01-01T00:00:00Z") == Question { topic: :hosts, time: Moment.epoch() }
+expect parse(each("", "hosts at", "hosts at noon", "settings", "settings Web1")) is none

@@ -1,0 +1,56 @@
+// How things are written in answers.
+import json
+import ./report { Name }
+import ./view { View }
+
+// A value is a JSON string, and the lack of one is `absent`. Values come from hosts, so whatever
+// could control the administrator's terminal is escaped.
+pub fn value(text: Text?) -> Text {
+  var shown = ""
+  for c in json.quote(text else return "absent").chars {
+    if c.is_unsafe_to_print() { shown.add(escaped(Int(c))) } else { shown.push_char(c) }
+  }
+
+  shown
+}
+
+// Past four digits, JSON needs a surrogate pair.
+fn escaped(code: Int) -> Text {
+  if code <= 0xffff { return "\\u{code.hex(4)}" }
+  offset = code - 0x1_0000
+  "\\u{(0xd800 + offset / 0x400).hex(4)}\\u{(0xdc00 + offset % 0x400).hex(4)}"
+}
+
+// Such as "web1 web certain", or "web1 web uncertain missing 4,7-9".
+pub fn status(host: Name, view: View) -> Text {
+  var line = "{host} {view.role else "-"} {if view.is_certain() { "certain" } else { "uncertain" }}"
+  if view.role is none { line.add(" no-snapshot") }
+  if not view.gaps.is_empty() {
+    runs = view.gaps.map(gap => if gap.first == gap.last {
+      "{gap.first}"
+    } else {
+      "{gap.first}-{gap.last}"
+    })
+
+    line.add(" missing {runs.join(",")}")
+  }
+
+  line
+}
+
+expect value(none) == "absent"
+expect value("absent") == `"absent"`
+expect value("é\u{1b}[2J\u{9b}\u{202e}") == `"é\u001b[2J\u009b\u202e"`
+
+test "a value reads back as JSON, and is safe to print" (text: Text) {
+  expect json.unquote(value(text)) == text
+  expect not value(text).chars.any(c => c.is_unsafe_to_print())
+}
+
+test "every character that's escaped reads back" {
+  for code in 0..0x11_0000 {
+    if Char.of(u32(code)) is some(c) and c.is_unsafe_to_print() {
+      expect value("{c}").is_ascii() and json.unquote(value("{c}")) == "{c}"
+    }
+  }
+}

@@ -2,16 +2,20 @@
 import ./question { Question }
 import ./register { Register }
 import ./report { Name }
+import ./survey { Survey }
 import ./wording
 
 pub table Unanswerable | word: Str {
   unknown_host         | "unknown-host"
+  unknown_role         | "unknown-role"
 }
 
 pub fn answer(register: Register, asked: Question) -> List<Text> {
   match asked.topic {
     :hosts => hosts(register, asked.time)
     :settings(host) => settings(register, host, asked.time)
+    :normal(role) => normal(survey_of(register, role, asked.time))
+    :drift(role) => drift(register, survey_of(register, role, asked.time))
   }
 }
 
@@ -25,6 +29,38 @@ fn settings(register: Register, host: Name, time: Moment) -> List<Text> {
   var lines: List<Text> = [wording.status(host, view)]
   for setting in view.settings.keys().sorted() {
     lines.push("set {setting} {wording.value(view.settings.get(setting))}")
+  }
+
+  lines
+}
+
+fn survey_of(register: Register, role: Name, time: Moment) -> Survey {
+  if register.hosts_ever_in(role).is_empty() { fail Unanswerable.unknown_role }
+  Survey(register, role, time)
+}
+
+fn normal(survey: Survey) -> List<Text> {
+  var lines: List<Text> = [wording.turnout(survey)]
+  for setting in survey.norms.verdicts.keys().sorted() {
+    lines.push(wording.verdict(survey, setting))
+  }
+
+  lines
+}
+
+fn drift(register: Register, survey: Survey) -> List<Text> {
+  var lines: List<Text> = [wording.turnout(survey)]
+  for host, outline in survey.members {
+    if not outline.is_certain() { lines.push("abstains {wording.status(host, outline)}") }
+  }
+
+  for setting in survey.norms.verdicts.keys().sorted() {
+    if survey.norms.verdict(setting) is :split { lines.push(wording.verdict(survey, setting)) }
+  }
+
+  for group in survey.groups(register) {
+    lines.push("group {group.hosts.join(" ")}")
+    for found in group.deviations { lines.push("  {wording.deviation(survey, found)}") }
   }
 
   lines

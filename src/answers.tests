@@ -57,3 +57,66 @@ test "a change that was refused is a missing change" {
   expect register.receive("a", 2, refused, minute(1000)) is :refused(_, _)
   expect ask(register, "hosts") == ["a web uncertain missing 2"]
 }
+
+// ## Roles
+
+// The hosts are a, b, c and so on, and each has a snapshot in the role web at minute 10.
+fn fleet(snapshots: [Str]) -> Register {
+  var register = Register.new()
+  for index, edits in snapshots {
+    add(edit register, Name("abcdefgh"[index..index + 1]), 1, 10, :snapshot("web"), edits)
+  }
+
+  register
+}
+
+test "normal lists what prevails or is split, and leaves out what's normally absent" {
+  register = fleet(["z=1 x=1 y=1", "z=1 x=1 y=2 stray=1", "z=2 x=1", "z=2 x=2", "z=3 x=1 y=2"])
+  expect ask(register, "normal web") == [
+    "role web voters 5 uncertain 0",
+    `normal x "1" votes 4/5`,
+    `split y "2" absent votes 2/5`,
+    `split z "1" "2" votes 2/5`,
+  ]
+  expect ask(register, "normal web", 9) == ["role web voters 0 uncertain 0"]
+  expect ask(register, "normal we") fails :unknown_role
+}
+
+test "hosts that deviate in the same way are grouped, with the largest group first" {
+  register = fleet(["x=2 y=1", "x=2", "x=1", "x=2", "x=1", "x=1", "x=1", ""])
+  expect ask(register, "drift web") == [
+    "role web voters 8 uncertain 0",
+    "group b d",
+    `  differs x "2" votes 3/8 normal "1" votes 4/8`,
+    "group a",
+    `  differs x "2" votes 3/8 normal "1" votes 4/8`,
+    `  differs y "1" votes 1/8 normal absent votes 7/8`,
+    "group h",
+    `  differs x absent votes 1/8 normal "1" votes 4/8`,
+  ]
+}
+
+test "a host's vote is withdrawn while it's uncertain, which can leave a split" {
+  var register = fleet(["x=1", "x=1", "x=2"])
+  before = ask(register, "drift web")
+  expect before.has("group c")
+
+  add(edit register, "a", 3, 30, :change, "")
+  expect ask(register, "drift web") == [
+    "role web voters 2 uncertain 1",
+    "abstains a web uncertain missing 2",
+    `split x "1" "2" votes 1/2`,
+  ]
+
+  add(edit register, "a", each(2, 4), 30, :snapshot("web"), "x=1")
+  expect ask(register, "drift web") == before
+}
+
+test "a host votes only in the role that it had at the time" {
+  var register = fleet(["x=1", "x=1", "x=2"])
+  add(edit register, "c", 2, 20, :snapshot("web2"), "x=2")
+  expect ask(register, "drift web", 19).has("group c")
+  expect ask(register, "drift web", 20) == ["role web voters 2 uncertain 0"]
+  expect ask(register, "drift web2", 19) == ["role web2 voters 0 uncertain 0"]
+  expect ask(register, "drift web2", 20) == ["role web2 voters 1 uncertain 0"]
+}

@@ -7,7 +7,7 @@ import ./report { Name }
 // Later than any report, even one from a host whose clock is fast.
 pub const end_of_time = Moment.from_seconds(253_402_300_800)
 
-pub type Topic = hosts | settings(host: Name)
+pub type Topic = hosts | settings(host: Name) | normal(role: Name) | drift(role: Name)
 pub data Question { topic: Topic, time: Moment }
 
 pub fn parse(line: [u8]) -> Question? {
@@ -23,6 +23,8 @@ fn parse_topic(words: [Str]) -> Topic? {
   match words {
     ["hosts"] => :hosts
     ["settings", host] => :settings(try Name.of(host))
+    ["normal", role] => :normal(try Name.of(role))
+    ["drift", role] => :drift(try Name.of(role))
     else => none
   }
 }

@@ -13,6 +13,9 @@ data Host { highest: Number }
 data Entry { header: Header, parts_held: PartNumber }
 data Edits { edits: List<Edit> }
 
+// Says that a host has sent a snapshot in a role, at any time. Its key is the role and the host.
+data Membership {}
+
 fn Entry.is_whole(self) -> Bool { @parts_held == @header.part_count }
 
 data EntryIndexes { time: store.Index<(Name, Moment, Number)> }
@@ -27,6 +30,7 @@ pub type Register {
   hosts: store.Table<Name, Host> = store.Table(max_rows: max_hosts),
   entries: store.Table<(Name, Number), Entry, store.OnDisk, EntryIndexes> = store.Table(),
   parts: store.Table<(Name, Number, PartNumber), Edits, store.OnDisk> = store.Table(),
+  memberships: store.Table<(Name, Name), Membership, store.OnDisk> = store.Table(),
 }
 
 pub Register is store.Tables
@@ -90,6 +94,7 @@ fn Register.save_part(edit self, host: Name, number: Number, part: Part, now: Mo
     parts_held = entry.parts_held
   } else {
     @check_time(host, number, part.header.time, now)
+    if part.header.kind is :snapshot(role) { @memberships.put((role, host), Membership {}) }
   }
 
   @parts.insert((host, number, part.position), Edits { edits: part.edits })
@@ -114,6 +119,10 @@ fn Register.check_time(self, host: Name, number: Number, time: Moment, now: Mome
 pub fn Register.host_names(self) -> List<Name> { @hosts.all().keys() }
 
 pub fn Register.has_host(self, host: Name) -> Bool { @hosts.has(host) }
+
+pub fn Register.hosts_ever_in(self, role: Name) -> List<Name> {
+  @memberships.all().under(role).keys().map(((_, host)) => host)
+}
 
 // What's known of a host at a time, which includes any reports that are dated exactly then.
 pub fn Register.view_at(self, host: Name, time: Moment) -> View {

@@ -10,6 +10,12 @@ pub data Tally { counts: Map<Text?, Int> = Map() }
 
 pub fn Tally.votes_for(self, value: Text?) -> Int { @counts.get(value) else 0 }
 
+// The values that have the most votes.
+pub fn Tally.leaders(self) -> List<Text?> {
+  most = @counts.values().max()
+  @counts.keys().filter(value => @votes_for(value) == most)
+}
+
 pub type Verdict = prevails(Text?) | split
 
 pub fn Tally.verdict(self) -> Verdict {

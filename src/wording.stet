@@ -1,6 +1,7 @@
 // How things are written in answers.
 import json
-import ./report { Name }
+import ./report { Name, Setting }
+import ./survey { Deviation, Survey }
 import ./view { View }
 
 // A value is a JSON string, and the lack of one is `absent`. Values come from hosts, so whatever
@@ -36,6 +37,35 @@ pub fn status(host: Name, view: View) -> Text {
   }
 
   line
+}
+
+pub fn turnout(survey: Survey) -> Text {
+  voters = survey.poll.voters
+  "role {survey.role} voters {voters} uncertain {survey.members.size - voters}"
+}
+
+// Such as `normal port "22" votes 4/5`, or `split port "22" "2222" votes 2/5` with the tied values
+// and the votes for each.
+pub fn verdict(survey: Survey, setting: Setting) -> Text {
+  if survey.norms.verdict(setting) is :prevails(normal) {
+    return "normal {setting} {value(normal)} {votes(survey, setting, normal)}"
+  }
+
+  tied = survey.poll.tally(setting).leaders()
+  shown = tied.map(it => value(it)).sorted().join(" ")
+  "split {setting} {shown} {votes(survey, setting, tied[0])}"
+}
+
+// Such as `differs port "2222" votes 1/5 normal "22" votes 4/5`.
+pub fn deviation(survey: Survey, found: Deviation) -> Text {
+  setting = found.setting
+  :prevails(normal) = survey.norms.verdict(setting) else panic("a split has no outliers")
+  own = "{value(found.value)} {votes(survey, setting, found.value)}"
+  "differs {setting} {own} normal {value(normal)} {votes(survey, setting, normal)}"
+}
+
+fn votes(survey: Survey, setting: Setting, text: Text?) -> Text {
+  "votes {survey.poll.votes_for(setting, text)}/{survey.poll.voters}"
 }
 
 expect value(none) == "absent"

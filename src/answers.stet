@@ -1,8 +1,9 @@
 // Answers an administrator's questions, as lines of text. README.md describes each.
 import ./question { Question }
 import ./register { Register }
-import ./report { Name }
+import ./report { Name, Setting }
 import ./survey { Survey }
+import ./timeline
 import ./wording
 
 pub table Unanswerable | word: Str {
@@ -14,6 +15,7 @@ pub fn answer(register: Register, asked: Question) -> List<Text> {
   match asked.topic {
     :hosts => hosts(register, asked.time)
     :settings(host) => settings(register, host, asked.time)
+    :history(host, setting) => history(register, host, setting, asked.time)
     :normal(role) => normal(survey_of(register, role, asked.time))
     :drift(role) => drift(register, survey_of(register, role, asked.time))
   }
@@ -32,6 +34,12 @@ fn settings(register: Register, host: Name, time: Moment) -> List<Text> {
   }
 
   lines
+}
+
+fn history(register: Register, host: Name, setting: Setting, time: Moment) -> List<Text> {
+  if not register.has_host(host) { fail Unanswerable.unknown_host }
+  phases = timeline.phases(register, host, Set.of([setting]), time)
+  phases.map(phase => wording.phase(phase, setting))
 }
 
 fn survey_of(register: Register, role: Name, time: Moment) -> Survey {

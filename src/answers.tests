@@ -58,6 +58,27 @@ test "a change that was refused is a missing change" {
   expect ask(register, "hosts") == ["a web uncertain missing 2"]
 }
 
+test "a setting's history has its changes and the host's gaps, and nothing else" {
+  var register = Register.new()
+  add(edit register, "a", 1, 10, :snapshot("web"), "x=1")
+  add(edit register, "a", 2, 11, :change, "y=1")
+  add(edit register, "a", 3, 12, :change, "x=9")
+  add(edit register, "a", 4, 12, :change, "x=2")
+  add(edit register, "a", 5, 13, :snapshot("web"), "x=2")
+  add(edit register, "a", 7, 20, :change, "x=3")
+  add(edit register, "a", 8, 30, :snapshot("db"), "")
+  all = ask(register, "history a x")
+  expect all == [
+    `2027-01-01T00:10:00Z web "1"`,
+    `2027-01-01T00:12:00Z web "2"`,
+    "2027-01-01T00:13:00Z web uncertain",
+    "2027-01-01T00:30:00Z db absent",
+  ]
+  expect ask(register, "history a x", 13) == all[..3]
+  expect ask(register, "history a x", 9).is_empty()
+  expect ask(register, "history b x") fails :unknown_host
+}
+
 // ## Roles
 
 // The hosts are a, b, c and so on, and each has a snapshot in the role web at minute 10.

@@ -2,12 +2,18 @@
 must not panic
 
 import time
-import ./report { Name }
+import ./report { Name, Setting }
 
 // Later than any report, even one from a host whose clock is fast.
 pub const end_of_time = Moment.from_seconds(253_402_300_800)
 
-pub type Topic = hosts | settings(host: Name) | normal(role: Name) | drift(role: Name)
+pub type Topic =
+  | hosts
+  | settings(host: Name)
+  | history(host: Name, setting: Setting)
+  | normal(role: Name)
+  | drift(role: Name)
+
 pub data Question { topic: Topic, time: Moment }
 
 pub fn parse(line: [u8]) -> Question? {
@@ -23,6 +29,7 @@ fn parse_topic(words: [Str]) -> Topic? {
   match words {
     ["hosts"] => :hosts
     ["settings", host] => :settings(try Name.of(host))
+    ["history", host, setting] => :history(try Name.of(host), try Setting.of(setting))
     ["normal", role] => :normal(try Name.of(role))
     ["drift", role] => :drift(try Name.of(role))
     else => none

@@ -156,6 +156,20 @@ fn Register.rebuild(self, host: Name, time: Moment, with_settings: Bool) -> View
   view.rebuild(reports, @next_number_after(host, last))
 }
 
+// Visits a host's reports that are dated up to `time`, in order. Returns the first number that's
+// known to be later.
+pub fn Register.scan_reports(self, host: Name, time: Moment, visit: fn(Report)) -> Int {
+  last = @last_number_at(host, time) else return 1
+  for row in @entries.all().under(host).through((host, last)) {
+    (_, number) = row.key()
+    entry = row.value()
+    edits: List<Edit>? = if entry.is_whole() { @edits_of(host, number) } else { none }
+    visit(Report { number, time: entry.header.time, kind: entry.header.kind, edits })
+  }
+
+  @next_number_after(host, last)
+}
+
 fn Register.last_number_at(self, host: Name, time: Moment) -> Number? {
   ids = @entries.all_by(it => it.time).under(host).through((host, time)).reversed().limit(1).keys()
   (_, number) = try ids.first()

@@ -1,7 +1,9 @@
 // How things are written in answers.
 import json
+import time
 import ./report { Name, Setting }
 import ./survey { Deviation, Survey }
+import ./timeline { Phase }
 import ./view { View }
 
 // A value is a JSON string, and the lack of one is `absent`. Values come from hosts, so whatever
@@ -22,6 +24,9 @@ fn escaped(code: Int) -> Text {
   "\\u{(0xd800 + offset / 0x400).hex(4)}\\u{(0xdc00 + offset % 0x400).hex(4)}"
 }
 
+// RFC 3339 in UTC, with a fraction only if there is one.
+pub fn moment(when: Moment) -> Text { time.format(when).replace(".000Z", "Z") }
+
 // Such as "web1 web certain", or "web1 web uncertain missing 4,7-9".
 pub fn status(host: Name, view: View) -> Text {
   var line = "{host} {view.role else "-"} {if view.is_certain() { "certain" } else { "uncertain" }}"
@@ -37,6 +42,17 @@ pub fn status(host: Name, view: View) -> Text {
   }
 
   line
+}
+
+// Such as `2027-01-06T10:00:00Z web "22"`.
+pub fn phase(found: Phase, setting: Setting) -> Text {
+  state = if found.view.is_certain() {
+    value(found.view.settings.get(setting))
+  } else {
+    "uncertain"
+  }
+
+  "{moment(found.since)} {found.view.role else "-"} {state}"
 }
 
 pub fn turnout(survey: Survey) -> Text {

@@ -1,4 +1,5 @@
 // Answers an administrator's questions, as lines of text. README.md describes each.
+import ./onset
 import ./question { Question }
 import ./register { Register }
 import ./report { Name, Setting }
@@ -18,6 +19,7 @@ pub fn answer(register: Register, asked: Question) -> List<Text> {
     :history(host, setting) => history(register, host, setting, asked.time)
     :normal(role) => normal(survey_of(register, role, asked.time))
     :drift(role) => drift(register, survey_of(register, role, asked.time))
+    :unusual(host) => unusual(register, host, asked.time)
   }
 }
 
@@ -69,6 +71,25 @@ fn drift(register: Register, survey: Survey) -> List<Text> {
   for group in survey.groups(register) {
     lines.push("group {group.hosts.join(" ")}")
     for found in group.deviations { lines.push("  {wording.deviation(survey, found)}") }
+  }
+
+  lines
+}
+
+fn unusual(register: Register, host: Name, time: Moment) -> List<Text> {
+  if not register.has_host(host) { fail Unanswerable.unknown_host }
+  view = register.view_at(host, time)
+  var lines: List<Text> = [wording.status(host, view)]
+  if not view.is_certain() { return lines }
+
+  role = view.role else panic("a host that's certain has a role")
+  survey = Survey(register, role, time)
+  deviations = survey.deviations(view)
+  onsets = onset.find(register, host, role, deviations.map(found => found.setting), time)
+  lines.push(wording.turnout(survey))
+  for found in deviations {
+    began = onsets.get(found.setting) else panic("the replay ends with the survey's own vote")
+    lines.push("{wording.deviation(survey, found)} {wording.beginning(began)}")
   }
 
   lines

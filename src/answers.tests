@@ -141,3 +141,64 @@ test "a host votes only in the role that it had at the time" {
   expect ask(register, "drift web2", 19) == ["role web2 voters 0 uncertain 0"]
   expect ask(register, "drift web2", 20) == ["role web2 voters 1 uncertain 0"]
 }
+
+// ## What's unusual, and since when
+
+// Returns how each line about a difference ends, without the date.
+fn onsets(register: Register, host: Str, at: Int? = none) -> List<Text> {
+  ask(register, "unusual {host}", at).filter_map(line => {
+    (_, ending) = line.cut_text(" since ")
+    (try ending).replace("2027-01-01T", "")
+  })
+}
+
+test "a host that changed differs from then on, even if it changes again" {
+  var register = fleet(["x=1 y=1", "x=1 y=1", "x=1 y=1"])
+  add(edit register, "c", 2, 20, :change, "x=2")
+  add(edit register, "c", 3, 30, :change, "x=3 y")
+  expect ask(register, "unusual c") == [
+    "c web certain",
+    "role web voters 3 uncertain 0",
+    `differs x "3" votes 1/3 normal "1" votes 2/3 since 2027-01-01T00:20:00Z host-changed`,
+    `differs y absent votes 1/3 normal "1" votes 2/3 since 2027-01-01T00:30:00Z host-changed`,
+  ]
+  expect ask(register, "unusual c", 19) == ["c web certain", "role web voters 3 uncertain 0"]
+  expect ask(register, "unusual d") fails :unknown_host
+}
+
+test "a host that missed an upgrade differs from when it was outvoted" {
+  var register = fleet(["x=1", "x=1", "x=1", "x=1"])
+  add(edit register, "a", 2, 20, :change, "x=2")
+  add(edit register, "b", 2, 30, :change, "x=2")
+  add(edit register, "c", 2, 40, :change, "x=2")
+  expect onsets(register, "a", 29) == ["00:20:00Z host-changed"]
+  expect onsets(register, each("a", "d"), 39).is_empty()
+  expect onsets(register, "d") == ["00:40:00Z vote-changed"]
+}
+
+test "a difference that was mended and came back dates from its return" {
+  var register = fleet(["x=1", "x=1", "x=2"])
+  expect onsets(register, "c") == ["00:10:00Z joined"]
+  add(edit register, "c", 2, 20, :change, "x=1")
+  add(edit register, "c", 3, 30, :snapshot("web"), "x=2")
+  expect onsets(register, "c") == ["00:30:00Z host-changed"]
+}
+
+test "a difference that began in a gap has a range of times, until the gap is filled" {
+  var register = fleet(["x=1 y=1", "x=1 y=1", "x=1 y=2"])
+  add(edit register, "c", 2, 15, :change, "")
+  add(edit register, "c", 4, 30, :change, "")
+  expect ask(register, "unusual c") == ["c web uncertain missing 3"]
+
+  add(edit register, "c", 5, 40, :snapshot("web"), "x=2 y=2")
+  expect onsets(register, "c") == ["00:40:00Z after-gap-from 00:15:00Z", "00:10:00Z joined"]
+
+  add(edit register, "c", 3, 20, :change, "x=2")
+  expect onsets(register, "c") == ["00:20:00Z host-changed", "00:10:00Z joined"]
+}
+
+test "hosts that have left the role still count for the time that they were in it" {
+  var register = fleet(["x=1", "x=1", "x=2", "x=2"])
+  add(edit register, "d", 2, 20, :snapshot("retired"), "")
+  expect onsets(register, "c") == ["00:20:00Z vote-changed"]
+}

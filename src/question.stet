@@ -13,6 +13,7 @@ pub type Topic =
   | history(host: Name, setting: Setting)
   | normal(role: Name)
   | drift(role: Name)
+  | unusual(host: Name)
 
 pub data Question { topic: Topic, time: Moment }
 
@@ -32,6 +33,7 @@ fn parse_topic(words: [Str]) -> Topic? {
     ["history", host, setting] => :history(try Name.of(host), try Setting.of(setting))
     ["normal", role] => :normal(try Name.of(role))
     ["drift", role] => :drift(try Name.of(role))
+    ["unusual", host] => :unusual(try Name.of(host))
     else => none
   }
 }

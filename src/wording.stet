@@ -1,6 +1,7 @@
 // How things are written in answers.
 import json
 import time
+import ./onset { Onset }
 import ./report { Name, Setting }
 import ./survey { Deviation, Survey }
 import ./timeline { Phase }
@@ -78,6 +79,18 @@ pub fn deviation(survey: Survey, found: Deviation) -> Text {
   :prevails(normal) = survey.norms.verdict(setting) else panic("a split has no outliers")
   own = "{value(found.value)} {votes(survey, setting, found.value)}"
   "differs {setting} {own} normal {value(normal)} {votes(survey, setting, normal)}"
+}
+
+// Such as "since 2027-01-06T10:00:00Z host-changed".
+pub fn beginning(found: Onset) -> Text {
+  cause: Text = match found.cause {
+    :host_changed => "host-changed"
+    :vote_changed => "vote-changed"
+    :joined => "joined"
+    :after_gap(since) => "after-gap-from {moment(since)}"
+  }
+
+  "since {moment(found.time)} {cause}"
 }
 
 fn votes(survey: Survey, setting: Setting, text: Text?) -> Text {

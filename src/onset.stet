@@ -1,0 +1,95 @@
+// Finds when a host became an outlier, by replaying its role's vote from the start. The host's own
+// history isn't enough, since it may have stood still while its peers moved on.
+import ./register { Register }
+import ./report { Name, Setting }
+import ./timeline
+import ./view { View }
+import ./vote { Tally }
+
+pub type Cause =
+  | host_changed
+  | vote_changed  // The host kept its value, and the vote turned against it.
+  | joined        // It was already an outlier when it was first seen in the role.
+  // It may have begun at any time while the host was uncertain.
+  | after_gap(uncertain_since: Moment)
+
+// `time` is when the host was first seen to be an outlier, since it was last seen not to be one.
+pub data Onset { time: Moment, cause: Cause }
+
+// A host's part in the role's vote on one setting.
+type Stance = outside | uncertain | votes(Text?)
+
+// One host's change of stance. `is_own` says whether that's the host that was asked about.
+data Shift { time: Moment, is_own: Bool, before: Stance, after: Stance }
+
+// Returns an onset for each of `settings` for which `host` is an outlier in `role` at `time`.
+pub fn find(
+  register: Register,
+  host: Name,
+  role: Name,
+  settings: [Setting],
+  time: Moment,
+) -> Map<Setting, Onset> {
+  var onsets = Map<Setting, Onset>()
+  if settings.is_empty() { return onsets }
+
+  watched = Set.of(settings)
+  var shifts = List.filled(settings.size, List<Shift>())
+  for member in register.hosts_ever_in(role) {
+    phases = timeline.phases(register, member, watched, time)
+    for index, setting in settings {
+      var before = Stance.outside
+      for phase in phases {
+        after = stance_of(phase.view, role, setting)
+        if after == before { continue }
+        shifts[index].push(Shift { time: phase.since, is_own: member == host, before, after })
+        before = after
+      }
+    }
+  }
+
+  for index, setting in settings {
+    shifts[index].sort_by(shift => shift.time)
+    if replay_vote(shifts[index]) is some(onset) { onsets.put(setting, onset) }
+  }
+
+  onsets
+}
+
+// A host that's uncertain in another role may have moved to this one, in a snapshot that's missing.
+fn stance_of(view: View, role: Name, setting: Setting) -> Stance {
+  if view.role is none { return :outside }
+  if not view.is_certain() { return :uncertain }
+  if view.role == role { :votes(view.settings.get(setting)) } else { :outside }
+}
+
+// `shifts` is in order of time. Returns none unless the host was an outlier when it was last
+// certain.
+fn replay_vote(shifts: [Shift]) -> Onset? {
+  var tally = Tally {}, own = Stance.outside, own_since = Moment.epoch(), onset: Onset? = none
+  for together in shifts.chunks_by(shift => shift.time) {
+    time = together[0].time
+    var cause = Cause.vote_changed
+    for shift in together {
+      if shift.before is :votes(value) { tally.withdraw(value) }
+      if shift.after is :votes(value) { tally.cast(value) }
+      if not shift.is_own { continue }
+      cause = match shift.before {
+        :outside => :joined
+        :uncertain => :after_gap(own_since)
+        :votes(_) => :host_changed
+      }
+
+      own = shift.after
+      own_since = time
+    }
+
+    match own {
+      :uncertain => {}  // If it's an outlier before and after a gap, that's one difference.
+      :votes(value) if tally.verdict().is_against(value) => onset = onset else Onset { time, cause }
+      :votes(_) | :outside => onset = none
+    }
+  }
+
+  onset
+}

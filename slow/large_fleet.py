@@ -1,0 +1,26 @@
+#!/usr/bin/env python3
+"""Times a month of a large role, and the most hosts that the register holds.
+
+Run it in an empty folder, with the built server's path in PROGRAM and a free port in PORT.
+"""
+import os
+import sys
+
+sys.path.insert(0, os.path.join(os.path.dirname(os.path.abspath(__file__)), "..", "test", "lib"))
+from harness import Server, ask, day, deliver, report, try_fleet
+
+with Server() as server:
+    try_fleet(hosts=1000, packages=2000, days=30)
+
+    deliver(
+        datagram
+        for index in range(99_000)
+        for datagram in report(f"edge{index}", 1, day(0), "snapshot edge", [f"set id {max(index, 1)}\n"])
+    )
+    assert len(ask("hosts")) == 100_000
+    assert len(ask("drift edge")) == 1 + 2 * 98_998
+    assert ask("unusual edge7")[2].endswith(f"since {day(0)} joined")
+
+    with open(f"/proc/{server.process.pid}/status") as status:
+        print(*(line for line in status if line.startswith("VmHWM")), end="")
+    server.stop()

@@ -1,0 +1,124 @@
+"""Runs the built server, and plays its hosts and its administrator."""
+import datetime
+import hmac
+import os
+import socket
+import subprocess
+import time
+
+SECRET = "a secret for the whole fleet"
+TOKEN = "0123456789abcdef"
+PORT = int(os.environ["PORT"])
+ADDRESS = ("127.0.0.1", PORT)
+
+
+class Server:
+    def __enter__(self):
+        self.start()
+        return self
+
+    def __exit__(self, *_):
+        self.kill()
+
+    def start(self):
+        address = f"127.0.0.1:{PORT}"
+        self.process = subprocess.Popen(
+            [os.environ["PROGRAM"], "--reports", address, "--admin", address],
+            env={**os.environ, "FLEET_SECRET": SECRET, "ADMIN_TOKENS": f"ann:{TOKEN}"},
+            stdout=subprocess.PIPE,
+        )
+        assert self.process.stdout.readline().startswith(b"listening on"), "it didn't start"
+
+    def kill(self):
+        self.process.kill()
+        self.process.wait()
+
+    def stop(self):
+        self.process.terminate()
+        assert self.process.wait(30) == 0, "it didn't stop cleanly"
+
+
+def day(n):
+    return f"{datetime.date(2025, 1, 1) + datetime.timedelta(n)}T00:00:00Z"
+
+
+def sign(host, body):
+    key = hmac.new(SECRET.encode(), host.encode(), "sha256").hexdigest()
+    return hmac.new(key.encode(), body.encode(), "sha256").hexdigest().encode() + b"\n" + body.encode()
+
+
+def report(host, number, when, kind, parts):
+    """Yields each part's acknowledgment and its datagram. `parts` has their lines of edits."""
+    for position, lines in enumerate(parts, 1):
+        body = f"report {host} {number} {position}/{len(parts)} {when} {kind}\n{lines}"
+        yield f"saved {host} {number} {position}\n".encode(), sign(host, body)
+
+
+def deliver(datagrams, window=48):
+    """Sends each datagram until it's acknowledged, with a few in flight at once."""
+    waiting = {}
+    with socket.socket(socket.AF_INET, socket.SOCK_DGRAM) as udp:
+        udp.connect(ADDRESS)
+        udp.settimeout(0.5)
+
+        def wait_until_at_most(count):
+            deadline = time.monotonic() + 60
+            while len(waiting) > count:
+                assert time.monotonic() < deadline, "reports aren't being acknowledged"
+                try:
+                    reply = udp.recv(512)
+                    assert reply.startswith(b"saved "), reply
+                    waiting.pop(reply, None)
+                except socket.timeout:
+                    for datagram in waiting.values():
+                        udp.send(datagram)
+
+        for acknowledgment, datagram in datagrams:
+            waiting[acknowledgment] = datagram
+            udp.send(datagram)
+            wait_until_at_most(window)
+        wait_until_at_most(0)
+
+
+def ask(question):
+    began = time.monotonic()
+    with socket.create_connection(ADDRESS, timeout=300) as tcp:
+        tcp.sendall(f"auth {TOKEN}\n{question}\n".encode())
+        replies = tcp.makefile(encoding="utf-8", newline="\n")
+        assert replies.readline() == "ok 0\n"
+        head = replies.readline()
+        assert head.startswith("ok "), f"{question}: {head!r}"
+        lines = [replies.readline().rstrip("\n") for _ in range(int(head[3:]))]
+    print(f"{time.monotonic() - began:6.2f} s  {question}", flush=True)
+    return lines
+
+
+def package_parts(count, ssl):
+    lines = [f"set package/library-{i} 1.{i % 20}.3-4build1\n" for i in range(count - 1)]
+    lines.append(f"set package/openssl {ssl}\n")
+    return ["".join(lines[at:at + 150]) for at in range(0, count, 150)]
+
+
+def try_fleet(hosts, packages, days):
+    """Every host sends a snapshot and a change each day, and all but web0 upgrade on day 1."""
+    before, after = package_parts(packages, "3.0.1"), package_parts(packages, "3.0.2")
+
+    def history():
+        for today in range(days):
+            for index in range(hosts):
+                host = f"web{index}"
+                parts = after if index > 0 and today > 0 else before
+                yield from report(host, 2 * today + 1, day(today), "snapshot web", parts)
+                yield from report(host, 2 * today + 2, day(today), "change", [f"set backup {today}\n"])
+
+    began = time.monotonic()
+    deliver(history())
+    print(f"{time.monotonic() - began:6.2f} s  {hosts} hosts, {packages} packages, {days} days")
+
+    differs = f'differs package/openssl "3.0.1" votes 1/{hosts} normal "3.0.2" votes {hosts - 1}/{hosts}'
+    assert ask("drift web")[1:] == ["group web0", f"  {differs}"]
+    assert ask(f"drift web at {day(0)}") == [f"role web voters {hosts} uncertain 0"]
+    assert ask("unusual web0")[2:] == [f"{differs} since {day(1)} vote-changed"]
+    assert len(ask("normal web")) == packages + 2
+    assert len(ask("history web1 backup")) == days
+    assert sum(line.endswith(" web certain") for line in ask("hosts")) == hosts

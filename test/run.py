@@ -1,0 +1,28 @@
+#!/usr/bin/env python3
+"""Tries the built server with real sockets: a fleet, the largest report, a kill and a shutdown."""
+import os
+import sys
+
+sys.path.insert(0, os.path.join(os.path.dirname(os.path.abspath(__file__)), "lib"))
+from harness import Server, ask, day, deliver, report, sign, try_fleet
+
+
+def largest_parts():
+    """Fills 1,000 datagrams to 8,192 bytes each, with as many settings as fit."""
+    for position in range(1, 1001):
+        room = 8192 - len(sign("big", f"report big 1 {position}/1000 {day(0)} snapshot huge\n"))
+        lines = "".join(f"set {position:03x}{i:03x}\n" for i in range(720))
+        yield lines + f"set pad{position} ".ljust(room - len(lines), "x")
+
+
+with Server() as server:
+    try_fleet(hosts=50, packages=1000, days=5)
+    deliver(report("big", 1, day(0), "snapshot huge", list(largest_parts())))
+    before = ask("drift web")
+
+    server.kill()
+    server.start()
+    assert ask("drift web") == before
+    assert len(ask("settings big")) == 1 + 721_000
+    assert ask("unusual big") == ["big huge certain", "role huge voters 1 uncertain 0"]
+    server.stop()

@@ -7,6 +7,11 @@ import ./view { View }
 const max_hosts = 100_000
 const max_clock_lead = 5m
 
+// Other reports wait while a shortcut is worked out, so one that would take long to read or write
+// is skipped.
+const max_parts_for_shortcut = 2_000
+const max_shortcut_bytes = 250_000
+
 // `highest` is the highest report number that the host is known to have used.
 data Host { highest: Number }
 
@@ -17,6 +22,8 @@ data Edits { edits: List<Edit> }
 data Membership {}
 
 fn Entry.is_whole(self) -> Bool { @parts_held == @header.part_count }
+
+fn Entry.is_whole_snapshot(self) -> Bool { @is_whole() and @header.kind is :snapshot(_) }
 
 data EntryIndexes { time: store.Index<(Name, Moment, Number)> }
 
@@ -31,6 +38,10 @@ pub type Register {
   entries: store.Table<(Name, Number), Entry, store.OnDisk, EntryIndexes> = store.Table(),
   parts: store.Table<(Name, Number, PartNumber), Edits, store.OnDisk> = store.Table(),
   memberships: store.Table<(Name, Name), Membership, store.OnDisk> = store.Table(),
+
+  // A snapshot usually says little that's new. Its shortcut is the change that has the same effect,
+  // which a scan of the host's history reads in its place. Not every snapshot has one.
+  shortcuts: store.Table<(Name, Number), Edits, store.OnDisk> = store.Table(),
 }
 
 pub Register is store.Tables
@@ -98,7 +109,35 @@ fn Register.save_part(edit self, host: Name, number: Number, part: Part, now: Mo
   }
 
   @parts.insert((host, number, part.position), Edits { edits: part.edits })
-  @entries.put((host, number), Entry { header: part.header, parts_held: parts_held + 1 })
+  updated = Entry { header: part.header, parts_held: parts_held + 1 }
+  @entries.put((host, number), updated)
+  if updated.is_whole_snapshot() { @save_shortcut(host, number) }
+}
+
+// A shortcut is saved only if the host was certain just before the snapshot. No report that arrives
+// later can change that view, so the shortcut stays right.
+fn Register.save_shortcut(edit self, host: Name, number: Number) {
+  previous = Number.of(number - 1) else return
+  if not @is_near_snapshot(host, previous) { return }
+  before = view.rebuild(@reports_since_snapshot(host, previous, with_edits: true), number)
+  after = view.rebuild(@reports_since_snapshot(host, number, with_edits: true), number + 1)
+  if not before.is_certain() or before.role != after.role { return }
+
+  edits = before.edits_to(after)
+  bytes = edits.sum(it => it.setting.size + (it.value?.size else 0))
+  if bytes <= max_shortcut_bytes { @shortcuts.insert((host, number), Edits { edits }) }
+}
+
+fn Register.is_near_snapshot(self, host: Name, last: Number) -> Bool {
+  var parts = 0
+  for row in @entries.all().under(host).through((host, last)).reversed() {
+    entry = row.value()
+    parts += entry.parts_held
+    if parts > max_parts_for_shortcut { return false }
+    if entry.is_whole_snapshot() { return true }
+  }
+
+  false
 }
 
 // Keeps each host's times in the order of its numbers, so that "as of this time" always means its
@@ -126,43 +165,58 @@ pub fn Register.hosts_ever_in(self, role: Name) -> List<Name> {
 
 // What's known of a host at a time, which includes any reports that are dated exactly then.
 pub fn Register.view_at(self, host: Name, time: Moment) -> View {
-  @rebuild(host, time, with_settings: true)
+  @rebuild(host, time, with_edits: true)
 }
 
 // The same with no settings, which is much quicker.
 pub fn Register.outline_at(self, host: Name, time: Moment) -> View {
-  @rebuild(host, time, with_settings: false)
+  @rebuild(host, time, with_edits: false)
 }
 
-fn Register.rebuild(self, host: Name, time: Moment, with_settings: Bool) -> View {
+fn Register.rebuild(self, host: Name, time: Moment, with_edits: Bool) -> View {
   last = @last_number_at(host, time) else return View.new()
+  view.rebuild(@reports_since_snapshot(host, last, with_edits), @next_number_after(host, last))
+}
+
+// The reports up to number `last`, from the latest whole snapshot among them if there is one.
+fn Register.reports_since_snapshot(
+  self,
+  host: Name,
+  last: Number,
+  with_edits: Bool,
+) -> List<Report> {
   var reports = List<Report>()
   for row in @entries.all().under(host).through((host, last)).reversed() {
     (_, number) = row.key()
     entry = row.value()
     edits: List<Edit>? = if not entry.is_whole() {
       none
-    } else if with_settings {
+    } else if with_edits {
       @edits_of(host, number)
     } else {
       []
     }
 
     reports.push(Report { number, time: entry.header.time, kind: entry.header.kind, edits })
-    if entry.is_whole() and entry.header.kind is :snapshot(_) { break }
+    if entry.is_whole_snapshot() { break }
   }
 
   reports.reverse()
-  view.rebuild(reports, @next_number_after(host, last))
+  reports
 }
 
-// Visits a host's reports that are dated up to `time`, in order. Returns the first number that's
-// known to be later.
+// Visits a host's reports that are dated up to `time`, in order, with shortcuts in place of
+// snapshots. Returns the first number that's known to be later.
 pub fn Register.scan_reports(self, host: Name, time: Moment, visit: fn(Report)) -> Int {
   last = @last_number_at(host, time) else return 1
   for row in @entries.all().under(host).through((host, last)) {
     (_, number) = row.key()
     entry = row.value()
+    if entry.is_whole_snapshot() and @shortcuts.get((host, number)) is some(shortcut) {
+      visit(Report { number, time: entry.header.time, kind: :change, edits: shortcut.edits })
+      continue
+    }
+
     edits: List<Edit>? = if entry.is_whole() { @edits_of(host, number) } else { none }
     visit(Report { number, time: entry.header.time, kind: entry.header.kind, edits })
   }

@@ -1,4 +1,4 @@
-import ./helpers { minute, part_at }
+import ./helpers { edits_of, minute, part_at }
 
 fn Register.send(edit self, number: Number, part: Part?) -> Receipt {
   @receive("web1", number, part, minute(100))
@@ -48,6 +48,27 @@ test "a report that can't be read still uses its number" {
   expect register.send(7, none) == :refused(:malformed, 7)
   expect register.send(2, none) == :refused(:malformed, 7)
   expect register.host_names() == ["web1"]
+}
+
+test "a snapshot gets a shortcut only if the host was certain, and in the same role" {
+  var register = Register.new()
+  _ = register.send(1, part_at(0, :snapshot("web"), "a=1 b=1 c=1 d=1"))
+  _ = register.send(2, part_at(0, :change, "a=2"))
+  for number in [3, 5] {
+    _ = register.send(number, part_at(0, :snapshot("web"), "a=2 b=2 c=1"))
+  }
+
+  _ = register.send(6, part_at(0, :snapshot("db"), "a=2 b=2 c=1"))
+  expect register.shortcuts.all().to_list() == [(("web1", 3), Edits { edits: edits_of("d b=2") })]
+}
+
+test "a snapshot after very many changes is saved without a shortcut" {
+  var register = Register.new()
+  changes = each(max_parts_for_shortcut - 1, max_parts_for_shortcut)
+  _ = register.send(1, part_at(0, :snapshot("web"), "a=1"))
+  for number in 2..changes + 2 { _ = register.send(number, part_at(0, :change, "")) }
+  expect register.send(changes + 2, part_at(0, :snapshot("web"), "a=1")) == :saved(1)
+  expect (register.shortcuts.size() == 1) == (changes < max_parts_for_shortcut)
 }
 
 // Returns whether the rules allow this edit to a register that has one report.

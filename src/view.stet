@@ -72,6 +72,38 @@ fn apply_edits(edit settings: Map<Setting, Text>, edits: [Edit]) {
   }
 }
 
+// Returns the edits that turn these settings into those of `later`.
+pub fn View.edits_to(self, later: View) -> List<Edit> {
+  claim every setting: Setting {
+    after_edits(@settings.get(setting), result, setting) == later.settings.get(setting)
+  }
+
+  var edits = List<Edit>()
+  for name, _ in @settings {
+    invariant every setting: Setting {
+      after_edits(@settings.get(setting), edits, setting)
+        == if _rest.has(setting) or later.settings.has(setting) {
+          @settings.get(setting)
+        } else {
+          none
+        }
+    }
+
+    if not later.settings.has(name) { edits.push(Edit { setting: name, value: none }) }
+  }
+
+  for name, value in later.settings {
+    invariant every setting: Setting {
+      after_edits(@settings.get(setting), edits, setting)
+        == if _rest.has(setting) { @settings.get(setting) } else { later.settings.get(setting) }
+    }
+
+    if @settings.get(name) != value { edits.push(Edit { setting: name, value }) }
+  }
+
+  edits
+}
+
 // Returns a host's view at some time. `reports` has those that are dated up to then, in order, and
 // may leave out any before a whole snapshot. `next_number` is the first that's known to be later.
 // A missing report with a lower number may have been made by then, so it counts as a gap.

@@ -7,17 +7,18 @@ sys.path.insert(0, os.path.join(os.path.dirname(os.path.abspath(__file__)), "lib
 from harness import Server, ask, day, deliver, report, sign, try_fleet
 
 
-def largest_parts():
+def largest_parts(number):
     """Fills 1,000 datagrams to 8,192 bytes each, with as many settings as fit."""
     for position in range(1, 1001):
-        room = 8192 - len(sign("big", f"report big 1 {position}/1000 {day(0)} snapshot huge\n"))
-        lines = "".join(f"set {position:03x}{i:03x}\n" for i in range(720))
+        room = 8192 - len(sign("big", f"report big {number} {position}/1000 {day(0)} snapshot huge\n"))
+        lines = "".join(f"set {position:03x}{i + number * 300:03x}\n" for i in range(720))
         yield lines + f"set pad{position} ".ljust(room - len(lines), "x")
 
 
 with Server() as server:
     try_fleet(hosts=50, packages=1000, days=5)
-    deliver(report("big", 1, day(0), "snapshot huge", list(largest_parts())))
+    for number in (1, 2):
+        deliver(report("big", number, day(number), "snapshot huge", list(largest_parts(number))))
     before = ask("drift web")
 
     server.kill()
@@ -25,4 +26,5 @@ with Server() as server:
     assert ask("drift web") == before
     assert len(ask("settings big")) == 1 + 721_000
     assert ask("unusual big") == ["big huge certain", "role huge voters 1 uncertain 0"]
+    assert ask("history big 0013fc") == [f"{day(1)} huge absent", f'{day(2)} huge ""']
     server.stop()

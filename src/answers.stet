@@ -40,8 +40,14 @@ fn settings(register: Register, host: Name, time: Moment) -> List<Text> {
 
 fn history(register: Register, host: Name, setting: Setting, time: Moment) -> List<Text> {
   if not register.has_host(host) { fail Unanswerable.unknown_host }
-  phases = timeline.phases(register, host, Set.of([setting]), time)
-  phases.map(phase => wording.phase(phase, setting))
+  var lines = List<Text>(), previous = ""
+  timeline.follow(register, host, Set.of([setting]), time, (since, view, _) => {
+    state = wording.state(view, setting)
+    if state != previous { lines.push("{wording.moment(since)} {state}") }
+    previous = state
+  })
+
+  lines
 }
 
 fn survey_of(register: Register, role: Name, time: Moment) -> Survey {

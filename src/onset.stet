@@ -34,23 +34,24 @@ pub fn find(
   if settings.is_empty() { return onsets }
 
   watched = Set.of(settings)
-  var shifts = List.filled(settings.size, List<Shift>())
+  var shifts = Map<Setting, List<Shift>>()
   for member in register.hosts_ever_in(role) {
-    phases = timeline.phases(register, member, watched, time)
-    for index, setting in settings {
-      var before = Stance.outside
-      for phase in phases {
-        after = stance_of(phase.view, role, setting)
+    var stances = Map<Setting, Stance>()
+    timeline.follow(register, member, watched, time, (since, view, affected) => {
+      for setting in affected {
+        before = stances.get(setting) else :outside
+        after = stance_of(view, role, setting)
         if after == before { continue }
-        shifts[index].push(Shift { time: phase.since, is_own: member == host, before, after })
-        before = after
+        shift = Shift { time: since, is_own: member == host, before, after }
+        shifts.get_or_insert(setting, []).push(shift)
+        stances.put(setting, after)
       }
-    }
+    })
   }
 
-  for index, setting in settings {
-    shifts[index].sort_by(shift => shift.time)
-    if replay_vote(shifts[index]) is some(onset) { onsets.put(setting, onset) }
+  for setting, edit in_order in shifts {
+    in_order.sort_by(shift => shift.time)
+    if replay_vote(in_order) is some(onset) { onsets.put(setting, onset) }
   }
 
   onsets

@@ -4,7 +4,6 @@ import time
 import ./onset { Onset }
 import ./report { Name, Setting }
 import ./survey { Deviation, Survey }
-import ./timeline { Phase }
 import ./view { View }
 
 // A value is a JSON string, and the lack of one is `absent`. Values come from hosts, so whatever
@@ -45,15 +44,10 @@ pub fn status(host: Name, view: View) -> Text {
   line
 }
 
-// Such as `2027-01-06T10:00:00Z web "22"`.
-pub fn phase(found: Phase, setting: Setting) -> Text {
-  state = if found.view.is_certain() {
-    value(found.view.settings.get(setting))
-  } else {
-    "uncertain"
-  }
-
-  "{moment(found.since)} {found.view.role else "-"} {state}"
+// A host's role and one of its values, such as `web "22"` or `web uncertain`.
+pub fn state(view: View, setting: Setting) -> Text {
+  shown = if view.is_certain() { value(view.settings.get(setting)) } else { "uncertain" }
+  "{view.role else "-"} {shown}"
 }
 
 pub fn turnout(survey: Survey) -> Text {

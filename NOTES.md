@@ -17,3 +17,17 @@ SPEC.md leaves these open. Each says what the program does for now.
 5. The time that I'm given for when a difference began agrees with what I'm told if I ask about earlier times.
 6. A report that was acknowledged is never lost or changed.
 7. Nobody can report for a host without its key, or read the register without a token.
+
+## Other rules
+- A missing report may have been made at any time after the one before it, so the host is uncertain from that earlier report's time. A newer snapshot makes it certain from the snapshot's time on, and leaves the gap uncertain.
+- A missing snapshot is a gap too, since it may have shown something that no change did.
+- A signed report that's refused still uses up its number, so it leaves a gap until it's sent again correctly. But after a `conflict`, what was saved first stands.
+- The loss of a host's latest reports can't be seen until another arrives. A change with no edits serves to show that nothing was lost.
+- An uncertain host's `settings` are a best guess from the whole reports that did arrive. `unusual` gives only its status.
+- Reports with the same time take effect together, and a question about that time includes them. With no `at`, a question covers every report, even from a clock that's a little fast.
+- If a report names a setting twice, the later part or line wins.
+- A difference lasts as long as the host is an outlier on that setting, even if its value changes or it's uncertain for a while. It ends when the vote is split or goes the host's way, even if that's because other hosts were uncertain.
+- A late report can change the answers about the past.
+- `normal` leaves out the settings that are normally absent.
+- Replies to datagrams aren't signed.
+- A bad token or a line of over 1,024 bytes closes an administrator's connection, as do ten idle minutes. A mistyped question doesn't.

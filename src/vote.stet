@@ -80,7 +80,12 @@ pub type Poll { pub readonly voters: Size = 0, holders: Map<Setting, Holders> = 
 // The voters who have a setting, in all and by value.
 data Holders { total: Size = 0, counts: Map<Text, Int> = Map() }
 
-pub fn Poll.new() -> Poll { Poll {} }
+pub fn Poll.new() -> Poll {
+  claim result.voters == 0
+  claim every setting: Setting, value: Text? { result.votes_for(setting, value) == 0 }
+
+  Poll {}
+}
 
 pub fn Poll.votes_for(self, setting: Setting, value: Text?) -> Int {
   holders = @holders.get(setting) else return if value is none { @voters } else { 0 }

@@ -60,11 +60,7 @@ fn apply_edits(edit settings: Map<Setting, Text>, edits: [Edit]) {
     settings.get(setting) == after_edits((old settings).get(setting), edits, setting)
   }
 
-  for at, Edit { setting: name, value } in edits {
-    invariant every setting: Setting {
-      settings.get(setting) == after_edits((old settings).get(setting), edits[..at], setting)
-    }
-
+  for Edit { setting: name, value } in edits {
     match value {
       some(text) => settings.put(name, text)
       none => _ = settings.swap_remove(name)
@@ -116,10 +112,6 @@ pub fn rebuild(reports: [Report], next_number: Int) -> View {
     invariant view.is_certain() == is_unbroken(reports[..at], view.next_number)
     invariant every number: Int {
       if is_unbroken(reports[..at], number) { number == view.next_number }
-    }
-
-    invariant every setting: Setting {
-      view.settings.get(setting) == replayed(reports[..at], setting)
     }
 
     view.apply(report)

@@ -71,6 +71,14 @@ test "a mistyped question doesn't end the session" {
   })
 }
 
+test "the longest question is answered, and an overlong line ends the session" {
+  with_server(() => {
+    longest = "history {"h".repeat(253)} {"s".repeat(512)} at 2027-01-01T00:00:00.000000+01:00"
+    expect ask(longest) == "error unknown-host"
+    expect ask("{"x".repeat(1_025)}\nhosts") == "error bad-question"
+  })
+}
+
 test "a shutdown doesn't wait for an idle administrator" {
   with_server(() => {
     expect write_bytes("admin", "auth {token}\n", 1s).bytes() == "ok 0\n"

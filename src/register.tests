@@ -50,6 +50,17 @@ test "a report that can't be read still uses its number" {
   expect register.host_names() == ["web1"]
 }
 
+test "a full register turns away new hosts, but not those that it knows" {
+  set_time_limit(120s)
+  var register = Register.new()
+  for n in 1..max_hosts { register.hosts.put(Name("edge{n}"), Host { highest: 1 }) }
+  for number in [1, 2] {
+    expect register.send(number, part_at(0, :change, "")) == :saved(1)
+  }
+
+  expect register.receive("web2", 1, part_at(0, :change, ""), minute(100)) == :too_many_hosts
+}
+
 test "a snapshot gets a shortcut only if the host was certain, and in the same role" {
   var register = Register.new()
   _ = register.send(1, part_at(0, :snapshot("web"), "a=1 b=1 c=1 d=1"))

@@ -58,6 +58,15 @@ test "a change that was refused is a missing change" {
   expect ask(register, "hosts") == ["a web uncertain missing 2"]
 }
 
+test "missing reports are listed even if none has been saved by then" {
+  var register = Register.new()
+  expect register.receive("a", 2, none, minute(1000)) is :refused(_, _)
+  expect ask(register, "hosts") == ["a - uncertain no-snapshot missing 1-2"]
+
+  add(edit register, "a", 2, 10, :snapshot("web"), "x=1")
+  expect ask(register, "hosts", 9) == ["a - uncertain no-snapshot missing 1"]
+}
+
 test "a setting's history has its changes and the host's gaps, and nothing else" {
   var register = Register.new()
   add(edit register, "a", 1, 10, :snapshot("web"), "x=1")

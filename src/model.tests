@@ -1,5 +1,5 @@
 // Compares the register's answers with a slow, plain model. The model knows what each host really
-// had after each report, and which reports got through. It calls none of the code that it checks.
+// had after each report, and which datagrams got through. It calls none of the code that it checks.
 import random
 import ./answers
 import ./helpers { minute, part_at }
@@ -8,6 +8,7 @@ import ./register { Register }
 import ./report { Kind, Name, Number, Part }
 
 const hosts: List<Text> = ["a", "b", "c", "d", "e"]
+const roles: List<Text> = ["web", "db"]
 const setting_names: List<Text> = ["x", "y"]
 const last_minute = 8
 
@@ -17,126 +18,237 @@ data Event {
   role: Text,
   values: List<Text>,
   is_snapshot: Bool,
-  parts_arrived: Int,  // Every report has two parts, one for each setting.
+  is_changed: List<Bool>,
+  is_saved: List<Bool> = [false, false],  // Every report has two parts, one for each setting.
 }
 
-data Fleet { logs: List<List<Event>> }
-data Delivery { host: Name, number: Number, part: Part }
+fn Event.has_arrived(self) -> Bool { @is_saved.has(true) }
 
-// Makes up a fleet's history, and adds the datagrams that get through to `deliveries`.
-fn make_fleet(edit rng: random.Rng, edit deliveries: List<Delivery>) -> Fleet {
-  var logs = List<List<Event>>()
-  for host in hosts {
-    var log = List<Event>()
-    var at = rng.below(2)
-    var role = "web"
-    var values: List<Text> = ["absent", "absent"]
-    while at <= last_minute {
-      is_snapshot = log.is_empty() or rng.below(3) == 0
-      if is_snapshot {
-        role = if rng.below(8) == 0 { "db" } else { "web" }
-      }
+fn Event.is_whole(self) -> Bool { not @is_saved.has(false) }
 
-      kind: Kind = if is_snapshot { :snapshot(Name(role)) } else { :change }
-      is_lost = rng.below(12) == 0
-      var parts_arrived = 0
-      for index, name in setting_names {
-        is_changed = log.is_empty() or rng.below(4) == 0
-        if is_changed {
-          values[index] = [`"1"`, `"1"`, `"2"`, "absent"][rng.below(4)]
-        }
-
-        set = if values[index] == "absent" { "" } else { "{name}={values[index].trim_chars("\"")}" }
-        edits = if is_snapshot {
-          set
-        } else if not is_changed {
-          ""
-        } else if set == "" {
-          name
-        } else {
-          set
-        }
-
-        if is_lost or rng.below(25) == 0 { continue }
-        parts_arrived += 1
-        part = part_at(at, kind, edits, index + 1, 2)
-        for _ in 0..=rng.below(2) {
-          deliveries.push(Delivery { host: Name(host), number: log.size + 1, part })
-        }
-      }
-
-      log.push(Event { at, role, values, is_snapshot, parts_arrived })
-      at += rng.below(3)
-    }
-
-    // Nobody can tell that a host's last reports were lost, so the model leaves them out.
-    while log.last()?.parts_arrived == 0 { _ = log.pop() }
-    logs.push(log)
+fn Event.part(self, setting: Int) -> Part {
+  name = setting_names[setting]
+  edits: Text = if not @is_snapshot and not @is_changed[setting] {
+    ""
+  } else if @values[setting] != "absent" {
+    "{name}={@values[setting].trim_chars("\"")}"
+  } else if @is_snapshot {
+    ""
+  } else {
+    name
   }
 
-  Fleet { logs }
+  kind: Kind = if @is_snapshot { :snapshot(Name(@role)) } else { :change }
+  part_at(@at, kind, edits, setting + 1, 2)
 }
+
+// `highest` has the highest number that each host has sent in any datagram that got through.
+data Fleet { logs: List<List<Event>>, highest: List<Int> }
+
+// ## Making up a history
+
+fn make_log(edit rng: random.Rng) -> List<Event> {
+  var log = List<Event>()
+  var at = rng.below(2)
+  var role = "web"
+  var values: List<Text> = ["absent", "absent"]
+  while at <= last_minute {
+    is_snapshot = log.is_empty() or rng.below(3) == 0
+    if is_snapshot {
+      role = if rng.below(8) == 0 { "db" } else { "web" }
+    }
+
+    is_changed = setting_names.map(_ => log.is_empty() or rng.below(4) == 0)
+    for setting in 0..2 {
+      if is_changed[setting] {
+        values[setting] = [`"1"`, `"1"`, `"2"`, "absent"][rng.below(4)]
+      }
+    }
+
+    log.push(Event { at, role, values, is_snapshot, is_changed })
+    at += rng.below(3)
+  }
+
+  log
+}
+
+// One of the two parts of the report at `index` in a host's log.
+data Delivery { host: Int, index: Int, setting: Int }
+
+// Some reports and parts are lost, and some parts come twice.
+fn Fleet.deliveries(self, edit rng: random.Rng) -> List<Delivery> {
+  var deliveries = List<Delivery>()
+  for host, log in @logs {
+    for index in 0..log.size {
+      if rng.below(12) == 0 { continue }
+      for setting in 0..2 {
+        if rng.below(25) == 0 { continue }
+        for _ in 0..=rng.below(2) { deliveries.push(Delivery { host, index, setting }) }
+      }
+    }
+  }
+
+  deliveries
+}
+
+// Something to do to the register, with the reply that it should give.
+pub type Step =
+  | send(host: Name, number: Number, part: Part?, reply: Text)
+  | ask(question: Text, reply: List<Text>)
+
+fn Fleet.deliver(edit self, delivery: Delivery) -> Step {
+  Delivery { host, index, setting } = delivery
+  @logs[host][index].is_saved[setting] = true
+  @highest[host] = max(@highest[host], index + 1)
+  reply = "saved {hosts[host]} {index + 1} {setting + 1}"
+  :send(Name(hosts[host]), index + 1, @logs[host][index].part(setting), reply)
+}
+
+// Spoils any one of a host's reports, even one that will never arrive as it should.
+fn Fleet.deliver_spoiled(edit self, edit rng: random.Rng, host: Int) -> Step {
+  index = rng.below(@logs[host].size)
+  @highest[host] = max(@highest[host], index + 1)
+  (part, why) = spoiled(edit rng, @logs[host], index)
+  reply = "refused {hosts[host]} {index + 1} {why} highest {@highest[host]}"
+  :send(Name(hosts[host]), index + 1, part, reply)
+}
+
+fn spoiled(edit rng: random.Rng, log: [Event], index: Int) -> (Part?, Text) {
+  event = log[index]
+  setting = rng.below(2)
+  dated_wrong = if event.has_arrived() { "conflict" } else { "out-of-order" }
+  match rng.below(5) {
+    0 if event.is_saved[setting] => {
+      other = Event { ..event, values: [`"9"`, `"9"`], is_changed: [true, true] }
+      (other.part(setting), "conflict")
+    }
+    1 if log[..index].last_where(it => it.has_arrived()) is some(earlier) =>
+      (Event { ..event, at: earlier.at - 1 }.part(setting), dated_wrong)
+    2 if log[index + 1..].first_where(it => it.has_arrived()) is some(later) =>
+      (Event { ..event, at: later.at + 1 }.part(setting), dated_wrong)
+    3 => {
+      ahead = Event { ..event, at: 999_999 }
+      (ahead.part(setting), if event.has_arrived() { "conflict" } else { "in-future" })
+    }
+    else => (none, "malformed")
+  }
+}
+
+// Makes up a fleet's history and how it arrives. Every question is asked partway, and at the end.
+pub fn make_steps(seed: u32) -> List<Step> {
+  var rng = random.new(seed), steps = List<Step>()
+  var fleet = Fleet { logs: hosts.map(_ => make_log(edit rng)), highest: hosts.map(_ => 0) }
+  var deliveries = fleet.deliveries(edit rng)
+  if seed % 2 == 1 { rng.shuffle(edit deliveries) }
+  partway = rng.below(deliveries.size + 1)
+  for done, delivery in deliveries {
+    if rng.below(6) == 0 {
+      steps.push(fleet.deliver_spoiled(edit rng, rng.below(hosts.size)))
+    }
+
+    if done == partway { steps.append(fleet.questions()) }
+    steps.push(fleet.deliver(delivery))
+  }
+
+  steps + fleet.questions()
+}
+
+// ## One host
+
+// Nobody can tell that a host's last reports were lost, so the model leaves them out.
+fn Fleet.known(self, host: Int) -> [Event] { @logs[host][..@highest[host]] }
 
 // The reports that may have been made by a time, as far as the register can tell.
 fn Fleet.possible(self, host: Int, at: Int) -> [Event] {
-  log = @logs[host]
-  log[..log.find_where(event => event.parts_arrived > 0 and event.at > at) else log.size]
+  log = @known(host)
+  log[..log.find_where(event => event.has_arrived() and event.at > at) else log.size]
 }
 
-// The role in the latest snapshot that arrived in full.
-fn Fleet.role(self, host: Int, at: Int) -> Text? {
-  @possible(host, at).last_where(event => event.is_snapshot and event.parts_arrived == 2)?.role
+// Where the latest snapshot that arrived in full is in the host's log.
+fn Fleet.base(self, host: Int, at: Int) -> Int? {
+  @possible(host, at).find_last_where(event => event.is_snapshot and event.is_whole())
 }
+
+fn Fleet.role(self, host: Int, at: Int) -> Text? { @logs[host][try @base(host, at)].role }
 
 // The host's real state at a time, if it should be certain.
 fn Fleet.truth(self, host: Int, at: Int) -> Event? {
   events = @possible(host, at)
   start = try events.find_last_where(event => event.is_snapshot)
-  if events[start..].any(event => event.parts_arrived < 2) { return none }
-  copy try @logs[host].last_where(event => event.at <= at)
-}
-
-fn Fleet.ballots(self, setting: Int, at: Int) -> List<Text> {
-  List.filled_by(hosts.size, host => @truth(host, at)).filter_map(truth => {
-    if truth is some(event) and event.role == "web" { event.values[setting] } else { none }
-  })
-}
-
-fn winner(ballots: [Text]) -> Text? {
-  votes = ballots.map(value => ballots.count(it => it == value))
-  for index, value in ballots {
-    if List
-        .filled_by(ballots.size, i => i)
-        .all(i => ballots[i] == value or votes[i] < votes[index]) {
-      return value
-    }
-  }
-
-  none
-}
-
-// Returns the line that says how a web host differs, if it does.
-fn Fleet.difference(self, host: Int, setting: Int, at: Int) -> Text? {
-  event = try @truth(host, at)
-  ballots = @ballots(setting, at)
-  normal = try winner(ballots)
-  own = event.values[setting]
-  if event.role != "web" or own == normal { return none }
-  [own_votes, normal_votes] =
-    [own, normal].map(value => ballots.count(it => it == value))[..] else panic("there are two")
-  "differs {setting_names[setting]} {own} votes {own_votes}/{ballots.size} "
-    + "normal {normal} votes {normal_votes}/{ballots.size}"
+  if events[start..].any(event => not event.is_whole()) { return none }
+  copy try @known(host).last_where(event => event.at <= at)
 }
 
 fn Fleet.is_unsure(self, host: Int, at: Int) -> Bool {
   @role(host, at) is not none and @truth(host, at) is none
 }
 
+// The real value if the host should be certain, and otherwise the last that a whole report gave.
+fn Fleet.value(self, host: Int, setting: Int, at: Int) -> Text {
+  if @truth(host, at) is some(event) { return event.values[setting] }
+  latest = @possible(host, at)
+    .last_where(event => event.is_whole() and (event.is_snapshot or event.is_changed[setting]))
+  (latest else return "absent").values[setting]
+}
+
+fn Fleet.status(self, host: Int, at: Int) -> Text {
+  if @truth(host, at) is some(event) { return "{hosts[host]} {event.role} certain" }
+  role = @role(host, at)
+  line = "{hosts[host]} {role else "-"} uncertain{if role is none { " no-snapshot" } else { "" }}"
+
+  events = @possible(host, at)
+  var missing = List<Int>(), runs = List<Text>()
+  for index in (@base(host, at) else 0)..events.size {
+    if not events[index].is_whole() { missing.push(index + 1) }
+  }
+
+  for first in missing.filter(number => not missing.has(number - 1)) {
+    var last = first
+    while missing.has(last + 1) { last += 1 }
+    runs.push(if last == first { "{first}" } else { "{first}-{last}" })
+  }
+
+  if runs.is_empty() { line } else { "{line} missing {runs.join(",")}" }
+}
+
+// ## The vote
+
+fn Fleet.ballots(self, role: Str, setting: Int, at: Int) -> List<Text> {
+  List.filled_by(hosts.size, host => @truth(host, at)).filter_map(truth => {
+    if truth is some(event) and event.role == role { event.values[setting] } else { none }
+  })
+}
+
+// The values that no other has more votes than.
+fn leaders(ballots: [Text]) -> List<Text> {
+  all_values: List<Text> = [`"1"`, `"2"`, "absent"]
+  all_values.filter(value => {
+    votes = ballots.count(it => it == value)
+    votes > 0 and ballots.all(other => ballots.count(it => it == other) <= votes)
+  })
+}
+
+fn votes_for(value: Str, ballots: [Text]) -> Text {
+  "votes {ballots.count(it => it == value)}/{ballots.size}"
+}
+
+// Returns the line that says how a host differs from the others in a role, if it does.
+fn Fleet.difference(self, host: Int, role: Str, setting: Int, at: Int) -> Text? {
+  event = try @truth(host, at)
+  if event.role != role { return none }
+  ballots = @ballots(role, setting, at)
+  [normal] = leaders(ballots)[..] else return none
+  own = event.values[setting]
+  if own == normal { return none }
+  "differs {setting_names[setting]} {own} {votes_for(own, ballots)} "
+    + "normal {normal} {votes_for(normal, ballots)}"
+}
+
 // Goes back a minute at a time, until the host was seen not to differ.
-fn Fleet.beginning(self, host: Int, setting: Int, at: Int) -> Text {
+fn Fleet.beginning(self, host: Int, role: Str, setting: Int, at: Int) -> Text {
   var first = at
   for earlier in reverse 0..at {
-    if @difference(host, setting, earlier) is not none {
+    if @difference(host, role, setting, earlier) is not none {
       first = earlier
     } else if not @is_unsure(host, earlier) {
       break
@@ -148,9 +260,8 @@ fn Fleet.beginning(self, host: Int, setting: Int, at: Int) -> Text {
 
   cause = match @truth(host, first - 1) {
     _ if gap_start < first => "after-gap-from {clock_text(gap_start)}"
-    some(before) if before.role == "web" => {
-      is_same =
-        before.values[setting] == (@truth(host, first) else panic("it differs")).values[setting]
+    some(before) if before.role == role => {
+      is_same = before.values[setting] == @value(host, setting, first)
       if is_same { "vote-changed" } else { "host-changed" }
     }
     else => "joined"
@@ -161,66 +272,151 @@ fn Fleet.beginning(self, host: Int, setting: Int, at: Int) -> Text {
 
 fn clock_text(at: Int) -> Text { "2027-01-01T00:0{at}:00Z" }
 
-fn ask(register: Register, line: Str, at: Int) -> List<Text> {
-  asked = question.parse("{line} at {clock_text(at)}") else panic("it's a question")
-  answers.answer(register, asked) catch _ { [] }
+// ## The answers
+
+fn Fleet.heard_from(self) -> List<Int> {
+  List.filled_by(hosts.size, host => host).filter(host => @highest[host] > 0)
 }
 
-fn check_host(fleet: Fleet, register: Register, host: Int, at: Int) {
-  name = hosts[host]
-  settings = ask(register, "settings {name}", at)
-  unusual = ask(register, "unusual {name}", at)
-  event = fleet.truth(host, at) else {
-    if fleet.logs[host].is_empty() { return }
-    expect settings[0].starts_with("{name} {fleet.role(host, at) else "-"} uncertain")
-    expect unusual == settings[..1]
-    return
-  }
-
-  var expected: List<Text> = ["{name} {event.role} certain"], differences = List<Text>()
-  for setting, value in event.values {
-    if value != "absent" { expected.push("set {setting_names[setting]} {value}") }
-    if fleet.difference(host, setting, at) is some(line) {
-      differences.push("{line} {fleet.beginning(host, setting, at)}")
-    }
-  }
-
-  expect settings == expected
-  if event.role == "web" { expect unusual[2..] == differences }
+fn Fleet.abstainers(self, role: Str, at: Int) -> List<Int> {
+  @heard_from().filter(host => @role(host, at) == role and @is_unsure(host, at))
 }
 
-fn check_role(fleet: Fleet, register: Register, at: Int) {
-  lines = ask(register, "drift web", at)
+fn Fleet.turnout(self, role: Str, at: Int) -> Text {
+  "role {role} voters {@ballots(role, 0, at).size} uncertain {@abstainers(role, at).size}"
+}
+
+fn Fleet.settings(self, host: Int, at: Int) -> List<Text> {
+  var lines: List<Text> = [@status(host, at)]
   for setting, name in setting_names {
-    ballots = fleet.ballots(setting, at)
-    is_split = not ballots.is_empty() and winner(ballots) is none
-    expect lines.any(line => line.starts_with("split {name} ")) == is_split
+    value = @value(host, setting, at)
+    if value != "absent" { lines.push("set {name} {value}") }
   }
 
-  var groups = Map<Text, Text>()
-  for host, name in hosts {
-    abstains = fleet.role(host, at) == "web" and fleet.is_unsure(host, at)
-    expect lines.any(line => line.starts_with("abstains {name} ")) == abstains
-    differences = [0, 1].filter_map(setting => fleet.difference(host, setting, at))
-    if not differences.is_empty() {
-      groups.get_or_insert(differences.join("\n  "), "").add(" {name}")
+  lines
+}
+
+fn Fleet.history(self, host: Int, setting: Int, at: Int) -> List<Text> {
+  first = @known(host).first_where(event => event.has_arrived()) else return []
+  var lines = List<Text>(), previous = ""
+  for then in first.at..=at {
+    shown: Text = if @truth(host, then) is some(event) {
+      event.values[setting]
+    } else {
+      "uncertain"
+    }
+
+    state = "{@role(host, then) else "-"} {shown}"
+    if state != previous { lines.push("{clock_text(then)} {state}") }
+    previous = state
+  }
+
+  lines
+}
+
+fn Fleet.unusual(self, host: Int, at: Int) -> List<Text> {
+  role = (@truth(host, at) else return [@status(host, at)]).role
+  var lines: List<Text> = [@status(host, at), @turnout(role, at)]
+  for setting in 0..2 {
+    if @difference(host, role, setting, at) is some(line) {
+      lines.push("{line} {@beginning(host, role, setting, at)}")
     }
   }
 
-  listed = lines.join("\n").split_text("\ngroup").list()[1..].map(group => "{group}")
-  expect listed.sorted() == groups.map((differences, names) => "{names}\n  {differences}").sorted()
+  lines
 }
 
-test "answers match the model, whichever datagrams are lost, repeated or reordered" (seed: u32) {
-  var rng = random.new(seed), deliveries = List<Delivery>(), register = Register.new()
-  fleet = make_fleet(edit rng, edit deliveries)
-  if seed % 2 == 1 { rng.shuffle(edit deliveries) }
-  for Delivery { host, number, part } in deliveries {
-    expect register.receive(host, number, part, minute(last_minute)) == :saved(part.position)
+fn Fleet.normal(self, role: Str, at: Int) -> List<Text> {
+  var lines: List<Text> = [@turnout(role, at)]
+  for setting, name in setting_names {
+    ballots = @ballots(role, setting, at)
+    best = leaders(ballots)
+    if best.is_empty() or best == ["absent"] { continue }
+    word = if best.size == 1 { "normal" } else { "split" }
+    lines.push("{word} {name} {best.join(" ")} {votes_for(best[0], ballots)}")
   }
 
-  for at in 0..=last_minute {
-    check_role(fleet, register, at)
-    for host in 0..hosts.size { check_host(fleet, register, host, at) }
+  lines
+}
+
+fn Fleet.drift(self, role: Str, at: Int) -> List<Text> {
+  var lines: List<Text> = [@turnout(role, at)]
+  lines.append(@abstainers(role, at).map(host => "abstains {@status(host, at)}"))
+  lines.append(@normal(role, at).filter(line => line.starts_with("split ")))
+
+  var groups = Map<List<Text>, List<Text>>()
+  for host, name in hosts {
+    differences = [0, 1].filter_map(setting => @difference(host, role, setting, at))
+    if not differences.is_empty() { groups.get_or_insert(differences, []).push(name) }
+  }
+
+  for size in reverse 1..=hosts.size {
+    for differences, names in groups {
+      if names.size != size { continue }
+      lines.push("group {names.join(" ")}")
+      lines.append(differences.map(line => "  {line}"))
+    }
+  }
+
+  lines
+}
+
+fn Fleet.has_role(self, role: Str) -> Bool {
+  @logs.any(log => log.any(it => it.is_snapshot and it.role == role and it.has_arrived()))
+}
+
+fn answer_or(problem: Str, is_known: Bool, lines: [Text]) -> List<Text> {
+  if is_known { ["ok {lines.size}"] + lines } else { ["error {problem}"] }
+}
+
+// Every question about every minute, and then with no time.
+fn Fleet.questions(self) -> List<Step> {
+  var steps = List<Step>()
+  for at in 0..=last_minute + 1 {
+    when = if at <= last_minute { " at {clock_text(at)}" } else { "" }
+    statuses = @heard_from().map(host => @status(host, at))
+    steps.push(:ask("hosts{when}", ["ok {statuses.size}"] + statuses))
+    for host, name in hosts {
+      for (topic, lines) in [
+        ("settings {name}", @settings(host, at)),
+        ("history {name} x", @history(host, 0, at)),
+        ("history {name} y", @history(host, 1, at)),
+        ("unusual {name}", @unusual(host, at)),
+      ] {
+        steps.push(:ask("{topic}{when}", answer_or("unknown-host", @highest[host] > 0, lines)))
+      }
+    }
+
+    for role in roles {
+      for (topic, lines) in [("normal", @normal(role, at)), ("drift", @drift(role, at))] {
+        steps.push(:ask("{topic} {role}{when}", answer_or("unknown-role", @has_role(role), lines)))
+      }
+    }
+  }
+
+  steps
+}
+
+// ## The comparison
+
+fn ask(register: Register, line: Str) -> List<Text> {
+  asked = question.parse(line) else panic("it's a question")
+  lines = answers.answer(register, asked) catch why { return ["error {why.word}"] }
+  ["ok {lines.size}"] + lines
+}
+
+test "answers match the model, whatever is lost, repeated, reordered or refused" (seed: u32) {
+  var register = Register.new()
+  for step in make_steps(seed) {
+    match step {
+      :ask(line, reply) => expect (line, ask(register, line)) == (line, reply)
+      :send(host, number, part, reply) => {
+        expect reply == match register.receive(host, number, part, minute(last_minute)) {
+          :saved(position) => "saved {host} {number} {position}"
+          :refused(why, highest) => "refused {host} {number} {why.word} highest {highest}"
+          :too_many_hosts => "too many hosts"
+        }
+      }
+    }
   }
 }

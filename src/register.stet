@@ -174,7 +174,7 @@ pub fn Register.outline_at(self, host: Name, time: Moment) -> View {
 }
 
 fn Register.rebuild(self, host: Name, time: Moment, with_edits: Bool) -> View {
-  last = @last_number_at(host, time) else return View.new()
+  last = @last_number_at(host, time) else return view.rebuild([], @first_number(host))
   view.rebuild(@reports_since_snapshot(host, last, with_edits), @next_number_after(host, last))
 }
 
@@ -208,7 +208,7 @@ fn Register.reports_since_snapshot(
 // Visits a host's reports that are dated up to `time`, in order, with shortcuts in place of
 // snapshots. Returns the first number that's known to be later.
 pub fn Register.scan_reports(self, host: Name, time: Moment, visit: fn(Report)) -> Int {
-  last = @last_number_at(host, time) else return 1
+  last = @last_number_at(host, time) else return @first_number(host)
   for row in @entries.all().under(host).through((host, last)) {
     (_, number) = row.key()
     entry = row.value()
@@ -228,6 +228,12 @@ fn Register.last_number_at(self, host: Name, time: Moment) -> Number? {
   ids = @entries.all_by(it => it.time).under(host).through((host, time)).reversed().limit(1).keys()
   (_, number) = try ids.first()
   number
+}
+
+// The number of the first report that has arrived, or else the first that the host hasn't used.
+fn Register.first_number(self, host: Name) -> Int {
+  if @entries.all().under(host).limit(1).keys().first() is some((_, first)) { return first }
+  (@hosts.get(host)?.highest else 0) + 1
 }
 
 // The number of the next report that has arrived, or else the first that the host hasn't used.

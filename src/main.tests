@@ -4,6 +4,8 @@ import server/scenarios {
   checkpoint, close, power_loss, send_sigterm, set_disk_fault, start, udp_connect_to, write_bytes,
 }
 import ./helpers { edits_of, fleet_secret, minute, signed }
+import ./model
+import ./report { Edit, Part }
 
 with scenarios
 
@@ -31,15 +33,20 @@ fn datagram_for(
   edits: Str,
   part: Str = "1/1",
 ) -> List<u8> {
-  var body = "report {host} {number} {part} {time.format(minute(at_minute))} {kind}\n"
-  for each_edit in edits_of(edits) {
-    body.add(match each_edit.value {
+  head = "report {host} {number} {part} {time.format(minute(at_minute))} {kind}"
+  signed(host, "{head}\n{edit_lines(edits_of(edits))}")
+}
+
+fn edit_lines(edits: [Edit]) -> Text {
+  var lines = ""
+  for each_edit in edits {
+    lines.add(match each_edit.value {
       some(value) => "set {each_edit.setting} {value}\n"
       none => "unset {each_edit.setting}\n"
     })
   }
 
-  signed(host, body)
+  lines
 }
 
 fn send(host: Str, number: Int, at_minute: Int, kind: Str, edits: Str, part: Str = "1/1") -> Text {
@@ -167,5 +174,41 @@ test "parts that arrive at once make one snapshot" {
 
     expect replies == ["saved web1 1 1", "saved web1 1 2", "saved web1 1 3"]
     expect ask("settings web1") == "ok 2\nweb1 web certain\nset last \"2\""
+  })
+}
+
+// ## Against the model
+
+fn datagram_of(host: Str, number: Int, part: Part?) -> List<u8> {
+  Part { header, position, edits } = part else return signed(host, "report {host} {number} garbled")
+  kind: Text = if header.kind is :snapshot(role) { "snapshot {role}" } else { "change" }
+  head = "report {host} {number} {position}/{header.part_count} {time.format(header.time)} {kind}"
+  signed(host, "{head}\n{edit_lines(edits)}")
+}
+
+// Elsewhere the model is compared with tables in memory. Here the rows and their index are on disk,
+// and each change has to pass the store's rules.
+test "the server's replies match the model, across power losses" (seed: u32) {
+  set_time_limit(120s)
+  with_server(() => {
+    for steps in model.make_steps(seed).chunks_by(step => step is :ask(_, _)) {
+      var questions = List<Text>(), replies = List<Text>()
+      for step in steps {
+        match step {
+          :send(host, number, part, reply) => {
+            expect send_datagram("hosts", datagram_of(host, number, part)) == reply
+          }
+          :ask(question, reply) => {
+            questions.push(question)
+            replies.append(reply)
+          }
+        }
+      }
+
+      if questions.is_empty() { continue }
+      power_loss()
+      start([])
+      expect ask(questions.join("\n")) == replies.join("\n")
+    }
   })
 }

@@ -1,4 +1,6 @@
 // The saved data: every part of every report, as it arrived.
+part register_rules
+
 import server/saved_state
 import server/store
 import ./report { Edit, Header, Name, Number, Part, PartNumber, Report }
@@ -50,18 +52,6 @@ pub const database = saved_state.Database<Register>.new()
 
 pub fn Register.new() -> Register { Register {} }
 
-pub Register is saved_state.Stored {
-  // This runs after every change, and nothing is saved if a rule is broken.
-  fn rules(before: Register, after: Register, edit tx: saved_state.Tx) {
-    parts_are_fixed = after.parts.all_old_rows(before.parts, _ => false)
-    headers_are_fixed = after.entries.all_changes(
-      before.entries,
-      (_, old_entry, new_entry) => old_entry is none or old_entry?.header == new_entry?.header,
-    )
-    tx.guard_rule("a report is never changed or removed", parts_are_fixed and headers_are_fixed)
-  }
-}
-
 // ## Receiving
 
 pub table Refusal | word: Str {
@@ -82,6 +72,32 @@ pub fn Register.receive(
   part: Part?,
   now: Moment,
 ) -> Receipt {
+  claim if (old self).is_valid() { @is_valid() }
+
+  // **What's acknowledged is what's saved,** and nothing else is.
+  claim if result is :saved(position) {
+    part is some(sent)
+      and position == sent.position
+      and @has_part(host, number, sent)
+      and @has_only_added(old self, host, number, position)
+  } else {
+    identical(self, Register { ..old self, hosts: @hosts })
+  }
+
+  // A number is used up even by a report that's refused.
+  claim result is :too_many_hosts or @highest(host) == max((old self).highest(host), number)
+  claim every other: Name {
+    other == host or @highest(other) == (old self).highest(other)
+  }
+
+  claim (result is :too_many_hosts)
+    == ((old self).highest(host) == 0 and (old @hosts).count_in(:all) >= 100_000)
+
+  // A part that fits with what's saved is never refused.
+  claim if part is some(sent) and (old self).fits(host, number, sent, now) {
+    result is not :refused(_, _)
+  }
+
   known = @hosts.get(host)?.highest
   if known is none and @hosts.size() >= max_hosts { return :too_many_hosts }
   highest: Number = max(known else number, number)
@@ -94,6 +110,18 @@ pub fn Register.receive(
 
 // An exact repeat succeeds and changes nothing, since the first acknowledgment may have been lost.
 fn Register.save_part(edit self, host: Name, number: Number, part: Part, now: Moment) {
+  claim if (old self).is_valid() and (old self).highest(host) >= number { @is_valid() }
+  claim if fails {
+    identical(self, old self) and not @fits(host, number, part, now)
+  }
+
+  claim if succeeds {
+    @has_part(host, number, part) and @has_only_added(old self, host, number, part.position)
+  }
+
+  claim identical(@hosts, old @hosts)
+
+  spec was = self
   var parts_held = 0
   if @entries.get((host, number)) is some(entry) {
     if entry.header != part.header { fail Refusal.conflict }
@@ -111,12 +139,18 @@ fn Register.save_part(edit self, host: Name, number: Number, part: Part, now: Mo
   @parts.insert((host, number, part.position), Edits { edits: part.edits })
   updated = Entry { header: part.header, parts_held: parts_held + 1 }
   @entries.put((host, number), updated)
+  prove if was.is_valid() { @has_parts_counted() } by {
+    part_is_counted(was, self, host, number, part)
+  }
+
   if updated.is_whole_snapshot() { @save_shortcut(host, number) }
 }
 
 // A shortcut is saved only if the host was certain just before the snapshot. No report that arrives
 // later can change that view, so the shortcut stays right.
 fn Register.save_shortcut(edit self, host: Name, number: Number) {
+  claim identical(self, Register { ..old self, shortcuts: @shortcuts })
+
   previous = Number.of(number - 1) else return
   if not @is_near_snapshot(host, previous) { return }
   before = view.rebuild(@reports_since_snapshot(host, previous, with_edits: true), number)
@@ -143,14 +177,40 @@ fn Register.is_near_snapshot(self, host: Name, last: Number) -> Bool {
 // Keeps each host's times in the order of its numbers, so that "as of this time" always means its
 // reports up to some number. One dated far ahead would then block all that follow it.
 fn Register.check_time(self, host: Name, number: Number, time: Moment, now: Moment) {
-  if time > now + max_clock_lead { fail Refusal.in_future }
+  claim if succeeds and @has_times_in_order() { @is_timely(host, number, time, now) }
+  claim if @is_timely(host, number, time, now) { succeeds }
 
-  earlier = @entries.all().under(host).before((host, number)).reversed().limit(1).values()
-  later = @entries.all().under(host).after((host, number)).limit(1).values()
-  if earlier.any(entry => entry.header.time > time)
-      or later.any(entry => entry.header.time < time) {
+  if time > now + max_clock_lead { fail Refusal.in_future }
+  if @entry_before(host, number) is some((_, earlier)) and earlier.header.time > time {
     fail Refusal.out_of_order
   }
+
+  if @entry_after(host, number) is some((_, later)) and later.header.time < time {
+    fail Refusal.out_of_order
+  }
+}
+
+fn Register.entry_before(self, host: Name, number: Number) -> (Number, Entry)? {
+  claim if result is some((found, entry)) { found < number and @entry(host, found) == entry }
+  claim @has_none_between(host, if result is some((found, _)) { found } else { 0 }, number)
+
+  for row in @entries.all().under(host).before((host, number)).reversed() {
+    return (row.key().1, row.value())
+  }
+
+  none
+}
+
+fn Register.entry_after(self, host: Name, number: Number) -> (Number, Entry)? {
+  claim if result is some((found, entry)) {
+    found > number and @entry(host, found) == entry and @has_none_between(host, number, found)
+  } else {
+    every later: Number { later <= number or @entry(host, later) is none }
+  }
+
+  for row in @entries.all().under(host).after((host, number)) { return (row.key().1, row.value()) }
+
+  none
 }
 
 // ## Reading

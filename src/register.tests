@@ -82,23 +82,76 @@ test "a snapshot after very many changes is saved without a shortcut" {
   expect (register.shortcuts.size() == 1) == (changes < max_parts_for_shortcut)
 }
 
-// Returns whether the rules allow this edit to a register that has one report.
-fn is_allowed(make_edit: fn(edit Register)) -> Bool {
+// ## The store's rules
+
+// Returns the rule that this edit breaks, in a register that has two snapshots and half a change.
+fn broken_by(make_edit: fn(edit Register)) -> Text? {
   var before = Register.new()
-  _ = before.send(1, part_at(0, :change, "a=1", 1, 2))
+  for number in [1, 2] { _ = before.send(number, part_at(0, :snapshot("web"), "a=1")) }
+  _ = before.send(3, part_at(0, :change, "a=1", 1, 2))
 
   var after = copy before, tx = saved_state.fake_tx("", Moment.epoch())
   make_edit(edit after)
   saved_state.run_rules(before, after, edit tx)
-  tx.broken_rule is none
+  tx.broken_rule.map(rule => "{rule}")
+}
+
+const no_edits = Edits { edits: [] }
+
+test "the store allows whatever is received" {
+  (number, part) = each(
+    (3, some(part_at(0, :change, "b=1", 2, 2))),
+    (4, some(part_at(0, :snapshot("db"), "b=1"))),
+    (9, none),
+  )
+  expect broken_by(register => { _ = register.send(number, part) }) is none
 }
 
 test "the store refuses to change or remove a report" {
-  expect is_allowed(register => { _ = register.send(1, part_at(0, :change, "b=1", 2, 2)) })
-  expect not is_allowed(register => register.parts.put(("web1", 1, 1), Edits { edits: [] }))
-  expect not is_allowed(register => register.parts.remove(("web1", 1, 1)))
-  expect not is_allowed(register => register.entries.remove(("web1", 1)))
-  expect not is_allowed(register => {
-    _ = register.entries.update(("web1", 1), entry => { entry.header.time = minute(1) })
+  rule = "a report is never changed or removed"
+  expect broken_by(register => register.parts.put(("web1", 3, 1), no_edits)) == rule
+  expect broken_by(register => register.parts.remove(("web1", 3, 1))) == rule
+  expect broken_by(register => register.entries.remove(("web1", 3))) == rule
+  expect rule == broken_by(register => {
+    _ = register.entries.update(("web1", 3), entry => { entry.header.time = minute(1) })
   })
+}
+
+test "the store refuses to forget a number that was used" {
+  rule = "a number that a host has used is never forgotten"
+  expect broken_by(register => register.hosts.put("web1", Host { highest: 2 })) == rule
+  expect broken_by(register => register.hosts.remove("web1")) == rule
+  expect rule == broken_by(register => {
+    _ = register.send(5, part_at(0, :change, ""))
+    register.hosts.put("web1", Host { highest: 4 })
+  })
+}
+
+test "the store refuses a count of parts that's wrong" {
+  rule = "a report counts the parts that it has"
+  expect broken_by(register => register.parts.put(("web1", each(3, 4), 2), no_edits)) == rule
+  expect rule == broken_by(register => {
+    _ = register.entries.update(("web1", 3), entry => { entry.parts_held = 2 })
+  })
+
+  expect rule == broken_by(register => {
+    register.parts.put(("web1", 3, 3), no_edits)  // The report has only two parts.
+    _ = register.entries.update(("web1", 3), entry => { entry.parts_held = 2 })
+  })
+}
+
+test "the store refuses to leave a host out of a role" {
+  rule = "a host is listed under every role that it has had"
+  expect broken_by(register => register.memberships.remove(("web", "web1"))) == rule
+  expect rule == broken_by(register => {
+    _ = register.send(4, part_at(0, :snapshot("db"), ""))
+    register.memberships.remove(("db", "web1"))
+  })
+}
+
+test "the store refuses to change a shortcut, or to save one for anything but a snapshot" {
+  rule = "a shortcut is for a whole snapshot, and never changes"
+  wrong = Edits { edits: edits_of("a=2") }
+  expect broken_by(register => register.shortcuts.put(("web1", each(2, 3, 4)), wrong)) == rule
+  expect broken_by(register => register.shortcuts.remove(("web1", 2))) == rule
 }

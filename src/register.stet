@@ -1,9 +1,9 @@
 // The saved data: every part of every report, as it arrived.
-part register_rules
+part register_rules, register_meaning
 
 import server/saved_state
 import server/store
-import ./report { Edit, Header, Name, Number, Part, PartNumber, Report }
+import ./report { Edit, Header, Name, Number, Part, PartNumber, Report, Setting }
 import ./view { View }
 
 const max_hosts = 100_000
@@ -13,6 +13,9 @@ const max_clock_lead = 5m
 // is skipped.
 const max_parts_for_shortcut = 2_000
 const max_shortcut_bytes = 250_000
+
+// A number of reports, which is the number of the last of them, or 0.
+type Count = Int where 0 <= it <= 1_000_000_000_000_000_000
 
 // `highest` is the highest report number that the host is known to have used.
 data Host { highest: Number }
@@ -153,8 +156,8 @@ fn Register.save_shortcut(edit self, host: Name, number: Number) {
 
   previous = Number.of(number - 1) else return
   if not @is_near_snapshot(host, previous) { return }
-  before = view.rebuild(@reports_since_snapshot(host, previous, with_edits: true), number)
-  after = view.rebuild(@reports_since_snapshot(host, number, with_edits: true), number + 1)
+  before = @view_after(host, previous, with_edits: true)
+  after = @view_after(host, number, with_edits: true)
   if not before.is_certain() or before.role != after.role { return }
 
   edits = before.edits_to(after)
@@ -201,7 +204,7 @@ fn Register.entry_before(self, host: Name, number: Number) -> (Number, Entry)? {
   none
 }
 
-fn Register.entry_after(self, host: Name, number: Number) -> (Number, Entry)? {
+fn Register.entry_after(self, host: Name, number: Count) -> (Number, Entry)? {
   claim if result is some((found, entry)) {
     found > number and @entry(host, found) == entry and @has_none_between(host, number, found)
   } else {
@@ -220,93 +223,146 @@ pub fn Register.host_names(self) -> List<Name> { @hosts.all().keys() }
 pub fn Register.has_host(self, host: Name) -> Bool { @hosts.has(host) }
 
 pub fn Register.hosts_ever_in(self, role: Name) -> List<Name> {
+  claim result.all_distinct(host => host)
+  claim every host: Name { result.has(host) == @was_ever_in(host, role) }
+
   @memberships.all().under(role).keys().map(((_, host)) => host)
 }
 
 // What's known of a host at a time, which includes any reports that are dated exactly then.
 pub fn Register.view_at(self, host: Name, time: Moment) -> View {
-  @rebuild(host, time, with_edits: true)
+  claim if @is_valid() { @is_view_at(result, host, time) }
+
+  @view_after(host, @last_possible(host, time), with_edits: true)
 }
 
 // The same with no settings, which is much quicker.
 pub fn Register.outline_at(self, host: Name, time: Moment) -> View {
-  @rebuild(host, time, with_edits: false)
+  claim if @is_valid() { @is_outline_at(result, host, time) }
+
+  @view_after(host, @last_possible(host, time), with_edits: false)
 }
 
-fn Register.rebuild(self, host: Name, time: Moment, with_edits: Bool) -> View {
-  last = @last_number_at(host, time) else return view.rebuild([], @first_number(host))
-  view.rebuild(@reports_since_snapshot(host, last, with_edits), @next_number_after(host, last))
+// The highest number that a host may have used by a time. It's just before the first report that's
+// dated later, or else the highest that the register knows of.
+fn Register.last_possible(self, host: Name, time: Moment) -> Count {
+  claim if @is_valid() { result == @count_at(host, time) }
+
+  last = @last_number_at(host, time)
+  (next, entry) = @entry_after(host, last) else return @hosts.get(host)?.highest else 0
+  if entry.header.time <= time { panic("the index misses no report") }
+  next - 1
+}
+
+// The number of the last report that's saved and dated up to `time`, or 0. A proof can't see into
+// an index on disk, so its answer is checked here and in `last_possible`.
+fn Register.last_number_at(self, host: Name, time: Moment) -> Count {
+  claim result == 0 or (@entry(host, result) is some(entry) and entry.header.time <= time)
+
+  dated = @entries.all_by(it => it.time).under(host).through((host, time))
+  ((owner, number), entry) = dated.reversed().limit(1).to_list().first() else return 0
+  if owner != host or entry.header.time > time { panic("the index keeps to its range") }
+  number
+}
+
+// What's known of a host once it has made this many reports.
+fn Register.view_after(self, host: Name, count: Count, with_edits: Bool) -> View {
+  claim result.is_certain() == @is_certain_after(host, count)
+  claim result.role == @role_after(host, count)
+  claim if with_edits {
+    every setting: Setting {
+      result.settings.get(setting) == @value_after(host, count, setting)
+    }
+  }
+
+  reports = @reports_since_snapshot(host, count, with_edits)
+  proof replay_matches(self, host, reports, count, with_edits)
+  view.rebuild(reports, count + 1)
 }
 
 // The reports up to number `last`, from the latest whole snapshot among them if there is one.
 fn Register.reports_since_snapshot(
   self,
   host: Name,
-  last: Number,
+  last: Count,
   with_edits: Bool,
 ) -> List<Report> {
+  claim @is_enough_to_rebuild(host, result, last, with_edits)
+
   var reports = List<Report>()
   for row in @entries.all().under(host).through((host, last)).reversed() {
-    (_, number) = row.key()
-    entry = row.value()
-    edits: List<Edit>? = if not entry.is_whole() {
-      none
-    } else if with_edits {
-      @edits_of(host, number)
-    } else {
-      []
+    invariant every report in reports { @is_saved(host, report, with_edits) }
+    invariant every i in 0..reports.size {
+      @is_last_before(
+        host,
+        reports[i].number,
+        if i == 0 { last + 1 } else { reports[i - 1].number },
+      )
     }
 
-    reports.push(Report { number, time: entry.header.time, kind: entry.header.kind, edits })
-    if entry.is_whole_snapshot() { break }
+    invariant every number: Number {
+      _rest.rows_left().has((host, number))
+        == (@entry(host, number) is not none and number < (reports.last()?.number else last + 1))
+    }
+
+    report = @report(host, row.key().1, row.value(), with_edits)
+    reports.push(report)
+    if row.value().is_whole_snapshot() { break }
   }
 
   reports.reverse()
   reports
 }
 
+fn Register.report(self, host: Name, number: Number, entry: Entry, with_edits: Bool) -> Report {
+  claim result.number == number
+  claim if @entry(host, number) == entry { @is_saved(host, result, with_edits) }
+
+  edits: List<Edit>? = if not entry.is_whole() {
+    none
+  } else if with_edits {
+    @edits_of(host, number)
+  } else {
+    []
+  }
+
+  Report { number, time: entry.header.time, kind: entry.header.kind, edits }
+}
+
 // Visits a host's reports that are dated up to `time`, in order, with shortcuts in place of
 // snapshots. Returns the first number that's known to be later.
 pub fn Register.scan_reports(self, host: Name, time: Moment, visit: fn(Report)) -> Int {
-  last = @last_number_at(host, time) else return @first_number(host)
+  last = @last_possible(host, time)
   for row in @entries.all().under(host).through((host, last)) {
     (_, number) = row.key()
     entry = row.value()
     if entry.is_whole_snapshot() and @shortcuts.get((host, number)) is some(shortcut) {
       visit(Report { number, time: entry.header.time, kind: :change, edits: shortcut.edits })
-      continue
+    } else {
+      visit(@report(host, number, entry, with_edits: true))
     }
-
-    edits: List<Edit>? = if entry.is_whole() { @edits_of(host, number) } else { none }
-    visit(Report { number, time: entry.header.time, kind: entry.header.kind, edits })
   }
 
-  @next_number_after(host, last)
-}
-
-fn Register.last_number_at(self, host: Name, time: Moment) -> Number? {
-  ids = @entries.all_by(it => it.time).under(host).through((host, time)).reversed().limit(1).keys()
-  (_, number) = try ids.first()
-  number
-}
-
-// The number of the first report that has arrived, or else the first that the host hasn't used.
-fn Register.first_number(self, host: Name) -> Int {
-  if @entries.all().under(host).limit(1).keys().first() is some((_, first)) { return first }
-  (@hosts.get(host)?.highest else 0) + 1
-}
-
-// The number of the next report that has arrived, or else the first that the host hasn't used.
-fn Register.next_number_after(self, host: Name, number: Number) -> Int {
-  ids = @entries.all().under(host).after((host, number)).limit(1).keys()
-  if ids.first() is some((_, next)) { return next }
-  known = @hosts.get(host) else panic("a host is saved with its first report")
-  known.highest + 1
+  last + 1
 }
 
 fn Register.edits_of(self, host: Name, number: Number) -> List<Edit> {
-  var edits = List<Edit>()
-  for row in @parts.all().under((host, number)) { edits.append(row.value().edits) }
+  claim result == joined(@parts, host, number, 1_000)
 
+  var edits = List<Edit>()
+  spec var done = 0
+  for row in @parts.all().under((host, number)) {
+    invariant 0 <= done <= 1_000 and edits == joined(@parts, host, number, done)
+    invariant every position: PartNumber {
+      _rest.rows_left().has((host, number, position))
+        == (position > done and @parts.row((host, number, position)) is not none)
+    }
+
+    proof absent_parts_add_nothing(@parts, host, number, done, row.key().2 - 1)
+    edits.append(row.value().edits)
+    spec done = row.key().2
+  }
+
+  proof absent_parts_add_nothing(@parts, host, number, done, 1_000)
   edits
 }

@@ -119,7 +119,9 @@ spec fn Register.has_roles_listed(self) -> Bool {
 
 type Parts = store.Table<(Name, Number, PartNumber), Edits, store.OnDisk>
 
-spec fn Register.entry(self, host: Name, number: Number) -> Entry? { @entries.row((host, number)) }
+spec fn Register.entry(self, host: Name, number: Int) -> Entry? {
+  @entries.row((host, try Number.of(number)))
+}
 
 // This is 0 for a host that has never been heard from.
 spec fn Register.highest(self, host: Name) -> Int { @hosts.row(host)?.highest else 0 }

@@ -39,6 +39,7 @@ pub fn View.apply(edit self, report: Report) {
     == (report.edits is not none
       and (report.kind is :snapshot(_)
         or (old @is_certain() and report.number == old @next_number)))
+  claim @role == role_after(old @role, report)
   claim every setting: Setting {
     @settings.get(setting) == after_report((old @settings).get(setting), report, setting)
   }
@@ -105,11 +106,13 @@ pub fn View.edits_to(self, later: View) -> List<Edit> {
 // A missing report with a lower number may have been made by then, so it counts as a gap.
 pub fn rebuild(reports: [Report], next_number: Int) -> View {
   claim result.is_certain() == is_unbroken(reports, next_number)
+  claim result.role == replayed_role(reports)
   claim every setting: Setting { result.settings.get(setting) == replayed(reports, setting) }
 
   var view = View.new()
   for at, report in reports {
     invariant view.is_certain() == is_unbroken(reports[..at], view.next_number)
+    invariant view.role == replayed_role(reports[..at])
     invariant every number: Int {
       if is_unbroken(reports[..at], number) { number == view.next_number }
     }
@@ -124,14 +127,14 @@ pub fn rebuild(reports: [Report], next_number: Int) -> View {
 // ## What the claims mean
 
 // There's a whole snapshot, and then every number up to just before `next_number`, each in full.
-spec fn is_unbroken(reports: [Report], next_number: Int) -> Bool {
+pub spec fn is_unbroken(reports: [Report], next_number: Int) -> Bool {
   last = reports.last() else return false
   last.number + 1 == next_number
     and last.edits is not none
     and (last.kind is :snapshot(_) or is_unbroken(reports[..reports.size - 1], last.number))
 }
 
-spec fn after_edits(before: Text?, edits: [Edit], setting: Setting) -> Text? {
+pub spec fn after_edits(before: Text?, edits: [Edit], setting: Setting) -> Text? {
   last = edits.last() else return before
   if last.setting == setting {
     last.value
@@ -140,14 +143,23 @@ spec fn after_edits(before: Text?, edits: [Edit], setting: Setting) -> Text? {
   }
 }
 
-spec fn after_report(before: Text?, report: Report, setting: Setting) -> Text? {
+pub spec fn after_report(before: Text?, report: Report, setting: Setting) -> Text? {
   edits = report.edits else return before
   after_edits(if report.kind is :snapshot(_) { none } else { before }, edits, setting)
 }
 
-spec fn replayed(reports: [Report], setting: Setting) -> Text? {
+pub spec fn replayed(reports: [Report], setting: Setting) -> Text? {
   last = reports.last() else return none
   after_report(replayed(reports[..reports.size - 1], setting), last, setting)
+}
+
+pub spec fn role_after(before: Name?, report: Report) -> Name? {
+  if report.edits is not none and report.kind is :snapshot(role) { role } else { before }
+}
+
+pub spec fn replayed_role(reports: [Report]) -> Name? {
+  last = reports.last() else return none
+  role_after(replayed_role(reports[..reports.size - 1]), last)
 }
 
 // **Nothing false is certain.** Whichever of a host's reports are lost, wholly or in part, a view

@@ -1,0 +1,192 @@
+// What the saved rows say about a host, for claims. These definitions go through every number, one
+// at a time, and use no index or shortcut.
+part of register
+
+// ## At a time
+
+pub spec fn Register.is_certain_at(self, host: Name, time: Moment) -> Bool {
+  @is_certain_after(host, @count_at(host, time))
+}
+
+pub spec fn Register.role_at(self, host: Name, time: Moment) -> Name? {
+  @role_after(host, @count_at(host, time))
+}
+
+pub spec fn Register.value_at(self, host: Name, time: Moment, setting: Setting) -> Text? {
+  @value_after(host, @count_at(host, time), setting)
+}
+
+pub spec fn Register.is_outline_at(self, outline: View, host: Name, time: Moment) -> Bool {
+  outline.is_certain() == @is_certain_at(host, time) and outline.role == @role_at(host, time)
+}
+
+pub spec fn Register.is_view_at(self, view: View, host: Name, time: Moment) -> Bool {
+  @is_outline_at(view, host, time)
+    and every setting: Setting { view.settings.get(setting) == @value_at(host, time, setting) }
+}
+
+pub spec fn Register.was_ever_in(self, host: Name, role: Name) -> Bool {
+  @memberships.row((role, host)) is not none
+}
+
+// How many reports a host may have made by a time: all that it's known to have made, up to the
+// first that's saved with a later time.
+spec fn Register.count_at(self, host: Name, time: Moment) -> Int {
+  @count_among(host, time, @highest(host))
+}
+
+spec fn Register.count_among(self, host: Name, time: Moment, known: Int) -> Int {
+  decreases known
+  claim 0 <= result <= max(known, 0)
+  claim every number: Number {
+    if number <= result { not @is_later(host, number, time) }
+  }
+
+  claim result >= known or @is_later(host, result + 1, time)
+
+  if known <= 0 { return 0 }
+  count = @count_among(host, time, known - 1)
+  if count == known - 1 and not @is_later(host, known, time) { known } else { count }
+}
+
+spec fn Register.is_later(self, host: Name, number: Int, time: Moment) -> Bool {
+  @entry(host, number) is some(entry) and entry.header.time > time
+}
+
+// ## After a number of reports
+
+// There's a whole snapshot, and then every number up to `count`, each in full.
+spec fn Register.is_certain_after(self, host: Name, count: Int) -> Bool {
+  decreases count
+
+  entry = @entry(host, count) else return false
+  entry.is_whole() and (entry.header.kind is :snapshot(_) or @is_certain_after(host, count - 1))
+}
+
+spec fn Register.role_after(self, host: Name, count: Int) -> Name? {
+  decreases count
+
+  if count <= 0 { return none }
+  if @entry(host, count) is some(entry)
+      and entry.is_whole()
+      and entry.header.kind is :snapshot(role) {
+    return role
+  }
+
+  @role_after(host, count - 1)
+}
+
+spec fn Register.value_after(self, host: Name, count: Int, setting: Setting) -> Text? {
+  decreases count
+
+  if count <= 0 { return none }
+  before = @value_after(host, count - 1, setting)
+  number = Number.of(count) else return before
+  entry = @entry(host, number) else return before
+  if not entry.is_whole() { return before }
+  start = if entry.header.kind is :snapshot(_) { none } else { before }
+  view.after_edits(start, joined(@parts, host, number, 1_000), setting)
+}
+
+// The edits in a report's saved parts, in order, up to position `last`.
+spec fn joined(parts: Parts, host: Name, number: Number, last: Int) -> [Edit] {
+  decreases last
+
+  position = PartNumber.of(last) else return []
+  earlier = joined(parts, host, number, last - 1)
+  if parts.row((host, number, position)) is some(part) { earlier + part.edits } else { earlier }
+}
+
+// ## The reports that are read to rebuild a host
+
+spec fn Register.is_saved(self, host: Name, report: Report, with_edits: Bool) -> Bool {
+  entry = @entry(host, report.number) else return false
+  report.time == entry.header.time
+    and report.kind == entry.header.kind
+    and (report.edits is not none) == entry.is_whole()
+    and (if with_edits and report.edits is some(edits) {
+      edits == joined(@parts, host, report.number, 1_000)
+    } else {
+      true
+    })
+}
+
+spec fn Register.is_last_before(self, host: Name, number: Int, next: Int) -> Bool {
+  number < next and @has_none_between(host, number, next)
+}
+
+// They're all that are saved up to number `last`, from the start or from a whole snapshot.
+spec fn Register.is_enough_to_rebuild(
+  self,
+  host: Name,
+  reports: [Report],
+  last: Int,
+  with_edits: Bool,
+) -> Bool {
+  first = reports.first() else return @has_none_between(host, 0, last + 1)
+  (every report in reports { @is_saved(host, report, with_edits) })
+    and (every i in 1..reports.size {
+      @is_last_before(host, reports[i - 1].number, reports[i].number)
+    })
+    and @is_last_before(host, reports[reports.size - 1].number, last + 1)
+    and (@has_none_between(host, 0, first.number)
+      or (first.edits is not none and first.kind is :snapshot(_)))
+}
+
+proof fn replay_matches(
+  register: Register,
+  host: Name,
+  reports: [Report],
+  count: Int,
+  with_edits: Bool,
+) {
+  require count >= 0 and register.is_enough_to_rebuild(host, reports, count, with_edits)
+  decreases reports.size
+
+  claim view.is_unbroken(reports, count + 1) == register.is_certain_after(host, count)
+  claim view.replayed_role(reports) == register.role_after(host, count)
+  claim if with_edits {
+    every setting: Setting {
+      view.replayed(reports, setting) == register.value_after(host, count, setting)
+    }
+  }
+
+  if reports.last() is some(last) {
+    prove register.is_saved(host, last, with_edits)
+    missing_reports_change_nothing(register, host, last.number, count)
+    if last.edits is none or last.kind is :change {
+      replay_matches(register, host, reports[..reports.size - 1], last.number - 1, with_edits)
+    }
+  } else {
+    missing_reports_change_nothing(register, host, 0, count)
+  }
+}
+
+proof fn missing_reports_change_nothing(register: Register, host: Name, last: Int, count: Int) {
+  require 0 <= last <= count and register.has_none_between(host, last, count + 1)
+  decreases count
+
+  claim register.role_after(host, count) == register.role_after(host, last)
+  claim every setting: Setting {
+    register.value_after(host, count, setting) == register.value_after(host, last, setting)
+  }
+
+  if last < count {
+    missing_reports_change_nothing(register, host, last, count - 1)
+  }
+}
+
+proof fn absent_parts_add_nothing(parts: Parts, host: Name, number: Number, done: Int, last: Int) {
+  require 0 <= done <= last <= 1_000
+  require every position: PartNumber {
+    if done < position <= last { parts.row((host, number, position)) is none }
+  }
+
+  decreases last
+
+  claim joined(parts, host, number, last) == joined(parts, host, number, done)
+
+  if done < last {
+    absent_parts_add_nothing(parts, host, number, done, last - 1)
+  }
+}

@@ -1,5 +1,5 @@
 // The saved data: every part of every report, as it arrived.
-part register_rules, register_meaning
+part register_rules, register_meaning, register_shortcuts
 
 import server/saved_state
 import server/store
@@ -8,11 +8,6 @@ import ./view { View }
 
 const max_hosts = 100_000
 const max_clock_lead = 5m
-
-// Other reports wait while a shortcut is worked out, so one that would take long to read or write
-// is skipped.
-const max_parts_for_shortcut = 2_000
-const max_shortcut_bytes = 250_000
 
 // A number of reports, which is the number of the last of them, or 0.
 type Count = Int where 0 <= it <= 1_000_000_000_000_000_000
@@ -105,6 +100,9 @@ pub fn Register.receive(
   if known is none and @hosts.size() >= max_hosts { return :too_many_hosts }
   highest: Number = max(known else number, number)
   if known != highest { @hosts.put(host, Host { highest }) }
+  prove if (old self).is_valid() { @has_shortcuts_right() } by {
+    shortcuts_stay_right(old self, self)
+  }
 
   readable = part else return :refused(:malformed, highest)
   @save_part(host, number, readable, now) catch Refusal(why) { return :refused(why, highest) }
@@ -146,35 +144,12 @@ fn Register.save_part(edit self, host: Name, number: Number, part: Part, now: Mo
     part_is_counted(was, self, host, number, part)
   }
 
-  if updated.is_whole_snapshot() { @save_shortcut(host, number) }
-}
-
-// A shortcut is saved only if the host was certain just before the snapshot. No report that arrives
-// later can change that view, so the shortcut stays right.
-fn Register.save_shortcut(edit self, host: Name, number: Number) {
-  claim identical(self, Register { ..old self, shortcuts: @shortcuts })
-
-  previous = Number.of(number - 1) else return
-  if not @is_near_snapshot(host, previous) { return }
-  before = @view_after(host, previous, with_edits: true)
-  after = @view_after(host, number, with_edits: true)
-  if not before.is_certain() or before.role != after.role { return }
-
-  edits = before.edits_to(after)
-  bytes = edits.sum(it => it.setting.size + (it.value?.size else 0))
-  if bytes <= max_shortcut_bytes { @shortcuts.insert((host, number), Edits { edits }) }
-}
-
-fn Register.is_near_snapshot(self, host: Name, last: Number) -> Bool {
-  var parts = 0
-  for row in @entries.all().under(host).through((host, last)).reversed() {
-    entry = row.value()
-    parts += entry.parts_held
-    if parts > max_parts_for_shortcut { return false }
-    if entry.is_whole_snapshot() { return true }
+  prove if was.is_valid() { @has_shortcuts_right() } by {
+    whole_reports_are_kept(was, self, host, number, part.position)
+    shortcuts_stay_right(was, self)
   }
 
-  false
+  if updated.is_whole_snapshot() { @save_shortcut(host, number) }
 }
 
 // Keeps each host's times in the order of its numbers, so that "as of this time" always means its

@@ -76,7 +76,11 @@ pub Register is saved_state.Stored {
 
 // A new register is valid, and every change keeps it so. The claims about answers start from this.
 pub spec fn Register.is_valid(self) -> Bool {
-  @has_numbers_covered() and @has_times_in_order() and @has_parts_counted() and @has_roles_listed()
+  @has_numbers_covered()
+    and @has_times_in_order()
+    and @has_parts_counted()
+    and @has_roles_listed()
+    and @has_shortcuts_right()
 }
 
 pub proof fn new_register_is_valid() { claim Register {}.is_valid() }
@@ -167,6 +171,12 @@ spec fn Register.fits(self, host: Name, number: Number, part: Part, now: Moment)
 // How many of a report's parts are saved, up to this position.
 spec fn parts_through(parts: Parts, host: Name, number: Number, last: Int) -> Int {
   decreases last
+  claim 0 <= result <= max(last, 0)
+  claim if result == last {
+    every position: PartNumber {
+      position > last or parts.row((host, number, position)) is not none
+    }
+  }
 
   position = PartNumber.of(last) else return 0
   parts_through(parts, host, number, last - 1)

@@ -4,7 +4,6 @@ import ./question { Question }
 import ./register { Register }
 import ./report { Name, Setting }
 import ./survey { Survey }
-import ./timeline
 import ./wording
 
 pub table Unanswerable | word: Str {
@@ -41,7 +40,7 @@ fn settings(register: Register, host: Name, time: Moment) -> List<Text> {
 fn history(register: Register, host: Name, setting: Setting, time: Moment) -> List<Text> {
   if not register.has_host(host) { fail Unanswerable.unknown_host }
   var lines = List<Text>(), previous = ""
-  timeline.follow(register, host, Set.of([setting]), time, (since, view, _) => {
+  register.follow(host, Set.of([setting]), time, (since, view, _) => {
     state = wording.state(view, setting)
     if state != previous { lines.push("{wording.moment(since)} {state}") }
     previous = state

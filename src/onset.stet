@@ -2,7 +2,6 @@
 // history isn't enough, since it may have stood still while its peers moved on.
 import ./register { Register }
 import ./report { Name, Setting }
-import ./timeline
 import ./view { View }
 import ./vote { Tally }
 
@@ -37,7 +36,7 @@ pub fn find(
   var shifts = Map<Setting, List<Shift>>()
   for member in register.hosts_ever_in(role) {
     var stances = Map<Setting, Stance>()
-    timeline.follow(register, member, watched, time, (since, view, affected) => {
+    register.follow(member, watched, time, (since, view, affected) => {
       for setting in affected {
         before = stances.get(setting) else :outside
         after = stance_of(view, role, setting)

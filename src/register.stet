@@ -1,5 +1,5 @@
 // The saved data: every part of every report, as it arrived.
-part register_rules, register_meaning, register_shortcuts
+part register_rules, register_meaning, register_shortcuts, register_timeline
 
 import server/saved_state
 import server/store
@@ -302,23 +302,6 @@ fn Register.report(self, host: Name, number: Number, entry: Entry, with_edits: B
   }
 
   Report { number, time: entry.header.time, kind: entry.header.kind, edits }
-}
-
-// Visits a host's reports that are dated up to `time`, in order, with shortcuts in place of
-// snapshots. Returns the first number that's known to be later.
-pub fn Register.scan_reports(self, host: Name, time: Moment, visit: fn(Report)) -> Int {
-  last = @last_possible(host, time)
-  for row in @entries.all().under(host).through((host, last)) {
-    (_, number) = row.key()
-    entry = row.value()
-    if entry.is_whole_snapshot() and @shortcuts.get((host, number)) is some(shortcut) {
-      visit(Report { number, time: entry.header.time, kind: :change, edits: shortcut.edits })
-    } else {
-      visit(@report(host, number, entry, with_edits: true))
-    }
-  }
-
-  last + 1
 }
 
 fn Register.edits_of(self, host: Name, number: Number) -> List<Edit> {

@@ -69,6 +69,31 @@ fn apply_edits(edit settings: Map<Setting, Text>, edits: [Edit]) {
   }
 }
 
+// Leaves out the edits to other settings.
+pub fn only(report: Report, watched: Set<Setting>) -> Report {
+  claim result.number == report.number and result.time == report.time and result.kind == report.kind
+  claim (result.edits is none) == (report.edits is none)
+  claim every before: Text?, setting: Setting {
+    if watched.has(setting) {
+      after_report(before, result, setting) == after_report(before, report, setting)
+    }
+  }
+
+  edits = report.edits else return report
+  var kept = List<Edit>()
+  for at, each_edit in edits {
+    invariant every before: Text?, setting: Setting {
+      if watched.has(setting) {
+        after_edits(before, kept, setting) == after_edits(before, edits[..at], setting)
+      }
+    }
+
+    if watched.has(each_edit.setting) { kept.push(each_edit) }
+  }
+
+  Report { number: report.number, time: report.time, kind: report.kind, edits: kept }
+}
+
 // Returns the edits that turn these settings into those of `later`.
 pub fn View.edits_to(self, later: View) -> List<Edit> {
   claim every setting: Setting {

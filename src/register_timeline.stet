@@ -1,0 +1,172 @@
+// Follows some of a host's settings through its whole history.
+part of register
+
+// Calls `observe` for each time, up to `until`, at which the host has reports. Those with the same
+// time take effect together. It's given the view from then on, which has only the watched settings,
+// and the ones to look at again: all of them if the host's role or certainty may have changed.
+pub fn Register.follow(
+  self,
+  host: Name,
+  watched: Set<Setting>,
+  until: Moment,
+  observe: fn(Moment, View, Set<Setting>),
+) {
+  // **A host's history agrees with asking about each time,** though only this reads the shortcuts.
+  claim before tell(time, told, _, _) {
+    if @is_valid() {
+      time <= until and @is_watched_view(told, host, @count_at(host, time), watched)
+    }
+  }
+
+  last = @last_possible(host, until)
+  var view = View.new(), latest: Moment? = none
+  var was_certain = false, had_snapshot = false, edited = Set<Setting>()
+  for row in @entries.all().under(host).through((host, last)) {
+    invariant 1 <= view.next_number <= last + 1
+    invariant every number: Number {
+      _rest.rows_left().has((host, number))
+        == (@entry(host, number) is not none and view.next_number <= number <= last)
+    }
+
+    invariant latest == @entry(host, view.next_number - 1)?.header.time
+    invariant if @is_valid() { @is_watched_view(view, host, view.next_number - 1, watched) }
+
+    report = @report_or_shortcut(host, row.key().1, row.value(), watched)
+
+    // A gap may have begun as early as the report before it, so it counts from that one's time.
+    spec done = view.next_number - 1
+    @skip_missing(edit view, host, report.number, watched)
+    if latest is some(time) and time < report.time {
+      prove if @is_valid() { time <= until and @count_at(host, time) == report.number - 1 } by {
+        count_between(self, host, time, done, report.number - 1)
+      }
+
+      is_all_new = had_snapshot or view.is_certain() != was_certain
+      tell(time, view, if is_all_new { watched } else { edited }, observe)
+      was_certain = view.is_certain()
+      had_snapshot = false
+      edited.clear()
+    }
+
+    for each_edit in report.edits else [] { edited.add(each_edit.setting) }
+    if report.kind is :snapshot(_) { had_snapshot = true }
+    @apply_watched(edit view, host, report, watched)
+    latest = report.time
+  }
+
+  if latest is some(time) {
+    spec done = view.next_number - 1
+    @skip_missing(edit view, host, last + 1, watched)
+    prove if @is_valid() { time <= until and @count_at(host, time) == last } by {
+      count_between(self, host, time, done, last)
+    }
+
+    tell(time, view, watched, observe)
+  }
+}
+
+// A claim can't name a callback's calls, so they all go through here.
+fn tell(time: Moment, view: View, affected: Set<Setting>, observe: fn(Moment, View, Set<Setting>)) {
+  observe(time, view, affected)
+}
+
+fn Register.skip_missing(self, edit view: View, host: Name, next: Int, watched: Set<Setting>) {
+  claim view.next_number == next
+  claim if old view.next_number >= 1
+      and @has_none_between(host, old view.next_number - 1, next)
+      and @is_watched_view(old view, host, old view.next_number - 1, watched) {
+    @is_watched_view(view, host, next - 1, watched)
+  }
+
+  spec done = view.next_number - 1
+  view.skip_to(next)
+  prove if done >= 0 and @has_none_between(host, done, next) {
+    @role_after(host, next - 1) == @role_after(host, done) and every setting: Setting {
+      @value_after(host, next - 1, setting) == @value_after(host, done, setting)
+    }
+  } by {
+    missing_reports_change_nothing(self, host, done, next - 1)
+  }
+}
+
+fn Register.apply_watched(
+  self,
+  edit view: View,
+  host: Name,
+  report: Report,
+  watched: Set<Setting>,
+) {
+  require view.next_number == report.number
+
+  claim view.next_number == report.number + 1
+  claim if @is_watched_view(old view, host, report.number - 1, watched)
+      and @has_same_effect(host, report, watched) {
+    @is_watched_view(view, host, report.number, watched)
+  }
+
+  view.apply(report)
+}
+
+// Returns a report with just its edits to the watched settings. For a snapshot that has a shortcut,
+// that's a change.
+fn Register.report_or_shortcut(
+  self,
+  host: Name,
+  number: Number,
+  entry: Entry,
+  watched: Set<Setting>,
+) -> Report {
+  claim result.number == number and result.time == entry.header.time
+  claim if @is_valid() and @entry(host, number) == entry { @has_same_effect(host, result, watched) }
+
+  full = if entry.is_whole_snapshot() and @shortcuts.get((host, number)) is some(shortcut) {
+    Report { number, time: entry.header.time, kind: :change, edits: shortcut.edits }
+  } else {
+    @report(host, number, entry, with_edits: true)
+  }
+
+  prove if @is_valid() and @entry(host, number) == entry { @has_same_effect(host, full, watched) }
+  view.only(full, watched)
+}
+
+// ## What the claims mean
+
+spec fn Register.is_watched_view(
+  self,
+  view: View,
+  host: Name,
+  count: Int,
+  watched: Set<Setting>,
+) -> Bool {
+  view.is_certain() == @is_certain_after(host, count)
+    and view.role == @role_after(host, count)
+    and every setting: Setting {
+      if watched.has(setting) {
+        view.settings.get(setting) == @value_after(host, count, setting)
+      }
+    }
+}
+
+// It does to the watched settings, the role and the host's certainty what the saved report does.
+spec fn Register.has_same_effect(self, host: Name, report: Report, watched: Set<Setting>) -> Bool {
+  count = report.number
+  @is_certain_after(host, count)
+      == (report.edits is not none
+        and (report.kind is :snapshot(_) or @is_certain_after(host, count - 1)))
+    and @role_after(host, count) == view.role_after(@role_after(host, count - 1), report)
+    and every setting: Setting, before: Text? {
+      if watched.has(setting) and before == @value_after(host, count - 1, setting) {
+        view.after_report(before, report, setting) == @value_after(host, count, setting)
+      }
+    }
+}
+
+// From a saved report's time until a later one's, the count takes in those that are missing
+// between.
+proof fn count_between(register: Register, host: Name, time: Moment, saved: Int, count: Int) {
+  require register.is_valid() and register.entry(host, saved)?.header.time == time
+  require saved <= count and register.has_none_between(host, saved, count + 1)
+  require count == register.highest(host) or register.is_later(host, count + 1, time)
+
+  claim register.count_at(host, time) == count
+}

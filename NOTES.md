@@ -3,6 +3,7 @@
 ## Open questions
 SPEC.md leaves these open. Each says what the program does for now.
 
+- **Should a `conflict` make a host uncertain?** It doesn't, and what was saved first stands. So if a reinstalled host starts again from 1, and sends changes though its snapshot was refused, they're applied to its old settings. It's then called certain, and votes, with settings that it never had together, until its next snapshot. Doubting it after a conflict would catch most of that, but not when the refused snapshot is lost on the way. That would take an id for each installation in the protocol.
 - **Does a value need a majority to prevail?** No, just more votes than any other. Not having a setting counts as a value, so a package that few hosts have is unusual.
 - **What is deviating "in the same way"?** Having exactly the same unusual values, and no others.
 - **When did a difference begin, if the host stood still and its peers moved on?** When the vote turned against it, and not when it got its value. The answer says which of the two happened.
@@ -10,7 +11,10 @@ SPEC.md leaves these open. Each says what the program does for now.
 - **How long is history kept?** Forever.
 
 ## Rules that must always hold
-1. If I'm told that a host is certain at some time, those are the settings that it had then, in whatever order and however often its reports arrived.
+1. If I'm told that a host is certain at some time, those are the settings that it had then, in whatever order and however often its reports arrived. That takes three things of the host, which the server can't check:
+   - It reports every change, with its true time.
+   - It never gives one number to two different reports that could be saved, even after it's reinstalled. A host that has lost count sends no change until a snapshot is saved under a number above all that it has used.
+   - The last report that it had made by that time, or a later one, has reached the server, if only in part or to be refused.
 2. After a missing change, a host stays uncertain until the gap is filled or a newer snapshot arrives.
 3. Uncertain hosts never vote on what is normal, and are never called outliers.
 4. A tied vote is reported as a split, with no outliers. Otherwise the outliers are exactly the hosts that don't have the prevailing value.

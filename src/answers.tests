@@ -67,6 +67,20 @@ test "missing reports are listed even if none has been saved by then" {
   expect ask(register, "hosts", 9) == ["a - uncertain no-snapshot missing 1"]
 }
 
+// Rule 1 in NOTES.md doesn't cover such a host. With its second snapshot 1 lost, nothing could
+// tell.
+test "a host that reuses its numbers is certain of a mixture, until it sends a new snapshot" {
+  var register = Register.new()
+  add(edit register, "web1", 1, 10, :snapshot("web"), "a=1")
+  reinstalled = part_at(20, :snapshot("web"), "a=2")
+  expect register.receive("web1", 1, reinstalled, minute(1000)) == :refused(:conflict, 1)
+  add(edit register, "web1", 2, 30, :change, "b=1")
+  expect ask(register, "settings web1") == ["web1 web certain", `set a "1"`, `set b "1"`]
+
+  add(edit register, "web1", 3, 40, :snapshot("web"), "a=2 b=1")
+  expect ask(register, "settings web1") == ["web1 web certain", `set a "2"`, `set b "1"`]
+}
+
 test "a setting's history has its changes and the host's gaps, and nothing else" {
   var register = Register.new()
   add(edit register, "a", 1, 10, :snapshot("web"), "x=1")

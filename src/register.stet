@@ -1,9 +1,9 @@
 // The saved data: every part of every report, as it arrived.
-part register_rules, register_meaning, register_shortcuts, register_timeline
+part register_rules, register_meaning, register_shortcuts, register_timeline, register_truth
 
 import server/saved_state
 import server/store
-import ./report { Edit, Header, Name, Number, Part, PartNumber, Report, Setting }
+import ./report { Edit, Header, Kind, Name, Number, Part, PartNumber, Report, Setting }
 import ./view { View }
 
 const max_hosts = 100_000

@@ -1,0 +1,172 @@
+// Compares what the register is certain of with what really happened on a host.
+part of register
+
+// One report as the host made it, with the edits in each of its parts.
+pub spec data Made { time: Moment, kind: Kind, parts: List<List<Edit>> }
+
+// **Nothing false is certain,** whichever reports were lost or refused, and in whatever order the
+// rest arrived. `log` is every report that the host makes, and it had made `count` by `time`. The
+// server can't check any of the three conditions on it.
+pub proof fn certain_is_what_it_had(
+  register: Register,
+  host: Name,
+  log: [Made],
+  time: Moment,
+  count: Int,
+) {
+  require register.is_valid() and 0 <= count <= log.size
+
+  // The host has never given one number to two reports, as it might after losing count.
+  require register.has_only_reports_from(host, log)
+
+  // Its times are true.
+  require every index, made in log { (made.time <= time) == (index < count) }
+
+  // The last report that it had made by then, or a later one, has been heard of.
+  require count <= register.highest(host)
+
+  claim if register.is_certain_at(host, time) {
+    register.role_at(host, time) == role_in(log, count) and every setting: Setting {
+      register.value_at(host, time, setting) == value_in(log, count, setting)
+    }
+  }
+
+  if register.is_certain_at(host, time) {
+    prove register.entry(host, register.count_at(host, time)) is not none
+    prove register.count_at(host, time) == count
+    certain_matches_log(register, host, log, count)
+  }
+}
+
+// **A missing report leaves a host uncertain,** from the time of the reports before it until that
+// of a newer whole snapshot. It's missing if any part is, once its number or a later one has been
+// heard.
+pub proof fn gap_is_uncertain(register: Register, host: Name, missing: Number, time: Moment) {
+  require missing <= register.highest(host) and register.entry(host, missing)?.is_whole() != true
+  require every number: Number {
+    if register.entry(host, number) is some(entry) {
+      if number <= missing {
+        entry.header.time <= time
+      } else {
+        entry.header.time > time or not entry.is_whole_snapshot()
+      }
+    }
+  }
+
+  claim not register.is_certain_at(host, time)
+
+  gap_lasts(register, host, missing, register.count_at(host, time))
+}
+
+// **And no longer.** A host is certain once it has a whole snapshot and each number after it, up to
+// the first that's dated later or the highest that has been heard.
+pub proof fn no_gap_is_certain(
+  register: Register,
+  host: Name,
+  snapshot: Number,
+  last: Number,
+  time: Moment,
+) {
+  require register.is_valid() and snapshot <= last
+  require register.entry(host, snapshot)?.is_whole_snapshot() == true
+  require every number in snapshot..last + 1 { register.entry(host, number)?.is_whole() == true }
+  require not register.is_later(host, last, time)
+  require last == register.highest(host) or register.is_later(host, last + 1, time)
+
+  claim register.is_certain_at(host, time)
+
+  prove register.entry(host, last) is not none
+  prove register.count_at(host, time) == last
+  prove every number in snapshot..last + 1 { register.is_certain_after(host, number) }
+}
+
+// ## What the claims mean
+
+spec fn Register.has_only_reports_from(self, host: Name, log: [Made]) -> Bool {
+  every number: Number {
+    if @entry(host, number) is some(entry) {
+      log.get(number - 1) is some(made)
+        and entry.header.time == made.time
+        and entry.header.kind == made.kind
+        and entry.header.part_count == made.parts.size
+        and has_only_parts_from(@parts, host, number, made)
+    }
+  }
+}
+
+spec fn has_only_parts_from(parts: Parts, host: Name, number: Number, made: Made) -> Bool {
+  every position: PartNumber {
+    if parts.row((host, number, position)) is some(part) {
+      made.parts.get(position - 1) == part.edits
+    }
+  }
+}
+
+spec fn role_in(log: [Made], count: Int) -> Name? {
+  decreases count
+
+  made = log.get(count - 1) else return none
+  if made.kind is :snapshot(role) { role } else { role_in(log, count - 1) }
+}
+
+spec fn value_in(log: [Made], count: Int, setting: Setting) -> Text? {
+  decreases count
+
+  made = log.get(count - 1) else return none
+  before = if made.kind is :snapshot(_) { none } else { value_in(log, count - 1, setting) }
+  view.after_edits(before, made.parts.flat_map(edits => edits), setting)
+}
+
+// ## Lemmas
+
+proof fn certain_matches_log(register: Register, host: Name, log: [Made], count: Int) {
+  require register.has_parts_counted() and register.has_only_reports_from(host, log)
+  require register.is_certain_after(host, count)
+  decreases count
+
+  claim register.role_after(host, count) == role_in(log, count)
+  claim every setting: Setting {
+    register.value_after(host, count, setting) == value_in(log, count, setting)
+  }
+
+  number = Number(count)
+  prove register.entry(host, number) is not none
+  made = log[number - 1]
+  prove is_counted(register.entry(host, number), register.parts, host, number)
+  whole_report_has_all_edits(register.parts, host, number, made, made.parts.size)
+  absent_parts_add_nothing(register.parts, host, number, made.parts.size, 1_000)
+  prove joined(register.parts, host, number, 1_000) == made.parts.flat_map(edits => edits)
+  if made.kind is :change { certain_matches_log(register, host, log, count - 1) }
+}
+
+proof fn whole_report_has_all_edits(
+  parts: Parts,
+  host: Name,
+  number: Number,
+  made: Made,
+  last: Int,
+) {
+  require has_only_parts_from(parts, host, number, made)
+    and 0 <= last <= min(made.parts.size, 1_000)
+  require parts_through(parts, host, number, last) == last
+  decreases last
+
+  claim joined(parts, host, number, last) == made.parts[..last].flat_map(edits => edits)
+
+  if last > 0 {
+    whole_report_has_all_edits(parts, host, number, made, last - 1)
+  }
+}
+
+proof fn gap_lasts(register: Register, host: Name, missing: Number, count: Int) {
+  require missing <= count and register.entry(host, missing)?.is_whole() != true
+  require every number: Number {
+    if missing < number <= count { register.entry(host, number)?.is_whole_snapshot() != true }
+  }
+
+  decreases count
+
+  claim not register.is_certain_after(host, count)
+
+  if missing < count { gap_lasts(register, host, missing, count - 1) }
+}

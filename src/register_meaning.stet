@@ -29,6 +29,34 @@ pub spec fn Register.was_ever_in(self, host: Name, role: Name) -> Bool {
   @memberships.row((role, host)) is not none
 }
 
+// Every host that has been heard from, once each.
+pub spec fn Register.all_hosts(self) -> [Name] {
+  claim result.all_distinct(host => host)
+  claim every host: Name { result.has(host) == (@hosts.row(host) is not none) }
+
+  @hosts.entries().map(row => row.0)
+}
+
+// The list of a role's hosts misses nobody.
+pub proof fn members_are_listed(register: Register, host: Name, role: Name, time: Moment) {
+  require register.is_valid() and register.role_at(host, time) == role
+
+  claim register.was_ever_in(host, role) and register.all_hosts().has(host)
+
+  role_is_listed(register, host, role, register.count_at(host, time))
+}
+
+proof fn role_is_listed(register: Register, host: Name, role: Name, count: Int) {
+  require register.has_roles_listed() and register.role_after(host, count) == role
+  decreases count
+
+  claim register.was_ever_in(host, role) and count > 0
+
+  if register.role_after(host, count - 1) == role {
+    role_is_listed(register, host, role, count - 1)
+  }
+}
+
 // How many reports a host may have made by a time: all that it's known to have made, up to the
 // first that's saved with a later time.
 spec fn Register.count_at(self, host: Name, time: Moment) -> Int {

@@ -1,4 +1,5 @@
 // Compares the hosts that had a role at one time.
+import ./peers { Peers }
 import ./register { Register }
 import ./report { Name, Setting }
 import ./view { View }
@@ -20,16 +21,64 @@ pub type Survey {
 }
 
 pub fn Survey.new(register: Register, role: Name, time: Moment) -> Survey {
+  // **Each host that's certain in the role votes exactly once,** for what it had at that time.
+  claim result.role == role and result.time == time
+  claim if register.is_valid() { result.is_of(register) }
+
+  spec all = Peers { register, role, time }
   var members = Map<Name, View>(), poll = Poll.new()
-  for host in register.hosts_ever_in(role) {
+  listed = register.hosts_ever_in(role)
+  for at, host in listed {
+    invariant every name, _ in members { listed[..at].has(name) }
+    invariant if register.is_valid() {
+      (every name: Name {
+        members.has(name) == (listed[..at].has(name) and all.has(name))
+      }) and (every name, outline in members { register.is_outline_at(outline, name, time) })
+    }
+
+    invariant if register.is_valid() {
+      members.size == listed[..at].count(name => all.has(name))
+        and poll.voters == listed[..at].count(name => all.is_voter(name))
+    }
+
+    invariant if register.is_valid() {
+      every setting: Setting, value: Text? {
+        poll.votes_for(setting, value)
+          == listed[..at].count(name => all.is_vote(name, setting, value))
+      }
+    }
+
     outline = register.outline_at(host, time)
     if outline.role != role { continue }
     members.put(host, outline)
     poll.add(register.view_at(host, time))
   }
 
+  prove if register.is_valid() { all.are_counted_among(listed) } by {
+    peers.any_full_list_will_do(all, listed)
+  }
+
   norms = poll.norms()
   Survey { role, time, members, poll, norms }
+}
+
+// Its members, votes and verdicts are the ones that the saved reports give.
+pub spec fn Survey.is_of(self, register: Register) -> Bool {
+  all = Peers { register, role: @role, time: @time }
+  (every host: Name { @members.has(host) == all.has(host) })
+    and (every host, outline in @members { register.is_outline_at(outline, host, @time) })
+    and @members.size == all.size()
+    and @poll.voters == all.voters()
+    and (every setting: Setting, value: Text? {
+      @poll.votes_for(setting, value) == all.votes_for(setting, value)
+    })
+    and if @poll.voters == 0 {
+      @norms.verdicts.is_empty()
+    } else {
+      every setting: Setting, value: Text? {
+        (@norms.verdict(setting) == :prevails(value)) == @poll.prevails(setting, value)
+      }
+    }
 }
 
 pub fn Survey.deviations(self, member: View) -> List<Deviation> {

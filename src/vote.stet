@@ -21,6 +21,13 @@ pub fn Tally.withdraw(edit self, value: Text?) {
 
 // The values that have the most votes.
 pub fn Tally.leaders(self) -> List<Text?> {
+  claim result.all_distinct(value => value)
+  claim every voted: Text?, value: Text? {
+    if @votes_for(voted) > 0 {
+      result.has(value) == every other: Text? { @votes_for(other) <= @votes_for(value) }
+    }
+  }
+
   most = @counts.values().max()
   @counts.keys().filter(value => @votes_for(value) == most)
 }
@@ -76,6 +83,7 @@ pub fn Verdict.is_against(self, value: Text?) -> Bool {
 // The votes on all settings. Hosts are added one at a time, so that a large role's settings are
 // never in memory together.
 pub type Poll { pub readonly voters: Size = 0, holders: Map<Setting, Holders> = Map() }
+  claim @voters > 0 or @holders.is_empty()
 
 // The voters who have a setting, in all and by value.
 data Holders { total: Size = 0, counts: Map<Text, Int> = Map() }
@@ -145,7 +153,7 @@ pub fn Poll.tally(self, setting: Setting) -> Tally {
 }
 
 // A value prevails if it has more votes than any other.
-spec fn Poll.prevails(self, setting: Setting, value: Text?) -> Bool {
+pub spec fn Poll.prevails(self, setting: Setting, value: Text?) -> Bool {
   @votes_for(setting, value) > 0 and every other: Text? {
     other == value or @votes_for(setting, other) < @votes_for(setting, value)
   }
@@ -158,6 +166,7 @@ fn Poll.verdict(self, setting: Setting) -> Verdict {
 }
 
 pub fn Poll.norms(self) -> Norms {
+  claim @voters > 0 or result.verdicts.is_empty()
   claim if @voters > 0 {
     every setting: Setting, value: Text? {
       (result.verdict(setting) == :prevails(value)) == @prevails(setting, value)

@@ -83,13 +83,13 @@ fn drift(register: Register, survey: Survey) -> List<Text> {
 
 fn unusual(register: Register, host: Name, time: Moment) -> List<Text> {
   if not register.has_host(host) { fail Unanswerable.unknown_host }
-  view = register.view_at(host, time)
-  var lines: List<Text> = [wording.status(host, view)]
-  if not view.is_certain() { return lines }
+  outline = register.outline_at(host, time)
+  var lines: List<Text> = [wording.status(host, outline)]
+  if not outline.is_certain() { return lines }
 
-  role = view.role else panic("a host that's certain has a role")
+  role = outline.role else panic("a host that's certain has a role")
   survey = Survey(register, role, time)
-  deviations = survey.deviations(view)
+  deviations = survey.deviations(register, host)
   onsets = onset.find(register, host, role, deviations.map(found => found.setting), time)
   lines.push(wording.turnout(survey))
   for found in deviations {

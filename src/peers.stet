@@ -23,6 +23,19 @@ pub spec fn Peers.votes_for(self, setting: Setting, value: Text?) -> Int {
   @register.all_hosts().count(host => @is_vote(host, setting, value))
 }
 
+// A value prevails if it has more votes than any other.
+pub spec fn Peers.prevails(self, setting: Setting, value: Text?) -> Bool {
+  @votes_for(setting, value) > 0 and every other: Text? {
+    other == value or @votes_for(setting, other) < @votes_for(setting, value)
+  }
+}
+
+pub spec fn Peers.is_outlier(self, host: Name, setting: Setting) -> Bool {
+  @is_voter(host) and any normal: Text? {
+    @prevails(setting, normal) and not @is_vote(host, setting, normal)
+  }
+}
+
 // ## Counting just the hosts that are listed under the role
 
 pub spec fn Peers.are_counted_among(self, listed: [Name]) -> Bool {

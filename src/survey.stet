@@ -1,6 +1,6 @@
 // Compares the hosts that had a role at one time.
 import ./peers { Peers }
-import ./register { Register }
+import ./register as saved { Register }
 import ./report { Name, Setting }
 import ./view { View }
 import ./vote { Norms, Poll }
@@ -62,9 +62,13 @@ pub fn Survey.new(register: Register, role: Name, time: Moment) -> Survey {
   Survey { role, time, members, poll, norms }
 }
 
+pub spec fn Survey.peers(self, register: Register) -> Peers {
+  Peers { register, role: @role, time: @time }
+}
+
 // Its members, votes and verdicts are the ones that the saved reports give.
 pub spec fn Survey.is_of(self, register: Register) -> Bool {
-  all = Peers { register, role: @role, time: @time }
+  all = @peers(register)
   (every host: Name { @members.has(host) == all.has(host) })
     and (every host, outline in @members { register.is_outline_at(outline, host, @time) })
     and @members.size == all.size()
@@ -76,25 +80,96 @@ pub spec fn Survey.is_of(self, register: Register) -> Bool {
       @norms.verdicts.is_empty()
     } else {
       every setting: Setting, value: Text? {
-        (@norms.verdict(setting) == :prevails(value)) == @poll.prevails(setting, value)
+        (@norms.verdict(setting) == :prevails(value)) == all.prevails(setting, value)
       }
     }
 }
 
-pub fn Survey.deviations(self, member: View) -> List<Deviation> {
-  settings = @norms.deviations(member).keys().sorted()
-  settings.map(setting => Deviation { setting, value: member.settings.get(setting) })
+pub fn Survey.deviations(self, register: Register, host: Name) -> List<Deviation> {
+  claim if register.is_valid() and @is_of(register) and @members.has(host) {
+    are_deviations_of(result, host, @peers(register))
+  }
+
+  member = register.view_at(host, @time)
+  found = @norms.deviations(member)
+  prove if register.is_valid() and @is_of(register) and @members.has(host) {
+    every setting: Setting {
+      found.has(setting) == @peers(register).is_outlier(host, setting)
+    }
+  } by {
+    outliers_agree(self, register, host, member)
+  }
+
+  found.keys().sorted().map(setting => Deviation { setting, value: member.settings.get(setting) })
+}
+
+// They're the settings for which the host is an outlier, each with the value that it has.
+pub spec fn are_deviations_of(deviations: [Deviation], host: Name, all: Peers) -> Bool {
+  (every found in deviations {
+    all.is_outlier(host, found.setting) and all.is_vote(host, found.setting, found.value)
+  })
+    and every setting: Setting {
+      if all.is_outlier(host, setting) { deviations.any(found => found.setting == setting) }
+    }
+}
+
+proof fn outliers_agree(survey: Survey, register: Register, host: Name, member: View) {
+  require register.is_valid() and survey.is_of(register) and survey.members.has(host)
+  require register.is_view_at(member, host, survey.time)
+
+  claim every setting: Setting {
+    survey.peers(register).is_outlier(host, setting)
+      == (member.is_certain()
+        and survey.norms.verdict(setting).is_against(member.settings.get(setting)))
+  }
+
+  saved.members_are_listed(register, host, survey.role, survey.time)
+  prove if member.is_certain() {
+    survey.peers(register).is_voter(host) and survey.poll.voters > 0
+  }
 }
 
 // The largest group comes first.
 pub fn Survey.groups(self, register: Register) -> List<Group> {
+  claim if register.is_valid() and @is_of(register) {
+    every group in result { is_group(group.deviations, group.hosts, @peers(register)) }
+  }
+
+  claim if register.is_valid() and @is_of(register) {
+    every host: Name, setting: Setting {
+      if @peers(register).is_outlier(host, setting) { result.any(group => group.hosts.has(host)) }
+    }
+  }
+
+  claim result.all_distinct(group => group.deviations)
+
+  spec all = @peers(register)
+  spec is_sound = register.is_valid() and @is_of(register)
   var alike = Map<List<Deviation>, List<Name>>()
   for host, _ in @members {
-    deviations = @deviations(register.view_at(host, @time))
+    invariant if is_sound {
+      every deviations, hosts in alike { is_group(deviations, hosts, all) }
+    }
+
+    invariant if is_sound {
+      every name: Name, setting: Setting {
+        if all.is_outlier(name, setting) and not _rest.has(name) {
+          any _, hosts in alike { hosts.has(name) }
+        }
+      }
+    }
+
+    deviations = @deviations(register, host)
     if not deviations.is_empty() { alike.get_or_insert(deviations, []).push(host) }
   }
 
   var groups = alike.map((deviations, hosts) => Group { deviations, hosts })
   groups.sort_by_int(group => -group.hosts.size)
   groups
+}
+
+pub spec fn is_group(deviations: [Deviation], hosts: [Name], all: Peers) -> Bool {
+  not deviations.is_empty()
+    and not hosts.is_empty()
+    and every host in hosts { are_deviations_of(deviations, host, all) }
 }

@@ -30,6 +30,10 @@ pub spec fn Peers.prevails(self, setting: Setting, value: Text?) -> Bool {
   }
 }
 
+pub spec fn Peers.is_split(self, setting: Setting) -> Bool {
+  every value: Text? { not @prevails(setting, value) }
+}
+
 pub spec fn Peers.is_outlier(self, host: Name, setting: Setting) -> Bool {
   @is_voter(host) and any normal: Text? {
     @prevails(setting, normal) and not @is_vote(host, setting, normal)

@@ -26,6 +26,7 @@ pub fn Survey.new(register: Register, role: Name, time: Moment) -> Survey {
   claim if register.is_valid() { result.is_of(register) }
 
   spec all = Peers { register, role, time }
+  spec var a_voter = View.new()
   var members = Map<Name, View>(), poll = Poll.new()
   listed = register.hosts_ever_in(role)
   for at, host in listed {
@@ -48,10 +49,16 @@ pub fn Survey.new(register: Register, role: Name, time: Moment) -> Survey {
       }
     }
 
+    invariant if register.is_valid() and poll.voters > 0 {
+      every setting: Setting { poll.votes_for(setting, a_voter.settings.get(setting)) > 0 }
+    }
+
     outline = register.outline_at(host, time)
     if outline.role != role { continue }
     members.put(host, outline)
-    poll.add(register.view_at(host, time))
+    member = register.view_at(host, time)
+    poll.add(member)
+    spec a_voter = if member.is_certain() { member } else { a_voter }
   }
 
   prove if register.is_valid() { all.are_counted_among(listed) } by {
@@ -82,6 +89,9 @@ pub spec fn Survey.is_of(self, register: Register) -> Bool {
       every setting: Setting, value: Text? {
         (@norms.verdict(setting) == :prevails(value)) == all.prevails(setting, value)
       }
+        and every setting: Setting {
+          any value: Text? { @poll.votes_for(setting, value) > 0 }
+        }
     }
 }
 

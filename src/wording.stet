@@ -1,9 +1,9 @@
 // How things are written in answers.
 import json
 import time
+import ./findings { Difference, Finding, Score }
 import ./onset { Onset }
 import ./report { Name, Setting }
-import ./survey { Deviation, Survey }
 import ./view { View }
 
 // A value is a JSON string, and the lack of one is `absent`. Values come from hosts, so whatever
@@ -29,8 +29,8 @@ pub fn moment(when: Moment) -> Text { time.format(when).replace(".000Z", "Z") }
 
 // Such as "web1 web certain", or "web1 web uncertain missing 4,7-9".
 pub fn status(host: Name, view: View) -> Text {
-  var line = "{host} {view.role else "-"} {if view.is_certain() { "certain" } else { "uncertain" }}"
-  if view.role is none { line.add(" no-snapshot") }
+  var text = "{host} {view.role else "-"} {if view.is_certain() { "certain" } else { "uncertain" }}"
+  if view.role is none { text.add(" no-snapshot") }
   if not view.gaps.is_empty() {
     runs = view.gaps.map(gap => if gap.first == gap.last {
       "{gap.first}"
@@ -38,10 +38,10 @@ pub fn status(host: Name, view: View) -> Text {
       "{gap.first}-{gap.last}"
     })
 
-    line.add(" missing {runs.join(",")}")
+    text.add(" missing {runs.join(",")}")
   }
 
-  line
+  text
 }
 
 // A host's role and one of its values, such as `web "22"` or `web uncertain`.
@@ -50,33 +50,40 @@ pub fn state(view: View, setting: Setting) -> Text {
   "{view.role else "-"} {shown}"
 }
 
-pub fn turnout(survey: Survey) -> Text {
-  voters = survey.poll.voters
-  "role {survey.role} voters {voters} uncertain {survey.members.size - voters}"
-}
-
-// Such as `normal port "22" votes 4/5`, or `split port "22" "2222" votes 2/5` with the tied values
-// and the votes for each.
-pub fn verdict(survey: Survey, setting: Setting) -> Text {
-  if survey.norms.verdict(setting) is :prevails(normal) {
-    return "normal {setting} {value(normal)} {votes(survey, setting, normal)}"
+pub fn lines(found: [Finding]) -> List<Text> {
+  var all = List<Text>()
+  for finding in found {
+    all.push(line(finding))
+    if finding is :group(_, differences) {
+      for each_one in differences { all.push("  {difference(each_one)}") }
+    }
   }
 
-  tied = survey.poll.tally(setting).leaders()
-  shown = tied.map(it => value(it)).sorted().join(" ")
-  "split {setting} {shown} {votes(survey, setting, tied[0])}"
+  all
+}
+
+fn line(finding: Finding) -> Text {
+  match finding {
+    :status(host, outline) => status(host, outline)
+    :turnout(role, voters, uncertain) => "role {role} voters {voters} uncertain {uncertain}"
+    :abstains(host, outline) => "abstains {status(host, outline)}"
+    :normal(setting, winner) => "normal {setting} {score(winner)}"
+    :split(setting, tied, votes, voters) =>
+      "split {setting} {tied.map(it => value(it)).sorted().join(" ")} votes {votes}/{voters}"
+    :group(hosts, _) => "group {hosts.join(" ")}"
+    :differs(_, found, began) => "{difference(found)} {beginning(began)}"
+  }
 }
 
 // Such as `differs port "2222" votes 1/5 normal "22" votes 4/5`.
-pub fn deviation(survey: Survey, found: Deviation) -> Text {
-  setting = found.setting
-  :prevails(normal) = survey.norms.verdict(setting) else panic("a split has no outliers")
-  own = "{value(found.value)} {votes(survey, setting, found.value)}"
-  "differs {setting} {own} normal {value(normal)} {votes(survey, setting, normal)}"
+fn difference(found: Difference) -> Text {
+  "differs {found.setting} {score(found.own)} normal {score(found.normal)}"
 }
 
+fn score(shown: Score) -> Text { "{value(shown.value)} votes {shown.votes}/{shown.voters}" }
+
 // Such as "since 2027-01-06T10:00:00Z host-changed".
-pub fn beginning(found: Onset) -> Text {
+fn beginning(found: Onset) -> Text {
   cause: Text = match found.cause {
     :host_changed => "host-changed"
     :vote_changed => "vote-changed"
@@ -85,10 +92,6 @@ pub fn beginning(found: Onset) -> Text {
   }
 
   "since {moment(found.time)} {cause}"
-}
-
-fn votes(survey: Survey, setting: Setting, text: Text?) -> Text {
-  "votes {survey.poll.votes_for(setting, text)}/{survey.poll.voters}"
 }
 
 expect value(none) == "absent"

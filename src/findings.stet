@@ -1,0 +1,300 @@
+// Decides what the answers about a role say. Putting that into words is left to wording.stet.
+import ./onset { Onset }
+import ./peers { Peers }
+import ./register as saved { Register }
+import ./report { Name, Setting }
+import ./survey as surveys { Deviation, Survey }
+import ./view { View }
+
+// A value with its votes, out of all that were cast.
+pub data Score { value: Text?, votes: Int, voters: Int }
+
+// A deviation, beside the value that prevails.
+pub data Difference { setting: Setting, own: Score, normal: Score }
+
+// Each is one line of an answer, except that a group has another for each of its differences.
+pub type Finding =
+  | status(host: Name, outline: View)
+  | turnout(role: Name, voters: Int, uncertain: Int)
+  | abstains(host: Name, outline: View)
+  | normal(setting: Setting, winner: Score)
+  | split(setting: Setting, tied: List<Text?>, votes: Int, voters: Int)
+  | group(hosts: List<Name>, differences: List<Difference>)
+  | differs(host: Name, difference: Difference, began: Onset)
+
+pub fn normal(register: Register, role: Name, time: Moment) -> List<Finding> {
+  spec all = Peers { register, role, time }
+  claim if register.is_valid() { are_true(result, all) }
+
+  // Only a setting that's normally absent is left out.
+  claim if register.is_valid() and all.voters() > 0 {
+    every setting: Setting {
+      all.prevails(setting, none) or result.any(it => is_verdict_on(it, setting))
+    }
+  }
+
+  survey = Survey(register, role, time)
+  [turnout(register, survey)] + verdicts(register, survey)
+}
+
+pub fn drift(register: Register, role: Name, time: Moment) -> List<Finding> {
+  spec all = Peers { register, role, time }
+  claim if register.is_valid() { are_true(result, all) }
+
+  // No uncertain host, split or outlier is left out.
+  claim if register.is_valid() {
+    every host: Name {
+      if all.has(host) and not all.is_voter(host) { result.any(it => is_abstention_of(it, host)) }
+    }
+  }
+
+  claim if register.is_valid() and all.voters() > 0 {
+    every setting: Setting {
+      if all.is_split(setting) { result.any(it => is_verdict_on(it, setting)) }
+    }
+  }
+
+  claim if register.is_valid() {
+    every host: Name, setting: Setting {
+      if all.is_outlier(host, setting) { result.any(it => is_group_with(it, host)) }
+    }
+  }
+
+  survey = Survey(register, role, time)
+  [turnout(register, survey)]
+    + abstentions(register, survey)
+    + splits(register, survey)
+    + groups(register, survey)
+}
+
+pub fn unusual(register: Register, host: Name, time: Moment) -> List<Finding> {
+  claim if register.is_valid() and not register.is_certain_at(host, time) {
+    result[..] is [:status(named, outline)]
+      and named == host
+      and register.is_outline_at(outline, host, time)
+  }
+
+  claim every role: Name {
+    if register.is_valid() and register.role_at(host, time) == role {
+      are_true(result, Peers { register, role, time }) and every setting: Setting {
+        result.any(it => is_difference_in(it, host, setting))
+          == Peers { register, role, time }.is_outlier(host, setting)
+      }
+    }
+  }
+
+  outline = register.outline_at(host, time)
+  if not outline.is_certain() { return [:status(host, outline)] }
+
+  role = outline.role else panic("a host that's certain has a role")
+  survey = Survey(register, role, time)
+  opening: List<Finding> = [:status(host, outline), turnout(register, survey)]
+  opening + dated_differences(register, survey, host)
+}
+
+// ## Each kind of finding
+
+fn turnout(register: Register, survey: Survey) -> Finding {
+  claim result is :turnout(_, _, _)
+  claim if survey.is_of(register) { is_true(result, survey.peers(register)) }
+
+  :turnout(survey.role, survey.poll.voters, survey.members.size - survey.poll.voters)
+}
+
+fn abstentions(register: Register, survey: Survey) -> List<Finding> {
+  spec all = survey.peers(register)
+  claim if survey.is_of(register) {
+    are_true(result, all) and every host: Name {
+      if all.has(host) and not all.is_voter(host) { result.any(it => is_abstention_of(it, host)) }
+    }
+  }
+
+  var found = List<Finding>()
+  for host, outline in survey.members {
+    if not outline.is_certain() { found.push(:abstains(host, outline)) }
+  }
+
+  found
+}
+
+fn verdicts(register: Register, survey: Survey) -> List<Finding> {
+  spec all = survey.peers(register)
+  claim if survey.is_of(register) { are_true(result, all) }
+  claim if survey.is_of(register) and all.voters() > 0 {
+    every setting: Setting {
+      all.prevails(setting, none) or result.any(it => is_verdict_on(it, setting))
+    }
+  }
+
+  survey.norms.verdicts.keys().sorted().map(setting => verdict(register, survey, setting))
+}
+
+fn splits(register: Register, survey: Survey) -> List<Finding> {
+  spec all = survey.peers(register)
+  claim if survey.is_of(register) { are_true(result, all) }
+  claim if survey.is_of(register) and all.voters() > 0 {
+    every setting: Setting {
+      if all.is_split(setting) { result.any(it => is_verdict_on(it, setting)) }
+    }
+  }
+
+  tied = survey.norms.verdicts.keys().filter(setting => survey.norms.verdict(setting) is :split)
+  prove if survey.is_of(register) and all.voters() > 0 {
+    every setting: Setting {
+      if all.is_split(setting) { tied.has(setting) }
+    }
+  } by {
+    prove every setting: Setting {
+      if survey.norms.verdict(setting) is :prevails(value) { all.prevails(setting, value) }
+    }
+
+    prove every setting: Setting {
+      if all.is_split(setting) { survey.norms.verdict(setting) is :split }
+    }
+  }
+
+  tied.sorted().map(setting => verdict(register, survey, setting))
+}
+
+fn verdict(register: Register, survey: Survey, setting: Setting) -> Finding {
+  claim is_verdict_on(result, setting)
+  claim if survey.is_of(register) and survey.poll.voters > 0 {
+    is_true(result, survey.peers(register))
+  }
+
+  if survey.norms.verdict(setting) is :prevails(value) {
+    return :normal(setting, score(survey, setting, value))
+  }
+
+  tied = survey.poll.tally(setting).leaders()
+  :split(setting, tied, survey.poll.votes_for(setting, tied[0]), survey.poll.voters)
+}
+
+fn groups(register: Register, survey: Survey) -> List<Finding> {
+  spec all = survey.peers(register)
+  claim if register.is_valid() and survey.is_of(register) {
+    are_true(result, all) and every host: Name, setting: Setting {
+      if all.is_outlier(host, setting) { result.any(it => is_group_with(it, host)) }
+    }
+  }
+
+  survey.groups(register).map(alike => group(register, survey, alike))
+}
+
+fn group(register: Register, survey: Survey, alike: surveys.Group) -> Finding {
+  spec all = survey.peers(register)
+  claim result is :group(hosts, _) and hosts == alike.hosts
+  claim if survey.is_of(register) and surveys.is_group(alike.deviations, alike.hosts, all) {
+    is_true(result, all)
+  }
+
+  :group(alike.hosts, alike.deviations.map(found => difference(register, survey, found)))
+}
+
+fn dated_differences(register: Register, survey: Survey, host: Name) -> List<Finding> {
+  spec all = survey.peers(register)
+  claim if register.is_valid() and survey.is_of(register) and all.has(host) {
+    are_true(result, all) and every setting: Setting {
+      result.any(it => is_difference_in(it, host, setting)) == all.is_outlier(host, setting)
+    }
+  }
+
+  deviations = survey.deviations(register, host)
+  onsets = onset.find(register, host, survey.role, deviations.map(it => it.setting), survey.time)
+  deviations.map(found => {
+    began = onsets.get(found.setting) else panic("the replay ends with the survey's own vote")
+    Finding.differs(host, difference(register, survey, found), began)
+  })
+}
+
+fn difference(register: Register, survey: Survey, found: Deviation) -> Difference {
+  spec all = survey.peers(register)
+  claim result.setting == found.setting
+  claim every host: Name {
+    if survey.is_of(register)
+        and all.is_outlier(host, found.setting)
+        and all.is_vote(host, found.setting, found.value) {
+      is_difference_of(result, host, all)
+    }
+  }
+
+  Deviation { setting, value } = found
+  :prevails(usual) = survey.norms.verdict(setting) else panic("a split has no outliers")
+  Difference { setting, own: score(survey, setting, value), normal: score(survey, setting, usual) }
+}
+
+fn score(survey: Survey, setting: Setting, value: Text?) -> Score {
+  Score { value, votes: survey.poll.votes_for(setting, value), voters: survey.poll.voters }
+}
+
+// ## What the claims mean
+
+spec fn are_true(findings: [Finding], all: Peers) -> Bool {
+  every finding in findings { is_true(finding, all) }
+}
+
+// This says nothing of which numbers are missing, or of when a difference began.
+spec fn is_true(finding: Finding, all: Peers) -> Bool {
+  match finding {
+    :status(host, outline) => all.register.is_outline_at(outline, host, all.time)
+    :turnout(role, voters, uncertain) =>
+      role == all.role and voters == all.voters() and voters + uncertain == all.size()
+    :abstains(host, outline) => all.has(host)
+      and not all.is_voter(host)
+      and all.register.is_outline_at(outline, host, all.time)
+    :normal(setting, winner) =>
+      all.prevails(setting, winner.value) and is_score(winner, setting, all)
+    :split(setting, tied, votes, voters) =>
+      voters == all.voters() and is_tie(tied, votes, setting, all)
+    :group(hosts, differences) => not hosts.is_empty()
+      and not differences.is_empty()
+      and every host in hosts { are_differences_of(differences, host, all) }
+    :differs(host, found, _) => is_difference_of(found, host, all)
+  }
+}
+
+spec fn is_score(shown: Score, setting: Setting, all: Peers) -> Bool {
+  shown.votes == all.votes_for(setting, shown.value) and shown.voters == all.voters()
+}
+
+// No value prevails. Each of these has `votes`, and every other has fewer.
+spec fn is_tie(tied: [Text?], votes: Int, setting: Setting, all: Peers) -> Bool {
+  all.is_split(setting) and tied.all_distinct(value => value) and every value: Text? {
+    if tied.has(value) {
+      all.votes_for(setting, value) == votes
+    } else {
+      all.votes_for(setting, value) < votes
+    }
+  }
+}
+
+spec fn is_difference_of(found: Difference, host: Name, all: Peers) -> Bool {
+  Difference { setting, own, normal: usual } = found
+  all.is_vote(host, setting, own.value)
+    and all.prevails(setting, usual.value)
+    and own.value != usual.value
+    and is_score(own, setting, all)
+    and is_score(usual, setting, all)
+}
+
+spec fn are_differences_of(differences: [Difference], host: Name, all: Peers) -> Bool {
+  (every found in differences { is_difference_of(found, host, all) }) and every setting: Setting {
+    if all.is_outlier(host, setting) { differences.any(found => found.setting == setting) }
+  }
+}
+
+spec fn is_abstention_of(finding: Finding, host: Name) -> Bool {
+  finding is :abstains(named, _) and named == host
+}
+
+spec fn is_verdict_on(finding: Finding, setting: Setting) -> Bool {
+  finding is :normal(named, _) | :split(named, _, _, _) and named == setting
+}
+
+spec fn is_group_with(finding: Finding, host: Name) -> Bool {
+  finding is :group(hosts, _) and hosts.has(host)
+}
+
+spec fn is_difference_in(finding: Finding, host: Name, setting: Setting) -> Bool {
+  finding is :differs(named, found, _) and named == host and found.setting == setting
+}

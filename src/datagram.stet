@@ -16,6 +16,13 @@ pub type Signed { pub readonly host: Name, pub readonly number: Number, pub read
 pub fn open(bytes: [u8], fleet_secret: [u8]) -> Signed? {
   require fleet_secret.size > 0
 
+  // All that follows the first line is signed, with the key of the host that it's taken to be from.
+  claim if result is some(signed) {
+    bytes.cut('\n') is (first, some(rest)) and is_signed_by(signed.host, rest, first, fleet_secret)
+  }
+
+  claim if result is some(signed) { bytes.size > 70 + signed.host.size }
+
   (signature, after_signature) = bytes.cut('\n')
   body = try after_signature
   (first_line, edit_lines) = body.cut('\n')
@@ -23,6 +30,7 @@ pub fn open(bytes: [u8], fleet_secret: [u8]) -> Signed? {
   ["report", host_word, number_word, ..] = words[..] else return none
   host = try Name.of(host_word)
   number = try Number.of(try number_word.parse_digits(10))
+  prove first_line.size >= 6 + host.size
   if not is_signed_by(host, body, signature, fleet_secret) { return none }
 
   part = if bytes.size <= max_size { parse_part(words[3..], edit_lines else []) } else { none }
@@ -32,6 +40,8 @@ pub fn open(bytes: [u8], fleet_secret: [u8]) -> Signed? {
 // A host is given only its own key, so one that's broken into can't report for the others.
 fn is_signed_by(host: Name, body: [u8], signature: [u8], fleet_secret: [u8]) -> Bool {
   require fleet_secret.size > 0
+
+  claim if result { signature.size == 64 }
 
   host_key = codec.hex(sha256.hmac(fleet_secret, host).to_send())
   sha256.hmac(host_key, body).matches(codec.from_hex(signature) else return false)

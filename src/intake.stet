@@ -3,8 +3,9 @@ import net
 import settings
 import tasks
 import server/rules
+import server/saved_state
 import ./datagram { Signed }
-import ./register { database, Receipt }
+import ./register { database, Receipt, Register }
 
 // Larger than any report may be, so that one that's too large gets a refusal and not silence.
 const max_receive_size = 65_535
@@ -33,9 +34,17 @@ fn next_arrival(socket: net.Socket) -> tasks.Next<Arrival> {
   }
 }
 
-// A sender's address can be forged. So a datagram that isn't signed gets no reply, and every reply
-// is shorter than what it answers.
 fn handle_arrival(socket: net.Socket, arrival: Arrival, fleet_secret: settings.Secret) {
+  // **A sender's address can be forged.** So a datagram that isn't signed gets no reply, and one
+  // that is gets a single reply that's shorter than it.
+  claim before Udp.reply(_, to, reply) {
+    datagram.open(arrival.bytes, fleet_secret.expose()) is not none
+      and to == arrival.sender
+      and reply.size < arrival.bytes.size
+  }
+
+  claim Udp.reply.calls.size <= 1
+
   signed = datagram.open(arrival.bytes, fleet_secret.expose()) else return
 
   // If the reply is lost, the host sends its datagram again.
@@ -44,6 +53,13 @@ fn handle_arrival(socket: net.Socket, arrival: Arrival, fleet_secret: settings.S
 
 // Returns the reply.
 fn save(signed: Signed) -> Text {
+  claim result.size < 70 + signed.host.size
+
+  // A part is acknowledged only once the store has said that it's on disk.
+  claim if result.starts_with("saved") {
+    any saved_state.Database<Register>.change<Receipt>(_, _, _) returned kept { kept is :saved(_) }
+  }
+
   subject = "{signed.host} {signed.number}"
   receipt: Receipt = database.change(
     rules.no_caller(),

@@ -7,13 +7,35 @@ import net
 import settings
 import system
 import tasks
+import server/auth_throttle
 import server/config
 import server/listener
 import server/saved_state
 import server/saved_state_disk
+import ./datagram
 import ./intake
 import ./register { database }
 import ./talk
+
+// **Nobody reads the register without a token,** given on the same connection.
+claim before saved_state.Database.state(_) inside talk.handle_connection {
+  auth_throttle.verify_token_text returned :valid(_)
+}
+
+// **Nobody reports for a host without its key.** What's saved is what was signed.
+claim before register.Register.receive(_, host, number, part, _) inside intake.handle_arrival {
+  any datagram.open(_, _) returned opened {
+    opened is some(signed)
+      and signed.host == host
+      and signed.number == number
+      and signed.part == part
+  }
+}
+
+// There's no other way in or out.
+claim never uses saved_state.Store except [talk.reply_to, intake.save, saved_state.Database.attend]
+claim never uses Udp.reply except [intake.handle_arrival]
+claim never uses Udp.send
 
 const min_secret_size = 16
 

@@ -1,7 +1,8 @@
 // These tests run the real main on a simulated network, disk and clock.
 import time
 import server/scenarios {
-  checkpoint, close, power_loss, send_sigterm, set_disk_fault, start, udp_connect_to, write_bytes,
+  checkpoint, close, day, wait, power_loss, send_sigterm, set_disk_fault, start, udp_connect_to,
+  write_bytes,
 }
 import ./helpers { edits_of, fleet_secret, minute, signed }
 import ./model
@@ -174,6 +175,77 @@ test "parts that arrive at once make one snapshot" {
 
     expect replies == ["saved web1 1 1", "saved web1 1 2", "saved web1 1 3"]
     expect ask("settings web1") == "ok 2\nweb1 web certain\nset last \"2\""
+  })
+}
+
+// ## Strangers
+
+// Tries both ports without web1's key or a token, and returns everything that comes back.
+fn stranger_transcript() -> List<Text> {
+  var heard = List<Text>()
+  for host in ["web1", "web2"] {
+    for rest in ["1 1/1 2027-01-01T00:00:00Z snapshot web\nset a 1", "9 garbled", ""] {
+      body = "report {host} {rest}\n"
+      zeros = concat(["0".repeat(64), "\n", body])
+      for bytes in [
+        signed("db1", body),
+        signed(host, body)[2..].map(b => b),
+        zeros,
+        concat([body]),
+      ] {
+        heard.push(send_datagram("stranger-udp", bytes))
+      }
+    }
+  }
+
+  questions = [
+    "hosts", "settings web1", "history web1 a", "normal web", "drift web", "unusual web1",
+  ]
+  for question in questions {
+    for opening in [
+      "",
+      "auth\n",
+      "auth web1\n",
+      "auth {token[1..]}\n",
+      "auth {token}0\n",
+      "auth {fleet_secret}\n",
+    ] {
+      reply = write_bytes("stranger", "{opening}{question}\nauth {token}0\n{question}\n", 5s)
+      heard.push("{reply.bytes().utf8_lossy()}{if reply.is_closed() { "closed" } else { "open" }}")
+      close("stranger")
+    }
+  }
+
+  heard
+}
+
+test "what a stranger gets back is the same whatever the register holds" {
+  var transcripts = List<List<Text>>()
+  with_server(() => {
+    transcripts.push(stranger_transcript())
+    expect send("web1", 1, 0, "snapshot web", "a=secret") == "saved web1 1 1"
+    expect send("web1", 3, 1, "change", "b=secret") == "saved web1 3 1"
+    before = ask("hosts\nsettings web1")
+
+    wait(day)  // so that the earlier wrong tokens no longer count against the address
+    expect write_bytes("signed-in", "auth {token}\n", 1s).bytes() == "ok 0\n"
+    transcripts.push(stranger_transcript())
+    expect ask("hosts\nsettings web1") == before
+  })
+
+  expect transcripts[0] == transcripts[1]
+  expect Set.of(transcripts[0]).keys() == ["", "error denied\nclosed"]
+}
+
+test "the shortest datagram gets a shorter reply, even with the longest number in it" {
+  with_server(() => {
+    host = "h".repeat(each(1, 253))
+    for number in [1_000_000_000_000_000_000, 1] {
+      bytes = signed(host, "report {host} {number}")
+      reply = send_datagram("socket", bytes)
+      expect reply == "refused {host} {number} malformed highest 1000000000000000000"
+      expect reply.size + 1 < bytes.size
+    }
   })
 }
 

@@ -18,6 +18,13 @@ pub const options: listener.Options = listener.Options {
 }
 
 pub fn handle_connection(edit connection: listener.Connection, tokens: config.Tokens) {
+  // **Without a token, there's only a fixed refusal.**
+  claim before listener.Connection.send(_, reply) {
+    auth_throttle.verify_token_text(tokens: tokens) returned :valid(_)
+      or reply == "error denied\n"
+      or reply == "error try-later\n"
+  }
+
   if not sign_in(edit connection, tokens) { return }
   loop {
     connection.mark_idle()  // A shutdown doesn't wait for a connection that is between questions.

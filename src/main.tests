@@ -1,8 +1,7 @@
 // These tests run the real main on a simulated network, disk and clock.
 import time
 import server/scenarios {
-  checkpoint, close, day, wait, power_loss, send_sigterm, set_disk_fault, start, udp_connect_to,
-  write_bytes,
+  checkpoint, close, power_loss, send_sigterm, set_disk_fault, start, udp_connect_to, write_bytes,
 }
 import ./helpers { edits_of, fleet_secret, minute, signed }
 import ./model
@@ -227,7 +226,6 @@ test "what a stranger gets back is the same whatever the register holds" {
     expect send("web1", 3, 1, "change", "b=secret") == "saved web1 3 1"
     before = ask("hosts\nsettings web1")
 
-    wait(day)  // so that the earlier wrong tokens no longer count against the address
     expect write_bytes("signed-in", "auth {token}\n", 1s).bytes() == "ok 0\n"
     transcripts.push(stranger_transcript())
     expect ask("hosts\nsettings web1") == before

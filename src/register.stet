@@ -179,7 +179,7 @@ fn Register.entry_before(self, host: Name, number: Number) -> (Number, Entry)? {
   none
 }
 
-fn Register.entry_after(self, host: Name, number: Count) -> (Number, Entry)? {
+fn Register.entry_after(self, host: Name, number: Number) -> (Number, Entry)? {
   claim if result is some((found, entry)) {
     found > number and @entry(host, found) == entry and @has_none_between(host, number, found)
   } else {
@@ -223,20 +223,44 @@ pub fn Register.outline_at(self, host: Name, time: Moment) -> View {
 fn Register.last_possible(self, host: Name, time: Moment) -> Count {
   claim if @is_valid() { result == @count_at(host, time) }
 
-  last = @last_number_at(host, time)
-  (next, entry) = @entry_after(host, last) else return @hosts.get(host)?.highest else 0
-  if entry.header.time <= time { panic("the index misses no report") }
-  next - 1
+  // A proof can't see into an index on disk, so the walk checks that it doesn't start too late.
+  start = @last_number_at(host, time)
+  var is_start_checked = start == 0
+  for row in @entries.all().under(host).from((host, start)) {
+    invariant every number: Number {
+      if _rest.rows_left().has((host, number)) { @entry(host, number) is not none }
+    }
+
+    invariant if not is_start_checked or start == 0 {
+      every number: Number {
+        if number >= start and @is_later(host, number, time) {
+          _rest.rows_left().has((host, number))
+        }
+      }
+    }
+
+    invariant if is_start_checked and @is_valid() {
+      every number: Number {
+        if @is_later(host, number, time) { _rest.rows_left().has((host, number)) }
+      }
+    }
+
+    if row.value().header.time > time {
+      if not is_start_checked { break }
+      return row.key().1 - 1
+    }
+
+    is_start_checked = true
+  }
+
+  if not is_start_checked { panic("the index gives a report that's dated by then") }
+  @hosts.get(host)?.highest else 0
 }
 
-// The number of the last report that's saved and dated up to `time`, or 0. A proof can't see into
-// an index on disk, so its answer is checked here and in `last_possible`.
+// The number of the last report that's saved and dated up to `time`, or 0.
 fn Register.last_number_at(self, host: Name, time: Moment) -> Count {
-  claim result == 0 or (@entry(host, result) is some(entry) and entry.header.time <= time)
-
-  dated = @entries.all_by(it => it.time).under(host).through((host, time))
-  ((owner, number), entry) = dated.reversed().limit(1).to_list().first() else return 0
-  if owner != host or entry.header.time > time { panic("the index keeps to its range") }
+  ids = @entries.all_by(it => it.time).under(host).through((host, time)).reversed().limit(1).keys()
+  (_, number) = ids.first() else return 0
   number
 }
 

@@ -30,7 +30,6 @@ pub fn open(bytes: [u8], fleet_secret: [u8]) -> Signed? {
   ["report", host_word, number_word, ..] = words[..] else return none
   host = try Name.of(host_word)
   number = try Number.of(try number_word.parse_digits(10))
-  prove first_line.size >= 6 + host.size
   if not is_signed_by(host, body, signature, fleet_secret) { return none }
 
   part = if bytes.size <= max_size { parse_part(words[3..], edit_lines else []) } else { none }

@@ -100,9 +100,7 @@ pub fn Register.receive(
   if known is none and @hosts.size() >= max_hosts { return :too_many_hosts }
   highest: Number = max(known else number, number)
   if known != highest { @hosts.put(host, Host { highest }) }
-  prove if (old self).is_valid() { @has_shortcuts_right() } by {
-    shortcuts_stay_right(old self, self)
-  }
+  prove if (old self).is_valid() { @has_shortcuts_right() }
 
   readable = part else return :refused(:malformed, highest)
   @save_part(host, number, readable, now) catch Refusal(why) { return :refused(why, highest) }
@@ -144,10 +142,9 @@ fn Register.save_part(edit self, host: Name, number: Number, part: Part, now: Mo
     part_is_counted(was, self, host, number, part)
   }
 
-  prove if was.is_valid() { @has_shortcuts_right() } by {
-    whole_reports_are_kept(was, self, host, number, part.position)
-    shortcuts_stay_right(was, self)
-  }
+  // A report that lacked a part wasn't whole, so this one changes none that a shortcut rests on.
+  prove if was.is_valid() { @keeps_whole_reports(was) }
+  prove if was.is_valid() { @has_shortcuts_right() } by { shortcuts_stay_right(was, self) }
 
   if updated.is_whole_snapshot() { @save_shortcut(host, number) }
 }

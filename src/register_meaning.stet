@@ -180,13 +180,10 @@ proof fn replay_matches(
   }
 
   if reports.last() is some(last) {
-    prove register.is_saved(host, last, with_edits)
     missing_reports_change_nothing(register, host, last.number, count)
     if last.edits is none or last.kind is :change {
       replay_matches(register, host, reports[..reports.size - 1], last.number - 1, with_edits)
     }
-  } else {
-    missing_reports_change_nothing(register, host, 0, count)
   }
 }
 

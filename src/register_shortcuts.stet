@@ -28,11 +28,6 @@ fn Register.save_shortcut(edit self, host: Name, number: Number) {
   }
 
   @shortcuts.insert((host, number), Edits { edits })
-  prove every h: Name, n: Number, shortcut: List<Edit> {
-    if (old self).is_shortcut(h, n, shortcut) { @is_shortcut(h, n, shortcut) }
-  } by {
-    shortcut_stays_right(old self, self, h, n, shortcut)
-  }
 }
 
 fn Register.is_near_snapshot(self, host: Name, last: Number) -> Bool {
@@ -82,23 +77,6 @@ spec fn have_same_parts(a: Parts, b: Parts, host: Name, number: Number) -> Bool 
   }
 }
 
-// A report that lacks a part isn't whole, so a new part changes none that is.
-proof fn whole_reports_are_kept(
-  was: Register,
-  now: Register,
-  host: Name,
-  number: Number,
-  position: PartNumber,
-) {
-  require was.has_parts_counted() and now.has_only_added(was, host, number, position)
-  require was.parts.row((host, number, position)) is none
-  require if was.entry(host, number) is some(entry) { position <= entry.header.part_count }
-
-  claim now.keeps_whole_reports(was)
-
-  prove is_counted(was.entry(host, number), was.parts, host, number)
-}
-
 proof fn shortcuts_stay_right(was: Register, now: Register) {
   require was.has_shortcuts_right() and now.keeps_whole_reports(was)
   require identical(now.shortcuts, was.shortcuts)
@@ -128,7 +106,6 @@ proof fn shortcut_stays_right(
   claim now.is_shortcut(host, number, edits)
 
   certainty_lasts(was, now, host, number - 1)
-  certainty_lasts(was, now, host, number)
 }
 
 // Once a host is certain after some report, nothing that arrives later changes what it had then.

@@ -32,7 +32,7 @@ pub proof fn certain_is_what_it_had(
   }
 
   if register.is_certain_at(host, time) {
-    prove register.entry(host, register.count_at(host, time)) is not none
+    // With no gap next to that time, the register knows just how many reports had been made.
     prove register.count_at(host, time) == count
     certain_matches_log(register, host, log, count)
   }
@@ -54,8 +54,6 @@ pub proof fn gap_is_uncertain(register: Register, host: Name, missing: Number, t
   }
 
   claim not register.is_certain_at(host, time)
-
-  gap_lasts(register, host, missing, register.count_at(host, time))
 }
 
 // **And no longer.** A host is certain once it has a whole snapshot and each number after it, up to
@@ -75,8 +73,6 @@ pub proof fn no_gap_is_certain(
 
   claim register.is_certain_at(host, time)
 
-  prove register.entry(host, last) is not none
-  prove register.count_at(host, time) == last
   prove every number in snapshot..last + 1 { register.is_certain_after(host, number) }
 }
 
@@ -130,12 +126,9 @@ proof fn certain_matches_log(register: Register, host: Name, log: [Made], count:
   }
 
   number = Number(count)
-  prove register.entry(host, number) is not none
   made = log[number - 1]
-  prove is_counted(register.entry(host, number), register.parts, host, number)
   whole_report_has_all_edits(register.parts, host, number, made, made.parts.size)
   absent_parts_add_nothing(register.parts, host, number, made.parts.size, 1_000)
-  prove joined(register.parts, host, number, 1_000) == made.parts.flat_map(edits => edits)
   if made.kind is :change { certain_matches_log(register, host, log, count - 1) }
 }
 
@@ -156,17 +149,4 @@ proof fn whole_report_has_all_edits(
   if last > 0 {
     whole_report_has_all_edits(parts, host, number, made, last - 1)
   }
-}
-
-proof fn gap_lasts(register: Register, host: Name, missing: Number, count: Int) {
-  require missing <= count and register.entry(host, missing)?.is_whole() != true
-  require every number: Number {
-    if missing < number <= count { register.entry(host, number)?.is_whole_snapshot() != true }
-  }
-
-  decreases count
-
-  claim not register.is_certain_after(host, count)
-
-  if missing < count { gap_lasts(register, host, missing, count - 1) }
 }

@@ -33,5 +33,7 @@ SPEC.md leaves these open. Each says what the program does for now.
 - A difference lasts as long as the host is an outlier on that setting, even if its value changes or it's uncertain for a while. It ends when the vote is split or goes the host's way, even if that's because other hosts were uncertain.
 - A late report can change the answers about the past.
 - `normal` leaves out the settings that are normally absent.
-- Replies to datagrams aren't signed.
+- `drift` lists the largest group first, and groups of one size in the order of their first hosts' names.
+- Replies to datagrams aren't signed, and are always shorter than what they answer. Someone who has captured a signed datagram can send it again and get its reply, which for a refused one has that host's highest number.
+- Guessing tokens is slowed only from public addresses, so tokens have to be random.
 - A bad token or a line of over 1,024 bytes closes an administrator's connection, as do ten idle minutes. A mistyped question doesn't.

@@ -66,6 +66,8 @@ A datagram is UTF-8 text of up to 8,192 bytes, though one of up to 1,200 is less
 
 Send each datagram until it's saved or refused. Repeats and any order of arrival are fine. One without a good signature gets no reply.
 
+A host must never reuse a number. After a reinstall or a `conflict`, it sends no change until a snapshot is saved under a new number, or the server would apply that change to its old settings.
+
 | Reply | Meaning |
 |-|-|
 | `saved HOST NUMBER PART` | It's on disk. |
@@ -90,18 +92,30 @@ After its `since`, a difference says how it began: `host-changed`, `vote-changed
 With 1,000 hosts in a role, 2,000 packages on each and a month of daily snapshots, a question takes up to about 2 s, and the data takes 700 MB of disk. Reports are still received meanwhile.
 
 ## What's proved, and what isn't
-Proved, about the rebuilding in src/view.stet and the vote in src/vote.stet:
-- A rebuilt host is certain exactly when its reports have a snapshot and every number after it, each in full. Its settings are then what its own full log gives, whichever other reports were lost.
-- Adding an uncertain host to a vote changes nothing, and a certain one adds one vote on each setting, for its own value.
-- A value prevails exactly when it has more votes than any other. A tie is a split, with no outliers, and otherwise the outliers are exactly the certain hosts that have another value.
+The proofs take the store's word for what its tables hold, and the libraries' for HMAC and tokens. Those about answers start from a consistent register, which a new one is proved to be, and every change to keep. They cover the answers that are given, and not that a question never panics.
 
-Checked on every save: a saved report is never changed or removed.
+### Proved
+- **Saving** (`Register.receive`, src/register_rules.stet). A part that fits with what's saved is accepted, unless its host is new and the register is full. It's saved as it was read, and a refused one only uses up its number. No change alters or removes a saved report, lowers a host's highest number, miscounts a report's parts, leaves a host out of a role's list or puts its times out of order. `saved` is only sent after the store has said that the change is on disk.
+- **One host** (`Register.view_at`, src/register_truth.stet). Its role, certainty and settings at any time are those that its saved reports give. A missing report or part leaves it uncertain until a newer whole snapshot, and with no gap since a snapshot it's certain.
+- **Nothing false is certain,** whatever was lost or refused, *if* the host's numbered reports are its true history with true times, it never reuses a number, and its last report before the time asked about, or a later one, has been heard of. The server can't check these. NOTES.md says what happens to a host that reuses numbers.
+- **Shortcuts** (src/register_shortcuts.stet, `Register.follow`). Each has the same effect as its snapshot, whatever arrives later. Every state of a host that `history` or `since` is worked out from has the role, certainty and value that `settings` gives for that time.
+- **The vote** (src/peers.stet, `Survey.new`). Each host that's certain in the role votes exactly once on each setting, for its own value, and no other host votes. A value prevails exactly when it has more votes than any other. A tie is a split with no outliers, and otherwise the outliers are exactly the voters that have another value.
+- **`normal`, `drift` and `unusual`** (src/findings.stet). Each line's hosts, values and counts agree with that vote, and a split names just the values that are tied for the most. `normal` leaves out only what's normally absent, `drift` leaves out no uncertain host, split or outlier, and `unusual` has just the settings for which the host is an outlier. Each host in a group has exactly that group's differences. This stops before the lines are written as text, and leaves out `since` and the missing numbers.
+- **Strangers** (src/main.stet, src/intake.stet, src/talk.stet). The register is read for a connection only after its token was accepted, and until then it's sent only fixed refusals. A datagram is saved or answered only if it passes the check of its own host's signature. It gets at most one reply, which is shorter than it.
 
-The rest is only tested. That includes finding the stored reports for a time and the hosts in a role, grouping, when a difference began, and the wording of answers, which are compared with a plain model while datagrams are lost, repeated and reordered. It also includes signatures and tokens, and that acknowledged reports survive a crash, a power loss or a failing disk.
+### Checked as it runs
+- Each save is also checked for the rules under Saving about saved reports, the highest number, the count of parts and the roles' lists, and that no shortcut is changed.
+- A proof can't see into the index of times, so each of its answers is checked against the reports. A wrong one would end the question, or slow it, and not change the answer.
+
+### Only tested
+- Against a plain model, line for line, while datagrams are lost, repeated, reordered and refused, both in memory and through the server with power losses: when a difference began and why, that `history` skips no time, which numbers are missing, that `hosts` lists everyone, that hosts which deviate alike share one group, the order and wording of lines, and which refusal or error is given.
+- By examples: reading datagrams and questions, that the signature is the one described above, and that a stranger gets the same from an empty register as from a full one. How long a reply takes isn't compared.
+- By simulation: that acknowledged reports survive a crash, a power loss or a failing disk, and reports that arrive at once.
 
 ## The code
 - **intake** receives datagrams, **datagram** checks and reads them into the types in **report**, and **register** saves them.
-- **view** rebuilds one host, and **timeline** follows it through its history.
-- **vote** decides what's normal, **survey** holds that vote for a role, and **onset** replays it to find when a difference began.
-- **talk** handles an administrator's connection, with **question**, **answers** and **wording**.
-- test/run.py tries the built server, and slow/large_fleet.py times it on a large fleet.
+- The register's parts have its **rules**, its **shortcuts**, and the **timeline** that follows a host through its history. For proofs, **meaning** defines what the saved rows say, and **truth** compares that with the host itself.
+- **view** rebuilds one host from its reports.
+- **vote** decides what's normal, **survey** holds that vote for a role, and **onset** replays it to find when a difference began. For proofs, **peers** defines what the vote should be.
+- **talk** handles an administrator's connection, with **question** and **answers**. **findings** decides what to say about a role, and **wording** how to write it.
+- src/model.tests has the plain model, test/run.py tries the built server, and slow/large_fleet.py times it on a large fleet.

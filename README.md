@@ -104,7 +104,7 @@ The proofs take the store's word for what its tables hold, and the libraries' fo
 - **Strangers** (src/main.stet, src/intake.stet, src/talk.stet). The register is read for a connection only after its token was accepted, and until then it's sent only fixed refusals. A datagram is saved or answered only if it passes the check of its own host's signature. It gets at most one reply, which is shorter than it.
 
 ### Checked as it runs
-- Each save is also checked for the rules under Saving about saved reports, the highest number, the count of parts and the roles' lists, and that no shortcut is changed.
+- Each save is also checked for the rules under Saving about saved reports, the highest number and the roles' lists, that it counts as many parts as it adds, and that no shortcut is changed.
 - A proof can't see into the index of times, so each of its answers is checked against the reports. A wrong one would end the question, or slow it, and not change the answer.
 
 ### Only tested

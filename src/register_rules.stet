@@ -30,18 +30,16 @@ pub Register is saved_state.Stored {
     )
     proved require kept_highest
 
+    // Counting each report's parts on disk would slow every save, so that's left to `is_valid`.
     parts_have_entries = parts.all_changes(before.parts, ((host, number, position), _, _) => {
-      entries.get((host, number)) is some(entry)
-        and position <= entry.header.part_count
-        and entry != before.entries.get((host, number))
+      entries.get((host, number)) is some(entry) and position <= entry.header.part_count
     })
 
-    counts_are_right = entries.all_changes(
-      before.entries,
-      (id, _, entry) => (entry?.parts_held else 0) == parts.count_under(id),
-    )
-    are_parts_counted = parts_have_entries and counts_are_right
-    tx.guard_rule("a report counts the parts that it has", are_parts_counted)
+    counts_add_up = entries.total_change(before.entries, entry => entry.parts_held)
+      == parts.total_change(before.parts, _ => 1)
+    kept_counts =
+      tx.keeps_rule("a report counts the parts that it has", parts_have_entries and counts_add_up)
+    proved require kept_counts
 
     snapshots_are_listed = entries.all_changes(before.entries, ((host, _), old_entry, entry) => {
       if old_entry is none and entry?.header.kind is some(:snapshot(role)) {
@@ -67,7 +65,7 @@ pub Register is saved_state.Stored {
 
     // Only a test of these rules can skip their proof (package.stet).
     if not tx.skips_proof {
-      proved require if before.is_valid() { after.is_valid() and are_parts_counted }
+      proved require if before.is_valid() { after.is_valid() }
     }
   }
 }
@@ -104,11 +102,9 @@ spec fn Register.has_parts_counted(self) -> Bool {
 spec fn is_counted(entry: Entry?, parts: Parts, host: Name, number: Number) -> Bool {
   held: Int = entry?.parts_held else 0
   part_count: Int = entry?.header.part_count else 0
-  held == parts.count_in(:under((host, number)))
-    and held == parts_through(parts, host, number, part_count)
-    and every position: PartNumber {
-      position <= part_count or parts.row((host, number, position)) is none
-    }
+  held == parts_through(parts, host, number, part_count) and every position: PartNumber {
+    position <= part_count or parts.row((host, number, position)) is none
+  }
 }
 
 spec fn Register.has_roles_listed(self) -> Bool {

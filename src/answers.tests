@@ -225,3 +225,34 @@ test "hosts that have left the role still count for the time that they were in i
   add(edit register, "d", 2, 20, :snapshot("retired"), "")
   expect onsets(register, "c") == ["00:20:00Z vote-changed"]
 }
+
+test "a difference doesn't date from before a split that came while the host was uncertain" {
+  var register = fleet(["x=1", "x=1", "x=2"])
+  add(edit register, "c", 2, 15, :change, "")
+  add(edit register, "b", 2, 20, :change, "x=3")
+  add(edit register, "b", 3, 30, :change, "x=1")
+  add(edit register, "c", 4, 40, :snapshot("web"), "x=2")
+  expect ask(register, "drift web", 20).has(`split x "1" "3" votes 1/2`)
+  expect onsets(register, "c") == ["00:40:00Z after-gap-from 00:15:00Z"]
+}
+
+test "a host that upgraded first, and was then left behind in a gap, has a new difference" {
+  var register = fleet(["x=1", "x=1", "x=1"])
+  add(edit register, "c", 2, 12, :change, "x=2")
+  add(edit register, "c", 3, 15, :change, "")
+  for host in [Name("a"), Name("b")] {
+    add(edit register, host, 2, 20, :change, "x=2")
+    add(edit register, host, 3, 30, :change, "x=3")
+  }
+
+  add(edit register, "c", 5, 40, :snapshot("web"), "x=2")
+  expect onsets(register, "c") == ["00:40:00Z after-gap-from 00:15:00Z"]
+}
+
+test "a report that mends a difference or leaves the role ends it, even if a gap follows" {
+  var register = fleet(["x=1", "x=1", "x=2"])
+  (kind, edits) = each((Kind.change, "x=1"), (Kind.snapshot("db"), "x=2"))
+  add(edit register, "c", 2, 20, kind, edits)
+  add(edit register, "c", 4, 40, :snapshot("web"), "x=2")
+  expect onsets(register, "c") == ["00:40:00Z after-gap-from 00:20:00Z"]
+}

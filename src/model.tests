@@ -244,13 +244,19 @@ fn Fleet.difference(self, host: Int, role: Str, setting: Int, at: Int) -> Text? 
     + "normal {normal} {votes_for(normal, ballots)}"
 }
 
-// Goes back a minute at a time, until the host was seen not to differ.
+// Whether the best guess at an uncertain host would be an outlier by its peers' vote.
+fn Fleet.seems_to_differ(self, host: Int, role: Str, setting: Int, at: Int) -> Bool {
+  [normal] = leaders(@ballots(role, setting, at))[..] else return false
+  @is_unsure(host, at) and @role(host, at) == role and @value(host, setting, at) != normal
+}
+
+// Goes back a minute at a time, until the host didn't seem to differ.
 fn Fleet.beginning(self, host: Int, role: Str, setting: Int, at: Int) -> Text {
   var first = at
   for earlier in reverse 0..at {
     if @difference(host, role, setting, earlier) is not none {
       first = earlier
-    } else if not @is_unsure(host, earlier) {
+    } else if not @seems_to_differ(host, role, setting, earlier) {
       break
     }
   }
@@ -415,6 +421,47 @@ test "answers match the model, whatever is lost, repeated, reordered or refused"
           :saved(position) => "saved {host} {number} {position}"
           :refused(why, highest) => "refused {host} {number} {why.word} highest {highest}"
           :too_many_hosts => "too many hosts"
+        }
+      }
+    }
+  }
+}
+
+// ## Rule 5, from the register's own answers
+
+// The value in the line that begins with `start`, which is left out if it's absent.
+fn value_in(lines: [Text], start: Str) -> Text {
+  line = lines.first_where(it => it.starts_with("{start} ")) else return "absent"
+  line.words().get(2) else panic("the line has a value")
+}
+
+// Whether `settings` and `normal` show the host in the role, and outvoted on the setting.
+fn is_shown_to_differ(register: Register, host: Str, role: Str, setting: Str, at: Int) -> Bool {
+  own = ask(register, "settings {host} at {clock_text(at)}")
+  normal = ask(register, "normal {role} at {clock_text(at)}")
+  own[1].starts_with("{host} {role} ")
+    and not normal[1].contains(" voters 0 ")
+    and not normal.any(line => line.starts_with("split {setting} "))
+    and value_in(own, "set {setting}") != value_in(normal, "normal {setting}")
+}
+
+test "no answer about the time since a difference began says that there was none" (seed: u32) {
+  var register = Register.new()
+  for step in make_steps(seed) {
+    if step is :send(host, number, part, _) {
+      _ = register.receive(host, number, part, minute(last_minute))
+    }
+  }
+
+  for host in register.host_names() {
+    for at in 0..=last_minute {
+      lines = ask(register, "unusual {host} at {clock_text(at)}")
+      role = lines[1].words().get(1) else panic("a status has a role")
+      for line in lines {
+        ["differs", setting, ..] = line.words().list()[..] else continue
+        for then in reverse 0..=at {
+          expect is_shown_to_differ(register, host, role, setting, then)
+          if line.contains(" since {clock_text(then)} ") { break }
         }
       }
     }

@@ -30,7 +30,7 @@ SPEC.md leaves these open. Each says what the program does for now.
 - An uncertain host's `settings` are a best guess from the whole reports that did arrive. `unusual` gives only its status.
 - Reports with the same time take effect together, and a question about that time includes them. With no `at`, a question covers every report, even from a clock that's a little fast.
 - If a report names a setting twice, the later part or line wins.
-- A difference lasts as long as the host is an outlier on that setting, even if its value changes or it's uncertain for a while. It ends when the vote is split or goes the host's way, even if that's because other hosts were uncertain.
+- A difference lasts as long as the host is an outlier on that setting, even if its value changes or it's uncertain for a while. It ends when the host leaves the role, or the vote is split or goes the host's way, even if that's because other hosts were uncertain. While the host itself is uncertain, that's judged by the best guess that `settings` gives.
 - A late report can change the answers about the past.
 - `normal` leaves out the settings that are normally absent.
 - `drift` lists the largest group first, and groups of one size in the order of their first hosts' names.

@@ -12,11 +12,17 @@ pub type Cause =
   // It may have begun at any time while the host was uncertain.
   | after_gap(uncertain_since: Moment)
 
-// `time` is when the host was first seen to be an outlier, since it was last seen not to be one.
+// `time` is when the host was first seen to be an outlier, since it last seemed not to be one.
 pub data Onset { time: Moment, cause: Cause }
 
 // A host's part in the role's vote on one setting.
-type Stance = outside | uncertain | votes(Text?)
+type Stance =
+  | outside
+  | uncertain_elsewhere  // It may have moved to this role, in a snapshot that's missing.
+  | abstains(best_guess: Text?)
+  | votes(Text?)
+
+fn Stance.is_uncertain(self) -> Bool { self is :uncertain_elsewhere | :abstains(_) }
 
 // One host's change of stance. `is_own` says whether that's the host that was asked about.
 data Shift { time: Moment, is_own: Bool, before: Stance, after: Stance }
@@ -56,15 +62,17 @@ pub fn find(
   onsets
 }
 
-// A host that's uncertain in another role may have moved to this one, in a snapshot that's missing.
 fn stance_of(view: View, role: Name, setting: Setting) -> Stance {
   if view.role is none { return :outside }
-  if not view.is_certain() { return :uncertain }
-  if view.role == role { :votes(view.settings.get(setting)) } else { :outside }
+  if view.role != role {
+    return if view.is_certain() { :outside } else { :uncertain_elsewhere }
+  }
+
+  value = view.settings.get(setting)
+  if view.is_certain() { :votes(value) } else { :abstains(value) }
 }
 
-// `shifts` is in order of time. Returns none unless the host was an outlier when it was last
-// certain.
+// `shifts` is in order of time. Returns none if the host doesn't differ at the end.
 fn replay_vote(shifts: [Shift]) -> Onset? {
   var tally = Tally {}, own = Stance.outside, own_since = Moment.epoch(), onset: Onset? = none
   for together in shifts.chunks_by(shift => shift.time) {
@@ -76,18 +84,19 @@ fn replay_vote(shifts: [Shift]) -> Onset? {
       if not shift.is_own { continue }
       cause = match shift.before {
         :outside => :joined
-        :uncertain => :after_gap(own_since)
+        :uncertain_elsewhere | :abstains(_) => :after_gap(own_since)
         :votes(_) => :host_changed
       }
 
+      if not own.is_uncertain() { own_since = time }
       own = shift.after
-      own_since = time
     }
 
     match own {
-      :uncertain => {}  // If it's an outlier before and after a gap, that's one difference.
+      // A difference can't be seen to begin in a gap, but it can be seen to end.
+      :abstains(value) if tally.verdict().is_against(value) => {}
       :votes(value) if tally.verdict().is_against(value) => onset = onset else Onset { time, cause }
-      :votes(_) | :outside => onset = none
+      else => onset = none
     }
   }
 

@@ -109,6 +109,15 @@ test "a report is acknowledged or refused" {
   })
 }
 
+test "a signed report whose first line isn't UTF-8 is refused, and leaves a gap" {
+  with_server(() => {
+    expect send("web1", 1, 0, "snapshot web", "a=1") == "saved web1 1 1"
+    body = concat(["report web1 2 1/1 2027-01-01T00:01:00Z snapshot caf", [0xe9], "\nset a 2\n"])
+    expect send_datagram("web1", signed("web1", body)) == "refused web1 2 malformed highest 2"
+    expect ask("hosts") == "ok 1\nweb1 web uncertain missing 2"
+  })
+}
+
 test "a datagram without its host's signature gets no reply, and leaves no trace" {
   with_server(() => {
     body = "report web1 1 1/1 2027-01-01T00:00:00Z snapshot web\n"

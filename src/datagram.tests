@@ -55,6 +55,10 @@ test "a signed datagram with a bad header has a number but no part" {
   expect part_of("report web1 7 {rest}") is none
 }
 
+test "whatever follows its host and number, a signed datagram counts" (rest: List<u8>) {
+  for cut in "report web1 7 ".size..=change.size { _ = part_of(concat([change[..cut], rest])) }
+}
+
 test "one bad line spoils the whole part" {
   expect part_of("{change}set a 1\n{each("put b 2", "set  2", "unset b 2", "unset", "")}\n") is none
   expect part_of(concat([change, "set a ", [0xff]])) is none

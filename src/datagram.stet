@@ -26,7 +26,8 @@ pub fn open(bytes: [u8], fleet_secret: [u8]) -> Signed? {
   (signature, after_signature) = bytes.cut('\n')
   body = try after_signature
   (first_line, edit_lines) = body.cut('\n')
-  words = (try first_line.utf8()).words().list()
+  heading = first_line.utf8_lossy()  // A bad byte spoils only the word that it's in.
+  words = heading.words().list()
   ["report", host_word, number_word, ..] = words[..] else return none
   host = try Name.of(host_word)
   number = try Number.of(try number_word.parse_digits(10))

@@ -1,3 +1,4 @@
+import tasks
 import ./helpers { minute, part_at }
 import ./report { Kind, Number }
 
@@ -255,4 +256,26 @@ test "a report that mends a difference or leaves the role ends it, even if a gap
   add(edit register, "c", 2, 20, kind, edits)
   add(edit register, "c", 4, 40, :snapshot("web"), "x=2")
   expect onsets(register, "c") == ["00:40:00Z after-gap-from 00:20:00Z"]
+}
+
+// ## What dating a difference costs
+
+fn onsets_within(limits: tasks.Limits, register: Register, host: Str) -> List<Text> {
+  tasks.isolated(limits: limits, () => onsets(register, host))
+}
+
+test "a host that lags on every package is dated in little memory, though its peers have gaps" {
+  set_time_limit(120s)
+  var register = Register.new()
+  for index in 0..20 {
+    host = Name("web{index}")
+    packages = List.filled_by(200, n => "p{n}={if index == 0 { 1 } else { 2 }}").join(" ")
+    add(edit register, host, 1, 0, :snapshot("web"), packages)
+    for day in 1..=40 {
+      add(edit register, host, 3 * day - 1, 20 * day - 10 - index % 5, :change, "")
+      add(edit register, host, 3 * day + 1, 20 * day, :snapshot("web"), packages)
+    }
+  }
+
+  expect onsets_within(tasks.Limits { memory: 4 << 20 }, register, "web0").size == 200
 }

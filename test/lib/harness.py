@@ -33,6 +33,11 @@ class Server:
         self.process.kill()
         self.process.wait()
 
+    def processor_seconds(self):
+        with open(f"/proc/{self.process.pid}/stat") as stat:
+            user, system = stat.read().rpartition(")")[2].split()[11:13]
+        return (int(user) + int(system)) / os.sysconf("SC_CLK_TCK")
+
     def stop(self):
         self.process.terminate()
         assert self.process.wait(30) == 0, "it didn't stop cleanly"

@@ -279,3 +279,34 @@ test "a host that lags on every package is dated in little memory, though its pe
 
   expect onsets_within(tasks.Limits { memory: 4 << 20 }, register, "web0").size == 200
 }
+
+// What a peer does between one of its snapshots and the next.
+type Upset = loses_change | leaves_role | has_nothing_to_say
+
+// No peer's value ever changes, so there's little to remember beyond the first snapshots.
+test "whatever the peers go through, memory isn't needed for each setting each time" {
+  set_time_limit(120s)
+  (upset, peers_have_them) = (each(Upset.all), each(true, false))
+  var register = Register.new()
+  packages = List.filled_by(200, n => "p{n}=2").join(" ")
+  add(edit register, "odd", 1, 0, :snapshot("web"), packages.replace("=2", "=1"))
+  own: Text = if peers_have_them { packages } else { "" }
+  for index in 0..20 {
+    host = Name("web{index}")
+    add(edit register, host, 1, 0, :snapshot("web"), own)
+    for day in 1..=40 {
+      between = 20 * day - 10 - index % 5
+      (kind, edits) = if upset is :leaves_role {
+        (Kind.snapshot("db"), own)
+      } else {
+        (Kind.change, "")
+      }
+
+      add(edit register, host, 3 * day - 1, between, kind, edits)
+      if upset is not :loses_change { add(edit register, host, 3 * day, between, :change, "") }
+      add(edit register, host, 3 * day + 1, 20 * day, :snapshot("web"), own)
+    }
+  }
+
+  expect onsets_within(tasks.Limits { memory: 4 << 20 }, register, "odd").size == 200
+}

@@ -28,6 +28,27 @@ def own_values(role):
         yield from snapshot(f"{role}{index}", 1, index, role, {**ids, "port": 2222 if index == 0 else 22})
 
 
+def packages(index):
+    versions = {f"package/library-{n}": 1 if index == 2 else 2 for n in range(1000)}
+    return {**versions, "port": 2222 if index == 0 else 22}
+
+
+def gaps(role):
+    """Each host loses a change after every snapshot."""
+    for day in range(20):
+        for index in range(150):
+            host, when = f"{role}{index}", day * 86_400 + index
+            yield from snapshot(host, 3 * day + 1, when, role, packages(index))
+            yield from report(host, 3 * day + 2, second(when + 3600), "change", [""])
+
+
+def strays(role):
+    """One host has packages that the others lack."""
+    for index in range(20_000):
+        values = {f"package/library-{n}": 1 for n in range(300 if index == 2 else 0)}
+        yield from snapshot(f"{role}{index}", 1, index, role, {**values, "port": 2222 if index == 0 else 22})
+
+
 def cost_of_dating(server, host, differences):
     began = server.processor_seconds()
     assert len(ask(f"unusual {host}")) == 2 + differences
@@ -36,10 +57,13 @@ def cost_of_dating(server, host, differences):
 
 # In each fleet, host 0 differs only in its port, and host 2 in many settings.
 with Server() as server:
-    for fleet, differences in [(own_values, 20)]:
+    too_slow = []
+    for fleet, differences in [(own_values, 20), (gaps, 1000), (strays, 300)]:
         role = fleet.__name__
         deliver(fleet(role))
         one = cost_of_dating(server, f"{role}0", 1)
         many = cost_of_dating(server, f"{role}2", differences)
-        assert many <= 4 * one, f"{role}: {many:.2f} s for {differences} differences, {one:.2f} s for one"
+        if many > 4 * one:
+            too_slow.append(f"{role}: {many:.2f} s for {differences} differences, {one:.2f} s for one")
+    assert not too_slow, too_slow
     server.stop()

@@ -15,17 +15,34 @@ pub type Cause =
 // `time` is when the host was first seen to be an outlier, since it last seemed not to be one.
 pub data Onset { time: Moment, cause: Cause }
 
-// A host's part in the role's vote on one setting.
-type Stance =
+// A host's part in the role's vote.
+type Standing =
   | outside
   | uncertain_elsewhere  // It may have moved to this role, in a snapshot that's missing.
-  | abstains(best_guess: Text?)
-  | votes(Text?)
+  | abstains
+  | votes
 
-fn Stance.is_uncertain(self) -> Bool { self is :uncertain_elsewhere | :abstains(_) }
+fn Standing.is_uncertain(self) -> Bool { self is :uncertain_elsewhere | :abstains }
 
-// One host's change of stance. `is_own` says whether that's the host that was asked about.
-data Shift { time: Moment, is_own: Bool, before: Stance, after: Stance }
+fn standing_in(role: Name, view: View) -> Standing {
+  if view.role is none { return :outside }
+  if view.is_certain() {
+    if view.role == role { :votes } else { :outside }
+  } else {
+    if view.role == role { :abstains } else { :uncertain_elsewhere }
+  }
+}
+
+// One host in the vote on one setting. While it's uncertain, `value` is a best guess.
+data Seat { standing: Standing = :outside, value: Text? = none }
+
+// A change to a seat. The seats are numbered in the order of the role's hosts.
+data Shift { time: Moment, seat: Size, to: Update }
+type Update = standing(Standing) | value(Text?)
+
+// What happened in a role. A change of standing affects every setting, but is kept only once, or a
+// host that differs in thousands would take gigabytes.
+data Past { standings: List<Shift> = [], values: Map<Setting, List<Shift>> = Map() }
 
 // Returns an onset for each of `settings` for which `host` is an outlier in `role` at `time`.
 pub fn find(
@@ -38,67 +55,85 @@ pub fn find(
   var onsets = Map<Setting, Onset>()
   if settings.is_empty() { return onsets }
 
-  watched = Set.of(settings)
-  var shifts = Map<Setting, List<Shift>>()
-  for member in register.hosts_ever_in(role) {
-    var stances = Map<Setting, Stance>()
-    register.follow(member, watched, time, (since, view, affected) => {
-      for setting in affected {
-        before = stances.get(setting) else :outside
-        after = stance_of(view, role, setting)
-        if after == before { continue }
-        shift = Shift { time: since, is_own: member == host, before, after }
-        shifts.get_or_insert(setting, []).push(shift)
-        stances.put(setting, after)
-      }
-    })
-  }
-
-  for setting, edit in_order in shifts {
-    in_order.sort_by(shift => shift.time)
-    if replay_vote(in_order) is some(onset) { onsets.put(setting, onset) }
+  members = register.hosts_ever_in(role)
+  own_seat = members.find(host) else panic("an outlier is in the role")
+  past = read_past(register, members, role, Set.of(settings), time)
+  for setting in settings {
+    var shifts = copy past.standings
+    if past.values.get(setting) is some(changes) { shifts.extend(changes) }
+    shifts.sort_by_int(shift => shift.time.micros())
+    if replay_vote(shifts, members.size, own_seat) is some(onset) { onsets.put(setting, onset) }
   }
 
   onsets
 }
 
-fn stance_of(view: View, role: Name, setting: Setting) -> Stance {
-  if view.role is none { return :outside }
-  if view.role != role {
-    return if view.is_certain() { :outside } else { :uncertain_elsewhere }
+fn read_past(
+  register: Register,
+  members: [Name],
+  role: Name,
+  watched: Set<Setting>,
+  until: Moment,
+) -> Past {
+  var past = Past {}
+  for seat, member in members {
+    var standing = Standing.outside, values = Map<Setting, Text?>()
+    register.follow(member, watched, until, (time, view, edited) => {
+      if standing_in(role, view) != standing {
+        standing = standing_in(role, view)
+        past.standings.push(Shift { time, seat, to: :standing(standing) })
+      }
+
+      for setting in edited {
+        value = view.settings.get(setting)
+        edit previous = values.get_or_insert(setting, none)
+        if value == previous { continue }
+        past.values.get_or_insert(setting, []).push(Shift { time, seat, to: :value(value) })
+        previous = value
+      }
+    })
   }
 
-  value = view.settings.get(setting)
-  if view.is_certain() { :votes(value) } else { :abstains(value) }
+  past.standings.sort_by_int(shift => shift.time.micros())
+  past
 }
 
 // `shifts` is in order of time. Returns none if the host doesn't differ at the end.
-fn replay_vote(shifts: [Shift]) -> Onset? {
-  var tally = Tally {}, own = Stance.outside, own_since = Moment.epoch(), onset: Onset? = none
+fn replay_vote(shifts: [Shift], seat_count: Size, own_seat: Size) -> Onset? {
+  var seats = List.filled(seat_count, Seat {}), tally = Tally {}
+  var uncertain_since = Moment.epoch(), onset: Onset? = none
   for together in shifts.chunks_by(shift => shift.time) {
     time = together[0].time
-    var cause = Cause.vote_changed
+    before = seats[own_seat]
     for shift in together {
-      if shift.before is :votes(value) { tally.withdraw(value) }
-      if shift.after is :votes(value) { tally.cast(value) }
-      if not shift.is_own { continue }
-      cause = match shift.before {
-        :outside => :joined
-        :uncertain_elsewhere | :abstains(_) => :after_gap(own_since)
-        :votes(_) => :host_changed
+      edit seat = seats[shift.seat]
+      if seat.standing is :votes { tally.withdraw(seat.value) }
+      match shift.to {
+        :standing(standing) => seat.standing = standing
+        :value(value) => seat.value = value
       }
 
-      if not own.is_uncertain() { own_since = time }
-      own = shift.after
+      if seat.standing is :votes { tally.cast(seat.value) }
     }
 
-    match own {
-      // A difference can't be seen to begin in a gap, but it can be seen to end.
-      :abstains(value) if tally.verdict().is_against(value) => {}
-      :votes(value) if tally.verdict().is_against(value) => onset = onset else Onset { time, cause }
-      else => onset = none
+    own = seats[own_seat]
+    if own.standing.is_uncertain() and not before.standing.is_uncertain() { uncertain_since = time }
+
+    // A difference can't be seen to begin in a gap, but it can be seen to end.
+    if own.standing is not :votes | :abstains or not tally.verdict().is_against(own.value) {
+      onset = none
+    } else if own.standing is :votes and onset is none {
+      onset = Onset { time, cause: cause_of(before, own, uncertain_since) }
     }
   }
 
   onset
+}
+
+fn cause_of(before: Seat, after: Seat, uncertain_since: Moment) -> Cause {
+  match before.standing {
+    :outside => :joined
+    :uncertain_elsewhere | :abstains => :after_gap(uncertain_since)
+    :votes => if before.value == after.value { :vote_changed } else { :host_changed }
+  }
 }

@@ -3,7 +3,7 @@ part of register
 
 // Calls `observe` for each time, up to `until`, at which the host has reports. Those with the same
 // time take effect together. It's given the view from then on, which has only the watched settings,
-// and the ones to look at again: all of them if the host's role or certainty may have changed.
+// and those of them whose values may have changed since the call before.
 pub fn Register.follow(
   self,
   host: Name,
@@ -19,8 +19,7 @@ pub fn Register.follow(
   }
 
   last = @last_possible(host, until)
-  var view = View.new(), latest: Moment? = none
-  var was_certain = false, had_snapshot = false, edited = Set<Setting>()
+  var view = View.new(), latest: Moment? = none, edited = Set<Setting>()
   for row in @entries.all().under(host).through((host, last)) {
     invariant 1 <= view.next_number <= last + 1
     invariant every number: Number {
@@ -41,15 +40,11 @@ pub fn Register.follow(
         count_between(self, host, time, done, report.number - 1)
       }
 
-      is_all_new = had_snapshot or view.is_certain() != was_certain
-      tell(time, view, if is_all_new { watched } else { edited }, observe)
-      was_certain = view.is_certain()
-      had_snapshot = false
+      tell(time, view, edited, observe)
       edited.clear()
     }
 
-    for each_edit in report.edits else [] { edited.add(each_edit.setting) }
-    if report.kind is :snapshot(_) { had_snapshot = true }
+    view.add_edited_by(report, edit edited)
     @apply_watched(edit view, host, report, watched)
     latest = report.time
   }
@@ -61,13 +56,13 @@ pub fn Register.follow(
       count_between(self, host, time, done, last)
     }
 
-    tell(time, view, watched, observe)
+    tell(time, view, edited, observe)
   }
 }
 
 // A claim can't name a callback's calls, so they all go through here.
-fn tell(time: Moment, view: View, affected: Set<Setting>, observe: fn(Moment, View, Set<Setting>)) {
-  observe(time, view, affected)
+fn tell(time: Moment, view: View, edited: Set<Setting>, observe: fn(Moment, View, Set<Setting>)) {
+  observe(time, view, edited)
 }
 
 fn Register.skip_missing(self, edit view: View, host: Name, next: Int, watched: Set<Setting>) {

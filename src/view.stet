@@ -69,6 +69,23 @@ fn apply_edits(edit settings: Map<Setting, Text>, edits: [Edit]) {
   }
 }
 
+// Adds the settings whose values may change when this report is applied.
+pub fn View.add_edited_by(self, report: Report, edit edited: Set<Setting>) {
+  claim every setting: Setting {
+    before = @settings.get(setting)
+    if (old edited).has(setting) or after_report(before, report, setting) != before {
+      edited.has(setting)
+    }
+  }
+
+  edits = report.edits else return
+  if report.kind is :snapshot(_) {
+    for name, _ in @settings { edited.add(name) }
+  }
+
+  for each_edit in edits { edited.add(each_edit.setting) }
+}
+
 // Leaves out the edits to other settings.
 pub fn only(report: Report, watched: Set<Setting>) -> Report {
   claim result.number == report.number and result.time == report.time and result.kind == report.kind

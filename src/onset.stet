@@ -2,8 +2,8 @@
 // history isn't enough, since it may have stood still while its peers moved on.
 import ./register { Register }
 import ./report { Name, Setting }
+import ./running_tally { RunningTally }
 import ./view { View }
-import ./vote { Tally }
 
 pub type Cause =
   | host_changed
@@ -33,16 +33,27 @@ fn standing_in(role: Name, view: View) -> Standing {
   }
 }
 
+// A setting's values are numbered as they're first seen, after the lack of one.
+const absent = 0
+
 // One host in the vote on one setting. While it's uncertain, `value` is a best guess.
-data Seat { standing: Standing = :outside, value: Text? = none }
+data Seat { standing: Standing = :outside, value: Size = absent }
 
 // A change to a seat. The seats are numbered in the order of the role's hosts.
 data Shift { time: Moment, seat: Size, to: Update }
-type Update = standing(Standing) | value(Text?)
+type Update = standing(Standing) | value(Size)
+
+// The changes to one setting, on all of the hosts.
+data Changes { shifts: List<Shift> = [], numbers: Map<Text, Size> = Map() }
+
+fn Changes.number_of(edit self, value: Text?) -> Size {
+  next: Size = @numbers.size + 1
+  @numbers.get_or_insert(value else return absent, next)
+}
 
 // What happened in a role. A change of standing affects every setting, but is kept only once, or a
 // host that differs in thousands would take gigabytes.
-data Past { standings: List<Shift> = [], values: Map<Setting, List<Shift>> = Map() }
+data Past { standings: List<Shift> = [], changes: Map<Setting, Changes> = Map() }
 
 // Returns an onset for each of `settings` for which `host` is an outlier in `role` at `time`.
 pub fn find(
@@ -59,10 +70,10 @@ pub fn find(
   own_seat = members.find(host) else panic("an outlier is in the role")
   past = read_past(register, members, role, Set.of(settings), time)
   for setting in settings {
-    var shifts = copy past.standings
-    if past.values.get(setting) is some(changes) { shifts.extend(changes) }
-    shifts.sort_by_int(shift => shift.time.micros())
-    if replay_vote(shifts, members.size, own_seat) is some(onset) { onsets.put(setting, onset) }
+    changes = past.changes.get(setting) else panic("the outlier or its peers have the setting")
+    if replay_vote(past.standings, changes, members.size, own_seat) is some(onset) {
+      onsets.put(setting, onset)
+    }
   }
 
   onsets
@@ -77,7 +88,7 @@ fn read_past(
 ) -> Past {
   var past = Past {}
   for seat, member in members {
-    var standing = Standing.outside, values = Map<Setting, Text?>()
+    var standing = Standing.outside, values = Map<Setting, Text>()
     register.follow(member, watched, until, (time, view, edited) => {
       if standing_in(role, view) != standing {
         standing = standing_in(role, view)
@@ -86,21 +97,30 @@ fn read_past(
 
       for setting in edited {
         value = view.settings.get(setting)
-        edit previous = values.get_or_insert(setting, none)
-        if value == previous { continue }
-        past.values.get_or_insert(setting, []).push(Shift { time, seat, to: :value(value) })
-        previous = value
+        if value == values.get(setting) { continue }
+        if value is some(text) {
+          values.put(setting, text)
+        } else {
+          _ = values.swap_remove(setting)
+        }
+
+        edit changes = past.changes.get_or_insert(setting, Changes {})
+        number = changes.number_of(value)
+        changes.shifts.push(Shift { time, seat, to: :value(number) })
       }
     })
   }
 
-  past.standings.sort_by_int(shift => shift.time.micros())
+  past.standings.sort_by_int(shift => shift.time.micros())  // so that each later sort is quick
   past
 }
 
-// `shifts` is in order of time. Returns none if the host doesn't differ at the end.
-fn replay_vote(shifts: [Shift], seat_count: Size, own_seat: Size) -> Onset? {
-  var seats = List.filled(seat_count, Seat {}), tally = Tally {}
+// Returns none if the host doesn't differ at the end.
+fn replay_vote(standings: [Shift], changes: Changes, seat_count: Size, own_seat: Size) -> Onset? {
+  var shifts = standings + changes.shifts
+  shifts.sort_by_int(shift => shift.time.micros())
+
+  var seats = List.filled(seat_count, Seat {}), tally = RunningTally.new(changes.numbers.size + 1)
   var uncertain_since = Moment.epoch(), onset: Onset? = none
   for together in shifts.chunks_by(shift => shift.time) {
     time = together[0].time
@@ -120,7 +140,7 @@ fn replay_vote(shifts: [Shift], seat_count: Size, own_seat: Size) -> Onset? {
     if own.standing.is_uncertain() and not before.standing.is_uncertain() { uncertain_since = time }
 
     // A difference can't be seen to begin in a gap, but it can be seen to end.
-    if own.standing is not :votes | :abstains or not tally.verdict().is_against(own.value) {
+    if own.standing is not :votes | :abstains or not tally.is_against(own.value) {
       onset = none
     } else if own.standing is :votes and onset is none {
       onset = Onset { time, cause: cause_of(before, own, uncertain_since) }

@@ -10,15 +10,6 @@ pub data Tally { counts: Map<Text?, Int> = Map() }
 
 pub fn Tally.votes_for(self, value: Text?) -> Int { @counts.get(value) else 0 }
 
-pub fn Tally.cast(edit self, value: Text?) { @counts.get_or_insert(value, 0) += 1 }
-
-pub fn Tally.withdraw(edit self, value: Text?) {
-  require @votes_for(value) > 0
-
-  left = @votes_for(value) - 1
-  if left > 0 { @counts.put(value, left) } else { _ = @counts.swap_remove(value) }
-}
-
 // The values that have the most votes.
 pub fn Tally.leaders(self) -> List<Text?> {
   claim result.all_distinct(value => value)

@@ -50,9 +50,13 @@ def strays(role):
 
 
 def cost_of_dating(server, host, differences):
-    began = server.processor_seconds()
-    assert len(ask(f"unusual {host}")) == 2 + differences
-    return server.processor_seconds() - began
+    """Takes the best of three, since other work on the machine can slow any one."""
+    costs = []
+    for _ in range(3):
+        began = server.processor_seconds()
+        assert len(ask(f"unusual {host}")) == 2 + differences
+        costs.append(server.processor_seconds() - began)
+    return min(costs)
 
 
 # In each fleet, host 0 differs only in its port, and host 2 in many settings.

@@ -26,10 +26,9 @@ pub fn open(bytes: [u8], fleet_secret: [u8]) -> Signed? {
   (signature, after_signature) = bytes.cut('\n')
   body = try after_signature
   (first_line, edit_lines) = body.cut('\n')
-  heading = first_line.utf8_lossy()  // A bad byte spoils only the word that it's in.
-  words = heading.words().list()
+  words = first_line.words().list()  // as bytes, so that a bad one spoils only its own word
   ["report", host_word, number_word, ..] = words[..] else return none
-  host = try Name.of(host_word)
+  host = try Name.of(try host_word.utf8())
   number = try Number.of(try number_word.parse_digits(10))
   if not is_signed_by(host, body, signature, fleet_secret) { return none }
 
@@ -47,7 +46,7 @@ fn is_signed_by(host: Name, body: [u8], signature: [u8], fleet_secret: [u8]) -> 
   sha256.hmac(host_key, body).matches(codec.from_hex(signature) else return false)
 }
 
-fn parse_part(words: [Str], edit_lines: [u8]) -> Part? {
+fn parse_part(words: [[u8]], edit_lines: [u8]) -> Part? {
   [fraction, time_word, ..] = words else return none
   (position_word, count_word) = fraction.cut('/')
   position = try PartNumber.of(try position_word.parse_digits(10))
@@ -61,9 +60,9 @@ fn parse_part(words: [Str], edit_lines: [u8]) -> Part? {
   Part { header, position, edits }
 }
 
-fn parse_kind(words: [Str]) -> Kind? {
+fn parse_kind(words: [[u8]]) -> Kind? {
   match words {
-    ["snapshot", role] => :snapshot(try Name.of(role))
+    ["snapshot", role] => :snapshot(try Name.of(try role.utf8()))
     ["change"] => :change
     else => none
   }

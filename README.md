@@ -89,18 +89,19 @@ Send `auth TOKEN`, and then a question on each line. Add `at TIME` to any questi
 
 After its `since`, a difference says how it began: `host-changed`, `vote-changed` if the host kept its value and was outvoted, `joined` if it differed when it was first seen in the role, or `after-gap-from TIME` if it may have begun as early as TIME, while the host was uncertain.
 
-With 1,000 hosts in a role, 2,000 packages on each and a month of daily snapshots, a question takes up to about 2 s, and the data takes 700 MB of disk. Reports are still received meanwhile.
+With 1,000 hosts in a role, 2,000 packages on each and a month of daily snapshots, a question takes up to about 2 s, and the data takes 700 MB of disk. `unusual` reads the role's whole history, and takes longer the more gaps it has: about 6 s for a host that differs in every package, if each host lost a change every five days. Reports are still received meanwhile.
 
 ## What's proved, and what isn't
-The proofs take the store's word for what its tables hold, and the libraries' for HMAC and tokens. Those about answers start from a consistent register, which a new one is proved to be, and every change to keep. They cover the answers that are given, and not that a question never panics.
+The proofs take the store's word for what its tables hold, and the libraries' for HMAC and tokens. Those about answers start from a consistent register, which a new one is proved to be, and every change to keep. They cover the answers that are given, and not that a question never panics, or that its host, role and time are passed on as they were asked.
 
 ### Proved
 - **Saving** (`Register.receive`, src/register_rules.stet). A part that fits with what's saved is accepted, unless its host is new and the register is full. It's saved as it was read, and a refused one only uses up its number. No change alters or removes a saved report, lowers a host's highest number, miscounts a report's parts, leaves a host out of a role's list or puts its times out of order. `saved` is only sent after the store has said that the change is on disk.
 - **One host** (`Register.view_at`, src/register_truth.stet). Its role, certainty and settings at any time are those that its saved reports give. A missing report or part leaves it uncertain until a newer whole snapshot, and with no gap since a snapshot it's certain.
 - **Nothing false is certain,** whatever was lost or refused, *if* the host's numbered reports are its true history with true times, it never reuses a number, and its last report before the time asked about, or a later one, has been heard of. The server can't check these. NOTES.md says what happens to a host that reuses numbers.
-- **Shortcuts** (src/register_shortcuts.stet, `Register.follow`). Each has the same effect as its snapshot, whatever arrives later. Every state of a host that `history` or `since` is worked out from has the role, certainty and value that `settings` gives for that time.
+- **Shortcuts** (src/register_shortcuts.stet, `Register.follow`). Each has the same effect as its snapshot, whatever arrives later. Every state of a host that's handed to `history` or `since` has the role, certainty and value that `settings` gives for that time. That they're told of every change is only tested.
 - **The vote** (src/peers.stet, `Survey.new`). Each host that's certain in the role votes exactly once on each setting, for its own value, and no other host votes. A value prevails exactly when it has more votes than any other. A tie is a split with no outliers, and otherwise the outliers are exactly the voters that have another value.
 - **`normal`, `drift` and `unusual`** (src/findings.stet). Each line's hosts, values and counts agree with that vote, and a split names just the values that are tied for the most. `normal` leaves out only what's normally absent, `drift` leaves out no uncertain host, split or outlier, and `unusual` has just the settings for which the host is an outlier. Each host in a group has exactly that group's differences. This stops before the lines are written as text, and leaves out `since` and the missing numbers.
+- **The replay's count** (src/running_tally.stet). As `since` replays a vote, a value counts as outvoted exactly when another has more votes than any of the rest. Giving it the right votes is only tested.
 - **Strangers** (src/main.stet, src/intake.stet, src/talk.stet). The register is read for a connection only after its token was accepted, and until then it's sent only fixed refusals. A datagram is saved or answered only if it passes the check of its own host's signature. It gets at most one reply, which is shorter than it.
 
 ### Checked as it runs
@@ -109,13 +110,14 @@ The proofs take the store's word for what its tables hold, and the libraries' fo
 
 ### Only tested
 - Against a plain model, line for line, while datagrams are lost, repeated, reordered and refused, both in memory and through the server with power losses: when a difference began and why, that `history` skips no time, which numbers are missing, that `hosts` lists everyone, that hosts which deviate alike share one group, the order and wording of lines, and which refusal or error is given.
-- By examples: reading datagrams and questions, that the signature is the one described above, and that a stranger gets the same from an empty register as from a full one. How long a reply takes isn't compared.
+- Against the register's own answers: that at each time from a `since` onward, `settings` and `normal` show the host in its role and outvoted.
+- By examples: reading datagrams and questions, that the signature is the one described above, that a signed datagram counts whatever follows its number, the time and memory that `unusual` takes, and that a stranger gets the same from an empty register as from a full one. How long a reply takes isn't compared.
 - By simulation: that acknowledged reports survive a crash, a power loss or a failing disk, and reports that arrive at once.
 
 ## The code
 - **intake** receives datagrams, **datagram** checks and reads them into the types in **report**, and **register** saves them.
 - The register's parts have its **rules**, its **shortcuts**, and the **timeline** that follows a host through its history. For proofs, **meaning** defines what the saved rows say, and **truth** compares that with the host itself.
 - **view** rebuilds one host from its reports.
-- **vote** decides what's normal, **survey** holds that vote for a role, and **onset** replays it to find when a difference began. For proofs, **peers** defines what the vote should be.
+- **vote** decides what's normal, **survey** holds that vote for a role, and **onset** replays it, with a **running_tally**, to find when a difference began. For proofs, **peers** defines what the vote should be.
 - **talk** handles an administrator's connection, with **question** and **answers**. **findings** decides what to say about a role, and **wording** how to write it.
-- src/model.tests has the plain model, test/run.py tries the built server, and slow/large_fleet.py times it on a large fleet.
+- src/model.tests has the plain model, test/run.py tries the built server, test/growth.py checks how the cost of `unusual` grows, and slow/large_fleet.py times it on a large fleet.

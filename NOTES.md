@@ -4,15 +4,7 @@
 SPEC.md leaves these open. Each says what the program does for now.
 
 - **Should a `conflict` make a host uncertain?** It doesn't, and what was saved first stands. So if a reinstalled host starts again from 1, and sends changes though its snapshot was refused, they're applied to its old settings. It's then called certain, and votes, with settings that it never had together, until its next snapshot. The same goes for a host that reuses one change's number: that change is refused, and the host stays certain without it. Doubting it after a conflict would catch most of that, but not when the refused snapshot is lost on the way. That would take an id for each installation in the protocol.
-- **Does a value need a majority to prevail?** No, just more votes than any other. Not having a setting counts as a value, so a package that few hosts have is unusual.
-- **What is deviating "in the same way"?** Having exactly the same unusual values, and no others.
-- **When did a difference begin, if the host stood still and its peers moved on?** When the vote turned against it, and not when it got its value. The answer says which of the two happened.
-- **Should `since` say that it spans a gap?** It doesn't. A host that differed before a gap, and seemed to all through it, has one difference, though the missing reports may have mended it for a while. The alternative is to give the earlier time only as a lower bound.
-- **Should a number far ahead be believed?** It is, even in a refused report. So one slip, such as sending a timestamp as the number, leaves a host uncertain until it sends a snapshot above that number. After 10^18, the highest, it can only carry on under a new name. The alternative is to ignore a jump of more than some limit.
-- **Should a datagram expire?** It doesn't. Someone who has captured a signed one can send it again and get its reply, which for a refused one has that host's highest number. One that was refused as `in-future` can be saved that way once its time has come, if it still fits the host's other reports. Stopping that would take a challenge or a time of sending in the protocol.
 - **Should a short token be refused?** It only gets a warning at startup. Wrong guesses are slowed only from public addresses, and even there a guess of 16 bytes or more is always checked, so tokens have to be long and random.
-- **Should a silent host stop voting?** It doesn't, since a host with no changes has nothing to send. To take one out of its role, send a snapshot for it in another role, such as `retired`.
-- **How long is history kept?** Forever.
 
 ## Rules that must always hold
 1. If I'm told that a host is certain at some time, those are the settings that it had then, in whatever order and however often its reports arrived. That takes three things of the host, which the server can't check:
@@ -30,14 +22,22 @@ SPEC.md leaves these open. Each says what the program does for now.
 - A missing report may have been made at any time after the one before it, so the host is uncertain from that earlier report's time. A newer snapshot makes it certain from the snapshot's time on, and leaves the gap uncertain.
 - A missing snapshot is a gap too, since it may have shown something that no change did.
 - A signed report that's refused still uses up its number, so it leaves a gap until it's sent again correctly. But after a `conflict`, what was saved first stands.
+- A number far ahead is believed, even in a refused report. So one slip, such as sending a timestamp as the number, leaves a host uncertain until it sends a snapshot above that number. After 10^18, the highest, it can only carry on under a new name.
 - The loss of a host's latest reports can't be seen until another arrives. A change with no edits serves to show that nothing was lost.
 - An uncertain host's `settings` are a best guess from the whole reports that did arrive. `unusual` gives only its status.
 - Reports with the same time take effect together, and a question about that time includes them. With no `at`, a question covers every report, even from a clock that's a little fast.
 - If a report names a setting twice, the later part or line wins.
+- The value with the most votes prevails, even without a majority. Not having a setting counts as a value, so a package that few hosts have is unusual.
+- A silent host still votes. To take one out of its role, send a snapshot for it in another role, such as `retired`.
+- The hosts in a group have exactly the same unusual values, and no others.
+- A difference begins when the host is outvoted, and not when it got its value.
 - A difference lasts as long as the host is an outlier on that setting, even if its value changes or it's uncertain for a while. It ends when the host leaves the role, or the vote is split, has no voters or goes the host's way, even if that's because other hosts were uncertain. While the host itself is uncertain, that's judged by the best guess that `settings` gives.
+- `since` doesn't say that it spans a gap. A host that differed before a gap, and seemed to all through it, has one difference, though the missing reports may have mended it for a while.
+- History is kept forever.
 - A late report can change the answers about the past.
 - `normal` leaves out the settings that are normally absent.
 - `drift` lists the largest group first, and groups of one size in the order of their first hosts' names.
+- Datagrams don't expire. Someone who has captured a signed one can send it again and get its reply, which for a refused one has that host's highest number. One that was refused as `in-future` can be saved that way once its time has come, if it still fits the host's other reports.
 - Replies to datagrams aren't signed, and are always shorter than what they answer.
 - A datagram gets no reply, even if it's signed, unless its host's name is valid and its number is from 1 to 10^18.
 - A line of a datagram may end with CR LF, so a value loses a carriage return that comes just before the line feed.

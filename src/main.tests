@@ -1,7 +1,8 @@
 // These tests run the real main on a simulated network, disk and clock.
 import time
 import server/scenarios {
-  checkpoint, close, power_loss, send_sigterm, set_disk_fault, start, udp_connect_to, write_bytes,
+  checkpoint, close, kill, move_clock, power_loss, send_sigterm, set_disk_fault, start,
+  udp_connect_to, write_bytes,
 }
 import ./helpers { edits_of, fleet_secret, minute, signed }
 import ./model
@@ -183,6 +184,92 @@ test "parts that arrive at once make one snapshot" {
 
     expect replies == ["saved web1 1 1", "saved web1 1 2", "saved web1 1 3"]
     expect ask("settings web1") == "ok 2\nweb1 web certain\nset last \"2\""
+  })
+}
+
+// ## Conflicts
+
+// The minute at which a day of January 2026 begins.
+fn january(day: Int) -> Int { (day - 366) * 24 * 60 }
+
+fn expect_answer(question: Str, lines: [Str]) {
+  expect ask(question) == "ok {lines.size}\n{lines.join("\n")}"
+}
+
+test "a reinstalled host is uncertain until it sends a newer snapshot" {
+  with_server(() => {
+    expect send("web1", 1, january(1), "snapshot web", "a=1") == "saved web1 1 1"
+    reinstalled = datagram_for("web1", 1, january(2), "snapshot web", "a=2")
+    expect send_datagram("web1", reinstalled) == "refused web1 1 conflict highest 1"
+    expect send("web1", 2, january(3), "change", "b=1") == "saved web1 2 1"
+    for _ in 0..2 {
+      expect_answer("settings web1", ["web1 web uncertain conflict 1", `set a "1"`, `set b "1"`])
+      expect_answer("settings web1 at 2026-01-01T12:00:00Z", ["web1 web certain", `set a "1"`])
+      kill()
+      start([])
+    }
+
+    expect send("web1", 3, january(4), "snapshot web", "a=2 b=1") == "saved web1 3 1"
+    for _ in 0..2 {
+      expect_answer("hosts", ["web1 web certain"])
+      expect_answer("history web1 a", [
+        `2026-01-01T00:00:00Z web "1"`,
+        "2026-01-02T00:00:00Z web uncertain",
+        `2026-01-04T00:00:00Z web "2"`,
+      ])
+      move_clock(24h * 400)
+      expect send_datagram("web1", reinstalled) == "refused web1 1 conflict highest 3"
+    }
+  })
+}
+
+test "a host that reuses a change's number doesn't vote until it sends a whole snapshot" {
+  with_server(() => {
+    for (host, edits) in [("db1", "port=22"), ("db2", "port=22"), ("db3", "port=2222")] {
+      expect send(host, 1, january(1), "snapshot db", edits) == "saved {host} 1 1"
+    }
+
+    expect send("db1", 2, january(2), "change", "") == "saved db1 2 1"
+    expect send("db1", 2, january(3), "change", "port=23") == "refused db1 2 conflict highest 2"
+    expect_answer("drift db", [
+      "role db voters 2 uncertain 1",
+      "abstains db1 db uncertain conflict 2",
+      `split port "22" "2222" votes 1/2`,
+    ])
+
+    expect send("db1", 4, january(4), "change", "") == "saved db1 4 1"
+    expect_answer("unusual db1", ["db1 db uncertain missing 3 conflict 2"])
+    expect send("db1", 3, january(3), "change", "") == "saved db1 3 1"
+    expect_answer("unusual db1", ["db1 db uncertain conflict 2"])
+
+    expect send("db1", 5, january(5), "snapshot db", "port=22", "1/2") == "saved db1 5 1"
+    expect_answer("unusual db1", ["db1 db uncertain missing 5 conflict 2"])
+    expect send("db1", 5, january(5), "snapshot db", "", "2/2") == "saved db1 5 2"
+    expect_answer("unusual db1", ["db1 db certain", "role db voters 3 uncertain 0"])
+    expect_answer("unusual db3", [
+      "db3 db certain",
+      "role db voters 3 uncertain 0",
+      `differs port "2222" votes 1/3 normal "22" votes 2/3 since 2026-01-05T00:00:00Z vote-changed`,
+    ])
+  })
+}
+
+test "a refused snapshot that's saved under a higher number leaves no uncertain stretch" {
+  with_server(() => {
+    expect send("app1", 1, january(1), "snapshot app", "a=1") == "saved app1 1 1"
+    for number in each([1, 2], [2, 1]) {
+      reply = send("app1", number, january(2), "snapshot app", "a=2")
+      expect reply.starts_with(if number == 1 { "refused app1 1 conflict" } else { "saved app1 2" })
+    }
+
+    expect_answer("history app1 a", [
+      `2026-01-01T00:00:00Z app "1"`,
+      `2026-01-02T00:00:00Z app "2"`,
+    ])
+
+    far_ahead = signed("app1", "report app1 2 1/1 2099-01-01T00:00:00Z change\n")
+    expect send_datagram("app1", far_ahead) == "refused app1 2 in-future highest 2"
+    expect_answer("hosts", ["app1 app certain"])
   })
 }
 

@@ -43,7 +43,10 @@ fn Event.part(self, setting: Int) -> Part {
 }
 
 // `highest` has the highest number that each host has sent in any datagram that got through.
-data Fleet { logs: List<List<Event>>, highest: List<Int> }
+data Fleet { logs: List<List<Event>>, highest: List<Int>, conflicts: List<Conflict> = [] }
+
+// A datagram that was refused because its number was taken.
+data Conflict { host: Int, number: Int, part: Part }
 
 // ## Making up a history
 
@@ -105,19 +108,28 @@ fn Fleet.deliver(edit self, delivery: Delivery) -> Step {
 }
 
 // Spoils any one of a host's reports, even one that will never arrive as it should.
-fn Fleet.deliver_spoiled(edit self, edit rng: random.Rng, host: Int) -> Step {
+fn Fleet.deliver_spoiled(edit self, edit rng: random.Rng, host: Int, may_conflict: Bool) -> Step {
   index = rng.below(@logs[host].size)
   @highest[host] = max(@highest[host], index + 1)
   (part, why) = spoiled(edit rng, @logs[host], index)
-  reply = "refused {hosts[host]} {index + 1} {why} highest {@highest[host]}"
-  :send(Name(hosts[host]), index + 1, part, reply)
+  if why == "conflict" and part is some(sent) {
+    if not may_conflict { return @refusal(host, index + 1, none, "malformed") }
+    @conflicts.push(Conflict { host, number: index + 1, part: sent })
+  }
+
+  @refusal(host, index + 1, part, why)
+}
+
+fn Fleet.refusal(self, host: Int, number: Int, part: Part?, why: Str) -> Step {
+  reply = "refused {hosts[host]} {number} {why} highest {@highest[host]}"
+  :send(Name(hosts[host]), number, part, reply)
 }
 
 fn spoiled(edit rng: random.Rng, log: [Event], index: Int) -> (Part?, Text) {
   event = log[index]
   setting = rng.below(2)
   dated_wrong = if event.has_arrived() { "conflict" } else { "out-of-order" }
-  match rng.below(5) {
+  match rng.below(6) {
     0 if event.is_saved[setting] => {
       other = Event { ..event, values: [`"9"`, `"9"`], is_changed: [true, true] }
       (other.part(setting), "conflict")
@@ -126,15 +138,17 @@ fn spoiled(edit rng: random.Rng, log: [Event], index: Int) -> (Part?, Text) {
       (Event { ..event, at: earlier.at - 1 }.part(setting), dated_wrong)
     2 if log[index + 1..].first_where(it => it.has_arrived()) is some(later) =>
       (Event { ..event, at: later.at + 1 }.part(setting), dated_wrong)
-    3 => {
-      ahead = Event { ..event, at: 999_999 }
-      (ahead.part(setting), if event.has_arrived() { "conflict" } else { "in-future" })
+    3 => (Event { ..event, at: 999_999 }.part(setting), "in-future")
+    4 if event.has_arrived() => {
+      other = Event { ..event, at: rng.below(last_minute + 1), is_snapshot: not event.is_snapshot }
+      (other.part(setting), "conflict")
     }
     else => (none, "malformed")
   }
 }
 
 // Makes up a fleet's history and how it arrives. Every question is asked partway, and at the end.
+// Half of the fleets have no conflicts, which leaves them more voters.
 pub fn make_steps(seed: u32) -> List<Step> {
   var rng = random.new(seed), steps = List<Step>()
   var fleet = Fleet { logs: hosts.map(_ => make_log(edit rng)), highest: hosts.map(_ => 0) }
@@ -143,11 +157,19 @@ pub fn make_steps(seed: u32) -> List<Step> {
   partway = rng.below(deliveries.size + 1)
   for done, delivery in deliveries {
     if rng.below(6) == 0 {
-      steps.push(fleet.deliver_spoiled(edit rng, rng.below(hosts.size)))
+      steps.push(
+        fleet.deliver_spoiled(edit rng, rng.below(hosts.size), may_conflict: seed % 4 >= 2)
+      )
     }
 
     if done == partway { steps.append(fleet.questions()) }
     steps.push(fleet.deliver(delivery))
+  }
+
+  for again in fleet.conflicts {
+    if rng.below(2) == 0 {
+      steps.push(fleet.refusal(again.host, again.number, again.part, "conflict"))
+    }
   }
 
   steps + fleet.questions()
@@ -171,8 +193,21 @@ fn Fleet.base(self, host: Int, at: Int) -> Int? {
 
 fn Fleet.role(self, host: Int, at: Int) -> Text? { @logs[host][try @base(host, at)].role }
 
+// Whether a conflict has begun by a time, and no snapshot has ended it.
+fn Fleet.holds(self, conflict: Conflict, at: Int) -> Bool {
+  began = conflict.part.header.time
+  began <= minute(at) and not @logs[conflict.host][conflict.number..].any(event => {
+    event.is_snapshot and event.is_whole() and began <= minute(event.at) and event.at <= at
+  })
+}
+
+fn Fleet.conflicting(self, host: Int, at: Int) -> List<Int> {
+  @conflicts.filter(it => it.host == host and @holds(it, at)).map(it => it.number)
+}
+
 // The host's real state at a time, if it should be certain.
 fn Fleet.truth(self, host: Int, at: Int) -> Event? {
+  if not @conflicting(host, at).is_empty() { return none }
   events = @possible(host, at)
   start = try events.find_last_where(event => event.is_snapshot)
   if events[start..].any(event => not event.is_whole()) { return none }
@@ -197,18 +232,24 @@ fn Fleet.status(self, host: Int, at: Int) -> Text {
   line = "{hosts[host]} {role else "-"} uncertain{if role is none { " no-snapshot" } else { "" }}"
 
   events = @possible(host, at)
-  var missing = List<Int>(), runs = List<Text>()
+  var missing = List<Int>()
   for index in (@base(host, at) else 0)..events.size {
     if not events[index].is_whole() { missing.push(index + 1) }
   }
 
-  for first in missing.filter(number => not missing.has(number - 1)) {
+  line + listed("missing", missing) + listed("conflict", @conflicting(host, at))
+}
+
+fn listed(label: Str, numbers: [Int]) -> Text {
+  var runs = List<Text>()
+  for first in 1..=(numbers.max() else 0) {
+    if not numbers.has(first) or numbers.has(first - 1) { continue }
     var last = first
-    while missing.has(last + 1) { last += 1 }
+    while numbers.has(last + 1) { last += 1 }
     runs.push(if last == first { "{first}" } else { "{first}-{last}" })
   }
 
-  if runs.is_empty() { line } else { "{line} missing {runs.join(",")}" }
+  if runs.is_empty() { "" } else { " {label} {runs.join(",")}" }
 }
 
 // ## The vote
@@ -276,7 +317,9 @@ fn Fleet.beginning(self, host: Int, role: Str, setting: Int, at: Int) -> Text {
   "since {clock_text(first)} {cause}"
 }
 
-fn clock_text(at: Int) -> Text { "2027-01-01T00:0{at}:00Z" }
+fn clock_text(at: Int) -> Text {
+  if at == -1 { "2026-12-31T23:59:00Z" } else { "2027-01-01T00:0{at}:00Z" }
+}
 
 // ## The answers
 
@@ -303,9 +346,10 @@ fn Fleet.settings(self, host: Int, at: Int) -> List<Text> {
 }
 
 fn Fleet.history(self, host: Int, setting: Int, at: Int) -> List<Text> {
-  first = @known(host).first_where(event => event.has_arrived()) else return []
   var lines = List<Text>(), previous = ""
-  for then in first.at..=at {
+  for then in -1..=at {
+    has_report = @known(host).any(event => event.has_arrived() and event.at <= then)
+    if not has_report and @conflicting(host, then).is_empty() { continue }
     shown: Text = if @truth(host, then) is some(event) {
       event.values[setting]
     } else {
@@ -424,6 +468,29 @@ test "answers match the model, whatever is lost, repeated, reordered or refused"
         }
       }
     }
+  }
+}
+
+// ## Hosts that reuse numbers
+
+// This knows nothing of the rule for conflicts, but only what the host really had.
+test "however a host reuses numbers, it's never certain of settings that it didn't have" (
+  seed: u32,
+) {
+  var rng = random.new(seed), register = Register.new(), number = 0
+  log = make_log(edit rng).first_items(last_minute + 1).map(event => event)
+  for at, event in log {
+    number = if at > 0 and rng.below(3) == 0 { 1 + rng.below(number) } else { number + 1 }
+    for setting in 0..2 {
+      _ = register.receive("a", number, Event { ..event, at }.part(setting), minute(last_minute))
+    }
+  }
+
+  for at, event in log {
+    lines = ask(register, "settings a at {clock_text(at)}")
+    if lines[1].contains(" uncertain") { continue }
+    expect lines[1] == "a {event.role} certain"
+    expect setting_names.map(name => value_in(lines, "set {name}")) == event.values
   }
 }
 

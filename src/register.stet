@@ -96,6 +96,15 @@ pub fn Register.receive(
     result is not :refused(_, _)
   }
 
+  // **A host that's seen to reuse a number is uncertain,** until it sends a newer snapshot.
+  claim every time: Moment {
+    if part is some(sent) and (old self).is_reuse(host, number, sent, now) and (old self).is_valid() {
+      time < sent.header.time
+        or @has_newer_snapshot(host, number, sent.header.time, time)
+        or not @is_certain_at(host, time)
+    }
+  }
+
   known = @hosts.get(host)?.highest
   if known is none and @hosts.size() >= max_hosts { return :too_many_hosts }
   highest: Number = max(known else number, number)

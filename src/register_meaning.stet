@@ -25,6 +25,22 @@ pub spec fn Register.is_view_at(self, view: View, host: Name, time: Moment) -> B
     and every setting: Setting { view.settings.get(setting) == @value_at(host, time, setting) }
 }
 
+// There's a whole snapshot with a higher number than this, which is dated from `since` to `time`.
+spec fn Register.has_newer_snapshot(
+  self,
+  host: Name,
+  number: Number,
+  since: Moment,
+  time: Moment,
+) -> Bool {
+  any newer: Number {
+    newer > number
+      and @entry(host, newer) is some(entry)
+      and entry.is_whole_snapshot()
+      and since <= entry.header.time <= time
+  }
+}
+
 pub spec fn Register.was_ever_in(self, host: Name, role: Name) -> Bool {
   @memberships.row((role, host)) is not none
 }

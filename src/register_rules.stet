@@ -164,6 +164,13 @@ spec fn Register.fits(self, host: Name, number: Number, part: Part, now: Moment)
   entry.header == part.header and (saved is none or saved?.edits == part.edits)
 }
 
+// Something else was saved under this number, and the part isn't dated too far ahead to believe.
+spec fn Register.is_reuse(self, host: Name, number: Number, part: Part, now: Moment) -> Bool {
+  @entry(host, number) is not none
+    and not @fits(host, number, part, now)
+    and part.header.time <= now + 5m
+}
+
 // How many of a report's parts are saved, up to this position.
 spec fn parts_through(parts: Parts, host: Name, number: Number, last: Int) -> Int {
   decreases last

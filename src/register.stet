@@ -21,6 +21,10 @@ data Edits { edits: List<Edit> }
 // Says that a host has sent a snapshot in a role, at any time. Its key is the role and the host.
 data Membership {}
 
+// Says that a report was refused because its number was taken. Its key is the host, and that
+// report's time and number, so a repeat adds nothing.
+data Refused {}
+
 fn Entry.is_whole(self) -> Bool { @parts_held == @header.part_count }
 
 fn Entry.is_whole_snapshot(self) -> Bool { @is_whole() and @header.kind is :snapshot(_) }
@@ -42,6 +46,8 @@ pub type Register {
   // A snapshot usually says little that's new. Its shortcut is the change that has the same effect,
   // which a scan of the host's history reads in its place. Not every snapshot has one.
   shortcuts: store.Table<(Name, Number), Edits, store.OnDisk> = store.Table(),
+
+  conflicts: store.Table<(Name, Moment, Number), Refused, store.OnDisk> = store.Table(),
 }
 
 pub Register is store.Tables
@@ -62,7 +68,7 @@ pub table Refusal | word: Str {
 pub type Receipt = saved(PartNumber) | refused(Refusal, highest: Number) | too_many_hosts
 
 // Saves a part, unless it's refused. Either way, the register now knows that the host has used this
-// number, so a refused report leaves a gap and doesn't just go unnoticed.
+// number, so a refused report leaves a gap or a conflict, and doesn't just go unnoticed.
 pub fn Register.receive(
   edit self,
   host: Name,
@@ -79,7 +85,17 @@ pub fn Register.receive(
       and @has_part(host, number, sent)
       and @has_only_added(old self, host, number, position)
   } else {
-    identical(self, Register { ..old self, hosts: @hosts })
+    identical(self, Register { ..old self, hosts: @hosts, conflicts: @conflicts })
+  }
+
+  // Only the reuse of a number is a conflict, and recording it again changes nothing.
+  claim if result is :refused(:conflict, _) {
+    part is some(sent)
+      and (old self).is_reuse(host, number, sent, now)
+      and @conflicts.row((host, sent.header.time, number)) is not none
+      and @conflicts.differs_only_at(old @conflicts, (host, sent.header.time, number))
+  } else {
+    identical(@conflicts, old @conflicts)
   }
 
   // A number is used up even by a report that's refused.
@@ -98,7 +114,9 @@ pub fn Register.receive(
 
   // **A host that's seen to reuse a number is uncertain,** until it sends a newer snapshot.
   claim every time: Moment {
-    if part is some(sent) and (old self).is_reuse(host, number, sent, now) and (old self).is_valid() {
+    if part is some(sent)
+        and (old self).is_reuse(host, number, sent, now)
+        and (old self).is_valid() {
       time < sent.header.time
         or @has_newer_snapshot(host, number, sent.header.time, time)
         or not @is_certain_at(host, time)
@@ -112,7 +130,15 @@ pub fn Register.receive(
   prove if (old self).is_valid() { @has_shortcuts_right() }
 
   readable = part else return :refused(:malformed, highest)
-  @save_part(host, number, readable, now) catch Refusal(why) { return :refused(why, highest) }
+  @save_part(host, number, readable, now) catch Refusal(why) {
+    if why is :conflict {
+      key = (host, readable.header.time, number)
+      if not @conflicts.has(key) { @conflicts.put(key, Refused {}) }
+    }
+
+    return :refused(why, highest)
+  }
+
   :saved(readable.position)
 }
 
@@ -127,14 +153,15 @@ fn Register.save_part(edit self, host: Name, number: Number, part: Part, now: Mo
     @has_part(host, number, part) and @has_only_added(old self, host, number, part.position)
   }
 
-  claim identical(@hosts, old @hosts)
+  claim (fails Refusal.conflict) == (old self).is_reuse(host, number, part, now)
+  claim identical(@hosts, old @hosts) and identical(@conflicts, old @conflicts)
 
   spec was = self
   var parts_held = 0
   if @entries.get((host, number)) is some(entry) {
-    if entry.header != part.header { fail Refusal.conflict }
+    if entry.header != part.header { fail refusal_of_reuse(part, now) }
     if @parts.get((host, number, part.position)) is some(saved) {
-      if saved.edits != part.edits { fail Refusal.conflict }
+      if saved.edits != part.edits { fail refusal_of_reuse(part, now) }
       return
     }
 
@@ -156,6 +183,11 @@ fn Register.save_part(edit self, host: Name, number: Number, part: Part, now: Mo
   prove if was.is_valid() { @has_shortcuts_right() } by { shortcuts_stay_right(was, self) }
 
   if updated.is_whole_snapshot() { @save_shortcut(host, number) }
+}
+
+// No snapshot could end a conflict that's dated far ahead, until that time came.
+fn refusal_of_reuse(part: Part, now: Moment) -> Refusal {
+  if part.header.time > now + max_clock_lead { :in_future } else { :conflict }
 }
 
 // Keeps each host's times in the order of its numbers, so that "as of this time" always means its

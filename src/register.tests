@@ -25,6 +25,26 @@ test "a number can't be used for something else" {
   )
   expect register.send(1, other) == :refused(:conflict, 4)
   expect register.parts.size() == 2
+  expect register.conflicts.all().keys() == [("web1", other.header.time, 1)]
+}
+
+test "a repeat, and any other refusal, records no conflict" {
+  var register = Register.new()
+  expect register.send(1, part_at(10, :change, "a=1")) == :saved(1)
+  expect register.send(1, part_at(10, :change, "a=1")) == :saved(1)
+  expect register.send(1, none) == :refused(:malformed, 1)
+  expect register.send(1, part_at(106, :change, "a=1")) == :refused(:in_future, 1)
+  expect register.send(2, part_at(9, :change, "a=1")) == :refused(:out_of_order, 2)
+  expect register.conflicts.size() == 0
+  expect register.send(1, part_at(105, :change, "a=1")) == :refused(:conflict, 2)
+}
+
+test "if the server's clock is put back, a repeat is still saved, and a reuse is in the future" {
+  var register = Register.new()
+  expect register.send(1, part_at(10, :change, "a=1")) == :saved(1)
+  expect register.receive("web1", 1, part_at(10, :change, "a=1"), minute(0)) == :saved(1)
+  expect register.receive("web1", 1, part_at(10, :change, "a=2"), minute(0))
+    == :refused(:in_future, 1)
 }
 
 test "times follow the order of the numbers, and may be equal" {
@@ -84,11 +104,13 @@ test "a snapshot after very many changes is saved without a shortcut" {
 
 // ## The store's rules
 
-// Returns the rule that this edit breaks, in a register that has two snapshots and half a change.
+// Returns the rule that this edit breaks, in a register that has two snapshots, half a change and a
+// conflict.
 fn broken_by(make_edit: fn(edit Register)) -> Text? {
   var before = Register.new()
   for number in [1, 2] { _ = before.send(number, part_at(0, :snapshot("web"), "a=1")) }
   _ = before.send(3, part_at(0, :change, "a=1", 1, 2))
+  _ = before.send(1, part_at(5, :change, ""))
 
   var after = copy before, tx = saved_state.fake_tx("", Moment.epoch())
   make_edit(edit after)
@@ -103,6 +125,8 @@ test "the store allows whatever is received" {
     (3, some(part_at(0, :change, "b=1", 2, 2))),
     (4, some(part_at(0, :snapshot("db"), "b=1"))),
     (9, none),
+    (1, some(part_at(5, :change, ""))),
+    (1, some(part_at(6, :change, ""))),
   )
   expect broken_by(register => { _ = register.send(number, part) }) is none
 }
@@ -125,6 +149,11 @@ test "the store refuses to forget a number that was used" {
     _ = register.send(5, part_at(0, :change, ""))
     register.hosts.put("web1", Host { highest: 4 })
   })
+}
+
+test "the store refuses to forget a conflict" {
+  expect broken_by(register => register.conflicts.remove(("web1", minute(5), 1)))
+    == "a conflict is never forgotten"
 }
 
 test "the store refuses a count of parts that's wrong" {

@@ -5,7 +5,7 @@ pub Register is saved_state.Stored {
   // This runs after every change, and nothing is saved if a rule is broken. Each rule is also
   // proved for every change that the program can make.
   fn rules(before: Register, after: Register, edit tx: saved_state.Tx) {
-    Register { hosts, entries, parts, memberships, shortcuts } = after
+    Register { hosts, entries, parts, memberships, shortcuts, conflicts } = after
 
     parts_are_fixed = parts.all_old_rows(before.parts, _ => false)
     headers_are_fixed = entries.all_changes(
@@ -62,6 +62,12 @@ pub Register is saved_state.Stored {
     kept_shortcuts =
       tx.keeps_rule("a shortcut is for a whole snapshot, and never changes", shortcuts_are_fixed)
     proved require kept_shortcuts
+
+    kept_conflicts = tx.keeps_rule(
+      "a conflict is never forgotten",
+      conflicts.all_old_rows(before.conflicts, _ => false),
+    )
+    proved require kept_conflicts
 
     // Only a test of these rules can skip their proof (package.stet).
     if not tx.skips_proof {

@@ -304,7 +304,7 @@ fn Register.last_number_at(self, host: Name, time: Moment) -> Count {
 
 // What's known of a host once it has made this many reports.
 fn Register.view_after(self, host: Name, count: Count, with_edits: Bool) -> View {
-  claim result.is_certain() == @is_certain_after(host, count)
+  claim result.is_complete() == @is_complete_after(host, count)
   claim result.role == @role_after(host, count)
   claim if with_edits {
     every setting: Setting {

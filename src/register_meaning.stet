@@ -5,7 +5,7 @@ part of register
 // ## At a time
 
 pub spec fn Register.is_certain_at(self, host: Name, time: Moment) -> Bool {
-  @is_certain_after(host, @count_at(host, time))
+  @is_complete_after(host, @count_at(host, time))
 }
 
 pub spec fn Register.role_at(self, host: Name, time: Moment) -> Name? {
@@ -100,11 +100,11 @@ spec fn Register.is_later(self, host: Name, number: Int, time: Moment) -> Bool {
 // ## After a number of reports
 
 // There's a whole snapshot, and then every number up to `count`, each in full.
-spec fn Register.is_certain_after(self, host: Name, count: Int) -> Bool {
+spec fn Register.is_complete_after(self, host: Name, count: Int) -> Bool {
   decreases count
 
   entry = @entry(host, count) else return false
-  entry.is_whole() and (entry.header.kind is :snapshot(_) or @is_certain_after(host, count - 1))
+  entry.is_whole() and (entry.header.kind is :snapshot(_) or @is_complete_after(host, count - 1))
 }
 
 spec fn Register.role_after(self, host: Name, count: Int) -> Name? {
@@ -187,7 +187,7 @@ proof fn replay_matches(
   require count >= 0 and register.is_enough_to_rebuild(host, reports, count, with_edits)
   decreases reports.size
 
-  claim view.is_unbroken(reports, count + 1) == register.is_certain_after(host, count)
+  claim view.is_unbroken(reports, count + 1) == register.is_complete_after(host, count)
   claim view.replayed_role(reports) == register.role_after(host, count)
   claim if with_edits {
     every setting: Setting {

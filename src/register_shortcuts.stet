@@ -6,8 +6,8 @@ part of register
 const max_parts_for_shortcut = 2_000
 const max_shortcut_bytes = 250_000
 
-// A shortcut is saved only if the host was certain just before the snapshot. No report that arrives
-// later can change that view (`certainty_lasts`), so the shortcut stays right.
+// A shortcut is saved only if the view just before the snapshot is complete. No report that arrives
+// later can change that view (`complete_view_lasts`), so the shortcut stays right.
 fn Register.save_shortcut(edit self, host: Name, number: Number) {
   claim identical(self, Register { ..old self, shortcuts: @shortcuts })
   claim if (old self).has_shortcuts_right() and @entry(host, number)?.is_whole_snapshot() == true {
@@ -18,7 +18,7 @@ fn Register.save_shortcut(edit self, host: Name, number: Number) {
   if not @is_near_snapshot(host, previous) { return }
   before = @view_after(host, previous, with_edits: true)
   after = @view_after(host, number, with_edits: true)
-  if not before.is_certain() or before.role != after.role { return }
+  if not before.is_complete() or before.role != after.role { return }
 
   edits = before.edits_to(after)
   bytes = edits.sum(it => it.setting.size + (it.value?.size else 0))
@@ -54,8 +54,8 @@ spec fn Register.has_shortcuts_right(self) -> Bool {
 
 // A change with these edits would leave the host just as its report with this number does.
 spec fn Register.is_shortcut(self, host: Name, number: Number, edits: [Edit]) -> Bool {
-  @is_certain_after(host, number - 1)
-    and @is_certain_after(host, number)
+  @is_complete_after(host, number - 1)
+    and @is_complete_after(host, number)
     and @role_after(host, number - 1) == @role_after(host, number)
     and every setting: Setting {
       view.after_edits(@value_after(host, number - 1, setting), edits, setting)
@@ -105,15 +105,15 @@ proof fn shortcut_stays_right(
 
   claim now.is_shortcut(host, number, edits)
 
-  certainty_lasts(was, now, host, number - 1)
+  complete_view_lasts(was, now, host, number - 1)
 }
 
-// Once a host is certain after some report, nothing that arrives later changes what it had then.
-proof fn certainty_lasts(was: Register, now: Register, host: Name, count: Int) {
-  require now.keeps_whole_reports(was) and was.is_certain_after(host, count)
+// Once the view after some report is complete, nothing that arrives later changes it.
+proof fn complete_view_lasts(was: Register, now: Register, host: Name, count: Int) {
+  require now.keeps_whole_reports(was) and was.is_complete_after(host, count)
   decreases count
 
-  claim now.is_certain_after(host, count)
+  claim now.is_complete_after(host, count)
   claim now.role_after(host, count) == was.role_after(host, count)
   claim every setting: Setting {
     now.value_after(host, count, setting) == was.value_after(host, count, setting)
@@ -121,7 +121,7 @@ proof fn certainty_lasts(was: Register, now: Register, host: Name, count: Int) {
 
   same_parts_join_alike(was.parts, now.parts, host, Number(count), 1_000)
   if was.entry(host, count)?.header.kind is some(:change) {
-    certainty_lasts(was, now, host, count - 1)
+    complete_view_lasts(was, now, host, count - 1)
   }
 }
 

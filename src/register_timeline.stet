@@ -133,7 +133,7 @@ spec fn Register.is_watched_view(
   count: Int,
   watched: Set<Setting>,
 ) -> Bool {
-  view.is_certain() == @is_certain_after(host, count)
+  view.is_complete() == @is_complete_after(host, count)
     and view.role == @role_after(host, count)
     and every setting: Setting {
       if watched.has(setting) {
@@ -142,12 +142,12 @@ spec fn Register.is_watched_view(
     }
 }
 
-// It does to the watched settings, the role and the host's certainty what the saved report does.
+// It does to the watched settings, the role and the host's gaps what the saved report does.
 spec fn Register.has_same_effect(self, host: Name, report: Report, watched: Set<Setting>) -> Bool {
   count = report.number
-  @is_certain_after(host, count)
+  @is_complete_after(host, count)
       == (report.edits is not none
-        and (report.kind is :snapshot(_) or @is_certain_after(host, count - 1)))
+        and (report.kind is :snapshot(_) or @is_complete_after(host, count - 1)))
     and @role_after(host, count) == view.role_after(@role_after(host, count - 1), report)
     and every setting: Setting, before: Text? {
       if watched.has(setting) and before == @value_after(host, count - 1, setting) {

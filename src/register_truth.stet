@@ -73,7 +73,7 @@ pub proof fn no_gap_is_certain(
 
   claim register.is_certain_at(host, time)
 
-  prove every number in snapshot..last + 1 { register.is_certain_after(host, number) }
+  prove every number in snapshot..last + 1 { register.is_complete_after(host, number) }
 }
 
 // ## What the claims mean
@@ -117,7 +117,7 @@ spec fn value_in(log: [Made], count: Int, setting: Setting) -> Text? {
 
 proof fn certain_matches_log(register: Register, host: Name, log: [Made], count: Int) {
   require register.has_parts_counted() and register.has_only_reports_from(host, log)
-  require register.is_certain_after(host, count)
+  require register.is_complete_after(host, count)
   decreases count
 
   claim register.role_after(host, count) == role_in(log, count)

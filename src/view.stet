@@ -15,7 +15,10 @@ pub type View {
 
 pub fn View.new() -> View { View {} }
 
-pub fn View.is_certain(self) -> Bool { @role is not none and @gaps.is_empty() }
+// There's a whole snapshot, and no number is missing since.
+pub fn View.is_complete(self) -> Bool { @role is not none and @gaps.is_empty() }
+
+pub fn View.is_certain(self) -> Bool { @is_complete() }
 
 // Records that any reports from `next_number` up to just before `number` are missing.
 pub fn View.skip_to(edit self, number: Int) {
@@ -35,10 +38,10 @@ pub fn View.apply(edit self, report: Report) {
   require report.number >= @next_number
 
   claim @next_number == report.number + 1
-  claim @is_certain()
+  claim @is_complete()
     == (report.edits is not none
       and (report.kind is :snapshot(_)
-        or (old @is_certain() and report.number == old @next_number)))
+        or (old @is_complete() and report.number == old @next_number)))
   claim @role == role_after(old @role, report)
   claim every setting: Setting {
     @settings.get(setting) == after_report((old @settings).get(setting), report, setting)
@@ -147,13 +150,13 @@ pub fn View.edits_to(self, later: View) -> List<Edit> {
 // may leave out any before a whole snapshot. `next_number` is the first that's known to be later.
 // A missing report with a lower number may have been made by then, so it counts as a gap.
 pub fn rebuild(reports: [Report], next_number: Int) -> View {
-  claim result.is_certain() == is_unbroken(reports, next_number)
+  claim result.is_complete() == is_unbroken(reports, next_number)
   claim result.role == replayed_role(reports)
   claim every setting: Setting { result.settings.get(setting) == replayed(reports, setting) }
 
   var view = View.new()
   for at, report in reports {
-    invariant view.is_certain() == is_unbroken(reports[..at], view.next_number)
+    invariant view.is_complete() == is_unbroken(reports[..at], view.next_number)
     invariant view.role == replayed_role(reports[..at])
     invariant every number: Int {
       if is_unbroken(reports[..at], number) { number == view.next_number }

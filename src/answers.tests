@@ -6,6 +6,11 @@ fn add(edit register: Register, host: Name, number: Number, at: Int, kind: Kind,
   expect register.receive(host, number, part_at(at, kind, edits), minute(1000)) == :saved(1)
 }
 
+fn reuse(edit register: Register, host: Name, number: Number, at: Int) {
+  other = part_at(at, :change, "other=1")
+  expect register.receive(host, number, other, minute(1000)) is :refused(:conflict, _)
+}
+
 // Asks about the given minute, or else about the latest reports.
 fn ask(register: Register, line: Str, at: Int? = none) -> List<Text> {
   suffix = if at is some(n) { " at {minute(n)}" } else { "" }
@@ -68,18 +73,53 @@ test "missing reports are listed even if none has been saved by then" {
   expect ask(register, "hosts", 9) == ["a - uncertain no-snapshot missing 1"]
 }
 
-// Rule 1 in NOTES.md doesn't cover such a host. With its second snapshot 1 lost, nothing could
-// tell.
-test "a host that reuses its numbers is certain of a mixture, until it sends a new snapshot" {
+test "a host that reuses its numbers is uncertain, until it sends a new snapshot" {
   var register = Register.new()
   add(edit register, "web1", 1, 10, :snapshot("web"), "a=1")
   reinstalled = part_at(20, :snapshot("web"), "a=2")
   expect register.receive("web1", 1, reinstalled, minute(1000)) == :refused(:conflict, 1)
   add(edit register, "web1", 2, 30, :change, "b=1")
-  expect ask(register, "settings web1") == ["web1 web certain", `set a "1"`, `set b "1"`]
+  expect ask(register, "settings web1")
+    == ["web1 web uncertain conflict 1", `set a "1"`, `set b "1"`]
 
   add(edit register, "web1", 3, 40, :snapshot("web"), "a=2 b=1")
   expect ask(register, "settings web1") == ["web1 web certain", `set a "2"`, `set b "1"`]
+}
+
+test "the numbers whose conflicts hold are listed in runs, after those that are missing" {
+  var register = Register.new()
+  add(edit register, "a", 1, 10, :snapshot("web"), "x=1")
+  for number in [2, 3, 4, 5, 6, 8] { add(edit register, "a", number, 10, :change, "") }
+  for (number, at) in [(5, 20), (3, 21), (1, 22), (3, 23), (2, 24)] {
+    reuse(edit register, "a", number, at)
+  }
+
+  expect ask(register, "hosts") == ["a web uncertain missing 7 conflict 1-3,5"]
+  expect ask(register, "hosts", 21) == ["a web uncertain missing 7 conflict 3,5"]
+  expect ask(register, "hosts", 19) == ["a web uncertain missing 7"]
+}
+
+test "each conflict lasts until a snapshot that's both higher and no earlier" {
+  var register = Register.new()
+  for number in 1..=4 {
+    add(edit register, "a", number, 10 * number, :snapshot("web"), "x=1")
+  }
+
+  reuse(edit register, "a", 3, 5)
+  reuse(edit register, "a", 1, 25)
+  expect ask(register, "hosts", 4) == ["a - uncertain no-snapshot"]
+  expect ask(register, "hosts", 5) == ["a - uncertain no-snapshot conflict 3"]
+  expect ask(register, "hosts", 29) == ["a web uncertain conflict 1,3"]
+  expect ask(register, "hosts", each(30, 39)) == ["a web uncertain conflict 3"]
+  expect ask(register, "hosts", 40) == ["a web certain"]
+
+  reuse(edit register, "a", 1, 41)
+  expect ask(register, "history a x") == [
+    "2027-01-01T00:05:00Z - uncertain",
+    "2027-01-01T00:10:00Z web uncertain",
+    `2027-01-01T00:40:00Z web "1"`,
+    "2027-01-01T00:41:00Z web uncertain",
+  ]
 }
 
 test "a setting's history has its changes and the host's gaps, and nothing else" {
@@ -219,6 +259,21 @@ test "a difference that began in a gap has a range of times, until the gap is fi
 
   add(edit register, "c", 3, 20, :change, "x=2")
   expect onsets(register, "c") == ["00:20:00Z host-changed", "00:10:00Z joined"]
+}
+
+test "a difference that's first seen as a conflict ends may have begun with the conflict" {
+  var register = fleet(["x=1 y=1", "x=1 y=1", "x=1 y=2"])
+  reuse(edit register, "c", 1, 20)
+  expect ask(register, "unusual c") == ["c web uncertain conflict 1"]
+
+  add(edit register, "c", 2, 40, :snapshot("web"), "x=2 y=2")
+  expect onsets(register, "c") == ["00:40:00Z after-gap-from 00:20:00Z", "00:10:00Z joined"]
+}
+
+test "a peer's conflict can turn the vote, though no report is saved then" {
+  var register = fleet(["x=1", "x=1", "x=2", "x=2"])
+  reuse(edit register, "d", 1, 20)
+  expect onsets(register, "c") == ["00:20:00Z vote-changed"]
 }
 
 test "hosts that have left the role still count for the time that they were in it" {

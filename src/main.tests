@@ -106,7 +106,7 @@ test "a report is acknowledged or refused" {
     expect send("web1", 4, 999_999, "change", "a=2") == "refused web1 4 in-future highest 4"
     expect send("web1", 4, 6, "change", "a={"x".repeat(9_000)}")
       == "refused web1 4 malformed highest 4"
-    expect ask("hosts") == "ok 1\nweb1 - uncertain no-snapshot missing 1-4"
+    expect ask("hosts") == "ok 1\nweb1 - uncertain no-snapshot missing 1-4 conflict 3"
   })
 }
 

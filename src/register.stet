@@ -1,5 +1,6 @@
 // The saved data: every part of every report, as it arrived.
 part register_rules, register_meaning, register_shortcuts, register_timeline, register_truth
+part register_conflicts
 
 import server/saved_state
 import server/store
@@ -246,14 +247,21 @@ pub fn Register.hosts_ever_in(self, role: Name) -> List<Name> {
 pub fn Register.view_at(self, host: Name, time: Moment) -> View {
   claim if @is_valid() { @is_view_at(result, host, time) }
 
-  @view_after(host, @last_possible(host, time), with_edits: true)
+  @known_at(host, time, with_edits: true)
 }
 
 // The same with no settings, which is much quicker.
 pub fn Register.outline_at(self, host: Name, time: Moment) -> View {
   claim if @is_valid() { @is_outline_at(result, host, time) }
 
-  @view_after(host, @last_possible(host, time), with_edits: false)
+  @known_at(host, time, with_edits: false)
+}
+
+fn Register.known_at(self, host: Name, time: Moment, with_edits: Bool) -> View {
+  count = @last_possible(host, time)
+  var known = @view_after(host, count, with_edits)
+  known.set_conflicts(@conflicts_at(host, time, count))
+  known
 }
 
 // The highest number that a host may have used by a time. It's just before the first report that's
@@ -302,7 +310,7 @@ fn Register.last_number_at(self, host: Name, time: Moment) -> Count {
   number
 }
 
-// What's known of a host once it has made this many reports.
+// What the saved reports say of a host once it has made this many, whatever its conflicts.
 fn Register.view_after(self, host: Name, count: Count, with_edits: Bool) -> View {
   claim result.is_complete() == @is_complete_after(host, count)
   claim result.role == @role_after(host, count)

@@ -5,7 +5,19 @@ part of register
 // ## At a time
 
 pub spec fn Register.is_certain_at(self, host: Name, time: Moment) -> Bool {
-  @is_complete_after(host, @count_at(host, time))
+  @is_complete_after(host, @count_at(host, time)) and not @has_conflict_at(host, time)
+}
+
+spec fn Register.has_conflict_at(self, host: Name, time: Moment) -> Bool {
+  any conflict: Stamp {
+    @was_refused(host, conflict)
+      and conflict.time <= time
+      and not @has_newer_snapshot(host, conflict.number, conflict.time, time)
+  }
+}
+
+spec fn Register.was_refused(self, host: Name, conflict: Stamp) -> Bool {
+  @conflicts.row((host, conflict.time, conflict.number)) is not none
 }
 
 pub spec fn Register.role_at(self, host: Name, time: Moment) -> Name? {

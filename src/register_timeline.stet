@@ -1,9 +1,10 @@
 // Follows some of a host's settings through its whole history.
 part of register
 
-// Calls `observe` for each time, up to `until`, at which the host has reports. Those with the same
-// time take effect together. It's given the view from then on, which has only the watched settings,
-// and those of them whose values may have changed since the call before.
+// Calls `observe` for each time, up to `until`, at which the host has reports or conflicts.
+// Those with the same time take effect together. It's given the view from then on, which has only
+// the watched settings and at most one of its conflicts, and the settings whose values may have
+// changed since the call before.
 pub fn Register.follow(
   self,
   host: Name,
@@ -14,12 +15,15 @@ pub fn Register.follow(
   // **A host's history agrees with asking about each time,** though only this reads the shortcuts.
   claim before tell(time, told, _, _) {
     if @is_valid() {
-      time <= until and @is_watched_view(told, host, @count_at(host, time), watched)
+      time <= until
+        and told.is_certain() == @is_certain_at(host, time)
+        and @is_watched_view(told, host, @count_at(host, time), watched)
     }
   }
 
   last = @last_possible(host, until)
   var view = View.new(), latest: Moment? = none, edited = Set<Setting>()
+  var conflicts = ConflictWalk { all: @conflicts_through(host, until) }, snapshot: Stamp? = none
   for row in @entries.all().under(host).through((host, last)) {
     invariant 1 <= view.next_number <= last + 1
     invariant every number: Number {
@@ -33,30 +37,42 @@ pub fn Register.follow(
     report = @report_or_shortcut(host, row.key().1, row.value(), watched)
 
     // A gap may have begun as early as the report before it, so it counts from that one's time.
-    spec done = view.next_number - 1
     @skip_missing(edit view, host, report.number, watched)
-    if latest is some(time) and time < report.time {
-      prove if @is_valid() { time <= until and @count_at(host, time) == report.number - 1 } by {
-        count_between(self, host, time, done, report.number - 1)
-      }
-
-      tell(time, view, edited, observe)
-      edited.clear()
-    }
+    tell_between(latest, report.time, edit view, edit edited, edit conflicts, snapshot, observe)
 
     view.add_edited_by(report, edit edited)
     @apply_watched(edit view, host, report, watched)
     latest = report.time
+
+    // This asks the entry, since a snapshot's shortcut is a change.
+    if row.value().is_whole_snapshot() {
+      snapshot = Stamp { time: report.time, number: report.number }
+    }
   }
 
-  if latest is some(time) {
-    spec done = view.next_number - 1
-    @skip_missing(edit view, host, last + 1, watched)
-    prove if @is_valid() { time <= until and @count_at(host, time) == last } by {
-      count_between(self, host, time, done, last)
-    }
+  @skip_missing(edit view, host, last + 1, watched)
+  tell_between(latest, none, edit view, edit edited, edit conflicts, snapshot, observe)
+}
 
+// Tells of the time of one report, and of each conflict from then until just before the next
+// report. `start` is none before the first report, and `end` is none after the last.
+fn tell_between(
+  start: Moment?,
+  end: Moment?,
+  edit view: View,
+  edit edited: Set<Setting>,
+  edit conflicts: ConflictWalk,
+  snapshot: Stamp?,
+  observe: fn(Moment, View, Set<Setting>),
+) {
+  var next = start else conflicts.next_time()
+  while next is some(time) {
+    if end is some(limit) and time >= limit { return }
+    conflicts.pass_through(time)
+    view.set_conflicts(conflicts.one_holding(snapshot))
     tell(time, view, edited, observe)
+    edited.clear()
+    next = conflicts.next_time()
   }
 }
 

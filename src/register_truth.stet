@@ -56,8 +56,28 @@ pub proof fn gap_is_uncertain(register: Register, host: Name, missing: Number, t
   claim not register.is_certain_at(host, time)
 }
 
+// **So does a conflict,** from the refused report's time until that of a whole snapshot which has a
+// higher number and isn't dated earlier, whatever else has arrived.
+pub proof fn conflict_is_uncertain(
+  register: Register,
+  host: Name,
+  reused: Number,
+  since: Moment,
+  time: Moment,
+) {
+  require register.was_refused(host, Stamp { time: since, number: reused }) and since <= time
+  require every number: Number {
+    if number > reused and register.entry(host, number) is some(entry) {
+      not entry.is_whole_snapshot() or entry.header.time < since or entry.header.time > time
+    }
+  }
+
+  claim not register.is_certain_at(host, time)
+}
+
 // **And no longer.** A host is certain once it has a whole snapshot and each number after it, up to
-// the first that's dated later or the highest that has been heard.
+// the first that's dated later or the highest that has been heard, if that snapshot is newer than
+// all of its conflicts so far.
 pub proof fn no_gap_is_certain(
   register: Register,
   host: Name,
@@ -70,6 +90,13 @@ pub proof fn no_gap_is_certain(
   require every number in snapshot..last + 1 { register.entry(host, number)?.is_whole() == true }
   require not register.is_later(host, last, time)
   require last == register.highest(host) or register.is_later(host, last + 1, time)
+  require every conflict: Stamp {
+    if register.was_refused(host, conflict) and conflict.time <= time {
+      conflict.number < snapshot
+        and register.entry(host, snapshot) is some(entry)
+        and conflict.time <= entry.header.time
+    }
+  }
 
   claim register.is_certain_at(host, time)
 

@@ -5,11 +5,13 @@ import ./report { Edit, Name, Number, Report, Setting }
 pub data Gap { first: Int, last: Int }
 
 // What's known of a host after some of its reports. `role` is none until there's a whole snapshot,
-// and `gaps` has those since the latest one. After a gap, `settings` is only a best guess.
+// and `gaps` has those since the latest one. `conflicts` has the numbers whose conflicts hold, in
+// order. With a gap or a conflict, `settings` is only a best guess.
 pub type View {
   pub readonly role: Name? = none,
   pub readonly settings: Map<Setting, Text> = Map(),
   pub readonly gaps: List<Gap> = [],
+  pub readonly conflicts: List<Number> = [],
   pub readonly next_number: Int = 1,
 }
 
@@ -18,7 +20,9 @@ pub fn View.new() -> View { View {} }
 // There's a whole snapshot, and no number is missing since.
 pub fn View.is_complete(self) -> Bool { @role is not none and @gaps.is_empty() }
 
-pub fn View.is_certain(self) -> Bool { @is_complete() }
+pub fn View.is_certain(self) -> Bool { @is_complete() and @conflicts.is_empty() }
+
+pub fn View.set_conflicts(edit self, take numbers: List<Number>) { @conflicts = numbers }
 
 // Records that any reports from `next_number` up to just before `number` are missing.
 pub fn View.skip_to(edit self, number: Int) {

@@ -3,8 +3,8 @@ import json
 import time
 import ./findings { Difference, Finding, Score }
 import ./onset { Onset }
-import ./report { Name, Setting }
-import ./view { View }
+import ./report { Name, Number, Setting }
+import ./view { Gap, View }
 
 // A value is a JSON string, and the lack of one is `absent`. Values come from hosts, so whatever
 // could control the administrator's terminal is escaped.
@@ -27,21 +27,34 @@ fn escaped(code: Int) -> Text {
 // RFC 3339 in UTC, with a fraction only if there is one.
 pub fn moment(when: Moment) -> Text { time.format(when).replace(".000Z", "Z") }
 
-// Such as "web1 web certain", or "web1 web uncertain missing 4,7-9".
+// Such as "web1 web certain", or "web1 web uncertain missing 4,7-9 conflict 1-2".
 pub fn status(host: Name, view: View) -> Text {
   var text = "{host} {view.role else "-"} {if view.is_certain() { "certain" } else { "uncertain" }}"
   if view.role is none { text.add(" no-snapshot") }
-  if not view.gaps.is_empty() {
-    runs = view.gaps.map(gap => if gap.first == gap.last {
-      "{gap.first}"
-    } else {
-      "{gap.first}-{gap.last}"
-    })
-
-    text.add(" missing {runs.join(",")}")
-  }
+  if not view.gaps.is_empty() { text.add(" missing {runs(view.gaps)}") }
+  if not view.conflicts.is_empty() { text.add(" conflict {runs(runs_of(view.conflicts))}") }
 
   text
+}
+
+fn runs(all: [Gap]) -> Text {
+  all
+    .map(run => if run.first == run.last { "{run.first}" } else { "{run.first}-{run.last}" })
+    .join(",")
+}
+
+// The numbers have to be in order, with no repeats.
+fn runs_of(numbers: [Number]) -> List<Gap> {
+  var found = List<Gap>()
+  for number in numbers {
+    if edit found.last() is some(run) and run.last == number - 1 {
+      run.last = number
+    } else {
+      found.push(Gap { first: number, last: number })
+    }
+  }
+
+  found
 }
 
 // A host's role and one of its values, such as `web "22"` or `web uncertain`.

@@ -1,0 +1,95 @@
+// Decides when a conflict holds. A host that has reused a number has made a report that the
+// register lacks, though no number is missing.
+part of register
+
+// A report's place in its host's history. A conflict has that of the report that was refused.
+data Stamp { time: Moment, number: Number }
+
+// Of a host's whole snapshots up to some time, the latest has the highest number too. So if any of
+// them ends a conflict, that one does.
+fn is_ended_by(conflict: Stamp, snapshot: Stamp?) -> Bool {
+  snapshot is some(newer) and newer.number > conflict.number and newer.time >= conflict.time
+}
+
+// The numbers whose conflicts hold at a time, by which the host may have made `count` reports.
+fn Register.conflicts_at(self, host: Name, time: Moment, count: Count) -> List<Number> {
+  claim if @is_valid() and count == @count_at(host, time) {
+    result.is_empty() == not @has_conflict_at(host, time)
+  }
+
+  begun = @conflicts_through(host, time)
+  if begun.is_empty() { return [] }
+
+  snapshot = @latest_snapshot(host, count)
+  var numbers = begun.filter(it => not is_ended_by(it, snapshot)).map(it => it.number)
+  numbers.sort()
+  numbers.dedup()
+  numbers
+}
+
+// The conflicts that are dated up to a time, in order of time, whether or not they've ended.
+fn Register.conflicts_through(self, host: Name, time: Moment) -> List<Stamp> {
+  claim @are_conflicts_through(result, host, time)
+
+  keys = @conflicts.all().under(host).through((host, time)).keys()
+  keys.map(key => Stamp { time: key.1, number: key.2 })
+}
+
+fn Register.latest_snapshot(self, host: Name, count: Count) -> Stamp? {
+  claim @is_latest_snapshot(result, host, count)
+
+  for row in @entries.all().under(host).through((host, count)).reversed() {
+    entry = row.value()
+    if entry.is_whole_snapshot() {
+      return Stamp { time: entry.header.time, number: row.key().1 }
+    }
+  }
+
+  none
+}
+
+// ## Going through a host's history
+
+// A host's conflicts in order of time, of which the first `passed` have begun.
+type ConflictWalk { all: List<Stamp>, passed: Size = 0, highest: Stamp? = none }
+
+fn ConflictWalk.next_time(self) -> Moment? { @all.get(@passed)?.time }
+
+fn ConflictWalk.pass_through(edit self, time: Moment) {
+  while @all.get(@passed) is some(next) and next.time <= time {
+    if next.number > (@highest?.number else 0) { @highest = next }
+    @passed += 1
+  }
+}
+
+// The number of a conflict that holds, if any does. A snapshot that ends both the latest conflict
+// and the one with the highest number ends them all, so there's no need to look at the rest.
+fn ConflictWalk.one_holding(self, snapshot: Stamp?) -> List<Number> {
+  highest = @highest else return []
+  latest = @all[@passed - 1]
+  if not is_ended_by(latest, snapshot) { return [latest.number] }
+  if not is_ended_by(highest, snapshot) { return [highest.number] }
+  []
+}
+
+// ## What the claims mean
+
+spec fn Register.are_conflicts_through(self, listed: [Stamp], host: Name, time: Moment) -> Bool {
+  (every conflict: Stamp {
+    listed.has(conflict) == (@was_refused(host, conflict) and conflict.time <= time)
+  }) and every i in 0..listed.size, j in 0..i { listed[j].time <= listed[i].time }
+}
+
+spec fn Register.is_latest_snapshot(self, snapshot: Stamp?, host: Name, count: Int) -> Bool {
+  (if snapshot is some(found) {
+    found.number <= count
+      and @entry(host, found.number) is some(entry)
+      and entry.is_whole_snapshot()
+      and entry.header.time == found.time
+  })
+    and every number: Number {
+      if (snapshot?.number else 0) < number <= count {
+        @entry(host, number)?.is_whole_snapshot() != true
+      }
+    }
+}

@@ -158,6 +158,7 @@ test "when different reports with one number arrive at once, only one is saved" 
 
     conflict = "refused web1 1 conflict highest 1"
     expect replies.sorted() == [conflict, conflict, "saved web1 1 1"]
+    expect ask("hosts") == "ok 1\nweb1 web uncertain conflict 1"
   })
 }
 
@@ -270,6 +271,32 @@ test "a refused snapshot that's saved under a higher number leaves no uncertain 
     far_ahead = signed("app1", "report app1 2 1/1 2099-01-01T00:00:00Z change\n")
     expect send_datagram("app1", far_ahead) == "refused app1 2 in-future highest 2"
     expect_answer("hosts", ["app1 app certain"])
+  })
+}
+
+// It's sent twice at once, since a repeat mustn't be refused before the first's effect is safe.
+test "whatever fails, a conflict that was refused is kept" {
+  with_server(() => {
+    expect send("web1", 1, 0, "snapshot web", "a=1") == "saved web1 1 1"
+    bytes = datagram_for("web1", 1, 1, "snapshot web", "a=2")
+    replies = simulate(() => tasks.map_index(2, i => send_datagram("socket-{i}", bytes)))
+    power_loss()
+    start([])
+    answer = ask("hosts")
+    was_refused = replies.has("refused web1 1 conflict highest 1")
+    was_kept = answer == "ok 1\nweb1 web uncertain conflict 1"
+    expect was_kept or (answer == "ok 1\nweb1 web certain" and not was_refused)
+  })
+}
+
+test "a conflict that can't be saved isn't refused" {
+  with_server(() => {
+    expect send("web1", 1, 0, "snapshot web", "a=1") == "saved web1 1 1"
+    set_disk_fault(:full)
+    expect send("web1", 1, 1, "snapshot web", "a=2") == "try-later web1 1"
+    set_disk_fault(:ok)
+    expect send("web1", 1, 1, "snapshot web", "a=2") == "refused web1 1 conflict highest 1"
+    expect_answer("hosts", ["web1 web uncertain conflict 1"])
   })
 }
 

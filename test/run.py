@@ -1,10 +1,10 @@
 #!/usr/bin/env python3
-"""Tries the built server with real sockets: a fleet, the largest report, a kill and a shutdown."""
+"""Tries the built server with real sockets: a fleet, the largest report, conflicts, a kill and a shutdown."""
 import os
 import sys
 
 sys.path.insert(0, os.path.join(os.path.dirname(os.path.abspath(__file__)), "lib"))
-from harness import Server, ask, day, deliver, report, sign, try_fleet
+from harness import Server, ask, day, deliver, report, reuse, sign, try_fleet
 
 
 def largest_parts(number):
@@ -19,6 +19,10 @@ with Server() as server:
     try_fleet(hosts=50, packages=1000, days=5)
     for number in (1, 2):
         deliver(report("big", number, day(number), "snapshot huge", list(largest_parts(number))))
+    # Each conflict is dated before all of the snapshots, so thousands hold at each one.
+    many = 20_000
+    deliver(part for n in range(1, many + 1) for part in report("reset", n, day(n // 100 + 1), "snapshot odd", [""]))
+    deliver(part for n in range(1, many + 1) for part in reuse("reset", n, day(0), many))
     before = ask("drift web")
 
     server.kill()
@@ -27,4 +31,7 @@ with Server() as server:
     assert len(ask("settings big")) == 1 + 721_000
     assert ask("unusual big") == ["big huge certain", "role huge voters 1 uncertain 0"]
     assert ask("history big 0013fc") == [f"{day(1)} huge absent", f'{day(2)} huge ""']
+    assert ask(f"settings reset at {day(1)}") == [f"reset odd uncertain conflict 99-{many}"]
+    assert ask("unusual reset") == [f"reset odd uncertain conflict {many}"]
+    assert ask("history reset a") == [f"{day(0)} - uncertain", f"{day(1)} odd uncertain"]
     server.stop()

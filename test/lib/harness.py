@@ -59,9 +59,15 @@ def report(host, number, when, kind, parts):
         yield f"saved {host} {number} {position}\n".encode(), sign(host, body)
 
 
+def reuse(host, number, when, highest):
+    """Yields the refusal and the datagram of a change whose number is taken."""
+    body = f"report {host} {number} 1/1 {when} change\nset reused 1\n"
+    yield f"refused {host} {number} conflict highest {highest}\n".encode(), sign(host, body)
+
+
 def deliver(datagrams, window=48):
-    """Sends each datagram until it's acknowledged, with a few in flight at once."""
-    waiting = {}
+    """Sends each datagram until it gets the reply that's expected, with a few in flight at once."""
+    waiting, refusals = {}, set()
     with socket.socket(socket.AF_INET, socket.SOCK_DGRAM) as udp:
         udp.connect(ADDRESS)
         udp.settimeout(0.5)
@@ -72,7 +78,7 @@ def deliver(datagrams, window=48):
                 assert time.monotonic() < deadline, "reports aren't being acknowledged"
                 try:
                     reply = udp.recv(512)
-                    assert reply.startswith(b"saved "), reply
+                    assert reply.startswith(b"saved ") or reply in refusals, reply
                     waiting.pop(reply, None)
                 except socket.timeout:
                     for datagram in waiting.values():
@@ -80,6 +86,8 @@ def deliver(datagrams, window=48):
 
         for acknowledgment, datagram in datagrams:
             waiting[acknowledgment] = datagram
+            if acknowledgment.startswith(b"refused "):
+                refusals.add(acknowledgment)
             udp.send(datagram)
             wait_until_at_most(window)
         wait_until_at_most(0)

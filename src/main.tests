@@ -139,6 +139,22 @@ test "the server doesn't start with a secret that could be guessed" {
   })
 }
 
+// Returns the exit codes, which are empty if it's running.
+fn restart_with_tokens(listed: Str) -> List<Int> {
+  kill()
+  since = checkpoint()
+  start(["ADMIN_TOKENS={listed}"])
+  since.exit_codes()
+}
+
+test "the server doesn't start with a token that could be guessed" {
+  with_server(() => {
+    expect restart_with_tokens("ann:0123456789abcdef,bob:0123456789abcde") == [2]
+    expect restart_with_tokens("ann:0123456789abcdef") == []
+    expect ask("hosts") == "ok 0"
+  })
+}
+
 test "a report that can't be saved isn't acknowledged" {
   with_server(() => {
     set_disk_fault(:full)

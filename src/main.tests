@@ -1,4 +1,6 @@
 // These tests run the real main on a simulated network, disk and clock.
+import json
+import random
 import time
 import server/scenarios {
   checkpoint, close, kill, move_clock, power_loss, send_sigterm, set_disk_fault, start,
@@ -152,6 +154,51 @@ test "the server doesn't start with a token that could be guessed" {
     expect restart_with_tokens("ann:0123456789abcdef,bob:0123456789abcde") == [2]
     expect restart_with_tokens("ann:0123456789abcdef") == []
     expect ask("hosts") == "ok 0"
+  })
+}
+
+// A token of exactly this many bytes, from the characters that can be written in that form.
+fn draw_token(edit rng: random.Rng, index: Int, size: Int, is_json: Bool) -> Text {
+  pieces: List<Text> = if is_json { ["z", ":", "é", ",", "\"", "\\"] } else { ["z", ":", "é"] }
+  var drawn = "{index}"
+  while drawn.size < size {
+    piece = pieces[rng.below(pieces.size)]
+    if drawn.size + piece.size <= size { drawn.add(piece) }
+  }
+
+  drawn
+}
+
+test "however the tokens are written, it starts exactly when each has 16 bytes" (seed: u32) {
+  var rng = random.new(seed)
+  is_json = rng.below(2) == 0
+  tokens = List.filled_by(1 + rng.below(3), index => {
+    draw_token(edit rng, index, [1, 8, 15, 16, 16, 17, 40][rng.below(7)], is_json)
+  })
+
+  name = ["ann", "an-administrator-with-a-long-name"][rng.below(2)]
+  listed: Text = if is_json {
+    members = tokens.map(it => "{json.quote(it).replace("z", `\u007a`)}: \"{name}\"")
+    "{" ".repeat(rng.below(2))}\{{members.join(", ")}}"
+  } else {
+    tokens.map(it => "{name}:{it}").join(",")
+  }
+
+  with_server(() => {
+    since = checkpoint()
+    exit_codes = restart_with_tokens(listed)
+    if tokens.all(it => it.size >= 16) {
+      expect exit_codes.is_empty()
+      for each_token in tokens {
+        expect write_bytes("admin", "auth {each_token}\n", 1s).bytes() == "ok 0\n"
+        close("admin")
+      }
+    } else {
+      expect exit_codes == [2] and not since.output().contains("listening")
+      expect since.was_logged("error: set each token in ADMIN_TOKENS")
+    }
+
+    expect not tokens.any(it => it.size >= 8 and since.was_logged(it))
   })
 }
 

@@ -3,6 +3,7 @@
 // Collects hosts' snapshots and changes, and tells administrators which hosts differ from their
 // peers. README.md has the protocols.
 import cli
+import json
 import net
 import settings
 import system
@@ -38,6 +39,7 @@ claim never uses Udp.reply except [intake.handle_arrival]
 claim never uses Udp.send
 
 const min_secret_size = 16
+const min_token_size = 16
 
 data Options is cli.Cli {
   reports: net.Address,  // where hosts send their reports, over UDP
@@ -51,6 +53,29 @@ fn read_fleet_secret() -> settings.Secret {
   }
 
   fail config.exit_error(2, "set FLEET_SECRET to at least {min_secret_size} random characters")
+}
+
+// The library accepts a short token and keeps only hashes, so the sizes come from the setting.
+fn read_admin_tokens() -> config.Tokens {
+  tokens = config.tokens_from_env("ADMIN_TOKENS")
+  if settings.secret("ADMIN_TOKENS") is some(listed) and has_only_long_tokens(listed.expose()) {
+    return tokens
+  }
+
+  fail config.exit_error(
+    2,
+    "set each token in ADMIN_TOKENS to at least {min_token_size} random bytes",
+  )
+}
+
+// `listed` is a JSON object from tokens to names, or else `name:token` pairs with commas between.
+fn has_only_long_tokens(listed: Str) -> Bool {
+  if listed.trim_start().starts_with("\{") {
+    names = json.try_decode<Map<Text, Text>>(listed) else return false
+    return names.all((token, _) => token.size >= min_token_size)
+  }
+
+  listed.split(',').all(pair => pair.cut(':') is (_, some(token)) and token.size >= min_token_size)
 }
 
 fn serve(options: Options, tokens: config.Tokens, fleet_secret: settings.Secret) {
@@ -78,7 +103,7 @@ fn serve(options: Options, tokens: config.Tokens, fleet_secret: settings.Secret)
 fn main() {
   system.private_file_modes()  // so that this machine's other users can't read what it saves
   options = cli.read<Options>("drift")
-  tokens = config.tokens_from_env("ADMIN_TOKENS")
+  tokens = read_admin_tokens()
   fleet_secret = read_fleet_secret()
   data: Path = options.data?.path() else "data"
   with saved_state.Store = saved_state_disk.open_in(database, data) {

@@ -142,8 +142,7 @@ test "the server doesn't start with a secret that could be guessed" {
 }
 
 // Returns the exit codes, which are empty if it's running.
-fn restart_with_tokens(listed: Str) -> List<Int> {
-  kill()
+fn start_with_tokens(listed: Str) -> List<Int> {
   since = checkpoint()
   start(["ADMIN_TOKENS={listed}"])
   since.exit_codes()
@@ -151,8 +150,9 @@ fn restart_with_tokens(listed: Str) -> List<Int> {
 
 test "the server doesn't start with a token that could be guessed" {
   with_server(() => {
-    expect restart_with_tokens("ann:0123456789abcdef,bob:0123456789abcde") == [2]
-    expect restart_with_tokens("ann:0123456789abcdef") == []
+    kill()
+    expect start_with_tokens("ann:0123456789abcdef,bob:0123456789abcde") == [2]
+    expect start_with_tokens("ann:0123456789abcdef") == []
     expect ask("hosts") == "ok 0"
   })
 }
@@ -185,8 +185,9 @@ test "however the tokens are written, it starts exactly when each has 16 bytes" 
   }
 
   with_server(() => {
+    kill()
     since = checkpoint()
-    exit_codes = restart_with_tokens(listed)
+    exit_codes = start_with_tokens(listed)
     if tokens.all(it => it.size >= 16) {
       expect exit_codes.is_empty()
       for each_token in tokens {

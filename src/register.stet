@@ -13,8 +13,9 @@ const max_clock_lead = 5m
 // A number of reports, which is the number of the last of them, or 0.
 type Count = Int where 0 <= it <= 1_000_000_000_000_000_000
 
-// `highest` is the highest report number that the host is known to have used.
-data Host { highest: Number }
+// `highest` is the highest report number that the host is known to have used. `has_conflicts` says
+// whether it has ever had one, which saves looking on disk for most hosts.
+data Host { highest: Number, has_conflicts: Bool = false }
 
 data Entry { header: Header, parts_held: PartNumber }
 data Edits { edits: List<Edit> }
@@ -124,17 +125,21 @@ pub fn Register.receive(
     }
   }
 
-  known = @hosts.get(host)?.highest
+  known = @hosts.get(host)
   if known is none and @hosts.size() >= max_hosts { return :too_many_hosts }
-  highest: Number = max(known else number, number)
-  if known != highest { @hosts.put(host, Host { highest }) }
+  highest: Number = max(known?.highest else number, number)
+  if known?.highest != highest {
+    @hosts.put(host, Host { highest, has_conflicts: known?.has_conflicts else false })
+  }
+
   prove if (old self).is_valid() { @has_shortcuts_right() }
 
   readable = part else return :refused(:malformed, highest)
   @save_part(host, number, readable, now) catch Refusal(why) {
-    if why is :conflict {
-      key = (host, readable.header.time, number)
-      if not @conflicts.has(key) { @conflicts.put(key, Refused {}) }
+    key = (host, readable.header.time, number)
+    if why is :conflict and not @conflicts.has(key) {
+      @conflicts.put(key, Refused {})
+      @hosts.put(host, Host { highest, has_conflicts: true })
     }
 
     return :refused(why, highest)

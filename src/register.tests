@@ -152,8 +152,10 @@ test "the store refuses to forget a number that was used" {
 }
 
 test "the store refuses to forget a conflict" {
-  expect broken_by(register => register.conflicts.remove(("web1", minute(5), 1)))
-    == "a conflict is never forgotten"
+  rule = "a conflict is never forgotten"
+  expect broken_by(register => register.conflicts.remove(("web1", minute(5), 1))) == rule
+  expect broken_by(register => register.hosts.put("web1", Host { highest: 3 })) == rule
+  expect broken_by(register => register.conflicts.put(("web2", minute(5), 1), Refused {})) == rule
 }
 
 test "the store refuses a count of parts that's wrong" {

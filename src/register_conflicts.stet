@@ -29,8 +29,9 @@ fn Register.conflicts_at(self, host: Name, time: Moment, count: Count) -> List<N
 
 // The conflicts that are dated up to a time, in order of time, whether or not they've ended.
 fn Register.conflicts_through(self, host: Name, time: Moment) -> List<Stamp> {
-  claim @are_conflicts_through(result, host, time)
+  claim if @has_conflicts_marked() { @are_conflicts_through(result, host, time) }
 
+  if @hosts.get(host)?.has_conflicts != true { return [] }
   keys = @conflicts.all().under(host).through((host, time)).keys()
   keys.map(key => Stamp { time: key.1, number: key.2 })
 }

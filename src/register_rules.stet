@@ -63,9 +63,17 @@ pub Register is saved_state.Stored {
       tx.keeps_rule("a shortcut is for a whole snapshot, and never changes", shortcuts_are_fixed)
     proved require kept_shortcuts
 
+    marks_stay = hosts.all_changes(
+      before.hosts,
+      (_, old_host, new_host) => old_host?.has_conflicts != true or new_host?.has_conflicts == true,
+    )
+    conflicts_are_marked = conflicts.all_changes(
+      before.conflicts,
+      ((host, _, _), _, _) => hosts.get(host)?.has_conflicts == true,
+    )
     kept_conflicts = tx.keeps_rule(
       "a conflict is never forgotten",
-      conflicts.all_old_rows(before.conflicts, _ => false),
+      conflicts.all_old_rows(before.conflicts, _ => false) and marks_stay and conflicts_are_marked,
     )
     proved require kept_conflicts
 
@@ -85,6 +93,7 @@ pub spec fn Register.is_valid(self) -> Bool {
     and @has_parts_counted()
     and @has_roles_listed()
     and @has_shortcuts_right()
+    and @has_conflicts_marked()
 }
 
 pub proof fn new_register_is_valid() { claim Register {}.is_valid() }
@@ -118,6 +127,12 @@ spec fn Register.has_roles_listed(self) -> Bool {
     if @entry(host, number) is some(entry) and entry.header.kind is :snapshot(role) {
       @memberships.row((role, host)) is not none
     }
+  }
+}
+
+spec fn Register.has_conflicts_marked(self) -> Bool {
+  every host: Name, time: Moment, number: Number {
+    @conflicts.row((host, time, number)) is none or @hosts.row(host)?.has_conflicts == true
   }
 }
 

@@ -55,9 +55,14 @@ fn handle_arrival(socket: net.Socket, arrival: Arrival, fleet_secret: settings.S
 fn save(signed: Signed) -> Text {
   claim result.size < 70 + signed.host.size
 
-  // A part is acknowledged or refused only once the store has said that the effect is on disk.
-  claim if result.starts_with("saved") or result.starts_with("refused") {
+  // A part is acknowledged only once the store has said that it's on disk.
+  claim if result.starts_with("saved") {
     any saved_state.Database<Register>.change<Receipt>(_, _, _) returned kept { kept is :saved(_) }
+  }
+
+  // The same goes for a refusal, and the gap or the conflict that it leaves.
+  claim if result.starts_with("refused") {
+    saved_state.Database<Register>.change<Receipt>(_, _, _) returned _
   }
 
   subject = "{signed.host} {signed.number}"

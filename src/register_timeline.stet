@@ -33,11 +33,33 @@ pub fn Register.follow(
 
     invariant latest == @entry(host, view.next_number - 1)?.header.time
     invariant if @is_valid() { @is_watched_view(view, host, view.next_number - 1, watched) }
+    invariant @is_latest_snapshot(snapshot, host, view.next_number - 1)
+    invariant if @is_valid() {
+      @are_conflicts_through(conflicts.all, host, until) and conflicts.has_only_passed(latest)
+    }
 
     report = @report_or_shortcut(host, row.key().1, row.value(), watched)
 
     // A gap may have begun as early as the report before it, so it counts from that one's time.
+    spec done = view.next_number - 1
+    prove @has_none_between(host, done, report.number)
+    prove if @is_valid() { (latest else report.time) <= report.time <= until }
     @skip_missing(edit view, host, report.number, watched)
+    prove if @is_valid() {
+      @is_stretch(host, latest, report.time, until, report.number - 1, conflicts.all, snapshot)
+    } by {
+      stretch_between(
+        self,
+        host,
+        done,
+        report.number - 1,
+        report.time,
+        until,
+        conflicts.all,
+        snapshot,
+      )
+    }
+
     tell_between(latest, report.time, edit view, edit edited, edit conflicts, snapshot, observe)
 
     view.add_edited_by(report, edit edited)
@@ -50,7 +72,14 @@ pub fn Register.follow(
     }
   }
 
+  spec done = view.next_number - 1
   @skip_missing(edit view, host, last + 1, watched)
+  prove if @is_valid() {
+    @is_stretch(host, latest, none, until, last, conflicts.all, snapshot)
+  } by {
+    stretch_between(self, host, done, last, none, until, conflicts.all, snapshot)
+  }
+
   tell_between(latest, none, edit view, edit edited, edit conflicts, snapshot, observe)
 }
 
@@ -65,11 +94,34 @@ fn tell_between(
   snapshot: Stamp?,
   observe: fn(Moment, View, Set<Setting>),
 ) {
+  spec is_ready = (old conflicts).has_only_passed(start)
+  claim conflicts.all == old conflicts.all
+  claim if is_ready and end is some(limit) and (start else limit) <= limit {
+    conflicts.has_only_passed(limit)
+  }
+
   var next = start else conflicts.next_time()
   while next is some(time) {
+    invariant conflicts.all == old conflicts.all
+    invariant view.next_number == old view.next_number and view.role == old view.role
+    invariant view.gaps == old view.gaps and identical(view.settings, old view.settings)
+    invariant if is_ready and next is some(due) {
+      conflicts.has_only_passed(due)
+        and is_between(due, start, none)
+        and (due == start or conflicts.next_time() == due)
+    }
+
+    invariant if is_ready and end is some(limit) and (start else limit) <= limit {
+      conflicts.has_only_passed(limit)
+    }
+
     if end is some(limit) and time >= limit { return }
     conflicts.pass_through(time)
     view.set_conflicts(conflicts.one_holding(snapshot))
+    prove if is_ready {
+      view.conflicts.is_empty() == are_all_ended(conflicts.all, time, snapshot)
+    }
+
     tell(time, view, edited, observe)
     edited.clear()
     next = conflicts.next_time()
@@ -172,12 +224,63 @@ spec fn Register.has_same_effect(self, host: Name, report: Report, watched: Set<
     }
 }
 
+spec fn is_between(time: Moment, start: Moment?, end: Moment?) -> Bool {
+  (start else time) <= time and if end is some(limit) { time < limit }
+}
+
+// Between those times the host has made `count` reports, and `snapshot` decides its conflicts.
+spec fn Register.is_stretch(
+  self,
+  host: Name,
+  start: Moment?,
+  end: Moment?,
+  until: Moment,
+  count: Int,
+  conflicts: [Stamp],
+  snapshot: Stamp?,
+) -> Bool {
+  every time: Moment {
+    if is_between(time, start, end) and time <= until {
+      @count_at(host, time) == count
+        and are_all_ended(conflicts, time, snapshot) == not @has_conflict_at(host, time)
+    }
+  }
+}
+
 // From a saved report's time until a later one's, the count takes in those that are missing
 // between.
-proof fn count_between(register: Register, host: Name, time: Moment, saved: Int, count: Int) {
-  require register.is_valid() and register.entry(host, saved)?.header.time == time
-  require saved <= count and register.has_none_between(host, saved, count + 1)
-  require count == register.highest(host) or register.is_later(host, count + 1, time)
+proof fn stretch_between(
+  register: Register,
+  host: Name,
+  saved: Int,
+  count: Int,
+  end: Moment?,
+  until: Moment,
+  conflicts: [Stamp],
+  snapshot: Stamp?,
+) {
+  require register.is_valid() and register.are_conflicts_through(conflicts, host, until)
+  require (saved == 0 or register.entry(host, saved) is not none) and saved <= count
+  require register.has_none_between(host, saved, count + 1)
+  require register.is_latest_snapshot(snapshot, host, saved)
+  require if end is none {
+    count == register.count_at(host, until)
+  } else {
+    register.entry(host, count + 1)?.header.time == end
+  }
 
-  claim register.count_at(host, time) == count
+  spec start = register.entry(host, saved)?.header.time
+  claim register.is_stretch(host, start, end, until, count, conflicts, snapshot)
+
+  prove every time: Moment {
+    if is_between(time, start, end) and time <= until {
+      register.count_at(host, time) == count
+        and are_all_ended(conflicts, time, snapshot) == not register.has_conflict_at(host, time)
+    }
+  } by {
+    if is_between(time, start, end) and time <= until {
+      prove register.count_at(host, time) == count
+      latest_snapshot_decides(register, host, conflicts, until, snapshot, time)
+    }
+  }
 }

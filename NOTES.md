@@ -1,10 +1,7 @@
 # Notes
 
 ## Open questions
-SPEC.md leaves these open. Each says what the program does for now.
-
-- **Should a `conflict` make a host uncertain?** It doesn't, and what was saved first stands. So if a reinstalled host starts again from 1, and sends changes though its snapshot was refused, they're applied to its old settings. It's then called certain, and votes, with settings that it never had together, until its next snapshot. The same goes for a host that reuses one change's number: that change is refused, and the host stays certain without it. Doubting it after a conflict would catch most of that, but not when the refused snapshot is lost on the way. That would take an id for each installation in the protocol.
-- **Should a short token be refused?** It only gets a warning at startup. Wrong guesses are slowed only from public addresses, and even there a guess of 16 bytes or more is always checked, so tokens have to be long and random.
+- **Should a datagram that was refused as `in-future` or `out-of-order` be remembered?** The owner asked that repeating a refused datagram never change an answer, but also that datagrams not expire, and that those two refusals raise no conflict. They aren't remembered, so a repeat is judged afresh. An `in-future` one is saved, or raises a conflict, once its time has come. An `out-of-order` one raises a conflict once another report has been saved under its number. Remembering them would stop that, but the register would then call a host certain though it had seen two reports with one number.
 
 ## Rules that must always hold
 1. If I'm told that a host is certain at some time, those are the settings that it had then, in whatever order and however often its reports arrived. That takes three things of the host, which the server can't check:
@@ -17,11 +14,16 @@ SPEC.md leaves these open. Each says what the program does for now.
 5. The time that I'm given for when a difference began agrees with what I'm told if I ask about earlier times.
 6. A report that was acknowledged is never lost or changed.
 7. Nobody can report for a host without its key, or read the register without a token.
+8. After a conflict, a host is never called certain, never votes and is never an outlier, from the refused report's time until that of the first whole snapshot that has a higher number and is dated at that time or later. Each conflict is judged by itself, and is on disk before its refusal is sent.
+9. A refused datagram never changes a saved report, and repeating it never changes an answer. The open question above has the only exceptions.
+10. The server never runs with a token of under 16 bytes.
 
 ## Other rules
 - A missing report may have been made at any time after the one before it, so the host is uncertain from that earlier report's time. A newer snapshot makes it certain from the snapshot's time on, and leaves the gap uncertain.
 - A missing snapshot is a gap too, since it may have shown something that no change did.
 - A signed report that's refused still uses up its number, so it leaves a gap until it's sent again correctly. But after a `conflict`, what was saved first stands.
+- A conflict makes a host uncertain in every way that a gap does, so a difference that may have begun during one is `after-gap-from`.
+- A conflict counts from its own date, even if that's before the report that was saved under its number. If it's before all of the host's reports, `history` begins there, with `- uncertain`.
 - A number far ahead is believed, even in a refused report. So one slip, such as sending a timestamp as the number, leaves a host uncertain until it sends a snapshot above that number. After 10^18, the highest, it can only carry on under a new name.
 - The loss of a host's latest reports can't be seen until another arrives. A change with no edits serves to show that nothing was lost.
 - An uncertain host's `settings` are a best guess from the whole reports that did arrive. `unusual` gives only its status.
@@ -37,7 +39,7 @@ SPEC.md leaves these open. Each says what the program does for now.
 - A late report can change the answers about the past.
 - `normal` leaves out the settings that are normally absent.
 - `drift` lists the largest group first, and groups of one size in the order of their first hosts' names.
-- Datagrams don't expire. Someone who has captured a signed one can send it again and get its reply, which for a refused one has that host's highest number. One that was refused as `in-future` can be saved that way once its time has come, if it still fits the host's other reports.
+- Datagrams don't expire. Someone who has captured a signed one can send it again and get its reply, which for a refused one has that host's highest number.
 - Replies to datagrams aren't signed, and are always shorter than what they answer.
 - A datagram gets no reply, even if it's signed, unless its host's name is valid and its number is from 1 to 10^18.
 - A line of a datagram may end with CR LF, so a value loses a carriage return that comes just before the line feed.

@@ -48,7 +48,7 @@ split package/openssl "3.0.1" "3.0.2" votes 1/2
 split ssh/port "22" "2222" votes 1/2
 ```
 
-FLEET_SECRET needs at least 16 characters, and ADMIN_TOKENS is a list of `name:token`, separated by commas. Nothing is encrypted, so use a private network or a tunnel.
+ADMIN_TOKENS is a list of `name:token`, separated by commas. FLEET_SECRET and each token need at least 16 bytes, or the server exits with code 2. Nothing is encrypted, so use a private network or a tunnel.
 
 ## Sending reports
 A datagram is UTF-8 text of up to 8,192 bytes, though one of up to 1,200 is less likely to be lost:
@@ -66,13 +66,15 @@ A datagram is UTF-8 text of up to 8,192 bytes, though one of up to 1,200 is less
 
 Send each datagram until it's saved or refused. Repeats and any order of arrival are fine. One without a good signature gets no reply.
 
-A host must never reuse a number. After a reinstall or a `conflict`, it sends no change until a snapshot is saved under a new number, or the server would apply that change to its old settings.
+A host must never reuse a number. One that's refused with `conflict` is uncertain from the refused report's time, until the time of the first whole snapshot that has a higher number and is dated at that time or later. No change ends that, nor does filling a gap. A refused snapshot that's sent again under a new number, with the same time, leaves no uncertain stretch.
+
+The register can't know of a reused number if no conflicting datagram reaches it, and it has to trust that datagram's time. So after a reinstall, a host sends no change until a snapshot is saved under a new number, or it may be called certain with that change on top of its old settings. Conflicts from before the server began to record them have no effect.
 
 | Reply | Meaning |
 |-|-|
 | `saved HOST NUMBER PART` | It's on disk. |
 | `try-later HOST NUMBER` | It couldn't be saved just now. |
-| `refused HOST NUMBER WHY highest N` | WHY is `malformed`, `in-future`, `out-of-order`, or `conflict` if something else was saved under that number. N is the highest number that the host has used, so a host that has lost count carries on with snapshot N + 1. |
+| `refused HOST NUMBER WHY highest N` | WHY is `malformed`, `in-future`, `out-of-order`, or `conflict` if something else was saved under that number and it isn't `in-future`. Only `conflict` raises a conflict. The refusal's effect is on disk. N is the highest number that the host has used, so a host that has lost count carries on with snapshot N + 1. |
 | `refused HOST NUMBER too-many-hosts` | The register already has 100,000 hosts. |
 
 ## Asking questions
@@ -80,7 +82,7 @@ Send `auth TOKEN`, and then a question on each line. Add `at TIME` to any questi
 
 | Question | Answer |
 |-|-|
-| `hosts` | Each host's role, whether it's certain, and which reports are missing |
+| `hosts` | Each host's role, whether it's certain, which reports are missing, and the numbers whose conflicts hold, as in `web1 web uncertain missing 7 conflict 1-3,5` |
 | `settings HOST` | That line for one host, and its settings |
 | `history HOST SETTING` | Each time that the value, the host's role or its certainty changed |
 | `normal ROLE` | Each setting's prevailing value, or the values that are tied |
@@ -95,28 +97,30 @@ With 1,000 hosts in a role, 2,000 packages on each and a month of daily snapshot
 The proofs take the store's word for what its tables hold, and the libraries' for HMAC and tokens. Those about answers start from a consistent register, which a new one is proved to be, and every change to keep. They cover the answers that are given, and not that a question never panics, or that its host, role and time are passed on as they were asked.
 
 ### Proved
-- **Saving** (`Register.receive`, src/register_rules.stet). A part that fits with what's saved is accepted, unless its host is new and the register is full. It's saved as it was read, and a refused one only uses up its number. No change alters or removes a saved report, lowers a host's highest number, miscounts a report's parts, leaves a host out of a role's list or puts its times out of order. `saved` is only sent after the store has said that the change is on disk.
-- **One host** (`Register.view_at`, src/register_truth.stet). Its role, certainty and settings at any time are those that its saved reports give. A missing report or part leaves it uncertain until a newer whole snapshot, and with no gap since a snapshot it's certain.
-- **Nothing false is certain,** whatever was lost or refused, *if* the host's numbered reports are its true history with true times, it never reuses a number, and its last report before the time asked about, or a later one, has been heard of. The server can't check these. NOTES.md says what happens to a host that reuses numbers.
+- **Saving** (`Register.receive`, src/register_rules.stet). A part that fits with what's saved is accepted, unless its host is new and the register is full. It's saved as it was read, and a refused one only uses up its number, and records a conflict exactly when it reuses that number and isn't over five minutes ahead. No change alters or removes a saved report, forgets a conflict, lowers a host's highest number, miscounts a report's parts, leaves a host out of a role's list or puts its times out of order. `saved` and `refused` are only sent after the store has said that the change is on disk.
+- **One host** (`Register.view_at`, src/register_truth.stet). Its role, certainty and settings at any time are those that its saved reports and conflicts give. A missing report or part leaves it uncertain until a newer whole snapshot. So does a conflict, from its own time until a whole snapshot that's higher and no earlier. With no gap since a snapshot that has ended all of its conflicts, it's certain.
+- **Nothing false is certain,** whatever was lost or refused, *if* the host's numbered reports are its true history with true times, it never reuses a number, and its last report before the time asked about, or a later one, has been heard of. The server can't check these.
 - **Shortcuts** (src/register_shortcuts.stet, `Register.follow`). Each has the same effect as its snapshot, whatever arrives later. Every state of a host that's handed to `history` or `since` has the role, certainty and value that `settings` gives for that time. That they're told of every change is only tested.
 - **The vote** (src/peers.stet, `Survey.new`). Each host that's certain in the role votes exactly once on each setting, for its own value, and no other host votes. A value prevails exactly when it has more votes than any other. A tie is a split with no outliers, and otherwise the outliers are exactly the voters that have another value.
-- **`normal`, `drift` and `unusual`** (src/findings.stet). Each line's hosts, values and counts agree with that vote, and a split names just the values that are tied for the most. `normal` leaves out only what's normally absent, `drift` leaves out no uncertain host, split or outlier, and `unusual` has just the settings for which the host is an outlier. Each host in a group has exactly that group's differences. This stops before the lines are written as text, and leaves out `since` and the missing numbers.
+- **`normal`, `drift` and `unusual`** (src/findings.stet). Each line's hosts, values and counts agree with that vote, and a split names just the values that are tied for the most. `normal` leaves out only what's normally absent, `drift` leaves out no uncertain host, split or outlier, and `unusual` has just the settings for which the host is an outlier. Each host in a group has exactly that group's differences. This stops before the lines are written as text, and leaves out `since`, and which numbers are missing or in conflict.
 - **The replay's count** (src/running_tally.stet). As `since` replays a vote, a value counts as outvoted exactly when another has more votes than any of the rest. Giving it the right votes is only tested.
 - **Strangers** (src/main.stet, src/intake.stet, src/talk.stet). The register is read for a connection only after its token was accepted, and until then it's sent only fixed refusals. A datagram is saved or answered only if it passes the check of its own host's signature. It gets at most one reply, which is shorter than it.
 
 ### Checked as it runs
-- Each save is also checked for the rules under Saving about saved reports, the highest number and the roles' lists, that it counts as many parts as it adds, and that no shortcut is changed.
+- Each save is also checked for the rules under Saving about saved reports, conflicts, the highest number and the roles' lists, that it counts as many parts as it adds, and that no shortcut is changed.
 - A proof can't see into the index of times, so each of its answers is checked against the reports. A wrong one would end the question, or slow it, and not change the answer.
 
 ### Only tested
-- Against a plain model, line for line, while datagrams are lost, repeated, reordered and refused, both in memory and through the server with power losses: when a difference began and why, that `history` skips no time, which numbers are missing, that `hosts` lists everyone, that hosts which deviate alike share one group, the order and wording of lines, and which refusal or error is given.
+- Against a plain model, line for line, while datagrams are lost, repeated, reordered and refused, both in memory and through the server with power losses: when a difference began and why, that `history` skips no time, which numbers are missing or in conflict, that repeating a conflict changes no answer, that `hosts` lists everyone, that hosts which deviate alike share one group, the order and wording of lines, and which refusal or error is given.
+- Against what a host really had: that it's never certain of anything else, however it reuses numbers, if its reports all arrive in order and each has its own time.
+- With drawn lists of tokens: that the server starts exactly when none is short, and logs no token.
 - Against the register's own answers: that at each time from a `since` onward, `settings` and `normal` show the host in its role and outvoted.
 - By examples: reading datagrams and questions, that the signature is the one described above, that a signed datagram counts whatever follows its number, the time and memory that `unusual` takes, and that a stranger gets the same from an empty register as from a full one. How long a reply takes isn't compared.
-- By simulation: that acknowledged reports survive a crash, a power loss or a failing disk, and reports that arrive at once.
+- By simulation: that acknowledged reports and refused conflicts survive a crash, a power loss or a failing disk, and reports that arrive at once.
 
 ## The code
 - **intake** receives datagrams, **datagram** checks and reads them into the types in **report**, and **register** saves them.
-- The register's parts have its **rules**, its **shortcuts**, and the **timeline** that follows a host through its history. For proofs, **meaning** defines what the saved rows say, and **truth** compares that with the host itself.
+- The register's parts have its **rules**, its **shortcuts**, when its **conflicts** hold, and the **timeline** that follows a host through its history. For proofs, **meaning** defines what the saved rows say, and **truth** compares that with the host itself.
 - **view** rebuilds one host from its reports.
 - **vote** decides what's normal, **survey** holds that vote for a role, and **onset** replays it, with a **running_tally**, to find when a difference began. For proofs, **peers** defines what the vote should be.
 - **talk** handles an administrator's connection, with **question** and **answers**. **findings** decides what to say about a role, and **wording** how to write it.

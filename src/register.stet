@@ -90,7 +90,11 @@ pub fn Register.receive(
     identical(self, Register { ..old self, hosts: @hosts, conflicts: @conflicts })
   }
 
-  // Only the reuse of a number is a conflict, and recording it again changes nothing.
+  // A conflict is just the reuse of a number, and is recorded under its own time and number.
+  claim if part is some(sent) and (old self).is_reuse(host, number, sent, now) {
+    result is :refused(:conflict, _) | :too_many_hosts
+  }
+
   claim if result is :refused(:conflict, _) {
     part is some(sent)
       and (old self).is_reuse(host, number, sent, now)

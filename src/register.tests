@@ -39,6 +39,17 @@ test "a repeat, and any other refusal, records no conflict" {
   expect register.send(1, part_at(105, :change, "a=1")) == :refused(:conflict, 2)
 }
 
+// This is the open question in NOTES.md.
+test "a datagram that was refused for its time is judged afresh when it's repeated" {
+  var register = Register.new()
+  expect register.send(1, part_at(10, :change, "")) == :saved(1)
+  (early, ahead) = (part_at(9, :change, ""), part_at(200, :change, ""))
+  expect register.send(2, early) == :refused(:out_of_order, 2)
+  expect register.send(2, ahead) == :refused(:in_future, 2)
+  expect register.send(2, part_at(11, :change, "")) == :saved(1)
+  expect register.receive("web1", 2, each(early, ahead), minute(200)) == :refused(:conflict, 2)
+}
+
 test "if the server's clock is put back, a repeat is still saved, and a reuse is in the future" {
   var register = Register.new()
   expect register.send(1, part_at(10, :change, "a=1")) == :saved(1)
@@ -81,7 +92,7 @@ test "a full register turns away new hosts, but not those that it knows" {
   expect register.receive("web2", 1, part_at(0, :change, ""), minute(100)) == :too_many_hosts
 }
 
-test "a snapshot gets a shortcut only if the host was certain, and in the same role" {
+test "a snapshot gets a shortcut only if the host had no gap, and was in the same role" {
   var register = Register.new()
   _ = register.send(1, part_at(0, :snapshot("web"), "a=1 b=1 c=1 d=1"))
   _ = register.send(2, part_at(0, :change, "a=2"))

@@ -226,15 +226,6 @@ proof fn adding_counts_once(
   if last > 0 { adding_counts_once(was, now, key, host, number, last - 1) }
 }
 
-proof fn none_are_counted(parts: Parts, host: Name, number: Number, last: Int) {
-  require every position: PartNumber { parts.row((host, number, position)) is none }
-  decreases last
-
-  claim parts_through(parts, host, number, last) == 0
-
-  if last > 0 { none_are_counted(parts, host, number, last - 1) }
-}
-
 proof fn part_is_counted(was: Register, now: Register, host: Name, number: Number, part: Part) {
   require was.has_parts_counted() and was.parts.row((host, number, part.position)) is none
   require now.has_part(host, number, part) and now.has_only_added(was, host, number, part.position)
@@ -243,14 +234,7 @@ proof fn part_is_counted(was: Register, now: Register, host: Name, number: Numbe
 
   claim now.has_parts_counted()
 
-  prove is_counted(was.entry(host, number), was.parts, host, number)
-
-  if was.entry(host, number) is none {
-    none_are_counted(was.parts, host, number, part.header.part_count)
-  }
-
   prove every h: Name, n: Number { is_counted(now.entry(h, n), now.parts, h, n) } by {
-    prove is_counted(was.entry(h, n), was.parts, h, n)
     adding_counts_once(
       was.parts,
       now.parts,

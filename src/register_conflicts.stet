@@ -131,3 +131,25 @@ spec fn Register.is_latest_snapshot(self, snapshot: Stamp?, host: Name, count: I
       }
     }
 }
+
+// The latest snapshot alone decides whether a host has a conflict. The prover can do without this,
+// but it's why the code keeps just one snapshot, where the rule speaks of any.
+proof fn latest_snapshot_decides(
+  register: Register,
+  host: Name,
+  listed: [Stamp],
+  until: Moment,
+  snapshot: Stamp?,
+  time: Moment,
+) {
+  require register.is_valid() and register.are_conflicts_through(listed, host, until)
+  require time <= until
+  require register.is_latest_snapshot(snapshot, host, register.count_at(host, time))
+
+  claim are_all_ended(listed, time, snapshot) == not register.has_conflict_at(host, time)
+
+  prove every conflict: Stamp {
+    is_ended_by(conflict, snapshot)
+      == register.has_newer_snapshot(host, conflict.number, conflict.time, time)
+  }
+}

@@ -271,4 +271,16 @@ proof fn stretch_between(
 
   spec start = register.entry(host, saved)?.header.time
   claim register.is_stretch(host, start, end, until, count, conflicts, snapshot)
+
+  prove every time: Moment {
+    if is_between(time, start, end) and time <= until {
+      register.count_at(host, time) == count
+        and are_all_ended(conflicts, time, snapshot) == not register.has_conflict_at(host, time)
+    }
+  } by {
+    if is_between(time, start, end) and time <= until {
+      prove register.count_at(host, time) == count
+      latest_snapshot_decides(register, host, conflicts, until, snapshot, time)
+    }
+  }
 }

@@ -1,7 +1,7 @@
 # Notes
 
 ## Open questions
-- **Should a datagram that was refused as `in-future` or `out-of-order` be remembered?** The owner asked that repeating a refused datagram never change an answer, but also that datagrams not expire, and that those two refusals raise no conflict. They aren't remembered, so a repeat is judged afresh. An `in-future` one is saved, or raises a conflict, once its time has come. An `out-of-order` one raises a conflict once another report has been saved under its number. Remembering them would stop that, but the register would then call a host certain though it had seen two reports with one number.
+- **Should a withdrawn waiver come back if the server's clock is set back to before its withdrawal?** By the clock alone it would, and nobody could withdraw it again, since a withdrawal is never rewritten. But a withdrawal must never be lost either. So a question with no `at` counts every withdrawal, whatever the clock says. One with an `at` goes by the time that was recorded.
 
 ## Rules that must always hold
 1. If I'm told that a host is certain at some time, those are the settings that it had then, in whatever order and however often its reports arrived. That takes three things of the host, which the server can't check:
@@ -15,8 +15,14 @@
 6. A report that was acknowledged is never lost or changed.
 7. Nobody can report for a host without its key, or read the register without a token.
 8. After a conflict, a host is never called certain, never votes and is never an outlier, from the refused report's time until that of the first whole snapshot that has a higher number and is dated at that time or later. Each conflict is judged by itself, and is on disk before its refusal is sent.
-9. A refused datagram never changes a saved report, and repeating it never changes an answer. The open question above has the only exceptions.
+9. A refused datagram never changes a saved report, and repeating it never changes an answer, unless it was refused as `in-future` or `out-of-order`. Those refusals aren't remembered, and a repeat is judged afresh. So the first is saved, or raises a conflict, once its time has come, and the second raises a conflict once another report has been saved under its number.
 10. The server never runs with a token of under 16 bytes.
+11. Something is hidden exactly when a waiver in force covers it, and all that's hidden is counted in that answer, once, for the lowest waiver that covers it.
+    - A waiver is in force from its `from` up to, but not including, its `until` or its withdrawal, whichever is first. That's judged at a question's `at`, or else by the server's clock.
+    - It applies only in its role, and only to `normal`, `drift` and `unusual` without `all`.
+    - `ignore` covers the matching settings' normal values, splits and differences. `accept` covers only a matching host's difference on its setting, while the host has exactly that value.
+12. A waiver never changes a host's settings or certainty, a vote, or when and how a difference began.
+13. Only a signed-in administrator makes or withdraws a waiver. Once acknowledged, neither is ever lost or rewritten, even by a power loss.
 
 ## Other rules
 - A missing report may have been made at any time after the one before it, so the host is uncertain from that earlier report's time. A newer snapshot makes it certain from the snapshot's time on, and leaves the gap uncertain.
@@ -31,7 +37,7 @@
 - If a report names a setting twice, the later part or line wins.
 - The value with the most votes prevails, even without a majority. Not having a setting counts as a value, so a package that few hosts have is unusual.
 - A silent host still votes. To take one out of its role, send a snapshot for it in another role, such as `retired`.
-- The hosts in a group have exactly the same unusual values, and no others.
+- The hosts in a group have exactly the same unusual values, and no others, apart from those that are hidden.
 - A difference begins when the host is outvoted, and not when it got its value.
 - A difference lasts as long as the host is an outlier on that setting, even if its value changes or it's uncertain for a while. It ends when the host leaves the role, or the vote is split, has no voters or goes the host's way, even if that's because other hosts were uncertain. While the host itself is uncertain, that's judged by the best guess that `settings` gives.
 - `since` doesn't say that it spans a gap. A host that differed before a gap, and seemed to all through it, has one difference, though the missing reports may have mended it for a while.
@@ -44,4 +50,11 @@
 - A datagram gets no reply, even if it's signed, unless its host's name is valid and its number is from 1 to 10^18.
 - A line of a datagram may end with CR LF, so a value loses a carriage return that comes just before the line feed.
 - Times are cut to whole microseconds.
-- A bad token or a line of over 1,024 bytes closes an administrator's connection, as do ten idle minutes. A mistyped question doesn't.
+- A bad token or an overlong line closes an administrator's connection, as do ten idle minutes. A mistyped question doesn't. The first line may have 1,024 bytes, and later ones 65,536.
+- Only a final `*` makes a prefix, and never in an `accept`'s SETTING. So a setting whose name ends in `*` can be ignored only by a prefix, such as `a**`.
+- `from` has to come before `until` in a command. With no `from`, an `until` that has already come is a `bad-question`. That error comes before `unknown-role`.
+- A pending waiver can be withdrawn, and is then never in force. Withdrawing one that has expired records nothing.
+- Each `ignore` or `accept` makes a new waiver, even if there's one just like it. One that got `try-later` or no reply may have been saved, which `waivers` shows.
+- A waiver with an earlier `from` changes the answers about the past, and withdrawing it doesn't change them back. `all` shows what it hides.
+- `unusual` uses the waivers of the role that the host had at the time asked about.
+- Half a surrogate pair in a VALUE or a REASON is read as U+FFFD.

@@ -27,8 +27,7 @@ fn known_host(register: Register, host: Name) -> Name {
 }
 
 fn known_role(register: Register, role: Name) -> Name {
-  if register.hosts_ever_in(role).is_empty() { fail Unanswerable.unknown_role }
-  role
+  if register.has_role(role) { role } else { fail Unanswerable.unknown_role }
 }
 
 fn hosts(register: Register, time: Moment) -> List<Text> {

@@ -2,6 +2,7 @@
 import codec
 import sha256
 import ./report { Edit, Header, Kind, Name, Number, Part, PartNumber, Report, Setting }
+import ./waiver { Act, Terms }
 
 pub const fleet_secret = "a secret for the whole fleet"
 
@@ -43,3 +44,18 @@ pub fn change(number: Number, edits: Str) -> Report {
 }
 
 pub fn partial(report: Report) -> Report { Report { ..report, edits: none } }
+
+// Terms that ignore every setting in the role web, between two minutes.
+pub fn terms_between(from: Int?, until: Int?) -> Terms {
+  Terms {
+    role: "web",
+    scope: :ignore(:prefix("")),
+    from: from.map(n => minute(n)),
+    until: until.map(n => minute(n)),
+    reason: "expected",
+  }
+}
+
+pub fn act(administrator: Str, at_minute: Int) -> Act {
+  Act { administrator, time: minute(at_minute) }
+}

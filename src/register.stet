@@ -1,11 +1,12 @@
-// The saved data: every part of every report, as it arrived.
+// The saved data: every part of every report, as it arrived, and every waiver.
 part register_rules, register_meaning, register_shortcuts, register_timeline, register_truth
-part register_conflicts
+part register_conflicts, register_waivers
 
 import server/saved_state
 import server/store
 import ./report { Edit, Header, Kind, Name, Number, Part, PartNumber, Report, Setting }
 import ./view { View }
+import ./waiver { Act, Terms, Waiver, WaiverNumber }
 
 const max_hosts = 100_000
 const max_clock_lead = 5m
@@ -39,6 +40,12 @@ EntryIndexes is store.Indexes<(Name, Number), Entry> {
   }
 }
 
+data WaiverIndexes { role: store.Index<Name> }
+
+WaiverIndexes is store.Indexes<WaiverNumber, Waiver> {
+  fn add_keys(edit self, _number: WaiverNumber, row: Waiver) { @role.add(row.terms.role) }
+}
+
 pub type Register {
   hosts: store.Table<Name, Host> = store.Table(max_rows: max_hosts),
   entries: store.Table<(Name, Number), Entry, store.OnDisk, EntryIndexes> = store.Table(),
@@ -50,6 +57,7 @@ pub type Register {
   shortcuts: store.Table<(Name, Number), Edits, store.OnDisk> = store.Table(),
 
   conflicts: store.Table<(Name, Moment, Number), Refused, store.OnDisk> = store.Table(),
+  waivers: store.Table<WaiverNumber, Waiver, store.InMemory, WaiverIndexes> = store.Table(),
 }
 
 pub Register is store.Tables
@@ -244,6 +252,12 @@ fn Register.entry_after(self, host: Name, number: Number) -> (Number, Entry)? {
 pub fn Register.host_names(self) -> List<Name> { @hosts.all().keys() }
 
 pub fn Register.has_host(self, host: Name) -> Bool { @hosts.has(host) }
+
+pub fn Register.has_role(self, role: Name) -> Bool {
+  for _ in @memberships.all().under(role) { return true }
+
+  false
+}
 
 pub fn Register.hosts_ever_in(self, role: Name) -> List<Name> {
   claim result.all_distinct(host => host)

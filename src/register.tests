@@ -1,4 +1,4 @@
-import ./helpers { edits_of, minute, part_at }
+import ./helpers { act, edits_of, minute, part_at, terms_between }
 
 fn Register.send(edit self, number: Number, part: Part?) -> Receipt {
   @receive("web1", number, part, minute(100))
@@ -113,15 +113,69 @@ test "a snapshot after very many changes is saved without a shortcut" {
   expect (register.shortcuts.size() == 1) == (changes < max_parts_for_shortcut)
 }
 
+// ## Waivers
+
+fn with_roles() -> Register {
+  var register = Register.new()
+  _ = register.send(1, part_at(0, :snapshot("web"), ""))
+  _ = register.send(2, part_at(0, :snapshot("web2"), ""))
+  register
+}
+
+test "waivers are numbered across the register, and one that's refused takes no number" {
+  var register = with_roles()
+  (terms, made) = (terms_between(none, none), act("ann", 10))
+  expect register.add_waiver(terms, made) == 1
+  expect register.add_waiver(Terms { ..terms, role: "web2" }, made) == 2
+  expect register.add_waiver(Terms { ..terms, role: "we" }, made) fails :unknown_role
+  for empty in [terms_between(5, 5), terms_between(30, 20), terms_between(none, 10)] {
+    expect register.add_waiver(empty, made) fails :empty_period
+  }
+
+  expect register.add_waiver(terms_between(1, 2), made) == 3
+  expect register.waivers_for("web").map(it => it.0) == [1, 3]
+  expect register.withdraw_waiver(4, made) fails :unknown_waiver
+}
+
+// The states at minutes 9, 10, 19, 20, 29 and 30, of a waiver that's made at 10 and withdrawn
+// at 20.
+fn states_of(terms: Terms) -> Text {
+  var register = with_roles()
+  register.withdraw_waiver(register.add_waiver(terms, act("ann", 10)), act("bob", 20))
+  (_, saved) = register.waivers_for("web")[0]
+  [9, 10, 19, 20, 29, 30].map(n => saved.state(:at(minute(n))).name).join(" ")
+}
+
+test "a waiver is in force from its start, until it expires or is withdrawn" {
+  expect states_of(terms_between(none, each(none, 30))) == "pending active active ended ended ended"
+  expect states_of(terms_between(9, 19)) == "active active ended ended ended ended"
+  expect states_of(terms_between(29, none)) == "pending pending pending ended ended ended"
+}
+
+test "withdrawing a waiver that has ended changes nothing, even if the clock was set back" {
+  var register = with_roles()
+  expect register.add_waiver(terms_between(0, 20), act("ann", 0)) == 1
+  register.withdraw_waiver(1, act("ann", 20))
+  expect register.waivers.get(1)?.withdrawn is none
+
+  expect register.add_waiver(terms_between(0, none), act("ann", 0)) == 2
+  register.withdraw_waiver(2, act("bob", 20))
+  register.withdraw_waiver(2, act("ann", each(10, 20, 30)))
+  expect register.waivers.get(2)?.withdrawn == act("bob", 20)
+}
+
 // ## The store's rules
 
-// Returns the rule that this edit breaks, in a register that has two snapshots, half a change and a
-// conflict.
+// Returns the rule that this edit breaks, in a register that has two snapshots, half a change, a
+// conflict and two waivers, of which the second is withdrawn.
 fn broken_by(make_edit: fn(edit Register)) -> Text? {
   var before = Register.new()
   for number in [1, 2] { _ = before.send(number, part_at(0, :snapshot("web"), "a=1")) }
   _ = before.send(3, part_at(0, :change, "a=1", 1, 2))
   _ = before.send(1, part_at(5, :change, ""))
+  standing = Waiver { terms: terms_between(none, none), made: act("ann", 0) }
+  before.waivers.put(1, standing)
+  before.waivers.put(2, Waiver { ..standing, withdrawn: act("bob", 1) })
 
   var after = copy before, tx = saved_state.fake_tx("", Moment.epoch())
   make_edit(edit after)
@@ -196,4 +250,17 @@ test "the store refuses to change a shortcut, or to save one for anything but a 
   wrong = Edits { edits: edits_of("a=2") }
   expect broken_by(register => register.shortcuts.put(("web1", each(2, 3, 4)), wrong)) == rule
   expect broken_by(register => register.shortcuts.remove(("web1", 2))) == rule
+}
+
+test "the store refuses to change or remove a waiver or a withdrawal" {
+  rule = "a waiver or a withdrawal is never changed or removed"
+  expect broken_by(register => register.waivers.remove(1)) == rule
+  expect broken_by_editing(1, row => { row.terms.reason = "another" }) == rule
+  expect broken_by_editing(1, row => { row.made = act("bob", 0) }) == rule
+  expect broken_by_editing(2, row => { row.withdrawn = each(none, act("ann", 1)) }) == rule
+  expect broken_by_editing(1, row => { row.withdrawn = act("ann", 1) }) is none
+}
+
+fn broken_by_editing(number: WaiverNumber, make_edit: fn(edit Waiver)) -> Text? {
+  broken_by(register => { _ = register.waivers.update(number, make_edit) })
 }

@@ -5,7 +5,7 @@ pub Register is saved_state.Stored {
   // This runs after every change, and nothing is saved if a rule is broken. Each rule is also
   // proved for every change that the program can make.
   fn rules(before: Register, after: Register, edit tx: saved_state.Tx) {
-    Register { hosts, entries, parts, memberships, shortcuts, conflicts } = after
+    Register { hosts, entries, parts, memberships, shortcuts, conflicts, waivers } = after
 
     parts_are_fixed = parts.all_old_rows(before.parts, _ => false)
     headers_are_fixed = entries.all_changes(
@@ -76,6 +76,18 @@ pub Register is saved_state.Stored {
       conflicts.all_old_rows(before.conflicts, _ => false) and marks_stay and conflicts_are_marked,
     )
     proved require kept_conflicts
+
+    waivers_are_fixed = waivers.all_changes(before.waivers, (_, old_waiver, new_waiver) => {
+      was = old_waiver else return true
+      now = new_waiver else return false
+      now.terms == was.terms
+        and now.made == was.made
+        and (was.withdrawn is none or now.withdrawn == was.withdrawn)
+    })
+
+    kept_waivers =
+      tx.keeps_rule("a waiver or a withdrawal is never changed or removed", waivers_are_fixed)
+    proved require kept_waivers
 
     // Only a test of these rules can skip their proof (package.stet).
     if not tx.skips_proof {

@@ -33,8 +33,27 @@ claim before register.Register.receive(_, host, number, part, _) inside intake.h
   }
 }
 
+// **Only a signed-in administrator makes or withdraws a waiver,** and in their own name.
+claim before register.Register.add_waiver(_, _, act) inside talk.handle_connection {
+  any auth_throttle.verify_token_text(_, _, _) returned outcome {
+    outcome == :valid(act.administrator)
+  }
+}
+
+claim before register.Register.withdraw_waiver(_, _, act) inside talk.handle_connection {
+  any auth_throttle.verify_token_text(_, _, _) returned outcome {
+    outcome == :valid(act.administrator)
+  }
+}
+
 // There's no other way in or out.
-claim never uses saved_state.Store except [talk.reply_to, intake.save, saved_state.Database.attend]
+claim never uses saved_state.Store except [
+  talk.reply_to,
+  talk.carry_out,
+  intake.save,
+  saved_state.Database.attend,
+]
+
 claim never uses Udp.reply except [intake.handle_arrival]
 claim never uses Udp.send
 

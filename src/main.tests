@@ -13,11 +13,12 @@ import ./report { Edit, Part }
 with scenarios
 
 const token = "0123456789abcdef"
+const bobs_token = "fedcba9876543210"
 
 const addresses: List<Text> = ["--reports", "127.0.0.1:8091", "--admin", "127.0.0.1:8090"]
 
 fn with_server(scenario: fn()) {
-  secrets: List<Text> = ["ADMIN_TOKENS=ann:{token}", "FLEET_SECRET={fleet_secret}"]
+  secrets: List<Text> = ["ADMIN_TOKENS=ann:{token},bob:{bobs_token}", "FLEET_SECRET={fleet_secret}"]
   scenarios.run(main, settings: (addresses + secrets).map(it => it[..]), scenario)
 }
 
@@ -57,9 +58,9 @@ fn send(host: Str, number: Int, at_minute: Int, kind: Str, edits: Str, part: Str
 }
 
 // Signs in on a new connection, and returns the answer to one question.
-fn ask(question: Str) -> Text {
-  reply = write_bytes("admin", "auth {token}\n{question}\n", 10s).bytes().utf8_lossy()
-  close("admin")
+fn ask(question: Str, own_token: Str = token, socket: Str = "admin") -> Text {
+  reply = write_bytes(socket, "auth {own_token}\n{question}\n", 10s).bytes().utf8_lossy()
+  close(socket)
   reply.trim_prefix("ok 0\n").trim_end()
 }
 
@@ -85,7 +86,16 @@ test "the longest question is answered, and an overlong line ends the session" {
   with_server(() => {
     longest = "history {"h".repeat(253)} {"s".repeat(512)} at 2027-01-01T00:00:00.000000+01:00"
     expect ask(longest) == "error unknown-host"
-    expect ask("{"x".repeat(1_025)}\nhosts") == "error bad-question"
+    expect ask("{"x".repeat(65_536)}\nhosts") == "error bad-question\nok 0"
+    expect ask("{"x".repeat(65_537)}\nhosts") == "error bad-question"
+  })
+}
+
+test "a line has less room before signing in" {
+  with_server(() => {
+    (size, refusal) = each((1_024, "error denied\n"), (1_025, "error bad-question\n"))
+    reply = write_bytes("stranger", "{"x".repeat(size)}\n", 5s)
+    expect reply.bytes() == refusal and reply.is_closed()
   })
 }
 
@@ -364,6 +374,37 @@ test "a conflict that can't be saved isn't refused" {
   })
 }
 
+// ## Waivers
+
+fn with_web_role(scenario: fn()) {
+  with_server(() => {
+    expect send("web1", 1, 0, "snapshot web", "a=1") == "saved web1 1 1"
+    scenario()
+  })
+}
+
+test "a command is acknowledged or refused, and a refusal doesn't end the session" {
+  with_web_role(() => {
+    expect ask("ignore db a \"x\"\nwithdraw 1\nwithdraw 0\nignore web a\nignore web a \"x\"")
+      == "error unknown-role\nerror unknown-waiver\nerror unknown-waiver\nerror bad-question\n"
+        + "ok 1\nwaiver 1"
+    expect ask(`ignore web a until 2027-01-01T00:00:00Z "x"`) == "error bad-question"
+    expect_answer(`accept web * a absent "x"`, ["waiver 2"])
+    for _ in 0..2 { expect_answer("withdraw 1", ["withdrawn 1"]) }
+  })
+}
+
+test "a command that can't be saved isn't acknowledged" {
+  with_web_role(() => {
+    for (line, reply) in [(`ignore web a "x"`, "waiver 1"), ("withdraw 1", "withdrawn 1")] {
+      set_disk_fault(:full)
+      expect ask(line) == "error try-later"
+      set_disk_fault(:ok)
+      expect_answer(line, [reply])
+    }
+  })
+}
+
 // ## Strangers
 
 // Tries both ports without web1's key or a token, and returns everything that comes back.
@@ -385,7 +426,15 @@ fn stranger_transcript() -> List<Text> {
   }
 
   questions = [
-    "hosts", "settings web1", "history web1 a", "normal web", "drift web", "unusual web1",
+    "hosts",
+    "settings web1",
+    "history web1 a",
+    "normal web",
+    "drift web",
+    "unusual web1",
+    `ignore web * "x"`,
+    `accept web * a absent "x"`,
+    "withdraw 1",
   ]
   for question in questions {
     for opening in [

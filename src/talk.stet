@@ -1,15 +1,21 @@
-// Handles one administrator's connection: a token, and then a question on each line.
+// Handles one administrator's connection: a token, and then a question or a command on each line.
 import error
 import net
 import server/auth_throttle
 import server/config
 import server/listener
+import server/rules
 import server/store
 import ./answers { Unanswerable }
+import ./command { Command }
 import ./question
-import ./register { database }
+import ./register { database, Register, WaiverRefusal }
+import ./waiver { Act }
 
-const max_line_size = 1_024
+const max_sign_in_size = 1_024
+
+// There's room to accept any value that a host can report, even if every byte of it is escaped.
+const max_line_size = 65_536
 
 pub const options: listener.Options = listener.Options {
   idle_timeout: 10m,
@@ -25,20 +31,24 @@ pub fn handle_connection(edit connection: listener.Connection, tokens: config.To
       or reply == "error try-later\n"
   }
 
-  if not sign_in(edit connection, tokens) { return }
+  administrator = sign_in(edit connection, tokens) else return
   loop {
     connection.mark_idle()  // A shutdown doesn't wait for a connection that is between questions.
     line = connection.read_line(max_line_size)
-    connection.send(reply_to(line))
+    connection.send(match command.parse(line) {
+      some(given) => carry_out(given, administrator)
+      none => reply_to(line)
+    })
   }
 }
 
-fn sign_in(edit connection: listener.Connection, tokens: config.Tokens) -> Bool {
+// Returns the administrator's name.
+fn sign_in(edit connection: listener.Connection, tokens: config.Tokens) -> Text? {
   connection.mark_idle()
-  line = connection.read_line(max_line_size)
+  line = connection.read_line(max_sign_in_size)
   token = line.utf8_lossy().strip_prefix("auth ").map(rest => "{rest}") else {
     connection.send("error denied\n")
-    return false
+    return none
   }
 
   outcome = auth_throttle.verify_token_text(connection.socket, token, tokens)
@@ -48,7 +58,7 @@ fn sign_in(edit connection: listener.Connection, tokens: config.Tokens) -> Bool 
     :try_later => "error try-later\n"
   })
 
-  outcome is :valid(_)
+  if outcome is :valid(name) { name } else { none }
 }
 
 // The whole answer comes from one version of the register, even if reports arrive meanwhile.
@@ -68,6 +78,36 @@ fn reply_to(line: [u8]) -> Text {
   for each_line in lines { reply.add("{each_line}\n") }
 
   reply
+}
+
+// Returns the reply.
+fn carry_out(given: Command, administrator: Str) -> Text {
+  // Questions go by `Clock.now()`, and `tx.now` can be ahead of it after the clock is set back.
+  line: Text = database.change(rules.no_caller(), (register, _) => apply(edit register, given, Act {
+    administrator,
+    time: Clock.now(),
+  })) catch e {
+    match e {
+      WaiverRefusal(why) => return "error {why.word}\n"
+      error.Error(failure) => {
+        Log.line("can't save a waiver or a withdrawal: {failure}")
+        return "error try-later\n"
+      }
+    }
+  }
+
+  "ok 1\n{line}\n"
+}
+
+fn apply(edit register: Register, given: Command, act: Act) -> Text {
+  match given {
+    :waive(terms) => "waiver {register.add_waiver(terms, act)}"
+    :withdraw(none) => fail WaiverRefusal.unknown_waiver
+    :withdraw(some(number)) => {
+      register.withdraw_waiver(number, act)
+      "withdrawn {number}"
+    }
+  }
 }
 
 pub fn send_goodbye(socket: net.Conn, reason: listener.EndReason) {

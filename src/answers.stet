@@ -3,6 +3,7 @@ import ./findings
 import ./question { Question }
 import ./register { Register }
 import ./report { Name, Setting }
+import ./waiver { When }
 import ./wording
 
 pub table Unanswerable | word: Str {
@@ -10,15 +11,16 @@ pub table Unanswerable | word: Str {
   unknown_role         | "unknown-role"
 }
 
-pub fn answer(register: Register, asked: Question) -> List<Text> {
-  Question { topic, time } = asked
-  match topic {
+pub fn answer(register: Register, asked: Question, now: Moment) -> List<Text> {
+  (time, when) = (asked.time_for_reports(), asked.time_for_waivers(now))
+  match asked.topic {
     :hosts => hosts(register, time)
     :settings(host) => settings(register, known_host(register, host), time)
     :history(host, setting) => history(register, known_host(register, host), setting, time)
     :normal(role) => wording.lines(findings.normal(register, known_role(register, role), time))
     :drift(role) => wording.lines(findings.drift(register, known_role(register, role), time))
     :unusual(host) => wording.lines(findings.unusual(register, known_host(register, host), time))
+    :waivers(role) => waivers(register, known_role(register, role), when)
   }
 }
 
@@ -53,4 +55,8 @@ fn history(register: Register, host: Name, setting: Setting, time: Moment) -> Li
   })
 
   lines
+}
+
+fn waivers(register: Register, role: Name, when: When) -> List<Text> {
+  register.waivers_for(role).map(((number, saved)) => wording.listing(number, saved, when))
 }

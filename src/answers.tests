@@ -1,5 +1,6 @@
 import tasks
-import ./helpers { minute, part_at }
+import ./command
+import ./helpers { act, minute, part_at }
 import ./report { Kind, Number }
 
 fn add(edit register: Register, host: Name, number: Number, at: Int, kind: Kind, edits: Str) {
@@ -11,10 +12,10 @@ fn reuse(edit register: Register, host: Name, number: Number, at: Int) {
   expect register.receive(host, number, other, minute(1000)) is :refused(:conflict, _)
 }
 
-// Asks about the given minute, or else about the latest reports.
+// Asks about the given minute, or else about the latest reports. The clock is at minute 1000.
 fn ask(register: Register, line: Str, at: Int? = none) -> List<Text> {
   suffix = if at is some(n) { " at {minute(n)}" } else { "" }
-  answer(register, question.parse("{line}{suffix}") else panic("it's a question"))
+  answer(register, question.parse("{line}{suffix}") else panic("it's a question"), minute(1000))
 }
 
 // ## Settings
@@ -311,6 +312,44 @@ test "a report that mends a difference or leaves the role ends it, even if a gap
   add(edit register, "c", 2, 20, kind, edits)
   add(edit register, "c", 4, 40, :snapshot("web"), "x=2")
   expect onsets(register, "c") == ["00:40:00Z after-gap-from 00:20:00Z"]
+}
+
+// ## Waivers
+
+// ann makes each waiver at minute 100.
+fn waive(edit register: Register, line: Str) {
+  some(:waive(terms)) = command.parse(line) else panic("it makes a waiver")
+  _ = register.add_waiver(terms, act("ann", 100))
+}
+
+test "a role's waivers are listed as commands, and only their states depend on the time" {
+  var register = fleet(["x=1"])
+  add(edit register, "z", 1, 10, :snapshot("db"), "")
+  expect ask(register, "waivers web").is_empty()
+
+  waive(edit register, `ignore  web net/*  "per\u0020host\u001b"`)
+  waive(edit register, `ignore db x "elsewhere"`)
+  waive(edit register, `accept web * x absent until 2027-01-02T01:00:00.5+01:00 "\"new\""`)
+  waive(edit register, `accept web a x "absent" from 2027-01-03T00:00:00Z "soon"`)
+  register.withdraw_waiver(1, act("b\"b", 200))
+  (at, states) = each(
+    (some(99), ["pending", "pending", "pending"]),
+    (some(100), ["active", "active", "pending"]),
+    (none, ["ended", "active", "pending"]),
+    (some(2880), ["ended", "ended", "active"]),
+  )
+  made = "2027-01-01T01:40:00Z"
+  expect ask(register, "waivers web", at) == [
+    "waiver 1 {states[0]} ignore web net/* from {made} \"per host\\u001b\" by \"ann\" {made}"
+      + ` withdrawn by "b\"b" 2027-01-01T03:20:00Z`,
+    "waiver 3 {states[1]} accept web * x absent from {made} until 2027-01-02T00:00:00.500Z"
+      + ` "\"new\"" by "ann" `
+      + made,
+    "waiver 4 {states[2]} accept web a x \"absent\" from 2027-01-03T00:00:00Z \"soon\""
+      + ` by "ann" `
+      + made,
+  ]
+  expect ask(register, "waivers we") fails :unknown_role
 }
 
 // ## What dating a difference costs

@@ -398,10 +398,91 @@ test "a command that can't be saved isn't acknowledged" {
   with_web_role(() => {
     for (line, reply) in [(`ignore web a "x"`, "waiver 1"), ("withdraw 1", "withdrawn 1")] {
       set_disk_fault(:full)
+      before = ask("waivers web")
       expect ask(line) == "error try-later"
+      expect ask("waivers web") == before
       set_disk_fault(:ok)
       expect_answer(line, [reply])
     }
+  })
+}
+
+// Lists a role's waivers, with T for each time that the server's clock gave.
+fn waivers_of(role: Str, at: Str = "") -> List<Text> {
+  ask("waivers {role} {at}").lines()[1..].map(line => {
+    line.split(' ').map(word => if word.starts_with("2027-03-01T") { "T" } else { word }).join(" ")
+  })
+}
+
+const administrators: List<(Text, Text)> = [("ann", token), ("bob", bobs_token)]
+
+// ann and bob each send a line at the same time. Returns their replies.
+fn ask_together(line: Str) -> List<Text> {
+  tasks.map_index(2, i => ask(line, administrators[i].1, socket: administrators[i].0))
+}
+
+test "waivers that are made at once get their own numbers, and one withdrawal stands" {
+  with_web_role(() => {
+    (made, withdrawn) = simulate(only: [], () => {
+      (ask_together(`ignore web a "x"`), ask_together("withdraw 1"))
+    })
+
+    expect made.sorted() == ["ok 1\nwaiver 1", "ok 1\nwaiver 2"]
+    expect withdrawn == ["ok 1\nwithdrawn 1", "ok 1\nwithdrawn 1"]
+    (first, second) = if made[0].ends_with("1") { ("ann", "bob") } else { ("bob", "ann") }
+    listed = waivers_of("web")
+    expect listed[0].replace(`withdrawn by "bob"`, `withdrawn by "ann"`)
+      == "waiver 1 ended ignore web a from T \"x\" by \"{first}\" T withdrawn by \"ann\" T"
+    expect listed[1..] == ["waiver 2 active ignore web a from T \"x\" by \"{second}\" T"]
+  })
+}
+
+test "whatever fails, a waiver that was acknowledged is kept" {
+  with_web_role(() => {
+    replies = simulate(() => ask_together(`ignore web a "x"`))
+    power_loss()
+    start([])
+
+    // A fault may set the clock back, and by that clock the waiver would be pending.
+    listed = waivers_of("web", "at 2028-01-01T00:00:00Z")
+    for i, reply in replies {
+      number = reply.strip_prefix("ok 1\nwaiver ") else continue
+      name = administrators[i].0
+      expect listed.has("waiver {number} active ignore web a from T \"x\" by \"{name}\" T")
+    }
+  })
+}
+
+// It's sent twice at once, since a repeat mustn't be acknowledged before the first is safe.
+test "whatever fails, a withdrawal that was acknowledged is kept" {
+  with_web_role(() => {
+    expect_answer(`ignore web a "x"`, ["waiver 1"])
+    standing = ask("waivers web")
+    replies = simulate(() => ask_together("withdraw 1"))
+    power_loss()
+    start([])
+    answer = ask("waivers web")
+    was_kept = answer.starts_with("{standing.replace("active", "ended")} withdrawn by ")
+    expect was_kept or (answer == standing and not replies.has("ok 1\nwithdrawn 1"))
+  })
+}
+
+test "a waiver is in force at once, though the clock was set back just before it" {
+  with_web_role(() => {
+    move_clock(each(-30s, -2h))
+    expect_answer(`ignore web a "x"`, ["waiver 1"])
+    expect waivers_of("web") == [`waiver 1 active ignore web a from T "x" by "ann" T`]
+  })
+}
+
+test "a withdrawn waiver doesn't come back when the clock is set back" {
+  with_web_role(() => {
+    expect_answer(`ignore web a from 2026-01-01T00:00:00Z "x"`, ["waiver 1"])
+    expect_answer("withdraw 1", ["withdrawn 1"])
+    before = ask("waivers web")
+    move_clock(-2h)
+    expect_answer("withdraw 1", ["withdrawn 1"])
+    expect ask("waivers web") == before and before.contains("waiver 1 ended ")
   })
 }
 
@@ -432,6 +513,7 @@ fn stranger_transcript() -> List<Text> {
     "normal web",
     "drift web",
     "unusual web1",
+    "waivers web",
     `ignore web * "x"`,
     `accept web * a absent "x"`,
     "withdraw 1",
@@ -460,11 +542,12 @@ test "what a stranger gets back is the same whatever the register holds" {
     transcripts.push(stranger_transcript())
     expect send("web1", 1, 0, "snapshot web", "a=secret") == "saved web1 1 1"
     expect send("web1", 3, 1, "change", "b=secret") == "saved web1 3 1"
-    before = ask("hosts\nsettings web1")
+    expect_answer(`ignore web a "secret"`, ["waiver 1"])
+    before = ask("hosts\nsettings web1\nwaivers web")
 
     expect write_bytes("signed-in", "auth {token}\n", 1s).bytes() == "ok 0\n"
     transcripts.push(stranger_transcript())
-    expect ask("hosts\nsettings web1") == before
+    expect ask("hosts\nsettings web1\nwaivers web") == before
   })
 
   expect transcripts[0] == transcripts[1]

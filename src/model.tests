@@ -451,7 +451,10 @@ fn Fleet.questions(self) -> List<Step> {
 
 fn ask(register: Register, line: Str) -> List<Text> {
   asked = question.parse(line) else panic("it's a question")
-  lines = answers.answer(register, asked) catch why { return ["error {why.word}"] }
+  lines = answers.answer(register, asked, minute(last_minute)) catch why {
+    return ["error {why.word}"]
+  }
+
   ["ok {lines.size}"] + lines
 }
 

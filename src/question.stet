@@ -3,9 +3,10 @@ must not panic
 
 import time
 import ./report { Name, Setting }
+import ./waiver { When }
 
 // Later than any report, even one from a host whose clock is fast.
-pub const end_of_time = Moment.from_seconds(253_402_300_800)
+const end_of_time = Moment.from_seconds(253_402_300_800)
 
 pub type Topic =
   | hosts
@@ -14,16 +15,24 @@ pub type Topic =
   | normal(role: Name)
   | drift(role: Name)
   | unusual(host: Name)
+  | waivers(role: Name)
 
-pub data Question { topic: Topic, time: Moment }
+pub data Question { topic: Topic, at: Moment? = none }
+
+// With no `at`, a question covers every report, but judges waivers by the server's clock.
+pub fn Question.time_for_reports(self) -> Moment { @at else end_of_time }
+
+pub fn Question.time_for_waivers(self, now: Moment) -> When {
+  if @at is some(then) { :at(then) } else { :now(now) }
+}
 
 pub fn parse(line: [u8]) -> Question? {
   words = (try line.utf8()).words().list()
   if words[..] is [.., "at", when] and time.parse(when) is some(moment) {
-    return Question { topic: try parse_topic(words[..words.size - 2]), time: moment }
+    return Question { topic: try parse_topic(words[..words.size - 2]), at: moment }
   }
 
-  Question { topic: try parse_topic(words), time: end_of_time }
+  Question { topic: try parse_topic(words) }
 }
 
 fn parse_topic(words: [Str]) -> Topic? {
@@ -34,10 +43,11 @@ fn parse_topic(words: [Str]) -> Topic? {
     ["normal", role] => :normal(try Name.of(role))
     ["drift", role] => :drift(try Name.of(role))
     ["unusual", host] => :unusual(try Name.of(host))
+    ["waivers", role] => :waivers(try Name.of(role))
     else => none
   }
 }
 
-expect parse("settings at") == Question { topic: :settings("at"), time: end_of_time }
-expect parse("hosts at 1970-01-01T00:00:00Z") == Question { topic: :hosts, time: Moment.epoch() }
+expect parse("settings at") == Question { topic: :settings("at") }
+expect parse("hosts at 1970-01-01T00:00:00Z") == Question { topic: :hosts, at: Moment.epoch() }
 expect parse(each("", "hosts at", "hosts at noon", "settings", "settings Web1")) is none

@@ -64,7 +64,9 @@ fn sign_in(edit connection: listener.Connection, tokens: config.Tokens) -> Text?
 // The whole answer comes from one version of the register, even if reports arrive meanwhile.
 fn reply_to(line: [u8]) -> Text {
   asked = question.parse(line) else return "error bad-question\n"
-  lines = store.read_state(database.state(), register => answers.answer(register, asked)) catch e {
+  state = database.state()
+  now = Clock.now()  // It's read second, so that it isn't before any waiver in `state` was made.
+  lines = store.read_state(state, register => answers.answer(register, asked, now)) catch e {
     match e {
       Unanswerable(why) => return "error {why.word}\n"
       error.Error(failure) => {

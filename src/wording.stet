@@ -5,6 +5,7 @@ import ./findings { Difference, Finding, Score }
 import ./onset { Onset }
 import ./report { Name, Number, Setting }
 import ./view { Gap, View }
+import ./waiver { Act, Pattern, Waiver, WaiverNumber, When }
 
 // A value is a JSON string, and the lack of one is `absent`. Values come from hosts, so whatever
 // could control the administrator's terminal is escaped.
@@ -106,6 +107,37 @@ fn beginning(found: Onset) -> Text {
 
   "since {moment(found.time)} {cause}"
 }
+
+// Such as `waiver 1 active ignore web net/* from TIME "per host" by "ann" TIME`.
+pub fn listing(number: WaiverNumber, saved: Waiver, when: When) -> Text {
+  var text = "waiver {number} {saved.state(when).name} {command(saved)} {author(saved.made)}"
+  if saved.withdrawn is some(act) { text.add(" withdrawn {author(act)}") }
+
+  text
+}
+
+fn command(saved: Waiver) -> Text {
+  terms = saved.terms
+  var text = match terms.scope {
+    :ignore(settings) => "ignore {terms.role} {pattern(settings)}"
+    :accept(hosts, setting, accepted) =>
+      "accept {terms.role} {pattern(hosts)} {setting} {value(accepted)}"
+  }
+
+  text.add(" from {moment(saved.start())}")
+  if terms.until is some(until) { text.add(" until {moment(until)}") }
+
+  "{text} {value(terms.reason)}"
+}
+
+fn pattern(names: Pattern) -> Text {
+  match names {
+    :exact(name) => name
+    :prefix(start) => "{start}*"
+  }
+}
+
+fn author(act: Act) -> Text { "by {value(act.administrator)} {moment(act.time)}" }
 
 expect value(none) == "absent"
 expect value("absent") == `"absent"`

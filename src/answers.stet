@@ -13,13 +13,17 @@ pub table Unanswerable | word: Str {
 
 pub fn answer(register: Register, asked: Question, now: Moment) -> List<Text> {
   (time, when) = (asked.time_for_reports(), asked.time_for_waivers(now))
+  hiding: When? = if asked.shows_all { none } else { when }
   match asked.topic {
     :hosts => hosts(register, time)
     :settings(host) => settings(register, known_host(register, host), time)
     :history(host, setting) => history(register, known_host(register, host), setting, time)
-    :normal(role) => wording.lines(findings.normal(register, known_role(register, role), time))
-    :drift(role) => wording.lines(findings.drift(register, known_role(register, role), time))
-    :unusual(host) => wording.lines(findings.unusual(register, known_host(register, host), time))
+    :normal(role) =>
+      wording.lines(findings.normal(register, known_role(register, role), time, hiding))
+    :drift(role) =>
+      wording.lines(findings.drift(register, known_role(register, role), time, hiding))
+    :unusual(host) =>
+      wording.lines(findings.unusual(register, known_host(register, host), time, hiding))
     :waivers(role) => waivers(register, known_role(register, role), when)
   }
 }

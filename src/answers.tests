@@ -352,6 +352,73 @@ test "a role's waivers are listed as commands, and only their states depend on t
   expect ask(register, "waivers we") fails :unknown_role
 }
 
+test "an ignore hides normal values, splits and differences, and counts each" {
+  var register = fleet(["n/a=1 n/b=1 x=1", "n/a=1 n/b=2 x=1", "n/a=2 n/b=3 n/c=1 x=2"])
+  line = each("normal web", "drift web", "unusual c")
+  before = ask(register, line)
+  waive(edit register, `ignore web n/* "x"`)
+  differs = `differs x "2" votes 1/3 normal "1" votes 2/3`
+  remaining: List<Text> = match line {
+    "normal web" => [`normal x "1" votes 2/3`, "waiver 1 hides 2"]
+    "drift web" => ["group c", "  {differs}", "waiver 1 hides 3"]
+    else => ["{differs} since 2027-01-01T00:10:00Z joined", "waiver 1 hides 2"]
+  }
+
+  expect findings_for(register, line) == remaining
+  expect ask(register, "{line} all", each(none, 100)) == before
+  expect ask(register, line, 99) == before
+}
+
+// Leaves out the lines for the host's status and the role.
+fn findings_for(register: Register, line: Str, at: Int? = none) -> List<Text> {
+  ask(register, line, at).filter(it => not it.starts_with("role ") and not it.ends_with(" certain"))
+}
+
+test "hosts are grouped by what remains, and the groups are ordered by their new sizes" {
+  var register = fleet(["x=1 y=2", "x=2 id=1", "x=2 id=2", "x=1 id=3", "x=1", "x=1"])
+  waive(edit register, `accept web d id "3" "x"`)
+  waive(edit register, `ignore web id "x"`)
+  expect findings_for(register, "drift web") == [
+    "group b c",
+    `  differs x "2" votes 2/6 normal "1" votes 4/6`,
+    "group a",
+    `  differs y "2" votes 1/6 normal absent votes 5/6`,
+    "waiver 1 hides 1",
+    "waiver 2 hides 2",
+  ]
+}
+
+test "a difference that an accept no longer covers dates from when it began" {
+  var register = fleet(["x=1", "x=1", ""])
+  waive(edit register, `accept web * x absent "x"`)
+  add(edit register, "c", 2, 200, :change, "x=absent")
+  expect findings_for(register, "unusual c", 199) == ["waiver 1 hides 1"]
+  expect findings_for(register, "unusual c")
+    == [`differs x "absent" votes 1/3 normal "1" votes 2/3 since 2027-01-01T00:10:00Z joined`]
+}
+
+test "a waiver stays in its role when a host leaves it" {
+  var register = fleet(["x=1", "x=1", "x=2"])
+  waive(edit register, `accept web c x "2" "x"`)
+  for (host, edits) in [(Name("a"), "x=1"), (Name("b"), "x=1"), (Name("c"), "x=2")] {
+    add(edit register, host, 2, 200, :snapshot("web2"), edits)
+  }
+
+  expect findings_for(register, "unusual c", 199) == ["waiver 1 hides 1"]
+  expect ask(register, "unusual c") == ask(register, "unusual c all")
+}
+
+test "a waiver hides nothing about an uncertain host, or from the other questions" {
+  var register = fleet(["x=1", "x=1", "x=2"])
+  add(edit register, "a", 3, 20, :change, "")
+  line = each("hosts", "settings c", "history c x", "unusual a")
+  before = ask(register, line)
+  waive(edit register, `ignore web * "x"`)
+  expect ask(register, line) == before
+  expect findings_for(register, "drift web")
+    == ["abstains a web uncertain missing 2", "waiver 1 hides 1"]
+}
+
 // ## What dating a difference costs
 
 fn onsets_within(limits: tasks.Limits, register: Register, host: Str) -> List<Text> {

@@ -1,18 +1,25 @@
 // Finds the lowest waiver that covers something. A large role has millions of things to look up, so
 // the waivers are indexed, and a lookup doesn't take longer for each one.
+import ./register { Register }
 import ./report { Name, Setting }
-import ./waiver { Pattern, Scope, WaiverNumber }
+import ./waived { Waived }
+import ./waiver { Pattern, Scope, WaiverNumber, When }
 
 // Indexes the settings that are ignored, and for each setting and value, the hosts that may have
 // it.
+// `waived` says which waivers those are.
 pub type Cover {
+  pub readonly waived: ProofOnly<Waived>,
   ignored: Patterns = Patterns {},
   accepted: Map<Setting, Map<Text?, Patterns>> = Map(),
 }
 
-pub fn Cover.new(scopes: Map<WaiverNumber, Scope>) -> Cover {
-  var cover = Cover {}
-  for number, scope in scopes { cover.add(number, scope) }
+// Has the waivers that are in force in the role, or none if `when` is none.
+pub fn Cover.new(register: Register, role: Name, when: When?) -> Cover {
+  var cover = Cover { waived: proof_only(Waived { register, role, when }) }
+  for (number, saved) in register.waivers_for(role) {
+    if saved.state(when else break) is :active { cover.add(number, saved.terms.scope) }
+  }
 
   cover
 }

@@ -1,8 +1,14 @@
-fn cover_of(scopes: [Scope]) -> Cover {
-  var numbered = Map<WaiverNumber, Scope>()
-  for index, scope in reverse scopes { numbered.put(index + 1, scope) }
+import ./helpers { act, minute, part_at, terms_between }
+import ./waiver { Terms }
 
-  Cover(numbered)
+fn cover_of(scopes: [Scope]) -> Cover {
+  var register = Register.new()
+  _ = register.receive("a", 1, part_at(0, :snapshot("web"), ""), minute(0))
+  for scope in scopes {
+    _ = register.add_waiver(Terms { ..terms_between(none, none), scope }, act("ann", 0))
+  }
+
+  Cover(register, "web", :now(minute(0)))
 }
 
 test "a prefix covers the names that start with it, and a name only itself" {

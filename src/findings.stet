@@ -1,10 +1,14 @@
 // Decides what the answers about a role say. Putting that into words is left to wording.stet.
+import ./cover { Cover }
+import ./hidden { Hidden }
 import ./onset { Onset }
 import ./peers { Peers }
 import ./register as saved { Register }
 import ./report { Name, Setting }
-import ./survey as surveys { Deviation, Survey }
+import ./survey as surveys { Deviation, remains, Survey }
 import ./view { View }
+import ./waived { Waived }
+import ./waiver { When }
 
 // A value with its votes, out of all that were cast.
 pub data Score { value: Text?, votes: Int, voters: Int }
@@ -22,74 +26,94 @@ pub type Finding =
   | group(hosts: List<Name>, differences: List<Difference>)
   | differs(host: Name, difference: Difference, began: Onset)
 
-pub fn normal(register: Register, role: Name, time: Moment) -> List<Finding> {
-  spec all = Peers { register, role, time }
-  claim if register.is_valid() { are_true(result, all) }
+pub data Findings { shown: List<Finding>, hidden: Hidden }
 
-  // Only a setting that's normally absent is left out.
+// In each of the three questions, waivers are judged at `when`. If it's none, nothing is hidden.
+pub fn normal(register: Register, role: Name, time: Moment, when: When?) -> Findings {
+  spec all = Peers { register, role, time }
+  spec waived = Waived { register, role, when }
+  claim if register.is_valid() { are_right(result.shown, all, waived) }
+
+  // Only a setting that's normally absent or waived is left out.
   claim if register.is_valid() and all.voters() > 0 {
     every setting: Setting {
-      all.prevails(setting, none) or result.any(it => is_verdict_on(it, setting))
+      all.prevails(setting, none)
+        or waived.hides(:verdict(setting))
+        or result.shown.any(it => is_verdict_on(it, setting))
     }
   }
 
   survey = Survey(register, role, time)
-  [turnout(register, survey)] + verdicts(register, survey)
+  var hidden = Hidden.new()
+  settings = survey.norms.verdicts.keys().sorted()
+  norms = verdicts(register, survey, settings, Cover(register, role, when), edit hidden)
+  Findings { shown: [turnout(register, survey)] + norms, hidden }
 }
 
-pub fn drift(register: Register, role: Name, time: Moment) -> List<Finding> {
+pub fn drift(register: Register, role: Name, time: Moment, when: When?) -> Findings {
   spec all = Peers { register, role, time }
-  claim if register.is_valid() { are_true(result, all) }
+  spec waived = Waived { register, role, when }
+  claim if register.is_valid() { are_right(result.shown, all, waived) }
 
-  // No uncertain host, split or outlier is left out.
+  // No uncertain host is left out, and no split or outlier unless it's waived.
   claim if register.is_valid() {
     every host: Name {
-      if all.has(host) and not all.is_voter(host) { result.any(it => is_abstention_of(it, host)) }
+      if all.has(host) and not all.is_voter(host) {
+        result.shown.any(it => is_abstention_of(it, host))
+      }
     }
   }
 
   claim if register.is_valid() and all.voters() > 0 {
     every setting: Setting {
-      if all.is_split(setting) { result.any(it => is_verdict_on(it, setting)) }
+      if all.is_split(setting) and not waived.hides(:verdict(setting)) {
+        result.shown.any(it => is_verdict_on(it, setting))
+      }
     }
   }
 
   claim if register.is_valid() {
     every host: Name, setting: Setting {
-      if all.is_outlier(host, setting) { result.any(it => is_group_with(it, host)) }
+      if remains(host, setting, all, waived) { result.shown.any(it => is_group_with(it, host)) }
     }
   }
 
   survey = Survey(register, role, time)
-  [turnout(register, survey)]
-    + abstentions(register, survey)
-    + splits(register, survey)
-    + groups(register, survey)
+  cover = Cover(register, role, when)
+  var hidden = Hidden.new()
+  splits = verdicts(register, survey, split_settings(register, survey), cover, edit hidden)
+  outliers = groups(register, survey, cover, edit hidden)
+  shown = [turnout(register, survey)] + abstentions(register, survey) + splits + outliers
+  Findings { shown, hidden }
 }
 
-pub fn unusual(register: Register, host: Name, time: Moment) -> List<Finding> {
+pub fn unusual(register: Register, host: Name, time: Moment, when: When?) -> Findings {
   claim if register.is_valid() and not register.is_certain_at(host, time) {
-    result[..] is [:status(named, outline)]
+    result.shown[..] is [:status(named, outline)]
       and named == host
       and register.is_outline_at(outline, host, time)
   }
 
   claim every role: Name {
+    all = Peers { register, role, time }
+    waived = Waived { register, role, when }
     if register.is_valid() and register.role_at(host, time) == role {
-      are_true(result, Peers { register, role, time }) and every setting: Setting {
-        result.any(it => is_difference_in(it, host, setting))
-          == Peers { register, role, time }.is_outlier(host, setting)
+      are_right(result.shown, all, waived) and every setting: Setting {
+        result.shown.any(it => is_difference_in(it, host, setting))
+          == remains(host, setting, all, waived)
       }
     }
   }
 
+  var hidden = Hidden.new()
   outline = register.outline_at(host, time)
-  if not outline.is_certain() { return [:status(host, outline)] }
+  if not outline.is_certain() { return Findings { shown: [:status(host, outline)], hidden } }
 
   role = outline.role else panic("a host that's certain has a role")
   survey = Survey(register, role, time)
   opening: List<Finding> = [:status(host, outline), turnout(register, survey)]
-  opening + dated_differences(register, survey, host)
+  differences = dated_differences(register, survey, host, Cover(register, role, when), edit hidden)
+  Findings { shown: opening + differences, hidden }
 }
 
 // ## Each kind of finding
@@ -103,6 +127,7 @@ fn turnout(register: Register, survey: Survey) -> Finding {
 
 fn abstentions(register: Register, survey: Survey) -> List<Finding> {
   spec all = survey.peers(register)
+  claim every finding in result { finding is :abstains(_, _) }
   claim if survey.is_of(register) {
     are_true(result, all) and every host: Name {
       if all.has(host) and not all.is_voter(host) { result.any(it => is_abstention_of(it, host)) }
@@ -117,24 +142,12 @@ fn abstentions(register: Register, survey: Survey) -> List<Finding> {
   found
 }
 
-fn verdicts(register: Register, survey: Survey) -> List<Finding> {
+// The settings whose votes are split, in order.
+fn split_settings(register: Register, survey: Survey) -> List<Setting> {
   spec all = survey.peers(register)
-  claim if survey.is_of(register) { are_true(result, all) }
-  claim if survey.is_of(register) and all.voters() > 0 {
+  claim if survey.is_of(register) {
     every setting: Setting {
-      all.prevails(setting, none) or result.any(it => is_verdict_on(it, setting))
-    }
-  }
-
-  survey.norms.verdicts.keys().sorted().map(setting => verdict(register, survey, setting))
-}
-
-fn splits(register: Register, survey: Survey) -> List<Finding> {
-  spec all = survey.peers(register)
-  claim if survey.is_of(register) { are_true(result, all) }
-  claim if survey.is_of(register) and all.voters() > 0 {
-    every setting: Setting {
-      if all.is_split(setting) { result.any(it => is_verdict_on(it, setting)) }
+      result.has(setting) == (all.voters() > 0 and all.is_split(setting))
     }
   }
 
@@ -153,7 +166,35 @@ fn splits(register: Register, survey: Survey) -> List<Finding> {
     }
   }
 
-  tied.sorted().map(setting => verdict(register, survey, setting))
+  tied.sorted()
+}
+
+// The verdict on each of the settings, except those that are covered, which are added to `hidden`.
+fn verdicts(
+  register: Register,
+  survey: Survey,
+  settings: [Setting],
+  cover: Cover,
+  edit hidden: Hidden,
+) -> List<Finding> {
+  claim if survey.is_of(register) and survey.poll.voters > 0 {
+    are_right(result, survey.peers(register), cover.waived)
+  }
+
+  claim every setting: Setting {
+    result.any(it => is_verdict_on(it, setting))
+      == (settings.has(setting) and not cover.waived.hides(:verdict(setting)))
+  }
+
+  var found = List<Finding>()
+  for setting in settings {
+    match cover.of_verdict(setting) {
+      some(number) => hidden.add(number)
+      none => found.push(verdict(register, survey, setting))
+    }
+  }
+
+  found
 }
 
 fn verdict(register: Register, survey: Survey, setting: Setting) -> Finding {
@@ -170,36 +211,45 @@ fn verdict(register: Register, survey: Survey, setting: Setting) -> Finding {
   :split(setting, tied, survey.poll.votes_for(setting, tied[0]), survey.poll.voters)
 }
 
-fn groups(register: Register, survey: Survey) -> List<Finding> {
+fn groups(register: Register, survey: Survey, cover: Cover, edit hidden: Hidden) -> List<Finding> {
   spec all = survey.peers(register)
   claim if register.is_valid() and survey.is_of(register) {
-    are_true(result, all) and every host: Name, setting: Setting {
-      if all.is_outlier(host, setting) { result.any(it => is_group_with(it, host)) }
+    are_right(result, all, cover.waived) and every host: Name, setting: Setting {
+      if remains(host, setting, all, cover.waived) { result.any(it => is_group_with(it, host)) }
     }
   }
 
-  survey.groups(register).map(alike => group(register, survey, alike))
+  survey.groups(register, cover, edit hidden).map(alike => group(register, survey, alike))
 }
 
 fn group(register: Register, survey: Survey, alike: surveys.Group) -> Finding {
   spec all = survey.peers(register)
   claim result is :group(hosts, _) and hosts == alike.hosts
-  claim if survey.is_of(register) and surveys.is_group(alike.deviations, alike.hosts, all) {
-    is_true(result, all)
+  claim every waived: Waived {
+    if survey.is_of(register) and surveys.is_group(alike.deviations, alike.hosts, all, waived) {
+      is_true(result, all) and is_sifted(result, all, waived)
+    }
   }
 
   :group(alike.hosts, alike.deviations.map(found => difference(register, survey, found)))
 }
 
-fn dated_differences(register: Register, survey: Survey, host: Name) -> List<Finding> {
+fn dated_differences(
+  register: Register,
+  survey: Survey,
+  host: Name,
+  cover: Cover,
+  edit hidden: Hidden,
+) -> List<Finding> {
   spec all = survey.peers(register)
   claim if register.is_valid() and survey.is_of(register) and all.has(host) {
-    are_true(result, all) and every setting: Setting {
-      result.any(it => is_difference_in(it, host, setting)) == all.is_outlier(host, setting)
+    are_right(result, all, cover.waived) and every setting: Setting {
+      result.any(it => is_difference_in(it, host, setting))
+        == remains(host, setting, all, cover.waived)
     }
   }
 
-  deviations = survey.deviations(register, host)
+  deviations = survey.remaining(register, host, cover, edit hidden)
   onsets = onset.find(register, host, survey.role, deviations.map(it => it.setting), survey.time)
   deviations.map(found => {
     began = onsets.get(found.setting) else panic("the replay ends with the survey's own vote")
@@ -229,11 +279,16 @@ fn score(survey: Survey, setting: Setting, value: Text?) -> Score {
 
 // ## What the claims mean
 
+spec fn are_right(findings: [Finding], all: Peers, waived: Waived) -> Bool {
+  are_true(findings, all) and every finding in findings { is_sifted(finding, all, waived) }
+}
+
 spec fn are_true(findings: [Finding], all: Peers) -> Bool {
   every finding in findings { is_true(finding, all) }
 }
 
-// This says nothing of which numbers are missing, or of when a difference began.
+// **A waiver never changes a vote,** so this knows nothing of waivers. Nor does it say
+// anything of which numbers are missing, or of when a difference began.
 spec fn is_true(finding: Finding, all: Peers) -> Bool {
   match finding {
     :status(host, outline) => all.register.is_outline_at(outline, host, all.time)
@@ -248,7 +303,7 @@ spec fn is_true(finding: Finding, all: Peers) -> Bool {
       voters == all.voters() and is_tie(tied, votes, setting, all)
     :group(hosts, differences) => not hosts.is_empty()
       and not differences.is_empty()
-      and every host in hosts { are_differences_of(differences, host, all) }
+      and every host in hosts, found in differences { is_difference_of(found, host, all) }
     :differs(host, found, _) => is_difference_of(found, host, all)
   }
 }
@@ -277,9 +332,15 @@ spec fn is_difference_of(found: Difference, host: Name, all: Peers) -> Bool {
     and is_score(usual, setting, all)
 }
 
-spec fn are_differences_of(differences: [Difference], host: Name, all: Peers) -> Bool {
-  (every found in differences { is_difference_of(found, host, all) }) and every setting: Setting {
-    if all.is_outlier(host, setting) { differences.any(found => found.setting == setting) }
+// It shows nothing that's waived, and a group has every other difference of each of its hosts.
+spec fn is_sifted(finding: Finding, all: Peers, waived: Waived) -> Bool {
+  match finding {
+    :status(_, _) | :turnout(_, _, _) | :abstains(_, _) => true
+    :normal(setting, _) | :split(setting, _, _, _) => not waived.hides(:verdict(setting))
+    :group(hosts, differences) => every host in hosts, setting: Setting {
+      differences.any(found => found.setting == setting) == remains(host, setting, all, waived)
+    }
+    :differs(host, found, _) => remains(host, found.setting, all, waived)
   }
 }
 

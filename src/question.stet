@@ -17,7 +17,8 @@ pub type Topic =
   | unusual(host: Name)
   | waivers(role: Name)
 
-pub data Question { topic: Topic, at: Moment? = none }
+// `shows_all` says to answer as if there were no waivers.
+pub data Question { topic: Topic, shows_all: Bool = false, at: Moment? = none }
 
 // With no `at`, a question covers every report, but judges waivers by the server's clock.
 pub fn Question.time_for_reports(self) -> Moment { @at else end_of_time }
@@ -29,10 +30,15 @@ pub fn Question.time_for_waivers(self, now: Moment) -> When {
 pub fn parse(line: [u8]) -> Question? {
   words = (try line.utf8()).words().list()
   if words[..] is [.., "at", when] and time.parse(when) is some(moment) {
-    return Question { topic: try parse_topic(words[..words.size - 2]), at: moment }
+    return Question { ..try parse_undated(words[..words.size - 2]), at: moment }
   }
 
-  Question { topic: try parse_topic(words) }
+  parse_undated(words)
+}
+
+fn parse_undated(words: [Str]) -> Question? {
+  shows_all = words is ["normal" | "drift" | "unusual", _, "all"]
+  Question { topic: try parse_topic(if shows_all { words[..2] } else { words }), shows_all }
 }
 
 fn parse_topic(words: [Str]) -> Topic? {
@@ -51,3 +57,9 @@ fn parse_topic(words: [Str]) -> Topic? {
 expect parse("settings at") == Question { topic: :settings("at") }
 expect parse("hosts at 1970-01-01T00:00:00Z") == Question { topic: :hosts, at: Moment.epoch() }
 expect parse(each("", "hosts at", "hosts at noon", "settings", "settings Web1")) is none
+
+expect parse("drift all") == Question { topic: :drift("all") }
+expect parse("history all all") == Question { topic: :history("all", "all") }
+expect parse("drift at all") == Question { topic: :drift("at"), shows_all: true }
+expect parse(each("hosts all", "settings a all", "waivers a all", "drift a all all")) is none
+expect parse("drift a at 1970-01-01T00:00:00Z all") is none

@@ -28,3 +28,5 @@ pub fn Register.withdraw_waiver(edit self, number: WaiverNumber, withdrawn: Act)
 pub fn Register.waivers_for(self, role: Name) -> List<(WaiverNumber, Waiver)> {
   @waivers.all_with_key(it => it.role, role).to_list()
 }
+
+pub spec fn Register.saved_waiver(self, number: WaiverNumber) -> Waiver? { @waivers.row(number) }

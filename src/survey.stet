@@ -1,14 +1,18 @@
 // Compares the hosts that had a role at one time.
+import ./cover { Cover }
+import ./hidden { Hidden }
 import ./peers { Peers }
 import ./register as saved { Register }
 import ./report { Name, Setting }
 import ./view { View }
 import ./vote { Norms, Poll }
+import ./waived { Waived }
 
 // A host's unusual value, which is none if it's unusual in lacking the setting.
 pub data Deviation { setting: Setting, value: Text? }
 
-// Hosts that have exactly the same deviations. Both lists are in order of name.
+// Hosts that have exactly the same deviations, apart from those that are hidden. Both lists are in
+// order of name.
 pub data Group { deviations: List<Deviation>, hosts: List<Name> }
 
 // `members` has each host's outline, in order of name.
@@ -95,7 +99,7 @@ pub spec fn Survey.is_of(self, register: Register) -> Bool {
     }
 }
 
-pub fn Survey.deviations(self, register: Register, host: Name) -> List<Deviation> {
+fn Survey.deviations(self, register: Register, host: Name) -> List<Deviation> {
   claim if register.is_valid() and @is_of(register) and @members.has(host) {
     are_deviations_of(result, host, @peers(register))
   }
@@ -114,7 +118,7 @@ pub fn Survey.deviations(self, register: Register, host: Name) -> List<Deviation
 }
 
 // They're the settings for which the host is an outlier, each with the value that it has.
-pub spec fn are_deviations_of(deviations: [Deviation], host: Name, all: Peers) -> Bool {
+spec fn are_deviations_of(deviations: [Deviation], host: Name, all: Peers) -> Bool {
   (every found in deviations {
     all.is_outlier(host, found.setting) and all.is_vote(host, found.setting, found.value)
   })
@@ -139,37 +143,80 @@ proof fn outliers_agree(survey: Survey, register: Register, host: Name, member: 
   }
 }
 
-// The largest group comes first.
-pub fn Survey.groups(self, register: Register) -> List<Group> {
-  claim if register.is_valid() and @is_of(register) {
-    every group in result { is_group(group.deviations, group.hosts, @peers(register)) }
+// The host's deviations that no waiver covers. The others are added to `hidden`.
+pub fn Survey.remaining(
+  self,
+  register: Register,
+  host: Name,
+  cover: Cover,
+  edit hidden: Hidden,
+) -> List<Deviation> {
+  claim if register.is_valid() and @is_of(register) and @members.has(host) {
+    are_remaining_of(result, host, @peers(register), cover.waived)
   }
 
-  claim if register.is_valid() and @is_of(register) {
+  var shown = List<Deviation>()
+  for found in take @deviations(register, host) {
+    match cover.of_difference(host, found.setting, found.value) {
+      some(number) => hidden.add(number)
+      none => shown.push(found)
+    }
+  }
+
+  shown
+}
+
+// The host is an outlier on this setting, and no waiver covers the value that it has.
+pub spec fn remains(host: Name, setting: Setting, all: Peers, waived: Waived) -> Bool {
+  all.is_outlier(host, setting)
+    and not waived.hides(:difference(host, setting, all.register.value_at(host, all.time, setting)))
+}
+
+pub spec fn are_remaining_of(
+  deviations: [Deviation],
+  host: Name,
+  all: Peers,
+  waived: Waived,
+) -> Bool {
+  (every found in deviations {
+    remains(host, found.setting, all, waived) and all.is_vote(host, found.setting, found.value)
+  })
+    and every setting: Setting {
+      if remains(host, setting, all, waived) { deviations.any(found => found.setting == setting) }
+    }
+}
+
+// The largest group comes first.
+pub fn Survey.groups(self, register: Register, cover: Cover, edit hidden: Hidden) -> List<Group> {
+  spec all = @peers(register)
+  spec is_sound = register.is_valid() and @is_of(register)
+  claim if is_sound {
+    every group in result { is_group(group.deviations, group.hosts, all, cover.waived) }
+  }
+
+  claim if is_sound {
     every host: Name, setting: Setting {
-      if @peers(register).is_outlier(host, setting) { result.any(group => group.hosts.has(host)) }
+      if remains(host, setting, all, cover.waived) { result.any(group => group.hosts.has(host)) }
     }
   }
 
   claim result.all_distinct(group => group.deviations)
 
-  spec all = @peers(register)
-  spec is_sound = register.is_valid() and @is_of(register)
   var alike = Map<List<Deviation>, List<Name>>()
   for host, _ in @members {
     invariant if is_sound {
-      every deviations, hosts in alike { is_group(deviations, hosts, all) }
+      every deviations, hosts in alike { is_group(deviations, hosts, all, cover.waived) }
     }
 
     invariant if is_sound {
       every name: Name, setting: Setting {
-        if all.is_outlier(name, setting) and not _rest.has(name) {
+        if remains(name, setting, all, cover.waived) and not _rest.has(name) {
           any _, hosts in alike { hosts.has(name) }
         }
       }
     }
 
-    deviations = @deviations(register, host)
+    deviations = @remaining(register, host, cover, edit hidden)
     if not deviations.is_empty() { alike.get_or_insert(deviations, []).push(host) }
   }
 
@@ -178,8 +225,8 @@ pub fn Survey.groups(self, register: Register) -> List<Group> {
   groups
 }
 
-pub spec fn is_group(deviations: [Deviation], hosts: [Name], all: Peers) -> Bool {
+pub spec fn is_group(deviations: [Deviation], hosts: [Name], all: Peers, waived: Waived) -> Bool {
   not deviations.is_empty()
     and not hosts.is_empty()
-    and every host in hosts { are_deviations_of(deviations, host, all) }
+    and every host in hosts { are_remaining_of(deviations, host, all, waived) }
 }

@@ -1,7 +1,7 @@
 // How things are written in answers.
 import json
 import time
-import ./findings { Difference, Finding, Score }
+import ./findings { Difference, Finding, Findings, Score }
 import ./onset { Onset }
 import ./report { Name, Number, Setting }
 import ./view { Gap, View }
@@ -64,13 +64,17 @@ pub fn state(view: View, setting: Setting) -> Text {
   "{view.role else "-"} {shown}"
 }
 
-pub fn lines(found: [Finding]) -> List<Text> {
+pub fn lines(found: Findings) -> List<Text> {
   var all = List<Text>()
-  for finding in found {
+  for finding in found.shown {
     all.push(line(finding))
     if finding is :group(_, differences) {
       for each_one in differences { all.push("  {difference(each_one)}") }
     }
+  }
+
+  for (number, count) in found.hidden.counts.map((number, count) => (number, count)).sorted() {
+    all.push("waiver {number} hides {count}")
   }
 
   all

@@ -1,0 +1,48 @@
+// What waivers should hide, for claims. It's defined from the saved waivers, with no index.
+import ./register { Register }
+import ./report { Name, Setting }
+import ./waiver { Pattern, Scope, Waiver, WaiverNumber, When }
+
+// One thing that can be hidden. A verdict is a setting's normal value or its split.
+pub type Item = verdict(setting: Setting) | difference(host: Name, setting: Setting, value: Text?)
+
+// The waivers that a question about a role uses. `when` is none if it asks for `all`.
+pub spec data Waived { register: Register, role: Name, when: When? }
+
+// What this waiver covers, if the question uses it.
+pub spec fn Waived.scope(self, number: WaiverNumber) -> Scope? {
+  saved = try @register.saved_waiver(number)
+  if saved.terms.role == @role and is_in_force(saved, try @when) { saved.terms.scope } else { none }
+}
+
+pub spec fn Waived.covers(self, number: WaiverNumber, item: Item) -> Bool {
+  @scope(number) is some(scope) and is_in_scope(item, scope)
+}
+
+pub spec fn Waived.hides(self, item: Item) -> Bool {
+  any number: WaiverNumber { @covers(number, item) }
+}
+
+spec fn is_in_force(saved: Waiver, when: When) -> Bool {
+  :at(time) | :now(time) = when
+  (saved.terms.from else saved.made.time) <= time
+    and (saved.terms.until is not some(until) or time < until)
+    and (saved.withdrawn is not some(act) or (when is :at(_) and time < act.time))
+}
+
+pub spec fn is_in_scope(item: Item, scope: Scope) -> Bool {
+  match (scope, item) {
+    (:ignore(settings), :verdict(setting) | :difference(_, setting, _)) =>
+      is_match(setting, settings)
+    (:accept(_, _, _), :verdict(_)) => false
+    (:accept(hosts, accepted_setting, accepted_value), :difference(host, setting, value)) =>
+      is_match(host, hosts) and setting == accepted_setting and value == accepted_value
+  }
+}
+
+pub spec fn is_match(name: Str, pattern: Pattern) -> Bool {
+  match pattern {
+    :exact(whole) => name == whole
+    :prefix(start) => name.starts_with(start)
+  }
+}

@@ -587,6 +587,7 @@ test "the server's replies match the model, across power losses" (seed: u32) {
           :send(host, number, part, reply) => {
             expect send_datagram("hosts", datagram_of(host, number, part)) == reply
           }
+          :command(line, reply) => expect ask(line) == reply.join("\n")
           :ask(question, reply) => {
             questions.push(question)
             replies.append(reply)

@@ -2,7 +2,8 @@
 // had after each report, and which datagrams got through. It calls none of the code that it checks.
 import random
 import ./answers
-import ./helpers { minute, part_at }
+import ./command
+import ./helpers { act, minute, part_at }
 import ./question
 import ./register { Register }
 import ./report { Kind, Name, Number, Part }
@@ -43,10 +44,27 @@ fn Event.part(self, setting: Int) -> Part {
 }
 
 // `highest` has the highest number that each host has sent in any datagram that got through.
-data Fleet { logs: List<List<Event>>, highest: List<Int>, conflicts: List<Conflict> = [] }
+data Fleet {
+  logs: List<List<Event>>,
+  highest: List<Int>,
+  conflicts: List<Conflict> = [],
+  waivers: List<Waiver> = [],
+}
 
 // A datagram that was refused because its number was taken.
 data Conflict { host: Int, number: Int, part: Part }
+
+// An ignore has no `value`. The server's clock is later than every minute, so a waiver with no
+// `from` starts after them all, and so does a withdrawal.
+data Waiver {
+  role: Text,
+  hosts: Text,
+  settings: Text,
+  value: Text?,
+  from: Int?,
+  until: Int?,
+  is_withdrawn: Bool = false,
+}
 
 // ## Making up a history
 
@@ -97,6 +115,7 @@ fn Fleet.deliveries(self, edit rng: random.Rng) -> List<Delivery> {
 // Something to do to the register, with the reply that it should give.
 pub type Step =
   | send(host: Name, number: Number, part: Part?, reply: Text)
+  | command(line: Text, reply: List<Text>)
   | ask(question: Text, reply: List<Text>)
 
 fn Fleet.deliver(edit self, delivery: Delivery) -> Step {
@@ -147,6 +166,42 @@ fn spoiled(edit rng: random.Rng, log: [Event], index: Int) -> (Part?, Text) {
   }
 }
 
+fn pick(edit rng: random.Rng, choices: [Str]) -> Text { choices[rng.below(choices.size)] }
+
+fn Fleet.waive(edit self, edit rng: random.Rng) -> Step {
+  role = pick(edit rng, ["web", "web", "web", "db"])
+  from: Int? = if rng.below(6) == 0 { none } else { rng.below(last_minute) }
+  until: Int? = if from is some(start) and rng.below(2) == 0 {
+    start + 1 + rng.below(last_minute - start)
+  } else {
+    none
+  }
+
+  var made = Waiver { role, hosts: "*", settings: "", value: none, from, until }, line = ""
+  if rng.below(4) == 0 {
+    made.settings = pick(edit rng, ["x", "y", "x*", "xx*", "*"])
+    line = "ignore {role} {made.settings}"
+  } else {
+    made.hosts = pick(edit rng, ["a", "b", "c", "c*", "dd*", "*", "*"])
+    made.settings = pick(edit rng, ["x", "y"])
+    value = pick(edit rng, [`"1"`, `"2"`, "absent"])
+    made.value = value
+    line = "accept {role} {made.hosts} {made.settings} {value}"
+  }
+
+  if from is some(start) { line.add(" from {clock_text(start)}") }
+  if until is some(end) { line.add(" until {clock_text(end)}") }
+  if @has_role(role) { @waivers.push(made) }
+  :command("{line} \"why\"", answer_or("unknown-role", @has_role(role), ["waiver {@waivers.size}"]))
+}
+
+fn Fleet.withdraw(edit self, edit rng: random.Rng) -> Step {
+  number = 1 + rng.below(@waivers.size + 1)
+  is_known = number <= @waivers.size
+  if is_known { @waivers[number - 1].is_withdrawn = true }
+  :command("withdraw {number}", answer_or("unknown-waiver", is_known, ["withdrawn {number}"]))
+}
+
 // Makes up a fleet's history and how it arrives. Every question is asked partway, and at the end.
 // Half of the fleets have no conflicts, which leaves them more voters.
 pub fn make_steps(seed: u32) -> List<Step> {
@@ -160,6 +215,10 @@ pub fn make_steps(seed: u32) -> List<Step> {
       steps.push(
         fleet.deliver_spoiled(edit rng, rng.below(hosts.size), may_conflict: seed % 4 >= 2)
       )
+    }
+
+    if rng.below(10) == 0 {
+      steps.push(if rng.below(4) == 0 { fleet.withdraw(edit rng) } else { fleet.waive(edit rng) })
     }
 
     if done == partway { steps.append(fleet.questions()) }
@@ -321,6 +380,45 @@ fn clock_text(at: Int) -> Text {
   if at == -1 { "2026-12-31T23:59:00Z" } else { "2027-01-01T00:0{at}:00Z" }
 }
 
+// ## Waivers
+
+// A question about the minute after the last has no `at`.
+fn Waiver.is_in_force(self, at: Int) -> Bool {
+  if at > last_minute { return @until is none and not @is_withdrawn }
+  @from is some(start) and start <= at and (@until is not some(end) or at < end)
+}
+
+fn is_match(pattern: Str, name: Str) -> Bool {
+  if pattern.strip_suffix("*") is some(start) { name.starts_with(start) } else { name == pattern }
+}
+
+// The number of the first waiver that covers a host's difference, or with no host, a normal value
+// or a split.
+fn Fleet.waiver_for(self, role: Str, host: Int?, setting: Int, at: Int) -> Int? {
+  index = try @waivers.find_where(it => {
+    it.role == role
+      and it.is_in_force(at)
+      and is_match(it.settings, setting_names[setting])
+      and (it.value is none
+        or (host is some(own)
+          and is_match(it.hosts, hosts[own])
+          and it.value == @value(own, setting, at)))
+  })
+
+  index + 1
+}
+
+// `hidden` has a waiver's number for each thing that it hid.
+fn Fleet.counts(self, hidden: [Int]) -> List<Text> {
+  var lines = List<Text>()
+  for number in 1..=@waivers.size {
+    count = hidden.count(it => it == number)
+    if count > 0 { lines.push("waiver {number} hides {count}") }
+  }
+
+  lines
+}
+
 // ## The answers
 
 fn Fleet.heard_from(self) -> List<Int> {
@@ -366,10 +464,29 @@ fn Fleet.history(self, host: Int, setting: Int, at: Int) -> List<Text> {
 
 fn Fleet.unusual(self, host: Int, at: Int) -> List<Text> {
   role = (@truth(host, at) else return [@status(host, at)]).role
-  var lines: List<Text> = [@status(host, at), @turnout(role, at)]
+  var lines: List<Text> = [@status(host, at), @turnout(role, at)], hidden = List<Int>()
   for setting in 0..2 {
-    if @difference(host, role, setting, at) is some(line) {
-      lines.push("{line} {@beginning(host, role, setting, at)}")
+    line = @difference(host, role, setting, at) else continue
+    match @waiver_for(role, host, setting, at) {
+      some(number) => hidden.push(number)
+      none => lines.push("{line} {@beginning(host, role, setting, at)}")
+    }
+  }
+
+  lines + @counts(hidden)
+}
+
+// The lines that begin with one of `words`.
+fn Fleet.verdicts(self, role: Str, at: Int, words: [Str], edit hidden: List<Int>) -> List<Text> {
+  var lines = List<Text>()
+  for setting, name in setting_names {
+    ballots = @ballots(role, setting, at)
+    best = leaders(ballots)
+    word = if best.size == 1 { "normal" } else { "split" }
+    if best.is_empty() or best == ["absent"] or not words.has(word) { continue }
+    match @waiver_for(role, none, setting, at) {
+      some(number) => hidden.push(number)
+      none => lines.push("{word} {name} {best.join(" ")} {votes_for(best[0], ballots)}")
     }
   }
 
@@ -377,26 +494,27 @@ fn Fleet.unusual(self, host: Int, at: Int) -> List<Text> {
 }
 
 fn Fleet.normal(self, role: Str, at: Int) -> List<Text> {
-  var lines: List<Text> = [@turnout(role, at)]
-  for setting, name in setting_names {
-    ballots = @ballots(role, setting, at)
-    best = leaders(ballots)
-    if best.is_empty() or best == ["absent"] { continue }
-    word = if best.size == 1 { "normal" } else { "split" }
-    lines.push("{word} {name} {best.join(" ")} {votes_for(best[0], ballots)}")
-  }
-
-  lines
+  var hidden = List<Int>()
+  lines = @verdicts(role, at, ["normal", "split"], edit hidden)
+  [@turnout(role, at)] + lines + @counts(hidden)
 }
 
 fn Fleet.drift(self, role: Str, at: Int) -> List<Text> {
-  var lines: List<Text> = [@turnout(role, at)]
+  var lines: List<Text> = [@turnout(role, at)], hidden = List<Int>()
   lines.append(@abstainers(role, at).map(host => "abstains {@status(host, at)}"))
-  lines.append(@normal(role, at).filter(line => line.starts_with("split ")))
+  lines.append(@verdicts(role, at, ["split"], edit hidden))
 
   var groups = Map<List<Text>, List<Text>>()
   for host, name in hosts {
-    differences = [0, 1].filter_map(setting => @difference(host, role, setting, at))
+    var differences = List<Text>()
+    for setting in 0..2 {
+      line = @difference(host, role, setting, at) else continue
+      match @waiver_for(role, host, setting, at) {
+        some(number) => hidden.push(number)
+        none => differences.push(line)
+      }
+    }
+
     if not differences.is_empty() { groups.get_or_insert(differences, []).push(name) }
   }
 
@@ -408,7 +526,7 @@ fn Fleet.drift(self, role: Str, at: Int) -> List<Text> {
     }
   }
 
-  lines
+  lines + @counts(hidden)
 }
 
 fn Fleet.has_role(self, role: Str) -> Bool {
@@ -422,6 +540,7 @@ fn answer_or(problem: Str, is_known: Bool, lines: [Text]) -> List<Text> {
 // Every question about every minute, and then with no time.
 fn Fleet.questions(self) -> List<Step> {
   var steps = List<Step>()
+  unwaived = Fleet { ..self, waivers: [] }
   for at in 0..=last_minute + 1 {
     when = if at <= last_minute { " at {clock_text(at)}" } else { "" }
     statuses = @heard_from().map(host => @status(host, at))
@@ -432,14 +551,20 @@ fn Fleet.questions(self) -> List<Step> {
         ("history {name} x", @history(host, 0, at)),
         ("history {name} y", @history(host, 1, at)),
         ("unusual {name}", @unusual(host, at)),
+        ("unusual {name} all", unwaived.unusual(host, at)),
       ] {
         steps.push(:ask("{topic}{when}", answer_or("unknown-host", @highest[host] > 0, lines)))
       }
     }
 
     for role in roles {
-      for (topic, lines) in [("normal", @normal(role, at)), ("drift", @drift(role, at))] {
-        steps.push(:ask("{topic} {role}{when}", answer_or("unknown-role", @has_role(role), lines)))
+      for (topic, lines) in [
+        ("normal {role}", @normal(role, at)),
+        ("normal {role} all", unwaived.normal(role, at)),
+        ("drift {role}", @drift(role, at)),
+        ("drift {role} all", unwaived.drift(role, at)),
+      ] {
+        steps.push(:ask("{topic}{when}", answer_or("unknown-role", @has_role(role), lines)))
       }
     }
   }
@@ -451,17 +576,34 @@ fn Fleet.questions(self) -> List<Step> {
 
 fn ask(register: Register, line: Str) -> List<Text> {
   asked = question.parse(line) else panic("it's a question")
-  lines = answers.answer(register, asked, minute(last_minute)) catch why {
+  lines = answers.answer(register, asked, minute(last_minute + 1)) catch why {
     return ["error {why.word}"]
   }
 
   ["ok {lines.size}"] + lines
 }
 
+fn carry_out(edit register: Register, line: Str) -> List<Text> {
+  done = act("ann", last_minute + 1)
+  reply: Text = match command.parse(line) {
+    some(:waive(terms)) => "waiver {register.add_waiver(terms, done)}"
+    some(:withdraw(some(number))) => {
+      register.withdraw_waiver(number, done)
+      "withdrawn {number}"
+    }
+    else => panic("it's a command")
+  } catch why {
+    return ["error {why.word}"]
+  }
+
+  ["ok 1", reply]
+}
+
 test "answers match the model, whatever is lost, repeated, reordered or refused" (seed: u32) {
   var register = Register.new()
   for step in make_steps(seed) {
     match step {
+      :command(line, reply) => expect carry_out(edit register, line) == reply
       :ask(line, reply) => expect (line, ask(register, line)) == (line, reply)
       :send(host, number, part, reply) => {
         expect reply == match register.receive(host, number, part, minute(last_minute)) {

@@ -486,6 +486,148 @@ test "a withdrawn waiver doesn't come back when the clock is set back" {
   })
 }
 
+// Writes out the days of January 2026, for which D1, D2 and so on stand.
+fn with_dates(line: Str) -> Text {
+  line.split(' ')
+    .map(word => match word.strip_prefix("D")?.to_int() {
+      some(day) => Text("2026-01-{day.zero_pad(2)}T00:00:00Z")
+      none => word
+    })
+    .join(" ")
+}
+
+// Leaves out the lines for the host's status and the role.
+fn findings_for(question: Str) -> List<Text> {
+  lines = ask(with_dates(question)).lines()
+  expect lines[0] == "ok {lines.size - 1}"
+  lines[1..]
+    .filter(it => not it.starts_with("role ") and not it.ends_with(" certain"))
+    .map(it => Text(it))
+}
+
+fn expect_findings(question: Str, lines: [Str]) {
+  expect findings_for(question) == lines.map(line => with_dates(line))
+}
+
+fn send_change(host: Str, number: Int, day: Int, edits: Str) {
+  expect send(host, number, january(day), "change", edits) == "saved {host} {number} 1"
+}
+
+fn states_in(listed: [Text]) -> Text { listed.map(line => line.words().list()[2]).join(" ") }
+
+test "an administrator waives what's expected, and sees what's left" {
+  with_server(() => {
+    for host in ["eu1", "eu2", "us1", "us2", "us3"] {
+      rack = if host == "us2" { "r2" } else { "r1" }
+      edits = "net/name={host} ntp={host[..2]} root=no net/rack={rack}"
+      expect send(host, 1, january(1), "snapshot edge", edits) == "saved {host} 1 1"
+    }
+
+    for host in ["eu1", "us3"] { send_change(host, 2, 5, "root=yes") }
+    unwaived = findings_for("drift edge")
+
+    expect_findings(`ignore edge net/* from D2 "per host"`, ["waiver 1"])
+    expect_findings("normal edge", [
+      `normal ntp "us" votes 3/5`,
+      `normal root "no" votes 3/5`,
+      "waiver 1 hides 2",
+    ])
+    expect_findings("unusual us2", ["waiver 1 hides 1"])
+    for question in ["unusual us2 at D1", "unusual us2 all"] {
+      expect_findings(question, [
+        `differs net/rack "r2" votes 1/5 normal "r1" votes 4/5 since D1 joined`,
+      ])
+    }
+
+    expect_findings(`accept edge eu* ntp "eu" from D2 "local time server"`, ["waiver 2"])
+    root = `differs root "yes" votes 2/5 normal "no" votes 3/5`
+    expect_findings("drift edge", [
+      "group eu1 us3",
+      "  {root}",
+      "waiver 1 hides 2",
+      "waiver 2 hides 2",
+    ])
+    expect findings_for("drift edge all") == unwaived
+    expect unwaived[0].starts_with("split net/name ")
+    expect unwaived.filter(it => it.starts_with("group "))
+      == ["group eu1", "group eu2", "group us2", "group us3"]
+
+    expect_findings(`accept edge us3 root "yes" from D5 until D8 "repair"`, ["waiver 3"])
+    expect_findings("unusual us3 at D5", ["waiver 3 hides 1"])
+    for question in ["unusual us3 at D8", "unusual us3"] {
+      expect_findings(question, ["{root} since D5 host-changed"])
+    }
+
+    send_change("eu2", 2, 9, "ntp=pool")
+    expect_findings("unusual eu2", [
+      `differs ntp "pool" votes 1/5 normal "us" votes 3/5 since D1 joined`,
+    ])
+    for host in ["us1", "us2"] {
+      send_change(host, 2, 10, "")
+      send_change(host, 4, 11, "")
+    }
+
+    with_gaps: List<Text> = [
+      "abstains us1 edge uncertain missing 3",
+      "abstains us2 edge uncertain missing 3",
+      `split ntp "eu" "pool" "us" votes 1/3`,
+      "group eu2",
+      `  differs root "no" votes 1/3 normal "yes" votes 2/3`,
+      "waiver 1 hides 1",
+    ]
+    expect findings_for("drift edge") == with_gaps
+
+    expect_findings(`accept edge us2 net/rack "r2" from D1 "moved"`, ["waiver 4"])
+    expect_findings("unusual us2 at D1", ["waiver 4 hides 1"])
+    expect_findings("unusual us2 at D2", ["waiver 1 hides 1"])
+
+    for each_token in [bobs_token, token] {
+      expect ask("withdraw 1", each_token) == "ok 1\nwithdrawn 1"
+    }
+
+    kill()
+    start([])
+    expect findings_for("drift edge")
+      == with_gaps[..2] + [`split net/name "eu1" "eu2" "us3" votes 1/3`] + with_gaps[2..5]
+    expect findings_for("drift edge at D12") == with_gaps
+    listed = waivers_of("edge")
+    expect states_in(listed) == "ended active ended active"
+    expect listed[0] == with_dates(
+      `waiver 1 ended ignore edge net/* from D2 "per host" by "ann" T withdrawn by "bob" T`
+    )
+    expect listed[2] == with_dates(
+      `waiver 3 ended accept edge us3 root "yes" from D5 until D8 "repair" by "ann" T`
+    )
+    expect states_in(findings_for("waivers edge at D4")) == "active active pending active"
+
+    before = ask("waivers edge")
+    expect ask(`ignore nope a "x"`) == "error unknown-role"
+    expect ask("withdraw 5") == "error unknown-waiver"
+    for line in [
+      `ignore edge a`,
+      `ignore edge a ""`,
+      `accept edge eu1 root yes "x"`,
+      `ignore edge a from D2 until D2 "x"`,
+      `withdraw 2 at D2`,
+    ] {
+      expect ask(with_dates(line)) == "error bad-question"
+    }
+
+    expect write_bytes("stranger", "ignore edge * \"x\"\n", 5s).bytes() == "error denied\n"
+    expect ask("waivers edge") == before
+
+    banner = "x".repeat(5_000)
+    send_change("eu1", 3, 13, "motd={banner}")
+    at_once = ask("accept edge eu1 motd \"{banner}\" \"banner\"\nunusual eu1")
+    expect at_once
+      == "ok 1\nwaiver 5\nok 3\neu1 edge certain\nrole edge voters 3 uncertain 2\n"
+        + "waiver 5 hides 1"
+    expect_findings("unusual eu1 at D13", [
+      "differs motd \"{banner}\" votes 1/3 normal absent votes 2/3 since D13 host-changed",
+    ])
+  })
+}
+
 // ## Strangers
 
 // Tries both ports without web1's key or a token, and returns everything that comes back.

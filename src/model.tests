@@ -217,7 +217,7 @@ pub fn make_steps(seed: u32) -> List<Step> {
       )
     }
 
-    if rng.below(10) == 0 {
+    if rng.below(5) == 0 {
       steps.push(if rng.below(4) == 0 { fleet.withdraw(edit rng) } else { fleet.waive(edit rng) })
     }
 

@@ -106,6 +106,21 @@ def ask(question):
     return lines
 
 
+def waive(commands):
+    """Makes each waiver in turn, and returns their numbers."""
+    numbers = []
+    with socket.create_connection(ADDRESS, timeout=300) as tcp:
+        tcp.sendall(f"auth {TOKEN}\n".encode())
+        replies = tcp.makefile(encoding="utf-8", newline="\n")
+        assert replies.readline() == "ok 0\n"
+        for command in commands:
+            tcp.sendall(f"{command}\n".encode())
+            head = replies.readline()
+            assert head == "ok 1\n", f"{command[:80]}: {head!r}"
+            numbers.append(int(replies.readline().removeprefix("waiver ")))
+    return numbers
+
+
 def package_parts(count, ssl):
     lines = [f"set package/library-{i} 1.{i % 20}.3-4build1\n" for i in range(count - 1)]
     lines.append(f"set package/openssl {ssl}\n")

@@ -81,10 +81,13 @@ pub fn drift(register: Register, role: Name, time: Moment, when: When?) -> Findi
   survey = Survey(register, role, time)
   cover = Cover(register, role, when)
   var hidden = Hidden.new()
+  opening = [turnout(register, survey)] + abstentions(register, survey)
   splits = verdicts(register, survey, split_settings(register, survey), cover, edit hidden)
   outliers = groups(register, survey, cover, edit hidden)
-  shown = [turnout(register, survey)] + abstentions(register, survey) + splits + outliers
-  Findings { shown, hidden }
+  prove if register.is_valid() { are_right(opening, all, waived) }
+  prove if register.is_valid() { are_right(splits, all, waived) }
+  prove if register.is_valid() { are_right(outliers, all, waived) }
+  Findings { shown: opening + splits + outliers, hidden }
 }
 
 pub fn unusual(register: Register, host: Name, time: Moment, when: When?) -> Findings {
@@ -177,7 +180,7 @@ fn verdicts(
   cover: Cover,
   edit hidden: Hidden,
 ) -> List<Finding> {
-  claim if survey.is_of(register) and survey.poll.voters > 0 {
+  claim if survey.is_of(register) and (survey.poll.voters > 0 or settings.is_empty()) {
     are_right(result, survey.peers(register), cover.waived)
   }
 

@@ -8,6 +8,10 @@ pub table WaiverRefusal | word: Str {
 }
 
 pub fn Register.add_waiver(edit self, terms: Terms, made: Act) -> WaiverNumber {
+  claim if succeeds {
+    @saved_waiver(result) == Waiver { terms, made } and (old self).saved_waiver(result) is none
+  }
+
   added = Waiver { terms, made }
   if terms.until is some(until) and until <= added.start() { fail WaiverRefusal.empty_period }
   if not @has_role(terms.role) { fail WaiverRefusal.unknown_role }
@@ -18,6 +22,10 @@ pub fn Register.add_waiver(edit self, terms: Terms, made: Act) -> WaiverNumber {
 }
 
 pub fn Register.withdraw_waiver(edit self, number: WaiverNumber, withdrawn: Act) {
+  claim if succeeds {
+    @saved_waiver(number) is some(saved) and saved.state(:now(withdrawn.time)) is :ended
+  }
+
   found = @waivers.get(number) else fail WaiverRefusal.unknown_waiver
   if found.state(:now(withdrawn.time)) is not :ended {
     @waivers.put(number, Waiver { ..found, withdrawn })
@@ -26,6 +34,14 @@ pub fn Register.withdraw_waiver(edit self, number: WaiverNumber, withdrawn: Act)
 
 // Every waiver that was ever made for the role, in number order.
 pub fn Register.waivers_for(self, role: Name) -> List<(WaiverNumber, Waiver)> {
+  claim every (number, saved) in result {
+    identical(@saved_waiver(number), some(saved)) and saved.terms.role == role
+  }
+
+  claim every number: WaiverNumber {
+    if @saved_waiver(number)?.terms.role == role { result.any(it => it.0 == number) }
+  }
+
   @waivers.all_with_key(it => it.role, role).to_list()
 }
 

@@ -156,7 +156,14 @@ pub fn Survey.remaining(
   }
 
   var shown = List<Deviation>()
-  for found in take @deviations(register, host) {
+  deviations = @deviations(register, host)
+  for at, found in deviations {
+    invariant every it: Deviation {
+      shown.has(it)
+        == (deviations[..at].has(it)
+          and not cover.waived.hides(:difference(host, it.setting, it.value)))
+    }
+
     match cover.of_difference(host, found.setting, found.value) {
       some(number) => hidden.add(number)
       none => shown.push(found)

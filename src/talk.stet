@@ -5,6 +5,7 @@ import server/auth_throttle
 import server/config
 import server/listener
 import server/rules
+import server/saved_state
 import server/store
 import ./answers { Unanswerable }
 import ./command { Command }
@@ -84,6 +85,11 @@ fn reply_to(line: [u8]) -> Text {
 
 // Returns the reply.
 fn carry_out(given: Command, administrator: Str) -> Text {
+  // A command is acknowledged only once the store has said that it's on disk.
+  claim if result.starts_with("ok") {
+    saved_state.Database<Register>.change<Text>(_, _, _) returned _
+  }
+
   // Questions go by `Clock.now()`, and `tx.now` can be ahead of it after the clock is set back.
   line: Text = database.change(rules.no_caller(), (register, _) => apply(edit register, given, Act {
     administrator,

@@ -4,7 +4,9 @@ import ./report { Name, Setting }
 import ./waiver { Pattern, Scope, Waiver, WaiverNumber, When }
 
 // One thing that can be hidden. A verdict is a setting's normal value or its split.
-pub type Item = verdict(setting: Setting) | difference(host: Name, setting: Setting, value: Text?)
+pub spec type Item =
+  | verdict(setting: Setting)
+  | difference(host: Name, setting: Setting, value: Text?)
 
 // The waivers that a question about a role uses. `when` is none if it asks for `all`.
 pub spec data Waived { register: Register, role: Name, when: When? }
@@ -21,6 +23,13 @@ pub spec fn Waived.covers(self, number: WaiverNumber, item: Item) -> Bool {
 
 pub spec fn Waived.hides(self, item: Item) -> Bool {
   any number: WaiverNumber { @covers(number, item) }
+}
+
+// This is the lowest waiver that covers the item, or it's none and no waiver does.
+pub spec fn Waived.is_lowest(self, lowest: WaiverNumber?, item: Item) -> Bool {
+  number = lowest else return not @hides(item)
+  @covers(number, item)
+    and every other: WaiverNumber { other >= number or not @covers(other, item) }
 }
 
 spec fn is_in_force(saved: Waiver, when: When) -> Bool {

@@ -5,9 +5,9 @@ import ./onset { Onset }
 import ./peers { Peers }
 import ./register as saved { Register }
 import ./report { Name, Setting }
-import ./survey as surveys { Deviation, remains, Survey }
+import ./survey as surveys { Deviation, is_difference, remains, Survey }
 import ./view { View }
-import ./waived { Waived }
+import ./waived { Item, Waived }
 import ./waiver { When }
 
 // A value with its votes, out of all that were cast.
@@ -43,10 +43,27 @@ pub fn normal(register: Register, role: Name, time: Moment, when: When?) -> Find
     }
   }
 
+  // **All that's hidden is counted,** and nothing else is.
+  claim result.hidden.credits_lowest(waived)
+  claim if register.is_valid() {
+    every item: Item {
+      result.hidden.has(item)
+        == (waived.hides(item)
+          and item is :verdict(setting)
+          and all.voters() > 0
+          and not all.prevails(setting, none))
+    }
+  }
+
   survey = Survey(register, role, time)
   var hidden = Hidden.new()
-  settings = survey.norms.verdicts.keys().sorted()
-  norms = verdicts(register, survey, settings, Cover(register, role, when), edit hidden)
+  norms = verdicts(
+    register,
+    survey,
+    usual_settings(register, survey),
+    Cover(register, role, when),
+    edit hidden,
+  )
   Findings { shown: [turnout(register, survey)] + norms, hidden }
 }
 
@@ -78,6 +95,14 @@ pub fn drift(register: Register, role: Name, time: Moment, when: When?) -> Findi
     }
   }
 
+  claim result.hidden.credits_lowest(waived)
+  claim if register.is_valid() {
+    every item: Item {
+      is_split = item is :verdict(setting) and all.voters() > 0 and all.is_split(setting)
+      result.hidden.has(item) == (waived.hides(item) and (is_split or is_difference(item, all)))
+    }
+  }
+
   survey = Survey(register, role, time)
   cover = Cover(register, role, when)
   var hidden = Hidden.new()
@@ -95,6 +120,7 @@ pub fn unusual(register: Register, host: Name, time: Moment, when: When?) -> Fin
     result.shown[..] is [:status(named, outline)]
       and named == host
       and register.is_outline_at(outline, host, time)
+      and result.hidden.counts.is_empty()
   }
 
   claim every role: Name {
@@ -104,6 +130,17 @@ pub fn unusual(register: Register, host: Name, time: Moment, when: When?) -> Fin
       are_right(result.shown, all, waived) and every setting: Setting {
         result.shown.any(it => is_difference_in(it, host, setting))
           == remains(host, setting, all, waived)
+      }
+    }
+  }
+
+  claim every role: Name {
+    all = Peers { register, role, time }
+    waived = Waived { register, role, when }
+    if register.is_valid() and register.role_at(host, time) == role {
+      result.hidden.credits_lowest(waived) and every item: Item {
+        result.hidden.has(item)
+          == (waived.hides(item) and item.host() == host and is_difference(item, all))
       }
     }
   }
@@ -145,9 +182,27 @@ fn abstentions(register: Register, survey: Survey) -> List<Finding> {
   found
 }
 
+// The settings that aren't normally absent, in order.
+fn usual_settings(register: Register, survey: Survey) -> List<Setting> {
+  spec all = survey.peers(register)
+  claim result.all_distinct(setting => setting)
+  claim if survey.is_of(register) {
+    every setting: Setting {
+      result.has(setting) == (all.voters() > 0 and not all.prevails(setting, none))
+    }
+  }
+
+  prove every setting: Setting {
+    survey.norms.verdicts.has(setting) == (survey.norms.verdict(setting) != :prevails(none))
+  }
+
+  survey.norms.verdicts.keys().sorted()
+}
+
 // The settings whose votes are split, in order.
 fn split_settings(register: Register, survey: Survey) -> List<Setting> {
   spec all = survey.peers(register)
+  claim result.all_distinct(setting => setting)
   claim if survey.is_of(register) {
     every setting: Setting {
       result.has(setting) == (all.voters() > 0 and all.is_split(setting))
@@ -180,6 +235,9 @@ fn verdicts(
   cover: Cover,
   edit hidden: Hidden,
 ) -> List<Finding> {
+  proved require settings.all_distinct(setting => setting)
+  proved require every item: Item { not hidden.has(item) }
+
   claim if survey.is_of(register) and (survey.poll.voters > 0 or settings.is_empty()) {
     are_right(result, survey.peers(register), cover.waived)
   }
@@ -189,10 +247,22 @@ fn verdicts(
       == (settings.has(setting) and not cover.waived.hides(:verdict(setting)))
   }
 
+  claim hidden.credits_lowest(cover.waived)
+  claim every item: Item {
+    hidden.has(item)
+      == (item is :verdict(setting) and settings.has(setting) and cover.waived.hides(item))
+  }
+
   var found = List<Finding>()
-  for setting in settings {
+  for at, setting in settings {
+    invariant hidden.credits_lowest(cover.waived)
+    invariant every item: Item {
+      hidden.has(item)
+        == (item is :verdict(done) and settings[..at].has(done) and cover.waived.hides(item))
+    }
+
     match cover.of_verdict(setting) {
-      some(number) => hidden.add(number)
+      some(number) => hidden.add(number, proof_only(:verdict(setting)))
       none => found.push(verdict(register, survey, setting))
     }
   }
@@ -215,6 +285,8 @@ fn verdict(register: Register, survey: Survey, setting: Setting) -> Finding {
 }
 
 fn groups(register: Register, survey: Survey, cover: Cover, edit hidden: Hidden) -> List<Finding> {
+  proved require every item: Item { not hidden.has(item) or item is :verdict(_) }
+
   spec all = survey.peers(register)
   claim if register.is_valid() and survey.is_of(register) {
     are_right(result, all, cover.waived) and every host: Name, setting: Setting {
@@ -244,11 +316,21 @@ fn dated_differences(
   cover: Cover,
   edit hidden: Hidden,
 ) -> List<Finding> {
+  proved require every item: Item { not hidden.has(item) }
+
   spec all = survey.peers(register)
   claim if register.is_valid() and survey.is_of(register) and all.has(host) {
     are_right(result, all, cover.waived) and every setting: Setting {
       result.any(it => is_difference_in(it, host, setting))
         == remains(host, setting, all, cover.waived)
+    }
+  }
+
+  claim if (old hidden).credits_lowest(cover.waived) { hidden.credits_lowest(cover.waived) }
+  claim if register.is_valid() and survey.is_of(register) and all.has(host) {
+    every item: Item {
+      hidden.has(item)
+        == (cover.waived.hides(item) and item.host() == host and is_difference(item, all))
     }
   }
 

@@ -6,7 +6,7 @@ import ./register as saved { Register }
 import ./report { Name, Setting }
 import ./view { View }
 import ./vote { Norms, Poll }
-import ./waived { Waived }
+import ./waived { Item, Waived }
 
 // A host's unusual value, which is none if it's unusual in lacking the setting.
 pub data Deviation { setting: Setting, value: Text? }
@@ -104,6 +104,8 @@ fn Survey.deviations(self, register: Register, host: Name) -> List<Deviation> {
     are_deviations_of(result, host, @peers(register))
   }
 
+  claim result.all_distinct(found => found.setting)
+
   member = register.view_at(host, @time)
   found = @norms.deviations(member)
   prove if register.is_valid() and @is_of(register) and @members.has(host) {
@@ -151,8 +153,22 @@ pub fn Survey.remaining(
   cover: Cover,
   edit hidden: Hidden,
 ) -> List<Deviation> {
-  claim if register.is_valid() and @is_of(register) and @members.has(host) {
-    are_remaining_of(result, host, @peers(register), cover.waived)
+  proved require every item: Item { not (hidden.has(item) and item.host() == host) }
+
+  spec all = @peers(register)
+  spec is_sound = register.is_valid() and @is_of(register) and @members.has(host)
+  claim if is_sound { are_remaining_of(result, host, all, cover.waived) }
+  claim if (old hidden).credits_lowest(cover.waived) { hidden.credits_lowest(cover.waived) }
+  claim every item: Item {
+    item.host() == host or hidden.has(item) == (old hidden).has(item)
+  }
+
+  claim if is_sound {
+    every item: Item {
+      if item.host() == host {
+        hidden.has(item) == (is_difference(item, all) and cover.waived.hides(item))
+      }
+    }
   }
 
   var shown = List<Deviation>()
@@ -164,13 +180,30 @@ pub fn Survey.remaining(
           and not cover.waived.hides(:difference(host, it.setting, it.value)))
     }
 
+    invariant if (old hidden).credits_lowest(cover.waived) { hidden.credits_lowest(cover.waived) }
+    invariant every item: Item {
+      hidden.has(item)
+        == if item is :difference(named, setting, value) and named == host {
+          cover.waived.hides(item)
+            and any it in deviations[..at] { it.setting == setting and it.value == value }
+        } else {
+          (old hidden).has(item)
+        }
+    }
+
     match cover.of_difference(host, found.setting, found.value) {
-      some(number) => hidden.add(number)
+      some(number) => hidden.add(number, proof_only(:difference(host, found.setting, found.value)))
       none => shown.push(found)
     }
   }
 
   shown
+}
+
+pub spec fn is_difference(item: Item, all: Peers) -> Bool {
+  item is :difference(host, setting, value)
+    and all.is_outlier(host, setting)
+    and all.is_vote(host, setting, value)
 }
 
 // The host is an outlier on this setting, and no waiver covers the value that it has.
@@ -195,6 +228,8 @@ pub spec fn are_remaining_of(
 
 // The largest group comes first.
 pub fn Survey.groups(self, register: Register, cover: Cover, edit hidden: Hidden) -> List<Group> {
+  proved require every item: Item { not hidden.has(item) or item is :verdict(_) }
+
   spec all = @peers(register)
   spec is_sound = register.is_valid() and @is_of(register)
   claim if is_sound {
@@ -208,6 +243,13 @@ pub fn Survey.groups(self, register: Register, cover: Cover, edit hidden: Hidden
   }
 
   claim result.all_distinct(group => group.deviations)
+  claim if (old hidden).credits_lowest(cover.waived) { hidden.credits_lowest(cover.waived) }
+  claim if is_sound {
+    every item: Item {
+      hidden.has(item)
+        == ((old hidden).has(item) or (is_difference(item, all) and cover.waived.hides(item)))
+    }
+  }
 
   var alike = Map<List<Deviation>, List<Name>>()
   for host, _ in @members {
@@ -220,6 +262,15 @@ pub fn Survey.groups(self, register: Register, cover: Cover, edit hidden: Hidden
         if remains(name, setting, all, cover.waived) and not _rest.has(name) {
           any _, hosts in alike { hosts.has(name) }
         }
+      }
+    }
+
+    invariant if (old hidden).credits_lowest(cover.waived) { hidden.credits_lowest(cover.waived) }
+    invariant every item: Item {
+      if item.host() is some(name) and @members.has(name) and not _rest.has(name) {
+        not is_sound or hidden.has(item) == (is_difference(item, all) and cover.waived.hides(item))
+      } else {
+        hidden.has(item) == (old hidden).has(item)
       }
     }
 

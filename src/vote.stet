@@ -186,6 +186,7 @@ pub fn Poll.norms(self) -> Norms {
 // The result of a poll. It leaves out the settings that are normally absent, so that judging a host
 // doesn't take longer for each stray setting that the others have.
 pub type Norms { pub readonly verdicts: Map<Setting, Verdict> }
+  claim every _, verdict in @verdicts { verdict is not :prevails(none) }
 
 pub fn Norms.verdict(self, setting: Setting) -> Verdict {
   @verdicts.get(setting) else :prevails(none)

@@ -8,6 +8,10 @@ pub spec type Item =
   | verdict(setting: Setting)
   | difference(host: Name, setting: Setting, value: Text?)
 
+pub spec fn Item.host(self) -> Name? {
+  if self is :difference(host, _, _) { host } else { none }
+}
+
 // The waivers that a question about a role uses. `when` is none if it asks for `all`.
 pub spec data Waived { register: Register, role: Name, when: When? }
 

@@ -87,6 +87,7 @@ pub fn Register.receive(
   now: Moment,
 ) -> Receipt {
   claim if (old self).is_valid() { @is_valid() }
+  claim identical(@waivers, old @waivers)
 
   // **What's acknowledged is what's saved,** and nothing else is.
   claim if result is :saved(position) {
@@ -173,6 +174,7 @@ fn Register.save_part(edit self, host: Name, number: Number, part: Part, now: Mo
 
   claim (fails Refusal.conflict) == (old self).is_reuse(host, number, part, now)
   claim identical(@hosts, old @hosts) and identical(@conflicts, old @conflicts)
+  claim identical(@waivers, old @waivers)
 
   spec was = self
   var parts_held = 0

@@ -8,6 +8,7 @@ pub table WaiverRefusal | word: Str {
 }
 
 pub fn Register.add_waiver(edit self, terms: Terms, made: Act) -> WaiverNumber {
+  claim identical(self, Register { ..old self, waivers: @waivers })
   claim if succeeds {
     @saved_waiver(result) == Waiver { terms, made } and (old self).saved_waiver(result) is none
   }
@@ -22,6 +23,7 @@ pub fn Register.add_waiver(edit self, terms: Terms, made: Act) -> WaiverNumber {
 }
 
 pub fn Register.withdraw_waiver(edit self, number: WaiverNumber, withdrawn: Act) {
+  claim identical(self, Register { ..old self, waivers: @waivers })
   claim if succeeds {
     @saved_waiver(number) is some(saved) and saved.state(:now(withdrawn.time)) is :ended
   }

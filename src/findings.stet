@@ -26,6 +26,7 @@ pub type Finding =
   | group(hosts: List<Name>, differences: List<Difference>)
   | differs(host: Name, difference: Difference, began: Onset)
 
+// `hidden` gives the lines that end the answer.
 pub data Findings { shown: List<Finding>, hidden: Hidden }
 
 // In each of the three questions, waivers are judged at `when`. If it's none, nothing is hidden.
@@ -56,14 +57,9 @@ pub fn normal(register: Register, role: Name, time: Moment, when: When?) -> Find
   }
 
   survey = Survey(register, role, time)
+  cover = Cover(register, role, when)
   var hidden = Hidden.new()
-  norms = verdicts(
-    register,
-    survey,
-    usual_settings(register, survey),
-    Cover(register, role, when),
-    edit hidden,
-  )
+  norms = verdicts(register, survey, usual_settings(register, survey), cover, edit hidden)
   Findings { shown: [turnout(register, survey)] + norms, hidden }
 }
 

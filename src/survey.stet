@@ -11,8 +11,7 @@ import ./waived { Item, Waived }
 // A host's unusual value, which is none if it's unusual in lacking the setting.
 pub data Deviation { setting: Setting, value: Text? }
 
-// Hosts that have exactly the same deviations, apart from those that are hidden. Both lists are in
-// order of name.
+// Hosts that have exactly the same remaining deviations. Both lists are in order of name.
 pub data Group { deviations: List<Deviation>, hosts: List<Name> }
 
 // `members` has each host's outline, in order of name.

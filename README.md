@@ -1,5 +1,5 @@
 # Fleet Drift Register
-Hosts send snapshots of their packages and settings over UDP, with numbered changes in between. The server keeps them all, and an administrator asks over TCP what any host had at any time, what's normal in a role, which hosts deviate, and since when.
+Hosts send snapshots of their packages and settings over UDP, with numbered changes in between. The server keeps them all, and an administrator asks over TCP what any host had at any time, what's normal in a role, which hosts deviate, and since when. Differences that are expected can be waived.
 
 ## Try it
 Build it with `stet build`, and then in bash:
@@ -29,10 +29,13 @@ ask unusual web3
 
 send web1 4 2027-01-05T09:00:00Z change 'set motd hello'  # Change 3 is missing.
 ask drift web
+
+ask 'ignore web ssh/* "each host has its own port"'
+ask drift web
 kill $!
 ```
 
-The two answers are:
+The answers are:
 
 ```
 ok 4
@@ -46,6 +49,15 @@ role web voters 2 uncertain 1
 abstains web1 web uncertain missing 3
 split package/openssl "3.0.1" "3.0.2" votes 1/2
 split ssh/port "22" "2222" votes 1/2
+
+ok 1
+waiver 1
+
+ok 4
+role web voters 2 uncertain 1
+abstains web1 web uncertain missing 3
+split package/openssl "3.0.1" "3.0.2" votes 1/2
+waiver 1 hides 1
 ```
 
 ADMIN_TOKENS is a list of `name:token`, separated by commas. FLEET_SECRET and each token need at least 16 bytes, or the server exits with code 2. Nothing is encrypted, so use a private network or a tunnel.
@@ -78,7 +90,7 @@ The register can't know of a reused number if no conflicting datagram reaches it
 | `refused HOST NUMBER too-many-hosts` | The register already has 100,000 hosts. |
 
 ## Asking questions
-Send `auth TOKEN`, and then a question on each line. Add `at TIME` to any question to ask about the past. Each reply is `ok N` followed by N lines, or `error` and one of `denied`, `bad-question`, `unknown-host`, `unknown-role` and `try-later`. A value is shown as a JSON string, or as `absent`.
+Send `auth TOKEN`, and then a question or a command on each line, of up to 65,536 bytes. Add `at TIME` to any question to ask about the past. Each reply is `ok N` followed by N lines, or `error` and one of `denied`, `bad-question`, `unknown-host`, `unknown-role`, `unknown-waiver` and `try-later`. A value is shown as a JSON string, or as `absent`.
 
 | Question | Answer |
 |-|-|
@@ -88,13 +100,43 @@ Send `auth TOKEN`, and then a question on each line. Add `at TIME` to any questi
 | `normal ROLE` | Each setting's prevailing value, or the values that are tied |
 | `drift ROLE` | The uncertain hosts, the splits, and each group of hosts that deviate in the same way |
 | `unusual HOST` | Each setting for which the host is an outlier, and since when |
+| `waivers ROLE` | Every waiver that was ever made for the role |
 
 After its `since`, a difference says how it began: `host-changed`, `vote-changed` if the host kept its value and was outvoted, `joined` if it differed when it was first seen in the role, or `after-gap-from TIME` if it may have begun as early as TIME, while the host was uncertain.
 
 With 1,000 hosts in a role, 2,000 packages on each and a month of daily snapshots, a question takes up to about 2 s, and the data takes 700 MB of disk. `unusual` reads the role's whole history, and takes longer the more gaps it has: about 6 s for a host that differs in every package, if each host lost a change every five days. Reports are still received meanwhile.
 
+## Waiving what's expected
+    ignore ROLE SETTINGS [from TIME] [until TIME] REASON
+    accept ROLE HOSTS SETTING VALUE [from TIME] [until TIME] REASON
+    withdraw N
+
+SETTINGS and HOSTS are each a name, or a prefix with a final `*`, and needn't match anything yet. SETTING is exact. VALUE is a JSON string or `absent`, and REASON is a JSON string that isn't empty:
+
+    ignore edge net/* "per host"
+    accept edge eu* ntp "eu" "local time server"
+    accept edge us3 root "yes" until 2030-01-08T00:00:00Z "repair"
+
+The answer is `waiver N` or `withdrawn N`, once it's on disk. Waivers are numbered from 1 across the register. A command can't have an `at`, and its `until` has to be after its `from`.
+
+A waiver is in force from its `from`, which by default is when it's made, up to but not including its `until` or its withdrawal. Withdrawing one that has ended changes nothing. A question uses the waivers that are in force at its `at`, or else by the server's clock.
+
+A waiver applies only in its role, and only to `normal`, `drift` and `unusual`:
+
+- `ignore` hides the matching settings' normal values, splits and differences.
+- `accept` hides a matching host's difference on that setting, while it has exactly that value. It never hides a split or a normal value.
+- `drift` groups hosts by the differences that remain.
+- The answer ends with `waiver N hides COUNT` for each waiver that hid something. A normal value, a split or one host's one difference counts once, for the lowest waiver that covers it.
+- With `all` after the role or host, as in `drift web all at TIME`, nothing is hidden.
+
+`waivers ROLE` has a line for each, in number order. STATE is `pending`, `active` or `ended` at the time asked about, and the TIME after a NAME is the server's:
+
+    waiver N STATE COMMAND by NAME TIME [withdrawn by NAME TIME]
+
+A thousand waivers add up to about a tenth to a question's time. The worst case that we've found doubles it, with names of 500 bytes and a prefix of every length.
+
 ## What's proved, and what isn't
-The proofs take the store's word for what its tables hold, and the libraries' for HMAC and tokens. Those about answers start from a consistent register, which a new one is proved to be, and every change to keep. They cover the answers that are given, and not that a question never panics, or that its host, role and time are passed on as they were asked.
+The proofs take the store's word for what its tables hold, and the libraries' for HMAC and tokens. Those about answers start from a consistent register, which a new one is proved to be, and every change to keep. They cover the answers that are given, and not that a question never panics, or that its host, role, time and `all` are passed on as they were asked.
 
 ### Proved
 - **Saving** (`Register.receive`, src/register_rules.stet). A part that fits with what's saved is accepted, unless its host is new and the register is full. It's saved as it was read, and a refused one only uses up its number, and records a conflict exactly when it reuses that number and isn't over five minutes ahead. No change alters or removes a saved report, forgets a conflict, lowers a host's highest number, miscounts a report's parts, leaves a host out of a role's list or puts its times out of order. `saved` and `refused` are only sent after the store has said that the change is on disk.
@@ -102,26 +144,29 @@ The proofs take the store's word for what its tables hold, and the libraries' fo
 - **Nothing false is certain,** whatever was lost or refused, *if* the host's numbered reports are its true history with true times, it never reuses a number, and its last report before the time asked about, or a later one, has been heard of. The server can't check these.
 - **Shortcuts** (src/register_shortcuts.stet, `Register.follow`). Each has the same effect as its snapshot, whatever arrives later. Every state of a host that's handed to `history` or `since` has the role, certainty and value that `settings` gives for that time. That they're told of every change is only tested.
 - **The vote** (src/peers.stet, `Survey.new`). Each host that's certain in the role votes exactly once on each setting, for its own value, and no other host votes. A value prevails exactly when it has more votes than any other. A tie is a split with no outliers, and otherwise the outliers are exactly the voters that have another value.
-- **`normal`, `drift` and `unusual`** (src/findings.stet). Each line's hosts, values and counts agree with that vote, and a split names just the values that are tied for the most. `normal` leaves out only what's normally absent, `drift` leaves out no uncertain host, split or outlier, and `unusual` has just the settings for which the host is an outlier. Each host in a group has exactly that group's differences. This stops before the lines are written as text, and leaves out `since`, and which numbers are missing or in conflict.
+- **`normal`, `drift` and `unusual`** (src/findings.stet). Each line's hosts, values and counts agree with that vote, and a split names just the values that are tied for the most. That holds whatever is waived. Apart from what's hidden, `normal` leaves out only what's normally absent, `drift` leaves out no uncertain host, split or outlier, `unusual` has just the settings for which the host is an outlier, and each host in a group has exactly that group's differences. This stops before the lines are written as text, and leaves out `since`, and which numbers are missing or in conflict.
+- **What's hidden** (src/waived.stet, src/hidden.stet, src/findings.stet). A normal value, a split or a difference is hidden exactly when a saved waiver of that role is in force and covers it. Each is counted once, for the lowest such waiver, and nothing else is counted. This too stops before the lines are written.
+- **Saving waivers** (src/register_waivers.stet, src/register_rules.stet, src/talk.stet). A waiver that's made is saved under a new number, with the terms that it was given, and one that's withdrawn has ended. Neither changes anything but the waivers, and no report changes those. No change alters or removes a waiver or a withdrawal. `ok` is only sent after the store has said that the change is on disk.
 - **The replay's count** (src/running_tally.stet). As `since` replays a vote, a value counts as outvoted exactly when another has more votes than any of the rest. Giving it the right votes is only tested.
-- **Strangers** (src/main.stet, src/intake.stet, src/talk.stet). The register is read for a connection only after its token was accepted, and until then it's sent only fixed refusals. A datagram is saved or answered only if it passes the check of its own host's signature. It gets at most one reply, which is shorter than it.
+- **Strangers** (src/main.stet, src/intake.stet, src/talk.stet). The register is read for a connection only after its token was accepted, and until then it's sent only fixed refusals. A waiver is made or withdrawn only for such a connection, in the name of that token's owner. A datagram is saved or answered only if it passes the check of its own host's signature. It gets at most one reply, which is shorter than it.
 
 ### Checked as it runs
-- Each save is also checked for the rules under Saving about saved reports, conflicts, the highest number and the roles' lists, that it counts as many parts as it adds, and that no shortcut is changed.
+- Each save is also checked for the rules under Saving about saved reports, conflicts, the highest number and the roles' lists, that it counts as many parts as it adds, and that no shortcut, waiver or withdrawal is changed.
 - A proof can't see into the index of times, so each of its answers is checked against the reports. A wrong one would end the question, or slow it, and not change the answer.
 
 ### Only tested
-- Against a plain model, line for line, while datagrams are lost, repeated, reordered and refused, both in memory and through the server with power losses: when a difference began and why, that `history` skips no time, which numbers are missing or in conflict, that repeating a conflict changes no answer, that `hosts` lists everyone, that hosts which deviate alike share one group, the order and wording of lines, and which refusal or error is given.
+- Against a plain model, line for line, while datagrams are lost, repeated, reordered and refused, both in memory and through the server with power losses: when a difference began and why, that `history` skips no time, which numbers are missing or in conflict, that repeating a conflict changes no answer, that `hosts` lists everyone, that hosts which deviate alike share one group, that no waiver changes a `since`, how waivers are numbered, the order and wording of lines, and which refusal or error is given.
 - Against what a host really had: that it's never certain of anything else, however it reuses numbers, if its reports all arrive in order and each has its own time.
 - With drawn lists of tokens: that the server starts exactly when none is short, and logs no token.
 - Against the register's own answers: that at each time from a `since` onward, `settings` and `normal` show the host in its role and outvoted.
-- By examples: reading datagrams and questions, that the signature is the one described above, that a signed datagram counts whatever follows its number, the time and memory that `unusual` takes, and that a stranger gets the same from an empty register as from a full one. How long a reply takes isn't compared.
-- By simulation: that acknowledged reports and refused conflicts survive a crash, a power loss or a failing disk, and reports that arrive at once.
+- By examples: reading datagrams, questions and commands, what `waivers` lists, that the signature is the one described above, that a signed datagram counts whatever follows its number, the time and memory that `unusual` takes, the time that waivers add to `drift`, and that a stranger gets the same from an empty register as from a full one. How long a reply takes isn't compared.
+- By simulation: that acknowledged reports, waivers and withdrawals, and refused conflicts, survive a crash, a power loss or a failing disk, and reports or commands that arrive at once.
 
 ## The code
 - **intake** receives datagrams, **datagram** checks and reads them into the types in **report**, and **register** saves them.
-- The register's parts have its **rules**, its **shortcuts**, when its **conflicts** hold, and the **timeline** that follows a host through its history. For proofs, **meaning** defines what the saved rows say, and **truth** compares that with the host itself.
+- The register's parts have its **rules**, its **shortcuts**, its **waivers**, when its **conflicts** hold, and the **timeline** that follows a host through its history. For proofs, **meaning** defines what the saved rows say, and **truth** compares that with the host itself.
 - **view** rebuilds one host from its reports.
 - **vote** decides what's normal, **survey** holds that vote for a role, and **onset** replays it, with a **running_tally**, to find when a difference began. For proofs, **peers** defines what the vote should be.
-- **talk** handles an administrator's connection, with **question** and **answers**. **findings** decides what to say about a role, and **wording** how to write it.
-- src/model.tests has the plain model, test/run.py tries the built server, test/growth.py checks how the cost of `unusual` grows, and slow/large_fleet.py times it on a large fleet.
+- **waiver** has a waiver's terms and when it's in force, **cover** finds the lowest that covers something, and **hidden** counts what each hid. For proofs, **waived** defines what should be hidden.
+- **talk** handles an administrator's connection, with **command**, **question** and **answers**. **findings** decides what to say about a role, and **wording** how to write it.
+- src/model.tests has the plain model, test/run.py tries the built server, test/growth.py checks how the cost of `unusual` grows, test/waivers.py tries the largest waivers and a thousand of them, and slow/large_fleet.py times questions about a large fleet.

@@ -112,6 +112,7 @@ fn Patterns.lowest_for(self, name: Str) -> WaiverNumber? {
   var lowest: WaiverNumber? = @names.get(name)
   prove @number_of(:exact(name)) == lowest
   for size in @prefix_sizes {
+    // It's the lowest of the matches so far. The prover can find the first half of that by itself.
     invariant lowest is none
       or any pattern: Pattern { is_match(name, pattern) and @number_of(pattern) == lowest }
 

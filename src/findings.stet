@@ -251,7 +251,6 @@ fn verdicts(
 
   var found = List<Finding>()
   for at, setting in settings {
-    invariant hidden.credits_lowest(cover.waived)
     invariant every item: Item {
       hidden.has(item)
         == (item is :verdict(done) and settings[..at].has(done) and cover.waived.hides(item))

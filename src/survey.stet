@@ -264,7 +264,6 @@ pub fn Survey.groups(self, register: Register, cover: Cover, edit hidden: Hidden
       }
     }
 
-    invariant if (old hidden).credits_lowest(cover.waived) { hidden.credits_lowest(cover.waived) }
     invariant every item: Item {
       if item.host() is some(name) and @members.has(name) and not _rest.has(name) {
         not is_sound or hidden.has(item) == (is_difference(item, all) and cover.waived.hides(item))

@@ -133,7 +133,7 @@ A waiver applies only in its role, and only to `normal`, `drift` and `unusual`:
 
     waiver N STATE COMMAND by NAME TIME [withdrawn by NAME TIME]
 
-A thousand waivers add up to about a tenth to a question's time. The worst case that we've found doubles it, with names of 500 bytes and a prefix of every length.
+A thousand waivers usually add under a tenth to a question's time. The worst case that we've found doubles it, with names of 500 bytes and a prefix of every length.
 
 ## What's proved, and what isn't
 The proofs take the store's word for what its tables hold, and the libraries' for HMAC and tokens. Those about answers start from a consistent register, which a new one is proved to be, and every change to keep. They cover the answers that are given, and not that a question never panics, or that its host, role, time and `all` are passed on as they were asked.

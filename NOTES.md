@@ -1,7 +1,8 @@
 # Notes
 
 ## Open questions
-- **Should a withdrawn waiver come back if the server's clock is set back to before its withdrawal?** By the clock alone it would, and nobody could withdraw it again, since a withdrawal is never rewritten. But a withdrawal must never be lost either. So a question with no `at` counts every withdrawal, whatever the clock says. One with an `at` goes by the time that was recorded.
+- **How did a difference begin, if the host was outvoted while it was silent?** A silent host is never an outlier, so `since` is the date of the report that ends its silence. It stayed certain, so the cause isn't `after-gap-from`. It's `host-changed` if the value changed at that date, and otherwise `vote-changed`, though the vote may have turned earlier.
+- **Should a report from a fast clock end a silence at once?** A question with no `at` covers that report, but judges silence by the server's clock, and only by the reports dated up to then. So the host stays silent until the report's date comes, which takes up to five minutes.
 
 ## Rules that must always hold
 1. If I'm told that a host is certain at some time, those are the settings that it had then, in whatever order and however often its reports arrived. That takes three things of the host, which the server can't check:
@@ -10,7 +11,7 @@
    - The last report that it had made by that time, or a later one, has been saved, if only in part, or refused. A `try-later` doesn't count.
 2. After a missing change, a host stays uncertain until the gap is filled or a newer snapshot arrives.
 3. Uncertain hosts never vote on what is normal, and are never called outliers.
-4. A tied vote is reported as a split, with no outliers. Otherwise the outliers are exactly the hosts that don't have the prevailing value.
+4. A tied vote is reported as a split, with no outliers. Otherwise the outliers are exactly the voters that don't have the prevailing value.
 5. The time that I'm given for when a difference began agrees with what I'm told if I ask about earlier times.
 6. A report that was acknowledged is never lost or changed.
 7. Nobody can report for a host without its key, or read the register without a token.
@@ -19,10 +20,16 @@
 10. The server never runs with a token of under 16 bytes.
 11. Something is hidden exactly when a waiver in force covers it, and all that's hidden is counted in that answer, once, for the lowest waiver that covers it.
     - A waiver is in force from its `from` up to, but not including, its `until` or its withdrawal, whichever is first. That's judged at a question's `at`, or else by the server's clock.
+    - A withdrawn waiver stays withdrawn for a question with no `at`, even if the clock is set back. One with an `at` goes by the time that was recorded.
     - It applies only in its role, and only to `normal`, `drift` and `unusual` without `all`.
     - `ignore` covers the matching settings' normal values, splits and differences. `accept` covers only a matching host's difference on its setting, while the host has exactly that value.
 12. A waiver never changes a host's settings or certainty, a vote, or when and how a difference began.
 13. Only a signed-in administrator makes or withdraws a waiver. Once acknowledged, neither is ever lost or rewritten, even by a power loss.
+14. A silent host never votes and is never called an outlier, and every other certain host in the role votes.
+    - With `--silent-after DAYS`, a host is silent at a time if its latest saved report, of those dated then or earlier, is at least DAYS times 24 hours old. That's judged at a question's `at`, or else by the server's clock.
+    - A report that's saved only in part counts, and a refused one doesn't. A host with no such report isn't silent.
+    - Silence never changes a host's role, settings, certainty or `history`, or how a report is saved or refused.
+15. Without `--silent-after`, no host is silent.
 
 ## Other rules
 - A missing report may have been made at any time after the one before it, so the host is uncertain from that earlier report's time. A newer snapshot makes it certain from the snapshot's time on, and leaves the gap uncertain.
@@ -36,13 +43,16 @@
 - Reports with the same time take effect together, and a question about that time includes them. With no `at`, a question covers every report, even from a clock that's a little fast.
 - If a report names a setting twice, the later part or line wins.
 - The value with the most votes prevails, even without a majority. Not having a setting counts as a value, so a package that few hosts have is unusual.
-- A silent host still votes. To take one out of its role, send a snapshot for it in another role, such as `retired`.
+- A silent host stays in its role. To take one out, send a snapshot for it in another role, such as `retired`.
 - The hosts in a group have exactly the same unusual values, and no others, apart from those that are hidden.
 - A difference begins when the host is outvoted, and not when it got its value.
-- A difference lasts as long as the host is an outlier on that setting, even if its value changes or it's uncertain for a while. It ends when the host leaves the role, or the vote is split, has no voters or goes the host's way, even if that's because other hosts were uncertain. While the host itself is uncertain, that's judged by the best guess that `settings` gives.
+- A difference lasts as long as the host is an outlier on that setting, even if its value changes or it's uncertain or silent for a while. It ends when the host leaves the role, or the vote is split, has no voters or goes the host's way, even if that's because other hosts were uncertain or silent. While the host itself is uncertain or silent, that's judged by what `settings` gives.
+- A difference can begin at the moment when a peer falls silent, though no report has that date. It's then `vote-changed`.
 - `since` doesn't say that it spans a gap. A host that differed before a gap, and seemed to all through it, has one difference, though the missing reports may have mended it for a while.
 - History is kept forever.
-- A late report can change the answers about the past.
+- A late report can change the answers about the past. So can a restart with another `--silent-after`, which isn't saved.
+- Sending a report again doesn't end a silence, since only its date counts.
+- A question whose `at` is far enough ahead finds every host silent that has a saved report.
 - `normal` leaves out the settings that are normally absent.
 - `drift` lists the largest group first, and groups of one size in the order of their first hosts' names.
 - Datagrams don't expire. Someone who has captured a signed one can send it again and get its reply, which for a refused one has that host's highest number.

@@ -3,6 +3,7 @@ import ./findings
 import ./question { Question }
 import ./register { Register }
 import ./report { Name, Setting }
+import ./silence { Silence }
 import ./waiver { When }
 import ./wording
 
@@ -11,12 +12,18 @@ pub table Unanswerable | word: Str {
   unknown_role         | "unknown-role"
 }
 
-pub fn answer(register: Register, asked: Question, now: Moment) -> List<Text> {
+pub fn answer(
+  register: Register,
+  asked: Question,
+  now: Moment,
+  silent_after: Duration?,
+) -> List<Text> {
   (time, when) = (asked.time_for_reports(), asked.time_for_waivers(now))
+  silence = asked.silence(silent_after, now)
   hiding: When? = if asked.shows_all { none } else { when }
   match asked.topic {
-    :hosts => hosts(register, time)
-    :settings(host) => settings(register, known_host(register, host), time)
+    :hosts => hosts(register, time, silence)
+    :settings(host) => settings(register, known_host(register, host), time, silence)
     :history(host, setting) => history(register, known_host(register, host), setting, time)
     :normal(role) =>
       wording.lines(findings.normal(register, known_role(register, role), time, hiding))
@@ -36,12 +43,12 @@ fn known_role(register: Register, role: Name) -> Name {
   if register.has_role(role) { role } else { fail Unanswerable.unknown_role }
 }
 
-fn hosts(register: Register, time: Moment) -> List<Text> {
-  register.host_names().map(host => wording.status(host, register.outline_at(host, time)))
+fn hosts(register: Register, time: Moment, silence: Silence?) -> List<Text> {
+  register.host_names().map(host => wording.status(host, register.outline_at(host, time, silence)))
 }
 
-fn settings(register: Register, host: Name, time: Moment) -> List<Text> {
-  view = register.view_at(host, time)
+fn settings(register: Register, host: Name, time: Moment, silence: Silence?) -> List<Text> {
+  view = register.view_at(host, time, silence)
   var lines: List<Text> = [wording.status(host, view)]
   for setting in view.settings.keys().sorted() {
     lines.push("set {setting} {wording.value(view.settings.get(setting))}")

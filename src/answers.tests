@@ -13,9 +13,15 @@ fn reuse(edit register: Register, host: Name, number: Number, at: Int) {
 }
 
 // Asks about the given minute, or else about the latest reports. The clock is at minute 1000.
-fn ask(register: Register, line: Str, at: Int? = none) -> List<Text> {
+fn ask(
+  register: Register,
+  line: Str,
+  at: Int? = none,
+  silent_after: Duration? = none,
+) -> List<Text> {
   suffix = if at is some(n) { " at {minute(n)}" } else { "" }
-  answer(register, question.parse("{line}{suffix}") else panic("it's a question"), minute(1000))
+  asked = question.parse("{line}{suffix}") else panic("it's a question")
+  answer(register, asked, minute(1000), silent_after)
 }
 
 // ## Settings
@@ -417,6 +423,47 @@ test "a waiver hides nothing about an uncertain host, or from the other question
   expect ask(register, line) == before
   expect findings_for(register, "drift web")
     == ["abstains a web uncertain missing 2", "waiver 1 hides 1"]
+}
+
+// ## Silence
+
+test "a host is silent from when its latest report reaches the limit, until its next" {
+  var register = fleet(["x=1"])
+  add(edit register, "a", 2, 50, :change, "")
+  silent = "a web certain silent last 2027-01-01T00:10:00Z"
+  expect ask(register, "hosts", 9, 20m) == ["a - uncertain no-snapshot"]
+  expect ask(register, "hosts", each(10, 29, 50, 69), 20m) == ["a web certain"]
+  expect ask(register, "hosts", each(30, 49), 20m) == [silent]
+  expect ask(register, "settings a", 30, 20m) == [silent, `set x "1"`]
+  expect ask(register, "hosts", none, 20m) == ["a web certain silent last 2027-01-01T00:50:00Z"]
+  expect ask(register, "history a x", none, 20m) == ask(register, "history a x")
+}
+
+test "a report that's saved in part ends a silence, and one that's refused or repeated doesn't" {
+  var register = fleet(["x=1"])
+  add(edit register, "a", 1, 10, :snapshot("web"), "x=1")
+  reuse(edit register, "a", 1, 40)
+  for host in [Name("a"), Name("b")] {
+    expect register.receive(host, 2, none, minute(1000)) is :refused(_, _)
+  }
+
+  expect ask(register, "hosts", 40, 20m) == [
+    "a web uncertain missing 2 conflict 1 silent last 2027-01-01T00:10:00Z",
+    "b - uncertain no-snapshot missing 1-2",
+  ]
+
+  expect register.receive("a", 2, part_at(40, :change, "", 1, 2), minute(1000)) == :saved(1)
+  expect ask(register, "hosts", 59, 20m)[0] == "a web uncertain missing 2 conflict 1"
+  expect ask(register, "hosts", 60, 20m)[0].ends_with(" 1 silent last 2027-01-01T00:40:00Z")
+}
+
+test "a report that's ahead of the server's clock counts for settings, but not yet for silence" {
+  var register = fleet(["x=1"])
+  for host in [Name("a"), Name("b")] { add(edit register, host, 2, 1001, :snapshot("web"), "x=2") }
+  expect ask(register, "settings a", none, 20m)
+    == ["a web certain silent last 2027-01-01T00:10:00Z", `set x "2"`]
+  expect ask(register, "settings b", none, 20m) == ["b web certain", `set x "2"`]
+  expect ask(register, "hosts", 1001, 20m) == ["a web certain", "b web certain"]
 }
 
 // ## What dating a difference costs

@@ -142,7 +142,7 @@ pub fn unusual(register: Register, host: Name, time: Moment, when: When?) -> Fin
   }
 
   var hidden = Hidden.new()
-  outline = register.outline_at(host, time)
+  outline = register.outline_at(host, time, none)
   if not outline.is_certain() { return Findings { shown: [:status(host, outline)], hidden } }
 
   role = outline.role else panic("a host that's certain has a role")

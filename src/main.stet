@@ -1,4 +1,4 @@
-// drift --reports HOST:PORT --admin HOST:PORT [--data DIR]
+// drift --reports HOST:PORT --admin HOST:PORT [--data DIR] [--silent-after DAYS]
 //
 // Collects hosts' snapshots and changes, and tells administrators which hosts differ from their
 // peers. README.md has the protocols.
@@ -60,10 +60,13 @@ claim never uses Udp.send
 const min_secret_size = 16
 const min_token_size = 16
 
+type Days = Int where 1 <= it <= 3650
+
 data Options is cli.Cli {
   reports: net.Address,  // where hosts send their reports, over UDP
   admin: net.Address,    // where administrators connect, over TCP
   data: cli.File?,       // the folder that holds the register (data by default)
+  silent_after: Days?,   // a host is silent after this many days without a report
 }
 
 fn read_fleet_secret() -> settings.Secret {
@@ -98,13 +101,14 @@ fn has_only_long_tokens(listed: Str) -> Bool {
 }
 
 fn serve(options: Options, tokens: config.Tokens, fleet_secret: settings.Secret) {
+  silent_after = options.silent_after.map(days => 24h * days)
   socket = net.listen_udp(options.reports.host, options.reports.port)
   has_listened = listener.serve(
     options.admin.host,
     options.admin.port,
     talk.options,
     port => Console.line("listening on {options.admin.line_with_port(port)}"),
-    connection => talk.handle_connection(edit connection, tokens),
+    connection => talk.handle_connection(edit connection, tokens, silent_after),
     talk.send_goodbye,
     background: () => {
       intake.serve(socket, fleet_secret)

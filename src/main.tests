@@ -628,6 +628,32 @@ test "an administrator waives what's expected, and sees what's left" {
   })
 }
 
+// ## Silence
+
+// Returns the exit codes, which are empty if it's running.
+fn start_silent_after(days: Str) -> List<Int> {
+  since = checkpoint()
+  start(addresses + ["--silent-after", days])
+  since.exit_codes()
+}
+
+test "the limit for silence is a whole number of days from 1 to 3650" {
+  with_web_role(() => {
+    kill()
+    for days in ["0", "3651", "1.5", "7d", "-1", "", "1e1", "0x10", "1_0", "9".repeat(30)] {
+      expect (days, start_silent_after(days)) == (days, [2])
+    }
+
+    for days in [1, 3650] {
+      expect start_silent_after("{days}").is_empty()
+      due = minute(0) + 24h * days
+      expect_answer("hosts at {due - 1us}", ["web1 web certain"])
+      expect_answer("hosts at {due}", ["web1 web certain silent last 2027-01-01T00:00:00Z"])
+      kill()
+    }
+  })
+}
+
 // ## Strangers
 
 // Tries both ports without web1's key or a token, and returns everything that comes back.

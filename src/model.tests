@@ -576,7 +576,7 @@ fn Fleet.questions(self) -> List<Step> {
 
 fn ask(register: Register, line: Str) -> List<Text> {
   asked = question.parse(line) else panic("it's a question")
-  lines = answers.answer(register, asked, minute(last_minute + 1)) catch why {
+  lines = answers.answer(register, asked, minute(last_minute + 1), none) catch why {
     return ["error {why.word}"]
   }
 

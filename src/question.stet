@@ -3,6 +3,7 @@ must not panic
 
 import time
 import ./report { Name, Setting }
+import ./silence { Silence }
 import ./waiver { When }
 
 // Later than any report, even one from a host whose clock is fast.
@@ -20,11 +21,16 @@ pub type Topic =
 // `shows_all` says to answer as if there were no waivers.
 pub data Question { topic: Topic, shows_all: Bool = false, at: Moment? = none }
 
-// With no `at`, a question covers every report, but judges waivers by the server's clock.
+// With no `at`, a question covers every report, but judges waivers and silence by the server's
+// clock.
 pub fn Question.time_for_reports(self) -> Moment { @at else end_of_time }
 
 pub fn Question.time_for_waivers(self, now: Moment) -> When {
   if @at is some(then) { :at(then) } else { :now(now) }
+}
+
+pub fn Question.silence(self, limit: Duration?, now: Moment) -> Silence? {
+  Silence { limit: try limit, time: @at else now }
 }
 
 pub fn parse(line: [u8]) -> Question? {

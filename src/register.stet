@@ -5,6 +5,7 @@ part register_conflicts, register_waivers
 import server/saved_state
 import server/store
 import ./report { Edit, Header, Kind, Name, Number, Part, PartNumber, Report, Setting }
+import ./silence { Silence }
 import ./view { View }
 import ./waiver { Act, Terms, Waiver, WaiverNumber }
 
@@ -269,24 +270,38 @@ pub fn Register.hosts_ever_in(self, role: Name) -> List<Name> {
 }
 
 // What's known of a host at a time, which includes any reports that are dated exactly then.
-pub fn Register.view_at(self, host: Name, time: Moment) -> View {
+pub fn Register.view_at(self, host: Name, time: Moment, silence: Silence?) -> View {
   claim if @is_valid() { @is_view_at(result, host, time) }
 
-  @known_at(host, time, with_edits: true)
+  @known_at(host, time, silence, with_edits: true)
 }
 
 // The same with no settings, which is much quicker.
-pub fn Register.outline_at(self, host: Name, time: Moment) -> View {
+pub fn Register.outline_at(self, host: Name, time: Moment, silence: Silence?) -> View {
   claim if @is_valid() { @is_outline_at(result, host, time) }
 
-  @known_at(host, time, with_edits: false)
+  @known_at(host, time, silence, with_edits: false)
 }
 
-fn Register.known_at(self, host: Name, time: Moment, with_edits: Bool) -> View {
+fn Register.known_at(self, host: Name, time: Moment, silence: Silence?, with_edits: Bool) -> View {
+  require silence is not some(rule) or rule.time <= time
+
   count = @last_possible(host, time)
   var known = @view_after(host, count, with_edits)
   known.set_conflicts(@conflicts_at(host, time, count))
+  if silence is some(rule) {
+    last = @last_report_by(host, rule.time, known.last_report)
+    if rule.start_after(last) is not none { known.set_silent(last) }
+  }
+
   known
+}
+
+// The date of a host's latest report up to `time`, given that of its latest up to then or later.
+// They differ only if the host's clock is ahead of the server's, so there's seldom more to read.
+fn Register.last_report_by(self, host: Name, time: Moment, latest: Moment?) -> Moment? {
+  if (latest else time) <= time { return latest }
+  @view_after(host, @last_possible(host, time), with_edits: false).last_report
 }
 
 // The highest number that a host may have used by a time. It's just before the first report that's

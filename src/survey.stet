@@ -56,10 +56,10 @@ pub fn Survey.new(register: Register, role: Name, time: Moment) -> Survey {
       every setting: Setting { poll.votes_for(setting, a_voter.settings.get(setting)) > 0 }
     }
 
-    outline = register.outline_at(host, time)
+    outline = register.outline_at(host, time, none)
     if outline.role != role { continue }
     members.put(host, outline)
-    member = register.view_at(host, time)
+    member = register.view_at(host, time, none)
     poll.add(member)
     spec a_voter = if member.is_certain() { member } else { a_voter }
   }
@@ -105,7 +105,7 @@ fn Survey.deviations(self, register: Register, host: Name) -> List<Deviation> {
 
   claim result.all_distinct(found => found.setting)
 
-  member = register.view_at(host, @time)
+  member = register.view_at(host, @time, none)
   found = @norms.deviations(member)
   prove if register.is_valid() and @is_of(register) and @members.has(host) {
     every setting: Setting {

@@ -24,7 +24,11 @@ pub const options: listener.Options = listener.Options {
   shutdown_timeout: 4s,
 }
 
-pub fn handle_connection(edit connection: listener.Connection, tokens: config.Tokens) {
+pub fn handle_connection(
+  edit connection: listener.Connection,
+  tokens: config.Tokens,
+  silent_after: Duration?,
+) {
   // **Without a token, there's only a fixed refusal.**
   claim before listener.Connection.send(_, reply) {
     auth_throttle.verify_token_text(tokens: tokens) returned :valid(_)
@@ -38,7 +42,7 @@ pub fn handle_connection(edit connection: listener.Connection, tokens: config.To
     line = connection.read_line(max_line_size)
     connection.send(match command.parse(line) {
       some(given) => carry_out(given, administrator)
-      none => reply_to(line)
+      none => reply_to(line, silent_after)
     })
   }
 }
@@ -63,11 +67,14 @@ fn sign_in(edit connection: listener.Connection, tokens: config.Tokens) -> Text?
 }
 
 // The whole answer comes from one version of the register, even if reports arrive meanwhile.
-fn reply_to(line: [u8]) -> Text {
+fn reply_to(line: [u8], silent_after: Duration?) -> Text {
   asked = question.parse(line) else return "error bad-question\n"
   state = database.state()
   now = Clock.now()  // It's read second, so that it isn't before any waiver in `state` was made.
-  lines = store.read_state(state, register => answers.answer(register, asked, now)) catch e {
+  lines = store.read_state(
+    state,
+    register => answers.answer(register, asked, now, silent_after),
+  ) catch e {
     match e {
       Unanswerable(why) => return "error {why.word}\n"
       error.Error(failure) => {

@@ -6,13 +6,17 @@ pub data Gap { first: Int, last: Int }
 
 // What's known of a host after some of its reports. `role` is none until there's a whole snapshot,
 // and `gaps` has those since the latest one. `conflicts` has the numbers whose conflicts hold, in
-// order. With a gap or a conflict, `settings` is only a best guess.
+// order. With a gap or a conflict, `settings` is only a best guess. `last_report` is the date of
+// the latest that's saved, if only in part, and `silent_last` is the date that a silent host is
+// shown with.
 pub type View {
   pub readonly role: Name? = none,
   pub readonly settings: Map<Setting, Text> = Map(),
   pub readonly gaps: List<Gap> = [],
   pub readonly conflicts: List<Number> = [],
   pub readonly next_number: Int = 1,
+  pub readonly last_report: Moment? = none,
+  pub readonly silent_last: Moment? = none,
 }
 
 pub fn View.new() -> View { View {} }
@@ -23,6 +27,8 @@ pub fn View.is_complete(self) -> Bool { @role is not none and @gaps.is_empty() }
 pub fn View.is_certain(self) -> Bool { @is_complete() and @conflicts.is_empty() }
 
 pub fn View.set_conflicts(edit self, take numbers: List<Number>) { @conflicts = numbers }
+
+pub fn View.set_silent(edit self, last_report: Moment?) { @silent_last = last_report }
 
 // Records that any reports from `next_number` up to just before `number` are missing.
 pub fn View.skip_to(edit self, number: Int) {
@@ -52,6 +58,7 @@ pub fn View.apply(edit self, report: Report) {
   }
 
   @skip_to(report.number)
+  @last_report = report.time
   edits = report.edits else return @skip_to(report.number + 1)
   if report.kind is :snapshot(role) {
     @role = role

@@ -28,12 +28,13 @@ fn escaped(code: Int) -> Text {
 // RFC 3339 in UTC, with a fraction only if there is one.
 pub fn moment(when: Moment) -> Text { time.format(when).replace(".000Z", "Z") }
 
-// Such as "web1 web certain", or "web1 web uncertain missing 4,7-9 conflict 1-2".
+// Such as "web1 web certain silent last TIME", or "web1 web uncertain missing 4,7-9 conflict 1-2".
 pub fn status(host: Name, view: View) -> Text {
   var text = "{host} {view.role else "-"} {if view.is_certain() { "certain" } else { "uncertain" }}"
   if view.role is none { text.add(" no-snapshot") }
   if not view.gaps.is_empty() { text.add(" missing {runs(view.gaps)}") }
   if not view.conflicts.is_empty() { text.add(" conflict {runs(runs_of(view.conflicts))}") }
+  if view.silent_last is some(date) { text.add(" silent last {moment(date)}") }
 
   text
 }

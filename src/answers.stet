@@ -26,11 +26,11 @@ pub fn answer(
     :settings(host) => settings(register, known_host(register, host), time, silence)
     :history(host, setting) => history(register, known_host(register, host), setting, time)
     :normal(role) =>
-      wording.lines(findings.normal(register, known_role(register, role), time, hiding))
+      wording.lines(findings.normal(register, known_role(register, role), time, silence, hiding))
     :drift(role) =>
-      wording.lines(findings.drift(register, known_role(register, role), time, hiding))
+      wording.lines(findings.drift(register, known_role(register, role), time, silence, hiding))
     :unusual(host) =>
-      wording.lines(findings.unusual(register, known_host(register, host), time, hiding))
+      wording.lines(findings.unusual(register, known_host(register, host), time, silence, hiding))
     :waivers(role) => waivers(register, known_role(register, role), when)
   }
 }

@@ -216,8 +216,13 @@ test "a host votes only in the role that it had at the time" {
 // ## What's unusual, and since when
 
 // Returns how each line about a difference ends, without the date.
-fn onsets(register: Register, host: Str, at: Int? = none) -> List<Text> {
-  ask(register, "unusual {host}", at).filter_map(line => {
+fn onsets(
+  register: Register,
+  host: Str,
+  at: Int? = none,
+  silent_after: Duration? = none,
+) -> List<Text> {
+  ask(register, "unusual {host}", at, silent_after).filter_map(line => {
     (_, ending) = line.cut_text(" since ")
     (try ending).replace("2027-01-01T", "")
   })
@@ -464,6 +469,62 @@ test "a report that's ahead of the server's clock counts for settings, but not y
     == ["a web certain silent last 2027-01-01T00:10:00Z", `set x "2"`]
   expect ask(register, "settings b", none, 20m) == ["b web certain", `set x "2"`]
   expect ask(register, "hosts", 1001, 20m) == ["a web certain", "b web certain"]
+}
+
+// Each of the hosts sends a change with no edits.
+fn keep_alive(edit register: Register, hosts: Str, number: Number, at: Int) {
+  for host in hosts.words() { add(edit register, Name(host), number, at, :change, "") }
+}
+
+test "a silent host abstains, and one that's uncertain too counts only as uncertain" {
+  var register = fleet(["x=2", "x=1", "x=1", "x=1", "x=1"])
+  keep_alive(edit register, "b", 2, 20)
+  keep_alive(edit register, "c", 3, 20)
+  keep_alive(edit register, "d", 3, 10)
+  last = "silent last 2027-01-01T00:10:00Z"
+  expect ask(register, "drift web", 29, 20m) == ask(register, "drift web", 29)
+  expect ask(register, "drift web", 30, 20m) == [
+    "role web voters 1 uncertain 2 silent 2",
+    "abstains a web certain {last}",
+    "abstains c web uncertain missing 2",
+    "abstains d web uncertain missing 2 {last}",
+    "abstains e web certain {last}",
+  ]
+  expect ask(register, "unusual a", 30, 20m) == ["a web certain {last}"]
+  expect ask(register, "normal web", 40, 20m) == ["role web voters 0 uncertain 2 silent 3"]
+}
+
+test "a peer's silence can turn the vote, though no report is saved then" {
+  var register = fleet(["x=1", "x=1", "x=2", "x=2"])
+  keep_alive(edit register, "b c d", 2, 25)
+  expect onsets(register, "b", 29, 20m).is_empty()
+  expect onsets(register, "b", each(30, 44), 20m) == ["00:30:00Z vote-changed"]
+}
+
+test "a difference lasts through its host's silence, unless the voters all fall silent" {
+  var register = fleet(["x=2", "x=1", "x=1"])
+  keep_alive(edit register, "b c", 2, 20)
+  keep_alive(edit register, "b c", 3, 40)
+  keep_alive(edit register, "a", 2, 45)
+  expect onsets(register, "a", 45, 20m) == ["00:10:00Z joined"]
+  expect onsets(register, "a", 45, 19m) == ["00:45:00Z vote-changed"]
+}
+
+test "a host that's outvoted while it's silent differs from its next report" {
+  var register = fleet(["x=1 y=1", "x=1 y=1", "x=1 y=1"])
+  keep_alive(edit register, "b c", 2, 25)
+  for host in [Name("b"), Name("c")] { add(edit register, host, 3, 40, :change, "x=2") }
+  add(edit register, "a", 2, 50, :change, "y=2")
+  expect onsets(register, "a", 50, 20m) == ["00:50:00Z vote-changed", "00:50:00Z host-changed"]
+}
+
+test "with no time given, a difference is dated by who's silent by the server's clock" {
+  var register = fleet(["x=1", "x=1", "x=1", "x=1"])
+  keep_alive(edit register, "a b c", 2, 981)
+  keep_alive(edit register, "d", 2, 1001)
+  add(edit register, "a", 3, 1002, :change, "x=2")
+  expect ask(register, "unusual a", none, 20m)[1] == "role web voters 3 uncertain 0 silent 1"
+  expect onsets(register, "a", none, 20m) == ["16:42:00Z host-changed"]
 }
 
 // ## What dating a difference costs

@@ -5,6 +5,7 @@ import ./onset { Onset }
 import ./peers { Peers }
 import ./register as saved { Register }
 import ./report { Name, Setting }
+import ./silence { Silence }
 import ./survey as surveys { Deviation, is_difference, remains, Survey }
 import ./view { View }
 import ./waived { Item, Waived }
@@ -19,7 +20,7 @@ pub data Difference { setting: Setting, own: Score, normal: Score }
 // Each is one line of an answer, except that a group has another for each of its differences.
 pub type Finding =
   | status(host: Name, outline: View)
-  | turnout(role: Name, voters: Int, uncertain: Int)
+  | turnout(role: Name, voters: Int, uncertain: Int, silent: Int)
   | abstains(host: Name, outline: View)
   | normal(setting: Setting, winner: Score)
   | split(setting: Setting, tied: List<Text?>, votes: Int, voters: Int)
@@ -30,8 +31,14 @@ pub type Finding =
 pub data Findings { shown: List<Finding>, hidden: Hidden }
 
 // In each of the three questions, waivers are judged at `when`. If it's none, nothing is hidden.
-pub fn normal(register: Register, role: Name, time: Moment, when: When?) -> Findings {
-  spec all = Peers { register, role, time }
+pub fn normal(
+  register: Register,
+  role: Name,
+  time: Moment,
+  silence: Silence?,
+  when: When?,
+) -> Findings {
+  spec all = Peers { register, role, time, silence }
   spec waived = Waived { register, role, when }
   claim if register.is_valid() { are_right(result.shown, all, waived) }
 
@@ -56,19 +63,25 @@ pub fn normal(register: Register, role: Name, time: Moment, when: When?) -> Find
     }
   }
 
-  survey = Survey(register, role, time)
+  survey = Survey(register, role, time, silence)
   cover = Cover(register, role, when)
   var hidden = Hidden.new()
   norms = verdicts(register, survey, usual_settings(register, survey), cover, edit hidden)
   Findings { shown: [turnout(register, survey)] + norms, hidden }
 }
 
-pub fn drift(register: Register, role: Name, time: Moment, when: When?) -> Findings {
-  spec all = Peers { register, role, time }
+pub fn drift(
+  register: Register,
+  role: Name,
+  time: Moment,
+  silence: Silence?,
+  when: When?,
+) -> Findings {
+  spec all = Peers { register, role, time, silence }
   spec waived = Waived { register, role, when }
   claim if register.is_valid() { are_right(result.shown, all, waived) }
 
-  // No uncertain host is left out, and no split or outlier unless it's waived.
+  // No uncertain or silent host is left out, and no split or outlier unless it's waived.
   claim if register.is_valid() {
     every host: Name {
       if all.has(host) and not all.is_voter(host) {
@@ -99,7 +112,7 @@ pub fn drift(register: Register, role: Name, time: Moment, when: When?) -> Findi
     }
   }
 
-  survey = Survey(register, role, time)
+  survey = Survey(register, role, time, silence)
   cover = Cover(register, role, when)
   var hidden = Hidden.new()
   opening = [turnout(register, survey)] + abstentions(register, survey)
@@ -111,16 +124,24 @@ pub fn drift(register: Register, role: Name, time: Moment, when: When?) -> Findi
   Findings { shown: opening + splits + outliers, hidden }
 }
 
-pub fn unusual(register: Register, host: Name, time: Moment, when: When?) -> Findings {
-  claim if register.is_valid() and not register.is_certain_at(host, time) {
+pub fn unusual(
+  register: Register,
+  host: Name,
+  time: Moment,
+  silence: Silence?,
+  when: When?,
+) -> Findings {
+  claim if register.is_valid()
+      and (not register.is_certain_at(host, time)
+        or register.silent_last(host, silence) is not none) {
     result.shown[..] is [:status(named, outline)]
       and named == host
-      and register.is_outline_at(outline, host, time)
+      and register.is_outline_at(outline, host, time, silence)
       and result.hidden.counts.is_empty()
   }
 
   claim every role: Name {
-    all = Peers { register, role, time }
+    all = Peers { register, role, time, silence }
     waived = Waived { register, role, when }
     if register.is_valid() and register.role_at(host, time) == role {
       are_right(result.shown, all, waived) and every setting: Setting {
@@ -131,7 +152,7 @@ pub fn unusual(register: Register, host: Name, time: Moment, when: When?) -> Fin
   }
 
   claim every role: Name {
-    all = Peers { register, role, time }
+    all = Peers { register, role, time, silence }
     waived = Waived { register, role, when }
     if register.is_valid() and register.role_at(host, time) == role {
       result.hidden.credits_lowest(waived) and every item: Item {
@@ -142,11 +163,11 @@ pub fn unusual(register: Register, host: Name, time: Moment, when: When?) -> Fin
   }
 
   var hidden = Hidden.new()
-  outline = register.outline_at(host, time, none)
-  if not outline.is_certain() { return Findings { shown: [:status(host, outline)], hidden } }
+  outline = register.outline_at(host, time, silence)
+  if not outline.may_vote() { return Findings { shown: [:status(host, outline)], hidden } }
 
   role = outline.role else panic("a host that's certain has a role")
-  survey = Survey(register, role, time)
+  survey = Survey(register, role, time, silence)
   opening: List<Finding> = [:status(host, outline), turnout(register, survey)]
   differences = dated_differences(register, survey, host, Cover(register, role, when), edit hidden)
   Findings { shown: opening + differences, hidden }
@@ -155,10 +176,11 @@ pub fn unusual(register: Register, host: Name, time: Moment, when: When?) -> Fin
 // ## Each kind of finding
 
 fn turnout(register: Register, survey: Survey) -> Finding {
-  claim result is :turnout(_, _, _)
+  claim result is :turnout(_, _, _, _)
   claim if survey.is_of(register) { is_true(result, survey.peers(register)) }
 
-  :turnout(survey.role, survey.poll.voters, survey.members.size - survey.poll.voters)
+  uncertain = survey.members.size - survey.poll.voters - survey.silent
+  :turnout(survey.role, survey.poll.voters, uncertain, survey.silent)
 }
 
 fn abstentions(register: Register, survey: Survey) -> List<Finding> {
@@ -172,7 +194,7 @@ fn abstentions(register: Register, survey: Survey) -> List<Finding> {
 
   var found = List<Finding>()
   for host, outline in survey.members {
-    if not outline.is_certain() { found.push(:abstains(host, outline)) }
+    if not outline.may_vote() { found.push(:abstains(host, outline)) }
   }
 
   found
@@ -330,7 +352,14 @@ fn dated_differences(
   }
 
   deviations = survey.remaining(register, host, cover, edit hidden)
-  onsets = onset.find(register, host, survey.role, deviations.map(it => it.setting), survey.time)
+  onsets = onset.find(
+    register,
+    host,
+    survey.role,
+    deviations.map(it => it.setting),
+    survey.time,
+    survey.silence,
+  )
   deviations.map(found => {
     began = onsets.get(found.setting) else panic("the replay ends with the survey's own vote")
     Finding.differs(host, difference(register, survey, found), began)
@@ -371,12 +400,14 @@ spec fn are_true(findings: [Finding], all: Peers) -> Bool {
 // anything of which numbers are missing, or of when a difference began.
 spec fn is_true(finding: Finding, all: Peers) -> Bool {
   match finding {
-    :status(host, outline) => all.register.is_outline_at(outline, host, all.time)
-    :turnout(role, voters, uncertain) =>
-      role == all.role and voters == all.voters() and voters + uncertain == all.size()
+    :status(host, outline) => all.register.is_outline_at(outline, host, all.time, all.silence)
+    :turnout(role, voters, uncertain, silent) => role == all.role
+      and voters == all.voters()
+      and silent == all.silent()
+      and voters + uncertain + silent == all.size()
     :abstains(host, outline) => all.has(host)
       and not all.is_voter(host)
-      and all.register.is_outline_at(outline, host, all.time)
+      and all.register.is_outline_at(outline, host, all.time, all.silence)
     :normal(setting, winner) =>
       all.prevails(setting, winner.value) and is_score(winner, setting, all)
     :split(setting, tied, votes, voters) =>
@@ -415,7 +446,7 @@ spec fn is_difference_of(found: Difference, host: Name, all: Peers) -> Bool {
 // It shows nothing that's waived, and a group has every other difference of each of its hosts.
 spec fn is_sifted(finding: Finding, all: Peers, waived: Waived) -> Bool {
   match finding {
-    :status(_, _) | :turnout(_, _, _) | :abstains(_, _) => true
+    :status(_, _) | :turnout(_, _, _, _) | :abstains(_, _) => true
     :normal(setting, _) | :split(setting, _, _, _) => not waived.hides(:verdict(setting))
     :group(hosts, differences) => every host in hosts, setting: Setting {
       differences.any(found => found.setting == setting) == remains(host, setting, all, waived)

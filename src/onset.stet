@@ -3,6 +3,7 @@
 import ./register { Register }
 import ./report { Name, Setting }
 import ./running_tally { RunningTally }
+import ./silence { Silence }
 import ./view { View }
 
 pub type Cause =
@@ -20,14 +21,15 @@ type Standing =
   | outside
   | uncertain_elsewhere  // It may have moved to this role, in a snapshot that's missing.
   | abstains
+  | silent  // It would vote, but has been quiet for too long.
   | votes
 
 fn Standing.is_uncertain(self) -> Bool { self is :uncertain_elsewhere | :abstains }
 
-fn standing_in(role: Name, view: View) -> Standing {
+fn standing_in(role: Name, view: View, is_silent: Bool) -> Standing {
   if view.role is none { return :outside }
   if view.is_certain() {
-    if view.role == role { :votes } else { :outside }
+    if view.role != role { :outside } else if is_silent { :silent } else { :votes }
   } else {
     if view.role == role { :abstains } else { :uncertain_elsewhere }
   }
@@ -62,13 +64,14 @@ pub fn find(
   role: Name,
   settings: [Setting],
   time: Moment,
+  silence: Silence?,
 ) -> Map<Setting, Onset> {
   var onsets = Map<Setting, Onset>()
   if settings.is_empty() { return onsets }
 
   members = register.hosts_ever_in(role)
   own_seat = members.find(host) else panic("an outlier is in the role")
-  past = read_past(register, members, role, Set.of(settings), time)
+  past = read_past(register, members, role, Set.of(settings), time, silence)
   for setting in settings {
     changes = past.changes.get(setting) else panic("the outlier or its peers have the setting")
     if replay_vote(past.standings, changes, members.size, own_seat) is some(onset) {
@@ -85,13 +88,26 @@ fn read_past(
   role: Name,
   watched: Set<Setting>,
   until: Moment,
+  silence: Silence?,
 ) -> Past {
   var past = Past {}
   for seat, member in members {
     var standing = Standing.outside, values = Map<Setting, Text>()
+    var silent_from: Moment? = none  // when it falls silent, unless another report comes first
     register.follow(member, watched, until, (time, view, edited) => {
-      if standing_in(role, view) != standing {
-        standing = standing_in(role, view)
+      if standing is :votes and silent_from is some(start) and start < time {
+        standing = :silent
+        past.standings.push(Shift { time: start, seat, to: :standing(standing) })
+      }
+
+      // A report that's ahead of the server's clock doesn't end a silence yet.
+      if silence is some(rule) and view.last_report is some(last) and last <= rule.time {
+        silent_from = rule.start_after(last)
+      }
+
+      current = standing_in(role, view, is_silent: silent_from is some(start) and start <= time)
+      if current != standing {
+        standing = current
         past.standings.push(Shift { time, seat, to: :standing(standing) })
       }
 
@@ -109,6 +125,10 @@ fn read_past(
         changes.shifts.push(Shift { time, seat, to: :value(number) })
       }
     })
+
+    if standing is :votes and silent_from is some(start) {
+      past.standings.push(Shift { time: start, seat, to: :standing(:silent) })
+    }
   }
 
   past.standings.sort_by_int(shift => shift.time.micros())  // so that each later sort is quick
@@ -139,8 +159,8 @@ fn replay_vote(standings: [Shift], changes: Changes, seat_count: Size, own_seat:
     own = seats[own_seat]
     if own.standing.is_uncertain() and not before.standing.is_uncertain() { uncertain_since = time }
 
-    // A difference can't be seen to begin in a gap, but it can be seen to end.
-    if own.standing is not :votes | :abstains or not tally.is_against(own.value) {
+    // A difference can't be seen to begin in a gap or a silence, but it can be seen to end.
+    if own.standing is not :votes | :silent | :abstains or not tally.is_against(own.value) {
       onset = none
     } else if own.standing is :votes and onset is none {
       onset = Onset { time, cause: cause_of(before, own, uncertain_since) }
@@ -154,6 +174,6 @@ fn cause_of(before: Seat, after: Seat, uncertain_since: Moment) -> Cause {
   match before.standing {
     :outside => :joined
     :uncertain_elsewhere | :abstains => :after_gap(uncertain_since)
-    :votes => if before.value == after.value { :vote_changed } else { :host_changed }
+    :votes | :silent => if before.value == after.value { :vote_changed } else { :host_changed }
   }
 }

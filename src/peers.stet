@@ -1,14 +1,24 @@
 // What the vote in a role should be, for claims. It's defined from the saved reports of every host.
 import ./register as saved { Register }
 import ./report { Name, Setting }
+import ./silence { Silence }
 
 // The hosts that had a role at one time.
-pub spec data Peers { register: Register, role: Name, time: Moment }
+pub spec data Peers { register: Register, role: Name, time: Moment, silence: Silence? }
 
 pub spec fn Peers.has(self, host: Name) -> Bool { @register.role_at(host, @time) == @role }
 
 pub spec fn Peers.is_voter(self, host: Name) -> Bool {
-  @has(host) and @register.is_certain_at(host, @time)
+  @has(host)
+    and @register.is_certain_at(host, @time)
+    and @register.silent_last(host, @silence) is none
+}
+
+// A host that's both uncertain and silent counts only as uncertain.
+pub spec fn Peers.is_only_silent(self, host: Name) -> Bool {
+  @has(host)
+    and @register.is_certain_at(host, @time)
+    and @register.silent_last(host, @silence) is not none
 }
 
 pub spec fn Peers.is_vote(self, host: Name, setting: Setting, value: Text?) -> Bool {
@@ -18,6 +28,8 @@ pub spec fn Peers.is_vote(self, host: Name, setting: Setting, value: Text?) -> B
 pub spec fn Peers.size(self) -> Int { @register.all_hosts().count(host => @has(host)) }
 
 pub spec fn Peers.voters(self) -> Int { @register.all_hosts().count(host => @is_voter(host)) }
+
+pub spec fn Peers.silent(self) -> Int { @register.all_hosts().count(host => @is_only_silent(host)) }
 
 pub spec fn Peers.votes_for(self, setting: Setting, value: Text?) -> Int {
   @register.all_hosts().count(host => @is_vote(host, setting, value))
@@ -48,6 +60,7 @@ pub spec fn Peers.are_counted_among(self, listed: [Name]) -> Bool {
   })
     and listed.count(host => @has(host)) == @size()
     and listed.count(host => @is_voter(host)) == @voters()
+    and listed.count(host => @is_only_silent(host)) == @silent()
     and every setting: Setting, value: Text? {
       listed.count(host => @is_vote(host, setting, value)) == @votes_for(setting, value)
     }
@@ -70,6 +83,7 @@ pub proof fn any_full_list_will_do(peers: Peers, listed: [Name]) {
 
   same_count(listed, everyone, host => peers.has(host))
   same_count(listed, everyone, host => peers.is_voter(host))
+  same_count(listed, everyone, host => peers.is_only_silent(host))
   prove every setting: Setting, value: Text? {
     listed.count(host => peers.is_vote(host, setting, value)) == peers.votes_for(setting, value)
   } by {

@@ -271,14 +271,14 @@ pub fn Register.hosts_ever_in(self, role: Name) -> List<Name> {
 
 // What's known of a host at a time, which includes any reports that are dated exactly then.
 pub fn Register.view_at(self, host: Name, time: Moment, silence: Silence?) -> View {
-  claim if @is_valid() { @is_view_at(result, host, time) }
+  claim if @is_valid() { @is_view_at(result, host, time, silence) }
 
   @known_at(host, time, silence, with_edits: true)
 }
 
 // The same with no settings, which is much quicker.
 pub fn Register.outline_at(self, host: Name, time: Moment, silence: Silence?) -> View {
-  claim if @is_valid() { @is_outline_at(result, host, time) }
+  claim if @is_valid() { @is_outline_at(result, host, time, silence) }
 
   @known_at(host, time, silence, with_edits: false)
 }

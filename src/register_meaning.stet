@@ -28,12 +28,33 @@ pub spec fn Register.value_at(self, host: Name, time: Moment, setting: Setting) 
   @value_after(host, @count_at(host, time), setting)
 }
 
-pub spec fn Register.is_outline_at(self, outline: View, host: Name, time: Moment) -> Bool {
-  outline.is_certain() == @is_certain_at(host, time) and outline.role == @role_at(host, time)
+// The date of a silent host's latest report, or none if the host isn't silent.
+pub spec fn Register.silent_last(self, host: Name, silence: Silence?) -> Moment? {
+  rule = try silence
+  last = try @last_report_after(host, @count_at(host, rule.time))
+  if rule.time - last >= rule.limit { last } else { none }
 }
 
-pub spec fn Register.is_view_at(self, view: View, host: Name, time: Moment) -> Bool {
-  @is_outline_at(view, host, time)
+pub spec fn Register.is_outline_at(
+  self,
+  outline: View,
+  host: Name,
+  time: Moment,
+  silence: Silence?,
+) -> Bool {
+  outline.is_certain() == @is_certain_at(host, time)
+    and outline.role == @role_at(host, time)
+    and outline.silent_last == @silent_last(host, silence)
+}
+
+pub spec fn Register.is_view_at(
+  self,
+  view: View,
+  host: Name,
+  time: Moment,
+  silence: Silence?,
+) -> Bool {
+  @is_outline_at(view, host, time, silence)
     and every setting: Setting { view.settings.get(setting) == @value_at(host, time, setting) }
 }
 
@@ -130,6 +151,13 @@ spec fn Register.role_after(self, host: Name, count: Int) -> Name? {
   }
 
   @role_after(host, count - 1)
+}
+
+spec fn Register.last_report_after(self, host: Name, count: Int) -> Moment? {
+  decreases count
+
+  if count <= 0 { return none }
+  @entry(host, count)?.header.time else @last_report_after(host, count - 1)
 }
 
 spec fn Register.value_after(self, host: Name, count: Int, setting: Setting) -> Text? {

@@ -4,6 +4,7 @@ import ./hidden { Hidden }
 import ./peers { Peers }
 import ./register as saved { Register }
 import ./report { Name, Setting }
+import ./silence { Silence }
 import ./view { View }
 import ./vote { Norms, Poll }
 import ./waived { Item, Waived }
@@ -14,35 +15,43 @@ pub data Deviation { setting: Setting, value: Text? }
 // Hosts that have exactly the same remaining deviations. Both lists are in order of name.
 pub data Group { deviations: List<Deviation>, hosts: List<Name> }
 
-// `members` has each host's outline, in order of name.
+// `members` has each host's outline, in order of name. `silent` counts those that are certain but
+// silent.
 pub type Survey {
   pub readonly role: Name,
   pub readonly time: Moment,
+  pub readonly silence: Silence?,
   pub readonly members: Map<Name, View>,
+  pub readonly silent: Size,
   pub readonly poll: Poll,
   pub readonly norms: Norms,
 }
 
-pub fn Survey.new(register: Register, role: Name, time: Moment) -> Survey {
-  // **Each host that's certain in the role votes exactly once,** for what it had at that time.
-  claim result.role == role and result.time == time
+pub fn Survey.new(register: Register, role: Name, time: Moment, silence: Silence?) -> Survey {
+  // **Each host in the role that's certain and not silent votes exactly once,** for what it had at
+  // that time.
+  claim result.role == role and result.time == time and result.silence == silence
   claim if register.is_valid() { result.is_of(register) }
 
-  spec all = Peers { register, role, time }
+  spec all = Peers { register, role, time, silence }
   spec var a_voter = View.new()
-  var members = Map<Name, View>(), poll = Poll.new()
+  var members = Map<Name, View>(), silent: Size = 0, poll = Poll.new()
   listed = register.hosts_ever_in(role)
   for at, host in listed {
     invariant every name, _ in members { listed[..at].has(name) }
     invariant if register.is_valid() {
       (every name: Name {
         members.has(name) == (listed[..at].has(name) and all.has(name))
-      }) and (every name, outline in members { register.is_outline_at(outline, name, time) })
+      })
+        and (every name, outline in members {
+          register.is_outline_at(outline, name, time, silence)
+        })
     }
 
     invariant if register.is_valid() {
       members.size == listed[..at].count(name => all.has(name))
         and poll.voters == listed[..at].count(name => all.is_voter(name))
+        and silent == listed[..at].count(name => all.is_only_silent(name))
     }
 
     invariant if register.is_valid() {
@@ -56,12 +65,13 @@ pub fn Survey.new(register: Register, role: Name, time: Moment) -> Survey {
       every setting: Setting { poll.votes_for(setting, a_voter.settings.get(setting)) > 0 }
     }
 
-    outline = register.outline_at(host, time, none)
+    outline = register.outline_at(host, time, silence)
     if outline.role != role { continue }
     members.put(host, outline)
-    member = register.view_at(host, time, none)
+    if outline.is_certain() and outline.is_silent() { silent += 1 }
+    member = register.view_at(host, time, silence)
     poll.add(member)
-    spec a_voter = if member.is_certain() { member } else { a_voter }
+    spec a_voter = if member.may_vote() { member } else { a_voter }
   }
 
   prove if register.is_valid() { all.are_counted_among(listed) } by {
@@ -69,20 +79,21 @@ pub fn Survey.new(register: Register, role: Name, time: Moment) -> Survey {
   }
 
   norms = poll.norms()
-  Survey { role, time, members, poll, norms }
+  Survey { role, time, silence, members, silent, poll, norms }
 }
 
 pub spec fn Survey.peers(self, register: Register) -> Peers {
-  Peers { register, role: @role, time: @time }
+  Peers { register, role: @role, time: @time, silence: @silence }
 }
 
 // Its members, votes and verdicts are the ones that the saved reports give.
 pub spec fn Survey.is_of(self, register: Register) -> Bool {
   all = @peers(register)
   (every host: Name { @members.has(host) == all.has(host) })
-    and (every host, outline in @members { register.is_outline_at(outline, host, @time) })
+    and (every host, outline in @members { register.is_outline_at(outline, host, @time, @silence) })
     and @members.size == all.size()
     and @poll.voters == all.voters()
+    and @silent == all.silent()
     and (every setting: Setting, value: Text? {
       @poll.votes_for(setting, value) == all.votes_for(setting, value)
     })
@@ -105,7 +116,7 @@ fn Survey.deviations(self, register: Register, host: Name) -> List<Deviation> {
 
   claim result.all_distinct(found => found.setting)
 
-  member = register.view_at(host, @time, none)
+  member = register.view_at(host, @time, @silence)
   found = @norms.deviations(member)
   prove if register.is_valid() and @is_of(register) and @members.has(host) {
     every setting: Setting {
@@ -130,16 +141,16 @@ spec fn are_deviations_of(deviations: [Deviation], host: Name, all: Peers) -> Bo
 
 proof fn outliers_agree(survey: Survey, register: Register, host: Name, member: View) {
   require register.is_valid() and survey.is_of(register) and survey.members.has(host)
-  require register.is_view_at(member, host, survey.time)
+  require register.is_view_at(member, host, survey.time, survey.silence)
 
   claim every setting: Setting {
     survey.peers(register).is_outlier(host, setting)
-      == (member.is_certain()
+      == (member.may_vote()
         and survey.norms.verdict(setting).is_against(member.settings.get(setting)))
   }
 
   saved.members_are_listed(register, host, survey.role, survey.time)
-  prove if member.is_certain() {
+  prove if member.may_vote() {
     survey.peers(register).is_voter(host) and survey.poll.voters > 0
   }
 }

@@ -26,6 +26,10 @@ pub fn View.is_complete(self) -> Bool { @role is not none and @gaps.is_empty() }
 
 pub fn View.is_certain(self) -> Bool { @is_complete() and @conflicts.is_empty() }
 
+pub fn View.is_silent(self) -> Bool { @silent_last is not none }
+
+pub fn View.may_vote(self) -> Bool { @is_certain() and not @is_silent() }
+
 pub fn View.set_conflicts(edit self, take numbers: List<Number>) { @conflicts = numbers }
 
 pub fn View.set_silent(edit self, last_report: Moment?) { @silent_last = last_report }

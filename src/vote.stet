@@ -93,11 +93,11 @@ pub fn Poll.votes_for(self, setting: Setting, value: Text?) -> Int {
 }
 
 pub fn Poll.add(edit self, view: View) {
-  // **Uncertain hosts never vote.**
-  claim if not view.is_certain() { identical(self, old self) }
+  // **Uncertain and silent hosts never vote.**
+  claim if not view.may_vote() { identical(self, old self) }
 
-  // A certain host has one vote on every setting, for its own value.
-  claim if view.is_certain() {
+  // Any other host has one vote on every setting, for its own value.
+  claim if view.may_vote() {
     @voters == old @voters + 1 and every setting: Setting, value: Text? {
       @votes_for(setting, value)
         == (old self).votes_for(setting, value)
@@ -105,7 +105,7 @@ pub fn Poll.add(edit self, view: View) {
     }
   }
 
-  if not view.is_certain() { return }
+  if not view.may_vote() { return }
   @voters += 1
   for setting, value in view.settings {
     // Until its turn comes, a setting counts this host as lacking it.
@@ -196,13 +196,13 @@ pub fn Norms.verdict(self, setting: Setting) -> Verdict {
 pub fn Norms.deviations(self, view: View) -> Set<Setting> {
   claim every setting: Setting {
     result.has(setting)
-      == (view.is_certain()
+      == (view.may_vote()
         and @verdict(setting) is :prevails(normal)
         and normal != view.settings.get(setting))
   }
 
   var found = Set<Setting>()
-  if not view.is_certain() { return found }
+  if not view.may_vote() { return found }
   for setting, verdict in @verdicts {
     invariant every name: Setting {
       found.has(name) == (@verdicts.has(name) and not _rest.has(name) and @is_against(view, name))
@@ -236,12 +236,12 @@ pub proof fn tie_has_no_outliers(poll: Poll, view: View, setting: Setting, a: Te
   claim not poll.norms().deviations(view).has(setting)
 }
 
-// **Nobody is accused unfairly.** An outlier is certain, and some other value has more votes.
+// **Nobody is accused unfairly.** An outlier is a voter, and some other value has more votes.
 pub proof fn outliers_are_outnumbered(poll: Poll, view: View, setting: Setting) {
   require poll.voters > 0
 
   claim if poll.norms().deviations(view).has(setting) {
-    view.is_certain()
+    view.may_vote()
       and poll.norms().verdict(setting) is :prevails(normal)
       and poll.votes_for(setting, normal) > poll.votes_for(setting, view.settings.get(setting))
   }

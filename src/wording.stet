@@ -84,7 +84,9 @@ pub fn lines(found: Findings) -> List<Text> {
 fn line(finding: Finding) -> Text {
   match finding {
     :status(host, outline) => status(host, outline)
-    :turnout(role, voters, uncertain) => "role {role} voters {voters} uncertain {uncertain}"
+    :turnout(role, voters, uncertain, 0) => "role {role} voters {voters} uncertain {uncertain}"
+    :turnout(role, voters, uncertain, silent) =>
+      "role {role} voters {voters} uncertain {uncertain} silent {silent}"
     :abstains(host, outline) => "abstains {status(host, outline)}"
     :normal(setting, winner) => "normal {setting} {score(winner)}"
     :split(setting, tied, votes, voters) =>

@@ -44,11 +44,14 @@ fn Event.part(self, setting: Int) -> Part {
 }
 
 // `highest` has the highest number that each host has sent in any datagram that got through.
+// `silent_after` and the server's `clock` are in minutes.
 data Fleet {
   logs: List<List<Event>>,
   highest: List<Int>,
   conflicts: List<Conflict> = [],
   waivers: List<Waiver> = [],
+  silent_after: Int?,
+  clock: Int = last_minute + 1,
 }
 
 // A datagram that was refused because its number was taken.
@@ -204,9 +207,14 @@ fn Fleet.withdraw(edit self, edit rng: random.Rng) -> Step {
 
 // Makes up a fleet's history and how it arrives. Every question is asked partway, and at the end.
 // Half of the fleets have no conflicts, which leaves them more voters.
-pub fn make_steps(seed: u32) -> List<Step> {
+fn make_history(seed: u32, silent_after: Int?) -> (Fleet, List<Step>) {
   var rng = random.new(seed), steps = List<Step>()
-  var fleet = Fleet { logs: hosts.map(_ => make_log(edit rng)), highest: hosts.map(_ => 0) }
+  var fleet = Fleet {
+    logs: hosts.map(_ => make_log(edit rng)),
+    highest: hosts.map(_ => 0),
+    silent_after,
+  }
+
   var deliveries = fleet.deliveries(edit rng)
   if seed % 2 == 1 { rng.shuffle(edit deliveries) }
   partway = rng.below(deliveries.size + 1)
@@ -231,7 +239,12 @@ pub fn make_steps(seed: u32) -> List<Step> {
     }
   }
 
-  steps + fleet.questions()
+  steps.append(fleet.questions())
+  (fleet, steps)
+}
+
+pub fn make_steps(seed: u32, silent_after: Int? = none) -> List<Step> {
+  make_history(seed, silent_after).1
 }
 
 // ## One host
@@ -285,7 +298,24 @@ fn Fleet.value(self, host: Int, setting: Int, at: Int) -> Text {
   (latest else return "absent").values[setting]
 }
 
+// The minute of a silent host's latest report. A question with no `at` goes by the clock.
+fn Fleet.silent_last(self, host: Int, at: Int) -> Int? {
+  then = min(at, @clock)
+  last = try @logs[host].filter(it => it.has_arrived() and it.at <= then).map(it => it.at).max()
+  if then - last >= (try @silent_after) { last } else { none }
+}
+
+// The host's real state at a time, if it should vote.
+fn Fleet.as_voter(self, host: Int, at: Int) -> Event? {
+  if @silent_last(host, at) is none { @truth(host, at) } else { none }
+}
+
 fn Fleet.status(self, host: Int, at: Int) -> Text {
+  last = @silent_last(host, at) else return @certainty(host, at)
+  "{@certainty(host, at)} silent last {clock_text(last)}"
+}
+
+fn Fleet.certainty(self, host: Int, at: Int) -> Text {
   if @truth(host, at) is some(event) { return "{hosts[host]} {event.role} certain" }
   role = @role(host, at)
   line = "{hosts[host]} {role else "-"} uncertain{if role is none { " no-snapshot" } else { "" }}"
@@ -314,7 +344,7 @@ fn listed(label: Str, numbers: [Int]) -> Text {
 // ## The vote
 
 fn Fleet.ballots(self, role: Str, setting: Int, at: Int) -> List<Text> {
-  List.filled_by(hosts.size, host => @truth(host, at)).filter_map(truth => {
+  List.filled_by(hosts.size, host => @as_voter(host, at)).filter_map(truth => {
     if truth is some(event) and event.role == role { event.values[setting] } else { none }
   })
 }
@@ -334,7 +364,7 @@ fn votes_for(value: Str, ballots: [Text]) -> Text {
 
 // Returns the line that says how a host differs from the others in a role, if it does.
 fn Fleet.difference(self, host: Int, role: Str, setting: Int, at: Int) -> Text? {
-  event = try @truth(host, at)
+  event = try @as_voter(host, at)
   if event.role != role { return none }
   ballots = @ballots(role, setting, at)
   [normal] = leaders(ballots)[..] else return none
@@ -344,10 +374,11 @@ fn Fleet.difference(self, host: Int, role: Str, setting: Int, at: Int) -> Text? 
     + "normal {normal} {votes_for(normal, ballots)}"
 }
 
-// Whether the best guess at an uncertain host would be an outlier by its peers' vote.
+// Whether a silent host, or the best guess at an uncertain one, would be an outlier by its peers'
+// vote.
 fn Fleet.seems_to_differ(self, host: Int, role: Str, setting: Int, at: Int) -> Bool {
   [normal] = leaders(@ballots(role, setting, at))[..] else return false
-  @is_unsure(host, at) and @role(host, at) == role and @value(host, setting, at) != normal
+  @as_voter(host, at) is none and @role(host, at) == role and @value(host, setting, at) != normal
 }
 
 // Goes back a minute at a time, until the host didn't seem to differ.
@@ -426,11 +457,14 @@ fn Fleet.heard_from(self) -> List<Int> {
 }
 
 fn Fleet.abstainers(self, role: Str, at: Int) -> List<Int> {
-  @heard_from().filter(host => @role(host, at) == role and @is_unsure(host, at))
+  @heard_from().filter(host => @role(host, at) == role and @as_voter(host, at) is none)
 }
 
 fn Fleet.turnout(self, role: Str, at: Int) -> Text {
-  "role {role} voters {@ballots(role, 0, at).size} uncertain {@abstainers(role, at).size}"
+  uncertain = @abstainers(role, at).count(host => @is_unsure(host, at))
+  silent = @abstainers(role, at).count(host => not @is_unsure(host, at))
+  line = "role {role} voters {@ballots(role, 0, at).size} uncertain {uncertain}"
+  if silent == 0 { line } else { "{line} silent {silent}" }
 }
 
 fn Fleet.settings(self, host: Int, at: Int) -> List<Text> {
@@ -463,7 +497,7 @@ fn Fleet.history(self, host: Int, setting: Int, at: Int) -> List<Text> {
 }
 
 fn Fleet.unusual(self, host: Int, at: Int) -> List<Text> {
-  role = (@truth(host, at) else return [@status(host, at)]).role
+  role = (@as_voter(host, at) else return [@status(host, at)]).role
   var lines: List<Text> = [@status(host, at), @turnout(role, at)], hidden = List<Int>()
   for setting in 0..2 {
     line = @difference(host, role, setting, at) else continue
@@ -574,9 +608,14 @@ fn Fleet.questions(self) -> List<Step> {
 
 // ## The comparison
 
-fn ask(register: Register, line: Str) -> List<Text> {
+fn ask(
+  register: Register,
+  line: Str,
+  silent_after: Int? = none,
+  clock: Int = last_minute + 1,
+) -> List<Text> {
   asked = question.parse(line) else panic("it's a question")
-  lines = answers.answer(register, asked, minute(last_minute + 1), none) catch why {
+  lines = answers.answer(register, asked, minute(clock), silent_after.map(n => 1m * n)) catch why {
     return ["error {why.word}"]
   }
 
@@ -599,12 +638,12 @@ fn carry_out(edit register: Register, line: Str) -> List<Text> {
   ["ok 1", reply]
 }
 
-test "answers match the model, whatever is lost, repeated, reordered or refused" (seed: u32) {
+fn compare_with_model(seed: u32, silent_after: Int?) {
   var register = Register.new()
-  for step in make_steps(seed) {
+  for step in make_steps(seed, silent_after) {
     match step {
       :command(line, reply) => expect carry_out(edit register, line) == reply
-      :ask(line, reply) => expect (line, ask(register, line)) == (line, reply)
+      :ask(line, reply) => expect (line, ask(register, line, silent_after)) == (line, reply)
       :send(host, number, part, reply) => {
         expect reply == match register.receive(host, number, part, minute(last_minute)) {
           :saved(position) => "saved {host} {number} {position}"
@@ -612,6 +651,40 @@ test "answers match the model, whatever is lost, repeated, reordered or refused"
           :too_many_hosts => "too many hosts"
         }
       }
+    }
+  }
+}
+
+test "answers match the model, whatever is lost, repeated, reordered or refused" (seed: u32) {
+  compare_with_model(seed, none)
+}
+
+// A host reports at least every two minutes, so the longer limits are reached only by losses.
+fn limit_for(seed: u32) -> Int { [1, 2, 2, 2, 3][seed % 5] }
+
+test "answers match the model while hosts fall silent and come back" (seed: u32) {
+  compare_with_model(seed, limit_for(seed))
+}
+
+fn with_reports_of(steps: [Step]) -> Register {
+  var register = Register.new()
+  for step in steps {
+    if step is :send(host, number, part, _) {
+      _ = register.receive(host, number, part, minute(last_minute))
+    }
+  }
+
+  register
+}
+
+test "with no time given, answers match the model however far behind the clock is" (seed: u32) {
+  (made, steps) = make_history(seed, limit_for(seed))
+  register = with_reports_of(steps)
+  for clock in -1..=last_minute {
+    fleet = Fleet { ..made, waivers: [], clock }
+    for host in fleet.heard_from() {
+      lines = ask(register, "unusual {hosts[host]}", fleet.silent_after, clock)
+      expect (clock, lines[1..]) == (clock, fleet.unusual(host, last_minute + 1)[..])
     }
   }
 }
@@ -648,9 +721,16 @@ fn value_in(lines: [Text], start: Str) -> Text {
 }
 
 // Whether `settings` and `normal` show the host in the role, and outvoted on the setting.
-fn is_shown_to_differ(register: Register, host: Str, role: Str, setting: Str, at: Int) -> Bool {
-  own = ask(register, "settings {host} at {clock_text(at)}")
-  normal = ask(register, "normal {role} at {clock_text(at)}")
+fn is_shown_to_differ(
+  register: Register,
+  host: Str,
+  role: Str,
+  setting: Str,
+  at: Int,
+  silent_after: Int?,
+) -> Bool {
+  own = ask(register, "settings {host} at {clock_text(at)}", silent_after)
+  normal = ask(register, "normal {role} at {clock_text(at)}", silent_after)
   own[1].starts_with("{host} {role} ")
     and not normal[1].contains(" voters 0 ")
     and not normal.any(line => line.starts_with("split {setting} "))
@@ -658,21 +738,19 @@ fn is_shown_to_differ(register: Register, host: Str, role: Str, setting: Str, at
 }
 
 test "no answer about the time since a difference began says that there was none" (seed: u32) {
-  var register = Register.new()
-  for step in make_steps(seed) {
-    if step is :send(host, number, part, _) {
-      _ = register.receive(host, number, part, minute(last_minute))
-    }
-  }
+  register = with_reports_of(make_steps(seed))
+  for silent_after in [none, some(limit_for(seed))] { check_beginnings(register, silent_after) }
+}
 
+fn check_beginnings(register: Register, silent_after: Int?) {
   for host in register.host_names() {
     for at in 0..=last_minute {
-      lines = ask(register, "unusual {host} at {clock_text(at)}")
+      lines = ask(register, "unusual {host} at {clock_text(at)}", silent_after)
       role = lines[1].words().get(1) else panic("a status has a role")
       for line in lines {
         ["differs", setting, ..] = line.words().list()[..] else continue
         for then in reverse 0..=at {
-          expect is_shown_to_differ(register, host, role, setting, then)
+          expect is_shown_to_differ(register, host, role, setting, then, silent_after)
           if line.contains(" since {clock_text(then)} ") { break }
         }
       }

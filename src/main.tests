@@ -654,6 +654,90 @@ test "the limit for silence is a whole number of days from 1 to 3650" {
   })
 }
 
+fn expect_dated(question: Str, lines: [Str]) {
+  expect_answer(with_dates(question), lines.map(line => with_dates(line)).map(line => line[..]))
+}
+
+test "hosts that were switched off stop voting, until they report again" {
+  with_server(() => {
+    for host in ["lab1", "lab2", "lab3", "lab4", "lab5"] {
+      expect send(host, 1, january(1), "snapshot lab", "ssl=1 root=no") == "saved {host} 1 1"
+    }
+
+    for host in ["lab1", "lab2"] { send_change(host, 2, 5, "ssl=2") }
+    send_change("lab3", 2, 5, "")
+    all_voting = [
+      "role lab voters 5 uncertain 0",
+      "group lab1 lab2",
+      `  differs ssl "2" votes 2/5 normal "1" votes 3/5`,
+    ]
+    expect_dated("drift lab at D8", all_voting)
+
+    send_sigterm()
+    for days in ["0", "3651", "1.5", "7d"] { expect start_silent_after(days) == [2] }
+    expect start_silent_after("7").is_empty()
+    expect_dated("drift lab at 2026-01-07T23:59:59Z", all_voting)
+    lab4 = "lab4 lab certain silent last D1"
+    expect_dated("drift lab at D8", [
+      "role lab voters 3 uncertain 0 silent 2",
+      "abstains {lab4}",
+      "abstains lab5 lab certain silent last D1",
+      "group lab3",
+      `  differs ssl "1" votes 1/3 normal "2" votes 2/3`,
+    ])
+
+    expect_dated("unusual lab4 at D8", [lab4])
+    expect_dated("settings lab4 at D8", [lab4, `set root "no"`, `set ssl "1"`])
+    expect_dated("hosts at D8", [
+      "lab1 lab certain",
+      "lab2 lab certain",
+      "lab3 lab certain",
+      lab4,
+      "lab5 lab certain silent last D1",
+    ])
+    expect_dated("history lab4 ssl at D8", [`D1 lab "1"`])
+
+    send_change("lab2", 3, 9, "root=yes")
+    expect_dated("unusual lab2 at D9", [
+      "lab2 lab certain",
+      "role lab voters 3 uncertain 0 silent 2",
+      `differs root "yes" votes 1/3 normal "no" votes 2/3 since D9 host-changed`,
+    ])
+
+    send_change("lab4", 2, 10, "")
+    expect_dated("normal lab at D10", [
+      "role lab voters 4 uncertain 0 silent 1",
+      `normal root "no" votes 3/4`,
+      `split ssl "1" "2" votes 2/4`,
+    ])
+    expect_dated("unusual lab4 at D9", [lab4])
+
+    send_change("lab5", 3, 11, "")
+    expect_dated("drift lab at D9", [
+      "role lab voters 3 uncertain 1 silent 1",
+      "abstains {lab4}",
+      "abstains lab5 lab uncertain missing 2 silent last D1",
+      "group lab2",
+      `  differs root "yes" votes 1/3 normal "no" votes 2/3`,
+      "group lab3",
+      `  differs ssl "1" votes 1/3 normal "2" votes 2/3`,
+    ])
+    expect_dated("unusual lab5 at D11", ["lab5 lab uncertain missing 2"])
+
+    expect_dated("normal lab", ["role lab voters 0 uncertain 1 silent 4"])
+    dated_now = signed("lab1", "report lab1 3 1/1 {time.format(Clock.now())} change\n")
+    expect send_datagram("lab1", dated_now) == "saved lab1 3 1"
+    expect_dated("normal lab", [
+      "role lab voters 1 uncertain 1 silent 3",
+      `normal root "no" votes 1/1`,
+      `normal ssl "2" votes 1/1`,
+    ])
+
+    move_clock(24h * 7)
+    expect_dated("normal lab", ["role lab voters 0 uncertain 1 silent 4"])
+  })
+}
+
 // ## Strangers
 
 // Tries both ports without web1's key or a token, and returns everything that comes back.

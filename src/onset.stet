@@ -72,11 +72,17 @@ pub fn find(
   members = register.hosts_ever_in(role)
   own_seat = members.find(host) else panic("an outlier is in the role")
   past = read_past(register, members, role, Set.of(settings), time, silence)
+
+  // Each replay goes through every gap and silence. Settings that always changed together, as the
+  // packages of one upgrade do, share one.
+  var replayed = Map<List<Shift>, Onset?>()
   for setting in settings {
     changes = past.changes.get(setting) else panic("the outlier or its peers have the setting")
-    if replay_vote(past.standings, changes, members.size, own_seat) is some(onset) {
-      onsets.put(setting, onset)
-    }
+    found = replayed.get_or_insert_by(
+      changes.shifts,
+      () => replay_vote(past.standings, changes, members.size, own_seat),
+    )
+    if found is some(onset) { onsets.put(setting, onset) }
   }
 
   onsets

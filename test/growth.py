@@ -21,15 +21,20 @@ def snapshot(host, number, when, role, values):
     return report(host, number, second(when), f"snapshot {role}", parts)
 
 
+def is_marked(index, n):
+    """Picks other hosts for each setting, since settings with the same history are dated together."""
+    return index >= 10 and n >> (index - 10) & 1
+
+
 def own_values(role):
     """Each host joins at its own time, with its own ids, except that two are clones."""
     for index in range(20_000):
-        ids = {f"id{n}": max(index, 1) for n in range(20)}
+        ids = {f"id{n}": max(index, 1) for n in range(20) if not is_marked(index, 1 << n)}
         yield from snapshot(f"{role}{index}", 1, index, role, {**ids, "port": 2222 if index == 0 else 22})
 
 
 def packages(index):
-    versions = {f"package/library-{n}": 1 if index == 2 else 2 for n in range(1000)}
+    versions = {f"package/library-{n}": 1 if index == 2 else 3 if is_marked(index, n) else 2 for n in range(1000)}
     return {**versions, "port": 2222 if index == 0 else 22}
 
 
@@ -45,7 +50,7 @@ def gaps(role):
 def strays(role):
     """One host has packages that the others lack."""
     for index in range(20_000):
-        values = {f"package/library-{n}": 1 for n in range(300 if index == 2 else 0)}
+        values = {f"package/library-{n}": 1 for n in range(300 if index < 20 else 0) if index == 2 or is_marked(index, n)}
         yield from snapshot(f"{role}{index}", 1, index, role, {**values, "port": 2222 if index == 0 else 22})
 
 

@@ -20,10 +20,10 @@ class Server:
     def __exit__(self, *_):
         self.kill()
 
-    def start(self):
+    def start(self, *options):
         address = f"127.0.0.1:{PORT}"
         self.process = subprocess.Popen(
-            [os.environ["PROGRAM"], "--reports", address, "--admin", address],
+            [os.environ["PROGRAM"], "--reports", address, "--admin", address, *options],
             env={**os.environ, "FLEET_SECRET": SECRET, "ADMIN_TOKENS": f"ann:{TOKEN}"},
             stdout=subprocess.PIPE,
         )

@@ -71,18 +71,18 @@ pub fn find(
 
   members = register.hosts_ever_in(role)
   own_seat = members.find(host) else panic("an outlier is in the role")
-  past = read_past(register, members, role, Set.of(settings), time, silence)
+  var past = read_past(register, members, role, Set.of(settings), time, silence)
 
   // Each replay goes through every gap and silence. Settings that always changed together, as the
   // packages of one upgrade do, share one.
-  var replayed = Map<List<Shift>, Onset?>()
+  var replayed = Map<List<Shift>, Onset>()
   for setting in settings {
-    changes = past.changes.get(setting) else panic("the outlier or its peers have the setting")
-    found = replayed.get_or_insert_by(
-      changes.shifts,
-      () => replay_vote(past.standings, changes, members.size, own_seat),
-    )
-    if found is some(onset) { onsets.put(setting, onset) }
+    changes = past.changes.swap_remove(setting) else panic("the outlier or a peer has the setting")
+    found =
+      replayed.get(changes.shifts) else replay_vote(past.standings, changes, members.size, own_seat)
+    onset = found else continue
+    onsets.put(setting, onset)
+    replayed.put(take changes.shifts, onset)
   }
 
   onsets

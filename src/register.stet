@@ -286,6 +286,9 @@ pub fn Register.outline_at(self, host: Name, time: Moment, silence: Silence?) ->
 fn Register.known_at(self, host: Name, time: Moment, silence: Silence?, with_edits: Bool) -> View {
   require silence is not some(rule) or rule.time <= time
 
+  claim if @is_valid() { @is_outline_at(result, host, time, silence) }
+  claim if @is_valid() and with_edits { @is_view_at(result, host, time, silence) }
+
   count = @last_possible(host, time)
   var known = @view_after(host, count, with_edits)
   known.set_conflicts(@conflicts_at(host, time, count))
@@ -300,6 +303,12 @@ fn Register.known_at(self, host: Name, time: Moment, silence: Silence?, with_edi
 // The date of a host's latest report up to `time`, given that of its latest up to then or later.
 // They differ only if the host's clock is ahead of the server's, so there's seldom more to read.
 fn Register.last_report_by(self, host: Name, time: Moment, latest: Moment?) -> Moment? {
+  claim every later: Moment {
+    if @is_valid() and later >= time and latest == @last_report_at(host, later) {
+      result == @last_report_at(host, time)
+    }
+  }
+
   if (latest else time) <= time { return latest }
   @view_after(host, @last_possible(host, time), with_edits: false).last_report
 }
@@ -354,6 +363,7 @@ fn Register.last_number_at(self, host: Name, time: Moment) -> Count {
 fn Register.view_after(self, host: Name, count: Count, with_edits: Bool) -> View {
   claim result.is_complete() == @is_complete_after(host, count)
   claim result.role == @role_after(host, count)
+  claim result.last_report == @last_report_after(host, count) and not result.is_silent()
   claim if with_edits {
     every setting: Setting {
       result.settings.get(setting) == @value_after(host, count, setting)

@@ -28,10 +28,14 @@ pub spec fn Register.value_at(self, host: Name, time: Moment, setting: Setting) 
   @value_after(host, @count_at(host, time), setting)
 }
 
+spec fn Register.last_report_at(self, host: Name, time: Moment) -> Moment? {
+  @last_report_after(host, @count_at(host, time))
+}
+
 // The date of a silent host's latest report, or none if the host isn't silent.
 pub spec fn Register.silent_last(self, host: Name, silence: Silence?) -> Moment? {
   rule = try silence
-  last = try @last_report_after(host, @count_at(host, rule.time))
+  last = try @last_report_at(host, rule.time)
   if rule.time - last >= rule.limit { last } else { none }
 }
 
@@ -155,6 +159,13 @@ spec fn Register.role_after(self, host: Name, count: Int) -> Name? {
 
 spec fn Register.last_report_after(self, host: Name, count: Int) -> Moment? {
   decreases count
+  claim if result is none {
+    @has_none_between(host, 0, count + 1)
+  } else {
+    any number: Number {
+      @entry(host, number)?.header.time == result and @is_last_before(host, number, count + 1)
+    }
+  }
 
   if count <= 0 { return none }
   @entry(host, count)?.header.time else @last_report_after(host, count - 1)
@@ -229,6 +240,7 @@ proof fn replay_matches(
 
   claim view.is_unbroken(reports, count + 1) == register.is_complete_after(host, count)
   claim view.replayed_role(reports) == register.role_after(host, count)
+  claim reports.last()?.time == register.last_report_after(host, count)
   claim if with_edits {
     every setting: Setting {
       view.replayed(reports, setting) == register.value_after(host, count, setting)

@@ -103,6 +103,43 @@ pub proof fn no_gap_is_certain(
   prove every number in snapshot..last + 1 { register.is_complete_after(host, number) }
 }
 
+// **A host is silent exactly when its latest saved report is old enough,** of those dated by then,
+// whole or not. It's shown with that report's date.
+pub proof fn latest_report_decides_silence(
+  register: Register,
+  host: Name,
+  rule: Silence,
+  latest: Number,
+  date: Moment,
+) {
+  require register.is_valid()
+  require register.entry(host, latest)?.header.time == date and date <= rule.time
+  require every number: Number {
+    if register.entry(host, number) is some(entry) {
+      entry.header.time <= date or entry.header.time > rule.time
+    }
+  }
+
+  claim register.silent_last(host, rule)
+    == if rule.time - date >= rule.limit { some(date) } else { none }
+}
+
+// **Nobody loses a vote unfairly.** A host is never silent without a limit, before its first saved
+// report, or while it has a recent one.
+pub proof fn only_quiet_hosts_are_silent(register: Register, host: Name, silence: Silence?) {
+  require register.is_valid() and register.silent_last(host, silence) is not none
+
+  claim silence is some(rule)
+    and (any number: Number {
+      register.entry(host, number) is some(entry) and entry.header.time <= rule.time
+    })
+    and every number: Number {
+      if register.entry(host, number) is some(entry) and entry.header.time <= rule.time {
+        rule.time - entry.header.time >= rule.limit
+      }
+    }
+}
+
 // ## What the claims mean
 
 spec fn Register.has_only_reports_from(self, host: Name, log: [Made]) -> Bool {

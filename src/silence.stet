@@ -6,6 +6,6 @@ pub data Silence { limit: Duration, time: Moment }
 
 // When a host with this latest report fell silent, or none if it hasn't by the question's time.
 pub fn Silence.start_after(self, last_report: Moment?) -> Moment? {
-  start = (try last_report) + @limit
-  if start <= @time { start } else { none }
+  last = try last_report
+  if @time - last >= @limit { last + @limit } else { none }
 }

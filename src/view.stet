@@ -57,6 +57,7 @@ pub fn View.apply(edit self, report: Report) {
       and (report.kind is :snapshot(_)
         or (old @is_complete() and report.number == old @next_number)))
   claim @role == role_after(old @role, report)
+  claim @last_report == report.time and @silent_last == old @silent_last
   claim every setting: Setting {
     @settings.get(setting) == after_report((old @settings).get(setting), report, setting)
   }
@@ -167,12 +168,14 @@ pub fn View.edits_to(self, later: View) -> List<Edit> {
 pub fn rebuild(reports: [Report], next_number: Int) -> View {
   claim result.is_complete() == is_unbroken(reports, next_number)
   claim result.role == replayed_role(reports)
+  claim result.last_report == reports.last()?.time and not result.is_silent()
   claim every setting: Setting { result.settings.get(setting) == replayed(reports, setting) }
 
   var view = View.new()
   for at, report in reports {
     invariant view.is_complete() == is_unbroken(reports[..at], view.next_number)
     invariant view.role == replayed_role(reports[..at])
+    invariant view.last_report == reports[..at].last()?.time and not view.is_silent()
     invariant every number: Int {
       if is_unbroken(reports[..at], number) { number == view.next_number }
     }

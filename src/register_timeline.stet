@@ -4,7 +4,7 @@ part of register
 // Calls `observe` for each time, up to `until`, at which the host has reports or conflicts.
 // Those with the same time take effect together. It's given the view from then on, which has only
 // the watched settings and at most one of its conflicts, and the settings whose values may have
-// changed since the call before.
+// changed since the call before. It's never marked silent, though it has its `last_report`.
 pub fn Register.follow(
   self,
   host: Name,
@@ -272,6 +272,7 @@ proof fn stretch_between(
   spec start = register.entry(host, saved)?.header.time
   claim register.is_stretch(host, start, end, until, count, conflicts, snapshot)
 
+  // The count stands still, and so the same snapshot is the latest throughout.
   prove every time: Moment {
     if is_between(time, start, end) and time <= until {
       register.count_at(host, time) == count

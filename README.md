@@ -1,5 +1,5 @@
 # Fleet Drift Register
-Hosts send snapshots of their packages and settings over UDP, with numbered changes in between. The server keeps them all, and an administrator asks over TCP what any host had at any time, what's normal in a role, which hosts deviate, and since when. Differences that are expected can be waived.
+Hosts send snapshots of their packages and settings over UDP, with numbered changes in between. The server keeps them all, and an administrator asks over TCP what any host had at any time, what's normal in a role, which hosts deviate, and since when. Differences that are expected can be waived, and hosts that have gone quiet can be left out of the vote.
 
 ## Try it
 Build it with `stet build`, and then in bash:
@@ -98,13 +98,30 @@ Send `auth TOKEN`, and then a question or a command on each line, of up to 65,53
 | `settings HOST` | That line for one host, and its settings |
 | `history HOST SETTING` | Each time that the value, the host's role or its certainty changed |
 | `normal ROLE` | Each setting's prevailing value, or the values that are tied |
-| `drift ROLE` | The uncertain hosts, the splits, and each group of hosts that deviate in the same way |
+| `drift ROLE` | The uncertain and silent hosts, the splits, and each group of hosts that deviate in the same way |
 | `unusual HOST` | Each setting for which the host is an outlier, and since when |
 | `waivers ROLE` | Every waiver that was ever made for the role |
 
 After its `since`, a difference says how it began: `host-changed`, `vote-changed` if the host kept its value and was outvoted, `joined` if it differed when it was first seen in the role, or `after-gap-from TIME` if it may have begun as early as TIME, while the host was uncertain.
 
 With 1,000 hosts in a role, 2,000 packages on each and a month of daily snapshots, a question takes up to about 2 s, and the data takes 700 MB of disk. `unusual` reads the role's whole history, and takes longer the more gaps it has: about 6 s for a host that differs in every package, if each host lost a change every five days. Reports are still received meanwhile.
+
+## Leaving out hosts that have gone quiet
+    tmp/main --reports 127.0.0.1:7400 --admin 127.0.0.1:7400 --silent-after 7
+
+With `--silent-after DAYS`, a host is silent once its latest saved report is DAYS times 24 hours old. That's judged at a question's `at`, or else by the server's clock, from the reports dated then or earlier. A report that's saved only in part counts, and a refused one doesn't. DAYS is a whole number from 1 to 3650, or the server exits with code 2. Without the option, no host is silent.
+
+A silent host doesn't vote and is never an outlier, but keeps its role, settings, certainty and `history`. Its status ends with the date of that report, and `unusual` gives only that. `drift lab` might answer:
+
+    role lab voters 3 uncertain 0 silent 2
+    abstains lab4 lab certain silent last 2026-01-01T00:00:00Z
+    abstains lab5 lab certain silent last 2026-01-01T00:00:00Z
+    group lab3
+      differs ssl "1" votes 1/3 normal "2" votes 2/3
+
+The `role` line has `silent N` only if N isn't 0, and counts a host that's both uncertain and silent only as uncertain. A host with nothing to report can keep its vote by sending a change with no edits.
+
+The option usually adds little or nothing to a question's time. The exception is `unusual`, for which each silence costs what a gap does, so choose more days than your hosts leave between reports. If 1,000 hosts each fell silent daily for a month, it takes about 5.5 s instead of 2.5 s for a host that differs in 2,000 packages, no two with the same history.
 
 ## Waiving what's expected
     ignore ROLE SETTINGS [from TIME] [until TIME] REASON
@@ -136,15 +153,16 @@ A waiver applies only in its role, and only to `normal`, `drift` and `unusual`:
 A thousand waivers usually add under a tenth to a question's time. The worst case that we've found doubles it, with names of 500 bytes and a prefix of every length.
 
 ## What's proved, and what isn't
-The proofs take the store's word for what its tables hold, and the libraries' for HMAC and tokens. Those about answers start from a consistent register, which a new one is proved to be, and every change to keep. They cover the answers that are given, and not that a question never panics, or that its host, role, time and `all` are passed on as they were asked.
+The proofs take the store's word for what its tables hold, and the libraries' for HMAC and tokens. Those about answers start from a consistent register, which a new one is proved to be, and every change to keep. They cover the answers that are given, and not that a question never panics, or that its host, role, time and `all` are passed on as they were asked. Nor do they cover passing on `--silent-after` and the server's clock.
 
 ### Proved
 - **Saving** (`Register.receive`, src/register_rules.stet). A part that fits with what's saved is accepted, unless its host is new and the register is full. It's saved as it was read, and a refused one only uses up its number, and records a conflict exactly when it reuses that number and isn't over five minutes ahead. No change alters or removes a saved report, forgets a conflict, lowers a host's highest number, miscounts a report's parts, leaves a host out of a role's list or puts its times out of order. `saved` and `refused` are only sent after the store has said that the change is on disk.
 - **One host** (`Register.view_at`, src/register_truth.stet). Its role, certainty and settings at any time are those that its saved reports and conflicts give. A missing report or part leaves it uncertain until a newer whole snapshot. So does a conflict, from its own time until a whole snapshot that's higher and no earlier. With no gap since a snapshot that has ended all of its conflicts, it's certain.
+- **Silence** (`Register.view_at`, src/register_truth.stet). A host is silent exactly when there's a limit, and its latest saved report by then, whole or not, is at least that old. Its status has that report's date, and the same role, certainty and settings as with no limit.
 - **Nothing false is certain,** whatever was lost or refused, *if* the host's numbered reports are its true history with true times, it never reuses a number, and its last report before the time asked about, or a later one, has been heard of. The server can't check these.
 - **Shortcuts** (src/register_shortcuts.stet, `Register.follow`). Each has the same effect as its snapshot, whatever arrives later. Every state of a host that's handed to `history` or `since` has the role, certainty and value that `settings` gives for that time. That they're told of every change is only tested.
-- **The vote** (src/peers.stet, `Survey.new`). Each host that's certain in the role votes exactly once on each setting, for its own value, and no other host votes. A value prevails exactly when it has more votes than any other. A tie is a split with no outliers, and otherwise the outliers are exactly the voters that have another value.
-- **`normal`, `drift` and `unusual`** (src/findings.stet). Each line's hosts, values and counts agree with that vote, and a split names just the values that are tied for the most. That holds whatever is waived. Apart from what's hidden, `normal` leaves out only what's normally absent, `drift` leaves out no uncertain host, split or outlier, `unusual` has just the settings for which the host is an outlier, and each host in a group has exactly that group's differences. This stops before the lines are written as text, and leaves out `since`, and which numbers are missing or in conflict.
+- **The vote** (src/peers.stet, `Survey.new`). Each host in the role that's certain and not silent votes exactly once on each setting, for its own value, and no other host votes. A value prevails exactly when it has more votes than any other. A tie is a split with no outliers, and otherwise the outliers are exactly the voters that have another value.
+- **`normal`, `drift` and `unusual`** (src/findings.stet). Each line's hosts, values and counts agree with that vote, and a split names just the values that are tied for the most. That holds whatever is waived. Apart from what's hidden, `normal` leaves out only what's normally absent, `drift` leaves out no uncertain or silent host, split or outlier, `unusual` has just the settings for which the host is an outlier, and each host in a group has exactly that group's differences. This stops before the lines are written as text, and leaves out `since`, and which numbers are missing or in conflict.
 - **What's hidden** (src/waived.stet, src/hidden.stet, src/findings.stet). A normal value, a split or a difference is hidden exactly when a saved waiver of that role is in force and covers it. Each is counted once, for the lowest such waiver, and nothing else is counted. This too stops before the lines are written.
 - **Saving waivers** (src/register_waivers.stet, src/register_rules.stet, src/talk.stet). A waiver that's made is saved under a new number, with the terms that it was given, and one that's withdrawn has ended. Neither changes anything but the waivers, and no report changes those. No change alters or removes a waiver or a withdrawal. `ok` is only sent after the store has said that the change is on disk.
 - **The replay's count** (src/running_tally.stet). As `since` replays a vote, a value counts as outvoted exactly when another has more votes than any of the rest. Giving it the right votes is only tested.
@@ -156,17 +174,18 @@ The proofs take the store's word for what its tables hold, and the libraries' fo
 
 ### Only tested
 - Against a plain model, line for line, while datagrams are lost, repeated, reordered and refused, both in memory and through the server with power losses: when a difference began and why, that `history` skips no time, which numbers are missing or in conflict, that repeating a conflict changes no answer, that `hosts` lists everyone, that hosts which deviate alike share one group, that no waiver changes a `since`, how waivers are numbered, the order and wording of lines, and which refusal or error is given.
+- Against the same model, in memory only: all of that while hosts fall silent and come back, and `unusual` while the server's clock is behind the reports.
 - Against what a host really had: that it's never certain of anything else, however it reuses numbers, if its reports all arrive in order and each has its own time.
 - With drawn lists of tokens: that the server starts exactly when none is short, and logs no token.
 - Against the register's own answers: that at each time from a `since` onward, `settings` and `normal` show the host in its role and outvoted.
-- By examples: reading datagrams, questions and commands, what `waivers` lists, that the signature is the one described above, that a signed datagram counts whatever follows its number, the time and memory that `unusual` takes, the time that waivers add to `drift`, and that a stranger gets the same from an empty register as from a full one. How long a reply takes isn't compared.
+- By examples: reading datagrams, questions, commands and `--silent-after`, which time silence is judged at, what `waivers` lists, that the signature is the one described above, that a signed datagram counts whatever follows its number, the time and memory that `unusual` takes, the time that waivers add to `drift` and that silence adds to questions, and that a stranger gets the same from an empty register as from a full one. How long a reply takes isn't compared.
 - By simulation: that acknowledged reports, waivers and withdrawals, and refused conflicts, survive a crash, a power loss or a failing disk, and reports or commands that arrive at once.
 
 ## The code
 - **intake** receives datagrams, **datagram** checks and reads them into the types in **report**, and **register** saves them.
 - The register's parts have its **rules**, its **shortcuts**, its **waivers**, when its **conflicts** hold, and the **timeline** that follows a host through its history. For proofs, **meaning** defines what the saved rows say, and **truth** compares that with the host itself.
-- **view** rebuilds one host from its reports.
+- **view** rebuilds one host from its reports, and **silence** says when it has been quiet for too long.
 - **vote** decides what's normal, **survey** holds that vote for a role, and **onset** replays it, with a **running_tally**, to find when a difference began. For proofs, **peers** defines what the vote should be.
 - **waiver** has a waiver's terms and when it's in force, **cover** finds the lowest that covers something, and **hidden** counts what each hid. For proofs, **waived** defines what should be hidden.
 - **talk** handles an administrator's connection, with **command**, **question** and **answers**. **findings** decides what to say about a role, and **wording** how to write it.
-- src/model.tests has the plain model, test/run.py tries the built server, test/growth.py checks how the cost of `unusual` grows, test/waivers.py tries the largest waivers and a thousand of them, and slow/large_fleet.py times questions about a large fleet.
+- src/model.tests has the plain model, test/run.py tries the built server, test/growth.py checks how the cost of `unusual` grows, test/waivers.py tries the largest waivers and a thousand of them, test/silence.py times questions with `--silent-after`, and slow/large_fleet.py times questions about a large fleet.

@@ -153,23 +153,45 @@ A waiver applies only in its role, and only to `normal`, `drift` and `unusual`:
 A thousand waivers usually add under a tenth to a question's time. The worst case that we've found doubles it, with names of 500 bytes and a prefix of every length.
 
 ## What's proved, and what isn't
-The proofs take the store's word for what its tables hold, and the libraries' for HMAC and tokens. Those about answers start from a consistent register, which a new one is proved to be, and every change to keep. They cover the answers that are given, and not that a question never panics, or that its host, role, time and `all` are passed on as they were asked. Nor do they cover passing on `--silent-after` and the server's clock.
+The proofs cover what's saved, and what an answer should say. They trust the store for what its tables hold, and the libraries for HMAC and tokens. These steps on either side of them are only tested:
+
+- Reading datagrams, questions, commands and `--silent-after`, and handing what was read, and the server's clock, to the proved code.
+- Writing replies and answers as text, and making the lists that `hosts`, `settings`, `history` and `waivers` give.
+
+Nor is it proved that a question never panics.
 
 ### Proved
-- **Saving** (`Register.receive`, src/register_rules.stet). A part that fits with what's saved is accepted, unless its host is new and the register is full. It's saved as it was read, and a refused one only uses up its number, and records a conflict exactly when it reuses that number and isn't over five minutes ahead. No change alters or removes a saved report, forgets a conflict, lowers a host's highest number, miscounts a report's parts, leaves a host out of a role's list or puts its times out of order. `saved` and `refused` are only sent after the store has said that the change is on disk.
-- **One host** (`Register.view_at`, src/register_truth.stet). Its role, certainty and settings at any time are those that its saved reports and conflicts give. A missing report or part leaves it uncertain until a newer whole snapshot. So does a conflict, from its own time until a whole snapshot that's higher and no earlier. With no gap since a snapshot that has ended all of its conflicts, it's certain.
+- **Saving reports** (`Register.receive`, src/register_rules.stet, src/intake.stet).
+  - A part that fits with what's saved is saved as it was read, unless its host is new and the register is full.
+  - A part that's refused for any other reason only uses up its number. It also records a conflict exactly when something else was saved under that number, unless the part is `malformed` or over five minutes ahead.
+  - No saved report or conflict is ever altered or removed, and a host's highest number never falls.
+  - The register stays consistent, as the proofs below need: each report's parts are counted right, each role lists all its hosts, and each host's times are in order.
+  - `saved` and `refused` are only sent after the store has said that the change is on disk.
+- **One host** (`Register.view_at`, src/register_truth.stet). Its role, certainty and settings at any time are those that its saved reports and conflicts give.
+  - A missing report or part leaves it uncertain, once that number or a later one has been heard of. That lasts until the gap is filled, or until a newer whole snapshot.
+  - A conflict leaves it uncertain from the conflict's own time, until a whole snapshot that has a higher number and isn't dated earlier.
+  - It's certain if it has no gap since a snapshot that ended all of its conflicts.
+- **A certain host really had those settings** (src/register_truth.stet), whatever was lost or refused. That takes three things which the server can't check: the host reports every change with its true time, it never reuses a number, and the server has heard of the last report that it had made by the time asked about, or of a later one.
 - **Silence** (`Register.view_at`, src/register_truth.stet). A host is silent exactly when there's a limit, and its latest saved report by then, whole or not, is at least that old. Its status has that report's date, and the same role, certainty and settings as with no limit.
-- **Nothing false is certain,** whatever was lost or refused, *if* the host's numbered reports are its true history with true times, it never reuses a number, and its last report before the time asked about, or a later one, has been heard of. The server can't check these.
-- **Shortcuts** (src/register_shortcuts.stet, `Register.follow`). Each has the same effect as its snapshot, whatever arrives later. Every state of a host that's handed to `history` or `since` has the role, certainty and value that `settings` gives for that time. That they're told of every change is only tested.
 - **The vote** (src/peers.stet, `Survey.new`). Each host in the role that's certain and not silent votes exactly once on each setting, for its own value, and no other host votes. A value prevails exactly when it has more votes than any other. A tie is a split with no outliers, and otherwise the outliers are exactly the voters that have another value.
-- **`normal`, `drift` and `unusual`** (src/findings.stet). Each line's hosts, values and counts agree with that vote, and a split names just the values that are tied for the most. That holds whatever is waived. Apart from what's hidden, `normal` leaves out only what's normally absent, `drift` leaves out no uncertain or silent host, split or outlier, `unusual` has just the settings for which the host is an outlier, and each host in a group has exactly that group's differences. This stops before the lines are written as text, and leaves out `since`, and which numbers are missing or in conflict.
-- **What's hidden** (src/waived.stet, src/hidden.stet, src/findings.stet). A normal value, a split or a difference is hidden exactly when a saved waiver of that role is in force and covers it. Each is counted once, for the lowest such waiver, and nothing else is counted. This too stops before the lines are written.
-- **Saving waivers** (src/register_waivers.stet, src/register_rules.stet, src/talk.stet). A waiver that's made is saved under a new number, with the terms that it was given, and one that's withdrawn has ended. Neither changes anything but the waivers, and no report changes those. No change alters or removes a waiver or a withdrawal. `ok` is only sent after the store has said that the change is on disk.
-- **The replay's count** (src/running_tally.stet). As `since` replays a vote, a value counts as outvoted exactly when another has more votes than any of the rest. Giving it the right votes is only tested.
-- **Strangers** (src/main.stet, src/intake.stet, src/talk.stet). The register is read for a connection only after its token was accepted, and until then it's sent only fixed refusals. A waiver is made or withdrawn only for such a connection, in the name of that token's owner. A datagram is saved or answered only if it passes the check of its own host's signature. It gets at most one reply, which is shorter than it.
+- **`normal`, `drift` and `unusual`** (src/findings.stet). Their hosts, values and counts agree with that vote, whatever is waived, and a split names just the values that are tied for the most. Which numbers are missing or in conflict is only tested. Apart from what's hidden:
+  - `normal` leaves out only what's normally absent.
+  - `drift` leaves out no uncertain or silent host, split or outlier, and each host in a group has exactly that group's differences.
+  - `unusual` has just the settings for which the host is an outlier.
+- **Part of `history` and `since`** (`Register.follow`, src/register_shortcuts.stet, src/running_tally.stet). Each past state of a host that they work from has the role, certainty and value that `settings` gives for that time, and `since` finds the right winner from the votes that it's given. That they miss no change, and when and why a difference began, are only tested.
+- **What's hidden** (src/waived.stet, src/hidden.stet, src/findings.stet). A normal value, a split or a difference is hidden exactly when a saved waiver of that role is in force and covers it. Each is counted once, for the lowest such waiver, and nothing else is counted.
+- **Saving waivers** (src/register_waivers.stet, src/register_rules.stet, src/talk.stet).
+  - A waiver that's made is saved under a new number, with the terms that it was given, and one that's withdrawn has ended. That no other waiver is made or ended with it, and the name and time that a withdrawal records, are only tested.
+  - A command changes nothing but the waivers, and no report changes those.
+  - No saved waiver or withdrawal is ever altered or removed.
+  - `ok` is only sent after the store has said that the change is on disk.
+- **Strangers** (src/main.stet, src/intake.stet, src/talk.stet).
+  - The register is read for a connection only after its token was accepted, and until then it's sent only fixed refusals.
+  - A waiver is made or withdrawn only for such a connection, and is made in the name of that token's owner.
+  - A datagram is saved or answered only if it passes the check of its own host's signature. It gets at most one reply, which is shorter than it.
 
 ### Checked as it runs
-- Each save is also checked for the rules under Saving about saved reports, conflicts, the highest number and the roles' lists, that it counts as many parts as it adds, and that no shortcut, waiver or withdrawal is changed.
+- Each save is also checked before it's kept. It mustn't alter or remove a report, conflict, waiver or withdrawal, lower a host's highest number, leave a host out of a role's list or miscount the parts that it adds. Nor may it alter a shortcut, which is a stored summary of what a snapshot changed.
 - A proof can't see into the index of times, so each of its answers is checked against the reports. A wrong one would end the question, or slow it, and not change the answer.
 
 ### Only tested

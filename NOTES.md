@@ -1,8 +1,7 @@
 # Notes
 
 ## Open questions
-- **How did a difference begin, if the host was outvoted while it was silent?** A silent host is never an outlier, so `since` is the date of the report that ends its silence. It stayed certain, so the cause isn't `after-gap-from`. It's `host-changed` if the value changed at that date, and otherwise `vote-changed`, though the vote may have turned earlier.
-- **Should a report from a fast clock end a silence at once?** A question with no `at` covers that report, but judges silence by the server's clock, and only by the reports dated up to then. So the host stays silent until the report's date comes, which takes up to five minutes.
+None.
 
 ## Rules that must always hold
 1. If I'm told that a host is certain at some time, those are the settings that it had then, in whatever order and however often its reports arrived. That takes three things of the host, which the server can't check:
@@ -28,6 +27,8 @@
 14. A silent host never votes and is never called an outlier, and every other certain host in the role votes.
     - With `--silent-after DAYS`, a host is silent at a time if its latest saved report, of those dated then or earlier, is at least DAYS times 24 hours old. That's judged at a question's `at`, or else by the server's clock.
     - A report that's saved only in part counts, and a refused one doesn't. A host with no such report isn't silent.
+    - A fast clock's report ends a silence only when its date comes, which takes up to five minutes. Until then, a question with no `at` covers that report, and still finds the host silent.
+    - A host that was outvoted while it was silent differs from the report that ends its silence. The cause is `host-changed` if the value changed at that date, and otherwise `vote-changed`, though the vote turned earlier.
     - Silence never changes a host's role, settings, certainty or `history`, or how a report is saved or refused.
 15. Without `--silent-after`, no host is silent.
 

@@ -152,6 +152,13 @@ A waiver applies only in its role, and only to `normal`, `drift` and `unusual`:
 
 A thousand waivers usually add under a tenth to a question's time. The worst case that we've found doubles it, with names of 500 bytes and a prefix of every length.
 
+## Limits
+- A `malformed`, `in-future` or `out-of-order` refusal raises no conflict. So a reinstalled host may stay certain of its old settings until it sends a number above its highest.
+- A peer's gap or silence can restart a `since`. After `vote-changed`, `history` shows how long the host has had its value.
+- A host's dates are trusted, so one that's broken into can backdate reports.
+- Retired hosts still count toward the 100,000.
+- A question goes on after its asker hangs up, and one that runs out of memory loses its connection.
+
 ## What's proved, and what isn't
 The proofs cover what's saved, and what an answer should say. They trust the store for what its tables hold, and the libraries for HMAC and tokens. These steps on either side of them are only tested:
 

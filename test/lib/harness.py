@@ -1,4 +1,5 @@
 """Runs the built server, and plays its hosts and its administrator."""
+import contextlib
 import datetime
 import hmac
 import os
@@ -13,8 +14,11 @@ ADDRESS = ("127.0.0.1", PORT)
 
 
 class Server:
+    def __init__(self, *options):
+        self.first_options = options
+
     def __enter__(self):
-        self.start()
+        self.start(*self.first_options)
         return self
 
     def __exit__(self, *_):
@@ -150,3 +154,64 @@ def try_fleet(hosts, packages, days):
     assert len(ask("normal web")) == packages + 2
     assert len(ask("history web1 backup")) == days
     assert sum(line.endswith(" web certain") for line in ask("hosts")) == hosts
+
+
+def minute(n):
+    return f"{(datetime.datetime(2026, 1, 1) + datetime.timedelta(minutes=n)).isoformat()}Z"
+
+
+def costs_of(server, questions):
+    """The processor time for each question. They take turns, and each keeps its best, since other
+    work on the machine can slow any one."""
+    costs = {}
+    for _ in range(3):
+        for question in questions:
+            began, repeats = server.processor_seconds(), 0
+            while server.processor_seconds() - began < 0.2:
+                with contextlib.redirect_stdout(None):
+                    ask(question)
+                repeats += 1
+            cost = (server.processor_seconds() - began) / repeats
+            costs[question] = min(cost, costs.get(question, cost))
+    return costs
+
+
+def try_empty_changes(server, minutes_apart):
+    """For 30 days, 60 hosts send only empty changes. The server needs --silent-after 7."""
+    d1, d31, d32, d33, d39 = (minute((n - 1) * 1440) for n in (1, 31, 32, 33, 39))
+    last = 1 + 30 * 1440 // minutes_apart
+
+    def history():
+        for index in range(60):
+            lines = [f"set package/p{n} {2 if (index, n) == (0, 7) else 1}\n" for n in range(2000)]
+            parts = ["".join(lines[at:at + 250]) for at in range(0, 2000, 250)]
+            yield from report(f"beat{index}", 1, d1, "snapshot beat", parts)
+        for number in range(2, last + 1):
+            when = minute((number - 1) * minutes_apart)
+            for index in range(60):
+                yield from report(f"beat{index}", number, when, "change", [""])
+
+    deliver(history())
+    differs = 'differs package/p7 "2" votes 1/60 normal "1" votes 59/60'
+    assert ask(f"drift beat at {d31}") == ["role beat voters 60 uncertain 0", "group beat0", f"  {differs}"]
+    assert ask(f"unusual beat0 at {d31}")[2:] == [f"{differs} since {d1} joined"]
+
+    topics = ["normal beat", "drift beat", "unusual beat0"]
+    costs = costs_of(server, [f"{topic} at {when}" for topic in ["hosts", *topics] for when in (d1, d31)])
+    added = {
+        topic: round((costs[f"{topic} at {d31}"] - costs[f"{topic} at {d1}"]) / costs[f"hosts at {d31}"], 1)
+        for topic in topics
+    }
+    print(f"empty changes add these multiples of what hosts takes: {added}")
+    assert max(added.values()) <= 5, added
+
+    deliver(report("beat1", last + 2, d33, "change", [""]))
+    assert ask(f"drift beat at {d33}")[:2] == [
+        "role beat voters 59 uncertain 1",
+        f"abstains beat1 beat uncertain missing {last + 1}",
+    ]
+
+    deliver(report("beat1", last + 1, d32, "change", ["set package/p7 2\n"]))
+    differs = 'differs package/p7 "2" votes 2/60 normal "1" votes 58/60'
+    assert ask(f"unusual beat1 at {d33}")[-1] == f"{differs} since {d32} host-changed"
+    assert ask(f"normal beat at {d39}")[0] == "role beat voters 1 uncertain 0 silent 59"

@@ -4,10 +4,63 @@
 It compares the server's processor time for the two, so the machine's speed doesn't matter.
 """
 import os
+import random
 import sys
 
 sys.path.insert(0, os.path.join(os.path.dirname(os.path.abspath(__file__)), "lib"))
-from harness import Server, try_empty_changes
+from harness import Server, ask, costs_of, deliver, minute, report, try_empty_changes
+
+HOSTS, CHANGES = 4, 4_000
+
+# What a host does each minute is drawn from one of these lists.
+SHAPES = {
+    "only-empty": ["empty"],
+    "among-edits": ["empty", "empty", "edit"],
+    "in-two-parts": ["empty", "empty-in-two"],
+    "some-lost": ["empty"] * 4 + ["lost"],
+    "everything": ["empty"] * 100 + ["empty-in-two", "edit", "lost"] * 10 + ["half-lost"],
+}
+
+
+def history(role, index, steps):
+    """Host 0 differs, and loses nothing, so that it has a `since` to find. Each ends with a snapshot."""
+    host, number = f"{role}{index}", 1
+    snapshot = [f"set port {2222 if index == 0 else 22}\n"]
+    yield from report(host, 1, minute(0), f"snapshot {role}", snapshot)
+    for at, step in steps:
+        if index == 0 and step in ("lost", "half-lost"):
+            continue
+        number += 1
+        parts = {"edit": [f"set backup {at}\n"], "empty-in-two": ["", ""], "half-lost": ["", ""]}.get(step, [""])
+        datagrams = list(report(host, number, minute(at), "change", parts))
+        yield from datagrams[:{"lost": 0, "half-lost": 1}.get(step)]
+    yield from report(host, number + 1, minute(CHANGES + 1), f"snapshot {role}", snapshot)
+
+
+def too_slow_for(name, choices):
+    """The role `lean` has the same histories as `full`, less the empty changes."""
+    drawn = random.Random(name)
+    steps = [(at, drawn.choice(choices)) for at in range(1, CHANGES + 1)]
+    lean = [(at, step) for at, step in steps if not step.startswith("empty")]
+    with Server("--data", name, "--silent-after", "1") as server:
+        for index in range(HOSTS):
+            deliver(history("full", index, steps))
+            deliver(history("lean", index, lean))
+
+        before, after = f"at {minute(CHANGES)}", f"at {minute(CHANGES + 1)}"
+        assert ask(f"unusual full0 {after}")[-1].startswith('differs port "2222"')
+        topics = [f"normal ROLE {before}", f"drift ROLE {before}", f"unusual ROLE0 {before}", f"unusual ROLE0 {after}"]
+        pairs = [(topic.replace("ROLE", "full"), topic.replace("ROLE", "lean")) for topic in topics]
+        costs = costs_of(server, [f"hosts {before}", *(question for pair in pairs for question in pair)])
+        server.stop()
+
+    added = {full: round((costs[full] - costs[lean]) / costs[f"hosts {before}"], 1) for full, lean in pairs}
+    print(f"{name}: empty changes add these multiples of what hosts takes: {list(added.values())}")
+    return [(name, question) for question, multiple in added.items() if multiple > 5]
+
+
+too_slow = [found for name, choices in SHAPES.items() for found in too_slow_for(name, choices)]
+assert not too_slow, too_slow
 
 with Server("--silent-after", "7") as server:
     try_empty_changes(server, minutes_apart=20)

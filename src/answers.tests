@@ -150,6 +150,24 @@ test "a setting's history has its changes and the host's gaps, and nothing else"
   expect ask(register, "history b x") fails :unknown_host
 }
 
+// The register reads a long history a thousand reports at a time.
+test "in a long run of empty changes, each edit and each gap is seen, wherever it falls" {
+  (edited, lost) = (each(999, 1_000, 1_001, 1_002, 1_003), 2_001)
+  var register = Register.new()
+  add(edit register, "a", 1, 0, :snapshot("web"), "x=1")
+  for number in 2..=2_100 {
+    edits = if number == edited { "x=2" } else if number == 2_100 { "y=1" } else { "" }
+    if number != lost { add(edit register, "a", number, number / 3, :change, edits) }
+  }
+
+  expect ask(register, "settings a") == ["a web uncertain missing 2001", `set x "2"`, `set y "1"`]
+  expect ask(register, "history a x") == [
+    `2027-01-01T00:00:00Z web "1"`,
+    "{wording.moment(minute(edited / 3))} web \"2\"",
+    "2027-01-01T11:06:00Z web uncertain",
+  ]
+}
+
 // ## Roles
 
 // The hosts are a, b, c and so on, and each has a snapshot in the role web at minute 10.

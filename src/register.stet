@@ -1,6 +1,6 @@
 // The saved data: every part of every report, as it arrived, and every waiver.
 part register_rules, register_meaning, register_shortcuts, register_timeline, register_truth
-part register_conflicts, register_waivers
+part register_conflicts, register_reading, register_waivers
 
 import server/saved_state
 import server/store
@@ -384,63 +384,16 @@ fn Register.reports_since_snapshot(
 ) -> List<Report> {
   claim @is_enough_to_rebuild(host, result, last, with_edits)
 
-  var reports = List<Report>()
-  for row in @entries.all().under(host).through((host, last)).reversed() {
-    invariant every report in reports { @is_saved(host, report, with_edits) }
-    invariant every i in 0..reports.size {
-      @is_last_before(
-        host,
-        reports[i].number,
-        if i == 0 { last + 1 } else { reports[i - 1].number },
-      )
+  listed = @list_since_snapshot(host, last)
+  var reports = List<Report>(), run = Run {}
+  for at in 0..listed.size {
+    invariant @is_read_right(host, run) and reports.size == at
+    invariant every i in 0..at {
+      reports[i].number == listed[i].number and @is_saved(host, reports[i], with_edits)
     }
 
-    invariant every number: Number {
-      _rest.rows_left().has((host, number))
-        == (@entry(host, number) is not none and number < (reports.last()?.number else last + 1))
-    }
-
-    report = @report(host, row.key().1, row.value(), with_edits)
-    reports.push(report)
-    if row.value().is_whole_snapshot() { break }
+    reports.push(@report(host, listed[at..], with_edits, edit run))
   }
 
-  reports.reverse()
   reports
-}
-
-fn Register.report(self, host: Name, number: Number, entry: Entry, with_edits: Bool) -> Report {
-  claim result.number == number
-  claim if @entry(host, number) == entry { @is_saved(host, result, with_edits) }
-
-  edits: List<Edit>? = if not entry.is_whole() {
-    none
-  } else if with_edits {
-    @edits_of(host, number)
-  } else {
-    []
-  }
-
-  Report { number, time: entry.header.time, kind: entry.header.kind, edits }
-}
-
-fn Register.edits_of(self, host: Name, number: Number) -> List<Edit> {
-  claim result == joined(@parts, host, number, 1_000)
-
-  var edits = List<Edit>()
-  spec var done = 0
-  for row in @parts.all().under((host, number)) {
-    invariant 0 <= done <= 1_000 and edits == joined(@parts, host, number, done)
-    invariant every position: PartNumber {
-      _rest.rows_left().has((host, number, position))
-        == (position > done and @parts.row((host, number, position)) is not none)
-    }
-
-    proof absent_parts_add_nothing(@parts, host, number, done, row.key().2 - 1)
-    edits.append(row.value().edits)
-    spec done = row.key().2
-  }
-
-  proof absent_parts_add_nothing(@parts, host, number, done, 1_000)
-  edits
 }

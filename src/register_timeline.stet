@@ -24,13 +24,12 @@ pub fn Register.follow(
   last = @last_possible(host, until)
   var view = View.new(), latest: Moment? = none, edited = Set<Setting>()
   var conflicts = ConflictWalk { all: @conflicts_through(host, until) }, snapshot: Stamp? = none
-  for row in @entries.all().under(host).through((host, last)) {
+  var batch = List<Listed>(), at = 0, run = Run {}
+  while view.next_number <= last {
     invariant 1 <= view.next_number <= last + 1
-    invariant every number: Number {
-      _rest.rows_left().has((host, number))
-        == (@entry(host, number) is not none and view.next_number <= number <= last)
-    }
-
+    invariant @is_listing(host, batch) and every it in batch { it.number <= last }
+    invariant 0 <= at <= batch.size and @is_read_right(host, run)
+    invariant at == batch.size or (at > 0 and batch[at - 1].number == view.next_number - 1)
     invariant latest == @entry(host, view.next_number - 1)?.header.time
     invariant if @is_valid() { @is_watched_view(view, host, view.next_number - 1, watched) }
     invariant @is_latest_snapshot(snapshot, host, view.next_number - 1)
@@ -38,7 +37,13 @@ pub fn Register.follow(
       @are_conflicts_through(conflicts.all, host, until) and conflicts.has_only_passed(latest)
     }
 
-    report = @report_or_shortcut(host, row.key().1, row.value(), watched)
+    if at == batch.size {
+      batch = @list_from(host, view.next_number, last)
+      at = 0
+      if batch.is_empty() { break }
+    }
+
+    report = @report_or_shortcut(host, batch[at..], watched, edit run)
 
     // A gap may have begun as early as the report before it, so it counts from that one's time.
     spec done = view.next_number - 1
@@ -67,9 +72,11 @@ pub fn Register.follow(
     latest = report.time
 
     // This asks the entry, since a snapshot's shortcut is a change.
-    if row.value().is_whole_snapshot() {
+    if batch[at].entry.is_whole_snapshot() {
       snapshot = Stamp { time: report.time, number: report.number }
     }
+
+    at += 1
   }
 
   spec done = view.next_number - 1
@@ -170,25 +177,31 @@ fn Register.apply_watched(
   view.apply(report)
 }
 
-// Returns a report with just its edits to the watched settings. For a snapshot that has a shortcut,
-// that's a change.
+// Returns the first report in `ahead`, with just its edits to the watched settings. For a snapshot
+// that has a shortcut, that's a change.
 fn Register.report_or_shortcut(
   self,
   host: Name,
-  number: Number,
-  entry: Entry,
+  ahead: [Listed],
   watched: Set<Setting>,
+  edit run: Run,
 ) -> Report {
-  claim result.number == number and result.time == entry.header.time
-  claim if @is_valid() and @entry(host, number) == entry { @has_same_effect(host, result, watched) }
+  require not ahead.is_empty()
 
+  spec is_sound = @is_valid() and @entry(host, ahead[0].number) == ahead[0].entry
+  claim result.number == ahead[0].number and result.time == ahead[0].entry.header.time
+  claim if @is_read_right(host, old run) {
+    @is_read_right(host, run) and if is_sound { @has_same_effect(host, result, watched) }
+  }
+
+  Listed { number, entry } = ahead[0]
   full = if entry.is_whole_snapshot() and @shortcuts.get((host, number)) is some(shortcut) {
     Report { number, time: entry.header.time, kind: :change, edits: shortcut.edits }
   } else {
-    @report(host, number, entry, with_edits: true)
+    @report(host, ahead, with_edits: true, edit run)
   }
 
-  prove if @is_valid() and @entry(host, number) == entry { @has_same_effect(host, full, watched) }
+  prove if is_sound and @is_read_right(host, old run) { @has_same_effect(host, full, watched) }
   view.only(full, watched)
 }
 

@@ -33,6 +33,11 @@ fn Entry.is_whole(self) -> Bool { @parts_held == @header.part_count }
 
 fn Entry.is_whole_snapshot(self) -> Bool { @is_whole() and @header.kind is :snapshot(_) }
 
+// The role that this report puts its host in, if any.
+fn Entry.role(self) -> Name? {
+  if @is_whole() and @header.kind is :snapshot(role) { role } else { none }
+}
+
 data EntryIndexes { time: store.Index<(Name, Moment, Number)> }
 
 EntryIndexes is store.Indexes<(Name, Number), Entry> {
@@ -269,28 +274,50 @@ pub fn Register.hosts_ever_in(self, role: Name) -> List<Name> {
   @memberships.all().under(role).keys().map(((_, host)) => host)
 }
 
+// How much of a host to rebuild. It's much quicker with no settings.
+type Detail = outline | settings | settings_if_in(role: Name)
+
+fn Detail.has_settings(self, role: Name?) -> Bool {
+  match self {
+    :outline => false
+    :settings => true
+    :settings_if_in(wanted) => role == wanted
+  }
+}
+
 // What's known of a host at a time, which includes any reports that are dated exactly then.
 pub fn Register.view_at(self, host: Name, time: Moment, silence: Silence?) -> View {
   claim if @is_valid() { @is_view_at(result, host, time, silence) }
 
-  @known_at(host, time, silence, with_edits: true)
+  @known_at(host, time, silence, :settings)
 }
 
-// The same with no settings, which is much quicker.
+// The same with no settings.
 pub fn Register.outline_at(self, host: Name, time: Moment, silence: Silence?) -> View {
   claim if @is_valid() { @is_outline_at(result, host, time, silence) }
 
-  @known_at(host, time, silence, with_edits: false)
+  @known_at(host, time, silence, :outline)
 }
 
-fn Register.known_at(self, host: Name, time: Moment, silence: Silence?, with_edits: Bool) -> View {
+// A host's view if it had this role. Otherwise its settings aren't read.
+pub fn Register.member_at(self, role: Name, host: Name, time: Moment, silence: Silence?) -> View? {
+  claim if @is_valid() { (result is not none) == (@role_at(host, time) == role) }
+  claim if @is_valid() and result is some(member) { @is_view_at(member, host, time, silence) }
+
+  known = @known_at(host, time, silence, :settings_if_in(role))
+  if known.role == role { known } else { none }
+}
+
+fn Register.known_at(self, host: Name, time: Moment, silence: Silence?, detail: Detail) -> View {
   require silence is not some(rule) or rule.time <= time
 
   claim if @is_valid() { @is_outline_at(result, host, time, silence) }
-  claim if @is_valid() and with_edits { @is_view_at(result, host, time, silence) }
+  claim if @is_valid() and detail.has_settings(result.role) {
+    @is_view_at(result, host, time, silence)
+  }
 
   count = @last_possible(host, time)
-  var known = @view_after(host, count, with_edits)
+  var known = @view_after(host, count, detail)
   known.set_conflicts(@conflicts_at(host, time, count))
   if silence is some(rule) {
     last = @last_report_by(host, rule.time, known.last_report)
@@ -310,7 +337,7 @@ fn Register.last_report_by(self, host: Name, time: Moment, latest: Moment?) -> M
   }
 
   if (latest else time) <= time { return latest }
-  @view_after(host, @last_possible(host, time), with_edits: false).last_report
+  @view_after(host, @last_possible(host, time), :outline).last_report
 }
 
 // The highest number that a host may have used by a time. It's just before the first report that's
@@ -360,40 +387,19 @@ fn Register.last_number_at(self, host: Name, time: Moment) -> Count {
 }
 
 // What the saved reports say of a host once it has made this many, whatever its conflicts.
-fn Register.view_after(self, host: Name, count: Count, with_edits: Bool) -> View {
+fn Register.view_after(self, host: Name, count: Count, detail: Detail) -> View {
   claim result.is_complete() == @is_complete_after(host, count)
   claim result.role == @role_after(host, count)
   claim result.last_report == @last_report_after(host, count) and not result.is_silent()
-  claim if with_edits {
+  claim if detail.has_settings(result.role) {
     every setting: Setting {
       result.settings.get(setting) == @value_after(host, count, setting)
     }
   }
 
-  reports = @reports_since_snapshot(host, count, with_edits)
+  listed = @list_since_snapshot(host, count)
+  with_edits = detail.has_settings(listed.first()?.entry.role())
+  reports = @reports(host, listed, with_edits)
   proof replay_matches(self, host, reports, count, with_edits)
   view.rebuild(reports, count + 1)
-}
-
-// The reports up to number `last`, from the latest whole snapshot among them if there is one.
-fn Register.reports_since_snapshot(
-  self,
-  host: Name,
-  last: Count,
-  with_edits: Bool,
-) -> List<Report> {
-  claim @is_enough_to_rebuild(host, result, last, with_edits)
-
-  listed = @list_since_snapshot(host, last)
-  var reports = List<Report>(), run = Run {}
-  for at in 0..listed.size {
-    invariant @is_read_right(host, run) and reports.size == at
-    invariant every i in 0..at {
-      reports[i].number == listed[i].number and @is_saved(host, reports[i], with_edits)
-    }
-
-    reports.push(@report(host, listed[at..], with_edits, edit run))
-  }
-
-  reports
 }

@@ -15,6 +15,7 @@ data Run { first: Int = 1, last: Int = 0, edits: Map<Number, List<Edit>> = Map()
 fn Register.list_since_snapshot(self, host: Name, last: Count) -> List<Listed> {
   claim @is_listing(host, result)
   claim @has_none_between(host, result.last()?.number else 0, last + 1)
+  claim result.first()?.entry.role() == @role_after(host, last)
   claim if result.first() is some(first) {
     result[result.size - 1].number <= last
       and (first.entry.is_whole_snapshot() or @has_none_between(host, 0, first.number))
@@ -22,7 +23,12 @@ fn Register.list_since_snapshot(self, host: Name, last: Count) -> List<Listed> {
 
   var listed = List<Listed>()
   for row in @entries.all().under(host).through((host, last)).reversed() {
-    invariant every it in listed { @entry(host, it.number) == it.entry }
+    invariant every it in listed {
+      @entry(host, it.number) == it.entry and it.entry.role() is none
+    }
+
+    invariant @role_after(host, last)
+      == @role_after(host, (listed.last()?.number else last + 1) - 1)
     invariant every i in 0..listed.size {
       @is_last_before(host, listed[i].number, if i == 0 { last + 1 } else { listed[i - 1].number })
     }
@@ -32,6 +38,12 @@ fn Register.list_since_snapshot(self, host: Name, last: Count) -> List<Listed> {
         == (@entry(host, number) is not none and number < (listed.last()?.number else last + 1))
     }
 
+    proof missing_reports_change_nothing(
+      self,
+      host,
+      row.key().1,
+      (listed.last()?.number else last + 1) - 1,
+    )
     listed.push(Listed { number: row.key().1, entry: row.value() })
     if row.value().is_whole_snapshot() { break }
   }
@@ -60,6 +72,27 @@ fn Register.list_from(self, host: Name, first: Number, last: Count) -> List<List
   }
 
   listed
+}
+
+fn Register.reports(self, host: Name, listed: [Listed], with_edits: Bool) -> List<Report> {
+  claim result.size == listed.size
+  claim every i in 0..listed.size {
+    result[i].number == listed[i].number
+      and if @is_listing(host, listed) { @is_saved(host, result[i], with_edits) }
+  }
+
+  var reports = List<Report>(), run = Run {}
+  for at in 0..listed.size {
+    invariant @is_read_right(host, run) and reports.size == at
+    invariant every i in 0..at {
+      reports[i].number == listed[i].number
+        and if @is_listing(host, listed) { @is_saved(host, reports[i], with_edits) }
+    }
+
+    reports.push(@report(host, listed[at..], with_edits, edit run))
+  }
+
+  reports
 }
 
 // Returns the first report in `ahead`. The rest are those that will be asked for next.

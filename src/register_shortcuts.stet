@@ -16,8 +16,8 @@ fn Register.save_shortcut(edit self, host: Name, number: Number) {
 
   previous = Number.of(number - 1) else return
   if not @is_near_snapshot(host, previous) { return }
-  before = @view_after(host, previous, with_edits: true)
-  after = @view_after(host, number, with_edits: true)
+  before = @view_after(host, previous, :settings)
+  after = @view_after(host, number, :settings)
   if not before.is_complete() or before.role != after.role { return }
 
   edits = before.edits_to(after)

@@ -65,11 +65,9 @@ pub fn Survey.new(register: Register, role: Name, time: Moment, silence: Silence
       every setting: Setting { poll.votes_for(setting, a_voter.settings.get(setting)) > 0 }
     }
 
-    outline = register.outline_at(host, time, silence)
-    if outline.role != role { continue }
-    members.put(host, outline)
-    if outline.is_certain() and outline.is_silent() { silent += 1 }
-    member = register.view_at(host, time, silence)
+    member = register.member_at(role, host, time, silence) else continue
+    members.put(host, member.outline())
+    if member.is_certain() and member.is_silent() { silent += 1 }
     poll.add(member)
     spec a_voter = if member.may_vote() { member } else { a_voter }
   }

@@ -30,6 +30,8 @@ pub fn View.is_silent(self) -> Bool { @silent_last is not none }
 
 pub fn View.may_vote(self) -> Bool { @is_certain() and not @is_silent() }
 
+pub fn View.outline(self) -> View { View { ..self, settings: Map() } }
+
 pub fn View.set_conflicts(edit self, take numbers: List<Number>) { @conflicts = numbers }
 
 pub fn View.set_silent(edit self, last_report: Moment?) { @silent_last = last_report }

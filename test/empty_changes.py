@@ -10,7 +10,7 @@ import sys
 sys.path.insert(0, os.path.join(os.path.dirname(os.path.abspath(__file__)), "lib"))
 from harness import Server, ask, costs_of, deliver, minute, report, try_empty_changes
 
-HOSTS, CHANGES = 4, 4_000
+HOSTS, CHANGES = 8, 2_500
 
 # What a host does each minute is drawn from one of these lists.
 SHAPES = {

@@ -1,5 +1,6 @@
 """Runs the built server, and plays its hosts and its administrator."""
 import contextlib
+import ctypes
 import datetime
 import hmac
 import os
@@ -38,9 +39,9 @@ class Server:
         self.process.wait()
 
     def processor_seconds(self):
-        with open(f"/proc/{self.process.pid}/stat") as stat:
-            user, system = stat.read().rpartition(")")[2].split()[11:13]
-        return (int(user) + int(system)) / os.sysconf("SC_CLK_TCK")
+        clock = ctypes.c_int()
+        assert ctypes.CDLL(None).clock_getcpuclockid(self.process.pid, ctypes.byref(clock)) == 0
+        return time.clock_gettime(clock.value)
 
     def stop(self):
         self.process.terminate()
@@ -163,17 +164,13 @@ def minute(n):
 def costs_of(server, questions):
     """The processor time for each question. They take turns, and each keeps its best, since other
     work on the machine can slow any one."""
-    costs = {}
-    for _ in range(3):
-        for question in questions:
-            began, repeats = server.processor_seconds(), 0
-            while server.processor_seconds() - began < 0.2:
-                with contextlib.redirect_stdout(None):
-                    ask(question)
-                repeats += 1
-            cost = (server.processor_seconds() - began) / repeats
-            costs[question] = min(cost, costs.get(question, cost))
-    return costs
+    costs = {question: [] for question in questions}
+    for question in questions * 20:
+        began = server.processor_seconds()
+        with contextlib.redirect_stdout(None):
+            ask(question)
+        costs[question].append(server.processor_seconds() - began)
+    return {question: min(taken) for question, taken in costs.items()}
 
 
 def try_empty_changes(server, minutes_apart):

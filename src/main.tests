@@ -131,6 +131,23 @@ test "a signed report whose first line isn't UTF-8 is refused, and leaves a gap"
   })
 }
 
+// Ends the signature's line with CR LF, which leaves the signature right.
+fn with_cr_after_signature(bytes: [u8]) -> List<u8> { concat([bytes[..64], "\r", bytes[64..]]) }
+
+test "every line of a datagram may end with CR LF, and is signed as it's sent" {
+  with_server(() => {
+    expect send("win1", 1, january(1), "snapshot win", "x=1") == "saved win1 1 1"
+    body = "report win1 2 1/1 2026-01-02T00:00:00Z change\r\nset x 2\r\n"
+    expect send_datagram("win1", with_cr_after_signature(signed("win1", body))) == "saved win1 2 1"
+    expect_dated("settings win1 at D3", ["win1 win certain", `set x "2"`])
+
+    expect send("win1", 2, january(2), "change", "x=2") == "saved win1 2 1"
+    converted = datagram_for("win1", 3, january(3), "change", "x=3").replace("\n", "\r\n")
+    expect send_datagram("win1", converted) == ""
+    expect_dated("settings win1 at D3", ["win1 win certain", `set x "2"`])
+  })
+}
+
 test "a datagram without its host's signature gets no reply, and leaves no trace" {
   with_server(() => {
     body = "report web1 1 1/1 2027-01-01T00:00:00Z snapshot web\n"

@@ -1,3 +1,4 @@
+import random
 import ./helpers { fleet_secret, signed }
 
 const change = "report web1 7 1/1 2027-01-06T10:00:00Z change\n"
@@ -68,4 +69,35 @@ test "a datagram may have 8,192 bytes, and no more" {
   room = 8_192 - signed("web1", "{change}set a ").size
   expect part_of("{change}set a {"x".repeat(room)}") is not none
   expect part_of("{change}set a {"x".repeat(room + 1)}") is none
+}
+
+const headers: List<Text> = [
+  "report web1 7 1/1 2027-01-06T10:00:00Z change",
+  "report web1 7 2/3 2027-01-06T10:00:00Z snapshot web",
+  "report web1 7 1/1 2027-01-06T10:00:00Z snapshot",
+  "report web1 7",
+]
+
+const edit_lines: List<Text> = [
+  "set a 1", "set a", "set a  b ", "set a b\rc", "unset a", "unset", "",
+]
+
+test "a signed datagram is read alike whichever of its lines end with CR LF" (seed: u32) {
+  var rng = random.new(seed), plain = "", mixed = ""
+  for index in 0..=rng.below(4) {
+    choices = if index == 0 { headers } else { edit_lines }
+    line = choices[rng.below(choices.size)]
+    plain.add("{line}\n")
+    mixed.add("{line}{["\n", "\r\n"][rng.below(2)]}")
+  }
+
+  signature = signed("web1", mixed)[..64]
+  opened = open(concat([signature, each("\n", "\r\n"), mixed]), fleet_secret)
+  expect opened is not none and opened == open(signed("web1", plain), fleet_secret)
+}
+
+test "nothing else may share the signature's line" {
+  signature = signed("web1", change)[..64]
+  expect open(concat([signature, each("\r\r\n", " \n", "\r \n", "\r"), change]), fleet_secret)
+    is none
 }

@@ -1,7 +1,7 @@
 # Notes
 
 ## Open questions
-None.
+- **Do carriage returns count toward a datagram's 8,192 bytes?** They do, as they always have. So a datagram that only just fits with LF is `malformed` with CR LF, which is the one exception to rule 16.
 
 ## Rules that must always hold
 1. If I'm told that a host is certain at some time, those are the settings that it had then, in whatever order and however often its reports arrived. That takes three things of the host, which the server can't check:
@@ -31,6 +31,7 @@ None.
     - A host that was outvoted while it was silent differs from the report that ends its silence. The cause is `host-changed` if the value changed at that date, and otherwise `vote-changed`, though the vote turned earlier.
     - Silence never changes a host's role, settings, certainty or `history`, or how a report is saved or refused.
 15. Without `--silent-after`, no host is silent.
+16. A correctly signed datagram is treated alike whether its lines end with LF or CR LF.
 
 ## Other rules
 - A missing report may have been made at any time after the one before it, so the host is uncertain from that earlier report's time. A newer snapshot makes it certain from the snapshot's time on, and leaves the gap uncertain.
@@ -59,7 +60,7 @@ None.
 - Datagrams don't expire. Someone who has captured a signed one can send it again and get its reply, which for a refused one has that host's highest number.
 - Replies to datagrams aren't signed, and are always shorter than what they answer.
 - A datagram gets no reply, even if it's signed, unless its host's name is valid and its number is from 1 to 10^18.
-- A line of a datagram may end with CR LF, so a value loses a carriage return that comes just before the line feed.
+- A value loses a carriage return that comes just before its line's line feed.
 - Times are cut to whole microseconds.
 - A bad token or an overlong line closes an administrator's connection, as do ten idle minutes. A mistyped question doesn't. The first line may have 1,024 bytes, and later ones 65,536.
 - Only a final `*` makes a prefix, and never in an `accept`'s SETTING. So a setting whose name ends in `*` can be ignored only by a prefix, such as `a**`.

@@ -70,7 +70,8 @@ A datagram is UTF-8 text of up to 8,192 bytes, though one of up to 1,200 is less
     set SETTING VALUE
     unset SETTING
 
-- SIGNATURE is the HMAC-SHA-256, in hex, of all that follows its line. The key is the host's own: the HMAC-SHA-256 of HOST under FLEET_SECRET, as 64 lower-case hex digits. Give a host only its key.
+- Any line may end with LF or CR LF.
+- SIGNATURE is the HMAC-SHA-256, in hex, of exactly the bytes after its line's line feed. The key is the host's own: the HMAC-SHA-256 of HOST under FLEET_SECRET, as 64 lower-case hex digits. Give a host only its key.
 - A host numbers its snapshots and changes in one sequence, from 1. A snapshot replaces all of its settings, and a change edits them.
 - A report may be cut into as many as 1,000 parts, which repeat its number, time and kind. It counts as missing until they've all arrived.
 - TIME is RFC 3339. It mustn't go back as the numbers go up, or be over five minutes ahead of the server's clock.

@@ -18,12 +18,14 @@ pub fn open(bytes: [u8], fleet_secret: [u8]) -> Signed? {
 
   // All that follows the first line is signed, with the key of the host that it's taken to be from.
   claim if result is some(signed) {
-    bytes.cut('\n') is (first, some(rest)) and is_signed_by(signed.host, rest, first, fleet_secret)
+    bytes.cut('\n') is (first, some(rest))
+      and is_signed_by(signed.host, rest, first.strip_suffix("\r") else first, fleet_secret)
   }
 
   claim if result is some(signed) { bytes.size > 70 + signed.host.size }
 
-  (signature, after_signature) = bytes.cut('\n')
+  (signature_line, after_signature) = bytes.cut('\n')
+  signature = signature_line.strip_suffix("\r") else signature_line
   body = try after_signature
   (first_line, edit_lines) = body.cut('\n')
   words = first_line.words().list()  // as bytes, so that a bad one spoils only its own word

@@ -169,6 +169,32 @@ test "the server doesn't start with a secret that could be guessed" {
 }
 
 // Returns the exit codes, which are empty if it's running.
+fn start_with_secret(secret: [u8]) -> List<Int> {
+  since = checkpoint()
+  start(["FLEET_SECRET={system.decode_file_name(secret)}"])
+  since.exit_codes()
+}
+
+fn is_saved_under(secret: [u8]) -> Bool {
+  body = "report web1 1 1/1 2027-01-01T00:00:00Z snapshot web\n"
+  send_datagram("web1", signed("web1", body, secret)) == "saved web1 1 1"
+}
+
+test "the server doesn't start with a secret that isn't UTF-8, and says why" {
+  with_server(() => {
+    send_sigterm()
+    for secret in [concat(["caf", [0xe9], "-0123456789abcdef"]), List.filled(4, u8(0xff))] {
+      since = checkpoint()
+      expect start_with_secret(secret) == [2]
+      expect since.was_logged("FLEET_SECRET isn't UTF-8") and not since.was_logged("0123456789")
+    }
+
+    expect start_with_secret("café-0123456789abcdef").is_empty()
+    expect is_saved_under("café-0123456789abcdef")
+  })
+}
+
+// Returns the exit codes, which are empty if it's running.
 fn start_with_tokens(listed: Str) -> List<Int> {
   since = checkpoint()
   start(["ADMIN_TOKENS={listed}"])

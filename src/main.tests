@@ -194,6 +194,31 @@ test "the server doesn't start with a secret that isn't UTF-8, and says why" {
   })
 }
 
+// U+10FEE9 is UTF-8 like any other character, but is also how the environment gives the byte E9.
+test "it starts exactly when the secret is 16 bytes of UTF-8, and then takes reports" (seed: u32) {
+  var rng = random.new(seed), secret = List<u8>()
+  characters = ["z", " ", "é", "\u{fffd}", "\u{10fee9}", "\u{10ffff}"].map(it => concat([it]))
+  broken: List<List<u8>> = [[0xff], [0xe9], [0x80], [0xc0, 0xaf], [0xed, 0xa0, 0x80]]
+  size = [4, 12, 15, 16, 17, 80][rng.below(6)]
+  while secret.size < size {
+    pieces = if rng.below(20) == 0 { broken } else { characters }
+    secret.extend(pieces[rng.below(pieces.size)])
+  }
+
+  with_server(() => {
+    kill()
+    since = checkpoint()
+    exit_codes = start_with_secret(secret)
+    if secret.size >= 16 and secret.utf8() is not none {
+      expect exit_codes.is_empty() and is_saved_under(secret)
+    } else {
+      expect exit_codes == [2] and since.was_logged("FLEET_SECRET")
+    }
+
+    expect not since.was_logged(system.decode_file_name(secret))
+  })
+}
+
 // Returns the exit codes, which are empty if it's running.
 fn start_with_tokens(listed: Str) -> List<Int> {
   since = checkpoint()

@@ -16,7 +16,7 @@
 7. Nobody can report for a host without its key, or read the register without a token.
 8. After a conflict, a host is never called certain, never votes and is never an outlier, from the refused report's time until that of the first whole snapshot that has a higher number and is dated at that time or later. Each conflict is judged by itself, and is on disk before its refusal is sent.
 9. A refused datagram never changes a saved report, and repeating it never changes an answer, unless it was refused as `in-future` or `out-of-order`. Those refusals aren't remembered, and a repeat is judged afresh. So the first is saved, or raises a conflict, once its time has come, and the second raises a conflict once another report has been saved under its number.
-10. The server never runs with a token of under 16 bytes.
+10. The server never runs with a token of under 16 bytes, or with a FLEET_SECRET that's that short or isn't UTF-8.
 11. Something is hidden exactly when a waiver in force covers it, and all that's hidden is counted in that answer, once, for the lowest waiver that covers it.
     - A waiver is in force from its `from` up to, but not including, its `until` or its withdrawal, whichever is first. That's judged at a question's `at`, or else by the server's clock.
     - A withdrawn waiver stays withdrawn for a question with no `at`, even if the clock is set back. One with an `at` goes by the time that was recorded.

@@ -60,7 +60,7 @@ split package/openssl "3.0.1" "3.0.2" votes 1/2
 waiver 1 hides 1
 ```
 
-ADMIN_TOKENS is a list of `name:token`, separated by commas. FLEET_SECRET and each token need at least 16 bytes, or the server exits with code 2. Nothing is encrypted, so use a private network or a tunnel.
+ADMIN_TOKENS is a list of `name:token`, separated by commas. FLEET_SECRET and each token need at least 16 bytes of UTF-8, or the server exits with code 2. Nothing is encrypted, so use a private network or a tunnel.
 
 ## Sending reports
 A datagram is UTF-8 text of up to 8,192 bytes, though one of up to 1,200 is less likely to be lost:
@@ -207,6 +207,8 @@ Nor is it proved that a question never panics.
 - Against the same model, in memory only: all of that while hosts fall silent and come back, and `unusual` while the server's clock is behind the reports.
 - Against what a host really had: that it's never certain of anything else, however it reuses numbers, if its reports all arrive in order and each has its own time.
 - With drawn lists of tokens: that the server starts exactly when none is short, and logs no token.
+- With drawn secrets: that it starts exactly when the secret is UTF-8 and isn't short, then saves a report that's signed under it, and never logs it.
+- With drawn datagrams: that they're read alike with LF and CR LF.
 - Against the register's own answers: that at each time from a `since` onward, `settings` and `normal` show the host in its role and outvoted.
 - By examples: reading datagrams, questions, commands and `--silent-after`, which time silence is judged at, what `waivers` lists, that the signature is the one described above, that a signed datagram counts whatever follows its number, the time and memory that `unusual` takes, the time that waivers add to `drift` and that silence adds to questions, and that a stranger gets the same from an empty register as from a full one. How long a reply takes isn't compared.
 - By simulation: that acknowledged reports, waivers and withdrawals, and refused conflicts, survive a crash, a power loss or a failing disk, and reports or commands that arrive at once.

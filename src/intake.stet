@@ -38,14 +38,14 @@ fn handle_arrival(socket: net.Socket, arrival: Arrival, fleet_secret: settings.S
   // **A sender's address can be forged.** So a datagram that isn't signed gets no reply, and one
   // that is gets a single reply that's shorter than it.
   claim before Udp.reply(_, to, reply) {
-    datagram.open(arrival.bytes, fleet_secret.expose()) is not none
+    datagram.open(arrival.bytes, fleet_secret.expose().exact_bytes()) is not none
       and to == arrival.sender
       and reply.size < arrival.bytes.size
   }
 
   claim Udp.reply.calls.size <= 1
 
-  signed = datagram.open(arrival.bytes, fleet_secret.expose()) else return
+  signed = datagram.open(arrival.bytes, fleet_secret.expose().exact_bytes()) else return
 
   // If the reply is lost, the host sends its datagram again.
   _ = Udp.reply(socket, arrival.sender, "{save(signed)}\n")

@@ -70,8 +70,10 @@ data Options is cli.Cli {
 }
 
 fn read_fleet_secret() -> settings.Secret {
-  if settings.secret("FLEET_SECRET") is some(secret) and secret.expose().size >= min_secret_size {
-    return secret
+  if settings.secret("FLEET_SECRET") is some(secret) {
+    bytes = secret.expose().exact_bytes()
+    if bytes.utf8() is none { fail config.exit_error(2, "FLEET_SECRET isn't UTF-8 text") }
+    if bytes.size >= min_secret_size { return secret }
   }
 
   fail config.exit_error(2, "set FLEET_SECRET to at least {min_secret_size} random characters")

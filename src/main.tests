@@ -148,6 +148,17 @@ test "every line of a datagram may end with CR LF, and is signed as it's sent" {
   })
 }
 
+test "a host whose name isn't valid is told so, if it signs under that name" {
+  with_server(() => {
+    expect send("win1", 1, january(1), "snapshot win", "x=1") == "saved win1 1 1"
+    before = ask("hosts")
+    body = "report Win1 3 1/1 2026-01-03T00:00:00Z snapshot win\n"
+    expect send_datagram("Win1", signed("Win1", body)) == "refused Win1 3 bad-name"
+    expect send_datagram("Win1", signed("win1", body)) == ""
+    expect ask("hosts") == before
+  })
+}
+
 test "a datagram without its host's signature gets no reply, and leaves no trace" {
   with_server(() => {
     body = "report web1 1 1/1 2027-01-01T00:00:00Z snapshot web\n"

@@ -7,7 +7,7 @@ import ./waiver { Act, Terms }
 pub const fleet_secret = "a secret for the whole fleet"
 
 // Returns the datagram that `host` would send, with its signature.
-pub fn signed(host: Str, body: [u8], secret: [u8] = fleet_secret) -> List<u8> {
+pub fn signed(host: [u8], body: [u8], secret: [u8] = fleet_secret) -> List<u8> {
   key = codec.hex(sha256.hmac(secret, host).to_send())
   concat([codec.hex(sha256.hmac(key, body).to_send()), "\n", body])
 }

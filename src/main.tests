@@ -159,6 +159,47 @@ test "a host whose name isn't valid is told so, if it signs under that name" {
   })
 }
 
+fn draw_name(edit rng: random.Rng) -> List<u8> {
+  var name = List.filled([1, 2, 4, 253, 254][rng.below(5)], u8('w'))
+  odd: List<u8> = ['0', '-', '_', '.', 'W', '!', '~', '/', '"', '*', 0, 0x1b, 0x7f, 0xe9]
+  for _ in 0..rng.below(3) { name[rng.below(name.size)] = odd[rng.below(odd.size)] }
+  if rng.below(8) == 0 { concat([name, "é"]) } else { name }
+}
+
+test "a datagram is answered exactly when it's signed for a printable name and a number" (
+  seed: u32,
+) {
+  var rng = random.new(seed)
+  with_server(() => {
+    for _ in 0..10 {
+      name = draw_name(edit rng)
+      number = [0, 1, 7, 1_000_000_000_000_000_000, 1_000_000_000_000_000_001][rng.below(5)]
+      rests = [
+        concat([""]),
+        concat(["\r\n"]),
+        concat([" 1/1 2027-01-01T00:00:00Z snapshot web\nset a 1\n"]),
+        concat([" ", [0xff], "\n", "x".repeat(9_000)]),
+      ]
+      signer = if rng.below(4) == 0 { name.lower_ascii() } else { name }
+      bytes = signed(signer, concat(["report ", name, " {number}", rests[rng.below(rests.size)]]))
+      before = ask("hosts")
+      reply = send_datagram("socket", bytes)
+
+      is_printable = name.size <= 253 and name.all(c => 0x21 <= c <= 0x7e)
+      is_valid = name.all(c => c is 'a'..='z' | '0'..='9' | '.' | '_' | '-')
+      subject = "{name.utf8_lossy()} {number}"
+      expect reply.size + 1 < bytes.size
+      if signer != name or not is_printable or not (1 <= number <= 1_000_000_000_000_000_000) {
+        expect reply == "" and ask("hosts") == before
+      } else if is_valid {
+        expect reply.contains(" {subject} ") and not reply.contains("bad-name")
+      } else {
+        expect reply == "refused {subject} bad-name" and ask("hosts") == before
+      }
+    }
+  })
+}
+
 test "a datagram without its host's signature gets no reply, and leaves no trace" {
   with_server(() => {
     body = "report web1 1 1/1 2027-01-01T00:00:00Z snapshot web\n"

@@ -32,11 +32,12 @@
     - Silence never changes a host's role, settings, certainty or `history`, or how a report is saved or refused.
 15. Without `--silent-after`, no host is silent.
 16. A correctly signed datagram is treated alike whether its lines end with LF or CR LF.
+17. A datagram gets a reply only if it's signed with the key for the name in it, and a `bad-name` refusal changes no answer.
 
 ## Other rules
 - A missing report may have been made at any time after the one before it, so the host is uncertain from that earlier report's time. A newer snapshot makes it certain from the snapshot's time on, and leaves the gap uncertain.
 - A missing snapshot is a gap too, since it may have shown something that no change did.
-- A signed report that's refused still uses up its number, so it leaves a gap until it's sent again correctly. But after a `conflict`, what was saved first stands.
+- A signed report that's refused still uses up its number, unless that's for `bad-name` or `too-many-hosts`, so it leaves a gap until it's sent again correctly. But after a `conflict`, what was saved first stands.
 - A conflict makes a host uncertain in every way that a gap does, so a difference that may have begun during one is `after-gap-from`.
 - A conflict counts from its own date, even if that's before the report that was saved under its number. If it's before all of the host's reports, `history` begins there, with `- uncertain`.
 - A number far ahead is believed, even in a refused report. So one slip, such as sending a timestamp as the number, leaves a host uncertain until it sends a snapshot above that number. After 10^18, the highest, it can only carry on under a new name.
@@ -57,9 +58,9 @@
 - A question whose `at` is far enough ahead finds every host silent that has a saved report.
 - `normal` leaves out the settings that are normally absent.
 - `drift` lists the largest group first, and groups of one size in the order of their first hosts' names.
-- Datagrams don't expire. Someone who has captured a signed one can send it again and get its reply, which for a refused one has that host's highest number.
+- Datagrams don't expire. Someone who has captured a signed one can send it again and get its reply, which for most refusals has that host's highest number.
 - Replies to datagrams aren't signed, and are always shorter than what they answer.
-- A datagram gets no reply, even if it's signed, unless its host's name is valid and its number is from 1 to 10^18.
+- A datagram gets no reply, even if it's signed, unless its host's name is 1 to 253 printable ASCII characters and its number is from 1 to 10^18.
 - A value loses a carriage return that comes just before its line's line feed.
 - Times are cut to whole microseconds.
 - A bad token or an overlong line closes an administrator's connection, as do ten idle minutes. A mistyped question doesn't. The first line may have 1,024 bytes, and later ones 65,536.

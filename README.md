@@ -89,6 +89,7 @@ The register can't know of a reused number if no conflicting datagram reaches it
 | `try-later HOST NUMBER` | It couldn't be saved just now. |
 | `refused HOST NUMBER WHY highest N` | WHY is `malformed`, `in-future`, `out-of-order`, or `conflict` if something else was saved under that number and it isn't `in-future`. Only `conflict` raises a conflict. The refusal's effect is on disk. N is the highest number that the host has used, so a host that has lost count carries on with snapshot N + 1. |
 | `refused HOST NUMBER too-many-hosts` | The register already has 100,000 hosts. |
+| `refused HOST NUMBER bad-name` | HOST is 1 to 253 printable ASCII characters, but isn't a valid name, as with `Win1`. It still takes a signature under the key for HOST as it's written. Nothing is saved, and no number is used up. |
 
 ## Asking questions
 Send `auth TOKEN`, and then a question or a command on each line, of up to 65,536 bytes. Add `at TIME` to any question to ask about the past. Each reply is `ok N` followed by N lines, or `error` and one of `denied`, `bad-question`, `unknown-host`, `unknown-role`, `unknown-waiver` and `try-later`. A value is shown as a JSON string, or as `absent`.
@@ -174,7 +175,7 @@ Nor is it proved that a question never panics.
   - A part that's refused for any other reason only uses up its number. It also records a conflict exactly when something else was saved under that number, unless the part is `malformed` or over five minutes ahead.
   - No saved report or conflict is ever altered or removed, and a host's highest number never falls.
   - The register stays consistent, as the proofs below need: each report's parts are counted right, each role lists all its hosts, and each host's times are in order.
-  - `saved` and `refused` are only sent after the store has said that the change is on disk.
+  - `saved`, and any refusal but `bad-name`, is only sent after the store has said that the change is on disk.
 - **One host** (`Register.view_at`, src/register_truth.stet). Its role, certainty and settings at any time are those that its saved reports and conflicts give.
   - A missing report or part leaves it uncertain, once that number or a later one has been heard of. That lasts until the gap is filled, or until a newer whole snapshot.
   - A conflict leaves it uncertain from the conflict's own time, until a whole snapshot that has a higher number and isn't dated earlier.
@@ -196,7 +197,8 @@ Nor is it proved that a question never panics.
 - **Strangers** (src/main.stet, src/intake.stet, src/talk.stet).
   - The register is read for a connection only after its token was accepted, and until then it's sent only fixed refusals.
   - A waiver is made or withdrawn only for such a connection, and is made in the name of that token's owner.
-  - A datagram is saved or answered only if it passes the check of its own host's signature. It gets at most one reply, which is shorter than it.
+  - A datagram is saved or answered only if it passes the check of its own host's signature. One that passes gets one reply, which is shorter than it.
+  - A report is only saved under the very name that signed it, so nothing is saved for a name that isn't valid.
 
 ### Checked as it runs
 - Each save is also checked before it's kept. It mustn't alter or remove a report, conflict, waiver or withdrawal, lower a host's highest number, leave a host out of a role's list or miscount the parts that it adds. Nor may it alter a shortcut, which is a stored summary of what a snapshot changed.
@@ -208,7 +210,7 @@ Nor is it proved that a question never panics.
 - Against what a host really had: that it's never certain of anything else, however it reuses numbers, if its reports all arrive in order and each has its own time.
 - With drawn lists of tokens: that the server starts exactly when none is short, and logs no token.
 - With drawn secrets: that it starts exactly when the secret is UTF-8 and isn't short, then saves a report that's signed under it, and never logs it.
-- With drawn datagrams: that they're read alike with LF and CR LF.
+- With drawn datagrams: that they're read alike with LF and CR LF, which names and numbers get a reply, and which get `bad-name`.
 - Against the register's own answers: that at each time from a `since` onward, `settings` and `normal` show the host in its role and outvoted.
 - By examples: reading datagrams, questions, commands and `--silent-after`, which time silence is judged at, what `waivers` lists, that the signature is the one described above, that a signed datagram counts whatever follows its number, the time and memory that `unusual` takes, the time that waivers add to `drift` and that silence adds to questions, and that a stranger gets the same from an empty register as from a full one. How long a reply takes isn't compared.
 - By simulation: that acknowledged reports, waivers and withdrawals, and refused conflicts, survive a crash, a power loss or a failing disk, and reports or commands that arrive at once.

@@ -8,9 +8,17 @@ import ./report { Edit, Header, Kind, Name, Number, Part, PartNumber, Setting }
 
 const max_size = 8_192
 
+// A host's name as a datagram gives it. It's safe to repeat in a reply, but may not be a valid
+// Name.
+pub type WrittenName = Text where 1 <= it.size <= 253 and it.bytes.all(c => c is '!'..='~')
+
 // A datagram that was signed with its host's key. `part` is none if it couldn't be read, which
 // still shows that the host has used that number.
-pub type Signed { pub readonly host: Name, pub readonly number: Number, pub readonly part: Part? }
+pub type Signed {
+  pub readonly host: WrittenName,
+  pub readonly number: Number,
+  pub readonly part: Part?,
+}
 
 // Returns none unless the datagram names a host and a number, and has that host's signature.
 pub fn open(bytes: [u8], fleet_secret: [u8]) -> Signed? {
@@ -30,7 +38,7 @@ pub fn open(bytes: [u8], fleet_secret: [u8]) -> Signed? {
   (first_line, edit_lines) = body.cut('\n')
   words = first_line.words().list()  // as bytes, so that a bad one spoils only its own word
   ["report", host_word, number_word, ..] = words[..] else return none
-  host = try Name.of(try host_word.utf8())
+  host = try WrittenName.of(try host_word.utf8())
   number = try Number.of(try number_word.parse_digits(10))
   if not is_signed_by(host, body, signature, fleet_secret) { return none }
 
@@ -39,7 +47,7 @@ pub fn open(bytes: [u8], fleet_secret: [u8]) -> Signed? {
 }
 
 // A host is given only its own key, so one that's broken into can't report for the others.
-fn is_signed_by(host: Name, body: [u8], signature: [u8], fleet_secret: [u8]) -> Bool {
+fn is_signed_by(host: WrittenName, body: [u8], signature: [u8], fleet_secret: [u8]) -> Bool {
   require fleet_secret.size > 0
 
   claim if result { signature.size == 64 }

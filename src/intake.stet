@@ -4,8 +4,9 @@ import settings
 import tasks
 import server/rules
 import server/saved_state
-import ./datagram { Signed }
+import ./datagram
 import ./register { database, Receipt, Register }
+import ./report { Name, Number, Part }
 
 // Larger than any report may be, so that one that's too large gets a refusal and not silence.
 const max_receive_size = 65_535
@@ -37,23 +38,30 @@ fn next_arrival(socket: net.Socket) -> tasks.Next<Arrival> {
 fn handle_arrival(socket: net.Socket, arrival: Arrival, fleet_secret: settings.Secret) {
   // **A sender's address can be forged.** So a datagram that isn't signed gets no reply, and one
   // that is gets a single reply that's shorter than it.
-  claim before Udp.reply(_, to, reply) {
+  claim before Udp.reply(_, to, sent) {
     datagram.open(arrival.bytes, fleet_secret.expose().exact_bytes()) is not none
       and to == arrival.sender
-      and reply.size < arrival.bytes.size
+      and sent.size < arrival.bytes.size
   }
 
   claim Udp.reply.calls.size <= 1
 
+  // A host that signs correctly is never left to resend forever.
+  claim after datagram.open(_, _) returned some(_) { Udp.reply called }
+
   signed = datagram.open(arrival.bytes, fleet_secret.expose().exact_bytes()) else return
+  reply = match Name.of(signed.host) {
+    some(host) => save(host, signed.number, signed.part)
+    none => "refused {signed.host} {signed.number} bad-name"
+  }
 
   // If the reply is lost, the host sends its datagram again.
-  _ = Udp.reply(socket, arrival.sender, "{save(signed)}\n")
+  _ = Udp.reply(socket, arrival.sender, "{reply}\n")
 }
 
 // Returns the reply.
-fn save(signed: Signed) -> Text {
-  claim result.size < 70 + signed.host.size
+fn save(host: Name, number: Number, part: Part?) -> Text {
+  claim result.size < 70 + host.size
 
   // A part is acknowledged only once the store has said that it's on disk.
   claim if result.starts_with("saved") {
@@ -65,12 +73,12 @@ fn save(signed: Signed) -> Text {
     saved_state.Database<Register>.change<Receipt>(_, _, _) returned _
   }
 
-  subject = "{signed.host} {signed.number}"
+  subject = "{host} {number}"
   receipt: Receipt = database.change(
     rules.no_caller(),
-    (register, tx) => register.receive(signed.host, signed.number, signed.part, tx.now),
+    (register, tx) => register.receive(host, number, part, tx.now),
   ) catch e {
-    Log.line("can't save report {signed.number} from {signed.host}: {e}")
+    Log.line("can't save report {number} from {host}: {e}")
     return "try-later {subject}"
   }
 

@@ -156,6 +156,10 @@ test "a host whose name isn't valid is told so, if it signs under that name" {
     expect send_datagram("Win1", signed("Win1", body)) == "refused Win1 3 bad-name"
     expect send_datagram("Win1", signed("win1", body)) == ""
     expect ask("hosts") == before
+
+    // This refusal writes nothing, so it never meets the fault.
+    set_disk_fault(:full, optional: true)
+    expect send_datagram("Win1", signed("Win1", body)) == "refused Win1 3 bad-name"
   })
 }
 

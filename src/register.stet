@@ -388,10 +388,14 @@ fn Register.last_number_at(self, host: Name, time: Moment) -> Count {
 
 // What the saved reports say of a host once it has made this many, whatever its conflicts.
 fn Register.view_after(self, host: Name, count: Count, detail: Detail) -> View {
-  claim result.is_complete() == @is_complete_after(host, count)
-  claim result.role == @role_after(host, count)
-  claim result.last_report == @last_report_after(host, count) and not result.is_silent()
-  claim if detail.has_settings(result.role) {
+  claim if @has_parts_counted() {
+    result.is_complete() == @is_complete_after(host, count)
+      and result.role == @role_after(host, count)
+      and result.last_report == @last_report_after(host, count)
+  }
+
+  claim not result.is_silent()
+  claim if @has_parts_counted() and detail.has_settings(result.role) {
     every setting: Setting {
       result.settings.get(setting) == @value_after(host, count, setting)
     }
@@ -400,6 +404,6 @@ fn Register.view_after(self, host: Name, count: Count, detail: Detail) -> View {
   listed = @list_since_snapshot(host, count)
   with_edits = detail.has_settings(listed.first()?.entry.role())
   reports = @reports(host, listed, with_edits)
-  proof replay_matches(self, host, reports, count, with_edits)
+  proof if @has_parts_counted() { replay_matches(self, host, reports, count, with_edits) }
   view.rebuild(reports, count + 1)
 }

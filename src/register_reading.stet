@@ -2,14 +2,13 @@
 // next, so the entries are listed first, and the parts of a run of changes are read in one walk.
 part of register
 
-// These limit the memory that's needed to go through a long history.
+// This limits the memory that's needed to go through a long history.
 const max_batch_size = 1_000
-const max_run_parts = 1_000
 
 data Listed { number: Number, entry: Entry }
 
-// The edits of a host's reports from `first` to `last`, apart from those that have none.
-data Run { first: Int = 1, last: Int = 0, edits: Map<Number, List<Edit>> = Map() }
+// A walk through the parts of some of a host's reports, which ends with those of number `last`.
+type Run { rows: store.Iter<(Name, Number, PartNumber), Edits, store.OnDisk>, last: Count = 0 }
 
 // The entries up to number `last`, from the latest whole snapshot among them if there is one.
 fn Register.list_since_snapshot(self, host: Name, last: Count) -> List<Listed> {
@@ -48,6 +47,11 @@ fn Register.list_since_snapshot(self, host: Name, last: Count) -> List<Listed> {
     if row.value().is_whole_snapshot() { break }
   }
 
+  spec before = (listed.last()?.number else last + 1) - 1
+  prove listed.last()?.entry.role() == @role_after(host, last) by {
+    if listed.last()?.entry.role() is none { missing_reports_change_nothing(self, host, 0, before) }
+  }
+
   listed.reverse()
   listed
 }
@@ -58,15 +62,20 @@ fn Register.list_from(self, host: Name, first: Number, last: Count) -> List<List
   claim @has_none_between(host, first - 1, result.first()?.number else last + 1)
 
   var listed = List<Listed>()
-  for row in @entries.all().under(host).from((host, first)).through((host, last)) {
-    invariant @is_listing(host, listed) and every it in listed { first <= it.number <= last }
-    invariant @has_none_between(host, first - 1, listed.first()?.number else first)
-    invariant every number: Number {
-      _rest.rows_left().has((host, number))
-        == (@entry(host, number) is not none
-          and (listed.last()?.number else first - 1) < number <= last)
+  spec var next: Int = first
+  for row in @entries.all().under(host).from((host, first)) {
+    invariant next >= first and every number: Number {
+      _rest.rows_left().has((host, number)) == (@entry(host, number) is not none and number >= next)
     }
 
+    invariant next == (listed.last()?.number else first - 1) + 1
+    invariant @is_listing(host, listed) and every it in listed { first <= it.number <= last }
+    invariant @has_none_between(host, first - 1, listed.first()?.number else first)
+
+    prove @entry(host, row.key().1) == row.value()
+    prove @is_last_before(host, next - 1, row.key().1)
+    if row.key().1 > last { break }
+    spec next = row.key().1 + 1
     listed.push(Listed { number: row.key().1, entry: row.value() })
     if listed.size == max_batch_size { break }
   }
@@ -75,18 +84,18 @@ fn Register.list_from(self, host: Name, first: Number, last: Count) -> List<List
 }
 
 fn Register.reports(self, host: Name, listed: [Listed], with_edits: Bool) -> List<Report> {
+  spec is_sound = @has_parts_counted() and @is_listing(host, listed)
   claim result.size == listed.size
   claim every i in 0..listed.size {
-    result[i].number == listed[i].number
-      and if @is_listing(host, listed) { @is_saved(host, result[i], with_edits) }
+    result[i].number == listed[i].number and if is_sound { @is_saved(host, result[i], with_edits) }
   }
 
-  var reports = List<Report>(), run = Run {}
+  var reports = List<Report>(), run = Run { rows: @parts.all() }
   for at in 0..listed.size {
-    invariant @is_read_right(host, run) and reports.size == at
+    invariant @has_rows_of(run) and reports.size == at
     invariant every i in 0..at {
       reports[i].number == listed[i].number
-        and if @is_listing(host, listed) { @is_saved(host, reports[i], with_edits) }
+        and if is_sound { @is_saved(host, reports[i], with_edits) }
     }
 
     reports.push(@report(host, listed[at..], with_edits, edit run))
@@ -97,11 +106,14 @@ fn Register.reports(self, host: Name, listed: [Listed], with_edits: Bool) -> Lis
 
 // Returns the first report in `ahead`. The rest are those that will be asked for next.
 fn Register.report(self, host: Name, ahead: [Listed], with_edits: Bool, edit run: Run) -> Report {
+  from self
   require not ahead.is_empty()
 
   claim result.number == ahead[0].number and result.time == ahead[0].entry.header.time
-  claim if @is_read_right(host, old run) { @is_read_right(host, run) }
-  claim if @is_read_right(host, old run) and @entry(host, result.number) == ahead[0].entry {
+  claim if @has_rows_of(old run) { @has_rows_of(run) }
+  claim if @has_rows_of(old run)
+      and @has_parts_counted()
+      and @entry(host, result.number) == ahead[0].entry {
     @is_saved(host, result, with_edits)
   }
 
@@ -109,81 +121,61 @@ fn Register.report(self, host: Name, ahead: [Listed], with_edits: Bool, edit run
   edits: List<Edit>? = if not entry.is_whole() {
     none
   } else if with_edits {
-    if not (run.first <= number <= run.last) { run = @read_run(host, number, end_of_run(ahead)) }
-    run.first = number + 1
-    run.edits.swap_remove(number) else []
+    if number > run.last {
+      run.last = end_of_run(ahead)
+      run.rows = @parts.all().from((host, number)).through((host, run.last))
+    }
+
+    @next_edits(host, number, entry.header.part_count, edit run)
   } else {
     []
+  }
+
+  prove if @has_parts_counted() and @entry(host, number) == entry {
+    joined(@parts, host, number, 1_000) == joined(@parts, host, number, entry.header.part_count)
+  } by {
+    absent_parts_add_nothing(@parts, host, number, entry.header.part_count, 1_000)
   }
 
   Report { number, time: entry.header.time, kind: entry.header.kind, edits }
 }
 
-// A run stops before a snapshot or a report that isn't whole, whose parts may not be needed.
+// A walk reads ahead, so it has to stop before a snapshot or a report that isn't whole, whose parts
+// may be many and not be needed.
 fn end_of_run(ahead: [Listed]) -> Number {
   require not ahead.is_empty()
 
-  var last = ahead[0].number, parts = 0
-  for Listed { number, entry } in ahead[1..] {
-    parts += entry.parts_held
-    if entry.header.kind is :snapshot(_) or not entry.is_whole() or parts > max_run_parts { break }
-    last = number
-  }
-
-  last
+  changes =
+    ahead[1..].find_where(it => it.entry.header.kind is :snapshot(_) or not it.entry.is_whole())
+  ahead[changes else ahead.size - 1].number
 }
 
-fn Register.read_run(self, host: Name, first: Number, last: Number) -> Run {
-  require first <= last
-
-  claim result.first == first and result.last == last and @is_read_right(host, result)
-
-  var edits = Map<Number, List<Edit>>()
-  spec var done: (Int, Int) = (first, 0)
-  for row in @parts.all().under(host).from((host, first)).through((host, last)) {
-    invariant done.0 >= first and 0 <= done.1 <= 1_000
-    invariant every number: Number, position: PartNumber {
-      _rest.rows_left().has((host, number, position))
-        == (first <= number <= last
-          and position > parts_done(number, done)
-          and @parts.row((host, number, position)) is not none)
-    }
-
-    invariant every number: Number {
-      if first <= number <= last {
-        (edits.get(number) else []) == joined(@parts, host, number, parts_done(number, done))
-      }
-    }
-
-    spec reached: (Int, Int) = (row.key().1, row.key().2 - 1)
-    prove every number: Number {
-      if first <= number <= last {
-        (edits.get(number) else []) == joined(@parts, host, number, parts_done(number, reached))
-      }
-    } by {
-      absent_parts_add_nothing(
-        @parts,
-        host,
-        number,
-        parts_done(number, done),
-        parts_done(number, reached),
-      )
-    }
-
-    part = row.value()
-    if not part.edits.is_empty() { edits.get_or_insert(row.key().1, []).append(take part.edits) }
-    spec done = (reached.0, reached.1 + 1)
+// A proof can't see where a walk through these keys starts and ends, so each part's key is checked.
+fn Register.next_edits(
+  self,
+  host: Name,
+  number: Number,
+  part_count: PartNumber,
+  edit run: Run,
+) -> List<Edit> {
+  claim if @has_rows_of(old run) {
+    @has_rows_of(run) and result == joined(@parts, host, number, part_count)
   }
 
-  prove every number: Number {
-    if first <= number <= last {
-      (edits.get(number) else []) == joined(@parts, host, number, 1_000)
+  var edits = List<Edit>()
+  for done in 0..part_count {
+    invariant if @has_rows_of(old run) {
+      @has_rows_of(run) and edits == joined(@parts, host, number, done)
     }
-  } by {
-    absent_parts_add_nothing(@parts, host, number, parts_done(number, done), 1_000)
+
+    row = run.rows.next() else panic("a whole report has all its parts")
+    key = row.key()
+    is_next = key.0 == host and key.1 == number and key.2 == done + 1
+    if not is_next { panic("a run's parts are read in order") }
+    edits.append(row.value().edits)
   }
 
-  Run { first, last, edits }
+  edits
 }
 
 // ## What the claims mean
@@ -195,15 +187,8 @@ spec fn Register.is_listing(self, host: Name, listed: [Listed]) -> Bool {
   }
 }
 
-spec fn Register.is_read_right(self, host: Name, run: Run) -> Bool {
-  every number: Number {
-    if run.first <= number <= run.last {
-      (run.edits.get(number) else []) == joined(@parts, host, number, 1_000)
-    }
+spec fn Register.has_rows_of(self, run: Run) -> Bool {
+  every key: (Name, Number, PartNumber) {
+    if run.rows.plan.rows.has(key) { run.rows.plan.rows.get(key) == @parts.row(key) }
   }
-}
-
-// How many of a report's positions a walk has passed, once it's at this number and position.
-spec fn parts_done(number: Number, at: (Int, Int)) -> Int {
-  if number < at.0 { 1_000 } else if number == at.0 { at.1 } else { 0 }
 }

@@ -10,7 +10,9 @@ const max_shortcut_bytes = 250_000
 // later can change that view (`complete_view_lasts`), so the shortcut stays right.
 fn Register.save_shortcut(edit self, host: Name, number: Number) {
   claim identical(self, Register { ..old self, shortcuts: @shortcuts })
-  claim if (old self).has_shortcuts_right() and @entry(host, number)?.is_whole_snapshot() == true {
+  claim if (old self).has_shortcuts_right()
+      and @has_parts_counted()
+      and @entry(host, number)?.is_whole_snapshot() == true {
     @has_shortcuts_right()
   }
 
@@ -23,7 +25,7 @@ fn Register.save_shortcut(edit self, host: Name, number: Number) {
   edits = before.edits_to(after)
   bytes = edits.sum(it => it.setting.size + (it.value?.size else 0))
   if bytes > max_shortcut_bytes { return }
-  prove if @entry(host, number)?.is_whole_snapshot() == true {
+  prove if @has_parts_counted() and @entry(host, number)?.is_whole_snapshot() == true {
     (old self).is_shortcut(host, number, edits)
   }
 

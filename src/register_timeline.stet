@@ -24,11 +24,11 @@ pub fn Register.follow(
   last = @last_possible(host, until)
   var view = View.new(), latest: Moment? = none, edited = Set<Setting>()
   var conflicts = ConflictWalk { all: @conflicts_through(host, until) }, snapshot: Stamp? = none
-  var batch = List<Listed>(), at = 0, run = Run {}
+  var batch = List<Listed>(), at = 0, run = Run { rows: @parts.all() }
   while view.next_number <= last {
     invariant 1 <= view.next_number <= last + 1
     invariant @is_listing(host, batch) and every it in batch { it.number <= last }
-    invariant 0 <= at <= batch.size and @is_read_right(host, run)
+    invariant 0 <= at <= batch.size and @has_rows_of(run)
     invariant at == batch.size or (at > 0 and batch[at - 1].number == view.next_number - 1)
     invariant latest == @entry(host, view.next_number - 1)?.header.time
     invariant if @is_valid() { @is_watched_view(view, host, view.next_number - 1, watched) }
@@ -186,12 +186,13 @@ fn Register.report_or_shortcut(
   watched: Set<Setting>,
   edit run: Run,
 ) -> Report {
+  from self
   require not ahead.is_empty()
 
   spec is_sound = @is_valid() and @entry(host, ahead[0].number) == ahead[0].entry
   claim result.number == ahead[0].number and result.time == ahead[0].entry.header.time
-  claim if @is_read_right(host, old run) {
-    @is_read_right(host, run) and if is_sound { @has_same_effect(host, result, watched) }
+  claim if @has_rows_of(old run) {
+    @has_rows_of(run) and if is_sound { @has_same_effect(host, result, watched) }
   }
 
   Listed { number, entry } = ahead[0]
@@ -201,7 +202,7 @@ fn Register.report_or_shortcut(
     @report(host, ahead, with_edits: true, edit run)
   }
 
-  prove if is_sound and @is_read_right(host, old run) { @has_same_effect(host, full, watched) }
+  prove if is_sound and @has_rows_of(old run) { @has_same_effect(host, full, watched) }
   view.only(full, watched)
 }
 

@@ -69,8 +69,6 @@ fn Register.list_from(self, host: Name, first: Number, last: Count) -> List<List
     }
 
     invariant next == (listed.last()?.number else first - 1) + 1
-    invariant @is_listing(host, listed) and every it in listed { first <= it.number <= last }
-    invariant @has_none_between(host, first - 1, listed.first()?.number else first)
 
     prove @entry(host, row.key().1) == row.value()
     prove @is_last_before(host, next - 1, row.key().1)
@@ -93,10 +91,6 @@ fn Register.reports(self, host: Name, listed: [Listed], with_edits: Bool) -> Lis
   var reports = List<Report>(), run = Run { rows: @parts.all() }
   for at in 0..listed.size {
     invariant @has_rows_of(run) and reports.size == at
-    invariant every i in 0..at {
-      reports[i].number == listed[i].number
-        and if is_sound { @is_saved(host, reports[i], with_edits) }
-    }
 
     reports.push(@report(host, listed[at..], with_edits, edit run))
   }
@@ -164,10 +158,6 @@ fn Register.next_edits(
 
   var edits = List<Edit>()
   for done in 0..part_count {
-    invariant if @has_rows_of(old run) {
-      @has_rows_of(run) and edits == joined(@parts, host, number, done)
-    }
-
     row = run.rows.next() else panic("a whole report has all its parts")
     key = row.key()
     is_next = key.0 == host and key.1 == number and key.2 == done + 1

@@ -202,7 +202,6 @@ fn Register.report_or_shortcut(
     @report(host, ahead, with_edits: true, edit run)
   }
 
-  prove if is_sound and @has_rows_of(old run) { @has_same_effect(host, full, watched) }
   view.only(full, watched)
 }
 

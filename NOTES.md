@@ -1,7 +1,8 @@
 # Notes
 
 ## Open questions
-- **Do carriage returns count toward a datagram's 8,192 bytes?** They do, as they always have. So a datagram that only just fits with LF is `malformed` with CR LF, which is the one exception to rule 16.
+- **Should empty changes stop costing `unusual` anything once a snapshot follows them?** They don't, since it reads the role's whole history. They then add about twice what `hosts` took before that snapshot, though `hosts` itself is quick again. Skipping them would take a saved summary of each run of them.
+- **Do carriage returns count toward a datagram's 8,192 bytes?** They do, as they always have. So a datagram that only just fits with LF is `malformed` with CR LF.
 
 ## Rules that must always hold
 1. If I'm told that a host is certain at some time, those are the settings that it had then, in whatever order and however often its reports arrived. That takes three things of the host, which the server can't check:
@@ -31,13 +32,13 @@
     - A host that was outvoted while it was silent differs from the report that ends its silence. The cause is `host-changed` if the value changed at that date, and otherwise `vote-changed`, though the vote turned earlier.
     - Silence never changes a host's role, settings, certainty or `history`, or how a report is saved or refused.
 15. Without `--silent-after`, no host is silent.
-16. A correctly signed datagram is treated alike whether its lines end with LF or CR LF.
+16. A correctly signed datagram is treated alike whether its lines end with LF or CR LF, except that each byte counts toward its 8,192.
 17. A datagram gets a reply only if it's signed with the key for the name in it, and a `bad-name` refusal changes no answer.
 
 ## Other rules
 - A missing report may have been made at any time after the one before it, so the host is uncertain from that earlier report's time. A newer snapshot makes it certain from the snapshot's time on, and leaves the gap uncertain.
 - A missing snapshot is a gap too, since it may have shown something that no change did.
-- A signed report that's refused still uses up its number, unless that's for `bad-name` or `too-many-hosts`, so it leaves a gap until it's sent again correctly. But after a `conflict`, what was saved first stands.
+- A signed report that's refused still uses up its number, so it leaves a gap until it's sent again correctly. But `bad-name` and `too-many-hosts` use none, and after a `conflict`, what was saved first stands.
 - A conflict makes a host uncertain in every way that a gap does, so a difference that may have begun during one is `after-gap-from`.
 - A conflict counts from its own date, even if that's before the report that was saved under its number. If it's before all of the host's reports, `history` begins there, with `- uncertain`.
 - A number far ahead is believed, even in a refused report. So one slip, such as sending a timestamp as the number, leaves a host uncertain until it sends a snapshot above that number. After 10^18, the highest, it can only carry on under a new name.
@@ -53,6 +54,7 @@
 - A difference can begin at the moment when a peer falls silent, though no report has that date. It's then `vote-changed`.
 - `since` doesn't say that it spans a gap. A host that differed before a gap, and seemed to all through it, has one difference, though the missing reports may have mended it for a while.
 - History is kept forever.
+- Empty changes add to `normal`, `drift` or `unusual` at most about five times what `hosts` takes after them, before the next snapshot.
 - A late report can change the answers about the past. So can a restart with another `--silent-after`, which isn't saved.
 - Sending a report again doesn't end a silence, since only its date counts.
 - A question whose `at` is far enough ahead finds every host silent that has a saved report.

@@ -108,6 +108,13 @@ After its `since`, a difference says how it began: `host-changed`, `vote-changed
 
 With 1,000 hosts in a role, 2,000 packages on each and a month of daily snapshots, a question takes up to about 2 s, and the data takes 700 MB of disk. `unusual` reads the role's whole history, and takes longer the more gaps it has: about 6 s for a host that differs in every package, if each host lost a change every five days. Reports are still received meanwhile.
 
+Changes add to that. `hosts`, `normal` and `drift` read those since each host's latest snapshot, and `unusual` reads all that the role's hosts have ever sent:
+
+- A million empty changes add about 0.3 s to `hosts`, twice that to `normal`, and four times that to `drift` or `unusual`. A thousand hosts that send one hourly take six weeks to send so many.
+- A million changes with one edit each add about 1.5 s to `drift` or `unusual`. Each further edit costs about what a setting in a snapshot does.
+
+So have each host send a snapshot daily, or at least once in every thousand changes. That keeps `normal` and `drift` quick, but doesn't shorten the history that `unusual` reads, so send empty changes no more often than you need them. A few a day are enough to keep a vote.
+
 ## Leaving out hosts that have gone quiet
     tmp/main --reports 127.0.0.1:7400 --admin 127.0.0.1:7400 --silent-after 7
 
@@ -197,12 +204,13 @@ Nor is it proved that a question never panics.
 - **Strangers** (src/main.stet, src/intake.stet, src/talk.stet).
   - The register is read for a connection only after its token was accepted, and until then it's sent only fixed refusals.
   - A waiver is made or withdrawn only for such a connection, and is made in the name of that token's owner.
-  - A datagram is saved or answered only if it passes the check of its own host's signature. One that passes gets one reply, which is shorter than it.
+  - A datagram is saved or answered only if it passes the check of its own host's signature. It gets at most one reply, which is shorter than it. Once it has been read and has passed that check, a reply is always sent, unless the work is stopped first.
   - A report is only saved under the very name that signed it, so nothing is saved for a name that isn't valid.
 
 ### Checked as it runs
 - Each save is also checked before it's kept. It mustn't alter or remove a report, conflict, waiver or withdrawal, lower a host's highest number, leave a host out of a role's list or miscount the parts that it adds. Nor may it alter a shortcut, which is a stored summary of what a snapshot changed.
 - A proof can't see into the index of times, so each of its answers is checked against the reports. A wrong one would end the question, or slow it, and not change the answer.
+- Nor can it see where a walk through the saved parts starts and ends, so each part is checked to be the one that's due. A wrong one would end the question or the save.
 
 ### Only tested
 - Against a plain model, line for line, while datagrams are lost, repeated, reordered and refused, both in memory and through the server with power losses: when a difference began and why, that `history` skips no time, which numbers are missing or in conflict, that repeating a conflict changes no answer, that `hosts` lists everyone, that hosts which deviate alike share one group, that no waiver changes a `since`, how waivers are numbered, the order and wording of lines, and which refusal or error is given.
@@ -212,14 +220,14 @@ Nor is it proved that a question never panics.
 - With drawn secrets: that it starts exactly when the secret is UTF-8 and isn't short, then saves a report that's signed under it, and never logs it.
 - With drawn datagrams: that they're read alike with LF and CR LF, which names and numbers get a reply, and which get `bad-name`.
 - Against the register's own answers: that at each time from a `since` onward, `settings` and `normal` show the host in its role and outvoted.
-- By examples: reading datagrams, questions, commands and `--silent-after`, which time silence is judged at, what `waivers` lists, that the signature is the one described above, that a signed datagram counts whatever follows its number, the time and memory that `unusual` takes, the time that waivers add to `drift` and that silence adds to questions, and that a stranger gets the same from an empty register as from a full one. How long a reply takes isn't compared.
+- By examples: reading datagrams, questions, commands and `--silent-after`, which time silence is judged at, what `waivers` lists, that the signature is the one described above, that a signed datagram counts whatever follows its number, the time and memory that `unusual` takes, the time that waivers add to `drift` and that silence and empty changes add to questions, and that a stranger gets the same from an empty register as from a full one. How long a reply takes isn't compared.
 - By simulation: that acknowledged reports, waivers and withdrawals, and refused conflicts, survive a crash, a power loss or a failing disk, and reports or commands that arrive at once.
 
 ## The code
 - **intake** receives datagrams, **datagram** checks and reads them into the types in **report**, and **register** saves them.
-- The register's parts have its **rules**, its **shortcuts**, its **waivers**, when its **conflicts** hold, and the **timeline** that follows a host through its history. For proofs, **meaning** defines what the saved rows say, and **truth** compares that with the host itself.
+- The register's parts have its **rules**, its **shortcuts**, its **waivers**, when its **conflicts** hold, the **reading** of a host's reports, and the **timeline** that follows a host through its history. For proofs, **meaning** defines what the saved rows say, and **truth** compares that with the host itself.
 - **view** rebuilds one host from its reports, and **silence** says when it has been quiet for too long.
 - **vote** decides what's normal, **survey** holds that vote for a role, and **onset** replays it, with a **running_tally**, to find when a difference began. For proofs, **peers** defines what the vote should be.
 - **waiver** has a waiver's terms and when it's in force, **cover** finds the lowest that covers something, and **hidden** counts what each hid. For proofs, **waived** defines what should be hidden.
 - **talk** handles an administrator's connection, with **command**, **question** and **answers**. **findings** decides what to say about a role, and **wording** how to write it.
-- src/model.tests has the plain model, test/run.py tries the built server, test/growth.py checks how the cost of `unusual` grows, test/waivers.py tries the largest waivers and a thousand of them, test/silence.py times questions with `--silent-after`, and slow/large_fleet.py times questions about a large fleet.
+- src/model.tests has the plain model, test/run.py tries the built server, test/growth.py checks how the cost of `unusual` grows, test/waivers.py tries the largest waivers and a thousand of them, test/silence.py times questions with `--silent-after`, test/empty_changes.py and slow/many_empty_changes.py check what empty changes cost, and slow/large_fleet.py times questions about a large fleet.

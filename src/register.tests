@@ -39,7 +39,7 @@ test "a repeat, and any other refusal, records no conflict" {
   expect register.send(1, part_at(105, :change, "a=1")) == :refused(:conflict, 2)
 }
 
-// This is the open question in NOTES.md.
+// This is the exception in rule 9 of NOTES.md.
 test "a datagram that was refused for its time is judged afresh when it's repeated" {
   var register = Register.new()
   expect register.send(1, part_at(10, :change, "")) == :saved(1)

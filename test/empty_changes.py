@@ -8,7 +8,7 @@ import random
 import sys
 
 sys.path.insert(0, os.path.join(os.path.dirname(os.path.abspath(__file__)), "lib"))
-from harness import Server, ask, costs_of, deliver, minute, report, try_empty_changes
+from harness import Server, ask, deliver, minute, multiple_added, report, try_empty_changes
 
 HOSTS, CHANGES = 8, 2_500
 
@@ -51,10 +51,9 @@ def too_slow_for(name, choices):
         assert ask(f"unusual full0 {after}")[-1].startswith('differs port "2222"')
         topics = [f"normal ROLE {before}", f"drift ROLE {before}", f"unusual ROLE0 {before}", f"unusual ROLE0 {after}"]
         pairs = [(topic.replace("ROLE", "full"), topic.replace("ROLE", "lean")) for topic in topics]
-        costs = costs_of(server, [f"hosts {before}", *(question for pair in pairs for question in pair)])
+        added = {full: multiple_added(server, full, lean, f"hosts {before}") for full, lean in pairs}
         server.stop()
 
-    added = {full: round((costs[full] - costs[lean]) / costs[f"hosts {before}"], 1) for full, lean in pairs}
     print(f"{name}: empty changes add these multiples of what hosts takes: {list(added.values())}")
     return [(name, question) for question, multiple in added.items() if multiple > 5]
 

@@ -5,6 +5,7 @@ import datetime
 import hmac
 import os
 import socket
+import statistics
 import subprocess
 import time
 
@@ -161,16 +162,23 @@ def minute(n):
     return f"{(datetime.datetime(2026, 1, 1) + datetime.timedelta(minutes=n)).isoformat()}Z"
 
 
-def costs_of(server, questions):
-    """The processor time for each question. They take turns, and each keeps its best, since other
-    work on the machine can slow any one."""
-    costs = {question: [] for question in questions}
-    for question in questions * 20:
-        began = server.processor_seconds()
-        with contextlib.redirect_stdout(None):
-            ask(question)
-        costs[question].append(server.processor_seconds() - began)
-    return {question: min(taken) for question, taken in costs.items()}
+def cost_of(server, question):
+    began = server.processor_seconds()
+    with contextlib.redirect_stdout(None):
+        ask(question)
+    return server.processor_seconds() - began
+
+
+def multiple_added(server, question, baseline, unit):
+    """How much more processor time `question` takes than `baseline`, in multiples of what `unit` takes.
+
+    A shared machine's speed can halve from one second to the next. So only times that were taken
+    together are compared, and this is the median of those comparisons.
+    """
+    def compare():
+        return (cost_of(server, question) - cost_of(server, baseline)) / cost_of(server, unit)
+
+    return round(statistics.median(compare() for _ in range(15)), 1)
 
 
 def try_empty_changes(server, minutes_apart):
@@ -193,11 +201,9 @@ def try_empty_changes(server, minutes_apart):
     assert ask(f"drift beat at {d31}") == ["role beat voters 60 uncertain 0", "group beat0", f"  {differs}"]
     assert ask(f"unusual beat0 at {d31}")[2:] == [f"{differs} since {d1} joined"]
 
-    topics = ["normal beat", "drift beat", "unusual beat0"]
-    costs = costs_of(server, [f"{topic} at {when}" for topic in ["hosts", *topics] for when in (d1, d31)])
     added = {
-        topic: round((costs[f"{topic} at {d31}"] - costs[f"{topic} at {d1}"]) / costs[f"hosts at {d31}"], 1)
-        for topic in topics
+        topic: multiple_added(server, f"{topic} at {d31}", f"{topic} at {d1}", f"hosts at {d31}")
+        for topic in ["normal beat", "drift beat", "unusual beat0"]
     }
     print(f"empty changes add these multiples of what hosts takes: {added}")
     assert max(added.values()) <= 5, added

@@ -17,9 +17,11 @@ SHAPES = {
     "only-empty": ["empty"],
     "among-edits": ["empty", "empty", "edit"],
     "in-two-parts": ["empty", "empty-in-two"],
+    "in-many-parts": ["empty"] * 7 + ["empty-in-sixteen"],
     "some-lost": ["empty"] * 4 + ["lost"],
     "everything": ["empty"] * 100 + ["empty-in-two", "edit", "lost"] * 10 + ["half-lost"],
 }
+PART_COUNTS = {"empty-in-two": 2, "empty-in-sixteen": 16, "half-lost": 2}
 
 
 def history(role, index, steps):
@@ -31,7 +33,7 @@ def history(role, index, steps):
         if index == 0 and step in ("lost", "half-lost"):
             continue
         number += 1
-        parts = {"edit": [f"set backup {at}\n"], "empty-in-two": ["", ""], "half-lost": ["", ""]}.get(step, [""])
+        parts = [f"set backup {at}\n"] if step == "edit" else [""] * PART_COUNTS.get(step, 1)
         datagrams = list(report(host, number, minute(at), "change", parts))
         yield from datagrams[:{"lost": 0, "half-lost": 1}.get(step)]
     yield from report(host, number + 1, minute(CHANGES + 1), f"snapshot {role}", snapshot)

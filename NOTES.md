@@ -1,7 +1,7 @@
 # Notes
 
 ## Open questions
-- **Should empty changes stop costing `unusual` anything once a snapshot follows them?** They don't, since it reads the role's whole history. They then add about twice what `hosts` took before that snapshot, though `hosts` itself is quick again. Skipping them would take a saved summary of each run of them.
+- **Should empty changes stop costing `unusual` anything once a snapshot follows them?** They don't, since it reads the role's whole history. They then add a little more than `hosts` took before that snapshot, though `hosts` itself is quick again. Skipping them would take a saved summary of each run of them.
 - **Do carriage returns count toward a datagram's 8,192 bytes?** They do, as they always have. So a datagram that only just fits with LF is `malformed` with CR LF.
 
 ## Rules that must always hold
@@ -54,7 +54,8 @@
 - A difference can begin at the moment when a peer falls silent, though no report has that date. It's then `vote-changed`.
 - `since` doesn't say that it spans a gap. A host that differed before a gap, and seemed to all through it, has one difference, though the missing reports may have mended it for a while.
 - History is kept forever.
-- Empty changes add to `normal`, `drift` or `unusual` at most about five times what `hosts` takes after them, before the next snapshot.
+- Empty changes add to `normal`, `drift` or `unusual` at most about five times what `hosts` takes after them, before the next snapshot. Those that an older server saved may add more if they came in over two parts each.
+- Data from an older server still opens, but once a report with no edits has been saved, the older server refuses that data.
 - A late report can change the answers about the past. So can a restart with another `--silent-after`, which isn't saved.
 - Sending a report again doesn't end a silence, since only its date counts.
 - A question whose `at` is far enough ahead finds every host silent that has a saved report.

@@ -110,7 +110,7 @@ With 1,000 hosts in a role, 2,000 packages on each and a month of daily snapshot
 
 Changes add to that. `hosts`, `normal` and `drift` read those since each host's latest snapshot, and `unusual` reads all that the role's hosts have ever sent:
 
-- A million empty changes add about 0.3 s to `hosts`, twice that to `normal`, and four times that to `drift` or `unusual`. A thousand hosts that send one hourly take six weeks to send so many.
+- A million empty changes add about 0.3 s to `hosts` or `normal`, and about twice that to `drift` or `unusual`. A thousand hosts that send one hourly take six weeks to send so many. They cost up to twice as much if they lie closely among changes with edits, or were saved by an older server, which didn't mark them as empty.
 - A million changes with one edit each add about 1.5 s to `drift` or `unusual`. Each further edit costs about what a setting in a snapshot does.
 
 So have each host send a snapshot daily, or at least once in every thousand changes. That keeps `normal` and `drift` quick, but doesn't shorten the history that `unusual` reads, so send empty changes no more often than you need them. A few a day are enough to keep a vote.
@@ -181,7 +181,7 @@ Nor is it proved that a question never panics.
   - A part that fits with what's saved is saved as it was read, unless its host is new and the register is full.
   - A part that's refused for any other reason only uses up its number. It also records a conflict exactly when something else was saved under that number, unless the part is `malformed` or over five minutes ahead.
   - No saved report or conflict is ever altered or removed, and a host's highest number never falls.
-  - The register stays consistent, as the proofs below need: each report's parts are counted right, each role lists all its hosts, and each host's times are in order.
+  - The register stays consistent, as the proofs below need: each report's parts are counted right, a report that's marked empty has no edits, each role lists all its hosts, and each host's times are in order.
   - `saved`, and any refusal but `bad-name`, is only sent after the store has said that the change is on disk.
 - **One host** (`Register.view_at`, src/register_truth.stet). Its role, certainty and settings at any time are those that its saved reports and conflicts give.
   - A missing report or part leaves it uncertain, once that number or a later one has been heard of. That lasts until the gap is filled, or until a newer whole snapshot.

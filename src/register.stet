@@ -19,7 +19,10 @@ type Count = Int where 0 <= it <= 1_000_000_000_000_000_000
 // whether it has ever had one, which saves looking on disk for most hosts.
 data Host { highest: Number, has_conflicts: Bool = false }
 
-data Entry { header: Header, parts_held: PartNumber }
+// `is_empty` says that none of the parts held has an edit, so they needn't be read. Older servers
+// didn't set it, so an entry without it may have no edits either.
+data Entry { header: Header, parts_held: PartNumber, is_empty: Bool = false }
+
 data Edits { edits: List<Edit> }
 
 // Says that a host has sent a snapshot in a role, at any time. Its key is the role and the host.
@@ -183,7 +186,7 @@ fn Register.save_part(edit self, host: Name, number: Number, part: Part, now: Mo
   claim identical(@waivers, old @waivers)
 
   spec was = self
-  var parts_held = 0
+  var parts_held = 0, is_empty = part.edits.is_empty()
   if @entries.get((host, number)) is some(entry) {
     if entry.header != part.header { fail refusal_of_reuse(part, now) }
     if @parts.get((host, number, part.position)) is some(saved) {
@@ -192,13 +195,14 @@ fn Register.save_part(edit self, host: Name, number: Number, part: Part, now: Mo
     }
 
     parts_held = entry.parts_held
+    is_empty = is_empty and entry.is_empty
   } else {
     @check_time(host, number, part.header.time, now)
     if part.header.kind is :snapshot(role) { @memberships.put((role, host), Membership {}) }
   }
 
   @parts.insert((host, number, part.position), Edits { edits: part.edits })
-  updated = Entry { header: part.header, parts_held: parts_held + 1 }
+  updated = Entry { header: part.header, parts_held: parts_held + 1, is_empty }
   @entries.put((host, number), updated)
   prove if was.is_valid() { @has_parts_counted() } by {
     part_is_counted(was, self, host, number, part)

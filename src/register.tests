@@ -113,6 +113,38 @@ test "a snapshot after very many changes is saved without a shortcut" {
   expect (register.shortcuts.size() == 1) == (changes < max_parts_for_shortcut)
 }
 
+test "a report is marked empty only while none of its parts has an edit" {
+  var register = Register.new()
+  (first, second) = (each("", "a=1"), each("", "b"))
+  _ = register.send(1, part_at(0, :change, first, 2, 2))
+  _ = register.send(1, part_at(0, :change, second, 1, 2))
+  expect register.entries.get(("web1", 1))?.is_empty == (first == "" and second == "")
+}
+
+test "edits are found among empty changes, even those that an older server left unmarked" {
+  var register = Register.new()
+  spacing = each(1, max_empty_parts + 1, max_empty_parts + 2)
+  unmarked = each(0, 20, 60)
+  _ = register.send(1, part_at(0, :snapshot("web"), ""))
+  var expected = Map<Setting, Text>()
+  for number in 2..=60 {
+    has_edit = number % spacing == 0
+    _ = register.send(number, part_at(number, :change, if has_edit { "a{number}=1" } else { "" }))
+    if has_edit { expected.put(Setting("a{number}"), "1") }
+    if number <= unmarked {
+      _ = register.entries.update(("web1", number), entry => { entry.is_empty = false })
+    }
+  }
+
+  expect register.view_at("web1", minute(60), none).settings == expected
+  var followed = Map<Setting, Text>()
+  register.follow("web1", Set.of(expected.keys()), minute(60), (_, told, _) => {
+    followed = copy told.settings
+  })
+
+  expect followed == expected
+}
+
 // ## Waivers
 
 fn with_roles() -> Register {

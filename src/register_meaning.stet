@@ -269,17 +269,17 @@ proof fn missing_reports_change_nothing(register: Register, host: Name, last: In
   }
 }
 
-proof fn absent_parts_add_nothing(parts: Parts, host: Name, number: Number, done: Int, last: Int) {
+proof fn empty_parts_add_nothing(parts: Parts, host: Name, number: Number, done: Int, last: Int) {
   require 0 <= done <= last <= 1_000
   require every position: PartNumber {
-    if done < position <= last { parts.row((host, number, position)) is none }
+    if done < position <= last and parts.row((host, number, position)) is some(part) {
+      part.edits.is_empty()
+    }
   }
 
   decreases last
 
   claim joined(parts, host, number, last) == joined(parts, host, number, done)
 
-  if done < last {
-    absent_parts_add_nothing(parts, host, number, done, last - 1)
-  }
+  if done < last { empty_parts_add_nothing(parts, host, number, done, last - 1) }
 }

@@ -5,6 +5,9 @@ part of register
 // This limits the memory that's needed to go through a long history.
 const max_batch_size = 1_000
 
+// Stepping over this many empty parts in a row costs about as much as starting another walk.
+const max_empty_parts = 12
+
 data Listed { number: Number, entry: Entry }
 
 // A walk through the parts of some of a host's reports, which ends with those of number `last`.
@@ -114,34 +117,50 @@ fn Register.report(self, host: Name, ahead: [Listed], with_edits: Bool, edit run
   Listed { number, entry } = ahead[0]
   edits: List<Edit>? = if not entry.is_whole() {
     none
-  } else if with_edits {
+  } else if not with_edits or (entry.is_empty and number > run.last) {
+    []
+  } else {
     if number > run.last {
       run.last = end_of_run(ahead)
       run.rows = @parts.all().from((host, number)).through((host, run.last))
     }
 
     @next_edits(host, number, entry.header.part_count, edit run)
-  } else {
-    []
   }
 
   prove if @has_parts_counted() and @entry(host, number) == entry {
     joined(@parts, host, number, 1_000) == joined(@parts, host, number, entry.header.part_count)
   } by {
-    absent_parts_add_nothing(@parts, host, number, entry.header.part_count, 1_000)
+    empty_parts_add_nothing(@parts, host, number, entry.header.part_count, 1_000)
+  }
+
+  prove if @has_parts_counted() and @entry(host, number) == entry and entry.is_empty {
+    joined(@parts, host, number, 1_000).is_empty()
+  } by {
+    empty_parts_add_nothing(@parts, host, number, 0, 1_000)
   }
 
   Report { number, time: entry.header.time, kind: entry.header.kind, edits }
 }
 
-// A walk reads ahead, so it has to stop before a snapshot or a report that isn't whole, whose parts
-// may be many and not be needed.
+// A walk reads ahead, so it has to stop before parts that may be many and not be needed. Those are
+// a snapshot's, those of a report that isn't whole, and a long row of empty ones.
 fn end_of_run(ahead: [Listed]) -> Number {
   require not ahead.is_empty()
 
-  changes =
-    ahead[1..].find_where(it => it.entry.header.kind is :snapshot(_) or not it.entry.is_whole())
-  ahead[changes else ahead.size - 1].number
+  var last = ahead[0].number, empty_parts = 0
+  for Listed { number, entry } in ahead[1..] {
+    if entry.header.kind is :snapshot(_) or not entry.is_whole() { break }
+    if entry.is_empty {
+      empty_parts += entry.parts_held
+      if empty_parts > max_empty_parts { break }
+    } else {
+      last = number
+      empty_parts = 0
+    }
+  }
+
+  last
 }
 
 // A proof can't see where a walk through these keys starts and ends, so each part's key is checked.

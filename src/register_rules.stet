@@ -126,11 +126,14 @@ spec fn Register.has_parts_counted(self) -> Bool {
   every host: Name, number: Number { is_counted(@entry(host, number), @parts, host, number) }
 }
 
+// The entry is right about how many parts are saved, and about their being empty if it says so.
 spec fn is_counted(entry: Entry?, parts: Parts, host: Name, number: Number) -> Bool {
   held: Int = entry?.parts_held else 0
   part_count: Int = entry?.header.part_count else 0
   held == parts_through(parts, host, number, part_count) and every position: PartNumber {
-    position <= part_count or parts.row((host, number, position)) is none
+    if parts.row((host, number, position)) is some(part) {
+      position <= part_count and (entry?.is_empty != true or part.edits.is_empty())
+    }
   }
 }
 
@@ -243,6 +246,9 @@ proof fn part_is_counted(was: Register, now: Register, host: Name, number: Numbe
   require now.has_part(host, number, part) and now.has_only_added(was, host, number, part.position)
   require was.entry(host, number) is none or was.entry(host, number)?.header == part.header
   require now.entry(host, number)?.parts_held == (was.entry(host, number)?.parts_held else 0) + 1
+  require if now.entry(host, number)?.is_empty == true {
+    part.edits.is_empty() and was.entry(host, number)?.is_empty != false
+  }
 
   claim now.has_parts_counted()
 

@@ -192,7 +192,7 @@ proof fn certain_matches_log(register: Register, host: Name, log: [Made], count:
   number = Number(count)
   made = log[number - 1]
   whole_report_has_all_edits(register.parts, host, number, made, made.parts.size)
-  absent_parts_add_nothing(register.parts, host, number, made.parts.size, 1_000)
+  empty_parts_add_nothing(register.parts, host, number, made.parts.size, 1_000)
   if made.kind is :change { certain_matches_log(register, host, log, count - 1) }
 }
 

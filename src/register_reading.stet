@@ -13,6 +13,54 @@ data Listed { number: Number, entry: Entry }
 // A walk through the parts of some of a host's reports, which ends with those of number `last`.
 type Run { rows: store.Iter<(Name, Number, PartNumber), Edits, store.OnDisk>, last: Count = 0 }
 
+// ## Which reports to read
+
+// The highest number that a host may have used by a time. It's just before the first report that's
+// dated later, or else the highest that the register knows of.
+fn Register.last_possible(self, host: Name, time: Moment) -> Count {
+  claim if @is_valid() { result == @count_at(host, time) }
+
+  // A proof can't see into an index on disk, so the walk checks that it doesn't start too late.
+  start = @last_number_at(host, time)
+  var is_start_checked = start == 0
+  for row in @entries.all().under(host).from((host, start)) {
+    invariant every number: Number {
+      if _rest.rows_left().has((host, number)) { @entry(host, number) is not none }
+    }
+
+    invariant if not is_start_checked or start == 0 {
+      every number: Number {
+        if number >= start and @is_later(host, number, time) {
+          _rest.rows_left().has((host, number))
+        }
+      }
+    }
+
+    invariant if is_start_checked and @is_valid() {
+      every number: Number {
+        if @is_later(host, number, time) { _rest.rows_left().has((host, number)) }
+      }
+    }
+
+    if row.value().header.time > time {
+      if not is_start_checked { break }
+      return row.key().1 - 1
+    }
+
+    is_start_checked = true
+  }
+
+  if not is_start_checked { panic("the index gives a report that's dated by then") }
+  @hosts.get(host)?.highest else 0
+}
+
+// The number of the last report that's saved and dated up to `time`, or 0.
+fn Register.last_number_at(self, host: Name, time: Moment) -> Count {
+  ids = @entries.all_by(it => it.time).under(host).through((host, time)).reversed().limit(1).keys()
+  (_, number) = ids.first() else return 0
+  number
+}
+
 // The entries up to number `last`, from the latest whole snapshot among them if there is one.
 fn Register.list_since_snapshot(self, host: Name, last: Count) -> List<Listed> {
   claim @is_listing(host, result)
@@ -83,6 +131,8 @@ fn Register.list_from(self, host: Name, first: Number, last: Count) -> List<List
 
   listed
 }
+
+// ## Reading them
 
 fn Register.reports(self, host: Name, listed: [Listed], with_edits: Bool) -> List<Report> {
   spec is_sound = @has_parts_counted() and @is_listing(host, listed)

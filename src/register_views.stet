@@ -1,0 +1,90 @@
+// Works out what's known of a host at one time.
+part of register
+
+// How much of a host to rebuild. It's much quicker with no settings.
+type Detail = outline | settings | settings_if_in(role: Name)
+
+fn Detail.has_settings(self, role: Name?) -> Bool {
+  match self {
+    :outline => false
+    :settings => true
+    :settings_if_in(wanted) => role == wanted
+  }
+}
+
+// What's known of a host at a time, which includes any reports that are dated exactly then.
+pub fn Register.view_at(self, host: Name, time: Moment, silence: Silence?) -> View {
+  claim if @is_valid() { @is_view_at(result, host, time, silence) }
+
+  @known_at(host, time, silence, :settings)
+}
+
+// The same with no settings.
+pub fn Register.outline_at(self, host: Name, time: Moment, silence: Silence?) -> View {
+  claim if @is_valid() { @is_outline_at(result, host, time, silence) }
+
+  @known_at(host, time, silence, :outline)
+}
+
+// A host's view if it had this role. Otherwise its settings aren't read.
+pub fn Register.member_at(self, role: Name, host: Name, time: Moment, silence: Silence?) -> View? {
+  claim if @is_valid() { (result is not none) == (@role_at(host, time) == role) }
+  claim if @is_valid() and result is some(member) { @is_view_at(member, host, time, silence) }
+
+  known = @known_at(host, time, silence, :settings_if_in(role))
+  if known.role == role { known } else { none }
+}
+
+fn Register.known_at(self, host: Name, time: Moment, silence: Silence?, detail: Detail) -> View {
+  require silence is not some(rule) or rule.time <= time
+
+  claim if @is_valid() { @is_outline_at(result, host, time, silence) }
+  claim if @is_valid() and detail.has_settings(result.role) {
+    @is_view_at(result, host, time, silence)
+  }
+
+  count = @last_possible(host, time)
+  var known = @view_after(host, count, detail)
+  known.set_conflicts(@conflicts_at(host, time, count))
+  if silence is some(rule) {
+    last = @last_report_by(host, rule.time, known.last_report)
+    if rule.start_after(last) is not none { known.set_silent(last) }
+  }
+
+  known
+}
+
+// The date of a host's latest report up to `time`, given that of its latest up to then or later.
+// They differ only if the host's clock is ahead of the server's, so there's seldom more to read.
+fn Register.last_report_by(self, host: Name, time: Moment, latest: Moment?) -> Moment? {
+  claim every later: Moment {
+    if @is_valid() and later >= time and latest == @last_report_at(host, later) {
+      result == @last_report_at(host, time)
+    }
+  }
+
+  if (latest else time) <= time { return latest }
+  @view_after(host, @last_possible(host, time), :outline).last_report
+}
+
+// What the saved reports say of a host once it has made this many, whatever its conflicts.
+fn Register.view_after(self, host: Name, count: Count, detail: Detail) -> View {
+  claim if @has_parts_counted() {
+    result.is_complete() == @is_complete_after(host, count)
+      and result.role == @role_after(host, count)
+      and result.last_report == @last_report_after(host, count)
+  }
+
+  claim not result.is_silent()
+  claim if @has_parts_counted() and detail.has_settings(result.role) {
+    every setting: Setting {
+      result.settings.get(setting) == @value_after(host, count, setting)
+    }
+  }
+
+  listed = @list_since_snapshot(host, count)
+  with_edits = detail.has_settings(listed.first()?.entry.role())
+  reports = @reports(host, listed, with_edits)
+  proof if @has_parts_counted() { replay_matches(self, host, reports, count, with_edits) }
+  view.rebuild(reports, count + 1)
+}

@@ -208,6 +208,8 @@ fn Register.save_part(edit self, host: Name, number: Number, part: Part, now: Mo
     part_is_counted(was, self, host, number, part)
   }
 
+  prove if was.is_valid() { @has_empty_marks_right() }
+
   // A report that lacked a part wasn't whole, so this one changes none that a shortcut rests on.
   prove if was.is_valid() { @keeps_whole_reports(was) }
   prove if was.is_valid() { @has_shortcuts_right() } by { shortcuts_stay_right(was, self) }

@@ -135,7 +135,7 @@ fn Register.list_from(self, host: Name, first: Number, last: Count) -> List<List
 // ## Reading them
 
 fn Register.reports(self, host: Name, listed: [Listed], with_edits: Bool) -> List<Report> {
-  spec is_sound = @has_parts_counted() and @is_listing(host, listed)
+  spec is_sound = @has_entries_right() and @is_listing(host, listed)
   claim result.size == listed.size
   claim every i in 0..listed.size {
     result[i].number == listed[i].number and if is_sound { @is_saved(host, result[i], with_edits) }
@@ -159,7 +159,7 @@ fn Register.report(self, host: Name, ahead: [Listed], with_edits: Bool, edit run
   claim result.number == ahead[0].number and result.time == ahead[0].entry.header.time
   claim if @has_rows_of(old run) { @has_rows_of(run) }
   claim if @has_rows_of(old run)
-      and @has_parts_counted()
+      and @has_entries_right()
       and @entry(host, result.number) == ahead[0].entry {
     @is_saved(host, result, with_edits)
   }
@@ -178,13 +178,13 @@ fn Register.report(self, host: Name, ahead: [Listed], with_edits: Bool, edit run
     @next_edits(host, number, entry.header.part_count, edit run)
   }
 
-  prove if @has_parts_counted() and @entry(host, number) == entry {
+  prove if @has_entries_right() and @entry(host, number) == entry {
     joined(@parts, host, number, 1_000) == joined(@parts, host, number, entry.header.part_count)
   } by {
     empty_parts_add_nothing(@parts, host, number, entry.header.part_count, 1_000)
   }
 
-  prove if @has_parts_counted() and @entry(host, number) == entry and entry.is_empty {
+  prove if @has_entries_right() and @entry(host, number) == entry and entry.is_empty {
     joined(@parts, host, number, 1_000).is_empty()
   } by {
     empty_parts_add_nothing(@parts, host, number, 0, 1_000)

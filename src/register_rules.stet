@@ -102,7 +102,7 @@ pub Register is saved_state.Stored {
 pub spec fn Register.is_valid(self) -> Bool {
   @has_numbers_covered()
     and @has_times_in_order()
-    and @has_parts_counted()
+    and @has_entries_right()
     and @has_roles_listed()
     and @has_shortcuts_right()
     and @has_conflicts_marked()
@@ -122,17 +122,30 @@ spec fn Register.has_times_in_order(self) -> Bool {
   }
 }
 
+// Each entry can be trusted about its report's parts.
+spec fn Register.has_entries_right(self) -> Bool {
+  @has_parts_counted() and @has_empty_marks_right()
+}
+
 spec fn Register.has_parts_counted(self) -> Bool {
   every host: Name, number: Number { is_counted(@entry(host, number), @parts, host, number) }
 }
 
-// The entry is right about how many parts are saved, and about their being empty if it says so.
+// The entry is right about how many parts are saved, and none is past the last that it expects.
 spec fn is_counted(entry: Entry?, parts: Parts, host: Name, number: Number) -> Bool {
   held: Int = entry?.parts_held else 0
   part_count: Int = entry?.header.part_count else 0
   held == parts_through(parts, host, number, part_count) and every position: PartNumber {
-    if parts.row((host, number, position)) is some(part) {
-      position <= part_count and (entry?.is_empty != true or part.edits.is_empty())
+    position <= part_count or parts.row((host, number, position)) is none
+  }
+}
+
+// A report that's marked empty has no edits.
+spec fn Register.has_empty_marks_right(self) -> Bool {
+  every host: Name, number: Number, position: PartNumber {
+    if @entry(host, number)?.is_empty == true
+        and @parts.row((host, number, position)) is some(part) {
+      part.edits.is_empty()
     }
   }
 }
@@ -246,9 +259,6 @@ proof fn part_is_counted(was: Register, now: Register, host: Name, number: Numbe
   require now.has_part(host, number, part) and now.has_only_added(was, host, number, part.position)
   require was.entry(host, number) is none or was.entry(host, number)?.header == part.header
   require now.entry(host, number)?.parts_held == (was.entry(host, number)?.parts_held else 0) + 1
-  require if now.entry(host, number)?.is_empty == true {
-    part.edits.is_empty() and was.entry(host, number)?.is_empty != false
-  }
 
   claim now.has_parts_counted()
 

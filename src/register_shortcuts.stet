@@ -11,7 +11,7 @@ const max_shortcut_bytes = 250_000
 fn Register.save_shortcut(edit self, host: Name, number: Number) {
   claim identical(self, Register { ..old self, shortcuts: @shortcuts })
   claim if (old self).has_shortcuts_right()
-      and @has_parts_counted()
+      and @has_entries_right()
       and @entry(host, number)?.is_whole_snapshot() == true {
     @has_shortcuts_right()
   }
@@ -25,7 +25,7 @@ fn Register.save_shortcut(edit self, host: Name, number: Number) {
   edits = before.edits_to(after)
   bytes = edits.sum(it => it.setting.size + (it.value?.size else 0))
   if bytes > max_shortcut_bytes { return }
-  prove if @has_parts_counted() and @entry(host, number)?.is_whole_snapshot() == true {
+  prove if @has_entries_right() and @entry(host, number)?.is_whole_snapshot() == true {
     (old self).is_shortcut(host, number, edits)
   }
 

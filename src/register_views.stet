@@ -69,14 +69,14 @@ fn Register.last_report_by(self, host: Name, time: Moment, latest: Moment?) -> M
 
 // What the saved reports say of a host once it has made this many, whatever its conflicts.
 fn Register.view_after(self, host: Name, count: Count, detail: Detail) -> View {
-  claim if @has_parts_counted() {
+  claim if @has_entries_right() {
     result.is_complete() == @is_complete_after(host, count)
       and result.role == @role_after(host, count)
       and result.last_report == @last_report_after(host, count)
   }
 
   claim not result.is_silent()
-  claim if @has_parts_counted() and detail.has_settings(result.role) {
+  claim if @has_entries_right() and detail.has_settings(result.role) {
     every setting: Setting {
       result.settings.get(setting) == @value_after(host, count, setting)
     }
@@ -85,6 +85,6 @@ fn Register.view_after(self, host: Name, count: Count, detail: Detail) -> View {
   listed = @list_since_snapshot(host, count)
   with_edits = detail.has_settings(listed.first()?.entry.role())
   reports = @reports(host, listed, with_edits)
-  proof if @has_parts_counted() { replay_matches(self, host, reports, count, with_edits) }
+  proof if @has_entries_right() { replay_matches(self, host, reports, count, with_edits) }
   view.rebuild(reports, count + 1)
 }

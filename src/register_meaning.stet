@@ -194,16 +194,16 @@ spec fn joined(parts: Parts, host: Name, number: Number, last: Int) -> [Edit] {
 
 // ## The reports that are read to rebuild a host
 
-spec fn Register.is_saved(self, host: Name, report: Report, with_edits: Bool) -> Bool {
+// It's the saved report, whatever its edits.
+spec fn Register.is_saved(self, host: Name, report: Report) -> Bool {
   entry = @entry(host, report.number) else return false
   report.time == entry.header.time
     and report.kind == entry.header.kind
     and (report.edits is not none) == entry.is_whole()
-    and (if with_edits and report.edits is some(edits) {
-      edits == joined(@parts, host, report.number, 1_000)
-    } else {
-      true
-    })
+}
+
+spec fn Register.has_saved_edits(self, host: Name, report: Report) -> Bool {
+  report.edits is not some(edits) or edits == joined(@parts, host, report.number, 1_000)
 }
 
 spec fn Register.is_last_before(self, host: Name, number: Int, next: Int) -> Bool {
@@ -211,15 +211,9 @@ spec fn Register.is_last_before(self, host: Name, number: Int, next: Int) -> Boo
 }
 
 // They're all that are saved up to number `last`, from the start or from a whole snapshot.
-spec fn Register.is_enough_to_rebuild(
-  self,
-  host: Name,
-  reports: [Report],
-  last: Int,
-  with_edits: Bool,
-) -> Bool {
+spec fn Register.is_enough_to_rebuild(self, host: Name, reports: [Report], last: Int) -> Bool {
   first = reports.first() else return @has_none_between(host, 0, last + 1)
-  (every report in reports { @is_saved(host, report, with_edits) })
+  (every report in reports { @is_saved(host, report) })
     and (every i in 1..reports.size {
       @is_last_before(host, reports[i - 1].number, reports[i].number)
     })
@@ -228,20 +222,14 @@ spec fn Register.is_enough_to_rebuild(
       or (first.edits is not none and first.kind is :snapshot(_)))
 }
 
-proof fn replay_matches(
-  register: Register,
-  host: Name,
-  reports: [Report],
-  count: Int,
-  with_edits: Bool,
-) {
-  require count >= 0 and register.is_enough_to_rebuild(host, reports, count, with_edits)
+proof fn replay_matches(register: Register, host: Name, reports: [Report], count: Int) {
+  require count >= 0 and register.is_enough_to_rebuild(host, reports, count)
   decreases reports.size
 
   claim view.is_unbroken(reports, count + 1) == register.is_complete_after(host, count)
   claim view.replayed_role(reports) == register.role_after(host, count)
   claim reports.last()?.time == register.last_report_after(host, count)
-  claim if with_edits {
+  claim if (every report in reports { register.has_saved_edits(host, report) }) {
     every setting: Setting {
       view.replayed(reports, setting) == register.value_after(host, count, setting)
     }
@@ -250,7 +238,7 @@ proof fn replay_matches(
   if reports.last() is some(last) {
     missing_reports_change_nothing(register, host, last.number, count)
     if last.edits is none or last.kind is :change {
-      replay_matches(register, host, reports[..reports.size - 1], last.number - 1, with_edits)
+      replay_matches(register, host, reports[..reports.size - 1], last.number - 1)
     }
   }
 }

@@ -10,8 +10,15 @@ const max_empty_parts = 12
 
 data Listed { number: Number, entry: Entry }
 
-// A walk through the parts of some of a host's reports, which ends with those of number `last`.
-type Run { rows: store.Iter<(Name, Number, PartNumber), Edits, store.OnDisk>, last: Count = 0 }
+// The report with these edits, or with none if it isn't whole.
+fn Listed.report(self, take edits: List<Edit>) -> Report {
+  Report {
+    number: @number,
+    time: @entry.header.time,
+    kind: @entry.header.kind,
+    edits: if @entry.is_whole() { edits } else { none },
+  }
+}
 
 // ## Which reports to read
 
@@ -132,65 +139,145 @@ fn Register.list_from(self, host: Name, first: Number, last: Count) -> List<List
   listed
 }
 
-// ## Reading them
+// ## Reading the listed reports
 
-fn Register.reports(self, host: Name, listed: [Listed], with_edits: Bool) -> List<Report> {
-  spec is_sound = @has_entries_right() and @is_listing(host, listed)
+fn Register.read_all(self, host: Name, take listed: List<Listed>) -> List<Report> {
+  proved require @is_listing(host, listed)
+
   claim result.size == listed.size
   claim every i in 0..listed.size {
-    result[i].number == listed[i].number and if is_sound { @is_saved(host, result[i], with_edits) }
+    result[i].number == listed[i].number
+      and @is_saved(host, result[i])
+      and if @has_entries_right() { @has_saved_edits(host, result[i]) }
   }
 
-  var reports = List<Report>(), run = Run { rows: @parts.all() }
-  for at in 0..listed.size {
-    invariant @has_rows_of(run) and reports.size == at
+  var reports = List<Report>(), batch = @batch_of(host, listed)
+  while not batch.is_done() {
+    invariant reports.size == batch.done
 
-    reports.push(@report(host, listed[at..], with_edits, edit run))
+    reports.push(batch.next_report())
   }
 
   reports
 }
 
-// Returns the first report in `ahead`. The rest are those that will be asked for next.
-fn Register.report(self, host: Name, ahead: [Listed], with_edits: Bool, edit run: Run) -> Report {
+// Reads some of a host's reports in order. The first `done` of those listed are behind it.
+type Batch { register: read Register, host: Name, listed: List<Listed>, done: Size, run: Run }
+  claim @done <= @listed.size
+  claim @register.is_listing(@host, @listed) and @register.has_rows_of(@run)
+
+fn Register.batch_of(self, host: Name, take listed: List<Listed>) -> Batch {
+  from self
+  proved require @is_listing(host, listed)
+
+  Batch { register: self, host, listed, done: 0, run: Run { rows: @parts.all(), last: 0 } }
+}
+
+fn Batch.is_done(self) -> Bool { @done == @listed.size }
+
+fn Batch.next_report(edit self) -> Report {
+  require not @is_done()
+
+  claim @done == old @done + 1 and result.number == @listed[old @done].number
+  claim @register.is_saved(@host, result)
+  claim if @register.has_entries_right() { @register.has_saved_edits(@host, result) }
+
+  next = @listed[@done]
+  edits: List<Edit> = if @run.can_skip(next) {
+    []
+  } else {
+    if next.number > @run.last { @run = @register.start_run(@host, @listed[@done..]) }
+    @run.next_edits(@host, next.number, next.entry.header.part_count)
+  }
+
+  proof if @register.has_entries_right() { only_counted_parts_have_edits(@register, @host, next) }
+  @done += 1
+  next.report(edits)
+}
+
+// A snapshot that has a shortcut is given as that change, which is quicker to read.
+fn Batch.next_report_or_shortcut(edit self) -> Report {
+  require not @is_done()
+
+  claim @done == old @done + 1
+  claim result.number == @listed[old @done].number
+    and result.time == @listed[old @done].entry.header.time
+  claim if @register.is_valid() { @register.has_same_effect(@host, result) }
+
+  Listed { number, entry } = @listed[@done]
+  if entry.is_whole_snapshot() and @register.shortcuts.get((@host, number)) is some(shortcut) {
+    @done += 1
+    return Report { number, time: entry.header.time, kind: :change, edits: shortcut.edits }
+  }
+
+  @next_report()
+}
+
+// ## Reading a whole history
+
+// Reads a host's reports up to number `last`, a batch at a time. `previous` is the number of the
+// one that it gave last, or 0.
+type History { batch: Batch, previous: Count, last: Count }
+  claim @previous <= @last and every it in @batch.listed { it.number <= @last }
+  claim @batch.listed.get(@batch.done) is not some(next)
+    or @batch.register.is_last_before(@batch.host, @previous, next.number)
+
+// `report` may be a snapshot's shortcut, so its kind doesn't say whether it was a snapshot.
+data Step { report: Report, is_whole_snapshot: Bool }
+
+fn Register.history(self, host: Name, last: Count) -> History {
+  from self
+
+  History { batch: @batch_of(host, []), previous: 0, last }
+}
+
+fn History.next(edit self) -> Step? {
+  spec register = old @batch.register
+  spec host = old @batch.host
+  claim identical(@batch.register, register) and @batch.host == host and @last == old @last
+  claim if result is some(step) {
+    @previous == step.report.number
+      and register.is_last_before(host, old @previous, @previous)
+      and register.entry(host, @previous) is some(entry)
+      and step.report.time == entry.header.time
+      and step.is_whole_snapshot == entry.is_whole_snapshot()
+      and if register.is_valid() { register.has_same_effect(host, step.report) }
+  } else {
+    @previous == old @previous and register.has_none_between(host, @previous, @last + 1)
+  }
+
+  if @previous == @last { return none }
+  if @batch.is_done() {
+    listed = @batch.register.list_from(@batch.host, @previous + 1, @last)
+    if listed.is_empty() { return none }
+    @batch = @batch.register.batch_of(@batch.host, listed)
+  }
+
+  is_whole_snapshot = @batch.listed[@batch.done].entry.is_whole_snapshot()
+  report = @batch.next_report_or_shortcut()
+  @previous = report.number
+  Step { report, is_whole_snapshot }
+}
+
+// ## Walking through the parts
+
+// A walk through the parts of some of a host's reports, which ends with those of number `last`.
+type Run { rows: store.Iter<(Name, Number, PartNumber), Edits, store.OnDisk>, last: Count }
+
+// Starts with the first report in `ahead`, and takes in as many of the rest as are worth reading.
+fn Register.start_run(self, host: Name, ahead: [Listed]) -> Run {
   from self
   require not ahead.is_empty()
 
-  claim result.number == ahead[0].number and result.time == ahead[0].entry.header.time
-  claim if @has_rows_of(old run) { @has_rows_of(run) }
-  claim if @has_rows_of(old run)
-      and @has_entries_right()
-      and @entry(host, result.number) == ahead[0].entry {
-    @is_saved(host, result, with_edits)
-  }
+  claim @has_rows_of(result)
 
-  Listed { number, entry } = ahead[0]
-  edits: List<Edit>? = if not entry.is_whole() {
-    none
-  } else if not with_edits or (entry.is_empty and number > run.last) {
-    []
-  } else {
-    if number > run.last {
-      run.last = end_of_run(ahead)
-      run.rows = @parts.all().from((host, number)).through((host, run.last))
-    }
+  last = end_of_run(ahead)
+  Run { rows: @parts.all().from((host, ahead[0].number)).through((host, last)), last }
+}
 
-    @next_edits(host, number, entry.header.part_count, edit run)
-  }
-
-  prove if @has_entries_right() and @entry(host, number) == entry {
-    joined(@parts, host, number, 1_000) == joined(@parts, host, number, entry.header.part_count)
-  } by {
-    empty_parts_add_nothing(@parts, host, number, entry.header.part_count, 1_000)
-  }
-
-  prove if @has_entries_right() and @entry(host, number) == entry and entry.is_empty {
-    joined(@parts, host, number, 1_000).is_empty()
-  } by {
-    empty_parts_add_nothing(@parts, host, number, 0, 1_000)
-  }
-
-  Report { number, time: entry.header.time, kind: entry.header.kind, edits }
+// An empty report has nothing to read, but if it's within the run, its parts have to be passed.
+fn Run.can_skip(self, listed: Listed) -> Bool {
+  not listed.entry.is_whole() or (listed.entry.is_empty and listed.number > @last)
 }
 
 // A walk reads ahead, so it has to stop before parts that may be many and not be needed. Those are
@@ -214,20 +301,16 @@ fn end_of_run(ahead: [Listed]) -> Number {
 }
 
 // A proof can't see where a walk through these keys starts and ends, so each part's key is checked.
-fn Register.next_edits(
-  self,
-  host: Name,
-  number: Number,
-  part_count: PartNumber,
-  edit run: Run,
-) -> List<Edit> {
-  claim if @has_rows_of(old run) {
-    @has_rows_of(run) and result == joined(@parts, host, number, part_count)
+fn Run.next_edits(edit self, host: Name, number: Number, part_count: PartNumber) -> List<Edit> {
+  claim every register: Register {
+    if register.has_rows_of(old self) {
+      register.has_rows_of(self) and result == joined(register.parts, host, number, part_count)
+    }
   }
 
   var edits = List<Edit>()
   for done in 0..part_count {
-    row = run.rows.next() else panic("a whole report has all its parts")
+    row = @rows.next() else panic("a whole report has all its parts")
     key = row.key()
     is_next = key.0 == host and key.1 == number and key.2 == done + 1
     if not is_next { panic("a run's parts are read in order") }
@@ -249,5 +332,37 @@ spec fn Register.is_listing(self, host: Name, listed: [Listed]) -> Bool {
 spec fn Register.has_rows_of(self, run: Run) -> Bool {
   every key: (Name, Number, PartNumber) {
     if run.rows.plan.rows.has(key) { run.rows.plan.rows.get(key) == @parts.row(key) }
+  }
+}
+
+// It does to the settings, the role and the host's gaps what the saved report does.
+spec fn Register.has_same_effect(self, host: Name, report: Report) -> Bool {
+  count = report.number
+  @is_complete_after(host, count)
+      == (report.edits is not none
+        and (report.kind is :snapshot(_) or @is_complete_after(host, count - 1)))
+    and @role_after(host, count) == view.role_after(@role_after(host, count - 1), report)
+    and every setting: Setting {
+      view.after_report(@value_after(host, count - 1, setting), report, setting)
+        == @value_after(host, count, setting)
+    }
+}
+
+proof fn only_counted_parts_have_edits(register: Register, host: Name, listed: Listed) {
+  require register.has_entries_right() and register.entry(host, listed.number) == listed.entry
+
+  spec edits = joined(register.parts, host, listed.number, 1_000)
+  claim edits == joined(register.parts, host, listed.number, listed.entry.header.part_count)
+  claim if listed.entry.is_empty { edits.is_empty() }
+
+  empty_parts_add_nothing(
+    register.parts,
+    host,
+    listed.number,
+    listed.entry.header.part_count,
+    1_000,
+  )
+  if listed.entry.is_empty {
+    empty_parts_add_nothing(register.parts, host, listed.number, 0, 1_000)
   }
 }

@@ -22,34 +22,29 @@ pub fn Register.follow(
   }
 
   last = @last_possible(host, until)
-  var view = View.new(), latest: Moment? = none, edited = Set<Setting>()
+  var replay = View.new(), latest: Moment? = none, edited = Set<Setting>()
   var conflicts = ConflictWalk { all: @conflicts_through(host, until) }, snapshot: Stamp? = none
-  var batch = List<Listed>(), at = 0, run = Run { rows: @parts.all() }
-  while view.next_number <= last {
-    invariant 1 <= view.next_number <= last + 1
-    invariant @is_listing(host, batch) and every it in batch { it.number <= last }
-    invariant 0 <= at <= batch.size and @has_rows_of(run)
-    invariant at == batch.size or (at > 0 and batch[at - 1].number == view.next_number - 1)
-    invariant latest == @entry(host, view.next_number - 1)?.header.time
-    invariant if @is_valid() { @is_watched_view(view, host, view.next_number - 1, watched) }
-    invariant @is_latest_snapshot(snapshot, host, view.next_number - 1)
+  var history = @history(host, last)
+  while history.next() is some(step) {
+    invariant identical(history.batch.register, self) and history.batch.host == host
+    invariant history.last == last and history.previous == replay.next_number - 1
+    invariant latest == @entry(host, replay.next_number - 1)?.header.time
+    invariant if @is_valid() {
+      @is_watched_view(replay, host, replay.next_number - 1, watched)
+    }
+
+    invariant @is_latest_snapshot(snapshot, host, replay.next_number - 1)
     invariant if @is_valid() {
       @are_conflicts_through(conflicts.all, host, until) and conflicts.has_only_passed(latest)
     }
 
-    if at == batch.size {
-      batch = @list_from(host, view.next_number, last)
-      at = 0
-      if batch.is_empty() { break }
-    }
-
-    report = @report_or_shortcut(host, batch[at..], watched, edit run)
+    report = view.only(step.report, watched)
 
     // A gap may have begun as early as the report before it, so it counts from that one's time.
-    spec done = view.next_number - 1
+    spec done = replay.next_number - 1
     prove @has_none_between(host, done, report.number)
     prove if @is_valid() { (latest else report.time) <= report.time <= until }
-    @skip_missing(edit view, host, report.number, watched)
+    @skip_missing(edit replay, host, report.number, watched)
     prove if @is_valid() {
       @is_stretch(host, latest, report.time, until, report.number - 1, conflicts.all, snapshot)
     } by {
@@ -65,29 +60,25 @@ pub fn Register.follow(
       )
     }
 
-    tell_between(latest, report.time, edit view, edit edited, edit conflicts, snapshot, observe)
+    tell_between(latest, report.time, edit replay, edit edited, edit conflicts, snapshot, observe)
 
-    view.add_edited_by(report, edit edited)
-    @apply_watched(edit view, host, report, watched)
+    replay.add_edited_by(report, edit edited)
+    @apply_watched(edit replay, host, report, watched)
     latest = report.time
-
-    // This asks the entry, since a snapshot's shortcut is a change.
-    if batch[at].entry.is_whole_snapshot() {
+    if step.is_whole_snapshot {
       snapshot = Stamp { time: report.time, number: report.number }
     }
-
-    at += 1
   }
 
-  spec done = view.next_number - 1
-  @skip_missing(edit view, host, last + 1, watched)
+  spec done = replay.next_number - 1
+  @skip_missing(edit replay, host, last + 1, watched)
   prove if @is_valid() {
     @is_stretch(host, latest, none, until, last, conflicts.all, snapshot)
   } by {
     stretch_between(self, host, done, last, none, until, conflicts.all, snapshot)
   }
 
-  tell_between(latest, none, edit view, edit edited, edit conflicts, snapshot, observe)
+  tell_between(latest, none, edit replay, edit edited, edit conflicts, snapshot, observe)
 }
 
 // Tells of the time of one report, and of each conflict from then until just before the next
@@ -170,39 +161,11 @@ fn Register.apply_watched(
 
   claim view.next_number == report.number + 1
   claim if @is_watched_view(old view, host, report.number - 1, watched)
-      and @has_same_effect(host, report, watched) {
+      and @has_watched_effect(host, report, watched) {
     @is_watched_view(view, host, report.number, watched)
   }
 
   view.apply(report)
-}
-
-// Returns the first report in `ahead`, with just its edits to the watched settings. For a snapshot
-// that has a shortcut, that's a change.
-fn Register.report_or_shortcut(
-  self,
-  host: Name,
-  ahead: [Listed],
-  watched: Set<Setting>,
-  edit run: Run,
-) -> Report {
-  from self
-  require not ahead.is_empty()
-
-  spec is_sound = @is_valid() and @entry(host, ahead[0].number) == ahead[0].entry
-  claim result.number == ahead[0].number and result.time == ahead[0].entry.header.time
-  claim if @has_rows_of(old run) {
-    @has_rows_of(run) and if is_sound { @has_same_effect(host, result, watched) }
-  }
-
-  Listed { number, entry } = ahead[0]
-  full = if entry.is_whole_snapshot() and @shortcuts.get((host, number)) is some(shortcut) {
-    Report { number, time: entry.header.time, kind: :change, edits: shortcut.edits }
-  } else {
-    @report(host, ahead, with_edits: true, edit run)
-  }
-
-  view.only(full, watched)
 }
 
 // ## What the claims mean
@@ -224,7 +187,12 @@ spec fn Register.is_watched_view(
 }
 
 // It does to the watched settings, the role and the host's gaps what the saved report does.
-spec fn Register.has_same_effect(self, host: Name, report: Report, watched: Set<Setting>) -> Bool {
+spec fn Register.has_watched_effect(
+  self,
+  host: Name,
+  report: Report,
+  watched: Set<Setting>,
+) -> Bool {
   count = report.number
   @is_complete_after(host, count)
       == (report.edits is not none

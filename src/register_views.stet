@@ -83,8 +83,12 @@ fn Register.view_after(self, host: Name, count: Count, detail: Detail) -> View {
   }
 
   listed = @list_since_snapshot(host, count)
-  with_edits = detail.has_settings(listed.first()?.entry.role())
-  reports = @reports(host, listed, with_edits)
-  proof if @has_entries_right() { replay_matches(self, host, reports, count, with_edits) }
+  reports = if detail.has_settings(listed.first()?.entry.role()) {
+    @read_all(host, listed)
+  } else {
+    listed.map(it => it.report([]))
+  }
+
+  proof replay_matches(self, host, reports, count)
   view.rebuild(reports, count + 1)
 }

@@ -59,9 +59,9 @@ fn settings(register: Register, host: Name, time: Moment, silence: Silence?) -> 
 
 fn history(register: Register, host: Name, setting: Setting, time: Moment) -> List<Text> {
   var lines = List<Text>(), previous = ""
-  register.follow(host, Set.of([setting]), time, (since, view, _) => {
-    state = wording.state(view, setting)
-    if state != previous { lines.push("{wording.moment(since)} {state}") }
+  register.follow(host, Set.of([setting]), time, phase => {
+    state = wording.state(phase, setting)
+    if state != previous { lines.push("{wording.moment(phase.since)} {state}") }
     previous = state
   })
 

@@ -1,10 +1,9 @@
 // Finds when a host became an outlier, by replaying its role's vote from the start. The host's own
 // history isn't enough, since it may have stood still while its peers moved on.
-import ./register { Register }
+import ./register { Phase, Register }
 import ./report { Name, Setting }
 import ./running_tally { RunningTally }
 import ./silence { Silence }
-import ./view { View }
 
 pub type Cause =
   | host_changed
@@ -26,12 +25,12 @@ type Standing =
 
 fn Standing.is_uncertain(self) -> Bool { self is :uncertain_elsewhere | :abstains }
 
-fn standing_in(role: Name, view: View, is_silent: Bool) -> Standing {
-  if view.role is none { return :outside }
-  if view.is_certain() {
-    if view.role != role { :outside } else if is_silent { :silent } else { :votes }
+fn standing_in(role: Name, phase: Phase, is_silent: Bool) -> Standing {
+  if phase.rebuilt.role is none { return :outside }
+  if phase.is_certain {
+    if phase.rebuilt.role != role { :outside } else if is_silent { :silent } else { :votes }
   } else {
-    if view.role == role { :abstains } else { :uncertain_elsewhere }
+    if phase.rebuilt.role == role { :abstains } else { :uncertain_elsewhere }
   }
 }
 
@@ -100,25 +99,26 @@ fn read_past(
   for seat, member in members {
     var standing = Standing.outside, values = Map<Setting, Text>()
     var silent_from: Moment? = none  // when it falls silent, unless another report comes first
-    register.follow(member, watched, until, (time, view, edited) => {
+    register.follow(member, watched, until, phase => {
+      Phase { since: time, rebuilt, edited, .. } = phase
       if standing is :votes and silent_from is some(start) and start < time {
         standing = :silent
         past.standings.push(Shift { time: start, seat, to: :standing(standing) })
       }
 
       // A report that's ahead of the server's clock doesn't end a silence yet.
-      if silence is some(rule) and view.last_report is some(last) and last <= rule.time {
+      if silence is some(rule) and rebuilt.last_report is some(last) and last <= rule.time {
         silent_from = rule.start_after(last)
       }
 
-      current = standing_in(role, view, is_silent: silent_from is some(start) and start <= time)
+      current = standing_in(role, phase, is_silent: silent_from is some(start) and start <= time)
       if current != standing {
         standing = current
         past.standings.push(Shift { time, seat, to: :standing(standing) })
       }
 
       for setting in edited {
-        value = view.settings.get(setting)
+        value = rebuilt.settings.get(setting)
         if value == values.get(setting) { continue }
         if value is some(text) {
           values.put(setting, text)

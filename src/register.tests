@@ -138,8 +138,8 @@ test "edits are found among empty changes, even those that an older server left 
 
   expect register.view_at("web1", minute(60), none).settings == expected
   var followed = Map<Setting, Text>()
-  register.follow("web1", Set.of(expected.keys()), minute(60), (_, told, _) => {
-    followed = copy told.settings
+  register.follow("web1", Set.of(expected.keys()), minute(60), phase => {
+    followed = copy phase.rebuilt.settings
   })
 
   expect followed == expected

@@ -85,16 +85,13 @@ fn ConflictWalk.pass_through(edit self, time: Moment) {
   }
 }
 
-// The number of a conflict that holds, if any does. A snapshot that ends both the latest conflict
-// and the one with the highest number ends them all, so there's no need to look at the rest.
-fn ConflictWalk.one_holding(self, snapshot: Stamp?) -> List<Number> {
-  claim result.is_empty() == every i in 0..@passed { is_ended_by(@all[i], snapshot) }
+// Whether any that it has passed still holds. A snapshot that ends both the latest conflict and the
+// one with the highest number ends them all, so there's no need to look at the rest.
+fn ConflictWalk.any_holds(self, snapshot: Stamp?) -> Bool {
+  claim result == not every i in 0..@passed { is_ended_by(@all[i], snapshot) }
 
-  highest = @highest else return []
-  latest = @all[@passed - 1]
-  if not is_ended_by(latest, snapshot) { return [latest.number] }
-  if not is_ended_by(highest, snapshot) { return [highest.number] }
-  []
+  highest = @highest else return false
+  not is_ended_by(@all[@passed - 1], snapshot) or not is_ended_by(highest, snapshot)
 }
 
 // ## What the claims mean

@@ -180,7 +180,7 @@ spec fn Register.value_after(self, host: Name, count: Int, setting: Setting) -> 
   entry = @entry(host, number) else return before
   if not entry.is_whole() { return before }
   start = if entry.header.kind is :snapshot(_) { none } else { before }
-  view.after_edits(start, joined(@parts, host, number, 1_000), setting)
+  replay.after_edits(start, joined(@parts, host, number, 1_000), setting)
 }
 
 // The edits in a report's saved parts, in order, up to position `last`.
@@ -226,12 +226,12 @@ proof fn replay_matches(register: Register, host: Name, reports: [Report], count
   require count >= 0 and register.is_enough_to_rebuild(host, reports, count)
   decreases reports.size
 
-  claim view.is_unbroken(reports, count + 1) == register.is_complete_after(host, count)
-  claim view.replayed_role(reports) == register.role_after(host, count)
+  claim replay.is_unbroken(reports, count + 1) == register.is_complete_after(host, count)
+  claim replay.replayed_role(reports) == register.role_after(host, count)
   claim reports.last()?.time == register.last_report_after(host, count)
   claim if (every report in reports { register.has_saved_edits(host, report) }) {
     every setting: Setting {
-      view.replayed(reports, setting) == register.value_after(host, count, setting)
+      replay.replayed(reports, setting) == register.value_after(host, count, setting)
     }
   }
 

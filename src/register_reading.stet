@@ -341,9 +341,9 @@ spec fn Register.has_same_effect(self, host: Name, report: Report) -> Bool {
   @is_complete_after(host, count)
       == (report.edits is not none
         and (report.kind is :snapshot(_) or @is_complete_after(host, count - 1)))
-    and @role_after(host, count) == view.role_after(@role_after(host, count - 1), report)
+    and @role_after(host, count) == replay.role_after(@role_after(host, count - 1), report)
     and every setting: Setting {
-      view.after_report(@value_after(host, count - 1, setting), report, setting)
+      replay.after_report(@value_after(host, count - 1, setting), report, setting)
         == @value_after(host, count, setting)
     }
 }

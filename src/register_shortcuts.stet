@@ -6,8 +6,8 @@ part of register
 const max_parts_for_shortcut = 2_000
 const max_shortcut_bytes = 250_000
 
-// A shortcut is saved only if the view just before the snapshot is complete. No report that arrives
-// later can change that view (`complete_view_lasts`), so the shortcut stays right.
+// A shortcut is saved only if the replay just before the snapshot is complete. No report that
+// arrives later can change that (`complete_replay_lasts`), so the shortcut stays right.
 fn Register.save_shortcut(edit self, host: Name, number: Number) {
   claim identical(self, Register { ..old self, shortcuts: @shortcuts })
   claim if (old self).has_shortcuts_right()
@@ -18,8 +18,8 @@ fn Register.save_shortcut(edit self, host: Name, number: Number) {
 
   previous = Number.of(number - 1) else return
   if not @is_near_snapshot(host, previous) { return }
-  before = @view_after(host, previous, :settings)
-  after = @view_after(host, number, :settings)
+  before = @replay_after(host, previous, :settings)
+  after = @replay_after(host, number, :settings)
   if not before.is_complete() or before.role != after.role { return }
 
   edits = before.edits_to(after)
@@ -60,7 +60,7 @@ spec fn Register.is_shortcut(self, host: Name, number: Number, edits: [Edit]) ->
     and @is_complete_after(host, number)
     and @role_after(host, number - 1) == @role_after(host, number)
     and every setting: Setting {
-      view.after_edits(@value_after(host, number - 1, setting), edits, setting)
+      replay.after_edits(@value_after(host, number - 1, setting), edits, setting)
         == @value_after(host, number, setting)
     }
 }
@@ -107,11 +107,11 @@ proof fn shortcut_stays_right(
 
   claim now.is_shortcut(host, number, edits)
 
-  complete_view_lasts(was, now, host, number - 1)
+  complete_replay_lasts(was, now, host, number - 1)
 }
 
-// Once the view after some report is complete, nothing that arrives later changes it.
-proof fn complete_view_lasts(was: Register, now: Register, host: Name, count: Int) {
+// Once the replay up to some report is complete, nothing that arrives later changes it.
+proof fn complete_replay_lasts(was: Register, now: Register, host: Name, count: Int) {
   require now.keeps_whole_reports(was) and was.is_complete_after(host, count)
   decreases count
 
@@ -123,7 +123,7 @@ proof fn complete_view_lasts(was: Register, now: Register, host: Name, count: In
 
   same_parts_join_alike(was.parts, now.parts, host, Number(count), 1_000)
   if was.entry(host, count)?.header.kind is some(:change) {
-    complete_view_lasts(was, now, host, count - 1)
+    complete_replay_lasts(was, now, host, count - 1)
   }
 }
 

@@ -1,52 +1,50 @@
 // Follows some of a host's settings through its whole history.
 part of register
 
-// Calls `observe` for each time, up to `until`, at which the host has reports or conflicts.
-// Those with the same time take effect together. It's given the view from then on, which has only
-// the watched settings and at most one of its conflicts, and the settings whose values may have
-// changed since the call before. It's never marked silent, though it has its `last_report`.
-pub fn Register.follow(
-  self,
-  host: Name,
-  watched: Set<Setting>,
-  until: Moment,
-  observe: fn(Moment, View, Set<Setting>),
-) {
+// A host from one time until the next at which it has reports or conflicts. `rebuilt` has only the
+// settings that are watched, and `edited` those whose values may differ from the phase before.
+pub data Phase { since: Moment, rebuilt: read Replay, is_certain: Bool, edited: read Set<Setting> }
+
+// Calls `observe` with each of a host's phases that begins by `until`. Reports and conflicts with
+// the same time take effect together.
+pub fn Register.follow(self, host: Name, watched: Set<Setting>, until: Moment, observe: fn(Phase)) {
   // **A host's history agrees with asking about each time,** though only this reads the shortcuts.
-  claim before tell(time, told, _, _) {
+  claim before tell(phase, _) {
     if @is_valid() {
-      time <= until
-        and told.is_certain() == @is_certain_at(host, time)
-        and @is_watched_view(told, host, @count_at(host, time), watched)
+      phase.since <= until
+        and phase.is_certain == @is_certain_at(host, phase.since)
+        and @is_watched_replay(phase.rebuilt, host, @count_at(host, phase.since), watched)
     }
   }
 
   last = @last_possible(host, until)
-  var replay = View.new(), latest: Moment? = none, edited = Set<Setting>()
+  var rebuilt = Replay.new(), edited = Set<Setting>()
   var conflicts = ConflictWalk { all: @conflicts_through(host, until) }, snapshot: Stamp? = none
   var history = @history(host, last)
   while history.next() is some(step) {
     invariant identical(history.batch.register, self) and history.batch.host == host
-    invariant history.last == last and history.previous == replay.next_number - 1
-    invariant latest == @entry(host, replay.next_number - 1)?.header.time
+    invariant history.last == last and history.previous == rebuilt.next_number - 1
+    invariant rebuilt.last_report == @entry(host, rebuilt.next_number - 1)?.header.time
     invariant if @is_valid() {
-      @is_watched_view(replay, host, replay.next_number - 1, watched)
+      @is_watched_replay(rebuilt, host, rebuilt.next_number - 1, watched)
     }
 
-    invariant @is_latest_snapshot(snapshot, host, replay.next_number - 1)
+    invariant @is_latest_snapshot(snapshot, host, rebuilt.next_number - 1)
     invariant if @is_valid() {
-      @are_conflicts_through(conflicts.all, host, until) and conflicts.has_only_passed(latest)
+      @are_conflicts_through(conflicts.all, host, until)
+        and conflicts.has_only_passed(rebuilt.last_report)
     }
 
-    report = view.only(step.report, watched)
+    report = replay.only(step.report, watched)
 
     // A gap may have begun as early as the report before it, so it counts from that one's time.
-    spec done = replay.next_number - 1
+    spec done = rebuilt.next_number - 1
     prove @has_none_between(host, done, report.number)
-    prove if @is_valid() { (latest else report.time) <= report.time <= until }
-    @skip_missing(edit replay, host, report.number, watched)
+    spec start = rebuilt.last_report
+    prove if @is_valid() { (start else report.time) <= report.time <= until }
+    @skip_missing(edit rebuilt, host, report.number, watched)
     prove if @is_valid() {
-      @is_stretch(host, latest, report.time, until, report.number - 1, conflicts.all, snapshot)
+      @is_stretch(host, start, report.time, until, report.number - 1, conflicts.all, snapshot)
     } by {
       stretch_between(
         self,
@@ -60,49 +58,46 @@ pub fn Register.follow(
       )
     }
 
-    tell_between(latest, report.time, edit replay, edit edited, edit conflicts, snapshot, observe)
+    tell_until(report.time, rebuilt, edit edited, edit conflicts, snapshot, observe)
 
-    replay.add_edited_by(report, edit edited)
-    @apply_watched(edit replay, host, report, watched)
-    latest = report.time
+    rebuilt.add_edited_by(report, edit edited)
+    @apply_watched(edit rebuilt, host, report, watched)
     if step.is_whole_snapshot {
       snapshot = Stamp { time: report.time, number: report.number }
     }
   }
 
-  spec done = replay.next_number - 1
-  @skip_missing(edit replay, host, last + 1, watched)
+  spec done = rebuilt.next_number - 1
+  @skip_missing(edit rebuilt, host, last + 1, watched)
   prove if @is_valid() {
-    @is_stretch(host, latest, none, until, last, conflicts.all, snapshot)
+    @is_stretch(host, rebuilt.last_report, none, until, last, conflicts.all, snapshot)
   } by {
     stretch_between(self, host, done, last, none, until, conflicts.all, snapshot)
   }
 
-  tell_between(latest, none, edit replay, edit edited, edit conflicts, snapshot, observe)
+  tell_until(none, rebuilt, edit edited, edit conflicts, snapshot, observe)
 }
 
-// Tells of the time of one report, and of each conflict from then until just before the next
-// report. `start` is none before the first report, and `end` is none after the last.
-fn tell_between(
-  start: Moment?,
+// Tells of the phase that begins with the latest report in `rebuilt`, if there is one, and of each
+// that a conflict begins before `end`. That's the next report's time, or none after the last.
+fn tell_until(
   end: Moment?,
-  edit view: View,
+  rebuilt: Replay,
   edit edited: Set<Setting>,
   edit conflicts: ConflictWalk,
   snapshot: Stamp?,
-  observe: fn(Moment, View, Set<Setting>),
+  observe: fn(Phase),
 ) {
+  spec start = rebuilt.last_report
   spec is_ready = (old conflicts).has_only_passed(start)
   claim conflicts.all == old conflicts.all
   claim if is_ready and end is some(limit) and (start else limit) <= limit {
     conflicts.has_only_passed(limit)
   }
 
-  var next = start else conflicts.next_time()
+  var next = rebuilt.last_report else conflicts.next_time()
   while next is some(time) {
     invariant conflicts.all == old conflicts.all
-    invariant view.next_number == old view.next_number and view.role == old view.role
-    invariant view.gaps == old view.gaps and identical(view.settings, old view.settings)
     invariant if is_ready and next is some(due) {
       conflicts.has_only_passed(due)
         and is_between(due, start, none)
@@ -115,32 +110,31 @@ fn tell_between(
 
     if end is some(limit) and time >= limit { return }
     conflicts.pass_through(time)
-    view.set_conflicts(conflicts.one_holding(snapshot))
+    has_conflict = conflicts.any_holds(snapshot)
     prove if is_ready {
-      view.conflicts.is_empty() == are_all_ended(conflicts.all, time, snapshot)
+      has_conflict == not are_all_ended(conflicts.all, time, snapshot)
     }
 
-    tell(time, view, edited, observe)
+    is_certain = rebuilt.is_complete() and not has_conflict
+    tell(Phase { since: time, rebuilt, is_certain, edited }, observe)
     edited.clear()
     next = conflicts.next_time()
   }
 }
 
 // A claim can't name a callback's calls, so they all go through here.
-fn tell(time: Moment, view: View, edited: Set<Setting>, observe: fn(Moment, View, Set<Setting>)) {
-  observe(time, view, edited)
-}
+fn tell(phase: Phase, observe: fn(Phase)) { observe(phase) }
 
-fn Register.skip_missing(self, edit view: View, host: Name, next: Int, watched: Set<Setting>) {
-  claim view.next_number == next
-  claim if old view.next_number >= 1
-      and @has_none_between(host, old view.next_number - 1, next)
-      and @is_watched_view(old view, host, old view.next_number - 1, watched) {
-    @is_watched_view(view, host, next - 1, watched)
+fn Register.skip_missing(self, edit rebuilt: Replay, host: Name, next: Int, watched: Set<Setting>) {
+  claim rebuilt.next_number == next
+  claim if old rebuilt.next_number >= 1
+      and @has_none_between(host, old rebuilt.next_number - 1, next)
+      and @is_watched_replay(old rebuilt, host, old rebuilt.next_number - 1, watched) {
+    @is_watched_replay(rebuilt, host, next - 1, watched)
   }
 
-  spec done = view.next_number - 1
-  view.skip_to(next)
+  spec done = rebuilt.next_number - 1
+  rebuilt.skip_to(next)
   prove if done >= 0 and @has_none_between(host, done, next) {
     @role_after(host, next - 1) == @role_after(host, done) and every setting: Setting {
       @value_after(host, next - 1, setting) == @value_after(host, done, setting)
@@ -152,36 +146,36 @@ fn Register.skip_missing(self, edit view: View, host: Name, next: Int, watched: 
 
 fn Register.apply_watched(
   self,
-  edit view: View,
+  edit rebuilt: Replay,
   host: Name,
   report: Report,
   watched: Set<Setting>,
 ) {
-  require view.next_number == report.number
+  require rebuilt.next_number == report.number
 
-  claim view.next_number == report.number + 1
-  claim if @is_watched_view(old view, host, report.number - 1, watched)
+  claim rebuilt.next_number == report.number + 1
+  claim if @is_watched_replay(old rebuilt, host, report.number - 1, watched)
       and @has_watched_effect(host, report, watched) {
-    @is_watched_view(view, host, report.number, watched)
+    @is_watched_replay(rebuilt, host, report.number, watched)
   }
 
-  view.apply(report)
+  rebuilt.apply(report)
 }
 
 // ## What the claims mean
 
-spec fn Register.is_watched_view(
+spec fn Register.is_watched_replay(
   self,
-  view: View,
+  rebuilt: Replay,
   host: Name,
   count: Int,
   watched: Set<Setting>,
 ) -> Bool {
-  view.is_complete() == @is_complete_after(host, count)
-    and view.role == @role_after(host, count)
+  rebuilt.is_complete() == @is_complete_after(host, count)
+    and rebuilt.role == @role_after(host, count)
     and every setting: Setting {
       if watched.has(setting) {
-        view.settings.get(setting) == @value_after(host, count, setting)
+        rebuilt.settings.get(setting) == @value_after(host, count, setting)
       }
     }
 }
@@ -197,10 +191,10 @@ spec fn Register.has_watched_effect(
   @is_complete_after(host, count)
       == (report.edits is not none
         and (report.kind is :snapshot(_) or @is_complete_after(host, count - 1)))
-    and @role_after(host, count) == view.role_after(@role_after(host, count - 1), report)
+    and @role_after(host, count) == replay.role_after(@role_after(host, count - 1), report)
     and every setting: Setting, before: Text? {
       if watched.has(setting) and before == @value_after(host, count - 1, setting) {
-        view.after_report(before, report, setting) == @value_after(host, count, setting)
+        replay.after_report(before, report, setting) == @value_after(host, count, setting)
       }
     }
 }

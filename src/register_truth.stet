@@ -174,7 +174,7 @@ spec fn value_in(log: [Made], count: Int, setting: Setting) -> Text? {
 
   made = log.get(count - 1) else return none
   before = if made.kind is :snapshot(_) { none } else { value_in(log, count - 1, setting) }
-  view.after_edits(before, made.parts.flat_map(edits => edits), setting)
+  replay.after_edits(before, made.parts.flat_map(edits => edits), setting)
 }
 
 // ## Lemmas

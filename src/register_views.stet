@@ -44,14 +44,16 @@ fn Register.known_at(self, host: Name, time: Moment, silence: Silence?, detail: 
   }
 
   count = @last_possible(host, time)
-  var known = @view_after(host, count, detail)
-  known.set_conflicts(@conflicts_at(host, time, count))
-  if silence is some(rule) {
-    last = @last_report_by(host, rule.time, known.last_report)
-    if rule.start_after(last) is not none { known.set_silent(last) }
-  }
+  rebuilt = @replay_after(host, count, detail)
+  silent_last = @last_report_if_silent(host, silence, rebuilt.last_report)
+  View(rebuilt, @conflicts_at(host, time, count), silent_last)
+}
 
-  known
+// `latest` is as for `last_report_by`.
+fn Register.last_report_if_silent(self, host: Name, silence: Silence?, latest: Moment?) -> Moment? {
+  rule = try silence
+  last = @last_report_by(host, rule.time, latest)
+  if rule.start_after(last) is none { none } else { last }
 }
 
 // The date of a host's latest report up to `time`, given that of its latest up to then or later.
@@ -64,18 +66,17 @@ fn Register.last_report_by(self, host: Name, time: Moment, latest: Moment?) -> M
   }
 
   if (latest else time) <= time { return latest }
-  @view_after(host, @last_possible(host, time), :outline).last_report
+  @replay_after(host, @last_possible(host, time), :outline).last_report
 }
 
-// What the saved reports say of a host once it has made this many, whatever its conflicts.
-fn Register.view_after(self, host: Name, count: Count, detail: Detail) -> View {
+// What the saved reports say of a host once it has made this many.
+fn Register.replay_after(self, host: Name, count: Count, detail: Detail) -> Replay {
   claim if @has_entries_right() {
     result.is_complete() == @is_complete_after(host, count)
       and result.role == @role_after(host, count)
       and result.last_report == @last_report_after(host, count)
   }
 
-  claim not result.is_silent()
   claim if @has_entries_right() and detail.has_settings(result.role) {
     every setting: Setting {
       result.settings.get(setting) == @value_after(host, count, setting)
@@ -90,5 +91,5 @@ fn Register.view_after(self, host: Name, count: Count, detail: Detail) -> View {
   }
 
   proof replay_matches(self, host, reports, count)
-  view.rebuild(reports, count + 1)
+  replay.rebuild(reports, count + 1)
 }

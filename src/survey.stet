@@ -34,7 +34,7 @@ pub fn Survey.new(register: Register, role: Name, time: Moment, silence: Silence
   claim if register.is_valid() { result.is_of(register) }
 
   spec all = Peers { register, role, time, silence }
-  spec var a_voter = View.new()
+  spec var a_ballot = Map<Setting, Text>()
   var members = Map<Name, View>(), silent: Size = 0, poll = Poll.new()
   listed = register.hosts_ever_in(role)
   for at, host in listed {
@@ -62,14 +62,14 @@ pub fn Survey.new(register: Register, role: Name, time: Moment, silence: Silence
     }
 
     invariant if register.is_valid() and poll.voters > 0 {
-      every setting: Setting { poll.votes_for(setting, a_voter.settings.get(setting)) > 0 }
+      every setting: Setting { poll.votes_for(setting, a_ballot.get(setting)) > 0 }
     }
 
     member = register.member_at(role, host, time, silence) else continue
     members.put(host, member.outline())
     if member.is_certain() and member.is_silent() { silent += 1 }
     poll.add(member)
-    spec a_voter = if member.may_vote() { member } else { a_voter }
+    spec a_ballot = if member.may_vote() { member.settings } else { a_ballot }
   }
 
   prove if register.is_valid() { all.are_counted_among(listed) } by {

@@ -1,8 +1,9 @@
 import ./helpers { snapshot }
+import ./replay
 
-fn certain(edits: Str) -> View { view.rebuild([snapshot(1, edits)], 2) }
+fn certain(edits: Str) -> View { View(replay.rebuild([snapshot(1, edits)], 2), [], none) }
 
-fn uncertain(edits: Str) -> View { view.rebuild([snapshot(1, edits)], 3) }
+fn uncertain(edits: Str) -> View { View(replay.rebuild([snapshot(1, edits)], 3), [], none) }
 
 fn norms_of(views: [View]) -> Norms {
   var poll = Poll.new()

@@ -3,8 +3,9 @@ import json
 import time
 import ./findings { Difference, Finding, Findings, Score }
 import ./onset { Onset }
+import ./register { Phase }
 import ./report { Name, Number, Setting }
-import ./view { Gap, View }
+import ./view { View }
 import ./waiver { Act, Pattern, Waiver, WaiverNumber, When }
 
 // A value is a JSON string, and the lack of one is `absent`. Values come from hosts, so whatever
@@ -32,37 +33,39 @@ pub fn moment(when: Moment) -> Text { time.format(when).replace(".000Z", "Z") }
 pub fn status(host: Name, view: View) -> Text {
   var text = "{host} {view.role else "-"} {if view.is_certain() { "certain" } else { "uncertain" }}"
   if view.role is none { text.add(" no-snapshot") }
-  if not view.gaps.is_empty() { text.add(" missing {runs(view.gaps)}") }
-  if not view.conflicts.is_empty() { text.add(" conflict {runs(runs_of(view.conflicts))}") }
+  if not view.gaps.is_empty() {
+    text.add(" missing {ranges(view.gaps.map(gap => (gap.first, gap.last)))}")
+  }
+
+  if not view.conflicts.is_empty() { text.add(" conflict {ranges(runs_of(view.conflicts))}") }
   if view.silent_last is some(date) { text.add(" silent last {moment(date)}") }
 
   text
 }
 
-fn runs(all: [Gap]) -> Text {
-  all
-    .map(run => if run.first == run.last { "{run.first}" } else { "{run.first}-{run.last}" })
-    .join(",")
+// Such as "4,7-9".
+fn ranges(runs: [(Int, Int)]) -> Text {
+  runs.map(((first, last)) => if first == last { "{first}" } else { "{first}-{last}" }).join(",")
 }
 
-// The numbers have to be in order, with no repeats.
-fn runs_of(numbers: [Number]) -> List<Gap> {
-  var found = List<Gap>()
+// The first and last of each run of consecutive numbers. They have to be in order, with no repeats.
+fn runs_of(numbers: [Number]) -> List<(Int, Int)> {
+  var runs = List<(Int, Int)>()
   for number in numbers {
-    if edit found.last() is some(run) and run.last == number - 1 {
-      run.last = number
+    if edit runs.last() is some(run) and run.1 == number - 1 {
+      run.1 = number
     } else {
-      found.push(Gap { first: number, last: number })
+      runs.push((number, number))
     }
   }
 
-  found
+  runs
 }
 
 // A host's role and one of its values, such as `web "22"` or `web uncertain`.
-pub fn state(view: View, setting: Setting) -> Text {
-  shown = if view.is_certain() { value(view.settings.get(setting)) } else { "uncertain" }
-  "{view.role else "-"} {shown}"
+pub fn state(phase: Phase, setting: Setting) -> Text {
+  shown = if phase.is_certain { value(phase.rebuilt.settings.get(setting)) } else { "uncertain" }
+  "{phase.rebuilt.role else "-"} {shown}"
 }
 
 pub fn lines(found: Findings) -> List<Text> {

@@ -97,48 +97,67 @@ fn read_past(
 ) -> Past {
   var past = Past {}
   for seat, member in members {
-    var standing = Standing.outside, values = Map<Setting, Text>()
-    var silent_from: Moment? = none  // when it falls silent, unless another report comes first
+    var attendance = Attendance { seat, role, silence }, values = Map<Setting, Text>()
     register.follow(member, watched, until, phase => {
-      Phase { since: time, rebuilt, edited, .. } = phase
-      if standing is :votes and silent_from is some(start) and start < time {
-        standing = :silent
-        past.standings.push(Shift { time: start, seat, to: :standing(standing) })
-      }
-
-      // A report that's ahead of the server's clock doesn't end a silence yet.
-      if silence is some(rule) and rebuilt.last_report is some(last) and last <= rule.time {
-        silent_from = rule.start_after(last)
-      }
-
-      current = standing_in(role, phase, is_silent: silent_from is some(start) and start <= time)
-      if current != standing {
-        standing = current
-        past.standings.push(Shift { time, seat, to: :standing(standing) })
-      }
-
-      for setting in edited {
-        value = rebuilt.settings.get(setting)
-        if value == values.get(setting) { continue }
-        if value is some(text) {
-          values.put(setting, text)
-        } else {
-          _ = values.swap_remove(setting)
-        }
-
-        edit changes = past.changes.get_or_insert(setting, Changes {})
-        number = changes.number_of(value)
-        changes.shifts.push(Shift { time, seat, to: :value(number) })
-      }
+      attendance.enter(phase, edit past.standings)
+      past.add_values(seat, phase, edit values)
     })
 
-    if standing is :votes and silent_from is some(start) {
-      past.standings.push(Shift { time: start, seat, to: :standing(:silent) })
-    }
+    attendance.fall_silent_before(none, edit past.standings)
   }
 
   past.standings.sort_by_int(shift => shift.time.micros())  // so that each later sort is quick
   past
+}
+
+// `values` has what the seat's host had in the phase before, and is brought up to date.
+fn Past.add_values(edit self, seat: Size, phase: Phase, edit values: Map<Setting, Text>) {
+  for setting in phase.edited {
+    value = phase.rebuilt.settings.get(setting)
+    if value == values.get(setting) { continue }
+    if value is some(text) { values.put(setting, text) } else { _ = values.swap_remove(setting) }
+
+    edit changes = @changes.get_or_insert(setting, Changes {})
+    number = changes.number_of(value)
+    changes.shifts.push(Shift { time: phase.since, seat, to: :value(number) })
+  }
+}
+
+// Follows one host's standing in a role, and adds a shift for each change in it. `silent_from` is
+// when the host falls silent, unless another report comes first.
+data Attendance {
+  seat: Size,
+  role: read Name,
+  silence: Silence?,
+  standing: Standing = :outside,
+  silent_from: Moment? = none,
+}
+
+fn Attendance.enter(edit self, phase: Phase, edit shifts: List<Shift>) {
+  @fall_silent_before(phase.since, edit shifts)
+
+  // A report that's ahead of the server's clock doesn't end a silence yet.
+  if @silence is some(rule) and phase.rebuilt.last_report is some(last) and last <= rule.time {
+    @silent_from = rule.start_after(last)
+  }
+
+  is_silent = @silent_from is some(start) and start <= phase.since
+  @shift_to(standing_in(@role, phase, is_silent), phase.since, edit shifts)
+}
+
+// A silence needs no report to begin it, so it can begin within a phase. `end` is when the next
+// phase begins, or none after the last.
+fn Attendance.fall_silent_before(edit self, end: Moment?, edit shifts: List<Shift>) {
+  start = @silent_from else return
+  if @standing is :votes and (end is not some(limit) or start < limit) {
+    @shift_to(:silent, start, edit shifts)
+  }
+}
+
+fn Attendance.shift_to(edit self, standing: Standing, time: Moment, edit shifts: List<Shift>) {
+  if standing == @standing { return }
+  @standing = standing
+  shifts.push(Shift { time, seat: @seat, to: :standing(standing) })
 }
 
 // Returns none if the host doesn't differ at the end.

@@ -1,10 +1,10 @@
 // Answers an administrator's questions, as lines of text. README.md describes each.
+import ./as_of { AsOf }
 import ./findings
 import ./question { Question }
 import ./register { Register }
 import ./report { Name, Setting }
-import ./silence { Silence }
-import ./waiver { When }
+import ./waiver { WaiverTime }
 import ./wording
 
 pub table Unanswerable | word: Str {
@@ -18,20 +18,19 @@ pub fn answer(
   now: Moment,
   silent_after: Duration?,
 ) -> List<Text> {
-  (time, when) = (asked.time_for_reports(), asked.time_for_waivers(now))
-  silence = asked.silence(silent_after, now)
-  hiding: When? = if asked.shows_all { none } else { when }
+  as_of = asked.as_of(now, silent_after)
+  hiding = asked.hiding(now)
   match asked.topic {
-    :hosts => hosts(register, time, silence)
-    :settings(host) => settings(register, known_host(register, host), time, silence)
-    :history(host, setting) => history(register, known_host(register, host), setting, time)
+    :hosts => hosts(register, as_of)
+    :settings(host) => settings(register, known_host(register, host), as_of)
+    :history(host, setting) => history(register, known_host(register, host), setting, as_of)
     :normal(role) =>
-      wording.lines(findings.normal(register, known_role(register, role), time, silence, hiding))
+      wording.lines(findings.normal(register, known_role(register, role), as_of, hiding))
     :drift(role) =>
-      wording.lines(findings.drift(register, known_role(register, role), time, silence, hiding))
+      wording.lines(findings.drift(register, known_role(register, role), as_of, hiding))
     :unusual(host) =>
-      wording.lines(findings.unusual(register, known_host(register, host), time, silence, hiding))
-    :waivers(role) => waivers(register, known_role(register, role), when)
+      wording.lines(findings.unusual(register, known_host(register, host), as_of, hiding))
+    :waivers(role) => waivers(register, known_role(register, role), asked.waiver_time(now))
   }
 }
 
@@ -43,12 +42,12 @@ fn known_role(register: Register, role: Name) -> Name {
   if register.has_role(role) { role } else { fail Unanswerable.unknown_role }
 }
 
-fn hosts(register: Register, time: Moment, silence: Silence?) -> List<Text> {
-  register.host_names().map(host => wording.status(host, register.outline_at(host, time, silence)))
+fn hosts(register: Register, as_of: AsOf) -> List<Text> {
+  register.host_names().map(host => wording.status(host, register.outline_at(host, as_of)))
 }
 
-fn settings(register: Register, host: Name, time: Moment, silence: Silence?) -> List<Text> {
-  view = register.view_at(host, time, silence)
+fn settings(register: Register, host: Name, as_of: AsOf) -> List<Text> {
+  view = register.view_at(host, as_of)
   var lines: List<Text> = [wording.status(host, view)]
   for setting in view.settings.keys().sorted() {
     lines.push("set {setting} {wording.value(view.settings.get(setting))}")
@@ -57,9 +56,9 @@ fn settings(register: Register, host: Name, time: Moment, silence: Silence?) -> 
   lines
 }
 
-fn history(register: Register, host: Name, setting: Setting, time: Moment) -> List<Text> {
+fn history(register: Register, host: Name, setting: Setting, as_of: AsOf) -> List<Text> {
   var lines = List<Text>(), previous = ""
-  register.follow(host, Set.of([setting]), time, phase => {
+  register.follow(host, Set.of([setting]), as_of.reports_through, phase => {
     state = wording.state(phase, setting)
     if state != previous { lines.push("{wording.moment(phase.since)} {state}") }
     previous = state
@@ -68,6 +67,6 @@ fn history(register: Register, host: Name, setting: Setting, time: Moment) -> Li
   lines
 }
 
-fn waivers(register: Register, role: Name, when: When) -> List<Text> {
-  register.waivers_for(role).map(((number, saved)) => wording.listing(number, saved, when))
+fn waivers(register: Register, role: Name, judged: WaiverTime) -> List<Text> {
+  register.waivers_for(role).map(((number, saved)) => wording.listing(number, saved, judged))
 }

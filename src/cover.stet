@@ -3,14 +3,14 @@
 import ./register { Register }
 import ./report { Name, Setting }
 import ./waived { is_in_scope, is_match, Waived }
-import ./waiver { Pattern, Scope, WaiverNumber, When }
+import ./waiver { Hiding, Pattern, Scope, WaiverNumber }
 
 pub type Cover { pub readonly waived: ProofOnly<Waived>, scopes: Scopes }
   claim @scopes.are_of(@waived)
 
-// Has the waivers that are in force in the role, or none if `when` is none.
-pub fn Cover.new(register: Register, role: Name, when: When?) -> Cover {
-  spec waived = Waived { register, role, when }
+// Has the waivers that are in force in the role, or none if nothing is to be hidden.
+pub fn Cover.new(register: Register, role: Name, hiding: Hiding) -> Cover {
+  spec waived = Waived { register, role, hiding }
   claim identical(result.waived, waived)
 
   var scopes = Scopes {}
@@ -19,7 +19,9 @@ pub fn Cover.new(register: Register, role: Name, when: When?) -> Cover {
     invariant scopes.has_only(waived)
     invariant every (done, _) in listed[..at] { scopes.has(done, waived) }
 
-    if when is some(then) and saved.state(then) is :active { scopes.add(number, saved.terms.scope) }
+    if hiding is :waived_at(judged) and saved.state(judged) is :active {
+      scopes.add(number, saved.terms.scope)
+    }
   }
 
   Cover { waived: proof_only(waived), scopes }

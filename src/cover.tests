@@ -8,7 +8,7 @@ fn cover_of(scopes: [Scope]) -> Cover {
     _ = register.add_waiver(Terms { ..terms_between(none, none), scope }, act("ann", 0))
   }
 
-  Cover(register, "web", :now(minute(0)))
+  Cover(register, "web", :waived_at(:now(minute(0))))
 }
 
 test "a prefix covers the names that start with it, and a name only itself" {

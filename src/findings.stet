@@ -1,15 +1,15 @@
 // Decides what the answers about a role say. Putting that into words is left to wording.stet.
+import ./as_of { AsOf }
 import ./cover { Cover }
 import ./hidden { Hidden }
 import ./onset { Onset }
 import ./peers { Peers }
 import ./register as saved { Register }
 import ./report { Name, Setting }
-import ./silence { Silence }
 import ./survey as surveys { Deviation, is_difference, remains, Survey }
 import ./view { View }
 import ./waived { Item, Waived }
-import ./waiver { When }
+import ./waiver { Hiding }
 
 // A value with its votes, out of all that were cast.
 pub data Score { value: Text?, votes: Int, voters: Int }
@@ -30,16 +30,9 @@ pub type Finding =
 // `hidden` gives the lines that end the answer.
 pub data Findings { shown: List<Finding>, hidden: Hidden }
 
-// In each of the three questions, waivers are judged at `when`. If it's none, nothing is hidden.
-pub fn normal(
-  register: Register,
-  role: Name,
-  time: Moment,
-  silence: Silence?,
-  when: When?,
-) -> Findings {
-  spec all = Peers { register, role, time, silence }
-  spec waived = Waived { register, role, when }
+pub fn normal(register: Register, role: Name, as_of: AsOf, hiding: Hiding) -> Findings {
+  spec all = Peers { register, role, as_of }
+  spec waived = Waived { register, role, hiding }
   claim if register.is_valid() { are_right(result.shown, all, waived) }
 
   // Only a setting that's normally absent or waived is left out.
@@ -63,22 +56,16 @@ pub fn normal(
     }
   }
 
-  survey = Survey(register, role, time, silence)
-  cover = Cover(register, role, when)
+  survey = Survey(register, role, as_of)
+  cover = Cover(register, role, hiding)
   var hidden = Hidden.new()
   norms = verdicts(register, survey, usual_settings(register, survey), cover, edit hidden)
   Findings { shown: [turnout(register, survey)] + norms, hidden }
 }
 
-pub fn drift(
-  register: Register,
-  role: Name,
-  time: Moment,
-  silence: Silence?,
-  when: When?,
-) -> Findings {
-  spec all = Peers { register, role, time, silence }
-  spec waived = Waived { register, role, when }
+pub fn drift(register: Register, role: Name, as_of: AsOf, hiding: Hiding) -> Findings {
+  spec all = Peers { register, role, as_of }
+  spec waived = Waived { register, role, hiding }
   claim if register.is_valid() { are_right(result.shown, all, waived) }
 
   // No uncertain or silent host is left out, and no split or outlier unless it's waived.
@@ -112,8 +99,8 @@ pub fn drift(
     }
   }
 
-  survey = Survey(register, role, time, silence)
-  cover = Cover(register, role, when)
+  survey = Survey(register, role, as_of)
+  cover = Cover(register, role, hiding)
   var hidden = Hidden.new()
   opening = [turnout(register, survey)] + abstentions(register, survey)
   splits = verdicts(register, survey, split_settings(register, survey), cover, edit hidden)
@@ -124,26 +111,20 @@ pub fn drift(
   Findings { shown: opening + splits + outliers, hidden }
 }
 
-pub fn unusual(
-  register: Register,
-  host: Name,
-  time: Moment,
-  silence: Silence?,
-  when: When?,
-) -> Findings {
+pub fn unusual(register: Register, host: Name, as_of: AsOf, hiding: Hiding) -> Findings {
   claim if register.is_valid()
-      and (not register.is_certain_at(host, time)
-        or register.silent_last(host, silence) is not none) {
+      and (not register.is_certain_at(host, as_of.reports_through)
+        or register.silent_last(host, as_of.silence) is not none) {
     result.shown[..] is [:status(named, outline)]
       and named == host
-      and register.is_outline_at(outline, host, time, silence)
+      and register.is_outline_at(outline, host, as_of)
       and result.hidden.counts.is_empty()
   }
 
   claim every role: Name {
-    all = Peers { register, role, time, silence }
-    waived = Waived { register, role, when }
-    if register.is_valid() and register.role_at(host, time) == role {
+    all = Peers { register, role, as_of }
+    waived = Waived { register, role, hiding }
+    if register.is_valid() and register.role_at(host, as_of.reports_through) == role {
       are_right(result.shown, all, waived) and every setting: Setting {
         result.shown.any(it => is_difference_in(it, host, setting))
           == remains(host, setting, all, waived)
@@ -152,9 +133,9 @@ pub fn unusual(
   }
 
   claim every role: Name {
-    all = Peers { register, role, time, silence }
-    waived = Waived { register, role, when }
-    if register.is_valid() and register.role_at(host, time) == role {
+    all = Peers { register, role, as_of }
+    waived = Waived { register, role, hiding }
+    if register.is_valid() and register.role_at(host, as_of.reports_through) == role {
       result.hidden.credits_lowest(waived) and every item: Item {
         result.hidden.has(item)
           == (waived.hides(item) and item.host() == host and is_difference(item, all))
@@ -163,13 +144,14 @@ pub fn unusual(
   }
 
   var hidden = Hidden.new()
-  outline = register.outline_at(host, time, silence)
+  outline = register.outline_at(host, as_of)
   if not outline.may_vote() { return Findings { shown: [:status(host, outline)], hidden } }
 
   role = outline.role else panic("a host that's certain has a role")
-  survey = Survey(register, role, time, silence)
+  survey = Survey(register, role, as_of)
   opening: List<Finding> = [:status(host, outline), turnout(register, survey)]
-  differences = dated_differences(register, survey, host, Cover(register, role, when), edit hidden)
+  differences =
+    dated_differences(register, survey, host, Cover(register, role, hiding), edit hidden)
   Findings { shown: opening + differences, hidden }
 }
 
@@ -352,14 +334,7 @@ fn dated_differences(
   }
 
   deviations = survey.remaining(register, host, cover, edit hidden)
-  onsets = onset.find(
-    register,
-    host,
-    survey.role,
-    deviations.map(it => it.setting),
-    survey.time,
-    survey.silence,
-  )
+  onsets = onset.find(register, host, survey.role, deviations.map(it => it.setting), survey.as_of)
   deviations.map(found => {
     began = onsets.get(found.setting) else panic("the replay ends with the survey's own vote")
     Finding.differs(host, difference(register, survey, found), began)
@@ -400,14 +375,14 @@ spec fn are_true(findings: [Finding], all: Peers) -> Bool {
 // anything of which numbers are missing, or of when a difference began.
 spec fn is_true(finding: Finding, all: Peers) -> Bool {
   match finding {
-    :status(host, outline) => all.register.is_outline_at(outline, host, all.time, all.silence)
+    :status(host, outline) => all.register.is_outline_at(outline, host, all.as_of)
     :turnout(role, voters, uncertain, silent) => role == all.role
       and voters == all.voters()
       and silent == all.silent()
       and voters + uncertain + silent == all.size()
     :abstains(host, outline) => all.has(host)
       and not all.is_voter(host)
-      and all.register.is_outline_at(outline, host, all.time, all.silence)
+      and all.register.is_outline_at(outline, host, all.as_of)
     :normal(setting, winner) =>
       all.prevails(setting, winner.value) and is_score(winner, setting, all)
     :split(setting, tied, votes, voters) =>

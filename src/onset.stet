@@ -1,5 +1,6 @@
 // Finds when a host became an outlier, by replaying its role's vote from the start. The host's own
 // history isn't enough, since it may have stood still while its peers moved on.
+import ./as_of { AsOf }
 import ./register { Phase, Register }
 import ./report { Name, Setting }
 import ./running_tally { RunningTally }
@@ -56,21 +57,20 @@ fn Changes.number_of(edit self, value: Text?) -> Size {
 // host that differs in thousands would take gigabytes.
 data Past { standings: List<Shift> = [], changes: Map<Setting, Changes> = Map() }
 
-// Returns an onset for each of `settings` for which `host` is an outlier in `role` at `time`.
+// Returns an onset for each of `settings` for which `host` is an outlier in `role`.
 pub fn find(
   register: Register,
   host: Name,
   role: Name,
   settings: [Setting],
-  time: Moment,
-  silence: Silence?,
+  as_of: AsOf,
 ) -> Map<Setting, Onset> {
   var onsets = Map<Setting, Onset>()
   if settings.is_empty() { return onsets }
 
   members = register.hosts_ever_in(role)
   own_seat = members.find(host) else panic("an outlier is in the role")
-  var past = read_past(register, members, role, Set.of(settings), time, silence)
+  var past = read_past(register, members, role, Set.of(settings), as_of)
 
   // Each replay goes through every gap and silence. Settings that always changed together, as the
   // packages of one upgrade do, share one.
@@ -92,13 +92,13 @@ fn read_past(
   members: [Name],
   role: Name,
   watched: Set<Setting>,
-  until: Moment,
-  silence: Silence?,
+  as_of: AsOf,
 ) -> Past {
   var past = Past {}
   for seat, member in members {
-    var attendance = Attendance { seat, role, silence }, values = Map<Setting, Text>()
-    register.follow(member, watched, until, phase => {
+    var attendance = Attendance { seat, role, silence: as_of.silence }
+    var values = Map<Setting, Text>()
+    register.follow(member, watched, as_of.reports_through, phase => {
       attendance.enter(phase, edit past.standings)
       past.add_values(seat, phase, edit values)
     })
@@ -137,7 +137,7 @@ fn Attendance.enter(edit self, phase: Phase, edit shifts: List<Shift>) {
   @fall_silent_before(phase.since, edit shifts)
 
   // A report that's ahead of the server's clock doesn't end a silence yet.
-  if @silence is some(rule) and phase.rebuilt.last_report is some(last) and last <= rule.time {
+  if @silence is some(rule) and phase.rebuilt.last_report is some(last) and last <= rule.judged_at {
     @silent_from = rule.start_after(last)
   }
 

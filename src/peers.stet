@@ -1,28 +1,30 @@
 // What the vote in a role should be, for claims. It's defined from the saved reports of every host.
+import ./as_of { AsOf }
 import ./register as saved { Register }
 import ./report { Name, Setting }
-import ./silence { Silence }
 
 // The hosts that had a role at one time.
-pub spec data Peers { register: Register, role: Name, time: Moment, silence: Silence? }
+pub spec data Peers { register: Register, role: Name, as_of: AsOf }
 
-pub spec fn Peers.has(self, host: Name) -> Bool { @register.role_at(host, @time) == @role }
+pub spec fn Peers.has(self, host: Name) -> Bool {
+  @register.role_at(host, @as_of.reports_through) == @role
+}
 
 pub spec fn Peers.is_voter(self, host: Name) -> Bool {
   @has(host)
-    and @register.is_certain_at(host, @time)
-    and @register.silent_last(host, @silence) is none
+    and @register.is_certain_at(host, @as_of.reports_through)
+    and @register.silent_last(host, @as_of.silence) is none
 }
 
 // A host that's both uncertain and silent counts only as uncertain.
 pub spec fn Peers.is_only_silent(self, host: Name) -> Bool {
   @has(host)
-    and @register.is_certain_at(host, @time)
-    and @register.silent_last(host, @silence) is not none
+    and @register.is_certain_at(host, @as_of.reports_through)
+    and @register.silent_last(host, @as_of.silence) is not none
 }
 
 pub spec fn Peers.is_vote(self, host: Name, setting: Setting, value: Text?) -> Bool {
-  @is_voter(host) and @register.value_at(host, @time, setting) == value
+  @is_voter(host) and @register.value_at(host, @as_of.reports_through, setting) == value
 }
 
 pub spec fn Peers.size(self) -> Int { @register.all_hosts().count(host => @has(host)) }
@@ -78,7 +80,7 @@ pub proof fn any_full_list_will_do(peers: Peers, listed: [Name]) {
   prove every host: Name {
     if peers.has(host) { listed.has(host) and everyone.has(host) }
   } by {
-    saved.members_are_listed(peers.register, host, peers.role, peers.time)
+    saved.members_are_listed(peers.register, host, peers.role, peers.as_of.reports_through)
   }
 
   same_count(listed, everyone, host => peers.has(host))

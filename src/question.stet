@@ -2,9 +2,10 @@
 must not panic
 
 import time
+import ./as_of { AsOf }
 import ./report { Name, Setting }
 import ./silence { Silence }
-import ./waiver { When }
+import ./waiver { Hiding, WaiverTime }
 
 // Later than any report, even one from a host whose clock is fast.
 const end_of_time = Moment.from_seconds(253_402_300_800)
@@ -21,21 +22,25 @@ pub type Topic =
 // `shows_all` says to answer as if there were no waivers.
 pub data Question { topic: Topic, shows_all: Bool = false, at: Moment? = none }
 
-// With no `at`, a question covers every report, but judges waivers and silence by the server's
-// clock.
-pub fn Question.time_for_reports(self) -> Moment { @at else end_of_time }
+// With no `at`, a question covers every report, but judges silence by the server's clock.
+pub fn Question.as_of(self, now: Moment, silent_after: Duration?) -> AsOf {
+  AsOf {
+    reports_through: @at else end_of_time,
+    silence: silent_after.map(limit => Silence { limit, judged_at: @at else now }),
+  }
+}
 
-pub fn Question.time_for_waivers(self, now: Moment) -> When {
+pub fn Question.waiver_time(self, now: Moment) -> WaiverTime {
   if @at is some(then) { :at(then) } else { :now(now) }
 }
 
-pub fn Question.silence(self, limit: Duration?, now: Moment) -> Silence? {
-  Silence { limit: try limit, time: @at else now }
+pub fn Question.hiding(self, now: Moment) -> Hiding {
+  if @shows_all { :nothing } else { :waived_at(@waiver_time(now)) }
 }
 
 pub fn parse(line: [u8]) -> Question? {
   words = (try line.utf8()).words().list()
-  if words[..] is [.., "at", when] and time.parse(when) is some(moment) {
+  if words[..] is [.., "at", written] and time.parse(written) is some(moment) {
     return Question { ..try parse_undated(words[..words.size - 2]), at: moment }
   }
 

@@ -4,6 +4,7 @@ part register_conflicts, register_reading, register_views, register_waivers
 
 import server/saved_state
 import server/store
+import ./as_of { AsOf }
 import ./replay { Replay }
 import ./report { Edit, Header, Kind, Name, Number, Part, PartNumber, Report, Setting }
 import ./silence { Silence }

@@ -136,7 +136,8 @@ test "edits are found among empty changes, even those that an older server left 
     }
   }
 
-  expect register.view_at("web1", minute(60), none).settings == expected
+  as_of = AsOf { reports_through: minute(60), silence: none }
+  expect register.view_at("web1", as_of).settings == expected
   var followed = Map<Setting, Text>()
   register.follow("web1", Set.of(expected.keys()), minute(60), phase => {
     followed = copy phase.rebuilt.settings

@@ -35,31 +35,20 @@ spec fn Register.last_report_at(self, host: Name, time: Moment) -> Moment? {
 // The date of a silent host's latest report, or none if the host isn't silent.
 pub spec fn Register.silent_last(self, host: Name, silence: Silence?) -> Moment? {
   rule = try silence
-  last = try @last_report_at(host, rule.time)
-  if rule.time - last >= rule.limit { last } else { none }
+  last = try @last_report_at(host, rule.judged_at)
+  if rule.judged_at - last >= rule.limit { last } else { none }
 }
 
-pub spec fn Register.is_outline_at(
-  self,
-  outline: View,
-  host: Name,
-  time: Moment,
-  silence: Silence?,
-) -> Bool {
-  outline.is_certain() == @is_certain_at(host, time)
-    and outline.role == @role_at(host, time)
-    and outline.silent_last == @silent_last(host, silence)
+pub spec fn Register.is_outline_at(self, outline: View, host: Name, as_of: AsOf) -> Bool {
+  outline.is_certain() == @is_certain_at(host, as_of.reports_through)
+    and outline.role == @role_at(host, as_of.reports_through)
+    and outline.silent_last == @silent_last(host, as_of.silence)
 }
 
-pub spec fn Register.is_view_at(
-  self,
-  view: View,
-  host: Name,
-  time: Moment,
-  silence: Silence?,
-) -> Bool {
-  @is_outline_at(view, host, time, silence)
-    and every setting: Setting { view.settings.get(setting) == @value_at(host, time, setting) }
+pub spec fn Register.is_view_at(self, view: View, host: Name, as_of: AsOf) -> Bool {
+  @is_outline_at(view, host, as_of) and every setting: Setting {
+    view.settings.get(setting) == @value_at(host, as_of.reports_through, setting)
+  }
 }
 
 // There's a whole snapshot with a higher number than this, which is dated from `since` to `time`.

@@ -113,15 +113,15 @@ pub proof fn latest_report_decides_silence(
   date: Moment,
 ) {
   require register.is_valid()
-  require register.entry(host, latest)?.header.time == date and date <= rule.time
+  require register.entry(host, latest)?.header.time == date and date <= rule.judged_at
   require every number: Number {
     if register.entry(host, number) is some(entry) {
-      entry.header.time <= date or entry.header.time > rule.time
+      entry.header.time <= date or entry.header.time > rule.judged_at
     }
   }
 
   claim register.silent_last(host, rule)
-    == if rule.time - date >= rule.limit { some(date) } else { none }
+    == if rule.judged_at - date >= rule.limit { some(date) } else { none }
 }
 
 // **Nobody loses a vote unfairly.** A host is never silent without a limit, before its first saved
@@ -131,11 +131,11 @@ pub proof fn only_quiet_hosts_are_silent(register: Register, host: Name, silence
 
   claim silence is some(rule)
     and (any number: Number {
-      register.entry(host, number) is some(entry) and entry.header.time <= rule.time
+      register.entry(host, number) is some(entry) and entry.header.time <= rule.judged_at
     })
     and every number: Number {
-      if register.entry(host, number) is some(entry) and entry.header.time <= rule.time {
-        rule.time - entry.header.time >= rule.limit
+      if register.entry(host, number) is some(entry) and entry.header.time <= rule.judged_at {
+        rule.judged_at - entry.header.time >= rule.limit
       }
     }
 }

@@ -13,46 +13,47 @@ fn Detail.has_settings(self, role: Name?) -> Bool {
 }
 
 // What's known of a host at a time, which includes any reports that are dated exactly then.
-pub fn Register.view_at(self, host: Name, time: Moment, silence: Silence?) -> View {
-  claim if @is_valid() { @is_view_at(result, host, time, silence) }
+pub fn Register.view_at(self, host: Name, as_of: AsOf) -> View {
+  claim if @is_valid() { @is_view_at(result, host, as_of) }
 
-  @known_at(host, time, silence, :settings)
+  @known_at(host, as_of, :settings)
 }
 
 // The same with no settings.
-pub fn Register.outline_at(self, host: Name, time: Moment, silence: Silence?) -> View {
-  claim if @is_valid() { @is_outline_at(result, host, time, silence) }
+pub fn Register.outline_at(self, host: Name, as_of: AsOf) -> View {
+  claim if @is_valid() { @is_outline_at(result, host, as_of) }
 
-  @known_at(host, time, silence, :outline)
+  @known_at(host, as_of, :outline)
 }
 
 // A host's view if it had this role. Otherwise its settings aren't read.
-pub fn Register.member_at(self, role: Name, host: Name, time: Moment, silence: Silence?) -> View? {
-  claim if @is_valid() { (result is not none) == (@role_at(host, time) == role) }
-  claim if @is_valid() and result is some(member) { @is_view_at(member, host, time, silence) }
+pub fn Register.member_at(self, role: Name, host: Name, as_of: AsOf) -> View? {
+  claim if @is_valid() {
+    (result is not none) == (@role_at(host, as_of.reports_through) == role)
+  }
 
-  known = @known_at(host, time, silence, :settings_if_in(role))
+  claim if @is_valid() and result is some(member) { @is_view_at(member, host, as_of) }
+
+  known = @known_at(host, as_of, :settings_if_in(role))
   if known.role == role { known } else { none }
 }
 
-fn Register.known_at(self, host: Name, time: Moment, silence: Silence?, detail: Detail) -> View {
-  require silence is not some(rule) or rule.time <= time
+fn Register.known_at(self, host: Name, as_of: AsOf, detail: Detail) -> View {
+  require as_of.silence is not some(rule) or rule.judged_at <= as_of.reports_through
 
-  claim if @is_valid() { @is_outline_at(result, host, time, silence) }
-  claim if @is_valid() and detail.has_settings(result.role) {
-    @is_view_at(result, host, time, silence)
-  }
+  claim if @is_valid() { @is_outline_at(result, host, as_of) }
+  claim if @is_valid() and detail.has_settings(result.role) { @is_view_at(result, host, as_of) }
 
-  count = @last_possible(host, time)
+  count = @last_possible(host, as_of.reports_through)
   rebuilt = @replay_after(host, count, detail)
-  silent_last = @last_report_if_silent(host, silence, rebuilt.last_report)
-  View(rebuilt, @conflicts_at(host, time, count), silent_last)
+  silent_last = @last_report_if_silent(host, as_of.silence, rebuilt.last_report)
+  View(rebuilt, @conflicts_at(host, as_of.reports_through, count), silent_last)
 }
 
 // `latest` is as for `last_report_by`.
 fn Register.last_report_if_silent(self, host: Name, silence: Silence?, latest: Moment?) -> Moment? {
   rule = try silence
-  last = @last_report_by(host, rule.time, latest)
+  last = @last_report_by(host, rule.judged_at, latest)
   if rule.start_after(last) is none { none } else { last }
 }
 

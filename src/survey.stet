@@ -1,10 +1,10 @@
 // Compares the hosts that had a role at one time.
+import ./as_of { AsOf }
 import ./cover { Cover }
 import ./hidden { Hidden }
 import ./peers { Peers }
 import ./register as saved { Register }
 import ./report { Name, Setting }
-import ./silence { Silence }
 import ./view { View }
 import ./vote { Norms, Poll }
 import ./waived { Item, Waived }
@@ -19,21 +19,20 @@ pub data Group { deviations: List<Deviation>, hosts: List<Name> }
 // silent.
 pub type Survey {
   pub readonly role: Name,
-  pub readonly time: Moment,
-  pub readonly silence: Silence?,
+  pub readonly as_of: AsOf,
   pub readonly members: Map<Name, View>,
   pub readonly silent: Size,
   pub readonly poll: Poll,
   pub readonly norms: Norms,
 }
 
-pub fn Survey.new(register: Register, role: Name, time: Moment, silence: Silence?) -> Survey {
+pub fn Survey.new(register: Register, role: Name, as_of: AsOf) -> Survey {
   // **Each host in the role that's certain and not silent votes exactly once,** for what it had at
   // that time.
-  claim result.role == role and result.time == time and result.silence == silence
+  claim result.role == role and result.as_of == as_of
   claim if register.is_valid() { result.is_of(register) }
 
-  spec all = Peers { register, role, time, silence }
+  spec all = Peers { register, role, as_of }
   spec var a_ballot = Map<Setting, Text>()
   var members = Map<Name, View>(), silent: Size = 0, poll = Poll.new()
   listed = register.hosts_ever_in(role)
@@ -42,10 +41,7 @@ pub fn Survey.new(register: Register, role: Name, time: Moment, silence: Silence
     invariant if register.is_valid() {
       (every name: Name {
         members.has(name) == (listed[..at].has(name) and all.has(name))
-      })
-        and (every name, outline in members {
-          register.is_outline_at(outline, name, time, silence)
-        })
+      }) and (every name, outline in members { register.is_outline_at(outline, name, as_of) })
     }
 
     invariant if register.is_valid() {
@@ -65,7 +61,7 @@ pub fn Survey.new(register: Register, role: Name, time: Moment, silence: Silence
       every setting: Setting { poll.votes_for(setting, a_ballot.get(setting)) > 0 }
     }
 
-    member = register.member_at(role, host, time, silence) else continue
+    member = register.member_at(role, host, as_of) else continue
     members.put(host, member.outline())
     if member.is_certain() and member.is_silent() { silent += 1 }
     poll.add(member)
@@ -77,18 +73,18 @@ pub fn Survey.new(register: Register, role: Name, time: Moment, silence: Silence
   }
 
   norms = poll.norms()
-  Survey { role, time, silence, members, silent, poll, norms }
+  Survey { role, as_of, members, silent, poll, norms }
 }
 
 pub spec fn Survey.peers(self, register: Register) -> Peers {
-  Peers { register, role: @role, time: @time, silence: @silence }
+  Peers { register, role: @role, as_of: @as_of }
 }
 
 // Its members, votes and verdicts are the ones that the saved reports give.
 pub spec fn Survey.is_of(self, register: Register) -> Bool {
   all = @peers(register)
   (every host: Name { @members.has(host) == all.has(host) })
-    and (every host, outline in @members { register.is_outline_at(outline, host, @time, @silence) })
+    and (every host, outline in @members { register.is_outline_at(outline, host, @as_of) })
     and @members.size == all.size()
     and @poll.voters == all.voters()
     and @silent == all.silent()
@@ -114,7 +110,7 @@ fn Survey.deviations(self, register: Register, host: Name) -> List<Deviation> {
 
   claim result.all_distinct(found => found.setting)
 
-  member = register.view_at(host, @time, @silence)
+  member = register.view_at(host, @as_of)
   found = @norms.deviations(member)
   prove if register.is_valid() and @is_of(register) and @members.has(host) {
     every setting: Setting {
@@ -139,7 +135,7 @@ spec fn are_deviations_of(deviations: [Deviation], host: Name, all: Peers) -> Bo
 
 proof fn outliers_agree(survey: Survey, register: Register, host: Name, member: View) {
   require register.is_valid() and survey.is_of(register) and survey.members.has(host)
-  require register.is_view_at(member, host, survey.time, survey.silence)
+  require register.is_view_at(member, host, survey.as_of)
 
   claim every setting: Setting {
     survey.peers(register).is_outlier(host, setting)
@@ -147,7 +143,7 @@ proof fn outliers_agree(survey: Survey, register: Register, host: Name, member: 
         and survey.norms.verdict(setting).is_against(member.settings.get(setting)))
   }
 
-  saved.members_are_listed(register, host, survey.role, survey.time)
+  saved.members_are_listed(register, host, survey.role, survey.as_of.reports_through)
   prove if member.may_vote() {
     survey.peers(register).is_voter(host) and survey.poll.voters > 0
   }
@@ -217,7 +213,9 @@ pub spec fn is_difference(item: Item, all: Peers) -> Bool {
 // The host is an outlier on this setting, and no waiver covers the value that it has.
 pub spec fn remains(host: Name, setting: Setting, all: Peers, waived: Waived) -> Bool {
   all.is_outlier(host, setting)
-    and not waived.hides(:difference(host, setting, all.register.value_at(host, all.time, setting)))
+    and not waived.hides(
+      :difference(host, setting, all.register.value_at(host, all.as_of.reports_through, setting))
+    )
 }
 
 pub spec fn are_remaining_of(

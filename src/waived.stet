@@ -1,7 +1,7 @@
 // What waivers should hide, for claims. It's defined from the saved waivers, with no index.
 import ./register { Register }
 import ./report { Name, Setting }
-import ./waiver { Pattern, Scope, Waiver, WaiverNumber, When }
+import ./waiver { Hiding, Pattern, Scope, Waiver, WaiverNumber, WaiverTime }
 
 // One thing that can be hidden. A verdict is a setting's normal value or its split.
 pub spec type Item =
@@ -12,13 +12,14 @@ pub spec fn Item.host(self) -> Name? {
   if self is :difference(host, _, _) { host } else { none }
 }
 
-// The waivers that a question about a role uses. `when` is none if it asks for `all`.
-pub spec data Waived { register: Register, role: Name, when: When? }
+// The waivers that a question about a role uses.
+pub spec data Waived { register: Register, role: Name, hiding: Hiding }
 
 // What this waiver covers, if the question uses it.
 pub spec fn Waived.scope(self, number: WaiverNumber) -> Scope? {
   saved = try @register.saved_waiver(number)
-  if saved.terms.role == @role and is_in_force(saved, try @when) { saved.terms.scope } else { none }
+  :waived_at(judged) = @hiding else return none
+  if saved.terms.role == @role and is_in_force(saved, judged) { saved.terms.scope } else { none }
 }
 
 pub spec fn Waived.covers(self, number: WaiverNumber, item: Item) -> Bool {
@@ -36,11 +37,11 @@ pub spec fn Waived.is_lowest(self, lowest: WaiverNumber?, item: Item) -> Bool {
     and every other: WaiverNumber { other >= number or not @covers(other, item) }
 }
 
-spec fn is_in_force(saved: Waiver, when: When) -> Bool {
-  :at(time) | :now(time) = when
+spec fn is_in_force(saved: Waiver, judged: WaiverTime) -> Bool {
+  :at(time) | :now(time) = judged
   (saved.terms.from else saved.made.time) <= time
     and (saved.terms.until is not some(until) or time < until)
-    and (saved.withdrawn is not some(act) or (when is :at(_) and time < act.time))
+    and (saved.withdrawn is not some(act) or (judged is :at(_) and time < act.time))
 }
 
 pub spec fn is_in_scope(item: Item, scope: Scope) -> Bool {

@@ -22,14 +22,17 @@ pub data Waiver { terms: Terms, made: Act, withdrawn: Act? = none }
 
 pub fn Waiver.start(self) -> Moment { @terms.from else @made.time }
 
-// The time that's asked about, which is either given or read from the server's clock.
-pub type When = at(Moment) | now(Moment)
+// The time at which a waiver is judged, which is a question's `at` or else the server's clock.
+pub type WaiverTime = at(Moment) | now(Moment)
+
+// What an answer hides. A question that asks for `all` hides nothing.
+pub type Hiding = nothing | waived_at(WaiverTime)
 
 pub type State = pending | active | ended
 
-pub fn Waiver.state(self, when: When) -> State {
+pub fn Waiver.state(self, judged: WaiverTime) -> State {
   // A withdrawal is in the past as soon as it's made, even if the clock is then set back.
-  (time, is_withdrawn) = match when {
+  (time, is_withdrawn) = match judged {
     :at(then) => (then, @withdrawn is some(act) and act.time <= then)
     :now(clock) => (clock, @withdrawn is not none)
   }

@@ -6,7 +6,7 @@ import ./onset { Onset }
 import ./register { Phase }
 import ./report { Name, Number, Setting }
 import ./view { View }
-import ./waiver { Act, Pattern, Waiver, WaiverNumber, When }
+import ./waiver { Act, Pattern, Waiver, WaiverNumber, WaiverTime }
 
 // A value is a JSON string, and the lack of one is `absent`. Values come from hosts, so whatever
 // could control the administrator's terminal is escaped.
@@ -27,7 +27,7 @@ fn escaped(code: Int) -> Text {
 }
 
 // RFC 3339 in UTC, with a fraction only if there is one.
-pub fn moment(when: Moment) -> Text { time.format(when).replace(".000Z", "Z") }
+pub fn moment(shown: Moment) -> Text { time.format(shown).replace(".000Z", "Z") }
 
 // Such as "web1 web certain silent last TIME", or "web1 web uncertain missing 4,7-9 conflict 1-2".
 pub fn status(host: Name, view: View) -> Text {
@@ -119,8 +119,8 @@ fn beginning(found: Onset) -> Text {
 }
 
 // Such as `waiver 1 active ignore web net/* from TIME "per host" by "ann" TIME`.
-pub fn listing(number: WaiverNumber, saved: Waiver, when: When) -> Text {
-  var text = "waiver {number} {saved.state(when).name} {command(saved)} {author(saved.made)}"
+pub fn listing(number: WaiverNumber, saved: Waiver, judged: WaiverTime) -> Text {
+  var text = "waiver {number} {saved.state(judged).name} {command(saved)} {author(saved.made)}"
   if saved.withdrawn is some(act) { text.add(" withdrawn {author(act)}") }
 
   text

@@ -409,6 +409,8 @@ spec fn is_tie(tied: [Text?], votes: Int, setting: Setting, all: Peers) -> Bool 
   }
 }
 
+// **Nobody is accused unfairly, or in a tie.** The host voted, and another value has more votes
+// than its own and than any other.
 spec fn is_difference_of(found: Difference, host: Name, all: Peers) -> Bool {
   Difference { setting, own, normal: usual } = found
   all.is_vote(host, setting, own.value)

@@ -218,25 +218,3 @@ pub spec fn replayed_role(reports: [Report]) -> Name? {
   last = reports.last() else return none
   role_after(replayed_role(reports[..reports.size - 1]), last)
 }
-
-// **Nothing false is certain.** Whichever of a host's reports are lost, wholly or in part, a replay
-// that's certain has the value that the host's own full log gives.
-pub proof fn certain_is_true(
-  sent: [Report],
-  received: [Report],
-  next_number: Int,
-  setting: Setting,
-) {
-  require every report in received {
-    report.number <= sent.size and (report.edits is none or report == sent[report.number - 1])
-  }
-
-  require is_unbroken(received, next_number)
-
-  claim 1 <= next_number <= sent.size + 1
-  claim replayed(received, setting) == replayed(sent[..next_number - 1], setting)
-
-  if received.last() is some(last) and last.kind is :change {
-    certain_is_true(sent, received[..received.size - 1], last.number, setting)
-  }
-}

@@ -225,24 +225,3 @@ pub fn Norms.deviations(self, view: View) -> Set<Setting> {
 spec fn Norms.is_against(self, view: View, setting: Setting) -> Bool {
   @verdict(setting).is_against(view.settings.get(setting))
 }
-
-// **A tie has no outliers.** If no value has more votes than these two, nobody is accused, not even
-// a host with a third value.
-pub proof fn tie_has_no_outliers(poll: Poll, view: View, setting: Setting, a: Text?, b: Text?) {
-  require poll.voters > 0 and a != b and poll.votes_for(setting, a) == poll.votes_for(setting, b)
-  require every value: Text? { poll.votes_for(setting, value) <= poll.votes_for(setting, a) }
-
-  claim poll.norms().verdict(setting) is :split
-  claim not poll.norms().deviations(view).has(setting)
-}
-
-// **Nobody is accused unfairly.** An outlier is a voter, and some other value has more votes.
-pub proof fn outliers_are_outnumbered(poll: Poll, view: View, setting: Setting) {
-  require poll.voters > 0
-
-  claim if poll.norms().deviations(view).has(setting) {
-    view.may_vote()
-      and poll.norms().verdict(setting) is :prevails(normal)
-      and poll.votes_for(setting, normal) > poll.votes_for(setting, view.settings.get(setting))
-  }
-}

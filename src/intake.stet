@@ -16,6 +16,14 @@ const max_in_progress = 1_024
 
 data Arrival { sender: net.Peer, bytes: List<u8> }
 
+// The secret as the operator gave it, which is what hosts' keys are made from. A setting's text
+// won't do, since it has an escape for each byte that isn't UTF-8, and for each character that
+// looks like such an escape. That text would pass for UTF-8, have the wrong size and give other
+// keys.
+pub fn secret_bytes(fleet_secret: settings.Secret) -> List<u8> {
+  fleet_secret.expose().exact_bytes()
+}
+
 // Returns when it's canceled, or if the socket fails.
 pub fn serve(socket: net.Socket, fleet_secret: settings.Secret) {
   tasks.workers<Arrival>(
@@ -49,7 +57,7 @@ fn handle_arrival(socket: net.Socket, arrival: Arrival, fleet_secret: settings.S
   // A host that signs correctly is never left to resend forever.
   claim after datagram.open(_, _) returned some(_) { Udp.reply called }
 
-  signed = datagram.open(arrival.bytes, fleet_secret.expose().exact_bytes()) else return
+  signed = datagram.open(arrival.bytes, secret_bytes(fleet_secret)) else return
   reply = match Name.of(signed.host) {
     some(host) => save(host, signed.number, signed.part)
     none => "refused {signed.host} {signed.number} bad-name"

@@ -71,7 +71,7 @@ data Options is cli.Cli {
 
 fn read_fleet_secret() -> settings.Secret {
   if settings.secret("FLEET_SECRET") is some(secret) {
-    bytes = secret.expose().exact_bytes()
+    bytes = intake.secret_bytes(secret)
     if bytes.utf8() is none { fail config.exit_error(2, "FLEET_SECRET isn't UTF-8 text") }
     if bytes.size >= min_secret_size { return secret }
   }

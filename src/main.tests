@@ -6,9 +6,9 @@ import server/scenarios {
   checkpoint, close, kill, move_clock, power_loss, send_sigterm, set_disk_fault, start,
   udp_connect_to, write_bytes,
 }
-import ./helpers { edits_of, fleet_secret, minute, signed }
+import ./helpers { edits_of, fleet_secret, signed }
 import ./model
-import ./report { Edit, Part }
+import ./report { Edit, Header, Kind, Part, PartNumber }
 
 with scenarios
 
@@ -22,47 +22,109 @@ fn with_server(scenario: fn()) {
   scenarios.run(main, settings: (addresses + secrets).map(it => it[..]), scenario)
 }
 
+// web1 has sent a snapshot in the role web, dated D1.
+fn with_web_role(scenario: fn()) {
+  with_server(() => {
+    expect_saved("web1", 1, "D1", :snapshot("web"), "a=1")
+    scenario()
+  })
+}
+
+// Starts the server again with these variables, as "NAME=value", or options. Returns the exit
+// codes, which are empty if it's running.
+fn start_with(settings: [Text]) -> List<Int> {
+  since = checkpoint()
+  start(addresses + settings)
+  since.exit_codes()
+}
+
+// ## Dates
+
+// D1 stands for the start of 1 January 2026, D2 for the next day, and so on. The server's clock
+// starts on 1 March 2027.
+fn with_dates(line: Str) -> Text {
+  line.split(' ')
+    .map(word => match word.strip_prefix("D")?.to_int() {
+      some(day) => Text("2026-01-{day.zero_pad(2)}T00:00:00Z")
+      none => word
+    })
+    .join(" ")
+}
+
+// `date` is a day such as D1, or is in RFC 3339.
+fn moment(date: Str) -> Moment { time.parse(with_dates(date)) else panic("it's a date") }
+
+// ## Playing a host
+
+// `edits` is as for `edits_of`.
+fn part_on(
+  date: Str,
+  kind: Kind,
+  edits: Str,
+  position: PartNumber = 1,
+  part_count: PartNumber = 1,
+) -> Part {
+  Part { header: Header { time: moment(date), kind, part_count }, position, edits: edits_of(edits) }
+}
+
+// With no part, it's signed but malformed.
+fn datagram_of(host: Str, number: Int, part: Part?) -> List<u8> {
+  Part { header, position, edits } = part else return signed(host, "report {host} {number} garbled")
+  kind: Text = if header.kind is :snapshot(role) { "snapshot {role}" } else { "change" }
+  head = "report {host} {number} {position}/{header.part_count} {time.format(header.time)} {kind}"
+  signed(host, "{head}\n{edits.map(it => edit_line(it)).join("")}")
+}
+
+fn edit_line(one: Edit) -> Text {
+  if one.value is some(value) { "set {one.setting} {value}\n" } else { "unset {one.setting}\n" }
+}
+
 // Sends a datagram from the named socket, and returns the reply, or "" if there isn't one.
 fn send_datagram(socket: Str, bytes: [u8]) -> Text {
   udp_connect_to(socket, 8091)
   write_bytes(socket, bytes, 5s).bytes().utf8_lossy().trim_end()
 }
 
-// `kind` is "change" or "snapshot ROLE", and `edits` is as for `edits_of`.
-fn datagram_for(
+fn send(
   host: Str,
   number: Int,
-  at_minute: Int,
-  kind: Str,
+  date: Str,
+  kind: Kind,
   edits: Str,
-  part: Str = "1/1",
-) -> List<u8> {
-  head = "report {host} {number} {part} {time.format(minute(at_minute))} {kind}"
-  signed(host, "{head}\n{edit_lines(edits_of(edits))}")
+  position: PartNumber = 1,
+  part_count: PartNumber = 1,
+) -> Text {
+  send_datagram(host, datagram_of(host, number, part_on(date, kind, edits, position, part_count)))
 }
 
-fn edit_lines(edits: [Edit]) -> Text {
-  var lines = ""
-  for each_edit in edits {
-    lines.add(match each_edit.value {
-      some(value) => "set {each_edit.setting} {value}\n"
-      none => "unset {each_edit.setting}\n"
-    })
-  }
-
-  lines
+fn expect_saved(
+  host: Str,
+  number: Int,
+  date: Str,
+  kind: Kind,
+  edits: Str,
+  position: PartNumber = 1,
+  part_count: PartNumber = 1,
+) {
+  reply = send(host, number, date, kind, edits, position, part_count)
+  expect reply == "saved {host} {number} {position}"
 }
 
-fn send(host: Str, number: Int, at_minute: Int, kind: Str, edits: Str, part: Str = "1/1") -> Text {
-  send_datagram(host, datagram_for(host, number, at_minute, kind, edits, part))
-}
+// ## Playing an administrator
 
-// Signs in on a new connection, and returns the answer to one question.
+// Signs in on a new connection, and returns the answers to the lines of `question`.
 fn ask(question: Str, own_token: Str = token, socket: Str = "admin") -> Text {
-  reply = write_bytes(socket, "auth {own_token}\n{question}\n", 10s).bytes().utf8_lossy()
+  reply =
+    write_bytes(socket, "auth {own_token}\n{with_dates(question)}\n", 10s).bytes().utf8_lossy()
   close(socket)
   reply.trim_prefix("ok 0\n").trim_end()
 }
+
+fn expect_answer(question: Str, lines: [Str]) {
+  expect ask(question) == "ok {lines.size}\n{lines.map(line => with_dates(line)).join("\n")}"
+}
+
+// ## Sessions
 
 test "a new register has no hosts" {
   with_server(() => { expect ask("hosts") == "ok 0" })
@@ -112,11 +174,13 @@ test "a shutdown doesn't wait for an idle administrator" {
 
 test "a report is acknowledged or refused" {
   with_server(() => {
-    expect send("web1", 3, 5, "snapshot web", "a=1", "2/2") == "saved web1 3 2"
-    expect send("web1", 3, 5, "snapshot web", "a=2", "2/2") == "refused web1 3 conflict highest 3"
-    expect send("web1", 2, 6, "change", "a=2") == "refused web1 2 out-of-order highest 3"
-    expect send("web1", 4, 999_999, "change", "a=2") == "refused web1 4 in-future highest 4"
-    expect send("web1", 4, 6, "change", "a={"x".repeat(9_000)}")
+    expect_saved("web1", 3, "D5", :snapshot("web"), "a=1", 2, 2)
+    expect send("web1", 3, "D5", :snapshot("web"), "a=2", 2, 2)
+      == "refused web1 3 conflict highest 3"
+    expect send("web1", 2, "D6", :change, "a=2") == "refused web1 2 out-of-order highest 3"
+    expect send("web1", 4, "2029-01-01T00:00:00Z", :change, "a=2")
+      == "refused web1 4 in-future highest 4"
+    expect send("web1", 4, "D6", :change, "a={"x".repeat(9_000)}")
       == "refused web1 4 malformed highest 4"
     expect ask("hosts") == "ok 1\nweb1 - uncertain no-snapshot missing 1-4 conflict 3"
   })
@@ -124,8 +188,8 @@ test "a report is acknowledged or refused" {
 
 test "a signed report whose first line isn't UTF-8 is refused, and leaves a gap" {
   with_server(() => {
-    expect send("web1", 1, 0, "snapshot web", "a=1") == "saved web1 1 1"
-    body = concat(["report web1 2 1/1 2027-01-01T00:01:00Z snapshot caf", [0xe9], "\nset a 2\n"])
+    expect_saved("web1", 1, "D1", :snapshot("web"), "a=1")
+    body = concat([with_dates("report web1 2 1/1 D2 snapshot caf"), [0xe9], "\nset a 2\n"])
     expect send_datagram("web1", signed("web1", body)) == "refused web1 2 malformed highest 2"
     expect ask("hosts") == "ok 1\nweb1 web uncertain missing 2"
   })
@@ -136,23 +200,23 @@ fn with_cr_after_signature(bytes: [u8]) -> List<u8> { concat([bytes[..64], "\r",
 
 test "every line of a datagram may end with CR LF, and is signed as it's sent" {
   with_server(() => {
-    expect send("win1", 1, january(1), "snapshot win", "x=1") == "saved win1 1 1"
-    body = "report win1 2 1/1 2026-01-02T00:00:00Z change\r\nset x 2\r\n"
+    expect_saved("win1", 1, "D1", :snapshot("win"), "x=1")
+    body = with_dates("report win1 2 1/1 D2 change\r\nset x 2\r\n")
     expect send_datagram("win1", with_cr_after_signature(signed("win1", body))) == "saved win1 2 1"
-    expect_dated("settings win1 at D3", ["win1 win certain", `set x "2"`])
+    expect_answer("settings win1 at D3", ["win1 win certain", `set x "2"`])
 
-    expect send("win1", 2, january(2), "change", "x=2") == "saved win1 2 1"
-    converted = datagram_for("win1", 3, january(3), "change", "x=3").replace("\n", "\r\n")
+    expect_saved("win1", 2, "D2", :change, "x=2")
+    converted = datagram_of("win1", 3, part_on("D3", :change, "x=3")).replace("\n", "\r\n")
     expect send_datagram("win1", converted) == ""
-    expect_dated("settings win1 at D3", ["win1 win certain", `set x "2"`])
+    expect_answer("settings win1 at D3", ["win1 win certain", `set x "2"`])
   })
 }
 
 test "a host whose name isn't valid is told so, if it signs under that name" {
   with_server(() => {
-    expect send("win1", 1, january(1), "snapshot win", "x=1") == "saved win1 1 1"
+    expect_saved("win1", 1, "D1", :snapshot("win"), "x=1")
     before = ask("hosts")
-    body = "report Win1 3 1/1 2026-01-03T00:00:00Z snapshot win\n"
+    body = with_dates("report Win1 3 1/1 D3 snapshot win\n")
     expect send_datagram("Win1", signed("Win1", body)) == "refused Win1 3 bad-name"
     expect send_datagram("Win1", signed("win1", body)) == ""
     expect ask("hosts") == before
@@ -181,7 +245,7 @@ test "a datagram is answered exactly when it's signed for a printable name and a
       rests = [
         concat([""]),
         concat(["\r\n"]),
-        concat([" 1/1 2027-01-01T00:00:00Z snapshot web\nset a 1\n"]),
+        concat([with_dates(" 1/1 D1 snapshot web\nset a 1\n")]),
         concat([" ", [0xff], "\n", "x".repeat(9_000)]),
       ]
       signer = if rng.below(4) == 0 { name.lower_ascii() } else { name }
@@ -206,7 +270,7 @@ test "a datagram is answered exactly when it's signed for a printable name and a
 
 test "a datagram without its host's signature gets no reply, and leaves no trace" {
   with_server(() => {
-    body = "report web1 1 1/1 2027-01-01T00:00:00Z snapshot web\n"
+    body = with_dates("report web1 1 1/1 D1 snapshot web\n")
     for bytes in [signed("web2", body), concat(["\n", body]), concat([body])] {
       expect send_datagram("stranger", bytes) == ""
     }
@@ -218,21 +282,12 @@ test "a datagram without its host's signature gets no reply, and leaves no trace
 test "the server doesn't start with a secret that could be guessed" {
   with_server(() => {
     send_sigterm()
-    since = checkpoint()
-    start(["FLEET_SECRET={each("", "short")}"])
-    expect since.exit_codes() == [2]
+    expect start_with(["FLEET_SECRET={each("", "short")}"]) == [2]
   })
 }
 
-// Returns the exit codes, which are empty if it's running.
-fn start_with_secret(secret: [u8]) -> List<Int> {
-  since = checkpoint()
-  start(["FLEET_SECRET={system.decode_file_name(secret)}"])
-  since.exit_codes()
-}
-
 fn is_saved_under(secret: [u8]) -> Bool {
-  body = "report web1 1 1/1 2027-01-01T00:00:00Z snapshot web\n"
+  body = with_dates("report web1 1 1/1 D1 snapshot web\n")
   send_datagram("web1", signed("web1", body, secret)) == "saved web1 1 1"
 }
 
@@ -241,11 +296,11 @@ test "the server doesn't start with a secret that isn't UTF-8, and says why" {
     send_sigterm()
     for secret in [concat(["caf", [0xe9], "-0123456789abcdef"]), List.filled(4, u8(0xff))] {
       since = checkpoint()
-      expect start_with_secret(secret) == [2]
+      expect start_with(["FLEET_SECRET={system.decode_file_name(secret)}"]) == [2]
       expect since.was_logged("FLEET_SECRET isn't UTF-8") and not since.was_logged("0123456789")
     }
 
-    expect start_with_secret("café-0123456789abcdef").is_empty()
+    expect start_with(["FLEET_SECRET=café-0123456789abcdef"]).is_empty()
     expect is_saved_under("café-0123456789abcdef")
   })
 }
@@ -264,7 +319,7 @@ test "it starts exactly when the secret is 16 bytes of UTF-8, and then takes rep
   with_server(() => {
     kill()
     since = checkpoint()
-    exit_codes = start_with_secret(secret)
+    exit_codes = start_with(["FLEET_SECRET={system.decode_file_name(secret)}"])
     if secret.size >= 16 and secret.utf8() is not none {
       expect exit_codes.is_empty() and is_saved_under(secret)
     } else {
@@ -275,18 +330,11 @@ test "it starts exactly when the secret is 16 bytes of UTF-8, and then takes rep
   })
 }
 
-// Returns the exit codes, which are empty if it's running.
-fn start_with_tokens(listed: Str) -> List<Int> {
-  since = checkpoint()
-  start(["ADMIN_TOKENS={listed}"])
-  since.exit_codes()
-}
-
 test "the server doesn't start with a token that could be guessed" {
   with_server(() => {
     kill()
-    expect start_with_tokens("ann:0123456789abcdef,bob:0123456789abcde") == [2]
-    expect start_with_tokens("ann:0123456789abcdef") == []
+    expect start_with(["ADMIN_TOKENS=ann:0123456789abcdef,bob:0123456789abcde"]) == [2]
+    expect start_with(["ADMIN_TOKENS=ann:0123456789abcdef"]) == []
     expect ask("hosts") == "ok 0"
   })
 }
@@ -321,7 +369,7 @@ test "however the tokens are written, it starts exactly when each has 16 bytes" 
   with_server(() => {
     kill()
     since = checkpoint()
-    exit_codes = start_with_tokens(listed)
+    exit_codes = start_with(["ADMIN_TOKENS={listed}"])
     if tokens.all(it => it.size >= 16) {
       expect exit_codes.is_empty()
       for each_token in tokens {
@@ -340,18 +388,18 @@ test "however the tokens are written, it starts exactly when each has 16 bytes" 
 test "a report that can't be saved isn't acknowledged" {
   with_server(() => {
     set_disk_fault(:full)
-    expect send("web1", 1, 0, "snapshot web", "a=1") == "try-later web1 1"
+    expect send("web1", 1, "D1", :snapshot("web"), "a=1") == "try-later web1 1"
     expect ask("hosts") == "ok 0"
 
     set_disk_fault(:ok)
-    expect send("web1", 1, 0, "snapshot web", "a=1") == "saved web1 1 1"
+    expect_saved("web1", 1, "D1", :snapshot("web"), "a=1")
   })
 }
 
 test "when different reports with one number arrive at once, only one is saved" {
   with_server(() => {
     replies = simulate(only: [], () => tasks.map_index(3, i => {
-      send_datagram("socket-{i}", datagram_for("web1", 1, 0, "snapshot web", "a={i}"))
+      send_datagram("socket-{i}", datagram_of("web1", 1, part_on("D1", :snapshot("web"), "a={i}")))
     }))
 
     conflict = "refused web1 1 conflict highest 1"
@@ -364,7 +412,7 @@ test "when different reports with one number arrive at once, only one is saved" 
 // safe.
 test "whatever fails, a report that was acknowledged is kept" {
   with_server(() => {
-    bytes = datagram_for("web1", 1, 0, "snapshot web", "a=1")
+    bytes = datagram_of("web1", 1, part_on("D1", :snapshot("web"), "a=1"))
     replies = simulate(() => tasks.map_index(2, i => send_datagram("socket-{i}", bytes)))
     power_loss()
     start([])
@@ -377,7 +425,7 @@ test "whatever fails, a report that was acknowledged is kept" {
 test "parts that arrive at once make one snapshot" {
   with_server(() => {
     replies = simulate(only: [], () => tasks.map_index(3, i => {
-      bytes = datagram_for("web1", 1, 0, "snapshot web", "last={i}", "{i + 1}/3")
+      bytes = datagram_of("web1", 1, part_on("D1", :snapshot("web"), "last={i}", i + 1, 3))
       send_datagram("socket-{i}", bytes)
     }))
 
@@ -388,19 +436,12 @@ test "parts that arrive at once make one snapshot" {
 
 // ## Conflicts
 
-// The minute at which a day of January 2026 begins.
-fn january(day: Int) -> Int { (day - 366) * 24 * 60 }
-
-fn expect_answer(question: Str, lines: [Str]) {
-  expect ask(question) == "ok {lines.size}\n{lines.join("\n")}"
-}
-
 test "a reinstalled host is uncertain until it sends a newer snapshot" {
   with_server(() => {
-    expect send("web1", 1, january(1), "snapshot web", "a=1") == "saved web1 1 1"
-    reinstalled = datagram_for("web1", 1, january(2), "snapshot web", "a=2")
+    expect_saved("web1", 1, "D1", :snapshot("web"), "a=1")
+    reinstalled = datagram_of("web1", 1, part_on("D2", :snapshot("web"), "a=2"))
     expect send_datagram("web1", reinstalled) == "refused web1 1 conflict highest 1"
-    expect send("web1", 2, january(3), "change", "b=1") == "saved web1 2 1"
+    expect_saved("web1", 2, "D3", :change, "b=1")
     for _ in 0..2 {
       expect_answer("settings web1", ["web1 web uncertain conflict 1", `set a "1"`, `set b "1"`])
       expect_answer("settings web1 at 2026-01-01T12:00:00Z", ["web1 web certain", `set a "1"`])
@@ -408,14 +449,10 @@ test "a reinstalled host is uncertain until it sends a newer snapshot" {
       start([])
     }
 
-    expect send("web1", 3, january(4), "snapshot web", "a=2 b=1") == "saved web1 3 1"
+    expect_saved("web1", 3, "D4", :snapshot("web"), "a=2 b=1")
     for _ in 0..2 {
       expect_answer("hosts", ["web1 web certain"])
-      expect_answer("history web1 a", [
-        `2026-01-01T00:00:00Z web "1"`,
-        "2026-01-02T00:00:00Z web uncertain",
-        `2026-01-04T00:00:00Z web "2"`,
-      ])
+      expect_answer("history web1 a", [`D1 web "1"`, "D2 web uncertain", `D4 web "2"`])
       move_clock(24h * 400)
       expect send_datagram("web1", reinstalled) == "refused web1 1 conflict highest 3"
     }
@@ -425,49 +462,46 @@ test "a reinstalled host is uncertain until it sends a newer snapshot" {
 test "a host that reuses a change's number doesn't vote until it sends a whole snapshot" {
   with_server(() => {
     for (host, edits) in [("db1", "port=22"), ("db2", "port=22"), ("db3", "port=2222")] {
-      expect send(host, 1, january(1), "snapshot db", edits) == "saved {host} 1 1"
+      expect_saved(host, 1, "D1", :snapshot("db"), edits)
     }
 
-    expect send("db1", 2, january(2), "change", "") == "saved db1 2 1"
-    expect send("db1", 2, january(3), "change", "port=23") == "refused db1 2 conflict highest 2"
+    expect_saved("db1", 2, "D2", :change, "")
+    expect send("db1", 2, "D3", :change, "port=23") == "refused db1 2 conflict highest 2"
     expect_answer("drift db", [
       "role db voters 2 uncertain 1",
       "abstains db1 db uncertain conflict 2",
       `split port "22" "2222" votes 1/2`,
     ])
 
-    expect send("db1", 4, january(4), "change", "") == "saved db1 4 1"
+    expect_saved("db1", 4, "D4", :change, "")
     expect_answer("unusual db1", ["db1 db uncertain missing 3 conflict 2"])
-    expect send("db1", 3, january(3), "change", "") == "saved db1 3 1"
+    expect_saved("db1", 3, "D3", :change, "")
     expect_answer("unusual db1", ["db1 db uncertain conflict 2"])
 
-    expect send("db1", 5, january(5), "snapshot db", "port=22", "1/2") == "saved db1 5 1"
+    expect_saved("db1", 5, "D5", :snapshot("db"), "port=22", 1, 2)
     expect_answer("unusual db1", ["db1 db uncertain missing 5 conflict 2"])
-    expect send("db1", 5, january(5), "snapshot db", "", "2/2") == "saved db1 5 2"
+    expect_saved("db1", 5, "D5", :snapshot("db"), "", 2, 2)
     expect_answer("unusual db1", ["db1 db certain", "role db voters 3 uncertain 0"])
     expect_answer("unusual db3", [
       "db3 db certain",
       "role db voters 3 uncertain 0",
-      `differs port "2222" votes 1/3 normal "22" votes 2/3 since 2026-01-05T00:00:00Z vote-changed`,
+      `differs port "2222" votes 1/3 normal "22" votes 2/3 since D5 vote-changed`,
     ])
   })
 }
 
 test "a refused snapshot that's saved under a higher number leaves no uncertain stretch" {
   with_server(() => {
-    expect send("app1", 1, january(1), "snapshot app", "a=1") == "saved app1 1 1"
+    expect_saved("app1", 1, "D1", :snapshot("app"), "a=1")
     for number in each([1, 2], [2, 1]) {
-      reply = send("app1", number, january(2), "snapshot app", "a=2")
+      reply = send("app1", number, "D2", :snapshot("app"), "a=2")
       expect reply.starts_with(if number == 1 { "refused app1 1 conflict" } else { "saved app1 2" })
     }
 
-    expect_answer("history app1 a", [
-      `2026-01-01T00:00:00Z app "1"`,
-      `2026-01-02T00:00:00Z app "2"`,
-    ])
+    expect_answer("history app1 a", [`D1 app "1"`, `D2 app "2"`])
 
-    far_ahead = signed("app1", "report app1 2 1/1 2099-01-01T00:00:00Z change\n")
-    expect send_datagram("app1", far_ahead) == "refused app1 2 in-future highest 2"
+    far_ahead = send("app1", 2, "2099-01-01T00:00:00Z", :change, "")
+    expect far_ahead == "refused app1 2 in-future highest 2"
     expect_answer("hosts", ["app1 app certain"])
   })
 }
@@ -475,8 +509,8 @@ test "a refused snapshot that's saved under a higher number leaves no uncertain 
 // It's sent twice at once, since a repeat mustn't be refused before the first's effect is safe.
 test "whatever fails, a conflict that was refused is kept" {
   with_server(() => {
-    expect send("web1", 1, 0, "snapshot web", "a=1") == "saved web1 1 1"
-    bytes = datagram_for("web1", 1, 1, "snapshot web", "a=2")
+    expect_saved("web1", 1, "D1", :snapshot("web"), "a=1")
+    bytes = datagram_of("web1", 1, part_on("D2", :snapshot("web"), "a=2"))
     replies = simulate(() => tasks.map_index(2, i => send_datagram("socket-{i}", bytes)))
     power_loss()
     start([])
@@ -489,30 +523,23 @@ test "whatever fails, a conflict that was refused is kept" {
 
 test "a conflict that can't be saved isn't refused" {
   with_server(() => {
-    expect send("web1", 1, 0, "snapshot web", "a=1") == "saved web1 1 1"
+    expect_saved("web1", 1, "D1", :snapshot("web"), "a=1")
     set_disk_fault(:full)
-    expect send("web1", 1, 1, "snapshot web", "a=2") == "try-later web1 1"
+    expect send("web1", 1, "D2", :snapshot("web"), "a=2") == "try-later web1 1"
     set_disk_fault(:ok)
-    expect send("web1", 1, 1, "snapshot web", "a=2") == "refused web1 1 conflict highest 1"
+    expect send("web1", 1, "D2", :snapshot("web"), "a=2") == "refused web1 1 conflict highest 1"
     expect_answer("hosts", ["web1 web uncertain conflict 1"])
   })
 }
 
 // ## Waivers
 
-fn with_web_role(scenario: fn()) {
-  with_server(() => {
-    expect send("web1", 1, 0, "snapshot web", "a=1") == "saved web1 1 1"
-    scenario()
-  })
-}
-
 test "a command is acknowledged or refused, and a refusal doesn't end the session" {
   with_web_role(() => {
     expect ask("ignore db a \"x\"\nwithdraw 1\nwithdraw 0\nignore web a\nignore web a \"x\"")
       == "error unknown-role\nerror unknown-waiver\nerror unknown-waiver\nerror bad-question\n"
         + "ok 1\nwaiver 1"
-    expect ask(`ignore web a until 2027-01-01T00:00:00Z "x"`) == "error bad-question"
+    expect ask(`ignore web a until D1 "x"`) == "error bad-question"
     expect_answer(`accept web * a absent "x"`, ["waiver 2"])
     for _ in 0..2 { expect_answer("withdraw 1", ["withdrawn 1"]) }
   })
@@ -533,7 +560,9 @@ test "a command that can't be saved isn't acknowledged" {
 
 // Lists a role's waivers, with T for each time that the server's clock gave.
 fn waivers_of(role: Str, at: Str = "") -> List<Text> {
-  ask("waivers {role} {at}").lines()[1..].map(line => {
+  lines = ask("waivers {role} {at}").lines()
+  expect lines[0] == "ok {lines.size - 1}"
+  lines[1..].map(line => {
     line.split(' ').map(word => if word.starts_with("2027-03-01T") { "T" } else { word }).join(" ")
   })
 }
@@ -601,7 +630,7 @@ test "a waiver is in force at once, though the clock was set back just before it
 
 test "a withdrawn waiver doesn't come back when the clock is set back" {
   with_web_role(() => {
-    expect_answer(`ignore web a from 2026-01-01T00:00:00Z "x"`, ["waiver 1"])
+    expect_answer(`ignore web a from D1 "x"`, ["waiver 1"])
     expect_answer("withdraw 1", ["withdrawn 1"])
     before = ask("waivers web")
     move_clock(-2h)
@@ -610,110 +639,159 @@ test "a withdrawn waiver doesn't come back when the clock is set back" {
   })
 }
 
-// Writes out the days of January 2026, for which D1, D2 and so on stand.
-fn with_dates(line: Str) -> Text {
-  line.split(' ')
-    .map(word => match word.strip_prefix("D")?.to_int() {
-      some(day) => Text("2026-01-{day.zero_pad(2)}T00:00:00Z")
-      none => word
-    })
-    .join(" ")
-}
-
-// Leaves out the lines for the host's status and the role.
-fn findings_for(question: Str) -> List<Text> {
-  lines = ask(with_dates(question)).lines()
-  expect lines[0] == "ok {lines.size - 1}"
-  lines[1..]
-    .filter(it => not it.starts_with("role ") and not it.ends_with(" certain"))
-    .map(it => Text(it))
-}
-
-fn expect_findings(question: Str, lines: [Str]) {
-  expect findings_for(question) == lines.map(line => with_dates(line))
-}
-
-fn send_change(host: Str, number: Int, day: Int, edits: Str) {
-  expect send(host, number, january(day), "change", edits) == "saved {host} {number} 1"
-}
-
 fn states_in(listed: [Text]) -> Text { listed.map(line => line.words().list()[2]).join(" ") }
 
-test "an administrator waives what's expected, and sees what's left" {
+const edge_waivers: List<Text> = [
+  `ignore edge net/* from D2 "per host"`,
+  `accept edge eu* ntp "eu" from D2 "local time server"`,
+  `accept edge us3 root "yes" from D5 until D8 "repair"`,
+  `accept edge us2 net/rack "r2" from D1 "moved"`,
+]
+
+const all_vote = "role edge voters 5 uncertain 0"
+const root_differs = `differs root "yes" votes 2/5 normal "no" votes 3/5`
+
+// Five hosts each have their own name and their region's time server. us2 is in another rack, and
+// eu1 and us3 allow root from D5. The first `waiver_count` of `edge_waivers` have been made.
+fn with_edge_role(waiver_count: Size, scenario: fn()) {
   with_server(() => {
     for host in ["eu1", "eu2", "us1", "us2", "us3"] {
       rack = if host == "us2" { "r2" } else { "r1" }
       edits = "net/name={host} ntp={host[..2]} root=no net/rack={rack}"
-      expect send(host, 1, january(1), "snapshot edge", edits) == "saved {host} 1 1"
+      expect_saved(host, 1, "D1", :snapshot("edge"), edits)
     }
 
-    for host in ["eu1", "us3"] { send_change(host, 2, 5, "root=yes") }
-    unwaived = findings_for("drift edge")
+    for host in ["eu1", "us3"] { expect_saved(host, 2, "D5", :change, "root=yes") }
+    make_edge_waivers(waiver_count)
+    scenario()
+  })
+}
 
-    expect_findings(`ignore edge net/* from D2 "per host"`, ["waiver 1"])
-    expect_findings("normal edge", [
+fn make_edge_waivers(count: Size) {
+  for index, line in edge_waivers[..count] { expect_answer(line, ["waiver {index + 1}"]) }
+}
+
+test "an ignore hides what it matches, but not before its start, or from a question for all" {
+  with_edge_role(waiver_count: 1, () => {
+    expect_answer("normal edge", [
+      all_vote,
       `normal ntp "us" votes 3/5`,
       `normal root "no" votes 3/5`,
       "waiver 1 hides 2",
     ])
-    expect_findings("unusual us2", ["waiver 1 hides 1"])
+    expect_answer("unusual us2", ["us2 edge certain", all_vote, "waiver 1 hides 1"])
     for question in ["unusual us2 at D1", "unusual us2 all"] {
-      expect_findings(question, [
+      expect_answer(question, [
+        "us2 edge certain",
+        all_vote,
         `differs net/rack "r2" votes 1/5 normal "r1" votes 4/5 since D1 joined`,
       ])
     }
+  })
+}
 
-    expect_findings(`accept edge eu* ntp "eu" from D2 "local time server"`, ["waiver 2"])
-    root = `differs root "yes" votes 2/5 normal "no" votes 3/5`
-    expect_findings("drift edge", [
+test "drift groups hosts by what isn't waived, unless it's asked for all" {
+  with_edge_role(waiver_count: 0, () => {
+    unwaived = ask("drift edge")
+    expect unwaived.lines()[2].starts_with("split net/name ")
+    expect unwaived.lines().filter(it => it.starts_with("group "))
+      == ["group eu1", "group eu2", "group us2", "group us3"]
+
+    make_edge_waivers(2)
+    expect_answer("drift edge", [
+      all_vote,
       "group eu1 us3",
-      "  {root}",
+      "  {root_differs}",
       "waiver 1 hides 2",
       "waiver 2 hides 2",
     ])
-    expect findings_for("drift edge all") == unwaived
-    expect unwaived[0].starts_with("split net/name ")
-    expect unwaived.filter(it => it.starts_with("group "))
-      == ["group eu1", "group eu2", "group us2", "group us3"]
+    expect ask("drift edge all") == unwaived
+  })
+}
 
-    expect_findings(`accept edge us3 root "yes" from D5 until D8 "repair"`, ["waiver 3"])
-    expect_findings("unusual us3 at D5", ["waiver 3 hides 1"])
+test "an accept hides a difference only until its end" {
+  with_edge_role(waiver_count: 3, () => {
+    expect_answer("unusual us3 at D5", ["us3 edge certain", all_vote, "waiver 3 hides 1"])
     for question in ["unusual us3 at D8", "unusual us3"] {
-      expect_findings(question, ["{root} since D5 host-changed"])
+      expect_answer(question, [
+        "us3 edge certain",
+        all_vote,
+        "{root_differs} since D5 host-changed",
+      ])
     }
+  })
+}
 
-    send_change("eu2", 2, 9, "ntp=pool")
-    expect_findings("unusual eu2", [
+test "an accept stops hiding a difference when the host's value changes" {
+  with_edge_role(waiver_count: 3, () => {
+    expect_saved("eu2", 2, "D9", :change, "ntp=pool")
+    expect_answer("unusual eu2", [
+      "eu2 edge certain",
+      all_vote,
       `differs ntp "pool" votes 1/5 normal "us" votes 3/5 since D1 joined`,
     ])
-    for host in ["us1", "us2"] {
-      send_change(host, 2, 10, "")
-      send_change(host, 4, 11, "")
-    }
+  })
+}
 
-    with_gaps: List<Text> = [
-      "abstains us1 edge uncertain missing 3",
-      "abstains us2 edge uncertain missing 3",
-      `split ntp "eu" "pool" "us" votes 1/3`,
-      "group eu2",
-      `  differs root "no" votes 1/3 normal "yes" votes 2/3`,
-      "waiver 1 hides 1",
-    ]
-    expect findings_for("drift edge") == with_gaps
+// eu2 changes its time server on D9, and us1 and us2 are uncertain from D10.
+fn unsettle_edge_role() {
+  expect_saved("eu2", 2, "D9", :change, "ntp=pool")
+  for host in ["us1", "us2"] {
+    expect_saved(host, 2, "D10", :change, "")
+    expect_saved(host, 4, "D11", :change, "")
+  }
+}
 
-    expect_findings(`accept edge us2 net/rack "r2" from D1 "moved"`, ["waiver 4"])
-    expect_findings("unusual us2 at D1", ["waiver 4 hides 1"])
-    expect_findings("unusual us2 at D2", ["waiver 1 hides 1"])
+const unsettled_drift = [
+  "role edge voters 3 uncertain 2",
+  "abstains us1 edge uncertain missing 3",
+  "abstains us2 edge uncertain missing 3",
+  `split ntp "eu" "pool" "us" votes 1/3`,
+  "group eu2",
+  `  differs root "no" votes 1/3 normal "yes" votes 2/3`,
+  "waiver 1 hides 1",
+]
 
+test "no waiver hides an uncertain host, and an accept hides no split" {
+  with_edge_role(waiver_count: 3, () => {
+    unsettle_edge_role()
+    expect_answer("drift edge", unsettled_drift)
+  })
+}
+
+test "what's hidden counts for the lowest waiver that was in force at the time asked about" {
+  with_edge_role(waiver_count: 4, () => {
+    unsettle_edge_role()
+    expect_answer("unusual us2 at D1", ["us2 edge certain", all_vote, "waiver 4 hides 1"])
+    expect_answer("unusual us2 at D2", ["us2 edge certain", all_vote, "waiver 1 hides 1"])
+  })
+}
+
+// The role is unsettled, bob and then ann have withdrawn waiver 1, and the server has been killed
+// since.
+fn with_withdrawal(scenario: fn()) {
+  with_edge_role(waiver_count: 4, () => {
+    unsettle_edge_role()
     for each_token in [bobs_token, token] {
       expect ask("withdraw 1", each_token) == "ok 1\nwithdrawn 1"
     }
 
     kill()
     start([])
-    expect findings_for("drift edge")
-      == with_gaps[..2] + [`split net/name "eu1" "eu2" "us3" votes 1/3`] + with_gaps[2..5]
-    expect findings_for("drift edge at D12") == with_gaps
+    scenario()
+  })
+}
+
+test "a withdrawn waiver hides nothing now, but still does in the past" {
+  with_withdrawal(() => {
+    uncovered = `split net/name "eu1" "eu2" "us3" votes 1/3`
+    expect_answer("drift edge", unsettled_drift[..3] + [uncovered] + unsettled_drift[3..6])
+    expect_answer("drift edge at D12", unsettled_drift)
+  })
+}
+
+test "waivers gives each one's state at the time asked about, and who first withdrew it" {
+  with_withdrawal(() => {
     listed = waivers_of("edge")
     expect states_in(listed) == "ended active ended active"
     expect listed[0] == with_dates(
@@ -722,8 +800,12 @@ test "an administrator waives what's expected, and sees what's left" {
     expect listed[2] == with_dates(
       `waiver 3 ended accept edge us3 root "yes" from D5 until D8 "repair" by "ann" T`
     )
-    expect states_in(findings_for("waivers edge at D4")) == "active active pending active"
+    expect states_in(waivers_of("edge", "at D4")) == "active active pending active"
+  })
+}
 
+test "a command that's refused changes no waiver, and takes no number" {
+  with_withdrawal(() => {
     before = ask("waivers edge")
     expect ask(`ignore nope a "x"`) == "error unknown-role"
     expect ask("withdraw 5") == "error unknown-waiver"
@@ -734,19 +816,26 @@ test "an administrator waives what's expected, and sees what's left" {
       `ignore edge a from D2 until D2 "x"`,
       `withdraw 2 at D2`,
     ] {
-      expect ask(with_dates(line)) == "error bad-question"
+      expect ask(line) == "error bad-question"
     }
 
     expect write_bytes("stranger", "ignore edge * \"x\"\n", 5s).bytes() == "error denied\n"
     expect ask("waivers edge") == before
+    expect_answer(`ignore edge a "x"`, ["waiver 5"])
+  })
+}
 
+test "a long value that's accepted is hidden from the very next question, but not in the past" {
+  with_withdrawal(() => {
     banner = "x".repeat(5_000)
-    send_change("eu1", 3, 13, "motd={banner}")
+    expect_saved("eu1", 3, "D13", :change, "motd={banner}")
     at_once = ask("accept edge eu1 motd \"{banner}\" \"banner\"\nunusual eu1")
     expect at_once
       == "ok 1\nwaiver 5\nok 3\neu1 edge certain\nrole edge voters 3 uncertain 2\n"
         + "waiver 5 hides 1"
-    expect_findings("unusual eu1 at D13", [
+    expect_answer("unusual eu1 at D13", [
+      "eu1 edge certain",
+      "role edge voters 3 uncertain 2",
       "differs motd \"{banner}\" votes 1/3 normal absent votes 2/3 since D13 host-changed",
     ])
   })
@@ -754,55 +843,44 @@ test "an administrator waives what's expected, and sees what's left" {
 
 // ## Silence
 
-// Returns the exit codes, which are empty if it's running.
-fn start_silent_after(days: Str) -> List<Int> {
-  since = checkpoint()
-  start(addresses + ["--silent-after", days])
-  since.exit_codes()
-}
-
 test "the limit for silence is a whole number of days from 1 to 3650" {
   with_web_role(() => {
     kill()
     for days in ["0", "3651", "1.5", "7d", "-1", "", "1e1", "0x10", "1_0", "9".repeat(30)] {
-      expect (days, start_silent_after(days)) == (days, [2])
+      expect (days, start_with(["--silent-after", days])) == (days, [2])
     }
 
     for days in [1, 3650] {
-      expect start_silent_after("{days}").is_empty()
-      due = minute(0) + 24h * days
+      expect start_with(["--silent-after", "{days}"]).is_empty()
+      due = moment("D1") + 24h * days
       expect_answer("hosts at {due - 1us}", ["web1 web certain"])
-      expect_answer("hosts at {due}", ["web1 web certain silent last 2027-01-01T00:00:00Z"])
+      expect_answer("hosts at {due}", ["web1 web certain silent last D1"])
       kill()
     }
   })
 }
 
-fn expect_dated(question: Str, lines: [Str]) {
-  expect_answer(with_dates(question), lines.map(line => with_dates(line)).map(line => line[..]))
-}
-
 test "hosts that were switched off stop voting, until they report again" {
   with_server(() => {
     for host in ["lab1", "lab2", "lab3", "lab4", "lab5"] {
-      expect send(host, 1, january(1), "snapshot lab", "ssl=1 root=no") == "saved {host} 1 1"
+      expect_saved(host, 1, "D1", :snapshot("lab"), "ssl=1 root=no")
     }
 
-    for host in ["lab1", "lab2"] { send_change(host, 2, 5, "ssl=2") }
-    send_change("lab3", 2, 5, "")
+    for host in ["lab1", "lab2"] { expect_saved(host, 2, "D5", :change, "ssl=2") }
+    expect_saved("lab3", 2, "D5", :change, "")
     all_voting = [
       "role lab voters 5 uncertain 0",
       "group lab1 lab2",
       `  differs ssl "2" votes 2/5 normal "1" votes 3/5`,
     ]
-    expect_dated("drift lab at D8", all_voting)
+    expect_answer("drift lab at D8", all_voting)
 
     send_sigterm()
-    for days in ["0", "3651", "1.5", "7d"] { expect start_silent_after(days) == [2] }
-    expect start_silent_after("7").is_empty()
-    expect_dated("drift lab at 2026-01-07T23:59:59Z", all_voting)
+    for days in ["0", "3651", "1.5", "7d"] { expect start_with(["--silent-after", days]) == [2] }
+    expect start_with(["--silent-after", "7"]).is_empty()
+    expect_answer("drift lab at 2026-01-07T23:59:59Z", all_voting)
     lab4 = "lab4 lab certain silent last D1"
-    expect_dated("drift lab at D8", [
+    expect_answer("drift lab at D8", [
       "role lab voters 3 uncertain 0 silent 2",
       "abstains {lab4}",
       "abstains lab5 lab certain silent last D1",
@@ -810,34 +888,34 @@ test "hosts that were switched off stop voting, until they report again" {
       `  differs ssl "1" votes 1/3 normal "2" votes 2/3`,
     ])
 
-    expect_dated("unusual lab4 at D8", [lab4])
-    expect_dated("settings lab4 at D8", [lab4, `set root "no"`, `set ssl "1"`])
-    expect_dated("hosts at D8", [
+    expect_answer("unusual lab4 at D8", [lab4])
+    expect_answer("settings lab4 at D8", [lab4, `set root "no"`, `set ssl "1"`])
+    expect_answer("hosts at D8", [
       "lab1 lab certain",
       "lab2 lab certain",
       "lab3 lab certain",
       lab4,
       "lab5 lab certain silent last D1",
     ])
-    expect_dated("history lab4 ssl at D8", [`D1 lab "1"`])
+    expect_answer("history lab4 ssl at D8", [`D1 lab "1"`])
 
-    send_change("lab2", 3, 9, "root=yes")
-    expect_dated("unusual lab2 at D9", [
+    expect_saved("lab2", 3, "D9", :change, "root=yes")
+    expect_answer("unusual lab2 at D9", [
       "lab2 lab certain",
       "role lab voters 3 uncertain 0 silent 2",
       `differs root "yes" votes 1/3 normal "no" votes 2/3 since D9 host-changed`,
     ])
 
-    send_change("lab4", 2, 10, "")
-    expect_dated("normal lab at D10", [
+    expect_saved("lab4", 2, "D10", :change, "")
+    expect_answer("normal lab at D10", [
       "role lab voters 4 uncertain 0 silent 1",
       `normal root "no" votes 3/4`,
       `split ssl "1" "2" votes 2/4`,
     ])
-    expect_dated("unusual lab4 at D9", [lab4])
+    expect_answer("unusual lab4 at D9", [lab4])
 
-    send_change("lab5", 3, 11, "")
-    expect_dated("drift lab at D9", [
+    expect_saved("lab5", 3, "D11", :change, "")
+    expect_answer("drift lab at D9", [
       "role lab voters 3 uncertain 1 silent 1",
       "abstains {lab4}",
       "abstains lab5 lab uncertain missing 2 silent last D1",
@@ -846,19 +924,18 @@ test "hosts that were switched off stop voting, until they report again" {
       "group lab3",
       `  differs ssl "1" votes 1/3 normal "2" votes 2/3`,
     ])
-    expect_dated("unusual lab5 at D11", ["lab5 lab uncertain missing 2"])
+    expect_answer("unusual lab5 at D11", ["lab5 lab uncertain missing 2"])
 
-    expect_dated("normal lab", ["role lab voters 0 uncertain 1 silent 4"])
-    dated_now = signed("lab1", "report lab1 3 1/1 {time.format(Clock.now())} change\n")
-    expect send_datagram("lab1", dated_now) == "saved lab1 3 1"
-    expect_dated("normal lab", [
+    expect_answer("normal lab", ["role lab voters 0 uncertain 1 silent 4"])
+    expect_saved("lab1", 3, time.format(Clock.now()), :change, "")
+    expect_answer("normal lab", [
       "role lab voters 1 uncertain 1 silent 3",
       `normal root "no" votes 1/1`,
       `normal ssl "2" votes 1/1`,
     ])
 
     move_clock(24h * 7)
-    expect_dated("normal lab", ["role lab voters 0 uncertain 1 silent 4"])
+    expect_answer("normal lab", ["role lab voters 0 uncertain 1 silent 4"])
   })
 }
 
@@ -868,7 +945,7 @@ test "hosts that were switched off stop voting, until they report again" {
 fn stranger_transcript() -> List<Text> {
   var heard = List<Text>()
   for host in ["web1", "web2"] {
-    for rest in ["1 1/1 2027-01-01T00:00:00Z snapshot web\nset a 1", "9 garbled", ""] {
+    for rest in [with_dates("1 1/1 D1 snapshot web\nset a 1"), "9 garbled", ""] {
       body = "report {host} {rest}\n"
       zeros = concat(["0".repeat(64), "\n", body])
       for bytes in [
@@ -916,8 +993,8 @@ test "what a stranger gets back is the same whatever the register holds" {
   var transcripts = List<List<Text>>()
   with_server(() => {
     transcripts.push(stranger_transcript())
-    expect send("web1", 1, 0, "snapshot web", "a=secret") == "saved web1 1 1"
-    expect send("web1", 3, 1, "change", "b=secret") == "saved web1 3 1"
+    expect_saved("web1", 1, "D1", :snapshot("web"), "a=secret")
+    expect_saved("web1", 3, "D2", :change, "b=secret")
     expect_answer(`ignore web a "secret"`, ["waiver 1"])
     before = ask("hosts\nsettings web1\nwaivers web")
 
@@ -943,13 +1020,6 @@ test "the shortest datagram gets a shorter reply, even with the longest number i
 }
 
 // ## Against the model
-
-fn datagram_of(host: Str, number: Int, part: Part?) -> List<u8> {
-  Part { header, position, edits } = part else return signed(host, "report {host} {number} garbled")
-  kind: Text = if header.kind is :snapshot(role) { "snapshot {role}" } else { "change" }
-  head = "report {host} {number} {position}/{header.part_count} {time.format(header.time)} {kind}"
-  signed(host, "{head}\n{edit_lines(edits)}")
-}
 
 // Elsewhere the model is compared with tables in memory. Here the rows and their index are on disk,
 // and each change has to pass the store's rules.

@@ -24,7 +24,7 @@ pub fn with_web_role(scenario: fn()) {
   })
 }
 
-// Starts the server again with these variables, as "NAME=value", or options. Returns the exit
+// Starts a stopped server with these variables, as "NAME=value", or options. Returns the exit
 // codes, which are empty if it's running.
 pub fn start_with(settings: [Text]) -> List<Int> {
   since = checkpoint()

@@ -7,7 +7,8 @@ import os
 import sys
 
 sys.path.insert(0, os.path.join(os.path.dirname(os.path.abspath(__file__)), "..", "test", "lib"))
-from harness import Server, ask, day, deliver, report, try_fleet
+from fleets import try_fleet
+from harness import Server, ask, date, deliver, report
 
 with Server() as server:
     try_fleet(hosts=1000, packages=2000, days=30)
@@ -15,11 +16,11 @@ with Server() as server:
     deliver(
         datagram
         for index in range(99_000)
-        for datagram in report(f"edge{index}", 1, day(0), "snapshot edge", [f"set id {max(index, 1)}\n"])
+        for datagram in report(f"edge{index}", 1, date(), "snapshot edge", [f"set id {max(index, 1)}\n"])
     )
     assert len(ask("hosts")) == 100_000
     assert len(ask("drift edge")) == 1 + 2 * 98_998
-    assert ask("unusual edge7")[2].endswith(f"since {day(0)} joined")
+    assert ask("unusual edge7")[2].endswith(f"since {date()} joined")
 
     with open(f"/proc/{server.process.pid}/status") as status:
         print(*(line for line in status if line.startswith("VmHWM")), end="")

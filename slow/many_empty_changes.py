@@ -7,7 +7,8 @@ import os
 import sys
 
 sys.path.insert(0, os.path.join(os.path.dirname(os.path.abspath(__file__)), "..", "test", "lib"))
-from harness import Server, try_empty_changes
+from fleets import try_empty_changes
+from harness import Server
 
 with Server("--silent-after", "7") as server:
     try_empty_changes(server, minutes_apart=5)

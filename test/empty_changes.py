@@ -8,7 +8,8 @@ import random
 import sys
 
 sys.path.insert(0, os.path.join(os.path.dirname(os.path.abspath(__file__)), "lib"))
-from harness import Server, ask, deliver, minute, multiple_added, report, try_empty_changes
+from fleets import try_empty_changes
+from harness import Server, ask, date, deliver, multiple_added, report
 
 HOSTS, CHANGES = 8, 2_500
 
@@ -28,15 +29,15 @@ def history(role, index, steps):
     """Host 0 differs, and loses nothing, so that it has a `since` to find. Each ends with a snapshot."""
     host, number = f"{role}{index}", 1
     snapshot = [f"set port {2222 if index == 0 else 22}\n"]
-    yield from report(host, 1, minute(0), f"snapshot {role}", snapshot)
+    yield from report(host, 1, date(), f"snapshot {role}", snapshot)
     for at, step in steps:
         if index == 0 and step in ("lost", "half-lost"):
             continue
         number += 1
         parts = [f"set backup {at}\n"] if step == "edit" else [""] * PART_COUNTS.get(step, 1)
-        datagrams = list(report(host, number, minute(at), "change", parts))
+        datagrams = list(report(host, number, date(minutes=at), "change", parts))
         yield from datagrams[:{"lost": 0, "half-lost": 1}.get(step)]
-    yield from report(host, number + 1, minute(CHANGES + 1), f"snapshot {role}", snapshot)
+    yield from report(host, number + 1, date(minutes=CHANGES + 1), f"snapshot {role}", snapshot)
 
 
 def too_slow_for(name, choices):
@@ -49,7 +50,7 @@ def too_slow_for(name, choices):
             deliver(history("full", index, steps))
             deliver(history("lean", index, lean))
 
-        before, after = f"at {minute(CHANGES)}", f"at {minute(CHANGES + 1)}"
+        before, after = f"at {date(minutes=CHANGES)}", f"at {date(minutes=CHANGES + 1)}"
         assert ask(f"unusual full0 {after}")[-1].startswith('differs port "2222"')
         topics = [f"normal ROLE {before}", f"drift ROLE {before}", f"unusual ROLE0 {before}", f"unusual ROLE0 {after}"]
         pairs = [(topic.replace("ROLE", "full"), topic.replace("ROLE", "lean")) for topic in topics]

@@ -3,22 +3,15 @@
 
 It compares the server's processor time for two hosts, so the machine's speed doesn't matter.
 """
-import datetime
 import os
 import sys
 
 sys.path.insert(0, os.path.join(os.path.dirname(os.path.abspath(__file__)), "lib"))
-from harness import Server, ask, deliver, report
-
-
-def second(n):
-    return f"{(datetime.datetime(2025, 1, 1) + datetime.timedelta(seconds=n)).isoformat()}Z"
+from harness import Server, ask, date, deliver, in_parts, report
 
 
 def snapshot(host, number, when, role, values):
-    lines = [f"set {setting} {value}\n" for setting, value in values.items()]
-    parts = ["".join(lines[at:at + 200]) for at in range(0, len(lines), 200)]
-    return report(host, number, second(when), f"snapshot {role}", parts)
+    return report(host, number, date(seconds=when), f"snapshot {role}", in_parts(values, 200))
 
 
 def is_marked(index, n):
@@ -44,7 +37,7 @@ def gaps(role):
         for index in range(150):
             host, when = f"{role}{index}", day * 86_400 + index
             yield from snapshot(host, 3 * day + 1, when, role, packages(index))
-            yield from report(host, 3 * day + 2, second(when + 3600), "change", [""])
+            yield from report(host, 3 * day + 2, date(seconds=when + 3600), "change", [""])
 
 
 def strays(role):

@@ -3,19 +3,19 @@
 
 It compares the server's processor time with and without it, so the machine's speed doesn't matter.
 """
-import datetime
 import os
 import sys
 
 sys.path.insert(0, os.path.join(os.path.dirname(os.path.abspath(__file__)), "lib"))
-from harness import Server, ask, deliver, package_parts, report
+from fleets import package_parts
+from harness import Server, ask, date, deliver, report
 
 HOSTS, PACKAGES, ROUNDS = 200, 1000, 40
 
 
-def date(turn, index):
+def date_of(turn, index):
     """Each host reports every other day, at its own minute."""
-    return f"{(datetime.datetime(2025, 1, 1) + datetime.timedelta(2 * turn, minutes=index)).isoformat()}Z"
+    return date(days=2 * turn, minutes=index)
 
 
 def fleet():
@@ -25,7 +25,7 @@ def fleet():
     for turn in range(ROUNDS):
         for index in range(HOSTS if turn == 0 else HOSTS - 10):
             kind, parts = ("change", [""]) if turn > 0 else ("snapshot web", usual if index > 0 else odd)
-            yield from report(f"web{index}", turn + 1, date(turn, index), kind, parts)
+            yield from report(f"web{index}", turn + 1, date_of(turn, index), kind, parts)
 
 
 def cost_of(server, question, repeats):
@@ -39,7 +39,7 @@ def cost_of(server, question, repeats):
     return min(costs)
 
 
-AT = f"at {date(ROUNDS - 1, HOSTS)}"
+AT = f"at {date_of(ROUNDS - 1, HOSTS)}"
 QUESTIONS = {f"hosts {AT}": 20, f"drift web {AT}": 2, f"unusual web0 {AT}": 2}
 
 with Server() as server:
@@ -51,7 +51,7 @@ with Server() as server:
     lines = ask(f"unusual web0 {AT}")
     assert lines[1] == f"role web voters {HOSTS - 10} uncertain 0 silent 10"
     assert len(lines) == 2 + PACKAGES
-    assert all(line.endswith(f" since {date(ROUNDS - 1, 2)} vote-changed") for line in lines[2:])
+    assert all(line.endswith(f" since {date_of(ROUNDS - 1, 2)} vote-changed") for line in lines[2:])
 
     too_slow = []
     for question, repeats in QUESTIONS.items():

@@ -8,17 +8,17 @@ import os
 import sys
 
 sys.path.insert(0, os.path.join(os.path.dirname(os.path.abspath(__file__)), "lib"))
-from harness import Server, ask, day, deliver, report, sign, waive
+from harness import Server, ask, date, deliver, report, sign, waive
 
 
 def try_largest(server):
     """The value fills a datagram, each of its bytes needs six, and the reason fills the line."""
     role, setting = "r" * 253, "s"
-    deliver(part for host in "abc" for part in report(host, 1, day(0), f"snapshot {role}", [""]))
-    value = "\0" * (8192 - len(sign("a", f"report a 2 1/1 {day(1)} change\nset {setting} ")))
-    deliver(report("a", 2, day(1), "change", [f"set {setting} {value}"]))
+    deliver(part for host in "abc" for part in report(host, 1, date(), f"snapshot {role}", [""]))
+    value = "\0" * (8192 - len(sign("a", f"report a 2 1/1 {date(days=1)} change\nset {setting} ")))
+    deliver(report("a", 2, date(days=1), "change", [f"set {setting} {value}"]))
 
-    start = f"accept {role} a {setting} {json.dumps(value)} from {day(0)} "
+    start = f"accept {role} a {setting} {json.dumps(value)} from {date()} "
     command = start + json.dumps("x" * (65_536 - len(start) - 2))
     numbers = waive([command] * 100)
     server.kill()
@@ -44,7 +44,7 @@ def fleet(role):
     """Three hosts in five differ in every setting."""
     for index in range(HOSTS):
         lines = "".join(f"set package/library-{n} {index % 5 % 4}\n" for n in range(SETTINGS))
-        yield from report(f"{role}-{index}", 1, day(0), f"snapshot {role}", [lines])
+        yield from report(f"{role}-{index}", 1, date(), f"snapshot {role}", [lines])
 
 
 def cost_of(server, question):

@@ -8,8 +8,8 @@ import random
 import sys
 
 sys.path.insert(0, os.path.join(os.path.dirname(os.path.abspath(__file__)), "lib"))
-from fleets import try_empty_changes
-from harness import Server, ask, date, deliver, multiple_added, report
+from fleets import adds_little, try_empty_changes
+from harness import Server, date, report
 
 HOSTS, CHANGES = 8, 2_500
 
@@ -42,23 +42,23 @@ def history(role, index, steps):
 
 def too_slow_for(name, choices):
     """The role `lean` has the same histories as `full`, less the empty changes."""
+    print(name, flush=True)
     drawn = random.Random(name)
     steps = [(at, drawn.choice(choices)) for at in range(1, CHANGES + 1)]
     lean = [(at, step) for at, step in steps if not step.startswith("empty")]
-    with Server("--data", name, "--silent-after", "1") as server:
+    with Server("--silent-after", "1", data=name) as server:
         for index in range(HOSTS):
-            deliver(history("full", index, steps))
-            deliver(history("lean", index, lean))
+            server.deliver(history("full", index, steps))
+            server.deliver(history("lean", index, lean))
 
         before, after = f"at {date(minutes=CHANGES)}", f"at {date(minutes=CHANGES + 1)}"
-        assert ask(f"unusual full0 {after}")[-1].startswith('differs port "2222"')
+        assert server.ask(f"unusual full0 {after}")[-1].startswith('differs port "2222"')
         topics = [f"normal ROLE {before}", f"drift ROLE {before}", f"unusual ROLE0 {before}", f"unusual ROLE0 {after}"]
         pairs = [(topic.replace("ROLE", "full"), topic.replace("ROLE", "lean")) for topic in topics]
-        added = {full: multiple_added(server, full, lean, f"hosts {before}") for full, lean in pairs}
+        slow = [(name, full) for full, lean in pairs if not adds_little(server, full, lean, f"hosts {before}")]
         server.stop()
 
-    print(f"{name}: empty changes add these multiples of what hosts takes: {list(added.values())}")
-    return [(name, question) for question, multiple in added.items() if multiple > 5]
+    return slow
 
 
 too_slow = [found for name, choices in SHAPES.items() for found in too_slow_for(name, choices)]

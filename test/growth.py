@@ -7,7 +7,8 @@ import os
 import sys
 
 sys.path.insert(0, os.path.join(os.path.dirname(os.path.abspath(__file__)), "lib"))
-from harness import Server, ask, date, deliver, in_parts, report
+from harness import Server, date, in_parts, report
+from timing import cost_of, is_within
 
 
 def snapshot(host, number, when, role, values):
@@ -47,25 +48,17 @@ def strays(role):
         yield from snapshot(f"{role}{index}", 1, index, role, {**values, "port": 2222 if index == 0 else 22})
 
 
-def cost_of_dating(server, host, differences):
-    """Takes the best of three, since other work on the machine can slow any one."""
-    costs = []
-    for _ in range(3):
-        began = server.processor_seconds()
-        assert len(ask(f"unusual {host}")) == 2 + differences
-        costs.append(server.processor_seconds() - began)
-    return min(costs)
-
-
 # In each fleet, host 0 differs only in its port, and host 2 in many settings.
 with Server() as server:
     too_slow = []
     for fleet, differences in [(own_values, 20), (gaps, 1000), (strays, 300)]:
         role = fleet.__name__
-        deliver(fleet(role))
-        one = cost_of_dating(server, f"{role}0", 1)
-        many = cost_of_dating(server, f"{role}2", differences)
-        if many > 4 * one:
-            too_slow.append(f"{role}: {many:.2f} s for {differences} differences, {one:.2f} s for one")
+        server.deliver(fleet(role))
+        one, many = f"unusual {role}0", f"unusual {role}2"
+        assert [len(server.ask(question)) for question in (one, many)] == [2 + 1, 2 + differences]
+
+        # These questions are slow, so they get fewer rounds.
+        if not is_within(4, role, lambda: cost_of(server, many) / cost_of(server, one), rounds=9):
+            too_slow.append(role)
     assert not too_slow, too_slow
     server.stop()

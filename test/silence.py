@@ -1,14 +1,15 @@
 #!/usr/bin/env python3
 """Checks that --silent-after doesn't slow a question much, even if hosts fall silent after every report.
 
-It compares the server's processor time with and without it, so the machine's speed doesn't matter.
+It compares the processor time of a server with it and one without, so the machine's speed doesn't matter.
 """
 import os
 import sys
 
 sys.path.insert(0, os.path.join(os.path.dirname(os.path.abspath(__file__)), "lib"))
 from fleets import package_parts
-from harness import Server, ask, date, deliver, report
+from harness import PORT, Server, date, report
+from timing import cost_of, is_within
 
 HOSTS, PACKAGES, ROUNDS = 200, 1000, 40
 
@@ -28,36 +29,20 @@ def fleet():
             yield from report(f"web{index}", turn + 1, date_of(turn, index), kind, parts)
 
 
-def cost_of(server, question, repeats):
-    """Takes the best of three, since other work on the machine can slow any one."""
-    costs = []
-    for _ in range(3):
-        began = server.processor_seconds()
-        for _ in range(repeats):
-            ask(question)
-        costs.append(server.processor_seconds() - began)
-    return min(costs)
-
-
 AT = f"at {date_of(ROUNDS - 1, HOSTS)}"
-QUESTIONS = {f"hosts {AT}": 20, f"drift web {AT}": 2, f"unusual web0 {AT}": 2}
 
-with Server() as server:
-    deliver(fleet())
-    without = {question: cost_of(server, question, repeats) for question, repeats in QUESTIONS.items()}
-    server.stop()
-
-    server.start("--silent-after", "1")
-    lines = ask(f"unusual web0 {AT}")
+with Server("--silent-after", "1") as server, Server(port=PORT + 1, data="plain") as plain:
+    server.deliver(fleet())
+    plain.deliver(fleet())
+    lines = server.ask(f"unusual web0 {AT}")
     assert lines[1] == f"role web voters {HOSTS - 10} uncertain 0 silent 10"
     assert len(lines) == 2 + PACKAGES
     assert all(line.endswith(f" since {date_of(ROUNDS - 1, 2)} vote-changed") for line in lines[2:])
 
     too_slow = []
-    for question, repeats in QUESTIONS.items():
-        cost = cost_of(server, question, repeats)
-        print(f"{question}: {cost:.2f} s with the option, {without[question]:.2f} s without")
-        if cost > 2 * without[question]:
+    for question in [f"hosts {AT}", f"drift web {AT}", f"unusual web0 {AT}"]:
+        if not is_within(2, question, lambda: cost_of(server, question) / cost_of(plain, question)):
             too_slow.append(question)
     assert not too_slow, too_slow
     server.stop()
+    plain.stop()

@@ -1,30 +1,31 @@
 #!/usr/bin/env python3
 """Tries the largest waivers in the built server, and checks that a thousand don't slow a question.
 
-It compares the server's processor time with and without them, so the machine's speed doesn't matter.
+It compares the processor time of a server with them and one without, so the machine's speed doesn't matter.
 """
 import json
 import os
 import sys
 
 sys.path.insert(0, os.path.join(os.path.dirname(os.path.abspath(__file__)), "lib"))
-from harness import Server, ask, date, deliver, report, sign, waive
+from harness import PORT, Server, date, report, sign
+from timing import cost_of, is_within
 
 
 def try_largest(server):
     """The value fills a datagram, each of its bytes needs six, and the reason fills the line."""
     role, setting = "r" * 253, "s"
-    deliver(part for host in "abc" for part in report(host, 1, date(), f"snapshot {role}", [""]))
+    server.deliver(part for host in "abc" for part in report(host, 1, date(), f"snapshot {role}", [""]))
     value = "\0" * (8192 - len(sign("a", f"report a 2 1/1 {date(days=1)} change\nset {setting} ")))
-    deliver(report("a", 2, date(days=1), "change", [f"set {setting} {value}"]))
+    server.deliver(report("a", 2, date(days=1), "change", [f"set {setting} {value}"]))
 
     start = f"accept {role} a {setting} {json.dumps(value)} from {date()} "
     command = start + json.dumps("x" * (65_536 - len(start) - 2))
-    numbers = waive([command] * 100)
+    numbers = server.waive([command] * 100)
     server.kill()
     server.start()
-    assert ask("unusual a")[2:] == [f"waiver {numbers[0]} hides 1"]
-    listed = [line.partition(' by "ann" ')[0] for line in ask(f"waivers {role}")]
+    assert server.ask("unusual a")[2:] == [f"waiver {numbers[0]} hides 1"]
+    listed = [line.partition(' by "ann" ')[0] for line in server.ask(f"waivers {role}")]
     assert listed == [f"waiver {number} active {command}" for number in numbers]
 
 
@@ -47,27 +48,15 @@ def fleet(role):
         yield from report(f"{role}-{index}", 1, date(), f"snapshot {role}", [lines])
 
 
-def cost_of(server, question):
-    """Takes the best of three, since other work on the machine can slow any one."""
-    costs = []
-    for _ in range(3):
-        began = server.processor_seconds()
-        for _ in range(3):
-            ask(question)
-        costs.append(server.processor_seconds() - began)
-    return min(costs)
-
-
-with Server() as server:
+with Server() as server, Server(port=PORT + 1, data="plain") as plain:
     try_largest(server)
     too_slow = []
     for role, shape in SHAPES.items():
-        deliver(fleet(role))
-        without = cost_of(server, f"drift {role}")
-        waive(f'{shape(role, n)} "expected"' for n in range(1000))
-        cost = cost_of(server, f"drift {role}")
-        print(f"{role}: {cost:.2f} s with waivers, {without:.2f} s without")
-        if cost > 2 * without:
+        server.deliver(fleet(role))
+        plain.deliver(fleet(role))
+        server.waive(f'{shape(role, n)} "expected"' for n in range(1000))
+        if not is_within(2, role, lambda: cost_of(server, f"drift {role}") / cost_of(plain, f"drift {role}")):
             too_slow.append(role)
     assert not too_slow, too_slow
     server.stop()
+    plain.stop()

@@ -1,7 +1,6 @@
 """Fleets that scripts in both test/ and slow/ try, at different sizes."""
-import time
-
-from harness import ask, date, deliver, in_parts, multiple_added, report
+from harness import date, in_parts, report
+from timing import cost_of, is_within
 
 
 def package_parts(count, ssl):
@@ -9,7 +8,7 @@ def package_parts(count, ssl):
     return in_parts({**versions, "package/openssl": ssl}, 150)
 
 
-def try_fleet(hosts, packages, days):
+def try_fleet(server, hosts, packages, days):
     """Every host sends a snapshot and a change each day, and all but web0 upgrade on day 1."""
     before, after = package_parts(packages, "3.0.1"), package_parts(packages, "3.0.2")
 
@@ -21,17 +20,23 @@ def try_fleet(hosts, packages, days):
                 yield from report(host, 2 * today + 1, date(days=today), "snapshot web", parts)
                 yield from report(host, 2 * today + 2, date(days=today), "change", [f"set backup {today}\n"])
 
-    began = time.monotonic()
-    deliver(history())
-    print(f"{time.monotonic() - began:6.2f} s  {hosts} hosts, {packages} packages, {days} days")
+    server.deliver(history())
 
     differs = f'differs package/openssl "3.0.1" votes 1/{hosts} normal "3.0.2" votes {hosts - 1}/{hosts}'
-    assert ask("drift web")[1:] == ["group web0", f"  {differs}"]
-    assert ask(f"drift web at {date()}") == [f"role web voters {hosts} uncertain 0"]
-    assert ask("unusual web0")[2:] == [f"{differs} since {date(days=1)} vote-changed"]
-    assert len(ask("normal web")) == packages + 2
-    assert len(ask("history web1 backup")) == days
-    assert sum(line.endswith(" web certain") for line in ask("hosts")) == hosts
+    assert server.ask("drift web")[1:] == ["group web0", f"  {differs}"]
+    assert server.ask(f"drift web at {date()}") == [f"role web voters {hosts} uncertain 0"]
+    assert server.ask("unusual web0")[2:] == [f"{differs} since {date(days=1)} vote-changed"]
+    assert len(server.ask("normal web")) == packages + 2
+    assert len(server.ask("history web1 backup")) == days
+    assert sum(line.endswith(" web certain") for line in server.ask("hosts")) == hosts
+
+
+def adds_little(server, question, baseline, hosts_question):
+    """Whether `question` costs more than `baseline` by at most five times what `hosts` does."""
+    def multiple_added():
+        return (cost_of(server, question) - cost_of(server, baseline)) / cost_of(server, hosts_question)
+
+    return is_within(5, question, multiple_added)
 
 
 def try_empty_changes(server, minutes_apart):
@@ -48,25 +53,21 @@ def try_empty_changes(server, minutes_apart):
             for index in range(60):
                 yield from report(f"beat{index}", number, when, "change", [""])
 
-    deliver(history())
+    server.deliver(history())
     differs = 'differs package/p7 "2" votes 1/60 normal "1" votes 59/60'
-    assert ask(f"drift beat at {d31}") == ["role beat voters 60 uncertain 0", "group beat0", f"  {differs}"]
-    assert ask(f"unusual beat0 at {d31}")[2:] == [f"{differs} since {d1} joined"]
+    assert server.ask(f"drift beat at {d31}") == ["role beat voters 60 uncertain 0", "group beat0", f"  {differs}"]
+    assert server.ask(f"unusual beat0 at {d31}")[2:] == [f"{differs} since {d1} joined"]
 
-    added = {
-        topic: multiple_added(server, f"{topic} at {d31}", f"{topic} at {d1}", f"hosts at {d31}")
-        for topic in ["normal beat", "drift beat", "unusual beat0"]
-    }
-    print(f"empty changes add these multiples of what hosts takes: {added}")
-    assert max(added.values()) <= 5, added
+    for topic in ["normal beat", "drift beat", "unusual beat0"]:
+        assert adds_little(server, f"{topic} at {d31}", f"{topic} at {d1}", f"hosts at {d31}"), topic
 
-    deliver(report("beat1", last + 2, d33, "change", [""]))
-    assert ask(f"drift beat at {d33}")[:2] == [
+    server.deliver(report("beat1", last + 2, d33, "change", [""]))
+    assert server.ask(f"drift beat at {d33}")[:2] == [
         "role beat voters 59 uncertain 1",
         f"abstains beat1 beat uncertain missing {last + 1}",
     ]
 
-    deliver(report("beat1", last + 1, d32, "change", ["set package/p7 2\n"]))
+    server.deliver(report("beat1", last + 1, d32, "change", ["set package/p7 2\n"]))
     differs = 'differs package/p7 "2" votes 2/60 normal "1" votes 58/60'
-    assert ask(f"unusual beat1 at {d33}")[-1] == f"{differs} since {d32} host-changed"
-    assert ask(f"normal beat at {d39}")[0] == "role beat voters 1 uncertain 0 silent 59"
+    assert server.ask(f"unusual beat1 at {d33}")[-1] == f"{differs} since {d32} host-changed"
+    assert server.ask(f"normal beat at {d39}")[0] == "role beat voters 1 uncertain 0 silent 59"

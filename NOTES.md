@@ -42,7 +42,6 @@
 ### Questions
 - Reports with the same time take effect together, and a question about that time includes them. With no `at`, a question covers every report, even from a clock that's a little fast.
 - A late report can change the answers about the past. So can a restart with another `--silent-after`, which isn't saved.
-- The value with the most votes prevails, even without a majority. Not having a setting counts as a value, so a package that few hosts have is unusual.
 - `drift` lists the largest group first, and groups of one size in the order of their first hosts' names.
 - A bad token or an overlong line closes an administrator's connection, as do ten idle minutes. A mistyped question doesn't. The first line may have only 1,024 bytes.
 - Empty changes add to `normal`, `drift` or `unusual` at most about five times what `hosts` takes after them, before the next snapshot. Those that an older server saved may add more if they came in over two parts each.
@@ -59,7 +58,7 @@
 
 ### Waivers
 - Only a final `*` makes a prefix, so a setting whose name ends in `*` can be ignored only by a prefix, such as `a**`.
-- `from` has to come before `until` in a command. With no `from`, an `until` that has already come is a `bad-question`. That error comes before `unknown-role`.
+- In a command with no `from`, an `until` that has already come is a `bad-question`. That error comes before `unknown-role`.
 - Half a surrogate pair in a VALUE or a REASON is read as U+FFFD.
 - Each `ignore` or `accept` makes a new waiver, even if there's one just like it. One that got `try-later` or no reply may have been saved, which `waivers` shows.
 - A pending waiver can be withdrawn, and is then never in force.

@@ -1,22 +1,38 @@
 # Fleet Drift Register
-Hosts send snapshots of their packages and settings over UDP, with numbered changes in between. The server keeps them all, and an administrator asks over TCP what any host had at any time, what's normal in a role, which hosts deviate, and since when. Differences that are expected can be waived, and hosts that have gone quiet can be left out of the vote.
+Machines that were set up alike slowly stop being alike. This server finds the ones that have drifted, and says when each difference began.
+
+Each host sends it an occasional snapshot of its packages and settings over UDP, with numbered changes in between. The hosts in a role, such as `web`, then vote on each setting. The value with the most votes is normal, even without a majority, and a host with another value is an outlier. Lacking a setting counts as a value, so a package that few hosts have is unusual. A tied vote is a split, which has no outliers. If one of a host's reports is missing, the host is uncertain and doesn't vote, until that report or a newer snapshot arrives.
+
+An administrator asks over TCP what's unusual about a host or a role, now or at any past time.
 
 ## Try it
-Build it with `stet build`, and then in bash:
+Run `stet build`, and then run this in bash, from the project's folder. It needs `openssl`. It starts a server on a new, temporary data folder, reports for three hosts, and asks about them.
 
 ```bash
-export FLEET_SECRET=$(openssl rand -hex 16) token=$(openssl rand -hex 16)
-ADMIN_TOKENS=ann:$token tmp/main --reports 127.0.0.1:7400 --admin 127.0.0.1:7400 --data data &
-sleep 1
+export FLEET_SECRET=$(openssl rand -hex 16)
+token=$(openssl rand -hex 16) folder=$(mktemp -d)
+ADMIN_TOKENS=ann:$token tmp/main --reports 127.0.0.1:7400 --admin 127.0.0.1:7400 \
+  --data "$folder/data" > "$folder/log" 2>&1 &
+server=$!
+until grep -qs '^listening' "$folder/log"; do
+  kill -0 $server || { cat "$folder/log"; break; }
+  sleep 0.1
+done
 
 mac() { openssl dgst -sha256 -hmac "$1" -r | cut -c1-64; }
 send() {  # HOST NUMBER TIME KIND EDIT...
   key=$(printf %s "$1" | mac "$FLEET_SECRET")
   body=$(printf '%s\n' "report $1 $2 1/1 $3 $4" "${@:5}")
-  { cat <<< "$(mac "$key" <<< "$body")"$'\n'"$body" >&3; timeout 2 head -n 1 <&3; } 3<> /dev/udp/127.0.0.1/7400
+  signature=$(mac "$key" <<< "$body")
+  { cat <<< "$signature"$'\n'"$body" >&3; timeout 30 head -n 1 <&3; } 3<> /dev/udp/127.0.0.1/7400
 }
 ask() {
-  { printf 'auth %s\n%s\n' "$token" "$*" >&3; timeout 1 cat <&3 | tail -n +2; } 3<> /dev/tcp/127.0.0.1/7400
+  echo "> $1"
+  {
+    printf 'auth %s\n%s\n' "$token" "$1" >&3
+    read -r _ <&3; read -r status count <&3
+    if [ "$status" = ok ]; then head -n "$count" <&3; else echo "$status $count"; fi
+  } 3<> /dev/tcp/127.0.0.1/7400
 }
 
 for host in web1 web2 web3; do
@@ -25,42 +41,85 @@ done
 send web3 2 2027-01-02T09:00:00Z change 'set ssh/port 2222'
 send web1 2 2027-01-03T09:00:00Z change 'set package/openssl 3.0.2'
 send web2 2 2027-01-04T09:00:00Z change 'set package/openssl 3.0.2'
-ask unusual web3
+ask 'unusual web3'
 
 send web1 4 2027-01-05T09:00:00Z change 'set motd hello'  # Change 3 is missing.
-ask drift web
+ask 'drift web'
 
 ask 'ignore web ssh/* "each host has its own port"'
-ask drift web
-kill $!
+ask 'drift web'
+
+kill $server; wait $server; rm -r "$folder"
 ```
 
-The answers are:
+It prints this, each time that you run it:
 
-```
-ok 4
+```text
+saved web1 1 1
+saved web2 1 1
+saved web3 1 1
+saved web3 2 1
+saved web1 2 1
+saved web2 2 1
+> unusual web3
 web3 web certain
 role web voters 3 uncertain 0
 differs package/openssl "3.0.1" votes 1/3 normal "3.0.2" votes 2/3 since 2027-01-04T09:00:00Z vote-changed
 differs ssh/port "2222" votes 1/3 normal "22" votes 2/3 since 2027-01-02T09:00:00Z host-changed
-
-ok 4
+saved web1 4 1
+> drift web
 role web voters 2 uncertain 1
 abstains web1 web uncertain missing 3
 split package/openssl "3.0.1" "3.0.2" votes 1/2
 split ssh/port "22" "2222" votes 1/2
-
-ok 1
+> ignore web ssh/* "each host has its own port"
 waiver 1
-
-ok 4
+> drift web
 role web voters 2 uncertain 1
 abstains web1 web uncertain missing 3
 split package/openssl "3.0.1" "3.0.2" votes 1/2
 waiver 1 hides 1
 ```
 
-ADMIN_TOKENS is a list of `name:token`, separated by commas. FLEET_SECRET and each token need at least 16 bytes of UTF-8, or the server exits with code 2. Nothing is encrypted, so use a private network or a tunnel.
+Each `saved` line acknowledges a report. web3 changed its own port, and missed an upgrade that the others made. Once one of web1's changes is missing, web1 stops voting, and the other two are tied. The last answer leaves out the port, which a waiver has marked as expected.
+
+## What is proved, and what is only tested
+`stet prove` checks these for every input. The proofs trust the store for what its tables hold, and the libraries for signatures and tokens.
+
+- **Reports are kept.** A report that fits with what's saved is saved as it was read, unless its host is new and the register is full. No saved report, conflict, waiver or withdrawal is ever altered or removed, and none is acknowledged until the store has said that it's on disk.
+- **A host is shown as its saved reports give it.** That covers its role, its settings, whether it's certain and whether it's silent, at any time. Once a report is known to be missing, the host is uncertain until the gap is filled or it has a newer whole snapshot. A conflict, which is a number that's seen to be reused, also lasts until a newer whole snapshot. A host with a snapshot and neither of those is certain.
+- **A certain host really had those settings,** whatever was lost or refused. That takes three things which the server can't check. The host has to report every change with its true time, and never reuse a number. The server also has to have heard of the last report that it had made by then, or of a later one.
+- **The vote is fair.** Each host in the role that's certain and not silent votes once on each setting, and no other host votes. A tie has no outliers, and otherwise the outliers are exactly the voters that lack the normal value.
+- **`normal`, `drift` and `unusual` agree with that vote** in their hosts, values and counts. Apart from what a waiver hides, `normal` leaves out only what's normally absent, `drift` leaves out no split, outlier or host that can't vote, and `unusual` has just the settings for which the host is an outlier.
+- **Waivers hide exactly what they cover** while they're in force, and each thing that's hidden is counted once.
+- **Strangers are kept out.** A datagram is saved or answered only if it passes the check of its own host's signature, and it gets at most one reply, which is shorter than it. Nobody reads the register, or makes or withdraws a waiver, until their token has been accepted.
+
+These are only tested:
+
+- The proofs don't cover reading datagrams, questions, commands and settings, handing those and the clock to the proved code, or writing the answers as text. Nor do they cover the lists that `hosts`, `settings`, `history` and `waivers` give. Those are tested with examples and with generated input.
+- When and why a difference began is only tested, and so is that `history` skips no change, though each past state that they work from is proved to agree with `settings`. Both are compared with a slow, plain model while datagrams are lost, repeated, reordered and refused. The model also checks which numbers are missing or in conflict, which refusal is given, how waivers are numbered, and that hosts which deviate alike share one group.
+- Simulations test that what was acknowledged survives a crash, a power loss or a failing disk, and that reports or commands can arrive at once.
+- Examples test that a withdrawal ends only its own waiver, and records the right name and time.
+- Scripts test how the time for a question grows. It isn't proved that a question never panics.
+
+A proof can't see into the store's index of times, or where a walk through its rows starts and ends. So those are checked on every call, and a wrong one would end the question or the save, and not change an answer.
+
+## Running the server
+    tmp/main --reports HOST:PORT --admin HOST:PORT [--data FOLDER] [--silent-after DAYS]
+
+Hosts send their reports to the first address, and administrators connect to the second. Nothing is encrypted, so use a private network or a tunnel. The register is kept in FOLDER, which by default is `data` in the current folder, and the server carries on from whatever it finds there.
+
+It needs two environment variables. FLEET_SECRET is the secret from which each host's key is made. ADMIN_TOKENS lists the administrators, either as `name:token` pairs with commas between them, or as a JSON object from tokens to names, such as `{"0123456789abcdef": "ann"}`. The secret and each token need at least 16 bytes of UTF-8.
+
+The server prints `listening on` and its address when it's ready. It also logs warnings, which the example sent to a file. One says that it's starting with no data, if the folder is new. Set `DATA_THERE=1` on later starts, and it will refuse to run if its data is missing. Another says that it knows of no backup, which `stet doc BACKUPS` explains, and `BACKUP_SENT=none` turns off.
+
+| Exit code | Meaning |
+|-|-|
+| 0 | It was told to stop, as by SIGTERM. |
+| 1 | Something else failed, such as listening on an address. |
+| 2 | An option or an environment variable is missing or wrong. |
+| 3 | Another server is using the data. |
+| 4 | The data is damaged. |
 
 ## Sending reports
 A datagram is UTF-8 text of up to 8,192 bytes, though one of up to 1,200 is less likely to be lost:
@@ -70,55 +129,49 @@ A datagram is UTF-8 text of up to 8,192 bytes, though one of up to 1,200 is less
     set SETTING VALUE
     unset SETTING
 
-- Any line may end with LF or CR LF.
+- Any line may end with LF or CR LF. Carriage returns count toward the 8,192 bytes.
 - SIGNATURE is the HMAC-SHA-256, in hex, of exactly the bytes after its line's line feed. The key is the host's own: the HMAC-SHA-256 of HOST under FLEET_SECRET, as 64 lower-case hex digits. Give a host only its key.
 - A host numbers its snapshots and changes in one sequence, from 1. A snapshot replaces all of its settings, and a change edits them.
 - A report may be cut into as many as 1,000 parts, which repeat its number, time and kind. It counts as missing until they've all arrived.
 - TIME is RFC 3339. It mustn't go back as the numbers go up, or be over five minutes ahead of the server's clock.
 - HOST and ROLE have up to 253 of `a-z 0-9 . _ -`, and SETTING up to 512 printable ASCII characters with no spaces. VALUE is the rest of the line. A package is a setting whose value is its version.
 
-Send each datagram until it's saved or refused. Repeats and any order of arrival are fine. One without a good signature gets no reply.
-
-A host must never reuse a number. One that's refused with `conflict` is uncertain from the refused report's time, until the time of the first whole snapshot that has a higher number and is dated at that time or later. No change ends that, nor does filling a gap. A refused snapshot that's sent again under a new number, with the same time, leaves no uncertain stretch.
-
-The register can't know of a reused number if no conflicting datagram reaches it, and it has to trust that datagram's time. So after a reinstall, a host sends no change until a snapshot is saved under a new number, or it may be called certain with that change on top of its old settings. Conflicts from before the server began to record them have no effect.
+Send each datagram until it's saved or refused. Datagrams may be repeated, and may arrive in any order. One without a good signature gets no reply.
 
 | Reply | Meaning |
 |-|-|
-| `saved HOST NUMBER PART` | It's on disk. |
+| `saved HOST NUMBER PART` | The part is on disk. |
 | `try-later HOST NUMBER` | It couldn't be saved just now. |
-| `refused HOST NUMBER WHY highest N` | WHY is `malformed`, `in-future`, `out-of-order`, or `conflict` if something else was saved under that number and it isn't `in-future`. Only `conflict` raises a conflict. The refusal's effect is on disk. N is the highest number that the host has used, so a host that has lost count carries on with snapshot N + 1. |
+| `refused HOST NUMBER WHY highest N` | WHY is `malformed`, `in-future`, `out-of-order` or `conflict`, and the refusal's effect is on disk. N is the highest number that the host has used, so a host that has lost count carries on with snapshot N + 1. |
 | `refused HOST NUMBER too-many-hosts` | The register already has 100,000 hosts. |
-| `refused HOST NUMBER bad-name` | HOST is 1 to 253 printable ASCII characters, but isn't a valid name, as with `Win1`. It still takes a signature under the key for HOST as it's written. Nothing is saved, and no number is used up. |
+| `refused HOST NUMBER bad-name` | HOST is printable ASCII, but isn't a valid name, as with `Win1`. It was signed with the key for HOST as it's written. Nothing is saved, and no number is used up. |
+
+A host must never reuse a number. If something else was saved under that number, a well-formed report that isn't `in-future` is refused with `conflict`, and what was saved first stands. The host is then uncertain from the refused report's time, until the time of the first whole snapshot that has a higher number and is dated at that time or later. So sending a refused snapshot again under a new number, with the same time, leaves no uncertain stretch.
+
+The register can't know of a reused number if no conflicting datagram reaches it. So after a reinstall, a host should send no change until a snapshot is saved under a new number, or it may be called certain with that change on top of its old settings.
 
 ## Asking questions
-Send `auth TOKEN`, and then a question or a command on each line, of up to 65,536 bytes. Add `at TIME` to any question to ask about the past. Each reply is `ok N` followed by N lines, or `error` and one of `denied`, `bad-question`, `unknown-host`, `unknown-role`, `unknown-waiver` and `try-later`. A value is shown as a JSON string, or as `absent`.
+Send `auth TOKEN`, which gets `ok 0`, and then a question or a command on each line, of up to 65,536 bytes. Add `at TIME` to any question to ask about the past. Each reply is `ok N` followed by N lines, or `error` and one of `denied`, `bad-question`, `unknown-host`, `unknown-role`, `unknown-waiver` and `try-later`. A value is shown as a JSON string, or as `absent`.
 
 | Question | Answer |
 |-|-|
 | `hosts` | Each host's role, whether it's certain, which reports are missing, and the numbers whose conflicts hold, as in `web1 web uncertain missing 7 conflict 1-3,5` |
 | `settings HOST` | That line for one host, and its settings |
 | `history HOST SETTING` | Each time that the value, the host's role or its certainty changed |
-| `normal ROLE` | Each setting's prevailing value, or the values that are tied |
-| `drift ROLE` | The uncertain and silent hosts, the splits, and each group of hosts that deviate in the same way |
+| `normal ROLE` | Each setting's normal value or the values that are tied, unless it's normally absent |
+| `drift ROLE` | The uncertain and silent hosts, the splits, and each group of hosts that have exactly the same differences |
 | `unusual HOST` | Each setting for which the host is an outlier, and since when |
 | `waivers ROLE` | Every waiver that was ever made for the role |
 
-After its `since`, a difference says how it began: `host-changed`, `vote-changed` if the host kept its value and was outvoted, `joined` if it differed when it was first seen in the role, or `after-gap-from TIME` if it may have begun as early as TIME, while the host was uncertain.
+After its `since`, a difference says how it began:
 
-With 1,000 hosts in a role, 2,000 packages on each and a month of daily snapshots, a question takes up to about 2 s, and the data takes 700 MB of disk. `unusual` reads the role's whole history, and takes longer the more gaps it has: about 6 s for a host that differs in every package, if each host lost a change every five days. Reports are still received meanwhile.
-
-Changes add to that. `hosts`, `normal` and `drift` read those since each host's latest snapshot, and `unusual` reads all that the role's hosts have ever sent:
-
-- A million empty changes add about 0.3 s to `hosts` or `normal`, and about twice that to `drift` or `unusual`. A thousand hosts that send one hourly take six weeks to send so many. They cost up to twice as much if they lie closely among changes with edits, or were saved by an older server, which didn't mark them as empty.
-- A million changes with one edit each add about 1.5 s to `drift` or `unusual`. Each further edit costs about what a setting in a snapshot does.
-
-So have each host send a snapshot daily, or at least once in every thousand changes. That keeps `normal` and `drift` quick, but doesn't shorten the history that `unusual` reads, so send empty changes no more often than you need them. A few a day are enough to keep a vote.
+- `host-changed` means that the host's value changed.
+- `vote-changed` means that the host kept its value, and was outvoted.
+- `joined` means that it differed when it was first seen in the role.
+- `after-gap-from TIME` means that it may have begun as early as TIME, while the host was uncertain.
 
 ## Leaving out hosts that have gone quiet
-    tmp/main --reports 127.0.0.1:7400 --admin 127.0.0.1:7400 --silent-after 7
-
-With `--silent-after DAYS`, a host is silent once its latest saved report is DAYS times 24 hours old. That's judged at a question's `at`, or else by the server's clock, from the reports dated then or earlier. A report that's saved only in part counts, and a refused one doesn't. DAYS is a whole number from 1 to 3650, or the server exits with code 2. Without the option, no host is silent.
+With `--silent-after DAYS`, a host is silent once its latest saved report is DAYS times 24 hours old. That's judged at a question's `at`, or else by the server's clock. DAYS is a whole number from 1 to 3650. Without the option, no host is silent. A host with nothing to report can keep its vote by sending a change with no edits.
 
 A silent host doesn't vote and is never an outlier, but keeps its role, settings, certainty and `history`. Its status ends with the date of that report, and `unusual` gives only that. `drift lab` might answer:
 
@@ -128,11 +181,11 @@ A silent host doesn't vote and is never an outlier, but keeps its role, settings
     group lab3
       differs ssl "1" votes 1/3 normal "2" votes 2/3
 
-The `role` line has `silent N` only if N isn't 0, and counts a host that's both uncertain and silent only as uncertain. A host with nothing to report can keep its vote by sending a change with no edits.
-
-The option usually adds little or nothing to a question's time. The exception is `unusual`, for which each silence costs what a gap does, so choose more days than your hosts leave between reports. If 1,000 hosts each fell silent daily for a month, it takes about 5.5 s instead of 2.5 s for a host that differs in 2,000 packages, no two with the same history.
+The `role` line has `silent N` only if N isn't 0, and counts a host that's both uncertain and silent only as uncertain.
 
 ## Waiving what's expected
+A waiver hides differences that are expected. An administrator makes and withdraws them with these commands:
+
     ignore ROLE SETTINGS [from TIME] [until TIME] REASON
     accept ROLE HOSTS SETTING VALUE [from TIME] [until TIME] REASON
     withdraw N
@@ -159,75 +212,26 @@ A waiver applies only in its role, and only to `normal`, `drift` and `unusual`:
 
     waiver N STATE COMMAND by NAME TIME [withdrawn by NAME TIME]
 
-A thousand waivers usually add under a tenth to a question's time. The worst case that we've found doubles it, with names of 500 bytes and a prefix of every length.
-
 ## Limits
 - A `malformed`, `in-future` or `out-of-order` refusal raises no conflict. So a reinstalled host may stay certain of its old settings until it sends a number above its highest.
 - A peer's gap or silence can restart a `since`. After `vote-changed`, `history` shows how long the host has had its value.
 - A host's dates are trusted, so one that's broken into can backdate reports.
 - Retired hosts still count toward the 100,000.
+- Conflicts from before the server began to record them have no effect.
 - A question goes on after its asker hangs up, and one that runs out of memory loses its connection.
 
-## What's proved, and what isn't
-The proofs cover what's saved, and what an answer should say. They trust the store for what its tables hold, and the libraries for HMAC and tokens. These steps on either side of them are only tested:
+With 1,000 hosts in a role, 2,000 packages on each and a month of daily snapshots, a question takes up to about 2 seconds, and the data takes 700 MB of disk. Reports are still received meanwhile. Waivers and `--silent-after` usually add little.
 
-- Reading datagrams, questions, commands and `--silent-after`, and handing what was read, and the server's clock, to the proved code.
-- Writing replies and answers as text, and making the lists that `hosts`, `settings`, `history` and `waivers` give.
-
-Nor is it proved that a question never panics.
-
-### Proved
-- **Saving reports** (`Register.receive`, src/register_rules.stet, src/intake.stet).
-  - A part that fits with what's saved is saved as it was read, unless its host is new and the register is full.
-  - A part that's refused for any other reason only uses up its number. It also records a conflict exactly when something else was saved under that number, unless the part is `malformed` or over five minutes ahead.
-  - No saved report or conflict is ever altered or removed, and a host's highest number never falls.
-  - The register stays consistent, as the proofs below need: each report's parts are counted right, a report that's marked empty has no edits, each role lists all its hosts, and each host's times are in order.
-  - `saved`, and any refusal but `bad-name`, is only sent after the store has said that the change is on disk.
-- **One host** (`Register.view_at`, src/register_truth.stet). Its role, certainty and settings at any time are those that its saved reports and conflicts give.
-  - A missing report or part leaves it uncertain, once that number or a later one has been heard of. That lasts until the gap is filled, or until a newer whole snapshot.
-  - A conflict leaves it uncertain from the conflict's own time, until a whole snapshot that has a higher number and isn't dated earlier.
-  - It's certain if it has no gap since a snapshot that ended all of its conflicts.
-- **A certain host really had those settings** (src/register_truth.stet), whatever was lost or refused. That takes three things which the server can't check: the host reports every change with its true time, it never reuses a number, and the server has heard of the last report that it had made by the time asked about, or of a later one.
-- **Silence** (`Register.view_at`, src/register_truth.stet). A host is silent exactly when there's a limit, and its latest saved report by then, whole or not, is at least that old. Its status has that report's date, and the same role, certainty and settings as with no limit.
-- **The vote** (src/peers.stet, `Survey.new`). Each host in the role that's certain and not silent votes exactly once on each setting, for its own value, and no other host votes. A value prevails exactly when it has more votes than any other. A tie is a split with no outliers, and otherwise the outliers are exactly the voters that have another value.
-- **`normal`, `drift` and `unusual`** (src/findings.stet). Their hosts, values and counts agree with that vote, whatever is waived, and a split names just the values that are tied for the most. Which numbers are missing or in conflict is only tested. Apart from what's hidden:
-  - `normal` leaves out only what's normally absent.
-  - `drift` leaves out no uncertain or silent host, split or outlier, and each host in a group has exactly that group's differences.
-  - `unusual` has just the settings for which the host is an outlier.
-- **Part of `history` and `since`** (`Register.follow`, src/register_shortcuts.stet, src/running_tally.stet). Each past state of a host that they work from has the role, certainty and value that `settings` gives for that time, and `since` finds the right winner from the votes that it's given. That they miss no change, and when and why a difference began, are only tested.
-- **What's hidden** (src/waived.stet, src/hidden.stet, src/findings.stet). A normal value, a split or a difference is hidden exactly when a saved waiver of that role is in force and covers it. Each is counted once, for the lowest such waiver, and nothing else is counted.
-- **Saving waivers** (src/register_waivers.stet, src/register_rules.stet, src/talk.stet).
-  - A waiver that's made is saved under a new number, with the terms that it was given, and one that's withdrawn has ended. That no other waiver is made or ended with it, and the name and time that a withdrawal records, are only tested.
-  - A command changes nothing but the waivers, and no report changes those.
-  - No saved waiver or withdrawal is ever altered or removed.
-  - `ok` is only sent after the store has said that the change is on disk.
-- **Strangers** (src/main.stet, src/intake.stet, src/talk.stet).
-  - The register is read for a connection only after its token was accepted, and until then it's sent only fixed refusals.
-  - A waiver is made or withdrawn only for such a connection, and is made in the name of that token's owner.
-  - A datagram is saved or answered only if it passes the check of its own host's signature. It gets at most one reply, which is shorter than it. Once it has been read and has passed that check, a reply is always sent, unless the work is stopped first.
-  - A report is only saved under the very name that signed it, so nothing is saved for a name that isn't valid.
-
-### Checked as it runs
-- Each save is also checked before it's kept. It mustn't alter or remove a report, conflict, waiver or withdrawal, lower a host's highest number, leave a host out of a role's list or miscount the parts that it adds. Nor may it alter a shortcut, which is a stored summary of what a snapshot changed.
-- A proof can't see into the index of times, so each of its answers is checked against the reports. A wrong one would end the question, or slow it, and not change the answer.
-- Nor can it see where a walk through the saved parts starts and ends, so each part is checked to be the one that's due. A wrong one would end the question or the save.
-
-### Only tested
-- Against a plain model, line for line, while datagrams are lost, repeated, reordered and refused, both in memory and through the server with power losses: when a difference began and why, that `history` skips no time, which numbers are missing or in conflict, that repeating a conflict changes no answer, that `hosts` lists everyone, that hosts which deviate alike share one group, that no waiver changes a `since`, how waivers are numbered, the order and wording of lines, and which refusal or error is given.
-- Against the same model, in memory only: all of that while hosts fall silent and come back, and `unusual` while the server's clock is behind the reports.
-- Against what a host really had: that it's never certain of anything else, however it reuses numbers, if its reports all arrive in order and each has its own time.
-- With drawn lists of tokens: that the server starts exactly when none is short, and logs no token.
-- With drawn secrets: that it starts exactly when the secret is UTF-8 and isn't short, then saves a report that's signed under it, and never logs it.
-- With drawn datagrams: that they're read alike with LF and CR LF, which names and numbers get a reply, and which get `bad-name`.
-- Against the register's own answers: that at each time from a `since` onward, `settings` and `normal` show the host in its role and outvoted.
-- By examples: reading datagrams, questions, commands and `--silent-after`, which time silence is judged at, what `waivers` lists, that the signature is the one described above, that a signed datagram counts whatever follows its number, the time and memory that `unusual` takes, the time that waivers add to `drift` and that silence and empty changes add to questions, and that a stranger gets the same from an empty register as from a full one. How long a reply takes isn't compared.
-- By simulation: that acknowledged reports, waivers and withdrawals, and refused conflicts, survive a crash, a power loss or a failing disk, and reports or commands that arrive at once.
+`hosts`, `normal` and `drift` read the changes since each host's latest snapshot, so have each host send one daily, or at least once in every thousand changes. `unusual` reads all that the role's hosts have ever sent, even old empty changes, and a million of those add about a second. Each gap or silence slows it too, so choose more DAYS than your hosts leave between reports.
 
 ## The code
-- **intake** receives datagrams, **datagram** checks and reads them into the types in **report**, and **register** saves them.
-- The register's parts have its **rules**, its **shortcuts**, its **waivers**, when its **conflicts** hold, the **reading** of a host's reports, and the **timeline** that follows a host through its history. For proofs, **meaning** defines what the saved rows say, and **truth** compares that with the host itself.
-- **view** rebuilds one host from its reports, and **silence** says when it has been quiet for too long.
-- **vote** decides what's normal, **survey** holds that vote for a role, and **onset** replays it, with a **running_tally**, to find when a difference began. For proofs, **peers** defines what the vote should be.
-- **waiver** has a waiver's terms and when it's in force, **cover** finds the lowest that covers something, and **hidden** counts what each hid. For proofs, **waived** defines what should be hidden.
-- **talk** handles an administrator's connection, with **command**, **question** and **answers**. **findings** decides what to say about a role, and **wording** how to write it.
-- src/model.tests has the plain model, test/run.py tries the built server, test/growth.py checks how the cost of `unusual` grows, test/waivers.py tries the largest waivers and a thousand of them, test/silence.py times questions with `--silent-after`, test/empty_changes.py and slow/many_empty_changes.py check what empty changes cost, and slow/large_fleet.py times questions about a large fleet.
+The modules are in src, and NOTES.md has the rules that they must keep.
+
+- **intake** receives datagrams, **datagram** checks and reads them into the types in **report**, and **register** saves them. The register's parts hold its **rules**, its **waivers**, its **conflicts**, and the **shortcuts** that sum up what a snapshot changed.
+- The register's **reading** part fetches a host's reports, and **replay** adds them up. Its **views** part adds conflicts and **silence** to make a **view** of the host at one time, and its **timeline** follows a host through its history.
+- **vote** decides what's normal, and **survey** holds that vote for a role. **onset** runs it again from the start, with a **running_tally**, to find when a difference began.
+- **waiver** has a waiver's terms, **cover** finds the lowest waiver that covers something, and **hidden** counts what each one hid.
+- **talk** handles an administrator's connection, with **command**, **question** and **answers**. A question's times are in **as_of**. **findings** decides what to say about a role, and **wording** how to write it.
+- **peers**, **waived** and the register's **meaning** and **truth** are only for proofs. They define what the answers should be, apart from the code that gives them.
+
+`stet test` runs the tests beside each module, the plain model in src/model.tests, and the scenes in src/scenes, which play the whole server. With `--scripts` it also tries the built server, by the scripts in test. Those in slow try larger fleets, and are run by hand.

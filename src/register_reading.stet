@@ -348,6 +348,7 @@ spec fn Register.has_same_effect(self, host: Name, report: Report) -> Bool {
     }
 }
 
+// A report's edits are all in the parts that it counts, and there are none if it's marked empty.
 proof fn only_counted_parts_have_edits(register: Register, host: Name, listed: Listed) {
   require register.has_entries_right() and register.entry(host, listed.number) == listed.entry
 

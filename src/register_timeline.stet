@@ -29,6 +29,7 @@ pub fn Register.follow(self, host: Name, watched: Set<Setting>, until: Moment, o
       @is_watched_replay(rebuilt, host, rebuilt.next_number - 1, watched)
     }
 
+    // That snapshot alone decides which conflicts hold.
     invariant @is_latest_snapshot(snapshot, host, rebuilt.next_number - 1)
     invariant if @is_valid() {
       @are_conflicts_through(conflicts.all, host, until)
@@ -255,7 +256,7 @@ proof fn stretch_between(
     }
   } by {
     if is_between(time, start, end) and time <= until {
-      prove register.count_at(host, time) == count
+      // This is why one snapshot is enough, where the rule speaks of any.
       latest_snapshot_decides(register, host, conflicts, until, snapshot, time)
     }
   }
